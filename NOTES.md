@@ -1,0 +1,35 @@
+# Notes
+
+## Open questions
+SPEC.md is silent on these. Each says what the app does until the owner decides otherwise.
+
+- **How much of a visitor's fee is paid out?** The harbormaster sets the guest dock's capacity, the nightly fee and the owners' percentage. The rebate for one boat is that percentage of the fee, rounded down to a cent.
+- **What is a season?** A calendar year. A harbor whose summer spans New Year would see it as two.
+- **What if a notice is still waiting when its night is recorded?** The night can't be recorded until the notice is accepted or returned, so a slow office never costs an owner a share.
+- **May an owner hand in a night that has passed but isn't recorded yet?** No, since the harbor couldn't have used the berth. They may still withdraw it.
+- **May a wrong count of visitors be put right?** Yes. That changes the night's rebate, but never who shares it, and the earlier entry stays on record.
+- **May an owner have two berths?** No. Someone with two boats needs an account for each.
+- **How is a credit paid?** Outside the app. The harbormaster downloads the season's credits for the bookkeeper.
+
+## Rules that must always hold
+
+### Who may see and do what
+- A visitor who isn't signed in sees only the sign-in form.
+- Anyone may join, but can't hand in nights until a harbormaster gives them a berth.
+- An owner sees their own notices, nights and credit. For a night that they were away, they also see how many visitors stayed and how many berths were vacated. They never see who else is away, or anyone else's credit.
+- A harbormaster sees everyone's notices and credits. Only a harbormaster can give out berths, change the harbor's settings, accept or return a notice, and record visitors.
+- An administrator is a harbormaster who can also give out roles.
+
+### Notices
+- Only I can hand in nights for my berth, and only from tonight on.
+- A berth has one owner, and neither a berth nor an owner counts twice in one night.
+- A notice is accepted or returned once, and never by the person who handed it in.
+- A notice can't be reworded, backdated, deleted or given more nights, so nobody jumps the queue.
+- Once a night's visitors are recorded, nobody can add it to a notice or take it off one.
+
+### Rebates
+- A night isn't recorded before it has come, or while a notice for it is waiting.
+- Only visitors beyond the guest dock's capacity earn a rebate, and no more of them than there are vacated berths.
+- A night's rebate is split equally among everyone whose notice for it was accepted. Leftover cents go one each to the notices that were handed in first. No cent is lost or made up.
+- A recorded night keeps its fee and capacity when the settings change. It can only be changed by a correction, which keeps the earlier entry.
+- My season's credit is the sum of my shares of that season's nights.
