@@ -1,0 +1,23 @@
+.account { display: flex; align-items: center; gap: 0.5rem; color: inherit; text-decoration: none }
+.brand { font-family: var(--font-heading); font-size: 1.15rem }
+
+.welcome { display: grid; grid-template-columns: 1fr 1fr; min-height: 100dvh; padding: 0 }
+
+.pitch {
+  display: grid;
+  align-content: center;
+  gap: 1rem;
+  padding: clamp(1.5rem, 6vw, 5rem);
+  background: linear-gradient(var(--deep-water) 40%, #17568c);
+  color: white;
+}
+
+.pitch :global(svg) { width: 3rem; height: 3rem; color: var(--brass) }
+.pitch h1 { font-size: clamp(2rem, 5vw, 3.5rem) }
+.pitch p { max-width: 28rem; color: #d3e4f3; font-size: 1.15rem }
+.entrance { place-self: center; width: min(24rem, 100% - 2rem); margin-block: 2rem }
+
+@media (width < 48rem) {
+  .welcome { grid-template: auto 1fr / 1fr }
+  .entrance { align-self: start }
+}

@@ -1,0 +1,55 @@
+import test_tabs { css }
+import server/scenarios { TestClient }
+import ./account { joined, signed_in }
+import ./main { play }
+import ./people { id_of }
+
+with scenarios
+
+// Has someone join, and gives them a berth. Their boat is named after them, as in "Ann's Boat".
+pub fn owner(office: TestClient, name: Str, berth_name: Str) -> TestClient {
+  client = joined(name)
+  berth = Berth { name: berth_name, boat: "{name}'s Boat" }
+  _ = office.send(Server.berths.assign(id_of(office, name), Edit.of(none, berth)))
+  client
+}
+
+test "a berth has one owner, however its name is typed" {
+  play(() => {
+    office = signed_in("admin")
+    _ = (owner(office, "Ann", "A1"), joined("Bo"))
+    same_berth = Edit<Berth?>.of(none, Berth { name: each("A1", "a1", " A1 "), boat: "Tern" })
+    expect office.send(Server.berths.assign(id_of(office, "Bo"), same_berth)) fails e
+      and e.message.ends_with("is already Ann's.")
+  })
+}
+
+test "a berth can't be given to nobody, or taken by an owner" {
+  play(() => {
+    (office, ann) = (signed_in("admin"), joined("Ann"))
+    change = Edit<Berth?>.of(none, Berth { name: "A1", boat: "Tern" })
+    expect office.send(Server.berths.assign("nobody", change)) fails e and e.kind is :not_found
+    expect ann.send(Server.berths.assign(id_of(office, "Ann"), change)) fails e
+      and e.kind is :forbidden
+  })
+}
+
+test "the harbormaster gives a newcomer a berth, changes it and releases it" with test_tabs {
+  play(() => {
+    _ = joined("Ann")
+    tab = signed_in("admin").open_tab("/berths")
+    expect tab.is_visible("No berths have been given out yet.")
+    tab.click("Give Ann a berth")
+    tab.type("Berth", "A1")
+    tab.type("Boat", "Petrel")
+    tab.click("Save")
+    expect tab.texts(css("tbody td"))[..4] == ["A1", "Petrel", "Ann", "Ann@example.com"]
+
+    tab.click("Change berth A1")
+    tab.type("Berth", "B2")
+    tab.click("Save")
+    tab.click("Release berth B2")
+    tab.click("Release it")
+    expect tab.is_visible("No berths have been given out yet.")
+  })
+}
