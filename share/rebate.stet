@@ -1,6 +1,8 @@
 // How a night's rebate is worked out and split. The server uses this for every credit, and the page
 // for its preview of a night that's being recorded.
 
+import json { Json }
+
 pub type Money = Decimal(2)
 
 // A form shows the message that follows each `where`. The upper limits only catch slips of the
@@ -11,6 +13,9 @@ pub type Percent = Int where 0 <= it <= 100, "Enter a whole number from 0 to 100
 
 // `capacity` is how many boats fit at the guest dock, and `fee` is what a visitor pays for a night.
 pub data Terms { capacity: Boats, fee: Fee, owners_percent: Percent }
+
+// Terms are saved and also sent whole, since none of them is a secret.
+pub Terms is Json
 
 // The owners' part of one visitor's fee, rounded down to a cent.
 pub fn Terms.rebate_per_boat(self) -> Fee {

@@ -3,11 +3,15 @@
 part access
 part rules
 
+import time { Date }
+import tzdata
 import unicode
 import server/backend { Staff, User }
 import server/members
 import server/saved_state
 import server/store
+import ../share/currency { Currency }
+import ../share/rebate { Terms }
 import ./roles { Role }
 
 // A form shows the message that follows each `where`.
@@ -20,6 +24,11 @@ pub type BerthName = Text
 pub type BoatName = Text
   where not it.is_blank() and it.char_count() <= 60, "Name the boat in up to 60 characters."
 
+pub type HarborName = Text
+  where not it.is_blank() and it.char_count() <= 40, "Name the harbor in up to 40 characters."
+
+pub data Settings { name: HarborName, time_zone: Text, currency: Currency, terms: Terms }
+
 pub data Berth { name: BerthName, boat: BoatName }
 
 pub data BerthIndexes { name: store.Index<Text> }
@@ -31,7 +40,8 @@ pub BerthIndexes is store.Indexes<Text, Berth> {
 }
 
 pub type State {
-  pub names: store.Table<Text, UserName> = store.Table(),                              // by user id
+  pub settings: Settings? = none,  // none until a harbormaster has set the harbor up
+  pub names: store.Table<Text, UserName> = store.Table(),  // by user id
   pub berths: store.Table<Text, Berth, store.InMemory, BerthIndexes> = store.Table(),  // by owner
 }
 
@@ -48,4 +58,9 @@ pub const store_options: saved_state.Options = saved_state.Options {
     // the rest, so say that in your README.
     top_role: Role.admin.rank(),
   },
+}
+
+// The date at the harbor, which is also the date of tonight. It's by UTC until a zone is chosen.
+pub fn State.today(self, now: Moment) -> Date {
+  tzdata.load(@settings?.time_zone else "UTC")?.to_local(now).date else time.date(now)
 }

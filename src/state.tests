@@ -1,6 +1,7 @@
 // These tests break each rule in rules.stet on purpose. The mutations never do, so nothing else
 // would notice if a rule were weakened or removed.
 
+const terms = Terms { capacity: 6, fee: 40.00, owners_percent: 50 }
 const petrel = Berth { name: "A1", boat: "Petrel" }
 
 // Ann has berth A1.
@@ -30,4 +31,10 @@ test "only a harbormaster gives out berths" {
   expect broken_rule("ann", db => db.berths.remove("ann")).contains("gives out berths")
   tern = Berth { name: "A2", boat: "Tern" }
   expect broken_rule("bo", db => db.berths.put("bo", tern)).contains("gives out berths")
+}
+
+test "only a harbormaster changes the settings" {
+  settings = Settings { name: "Gull Cove", time_zone: "UTC", currency: :usd, terms }
+  expect broken_rule("hal", db => db.settings = settings) == ""
+  expect broken_rule("ann", db => db.settings = settings).contains("changes the settings")
 }

@@ -5,6 +5,7 @@ import router
 import widgets/dialog
 import widgets/toasts
 import ../../src/account
+import ../../src/harbor
 import ./sign_in { SignInAgain }
 
 // Goes around every screen.
@@ -25,15 +26,25 @@ pub view Layout(children: view()) {
 pub view Shell(children: view()) in Layout {
   live name = await Server.account.my_name()
   live is_staff = await Server.account.is_staff()
+  live about = await Server.harbor.about()
 
   task live { await Server.follow_changes() }
 
+  // No change is saved at midnight, so a screen that's left open wouldn't learn of the new day.
+  task follow_the_date {
+    loop {
+      await sleep(15m)
+      Server.refresh()
+    }
+  }
+
   <div class="shell">
     <header>
-      <a class="brand" href="/"><Icon name={icons.anchor}/>"Nights Away"</a>
+      <a class="brand" href="/"><Icon name={icons.anchor}/>{@about.name}</a>
       <nav>
         if @is_staff {
           <NavLink section="berths"><Icon name={icons.sailboat}/>"Berths"</NavLink>
+          <NavLink section="settings"><Icon name={icons.settings}/>"Settings"</NavLink>
         }
       </nav>
       <div class="row">

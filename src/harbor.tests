@@ -1,0 +1,69 @@
+import test_tabs { css }
+import server/scenarios { TestClient, wait }
+import ./account { joined, signed_in }
+import ./main { play }
+
+with scenarios
+
+// The guest dock takes six boats, and the owners get $20 of each overflow visitor's $40.
+pub const usual_terms = Terms { capacity: 6, fee: 40.00, owners_percent: 50 }
+
+// Signs the harbormaster in, and sets the harbor up.
+pub fn open_office() -> TestClient {
+  office = signed_in("admin")
+  set_terms(office, usual_terms)
+  office
+}
+
+pub fn set_terms(office: TestClient, terms: Terms, time_zone: Text = "UTC") {
+  seen = office.send(Server.harbor.settings())
+  changed = Details { name: "Gull Cove", time_zone, currency: :usd, terms }
+  _ = office.send(Server.harbor.configure(Edit.of(seen, changed)))
+}
+
+// A scene starts on March 1, 2027, just after 09:00 UTC.
+pub fn march(day: Int) -> Date { Date.of(2027, 3, day) else panic("March has no such day") }
+
+test "the date changes at the harbor's midnight" {
+  play(() => {
+    office = signed_in("admin")
+    set_terms(office, usual_terms, time_zone: "Pacific/Honolulu")
+    expect "{office.send(Server.harbor.about()).today}" == "2027-02-28"
+    wait(1h)
+    expect office.send(Server.harbor.about()).today == march(1)
+  })
+}
+
+test "the settings are refused from an owner, from an old screen, or with an unknown zone" {
+  play(() => {
+    (office, ann) = (open_office(), joined("Ann"))
+    seen = office.send(Server.harbor.settings())
+    expect ann.send(Server.harbor.configure(Edit.of(seen, seen))) fails e and e.kind is :forbidden
+    expect office.send(Server.harbor.configure(Edit.of(suggestion, seen))) fails e
+      and e.code == "changed_elsewhere"
+    expect set_terms(office, usual_terms, time_zone: "Atlantis") fails e
+      and e.message == "Choose the harbor's time zone."
+  })
+}
+
+test "the harbormaster sets the terms, and sees what they come to" with test_tabs {
+  play(() => {
+    office = signed_in("admin")
+    tab = office.open_tab("/settings")
+    tab.type("Harbor name", "Gull Cove")
+    tab.type("Currency", "eur")
+    tab.type("Boats that fit at the guest dock", "4")
+    tab.type("A visitor's fee for one night", "35.55")
+    tab.type("The owners' percentage", "130")
+    tab.click("Save settings")
+    expect tab.is_visible("Enter a whole number from 0 to 100.")
+    expect office.send(Server.harbor.about()).terms is none
+
+    tab.type("The owners' percentage", "30")
+    expect tab.has_text(css("output"), "the owners who are away share €10.66")
+    tab.click("Save settings")
+    expect tab.texts(css(".brand")) == ["Gull Cove"]
+    expect office.send(Server.harbor.about()).terms
+      == Terms { capacity: 4, fee: 35.55, owners_percent: 30 }
+  })
+}
