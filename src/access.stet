@@ -12,3 +12,47 @@ pub fn State.berth_of(self, _staff: Staff, owner_id: Str) -> Berth? { @berths.ge
 pub fn State.holder_of(self, _staff: Staff, berth_name: Str) -> Text? {
   @berths.find(it => it.name, unicode.name_key(berth_name))?.0
 }
+
+// ## Notices
+
+// A notice that the user has been allowed to read. Only this module can make one.
+pub check OpenedNotice {
+  pub readonly id: Text,
+  pub readonly owner_id: Text,
+  pub readonly notice: Notice,
+}
+
+// Returns none if the notice is someone else's.
+pub fn open_own(user: User, id: Str, stored: Private<Notice>) -> OpenedNotice? {
+  claim (result is not none) == (stored.owner == user.id)
+
+  notice = try stored.read(private_rows.read_as(user.id))
+  OpenedNotice { id, owner_id: stored.owner, notice }
+}
+
+pub fn State.own_notice(self, user: User, id: Str) -> OpenedNotice {
+  if @notices.get(id) is some(stored) and open_own(user, id, stored) is some(opened) {
+    return opened
+  }
+
+  fail calls.not_found("There's no such notice.")
+}
+
+pub fn State.own_notices(self, user: User) -> List<OpenedNotice> {
+  @notices.all_with_key(it => it.owner, user.id).keys().map(id => @own_notice(user, id))
+}
+
+// ## Absences
+
+// The nights that are still on a notice, in order.
+pub fn State.nights_of(self, opened: OpenedNotice) -> List<Date> {
+  @absences.all_with_key(it => it.notice, opened.id).keys().map(key => Date.from_day_number(key.0))
+}
+
+pub fn State.is_away(self, user: User, night: Date) -> Bool {
+  @absences.find(it => it.owner, (user.id, night.day_number())) is not none
+}
+
+pub fn State.has_own_absence(self, user: User, night: Date, notice_id: Str) -> Bool {
+  @absences.get((night.day_number(), notice_id))?.owner_id == user.id
+}

@@ -2,8 +2,11 @@ import server/access_test { Customer }
 import server/scenarios { anonymous }
 import server/two_worlds
 import ./account { joined, signed_in }
+import ./berths { owner }
+import ./harbor { march, open_office }
 import ./main { play }
 import ./people { invited }
+import ./notices
 
 // This fails if a user can see or change what's another's, or use what's only for staff. It finds
 // each export by itself. The list has what's meant to be shared.
@@ -35,7 +38,7 @@ test "only staff can tell what a member's email address is" with scenarios {
 // What a lower role may use comes after `except`, so a route that's added later is refused too.
 const only_for_staff = """
   /_calls/* except /_calls/account/* /_calls/reset/* /_calls/session /_calls/sign_out
-  /_calls/harbor/about
+  /_calls/harbor/about /_calls/notices/*
   """
 
 const only_for_admins = """
@@ -46,7 +49,9 @@ const only_for_admins = """
 // This is called for each of two users, on one server. If the test can't make an export work, it
 // prints a line to add here, and a release waits for that.
 fn set_up_users(name: Str) -> Customer {
-  (user, signed_out, admin) = (joined(name), joined("old-{name}"), signed_in("admin"))
+  admin = open_office()
+  (user, signed_out) = (owner(admin, name, name), joined("old-{name}"))
+  _ = user.send(Server.notices.hand_in(march(1), march(4), "{name} is cruising"))
   expect signed_out.post("/_calls/sign_out", "").status() == 204
   ((clerk, _), (leaver, leaver_id)) =
     (invited("clerk-{name}", :staff), invited("left-{name}", :staff))

@@ -10,7 +10,7 @@ pub State is saved_state.Stored {
 
   fn rules(before: State, after: State, edit tx: saved_state.Tx) {
     // A new table won't compile until it's listed here.
-    State { settings, names, berths } = after
+    State { settings, names, berths, notices, absences } = after
     is_staff = tx.role >= Role.staff.rank()
 
     only_own_name = names.all_changes(before.names, (member_id, _, _) => member_id == tx.user_id)
@@ -23,5 +23,55 @@ pub State is saved_state.Stored {
     office_gives_berths = berths.all_changes(before.berths, (_, _, _) => is_staff)
     kept_berths = tx.keeps_rule("only a harbormaster gives out berths", office_gives_berths)
     proved require kept_berths
+
+    notices_stay = notices.all_changes(before.notices, (_, old_row, new_row) => {
+      keeps_request(old_row, new_row, tx)
+    })
+
+    kept_notices = tx.keeps_rule("a notice stays as its owner handed it in", notices_stay)
+    proved require kept_notices
+
+    only_own_nights = absences.all_new_values(
+      before.absences,
+      it => it.owner_id,
+      id => id == tx.user_id,
+    ) and absences.all_old_rows(before.absences, it => is_staff or it.owner_id == tx.user_id)
+    kept_own_nights = tx.keeps_rule("no owner adds or withdraws another's nights", only_own_nights)
+    proved require kept_own_nights
+
+    no_queue_jumping = absences.all_changes(before.absences, (key, old_row, _) => {
+      old_row is not none or (not before.notices.has(key.1) and notices.has(key.1))
+    })
+
+    kept_queue = tx.keeps_rule("a night only comes with a new notice", no_queue_jumping)
+    proved require kept_queue
+
+    today = before.today(tx.now).day_number()
+    in_time = absences.all_changes(before.absences, (key, old_row, _) => {
+      old_row is not none or (key.0 >= today)
+    })
+
+    kept_in_time = tx.keeps_rule("a night is handed in before it has passed", in_time)
+    proved require kept_in_time
+
+    own_berth = absences.all_new_values(
+      before.absences,
+      it => (it.owner_id, it.berth),
+      ((owner_id, berth)) => berths.get(owner_id)?.name == berth,
+    )
+    kept_own_berth = tx.keeps_rule("a night is for its owner's berth", own_berth)
+    proved require kept_own_berth
   }
+}
+
+fn contents(stored: Private<Notice>) -> Notice {
+  stored.read(private_rows.read_as(stored.owner)) else panic("that's its owner")
+}
+
+// A notice is added by its owner, with the true time, and is never reworded or removed.
+fn keeps_request(old_row: Private<Notice>?, new_row: Private<Notice>?, tx: saved_state.Tx) -> Bool {
+  stored = new_row else return false
+  request = contents(stored).request
+  earlier = old_row else return stored.owner == tx.user_id and request.handed_in_at == tx.now
+  stored.owner == earlier.owner and request == contents(earlier).request
 }

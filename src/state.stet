@@ -3,11 +3,13 @@
 part access
 part rules
 
-import time { Date }
+import calls
+import time { Date, DayNumber }
 import tzdata
 import unicode
 import server/backend { Staff, User }
 import server/members
+import server/private_rows { Private }
 import server/saved_state
 import server/store
 import ../share/currency { Currency }
@@ -39,10 +41,53 @@ pub BerthIndexes is store.Indexes<Text, Berth> {
   }
 }
 
+pub type Remark = Text where it.char_count() <= 300, "Keep it to 300 characters."
+
+// What an owner handed in. It never changes, even if some of its nights are withdrawn.
+pub data Request { first: Date, last: Date, remark: Remark, handed_in_at: Moment }
+
+pub data Notice { request: Request }
+
+pub data NoticeIndexes { owner: store.Index<Text> }
+
+pub NoticeIndexes is store.Indexes<Text, Private<Notice>> {
+  fn add_keys(edit self, _id: Text, stored: Private<Notice>) { @owner.add(stored.owner) }
+}
+
+// A night and a notice's id. Later ids sort after earlier ones, so a night's absences are in the
+// order that their notices were handed in. Keys hold day numbers and not dates, since the prover
+// can follow those through a loop.
+pub type AbsenceKey = (DayNumber, Text)
+
+// One night of a notice.
+pub data Absence { owner_id: Text, berth: BerthName }
+
+pub data AbsenceIndexes {
+  notice: store.Index<Text>,
+  owner: store.Index<(Text, DayNumber)>,
+  berth: store.Index<(Text, DayNumber)>,
+}
+
+pub AbsenceIndexes is store.Indexes<AbsenceKey, Absence> {
+  fn add_keys(edit self, key: AbsenceKey, absence: Absence) {
+    (night, notice_id) = key
+    @notice.add(notice_id)
+
+    // Neither an owner nor a berth counts twice in one night.
+    @owner.add_unique((absence.owner_id, night))
+    @berth.add_unique((unicode.name_key(absence.berth), night))
+  }
+}
+
 pub type State {
   pub settings: Settings? = none,  // none until a harbormaster has set the harbor up
   pub names: store.Table<Text, UserName> = store.Table(),  // by user id
   pub berths: store.Table<Text, Berth, store.InMemory, BerthIndexes> = store.Table(),  // by owner
+  pub notices: store.Table<Text, Private<Notice>, store.InMemory, NoticeIndexes> = store.Table(),
+
+  // Who is away when would interest a burglar. `Private` doesn't hide a row's key or its owner, so
+  // this field is private instead, and other modules read it through access.stet.
+  absences: store.Table<AbsenceKey, Absence, store.InMemory, AbsenceIndexes> = store.Table(),
 }
 
 pub State is store.Tables
@@ -63,4 +108,14 @@ pub const store_options: saved_state.Options = saved_state.Options {
 // The date at the harbor, which is also the date of tonight. It's by UTC until a zone is chosen.
 pub fn State.today(self, now: Moment) -> Date {
   tzdata.load(@settings?.time_zone else "UTC")?.to_local(now).date else time.date(now)
+}
+
+// ## Changing absences
+
+pub fn State.add_absence(edit self, night: Date, notice_id: Str, take absence: Absence) {
+  @absences.insert((night.day_number(), notice_id), absence)
+}
+
+pub fn State.remove_absence(edit self, night: Date, notice_id: Str) {
+  @absences.remove((night.day_number(), notice_id))
 }

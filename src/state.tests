@@ -1,21 +1,42 @@
 // These tests break each rule in rules.stet on purpose. The mutations never do, so nothing else
 // would notice if a rule were weakened or removed.
+import ./harbor { march }
 
 const terms = Terms { capacity: 6, fee: 40.00, owners_percent: 50 }
 const petrel = Berth { name: "A1", boat: "Petrel" }
 
-// Ann has berth A1.
+fn day(of_march: Int) -> DayNumber { march(of_march).day_number() }
+
+// It's March 3.
+fn now() -> Moment { march(3).start_of_day() + 9h }
+
+// Ann has berth A1, and has handed in March 3.
 fn sample_state() -> State {
   var sample = State {}
   sample.berths.insert("ann", petrel)
+  sample.notices.insert("1", notice_by("ann", now() - 24h))
+  sample.absences.insert((day(3), "1"), absence_of("ann"))
   sample
+}
+
+fn notice_by(owner_id: Str, handed_in_at: Moment = now()) -> Private<Notice> {
+  request = Request { first: march(1), last: march(9), remark: "", handed_in_at }
+  Private(owner_id, Notice { request })
+}
+
+fn absence_of(owner_id: Str) -> Absence { Absence { owner_id, berth: "A1" } }
+
+// Adds a notice for one night, without any of the mutation's checks.
+fn force_notice(edit db: State, owner_id: Str, night: Int) {
+  db.notices.insert("2", notice_by(owner_id))
+  db.absences.insert((day(night), "2"), absence_of(owner_id))
 }
 
 // Returns the rule that this edit breaks, or "" if it's allowed. Hal is the harbormaster.
 fn broken_rule(user_id: Str, make_edit: fn(edit State)) -> Text {
   before = sample_state()
   role = if user_id == "hal" { Role.staff } else { Role.member }
-  var after = copy before, tx = saved_state.fake_tx(user_id, Moment.epoch(), role.rank())
+  var after = copy before, tx = saved_state.fake_tx(user_id, now(), role.rank())
   make_edit(edit after)
   saved_state.run_rules(before, after, edit tx)
   if tx.broken_rule is some(rule) { "{rule.text()}" } else { "" }
@@ -37,4 +58,33 @@ test "only a harbormaster changes the settings" {
   settings = Settings { name: "Gull Cove", time_zone: "UTC", currency: :usd, terms }
   expect broken_rule("hal", db => db.settings = settings) == ""
   expect broken_rule("ann", db => db.settings = settings).contains("changes the settings")
+}
+
+test "a notice isn't forged, backdated, changed or deleted" {
+  rule = "a notice stays as its owner handed it in"
+  expect broken_rule("ann", db => db.notices.put("2", notice_by("ann"))) == ""
+  expect broken_rule("hal", db => db.notices.put("2", notice_by("ann"))) == rule
+  expect broken_rule("ann", db => db.notices.put("2", notice_by("ann", now() - 1s))) == rule
+  expect broken_rule(each("ann", "hal"), db => db.notices.put("1", notice_by("ann"))) == rule
+  expect broken_rule("hal", db => db.notices.put("1", notice_by("hal", now() - 24h))) == rule
+  expect broken_rule(each("ann", "hal"), db => db.notices.remove("1")) == rule
+}
+
+test "no owner adds or withdraws another's nights" {
+  rule = "no owner adds or withdraws another's nights"
+  expect broken_rule(each("ann", "hal"), db => db.absences.remove((day(3), "1"))) == ""
+  expect broken_rule("bo", db => db.absences.remove((day(3), "1"))) == rule
+  expect broken_rule("bo", db => db.absences.put((day(4), "1"), absence_of("ann"))) == rule
+  expect broken_rule("hal", db => db.absences.put((day(3), "1"), absence_of("bo"))) == rule
+}
+
+test "a night only comes with a new notice" {
+  expect broken_rule("ann", db => db.absences.put((day(4), each("1", "2")), absence_of("ann")))
+    == "a night only comes with a new notice"
+}
+
+test "a night is handed in before it has passed, for its owner's berth" {
+  expect broken_rule("ann", db => force_notice(edit db, "ann", 4)) == ""
+  expect broken_rule("ann", db => force_notice(edit db, "ann", 2)).contains("before it has passed")
+  expect broken_rule("bo", db => force_notice(edit db, "bo", 4)).contains("its owner's berth")
 }

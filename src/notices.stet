@@ -1,0 +1,89 @@
+// An owner hands in the nights that they'll be away, and withdraws those that they won't be.
+import calls
+import time { Date }
+import server/backend { Tx, User }
+import server/private_rows { Private }
+import ../share/horizon { max_days_ahead }
+import ../share/wording
+import ./berths { Berth }
+import ./state { Absence, Remark, Request, State }
+
+pub type Standing = waiting | withdrawn
+
+// `nights` has those from `first` to `last` that are still on the notice.
+pub data Notice {
+  key id: Text,
+  first: Date,
+  last: Date,
+  remark: Text,
+  handed_in_at: Moment,
+  standing: Standing,
+  nights: List<Date>,
+}
+
+pub fn shown(db: State, opened: state.OpenedNotice) -> Notice {
+  Request { first, last, remark, handed_in_at } = opened.notice.request
+  nights = db.nights_of(opened)
+  standing: Standing = if nights.is_empty() { :withdrawn } else { :waiting }
+  Notice { id: opened.id, first, last, remark, handed_in_at, standing, nights }
+}
+
+export query my_berth(user: User, db: State) -> Berth? { berths.shown(db.own_berth(user)) }
+
+// Gives the user's notices in the order of their first nights.
+export query mine(user: User, db: State) -> List<Notice> {
+  db.own_notices(user).map(opened => shown(db, opened)).sorted_by(notice => notice.first)
+}
+
+// Returns the notice's id. If any of its nights is refused, so is the whole notice.
+export mutation hand_in(
+  user: User,
+  edit db: State,
+  edit tx: Tx,
+  first: Date,
+  last: Date,
+  remark: Remark,
+) -> Text {
+  berth = db.own_berth(user) else fail calls.forbidden("The harbormaster hasn't given you a berth.")
+  today = db.today(tx.now)
+  check_length(first, last, today)
+
+  id = tx.new_id()
+  request = Request { first, last, remark, handed_in_at: tx.now }
+  db.notices.insert(id, Private(user.id, state.Notice { request }))
+  for night in first.through(last) {
+    check_is_free(db, user, night, today)
+    db.add_absence(night, id, Absence { owner_id: user.id, berth: berth.name })
+  }
+
+  id
+}
+
+fn check_length(first: Date, last: Date, today: Date) {
+  if last < first {
+    fail calls.invalid("The last night can't be before the first.", field: "last")
+  }
+
+  if time.days_between(today, last) > max_days_ahead {
+    fail calls.invalid("You can hand in nights up to a year ahead.", field: "last")
+  }
+}
+
+fn check_is_free(db: State, user: User, night: Date, today: Date) {
+  if night.day_number() < today.day_number() {
+    fail calls.invalid("{wording.day(night)} has already passed.", field: "first")
+  }
+
+  if db.is_away(user, night) {
+    fail calls.invalid("You've already handed in {wording.day(night)}.")
+  }
+}
+
+// A night that's no longer on the notice is passed over, since that's what the owner wanted.
+export mutation withdraw(user: User, edit db: State, id: Text, nights: List<Date>) {
+  _ = db.own_notice(user, id)
+  if nights.is_empty() { fail calls.invalid("Choose the nights to withdraw.") }
+  for night in nights {
+    if db.has_own_absence(user, night, id) { db.remove_absence(night, id) }
+  }
+}

@@ -1,0 +1,112 @@
+import tasks
+import server/scenarios { TestClient, anonymous, kill, start }
+import ./account { joined }
+import ./berths { owner }
+import ./harbor { march, open_office }
+import ./main { play }
+
+with scenarios
+
+// Hands in some nights in March, and returns the notice's id.
+pub fn away(client: TestClient, first: Int, last: Int) -> Text {
+  client.send(Server.notices.hand_in(march(first), march(last), ""))
+}
+
+// The days of the month that are still on each of someone's notices.
+pub fn days_away(client: TestClient) -> List<List<Int>> {
+  client.send(Server.notices.mine()).map(notice => notice.nights.map(night => Int(night.day)))
+}
+
+test "a notice has each night from its first to its last" {
+  play(() => {
+    ann = owner(open_office(), "Ann", "A1")
+    _ = (away(ann, 5, 7), away(ann, 1, 1))
+    expect days_away(ann) == [[1], [5, 6, 7]]
+  })
+}
+
+test "a notice is refused whole, with the reason" {
+  play(() => {
+    ann = owner(open_office(), "Ann", "A1")
+    _ = away(ann, 5, 7)
+    expect away(ann, 3, 5) fails e and e.message == "You've already handed in March 5."
+    expect away(ann, 9, 8) fails e and e.message == "The last night can't be before the first."
+    for first in [Date.of(2027, 2, 28) else never, Date.of(0, 1, 1) else never] {
+      expect ann.send(Server.notices.hand_in(first, march(2), "")) fails e
+        and e.message.ends_with("has already passed.")
+    }
+
+    expect days_away(ann) == [[5, 6, 7]]
+  })
+}
+
+test "a notice can reach a year ahead, and no further" {
+  play(() => {
+    ann = owner(open_office(), "Ann", "A1")
+    for last in [Date.of(2028, 3, 1) else never, Date.of(9999, 12, 31) else never] {
+      expect ann.send(Server.notices.hand_in(march(1), last, "")) fails e
+        and e.message == "You can hand in nights up to a year ahead."
+    }
+
+    _ = ann.send(Server.notices.hand_in(march(1), Date.of(2028, 2, 29) else never, ""))
+    expect days_away(ann)[0].size == 366
+  })
+}
+
+test "nobody hands in nights without a berth" {
+  play(() => {
+    expect away(anonymous(), 1, 2) fails e and e.kind is :signed_out
+    expect away(joined("Mal"), 1, 2) fails e
+      and e.message == "The harbormaster hasn't given you a berth."
+  })
+}
+
+test "an owner withdraws some nights or all, and can hand them in again" {
+  play(() => {
+    ann = owner(open_office(), "Ann", "A1")
+    id = away(ann, 5, 7)
+    ann.send(Server.notices.withdraw(id, [march(6)]))
+    _ = away(ann, 6, 6)
+    expect days_away(ann) == [[5, 7], [6]]
+
+    // A screen that's out of date still has March 6 on the first notice.
+    ann.send(Server.notices.withdraw(id, [march(5), march(6), march(7)]))
+    expect days_away(ann) == [[], [6]]
+    expect ann.send(Server.notices.mine())[0].standing is :withdrawn
+  })
+}
+
+test "an owner can't withdraw someone else's nights" {
+  play(() => {
+    office = open_office()
+    (ann, bo) = (owner(office, "Ann", "A1"), owner(office, "Bo", "A2"))
+    id = away(ann, 5, 5)
+    expect bo.send(Server.notices.withdraw(id, [march(5)])) fails e and e.kind is :not_found
+    expect days_away(ann) == [[5]] and days_away(bo).is_empty()
+  })
+}
+
+test "of three overlapping notices that are sent at once, one is saved" {
+  play(() => {
+    simulate(only: [], () => {
+      ann = owner(open_office(), "Ann", "A1")
+      replies = tasks.map_index(3, i => {
+        ann.post_call(Server.notices.hand_in(march(1 + i), march(5), ""))
+      })
+
+      expect replies.count(reply => reply.status() == 200) == 1 and days_away(ann).size == 1
+    })
+  })
+}
+
+test "a notice is saved once, even if the server crashes or its disk fails" {
+  play(() => {
+    ann = owner(open_office(), "Ann", "A1")
+    same_call = ann.with_header("idempotency-key", "first-notice")
+    _ = simulate(() => same_call.post_call(Server.notices.hand_in(march(1), march(2), "")))
+    _ = away(same_call, 1, 2)
+    kill()
+    start([])
+    expect days_away(ann) == [[1, 2]]
+  })
+}
