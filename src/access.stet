@@ -42,6 +42,20 @@ pub fn State.own_notices(self, user: User) -> List<OpenedNotice> {
   @notices.all_with_key(it => it.owner, user.id).keys().map(id => @own_notice(user, id))
 }
 
+pub fn State.any_notice(self, _staff: Staff, id: Str) -> OpenedNotice {
+  stored = @notices.get(id) else fail calls.not_found("There's no such notice.")
+  OpenedNotice { id, owner_id: stored.owner, notice: contents(stored) }
+}
+
+// The notices that have a night still to be decided, oldest first.
+pub fn State.waiting_notices(self, staff: Staff) -> List<OpenedNotice> {
+  var ids = Set<Text>()
+  for row in @absences.all_by(it => it.waiting) { ids.add(row.key().1) }
+  ids.keys().sorted().map(id => @any_notice(staff, id))
+}
+
+pub fn may_accept(staff_id: Str, opened: OpenedNotice) -> Bool { staff_id != opened.owner_id }
+
 // ## Absences
 
 // The nights that are still on a notice, in order.

@@ -43,7 +43,7 @@ test "the harbormaster gives a newcomer a berth, changes it and releases it" wit
     tab.type("Berth", "A1")
     tab.type("Boat", "Petrel")
     tab.click("Save")
-    expect tab.texts(css("tbody td"))[..4] == ["A1", "Petrel", "Ann", "Ann@example.com"]
+    expect tab.texts(css("tbody td"))[..4] == ["A1", "Petrel", "Ann", "ann@example.com"]
 
     tab.click("Change berth A1")
     tab.type("Berth", "B2")

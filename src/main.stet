@@ -16,8 +16,13 @@ import ./people
 import ./routes
 import ./state { database }
 
-// Only these can look inside a saved notice.
-claim never uses private_rows.read_as except [state.open_own, state.State.rules]
+// Only these can look inside a saved notice. The first is for its owner, and the second takes
+// `Staff`.
+claim never uses private_rows.read_as except [
+  state.open_own,
+  state.State.any_notice,
+  state.State.rules,
+]
 
 fn main() {
   system.private_file_modes()  // so that this machine's other users can't read what it saves

@@ -8,7 +8,7 @@ import ../share/wording
 import ./berths { Berth }
 import ./state { Absence, Remark, Request, State }
 
-pub type Standing = waiting | withdrawn
+pub type Standing = waiting | accepted | returned | withdrawn
 
 // `nights` has those from `first` to `last` that are still on the notice.
 pub data Notice {
@@ -18,14 +18,21 @@ pub data Notice {
   remark: Text,
   handed_in_at: Moment,
   standing: Standing,
+  reason: Text,  // why it was returned, if it was
   nights: List<Date>,
 }
 
 pub fn shown(db: State, opened: state.OpenedNotice) -> Notice {
   Request { first, last, remark, handed_in_at } = opened.notice.request
   nights = db.nights_of(opened)
-  standing: Standing = if nights.is_empty() { :withdrawn } else { :waiting }
-  Notice { id: opened.id, first, last, remark, handed_in_at, standing, nights }
+  (standing, reason): (Standing, Text) = match opened.notice.decision?.verdict {
+    some(:returned(why)) => (:returned, why)
+    _ if nights.is_empty() => (:withdrawn, "")
+    some(:accepted) => (:accepted, "")
+    none => (:waiting, "")
+  }
+
+  Notice { id: opened.id, first, last, remark, handed_in_at, standing, reason, nights }
 }
 
 export query my_berth(user: User, db: State) -> Berth? { berths.shown(db.own_berth(user)) }

@@ -4,6 +4,7 @@ import server/http
 import ./account
 import ./account_mail
 import ./berths
+import ./decisions
 import ./harbor
 import ./notices
 import ./people
@@ -21,6 +22,7 @@ pub fn config() -> http.Config {
 pub fn add(edit router: backend.Router) {
   account.add_routes(edit router)
   berths.add_routes(edit router)
+  decisions.add_routes(edit router)
   harbor.add_routes(edit router)
   notices.add_routes(edit router)
   people.add_routes(edit router)

@@ -31,6 +31,25 @@ pub State is saved_state.Stored {
     kept_notices = tx.keeps_rule("a notice stays as its owner handed it in", notices_stay)
     proved require kept_notices
 
+    decided_once = notices.all_changes(before.notices, (_, old_row, new_row) => {
+      decision = decision_on(new_row)
+      decision == decision_on(old_row)
+        or (is_staff and decision_on(old_row) is none and decision?.by == tx.user_id)
+    })
+
+    kept_decisions = tx.keeps_rule("a harbormaster decides a notice, once", decided_once)
+    proved require kept_decisions
+
+    not_self_accepted = absences.all_changes(before.absences, (_, old_row, new_row) => {
+      new_row?.is_accepted != true
+        or old_row?.is_accepted == true
+        or (is_staff and new_row?.owner_id != tx.user_id)
+    })
+
+    kept_acceptance =
+      tx.keeps_rule("a harbormaster accepts nights, but not their own", not_self_accepted)
+    proved require kept_acceptance
+
     only_own_nights = absences.all_new_values(
       before.absences,
       it => it.owner_id,
@@ -67,6 +86,8 @@ pub State is saved_state.Stored {
 fn contents(stored: Private<Notice>) -> Notice {
   stored.read(private_rows.read_as(stored.owner)) else panic("that's its owner")
 }
+
+fn decision_on(row: Private<Notice>?) -> Decision? { contents(try row).decision }
 
 // A notice is added by its owner, with the true time, and is never reworded or removed.
 fn keeps_request(old_row: Private<Notice>?, new_row: Private<Notice>?, tx: saved_state.Tx) -> Bool {

@@ -1,6 +1,7 @@
 // What the server saves. rules.stet has the rules that every change has to follow, and access.stet
 // says who may see what.
 part access
+part changes
 part rules
 
 import calls
@@ -46,7 +47,14 @@ pub type Remark = Text where it.char_count() <= 300, "Keep it to 300 characters.
 // What an owner handed in. It never changes, even if some of its nights are withdrawn.
 pub data Request { first: Date, last: Date, remark: Remark, handed_in_at: Moment }
 
-pub data Notice { request: Request }
+pub type Reason = Text
+  where not it.is_blank() and it.char_count() <= 300, "Give a reason of up to 300 characters."
+
+pub type Verdict = accepted | returned(Reason)
+pub data Decision { verdict: Verdict, by: Text, at: Moment }
+
+// `decision` is none while the notice is waiting.
+pub data Notice { request: Request, decision: Decision? = none }
 
 pub data NoticeIndexes { owner: store.Index<Text> }
 
@@ -60,10 +68,11 @@ pub NoticeIndexes is store.Indexes<Text, Private<Notice>> {
 pub type AbsenceKey = (DayNumber, Text)
 
 // One night of a notice.
-pub data Absence { owner_id: Text, berth: BerthName }
+pub data Absence { owner_id: Text, berth: BerthName, is_accepted: Bool = false }
 
 pub data AbsenceIndexes {
   notice: store.Index<Text>,
+  waiting: store.Index<DayNumber>,
   owner: store.Index<(Text, DayNumber)>,
   berth: store.Index<(Text, DayNumber)>,
 }
@@ -72,6 +81,7 @@ pub AbsenceIndexes is store.Indexes<AbsenceKey, Absence> {
   fn add_keys(edit self, key: AbsenceKey, absence: Absence) {
     (night, notice_id) = key
     @notice.add(notice_id)
+    if not absence.is_accepted { @waiting.add(night) }
 
     // Neither an owner nor a berth counts twice in one night.
     @owner.add_unique((absence.owner_id, night))
@@ -108,14 +118,4 @@ pub const store_options: saved_state.Options = saved_state.Options {
 // The date at the harbor, which is also the date of tonight. It's by UTC until a zone is chosen.
 pub fn State.today(self, now: Moment) -> Date {
   tzdata.load(@settings?.time_zone else "UTC")?.to_local(now).date else time.date(now)
-}
-
-// ## Changing absences
-
-pub fn State.add_absence(edit self, night: Date, notice_id: Str, take absence: Absence) {
-  @absences.insert((night.day_number(), notice_id), absence)
-}
-
-pub fn State.remove_absence(edit self, night: Date, notice_id: Str) {
-  @absences.remove((night.day_number(), notice_id))
 }

@@ -10,12 +10,15 @@ fn day(of_march: Int) -> DayNumber { march(of_march).day_number() }
 // It's March 3.
 fn now() -> Moment { march(3).start_of_day() + 9h }
 
-// Ann has berth A1, and has handed in March 3.
+// Ann has berth A1, and has handed in March 3. Her earlier notice, for March 1, was accepted.
 fn sample_state() -> State {
   var sample = State {}
   sample.berths.insert("ann", petrel)
   sample.notices.insert("1", notice_by("ann", now() - 24h))
   sample.absences.insert((day(3), "1"), absence_of("ann"))
+  sample.notices.insert("0", notice_by("ann", now() - 72h))
+  decide(edit sample, "0", "hal", :accepted)
+  sample.absences.insert((day(1), "0"), Absence { ..absence_of("ann"), is_accepted: true })
   sample
 }
 
@@ -87,4 +90,27 @@ test "a night is handed in before it has passed, for its owner's berth" {
   expect broken_rule("ann", db => force_notice(edit db, "ann", 4)) == ""
   expect broken_rule("ann", db => force_notice(edit db, "ann", 2)).contains("before it has passed")
   expect broken_rule("bo", db => force_notice(edit db, "bo", 4)).contains("its owner's berth")
+}
+
+fn decide(edit db: State, id: Str, by: Str, verdict: Verdict) {
+  stored = db.notices.get(id) else panic("the sample has that notice")
+  decision = Decision { verdict, by, at: now() }
+  db.notices.put(id, Private(stored.owner, Notice { ..contents(stored), decision }))
+}
+
+test "a harbormaster decides a notice, once" {
+  rule = "a harbormaster decides a notice, once"
+  expect broken_rule("hal", db => decide(edit db, "1", "hal", :accepted)) == ""
+  expect broken_rule("hal", db => decide(edit db, "1", "bo", :accepted)) == rule
+  expect broken_rule("ann", db => decide(edit db, "1", "ann", :accepted)) == rule
+  expect broken_rule("hal", db => decide(edit db, "0", "hal", :returned("No."))) == rule
+}
+
+test "a harbormaster accepts nights, but not their own" {
+  rule = "a harbormaster accepts nights, but not their own"
+  anns = Absence { ..absence_of("ann"), is_accepted: true }
+  hals = Absence { owner_id: "hal", berth: "A9", is_accepted: true }
+  expect broken_rule("hal", db => db.absences.put((day(3), "1"), anns)) == ""
+  expect broken_rule("ann", db => db.absences.put((day(3), "1"), anns)) == rule
+  expect broken_rule("hal", db => db.absences.put((day(3), "2"), hals)) == rule
 }

@@ -1,0 +1,59 @@
+// The harbormaster accepts a notice, or returns it with a reason.
+import calls { Seen }
+import server/backend { Staff, Tx }
+import ./account
+import ./notices { Notice }
+import ./state { Decision, OpenedNotice, Reason, State, Verdict }
+
+// `berth` is the one that would be vacated.
+pub data WaitingNotice { notice: Notice, owner: Text, berth: Text, may_accept: Bool }
+
+// Gives the oldest first.
+export query waiting(staff: Staff, db: State) -> List<WaitingNotice> {
+  db.waiting_notices(staff).map(opened => WaitingNotice {
+    notice: notices.shown(db, opened),
+    owner: account.name_of(db, opened.owner_id),
+    berth: db.berth_of(staff, opened.owner_id)?.name else "",
+    may_accept: state.may_accept(staff.id, opened),
+  })
+}
+
+export mutation accept(staff: Staff, edit db: State, edit tx: Tx, seen: Seen<Notice>) {
+  opened = undecided(db, staff, seen)
+  if not state.may_accept(tx.user_id, opened) {
+    fail calls.forbidden("Another harbormaster has to accept your own notice.")
+  }
+
+  decide(edit db, tx, opened, :accepted)
+  db.accept_absences(opened)
+}
+
+export mutation send_back(
+  staff: Staff,
+  edit db: State,
+  edit tx: Tx,
+  seen: Seen<Notice>,
+  reason: Reason,
+) {
+  opened = undecided(db, staff, seen)
+  decide(edit db, tx, opened, :returned(reason))
+  db.remove_waiting_absences(opened)
+}
+
+// Returns the notice if it's still waiting, and is as the harbormaster saw it.
+fn undecided(db: State, staff: Staff, seen: Seen<Notice>) -> OpenedNotice {
+  opened = db.any_notice(staff, seen.value.id)
+  if opened.notice.decision is some(decision) {
+    fail calls.invalid("{account.name_of(db, decision.by)} has already answered this notice.")
+  }
+
+  current = notices.shown(db, opened)
+  if current.nights.is_empty() { fail calls.invalid("This notice has been withdrawn.") }
+  seen.check_unchanged(current, "Some of these nights have just been withdrawn. Have another look.")
+  opened
+}
+
+fn decide(edit db: State, tx: Tx, opened: OpenedNotice, verdict: Verdict) {
+  decision = Decision { verdict, by: tx.user_id, at: tx.now }
+  db.put_notice(opened, state.Notice { ..opened.notice, decision })
+}

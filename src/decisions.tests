@@ -1,0 +1,91 @@
+import tasks
+import server/scenarios { TestClient }
+import ./berths { owner }
+import ./harbor { march, open_office }
+import ./main { play }
+import ./notices { away, days_away }
+import ./people { invited }
+
+with scenarios
+
+pub fn oldest_waiting(office: TestClient) -> Seen<Notice> {
+  Seen.of(office.send(Server.decisions.waiting())[0].notice)
+}
+
+pub fn accept_all(office: TestClient) {
+  for waiting in office.send(Server.decisions.waiting()) {
+    office.send(Server.decisions.accept(Seen.of(waiting.notice)))
+  }
+}
+
+test "notices wait in the order that they came, until they're accepted or returned" {
+  play(() => {
+    office = open_office()
+    (ann, bo) = (owner(office, "Ann", "A1"), owner(office, "Bo", "A2"))
+    _ = (away(bo, 8, 9), away(ann, 2, 3))
+    expect office.send(Server.decisions.waiting()).map(it => it.owner) == ["Bo", "Ann"]
+
+    office.send(Server.decisions.send_back(oldest_waiting(office), "We're dredging."))
+    office.send(Server.decisions.accept(oldest_waiting(office)))
+    expect office.send(Server.decisions.waiting()).is_empty()
+    expect ann.send(Server.notices.mine())[0].standing is :accepted and days_away(ann) == [[2, 3]]
+    returned = bo.send(Server.notices.mine())[0]
+    expect returned.standing is :returned and returned.reason == "We're dredging."
+
+    // A returned notice frees its nights.
+    _ = away(bo, 8, 9)
+    expect days_away(bo) == [[], [8, 9]]
+  })
+}
+
+test "a notice isn't decided from a screen that's out of date" {
+  play(() => {
+    office = open_office()
+    ann = owner(office, "Ann", "A1")
+    id = away(ann, 2, 3)
+    seen = oldest_waiting(office)
+    ann.send(Server.notices.withdraw(id, [march(2)]))
+    expect office.send(Server.decisions.accept(seen)) fails e and e.code == "changed_elsewhere"
+    ann.send(Server.notices.withdraw(id, [march(3)]))
+    expect office.send(Server.decisions.send_back(seen, "No.")) fails e
+      and e.message == "This notice has been withdrawn."
+    expect office.send(Server.decisions.waiting()).is_empty()
+  })
+}
+
+test "when one harbormaster accepts as another returns, one of them decides" {
+  play(() => {
+    simulate(only: [], () => {
+      (office, (hal, _)) = (open_office(), invited("Hal", :staff))
+      ann = owner(office, "Ann", "A1")
+      _ = away(ann, 2, 3)
+      seen = oldest_waiting(office)
+      replies = tasks.map_index(2, i => match i {
+        0 => office.post_call(Server.decisions.accept(seen))
+        else => hal.post_call(Server.decisions.send_back(seen, "No."))
+      })
+
+      if replies[0].status() == 200 {
+        expect replies[1].contains("Admin has already answered") and days_away(ann) == [[2, 3]]
+      } else {
+        expect replies[0].contains("Hal has already answered") and days_away(ann) == [[]]
+      }
+    })
+  })
+}
+
+test "nobody accepts their own notice, and an owner decides nothing" {
+  play(() => {
+    (office, (hal, hal_id)) = (open_office(), invited("Hal", :staff))
+    berth = berths.Berth { name: "A1", boat: "Pilot" }
+    _ = office.send(Server.berths.assign(hal_id, calls.Edit.of(none, berth)))
+    _ = away(hal, 2, 3)
+    (seen, bo) = (oldest_waiting(hal), owner(office, "Bo", "A2"))
+    expect not hal.send(Server.decisions.waiting())[0].may_accept
+    expect hal.send(Server.decisions.accept(seen)) fails e
+      and e.message == "Another harbormaster has to accept your own notice."
+    expect bo.send(Server.decisions.accept(seen)) fails e and e.kind is :forbidden
+    expect bo.send(Server.decisions.send_back(seen, "No.")) fails e and e.kind is :forbidden
+    office.send(Server.decisions.accept(seen))
+  })
+}
