@@ -70,3 +70,28 @@ pub fn State.is_away(self, user: User, night: Date) -> Bool {
 pub fn State.has_own_absence(self, user: User, night: Date, notice_id: Str) -> Bool {
   @absences.get((night.day_number(), notice_id))?.owner_id == user.id
 }
+
+// Gives each absence with its notice's id, and the earliest notice first.
+pub fn State.absences_on(self, _staff: Staff, night: Date) -> List<(Text, Absence)> {
+  @absences.all().under(night.day_number()).map(row => (row.key().1, row.value()))
+}
+
+pub fn State.waiting_count(self, _staff: Staff, night: Date) -> Int {
+  @absences.count_by(it => it.waiting, night.day_number())
+}
+
+// ## Nights
+
+// Any owner can find out that a night is closed.
+pub fn State.is_recorded(self, date: Date) -> Bool { @nights.has(date.day_number()) }
+
+pub fn State.night(self, _staff: Staff, date: Date) -> Night? { @nights.get(date.day_number()) }
+
+// Returns none if the night isn't recorded.
+pub fn State.tally(self, _staff: Staff, date: Date) -> Tally? { @tally_of(date.day_number()) }
+
+// All of a recorded night's absences are accepted, since none may be waiting when it's recorded.
+fn State.tally_of(self, night: DayNumber) -> Tally? {
+  entry = (try @nights.get(night)).entry
+  Tally { terms: entry.terms, visitors: entry.visitors, vacated: @absences.count_under(night) }
+}

@@ -17,13 +17,26 @@ pub fn State.remove_absence(edit self, night: Date, notice_id: Str) {
 pub fn State.accept_absences(edit self, opened: OpenedNotice) {
   for key in @absences.all_with_key(it => it.notice, opened.id).keys() {
     absence = @absences.get(key) else continue
+    @expect_open(key)
     if absence.owner_id != opened.owner_id { panic("a notice's nights are its owner's") }
     @absences.put(key, Absence { ..absence, is_accepted: true })
   }
 }
 
-pub fn State.remove_waiting_absences(edit self, opened: OpenedNotice) {
+pub fn State.remove_absences(edit self, opened: OpenedNotice) {
   for key in @absences.all_with_key(it => it.notice, opened.id).keys() {
-    if @absences.get(key)?.is_accepted == false { @absences.remove(key) }
+    @expect_open(key)
+    @absences.remove(key)
   }
+}
+
+// This is for the nights of a notice that's being decided.
+fn State.expect_open(self, key: AbsenceKey) {
+  if @nights.has(key.0) {
+    panic("a night isn't recorded while a notice for it is waiting")
+  }
+}
+
+pub fn State.put_night(edit self, date: Date, take night: Night) {
+  @nights.put(date.day_number(), night)
 }

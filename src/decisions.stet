@@ -37,7 +37,7 @@ export mutation send_back(
 ) {
   opened = undecided(db, staff, seen)
   decide(edit db, tx, opened, :returned(reason))
-  db.remove_waiting_absences(opened)
+  db.remove_absences(opened)
 }
 
 // Returns the notice if it's still waiting, and is as the harbormaster saw it.

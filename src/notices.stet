@@ -81,8 +81,15 @@ fn check_is_free(db: State, user: User, night: Date, today: Date) {
     fail calls.invalid("{wording.day(night)} has already passed.", field: "first")
   }
 
+  check_is_open(db, night)
   if db.is_away(user, night) {
     fail calls.invalid("You've already handed in {wording.day(night)}.")
+  }
+}
+
+pub fn check_is_open(db: State, night: Date) {
+  if db.is_recorded(night) {
+    fail calls.invalid("{wording.day(night)} is closed, since its visitors have been recorded.")
   }
 }
 
@@ -91,6 +98,8 @@ export mutation withdraw(user: User, edit db: State, id: Text, nights: List<Date
   _ = db.own_notice(user, id)
   if nights.is_empty() { fail calls.invalid("Choose the nights to withdraw.") }
   for night in nights {
-    if db.has_own_absence(user, night, id) { db.remove_absence(night, id) }
+    if not db.has_own_absence(user, night, id) { continue }
+    check_is_open(db, night)
+    db.remove_absence(night, id)
   }
 }

@@ -6,6 +6,7 @@ import ./account_mail
 import ./berths
 import ./decisions
 import ./harbor
+import ./nights
 import ./notices
 import ./people
 import ./reset
@@ -24,6 +25,7 @@ pub fn add(edit router: backend.Router) {
   berths.add_routes(edit router)
   decisions.add_routes(edit router)
   harbor.add_routes(edit router)
+  nights.add_routes(edit router)
   notices.add_routes(edit router)
   people.add_routes(edit router)
   reset.add_routes(edit router)

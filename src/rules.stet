@@ -10,7 +10,7 @@ pub State is saved_state.Stored {
 
   fn rules(before: State, after: State, edit tx: saved_state.Tx) {
     // A new table won't compile until it's listed here.
-    State { settings, names, berths, notices, absences } = after
+    State { settings, names, berths, notices, absences, nights } = after
     is_staff = tx.role >= Role.staff.rank()
 
     only_own_name = names.all_changes(before.names, (member_id, _, _) => member_id == tx.user_id)
@@ -80,6 +80,26 @@ pub State is saved_state.Stored {
     )
     kept_own_berth = tx.keeps_rule("a night is for its owner's berth", own_berth)
     proved require kept_own_berth
+
+    stays_closed =
+      absences.all_changes(before.absences, (key, _, _) => not before.nights.has(key.0))
+    kept_closed = tx.keeps_rule("who was away can't change once a night is recorded", stays_closed)
+    proved require kept_closed
+
+    is_ready = nights.all_changes(before.nights, (night, old_row, _) => {
+      old_row is not none or (night <= today and absences.count_by(it => it.waiting, night) == 0)
+    })
+
+    kept_ready = tx.keeps_rule("a night isn't recorded early, or while a notice waits", is_ready)
+    proved require kept_ready
+
+    is_signed = nights.all_changes(before.nights, (_, old_row, new_row) => {
+      night = new_row else return false
+      is_staff and night.entry.by == tx.user_id and night.replaced == (old_row?.entries() else [])
+    })
+
+    kept_entries = tx.keeps_rule("a harbormaster signs each entry, and none is lost", is_signed)
+    proved require kept_entries
   }
 }
 

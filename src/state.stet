@@ -14,7 +14,7 @@ import server/private_rows { Private }
 import server/saved_state
 import server/store
 import ../share/currency { Currency }
-import ../share/rebate { Terms }
+import ../share/rebate { Boats, Tally, Terms }
 import ./roles { Role }
 
 // A form shows the message that follows each `where`.
@@ -89,6 +89,15 @@ pub AbsenceIndexes is store.Indexes<AbsenceKey, Absence> {
   }
 }
 
+// An entry keeps the terms of its day, so that new ones don't change what has been earned.
+pub data Entry { visitors: Boats, terms: Terms, by: Text, at: Moment }
+
+// A night whose visitors have been recorded. `replaced` has the entries that were corrected. Shares
+// aren't saved, but worked out from this and the night's absences, so they can't disagree.
+pub data Night { entry: Entry, replaced: List<Entry> = [] }
+
+pub fn Night.entries(self) -> List<Entry> { @replaced + [@entry] }
+
 pub type State {
   pub settings: Settings? = none,  // none until a harbormaster has set the harbor up
   pub names: store.Table<Text, UserName> = store.Table(),  // by user id
@@ -98,6 +107,7 @@ pub type State {
   // Who is away when would interest a burglar. `Private` doesn't hide a row's key or its owner, so
   // this field is private instead, and other modules read it through access.stet.
   absences: store.Table<AbsenceKey, Absence, store.InMemory, AbsenceIndexes> = store.Table(),
+  nights: store.Table<DayNumber, Night> = store.Table(),
 }
 
 pub State is store.Tables

@@ -10,7 +10,8 @@ fn day(of_march: Int) -> DayNumber { march(of_march).day_number() }
 // It's March 3.
 fn now() -> Moment { march(3).start_of_day() + 9h }
 
-// Ann has berth A1, and has handed in March 3. Her earlier notice, for March 1, was accepted.
+// Ann has berth A1, and has handed in March 3. Her earlier notice, for March 1, was accepted, and
+// that night is recorded.
 fn sample_state() -> State {
   var sample = State {}
   sample.berths.insert("ann", petrel)
@@ -19,6 +20,7 @@ fn sample_state() -> State {
   sample.notices.insert("0", notice_by("ann", now() - 72h))
   decide(edit sample, "0", "hal", :accepted)
   sample.absences.insert((day(1), "0"), Absence { ..absence_of("ann"), is_accepted: true })
+  sample.nights.insert(day(1), Night { entry: entry_by("hal", 9) })
   sample
 }
 
@@ -26,6 +28,8 @@ fn notice_by(owner_id: Str, handed_in_at: Moment = now()) -> Private<Notice> {
   request = Request { first: march(1), last: march(9), remark: "", handed_in_at }
   Private(owner_id, Notice { request })
 }
+
+fn entry_by(by: Str, visitors: Boats) -> Entry { Entry { visitors, terms, by, at: now() } }
 
 fn absence_of(owner_id: Str) -> Absence { Absence { owner_id, berth: "A1" } }
 
@@ -113,4 +117,27 @@ test "a harbormaster accepts nights, but not their own" {
   expect broken_rule("hal", db => db.absences.put((day(3), "1"), anns)) == ""
   expect broken_rule("ann", db => db.absences.put((day(3), "1"), anns)) == rule
   expect broken_rule("hal", db => db.absences.put((day(3), "2"), hals)) == rule
+}
+
+test "who was away can't change once a night is recorded" {
+  rule = "who was away can't change once a night is recorded"
+  expect broken_rule(each("ann", "hal"), db => db.absences.remove((day(1), "0"))) == rule
+  expect broken_rule("hal", db => db.absences.put((day(1), "0"), absence_of("ann"))) == rule
+}
+
+test "a night isn't recorded early, or while a notice waits" {
+  night = Night { entry: entry_by("hal", 9) }
+  expect broken_rule("hal", db => db.nights.put(day(2), night)) == ""
+  expect broken_rule("hal", db => db.nights.put(day(each(3, 4)), night))
+    == "a night isn't recorded early, or while a notice waits"
+}
+
+test "a harbormaster signs each entry, and none is lost" {
+  rule = "a harbormaster signs each entry, and none is lost"
+  corrected = Night { entry: entry_by("hal", 2), replaced: [entry_by("hal", 9)] }
+  expect broken_rule("hal", db => db.nights.put(day(1), corrected)) == ""
+  expect broken_rule("hal", db => db.nights.put(day(1), Night { entry: corrected.entry })) == rule
+  expect broken_rule("hal", db => db.nights.remove(day(1))) == rule
+  anns = Night { entry: entry_by("ann", 99) }
+  expect broken_rule(each("ann", "hal"), db => db.nights.put(day(2), anns)) == rule
 }

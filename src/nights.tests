@@ -1,0 +1,137 @@
+import tasks
+import server/scenarios { TestClient, kill, start, wait }
+import ./account { signed_in }
+import ./berths { owner }
+import ./decisions { accept_all }
+import ./harbor { march, open_office, set_terms, usual_terms }
+import ./main { play }
+import ./notices { away, days_away }
+
+with scenarios
+
+pub fn record_visitors(office: TestClient, day: Int, visitors: Boats) {
+  office.send(Server.nights.record(march(day), visitors))
+}
+
+// Each owner's share of a night in March, as in "Ann 6.67".
+pub fn shares_on(office: TestClient, day: Int) -> List<Text> {
+  office.send(Server.nights.sheet(march(day))).away.map(it => "{it.owner} {it.share else 0.00}")
+}
+
+fn version(day: Int, entry_count: Int) -> Seen<Version> {
+  Seen.of(Version { date: march(day), entry_count })
+}
+
+test "leftover cents follow the order of handing in, and not of accepting, names or first nights" {
+  play(() => {
+    office = open_office()
+    (ann, bo, cy) =
+      (owner(office, "Ann", "A1"), owner(office, "Bo", "A2"), owner(office, "Cy", "A3"))
+    _ = away(cy, 2, 2)
+    kill()
+    start([])
+    _ = (away(ann, 1, 2), away(bo, 1, 3))
+    for waiting in office.send(Server.decisions.waiting()).reversed() {
+      office.send(Server.decisions.accept(Seen.of(waiting.notice)))
+    }
+
+    wait(24h)
+    record_visitors(office, 2, 8)
+    expect shares_on(office, 2) == ["Cy 13.34", "Ann 13.33", "Bo 13.33"]
+  })
+}
+
+test "a night that's withdrawn and handed in again goes to the back of the queue" {
+  play(() => {
+    office = open_office()
+    (ann, bo, cy) =
+      (owner(office, "Ann", "A1"), owner(office, "Bo", "A2"), owner(office, "Cy", "A3"))
+    (anns, _, _) = (away(ann, 1, 2), away(bo, 1, 1), away(cy, 1, 1))
+    ann.send(Server.notices.withdraw(anns, [march(1)]))
+    _ = away(ann, 1, 1)
+    accept_all(office)
+    record_visitors(office, 1, 7)
+    expect shares_on(office, 1) == ["Bo 6.67", "Cy 6.67", "Ann 6.66"]
+  })
+}
+
+test "a recorded night can't be added or withdrawn, but the notice's other nights can" {
+  play(() => {
+    office = open_office()
+    (ann, bo) = (owner(office, "Ann", "A1"), owner(office, "Bo", "A2"))
+    id = away(ann, 1, 3)
+    accept_all(office)
+    record_visitors(office, 1, each(0, 9))
+
+    closed = "March 1 is closed, since its visitors have been recorded."
+    expect away(bo, 1, 2) fails e and e.message == closed
+    expect ann.send(Server.notices.withdraw(id, [march(2), march(1)])) fails e
+      and e.message == closed
+    expect days_away(ann) == [[1, 2, 3]] and days_away(bo).is_empty()
+
+    // March 2 has passed, but it hasn't been recorded.
+    wait(48h)
+    ann.send(Server.notices.withdraw(id, [march(2)]))
+    expect days_away(ann) == [[1, 3]]
+  })
+}
+
+test "a night isn't recorded without terms, early, past a waiting notice, twice or by an owner" {
+  play(() => {
+    office = signed_in("admin")
+    expect record_visitors(office, 1, 9) fails e and e.message.ends_with("in Settings.")
+    set_terms(office, usual_terms)
+    expect record_visitors(office, 2, 9) fails e and e.message == "March 2 hasn't come yet."
+
+    ann = owner(office, "Ann", "A1")
+    _ = away(ann, 1, 1)
+    expect record_visitors(office, 1, 9) fails e and e.message.starts_with("First accept or return")
+    accept_all(office)
+    expect record_visitors(ann, 1, 99) fails e and e.kind is :forbidden
+    record_visitors(office, 1, 9)
+    expect record_visitors(office, 1, 2) fails e
+      and e.message == "Admin has already recorded March 1."
+    expect shares_on(office, 1) == ["Ann 20.00"]
+  })
+}
+
+test "when an owner withdraws a night as it's recorded, they get a share only if they were refused" {
+  play(() => {
+    simulate(only: [], () => {
+      office = open_office()
+      (ann, bo) = (owner(office, "Ann", "A1"), owner(office, "Bo", "A2"))
+      (id, _) = (away(ann, 1, 1), away(bo, 1, 1))
+      accept_all(office)
+      replies = tasks.map_index(2, i => match i {
+        0 => ann.post_call(Server.notices.withdraw(id, [march(1)]))
+        else => office.post_call(Server.nights.record(march(1), 7))
+      })
+
+      was_withdrawn = replies[0].status() == 200
+      expected: List<Text> = if was_withdrawn { ["Bo 20.00"] } else { ["Ann 10.00", "Bo 10.00"] }
+      expect shares_on(office, 1) == expected
+    })
+  })
+}
+
+test "new terms leave a recorded night alone, until a correction asks for them" {
+  play(() => {
+    office = open_office()
+    (ann, bo) = (owner(office, "Ann", "A1"), owner(office, "Bo", "A2"))
+    _ = (away(ann, 1, 1), away(bo, 1, 1))
+    accept_all(office)
+    record_visitors(office, 1, 7)
+    set_terms(office, Terms { capacity: 2, fee: 90.00, owners_percent: 100 })
+    expect shares_on(office, 1) == ["Ann 10.00", "Bo 10.00"]
+
+    office.send(Server.nights.correct(version(1, 1), 8, false))
+    expect shares_on(office, 1) == ["Ann 20.00", "Bo 20.00"]
+    expect office.send(Server.nights.correct(version(1, 1), 0, false)) fails e
+      and e.code == "changed_elsewhere"
+    office.send(Server.nights.correct(version(1, 2), 3, true))
+    expect shares_on(office, 1) == ["Ann 45.00", "Bo 45.00"]
+    expect office.send(Server.nights.sheet(march(1))).entries.map(it => it.visitors) == [7, 8, 3]
+    expect office.send(Server.nights.correct(version(2, 0), 3, false)) fails e
+      and e.message == "March 2 isn't recorded yet."
+  })
+}
