@@ -41,12 +41,12 @@ export mutation assign(
     fail calls.invalid("Berth {berth.name} is already {account.name_of(db, holder_id)}'s.")
   }
 
-  db.berths.put(owner_id, state.Berth { name: berth.name, boat: berth.boat })
+  db.move_berth(owner_id, state.Berth { name: berth.name, boat: berth.boat }, tx.now)
   berth
 }
 
-export mutation release(staff: Staff, edit db: State, seen: Seen<Tenancy>) {
+export mutation release(staff: Staff, edit db: State, edit tx: Tx, seen: Seen<Tenancy>) {
   owner_id = seen.value.owner_id
   seen.check_unchanged(Tenancy { owner_id, berth: shown(db.berth_of(staff, owner_id)) })
-  db.berths.remove(owner_id)
+  db.release_berth(owner_id, tx.now)
 }

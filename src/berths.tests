@@ -1,7 +1,11 @@
 import test_tabs { css }
-import server/scenarios { TestClient }
+import server/scenarios { TestClient, wait }
 import ./account { joined, signed_in }
+import ./decisions { accept_all }
+import ./harbor { march, open_office }
 import ./main { play }
+import ./nights { record_visitors, shares_on }
+import ./notices { away, days_away }
 import ./people { id_of }
 
 with scenarios
@@ -31,6 +35,40 @@ test "a berth can't be given to nobody, or taken by an owner" {
     expect office.send(Server.berths.assign("nobody", change)) fails e and e.kind is :not_found
     expect ann.send(Server.berths.assign(id_of(office, "Ann"), change)) fails e
       and e.kind is :forbidden
+  })
+}
+
+fn vacated_on(office: TestClient, day: Int) -> List<Text> {
+  office.send(Server.nights.sheet(march(day))).away.map(it => "{it.owner} {it.berth}")
+}
+
+test "an owner's coming nights move with them to another berth" {
+  play(() => {
+    office = open_office()
+    _ = away(owner(office, "Ann", "A1"), 1, 2)
+    wait(24h)
+    (a1, b2) = (Berth { name: "A1", boat: "Ann's Boat" }, Berth { name: "B2", boat: "Ann's Boat" })
+    _ = office.send(Server.berths.assign(id_of(office, "Ann"), Edit<Berth?>.of(a1, b2)))
+    _ = away(owner(office, "Bo", "A1"), 2, 2)
+    expect vacated_on(office, 1) == ["Ann A1"] and vacated_on(office, 2) == ["Ann B2", "Bo A1"]
+  })
+}
+
+test "a berth that changes hands isn't counted twice, and its last owner keeps what they earned" {
+  play(() => {
+    office = open_office()
+    ann = owner(office, "Ann", "A1")
+    _ = away(ann, 1, 4)
+    accept_all(office)
+    wait(24h)
+    record_visitors(office, 2, 7)
+    berth = Berth { name: "A1", boat: "Ann's Boat" }
+    office.send(Server.berths.release(Seen.of(Tenancy { owner_id: id_of(office, "Ann"), berth })))
+    _ = away(owner(office, "Bo", "A1"), 3, 3)
+
+    expect days_away(ann) == [[1, 2]] and vacated_on(office, 3) == ["Bo A1"]
+    expect shares_on(office, 2) == ["Ann 20.00"]
+    expect away(ann, 5, 5) fails e and e.kind is :forbidden
   })
 }
 

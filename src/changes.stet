@@ -37,6 +37,32 @@ fn State.expect_open(self, key: AbsenceKey) {
   }
 }
 
+// An owner's berth is empty when they're away, whichever berth that is by then.
+pub fn State.move_berth(edit self, owner_id: Str, berth: Berth, now: Moment) {
+  @berths.put(owner_id, berth)
+  for key in @coming_absences(owner_id, now) {
+    if @absences.get(key) is some(absence)
+        and absence.owner_id == owner_id
+        and not @nights.has(key.0) {
+      @absences.put(key, Absence { ..absence, berth: berth.name })
+    }
+  }
+}
+
+// The berth's next owner may hand in the same nights, so the last one's have to go.
+pub fn State.release_berth(edit self, owner_id: Str, now: Moment) {
+  @berths.remove(owner_id)
+  for key in @coming_absences(owner_id, now) {
+    if not @nights.has(key.0) { @absences.remove(key) }
+  }
+}
+
+// An owner's absences from tonight on.
+fn State.coming_absences(self, owner_id: Text, now: Moment) -> List<AbsenceKey> {
+  tonight = @today(now).day_number()
+  @absences.all_by(it => it.owner).under(owner_id).keys().filter(key => key.0 >= tonight)
+}
+
 pub fn State.put_night(edit self, date: Date, take night: Night) {
   @nights.put(date.day_number(), night)
 }

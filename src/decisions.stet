@@ -1,5 +1,6 @@
 // The harbormaster accepts a notice, or returns it with a reason.
 import calls { Seen }
+import time { Date }
 import server/backend { Staff, Tx }
 import ./account
 import ./notices { Notice }
@@ -38,6 +39,20 @@ export mutation send_back(
   opened = undecided(db, staff, seen)
   decide(edit db, tx, opened, :returned(reason))
   db.remove_absences(opened)
+}
+
+// Takes one night off an accepted notice, for a boat that's found in its berth.
+export mutation strike(staff: Staff, edit db: State, notice_id: Text, night: Date) {
+  opened = db.any_notice(staff, notice_id)
+  notices.check_is_open(db, night)
+  if not db.nights_of(opened).has(night) {
+    fail calls.invalid("That night is no longer on the notice.")
+  }
+
+  if opened.notice.decision is none { fail calls.invalid("First accept or return the notice.") }
+
+  db.remove_absence(night, notice_id)
+  db.put_notice(opened, state.Notice { ..opened.notice, struck: opened.notice.struck + [night] })
 }
 
 // Returns the notice if it's still waiting, and is as the harbormaster saw it.

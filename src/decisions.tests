@@ -3,6 +3,7 @@ import server/scenarios { TestClient }
 import ./berths { owner }
 import ./harbor { march, open_office }
 import ./main { play }
+import ./nights { record_visitors, shares_on }
 import ./notices { away, days_away }
 import ./people { invited }
 
@@ -87,5 +88,25 @@ test "nobody accepts their own notice, and an owner decides nothing" {
     expect bo.send(Server.decisions.accept(seen)) fails e and e.kind is :forbidden
     expect bo.send(Server.decisions.send_back(seen, "No.")) fails e and e.kind is :forbidden
     office.send(Server.decisions.accept(seen))
+  })
+}
+
+test "a boat that's found in its berth loses that night, and keeps the others" {
+  play(() => {
+    office = open_office()
+    (ann, bo) = (owner(office, "Ann", "A1"), owner(office, "Bo", "A2"))
+    (anns, bos) = (away(ann, 1, 2), away(bo, 1, 1))
+    striking = Server.decisions.strike(anns, march(1))
+    expect office.send(striking) fails e and e.message == "First accept or return the notice."
+    accept_all(office)
+    expect bo.send(striking) fails e and e.kind is :forbidden
+    office.send(striking)
+    expect office.send(striking) fails e and e.message == "That night is no longer on the notice."
+    expect days_away(ann) == [[2]] and ann.send(Server.notices.mine())[0].struck == [march(1)]
+
+    record_visitors(office, 1, 7)
+    expect office.send(Server.decisions.strike(bos, march(1))) fails e
+      and e.message.starts_with("March 1 is closed")
+    expect shares_on(office, 1) == ["Bo 20.00"]
   })
 }

@@ -20,19 +20,20 @@ pub data Notice {
   standing: Standing,
   reason: Text,  // why it was returned, if it was
   nights: List<Date>,
+  struck: List<Date>,
 }
 
 pub fn shown(db: State, opened: state.OpenedNotice) -> Notice {
   Request { first, last, remark, handed_in_at } = opened.notice.request
-  nights = db.nights_of(opened)
+  (nights, struck) = (db.nights_of(opened), opened.notice.struck.sorted())
   (standing, reason): (Standing, Text) = match opened.notice.decision?.verdict {
     some(:returned(why)) => (:returned, why)
-    _ if nights.is_empty() => (:withdrawn, "")
+    _ if nights.is_empty() and struck.is_empty() => (:withdrawn, "")
     some(:accepted) => (:accepted, "")
     none => (:waiting, "")
   }
 
-  Notice { id: opened.id, first, last, remark, handed_in_at, standing, reason, nights }
+  Notice { id: opened.id, first, last, remark, handed_in_at, standing, reason, nights, struck }
 }
 
 export query my_berth(user: User, db: State) -> Berth? { berths.shown(db.own_berth(user)) }

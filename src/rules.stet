@@ -109,10 +109,13 @@ fn contents(stored: Private<Notice>) -> Notice {
 
 fn decision_on(row: Private<Notice>?) -> Decision? { contents(try row).decision }
 
-// A notice is added by its owner, with the true time, and is never reworded or removed.
+// A notice is added by its owner, with the true time, and is never reworded or removed. Only a
+// harbormaster adds to it.
 fn keeps_request(old_row: Private<Notice>?, new_row: Private<Notice>?, tx: saved_state.Tx) -> Bool {
   stored = new_row else return false
   request = contents(stored).request
   earlier = old_row else return stored.owner == tx.user_id and request.handed_in_at == tx.now
-  stored.owner == earlier.owner and request == contents(earlier).request
+  tx.role >= Role.staff.rank()
+    and stored.owner == earlier.owner
+    and request == contents(earlier).request
 }

@@ -53,8 +53,9 @@ pub type Reason = Text
 pub type Verdict = accepted | returned(Reason)
 pub data Decision { verdict: Verdict, by: Text, at: Moment }
 
-// `decision` is none while the notice is waiting.
-pub data Notice { request: Request, decision: Decision? = none }
+// `decision` is none while the notice is waiting. `struck` has the nights that the harbormaster
+// has taken off it since, because the berth wasn't empty after all.
+pub data Notice { request: Request, decision: Decision? = none, struck: List<Date> = [] }
 
 pub data NoticeIndexes { owner: store.Index<Text> }
 

@@ -106,7 +106,8 @@ test "a harbormaster decides a notice, once" {
   rule = "a harbormaster decides a notice, once"
   expect broken_rule("hal", db => decide(edit db, "1", "hal", :accepted)) == ""
   expect broken_rule("hal", db => decide(edit db, "1", "bo", :accepted)) == rule
-  expect broken_rule("ann", db => decide(edit db, "1", "ann", :accepted)) == rule
+  expect broken_rule("ann", db => decide(edit db, "1", "ann", :accepted))
+    == "a notice stays as its owner handed it in"
   expect broken_rule("hal", db => decide(edit db, "0", "hal", :returned("No."))) == rule
 }
 
