@@ -8,6 +8,8 @@ pub fn State.own_berth(self, user: User) -> Berth? { @berths.get(user.id) }
 
 pub fn State.berth_of(self, _staff: Staff, owner_id: Str) -> Berth? { @berths.get(owner_id) }
 
+pub fn State.berth_holders(self, _staff: Staff) -> List<Text> { @berths.all().keys() }
+
 // Returns the id of the berth's owner. "a1" is the same berth as "A1".
 pub fn State.holder_of(self, _staff: Staff, berth_name: Str) -> Text? {
   @berths.find(it => it.name, unicode.name_key(berth_name))?.0
@@ -45,6 +47,10 @@ pub fn State.own_notices(self, user: User) -> List<OpenedNotice> {
 pub fn State.any_notice(self, _staff: Staff, id: Str) -> OpenedNotice {
   stored = @notices.get(id) else fail calls.not_found("There's no such notice.")
   OpenedNotice { id, owner_id: stored.owner, notice: contents(stored) }
+}
+
+pub fn State.notices_of(self, staff: Staff, owner_id: Str) -> List<OpenedNotice> {
+  @notices.all_with_key(it => it.owner, owner_id).keys().map(id => @any_notice(staff, id))
 }
 
 // The notices that have a night still to be decided, oldest first.
@@ -94,4 +100,27 @@ pub fn State.tally(self, _staff: Staff, date: Date) -> Tally? { @tally_of(date.d
 fn State.tally_of(self, night: DayNumber) -> Tally? {
   entry = (try @nights.get(night)).entry
   Tally { terms: entry.terms, visitors: entry.visitors, vacated: @absences.count_under(night) }
+}
+
+// What an owner may know of a recorded night that they were away: how many others were, and how
+// many of those handed in first, but not who they are.
+pub data Earning { date: Date, berth: Text, tally: Tally, place: Size, is_corrected: Bool }
+
+pub fn Earning.share(self) -> Money { @tally.share(@place) }
+
+pub fn State.earnings_of(self, opened: OpenedNotice) -> List<Earning> {
+  var earnings = List<Earning>()
+  for row in @absences.all_with_key(it => it.notice, opened.id) {
+    night = row.key().0
+    tally = @tally_of(night) else continue
+    earnings.push(Earning {
+      date: Date.from_day_number(night),
+      berth: row.value().berth,
+      tally,
+      place: @absences.all().under(night).before(row.key()).count(),
+      is_corrected: @nights.get(night)?.replaced.is_empty() == false,
+    })
+  }
+
+  earnings
 }

@@ -3,10 +3,12 @@ import server/scenarios { anonymous }
 import server/two_worlds
 import ./account { joined, signed_in }
 import ./berths { owner }
+import ./decisions { accept_all }
 import ./harbor { march, open_office }
 import ./main { play }
 import ./people { invited }
-import ./notices
+import ./nights { record_visitors }
+import ./notices { away }
 
 // This fails if a user can see or change what's another's, or use what's only for staff. It finds
 // each export by itself. The list has what's meant to be shared.
@@ -35,10 +37,28 @@ test "only staff can tell what a member's email address is" with scenarios {
   })
 }
 
+test "an owner can't tell who else was away, or what they wrote" with scenarios {
+  set_time_limit(5m)
+  two_worlds.run(play, worlds => {
+    office = open_office()
+    (ann, bo) = (owner(office, "Ann", "A1"), owner(office, "Bo", "A2"))
+    (cy, _) = (owner(office, "Cy", "A3"), away(bo, 1, 2))
+    _ = worlds.secretly_either(
+      owner: office,
+      outsiders: [bo, anonymous()],
+      () => ann.post_call(Server.notices.hand_in(march(1), march(3), "The house is empty too.")),
+      () => cy.post_call(Server.notices.hand_in(march(1), march(9), "We're at the boatyard.")),
+    )
+
+    accept_all(office)
+    record_visitors(office, 1, 7)
+  })
+}
+
 // What a lower role may use comes after `except`, so a route that's added later is refused too.
 const only_for_staff = """
   /_calls/* except /_calls/account/* /_calls/reset/* /_calls/session /_calls/sign_out
-  /_calls/harbor/about /_calls/notices/*
+  /_calls/harbor/about /_calls/notices/* /_calls/credits/mine
   """
 
 const only_for_admins = """

@@ -4,6 +4,7 @@ import server/http
 import ./account
 import ./account_mail
 import ./berths
+import ./credits
 import ./decisions
 import ./harbor
 import ./nights
@@ -23,6 +24,7 @@ pub fn config() -> http.Config {
 pub fn add(edit router: backend.Router) {
   account.add_routes(edit router)
   berths.add_routes(edit router)
+  credits.add_routes(edit router)
   decisions.add_routes(edit router)
   harbor.add_routes(edit router)
   nights.add_routes(edit router)

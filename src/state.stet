@@ -14,7 +14,7 @@ import server/private_rows { Private }
 import server/saved_state
 import server/store
 import ../share/currency { Currency }
-import ../share/rebate { Boats, Tally, Terms }
+import ../share/rebate { Boats, Money, Tally, Terms }
 import ./roles { Role }
 
 // A form shows the message that follows each `where`.

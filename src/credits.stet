@@ -1,0 +1,98 @@
+// What each owner has earned in a season, which is a calendar year.
+import calls
+import time { Date, Year }
+import server/backend { Staff, User }
+import ../share/rebate { Money, Tally }
+import ./account
+import ./state { Earning, OpenedNotice, State }
+
+// A recorded night that the owner was away, with all that it takes to check their share.
+pub data Line {
+  key date: Date,
+  berth: Text,
+  tally: Tally,
+  place: Size,
+  share: Money,
+  is_corrected: Bool,
+}
+
+// `lines` has the latest night first. `open_nights` counts the accepted nights that may still earn.
+pub data Statement { owner: Text, credit: Money, lines: List<Line>, open_nights: Int }
+
+export query mine(user: User, db: State, season: Year) -> Statement {
+  statement(db, user.id, db.own_notices(user), season)
+}
+
+export query of_owner(staff: Staff, db: State, owner_id: Text, season: Year) -> Statement {
+  if not db.names.has(owner_id) { fail calls.not_found("There's no such owner.") }
+  statement(db, owner_id, db.notices_of(staff, owner_id), season)
+}
+
+fn statement(db: State, owner_id: Str, notices: [OpenedNotice], season: Year) -> Statement {
+  earnings = notices.flat_map(opened => db.earnings_of(opened))
+  lines =
+    earnings.filter(it => it.date.year == season).map(line).sorted_by(it => it.date).reversed()
+  accepted = notices.filter(opened => opened.notice.decision?.verdict == :accepted)
+  Statement {
+    owner: account.name_of(db, owner_id),
+    credit: lines.sum(it => it.share),
+    lines,
+    open_nights: accepted
+      .flat_map(opened => db.nights_of(opened))
+      .count(night => night.year == season and not db.is_recorded(night)),
+  }
+}
+
+fn line(earning: Earning) -> Line {
+  Earning { date, berth, tally, place, is_corrected } = earning
+  Line { date, berth, tally, place, share: earning.share(), is_corrected }
+}
+
+// `nights_away` counts only those that are recorded.
+pub data OwnerCredit {
+  owner_id: Text,
+  owner: Text,
+  berth: Text,
+  nights_away: Int = 0,
+  earning_nights: Int = 0,
+  credit: Money = 0,
+}
+
+// `covered` is how many of the season's visitors stayed in a vacated berth.
+pub data Season { owners: List<OwnerCredit>, rebates: Money, visitors: Int, covered: Int }
+
+// Lists everyone who has a berth now, or was away on one of the season's recorded nights.
+export query season(staff: Staff, db: State, season: Year) -> Season { summary(db, staff, season) }
+
+pub fn summary(db: State, staff: Staff, year: Year) -> Season {
+  var owners = Map.of(db.berth_holders(staff), id => (copy id, no_credit(db, staff, id)))
+  var tallies = List<Tally>()
+  for date in days_of(year) {
+    tally = db.tally(staff, date) else continue
+    shares = tally.shares()
+    for place, (_, absence) in db.absences_on(staff, date) {
+      edit owner = owners.get_or_insert(absence.owner_id, no_credit(db, staff, absence.owner_id))
+      owner.nights_away += 1
+      if shares[place] > 0 { owner.earning_nights += 1 }
+      owner.credit += shares[place]
+    }
+
+    tallies.push(tally)
+  }
+
+  Season {
+    owners: owners.values().sorted_by(it => it.owner),
+    rebates: tallies.sum(tally => tally.rebate()),
+    visitors: tallies.sum(tally => Int(tally.visitors)),
+    covered: tallies.sum(tally => Int(tally.covered())),
+  }
+}
+
+fn no_credit(db: State, staff: Staff, owner_id: Str) -> OwnerCredit {
+  berth = db.berth_of(staff, owner_id)?.name else ""
+  OwnerCredit { owner_id, owner: account.name_of(db, owner_id), berth }
+}
+
+fn days_of(year: Year) -> List<Date> {
+  Date { year, month: 1, day: 1 }.through(Date { year, month: 12, day: 31 })
+}
