@@ -7,11 +7,22 @@
   --font-heading: "Iowan Old Style", "Palatino Linotype", Palatino, Georgia, serif;
   --radius: 0.6rem;
   --deep-water: #0e2f4d;
+  --shallows: light-dark(#dcecf9, #16324b);
+
+  /* Brass is kept for money that has been earned. */
   --brass: #e9b949;
+  --brass-wash: light-dark(#fcefc7, #43350f);
+  --brass-ink: light-dark(#6b4a00, #f6d684);
 }
 
 h1, h2 { font-family: var(--font-heading) }
 .short-form { max-width: 28rem }
+.pair { display: grid; grid-template-columns: repeat(auto-fit, minmax(8.5rem, 1fr)); gap: 0.75rem }
+.with-aside { display: grid; grid-template-columns: minmax(0, 1fr); align-items: start; gap: 1.25rem }
+
+@media (width >= 60rem) {
+  .with-aside { grid-template-columns: minmax(0, 1fr) 23rem }
+}
 
 /* A berth's name looks like the plate that's screwed to its pontoon. */
 .plate {

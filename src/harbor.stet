@@ -10,7 +10,13 @@ import ./state { HarborName, Settings, State }
 
 // What every screen needs to know. `terms` is none until the harbormaster has set them, and `today`
 // is by the harbor's clock, wherever the reader has sailed to.
-pub data Harbor { name: Text, currency: Currency, terms: Terms?, today: Date }
+pub data Harbor {
+  name: Text,
+  currency: Currency,
+  terms: Terms?,
+  today: Date,
+  is_tonight_recorded: Bool,
+}
 
 pub data Details { name: HarborName, time_zone: Text?, currency: Currency, terms: Terms }
 
@@ -29,7 +35,14 @@ fn details(db: State) -> Details {
 
 export query about(_user: User, db: State, now: Now) -> Harbor {
   Details { name, currency, .. } = details(db)
-  Harbor { name, currency, terms: db.settings?.terms, today: db.today(now) }
+  today = db.today(now)
+  Harbor {
+    name,
+    currency,
+    terms: db.settings?.terms,
+    today,
+    is_tonight_recorded: db.is_recorded(today),
+  }
 }
 
 export query settings(_staff: Staff, db: State) -> Details { details(db) }

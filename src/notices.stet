@@ -4,13 +4,17 @@ import time { Date }
 import server/backend { Tx, User }
 import server/private_rows { Private }
 import ../share/horizon { max_days_ahead }
+import ../share/rebate { Money }
 import ../share/wording
 import ./berths { Berth }
 import ./state { Absence, Remark, Request, State }
 
 pub type Standing = waiting | accepted | returned | withdrawn
 
-// `nights` has those from `first` to `last` that are still on the notice.
+pub data Share { date: Date, amount: Money }
+
+// `nights` has those from `first` to `last` that are still on the notice, and `shares` has
+// one for each of those that is recorded.
 pub data Notice {
   key id: Text,
   first: Date,
@@ -20,6 +24,7 @@ pub data Notice {
   standing: Standing,
   reason: Text,  // why it was returned, if it was
   nights: List<Date>,
+  shares: List<Share>,
   struck: List<Date>,
 }
 
@@ -33,7 +38,19 @@ pub fn shown(db: State, opened: state.OpenedNotice) -> Notice {
     none => (:waiting, "")
   }
 
-  Notice { id: opened.id, first, last, remark, handed_in_at, standing, reason, nights, struck }
+  shares = db.earnings_of(opened).map(it => Share { date: it.date, amount: it.share() })
+  Notice {
+    id: opened.id,
+    first,
+    last,
+    remark,
+    handed_in_at,
+    standing,
+    reason,
+    nights,
+    shares,
+    struck,
+  }
 }
 
 export query my_berth(user: User, db: State) -> Berth? { berths.shown(db.own_berth(user)) }

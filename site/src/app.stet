@@ -6,6 +6,7 @@ import ./layout { Layout, Welcome }
 import ./account_screen
 import ./berths_screen
 import ./home_screen
+import ./my_nights_screen
 import ./people_screen
 import ./reset_screens
 import ./settings_screen

@@ -7,6 +7,7 @@ import widgets/toasts
 import ../../src/account
 import ../../src/harbor
 import ./sign_in { SignInAgain }
+import ../../src/notices
 
 // Goes around every screen.
 pub view Layout(children: view()) {
@@ -26,6 +27,7 @@ pub view Layout(children: view()) {
 pub view Shell(children: view()) in Layout {
   live name = await Server.account.my_name()
   live is_staff = await Server.account.is_staff()
+  live berth = await Server.notices.my_berth()
   live about = await Server.harbor.about()
 
   task live { await Server.follow_changes() }
@@ -45,6 +47,9 @@ pub view Shell(children: view()) in Layout {
         if @is_staff {
           <NavLink section="berths"><Icon name={icons.sailboat}/>"Berths"</NavLink>
           <NavLink section="settings"><Icon name={icons.settings}/>"Settings"</NavLink>
+        }
+        if not @is_staff or @berth is not none {
+          <NavLink section="nights"><Icon name={icons.moon}/>"My nights"</NavLink>
         }
       </nav>
       <div class="row">

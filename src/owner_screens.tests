@@ -1,0 +1,88 @@
+// What an owner sees and does on the page. `busy_week` has the figures that these expect.
+import test_tabs { BrowserTab, css }
+import server/scenarios { wait }
+import ./account { joined }
+import ./berths { owner }
+import ./credits { busy_week }
+import ./harbor { open_office }
+import ./main { play }
+import ./nights { record_visitors }
+import ./notices { away, days_away }
+
+with scenarios, test_tabs
+
+test "a newcomer is told that they need a berth" {
+  play(() => {
+    tab = joined("Mal").open_tab("/")
+    expect tab.is_visible("You don't have a berth here yet") and not tab.is_visible("Hand in")
+    expect tab.texts(css("header nav a")) == ["My nights"]
+  })
+}
+
+test "an owner picks nights on the calendar, across a month's end, and hands them in" {
+  play(() => {
+    ann = owner(open_office(), "Ann", "A1")
+    tab = ann.open_tab("/")
+    tab.click("Wed, Mar 31")
+    tab.click("Tue, Mar 30")  // An earlier night starts over.
+    expect tab.is_visible("Hand in 1 night")
+    tab.click("Next month")
+    tab.click("Fri, Apr 2")
+    expect tab.value("First night") == "2027-03-30" and tab.value("Last night") == "2027-04-02"
+    expect tab.count(css(".day[aria-pressed=true]")) == 2
+    tab.type("Note for the harbormaster (optional)", "Off to the islands")
+    tab.click("Hand in 4 nights")
+
+    expect tab.texts(css(".day.waiting .date")) == ["1", "2"] and tab.value("First night") == ""
+    expect days_away(ann) == [[30, 31, 1, 2]]
+    expect ann.send(Server.notices.mine())[0].remark == "Off to the islands"
+  })
+}
+
+fn type_nights(tab: BrowserTab, first: Str, last: Str) {
+  tab.type("First night", first)
+  tab.type("Last night", last)
+}
+
+test "nights that can't be handed in are explained, and what was typed stays" {
+  play(() => {
+    office = open_office()
+    tab = owner(office, "Ann", "A1").open_tab("/")
+    type_nights(tab, "2027-02-27", "2027-03-02")
+    tab.click("Hand in 4 nights")
+    expect tab.is_visible("February 27 has already passed.")
+
+    type_nights(tab, "2027-03-01", "2027-03-02")
+    record_visitors(office, 1, 3)
+    tab.click("Hand in 2 nights")
+    expect tab.is_visible("March 1 is closed, since its visitors have been recorded.")
+    expect tab.value("Last night") == "2027-03-02" and tab.is_disabled("Mon, Mar 1")
+  })
+}
+
+test "a notice is handed in once, whatever the network does" {
+  play(() => {
+    ann = owner(open_office(), "Ann", "A1")
+    tab = ann.open_tab("/")
+    type_nights(tab, "2027-03-04", "2027-03-05")
+    tab.set_network(each(:lost_request(1), :lost_reply(1), :repeat(5s)))
+    tab.click("Hand in 2 nights")
+    wait(45s)
+    expect days_away(ann) == [[4, 5]] and tab.value("First night") == ""
+  })
+}
+
+test "the calendar shows what became of each night, under the right weekday" {
+  play(() => {
+    ann = busy_week().ann
+    _ = away(ann, 9, 9)
+    tab = ann.open_tab("/")
+    expect tab.texts(css(".day small"))[..10]
+      == ["$6.67", "$20.00", "No rebate", "Away", "Away", "Away", "", "", "Waiting", ""]
+    expect tab.texts(css(".day[aria-current] .date")) == ["5"]
+
+    // March begins on a Monday, so one blank comes between the seven headings and its first day.
+    expect tab.texts(css(".weekday"))[..2] == ["Sun", "Mon"]
+    expect tab.texts(css(".month > :nth-child(9) .date")) == ["1"]
+  })
+}
