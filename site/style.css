@@ -5,6 +5,7 @@
 
 :root {
   --font-heading: "Iowan Old Style", "Palatino Linotype", Palatino, Georgia, serif;
+  --font-size: 15px;
   --radius: 0.6rem;
   --deep-water: #0e2f4d;
   --shallows: light-dark(#dcecf9, #16324b);
@@ -16,6 +17,7 @@
 }
 
 h1, h2 { font-family: var(--font-heading) }
+h2 { font-size: 1.25rem }
 .short-form { max-width: 28rem }
 .pair { display: grid; grid-template-columns: repeat(auto-fit, minmax(8.5rem, 1fr)); gap: 0.75rem }
 .with-aside { display: grid; grid-template-columns: minmax(0, 1fr); align-items: start; gap: 1.25rem }
@@ -23,6 +25,8 @@ h1, h2 { font-family: var(--font-heading) }
 @media (width >= 60rem) {
   .with-aside { grid-template-columns: minmax(0, 1fr) 23rem }
 }
+
+.earned { color: var(--brass-ink); font-weight: 600; font-variant-numeric: tabular-nums }
 
 /* A berth's name looks like the plate that's screwed to its pontoon. */
 .plate {

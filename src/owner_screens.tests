@@ -3,8 +3,9 @@ import test_tabs { BrowserTab, css }
 import server/scenarios { wait }
 import ./account { joined }
 import ./berths { owner }
-import ./credits { busy_week }
-import ./harbor { open_office }
+import ./credits { busy_week, Cast }
+import ./decisions { accept_all }
+import ./harbor { march, open_office }
 import ./main { play }
 import ./nights { record_visitors }
 import ./notices { away, days_away }
@@ -84,5 +85,64 @@ test "the calendar shows what became of each night, under the right weekday" {
     // March begins on a Monday, so one blank comes between the seven headings and its first day.
     expect tab.texts(css(".weekday"))[..2] == ["Sun", "Mon"]
     expect tab.texts(css(".month > :nth-child(9) .date")) == ["1"]
+  })
+}
+
+test "an owner reads each notice's answer, and what it has earned" {
+  play(() => {
+    Cast { office, ann, bo, di, .. } = busy_week()
+    id = ann.send(Server.notices.mine())[0].id
+    office.send(Server.decisions.strike(id, march(4)))
+    ann.send(Server.notices.withdraw(id, [march(6)]))
+    tab = ann.open_tab("/")
+    expect tab.texts(css(".current strong, .current .badge, .current small, .current .earned")) == [
+      "Mar 1 – Mar 6",
+      "Accepted",
+      "4 nights",
+      "Withdrawn: Mar 6",
+      "The harbormaster found your berth in use: Mar 4",
+      "$26.67",
+    ]
+
+    // All of Bo's nights are recorded, so there's nothing to withdraw.
+    bos = bo.open_tab("/")
+    bos.click("Past and withdrawn notices (1)")
+    expect bos.is_visible("You have no nights coming up.") and bos.count(css(".list button")) == 0
+
+    dis = di.open_tab("/")
+    dis.click("Past and withdrawn notices (1)")
+    expect dis.is_visible("Returned")
+    expect dis.is_visible("The harbormaster says: We're dredging by your berth.")
+  })
+}
+
+test "an owner who comes home early withdraws the nights that are still open" {
+  play(() => {
+    ann = busy_week().ann
+    tab = ann.open_tab("/")
+    tab.click("Withdraw from Mar 1 – Mar 6")
+    expect tab.texts(css(".choices label")) == ["Thu, Mar 4", "Fri, Mar 5", "Sat, Mar 6"]
+    tab.click("Tick all")
+    tab.click(css(".choices label", text: "Thu, Mar 4"))
+    tab.click("Withdraw 2 nights")
+    expect tab.is_visible("Withdrawn: Mar 5 – Mar 6") and days_away(ann) == [[1, 2, 3, 4]]
+  })
+}
+
+test "an owner is told if a night was recorded while their withdrawal was on its way" {
+  play(() => {
+    office = open_office()
+    ann = owner(office, "Ann", "A1")
+    _ = away(ann, 1, 2)
+    accept_all(office)
+    tab = ann.open_tab("/")
+    tab.click("Withdraw from Mar 1 – Mar 2")
+    tab.click("Tick all")
+    tab.set_network(:late_request(2s))
+    tab.click("Withdraw 2 nights")
+    record_visitors(office, 1, 7)
+    wait(10s)
+    expect tab.is_visible("March 1 is closed, since its visitors have been recorded.")
+    expect tab.is_visible("Withdraw 1 night") and days_away(ann) == [[1, 2]]
   })
 }

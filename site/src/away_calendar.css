@@ -1,7 +1,8 @@
 .day {
   display: grid;
-  align-content: space-between;
-  justify-items: start;
+  align-content: start;
+  gap: 0.3rem;
+  justify-items: center;
   min-height: 3.9rem;
   padding: 0.35rem 0.45rem;
   overflow: hidden;
@@ -21,6 +22,6 @@
 .earned { border-color: transparent; background: var(--brass-wash); color: var(--brass-ink) }
 
 @media (width < 40rem) {
-  .day { justify-items: center; min-height: 3.1rem; padding: 0.3rem 0; text-align: center }
+  .day { min-height: 3.1rem; padding: 0.3rem 0; text-align: center }
   .day small { font-size: 0.6rem }
 }

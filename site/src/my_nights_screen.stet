@@ -8,6 +8,7 @@ import ../../src/notices { Notice }
 import ./away_calendar { AwayCalendar }
 import ./formats
 import ./layout { Field, Shell }
+import ./notice_list { NoticeList }
 
 view MyNightsScreen() at "/nights" in Shell {
   live about = await Server.harbor.about()
@@ -31,6 +32,9 @@ view MyNightsScreen() at "/nights" in Shell {
         "Once the harbormaster has given you one, you can hand in the nights that you'll be away."
       </p>
     </div>
+  }
+  if @berth is not none or not @my_notices.is_empty() {
+    <NoticeList notices={@my_notices} harbor={@about}/>
   }
 }
 
