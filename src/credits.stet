@@ -1,7 +1,7 @@
 // What each owner has earned in a season, which is a calendar year.
 import calls
 import time { Date, Year }
-import server/backend { Staff, User }
+import server/backend { Now, Staff, User }
 import ../share/rebate { Money, Tally }
 import ./account
 import ./state { Earning, OpenedNotice, State }
@@ -17,15 +17,22 @@ pub data Line {
 }
 
 // `lines` has the latest night first. `open_nights` counts the accepted nights that may still earn.
-pub data Statement { owner: Text, credit: Money, lines: List<Line>, open_nights: Int }
+pub data Statement { owner: Text, season: Year, credit: Money, lines: List<Line>, open_nights: Int }
 
-export query mine(user: User, db: State, season: Year) -> Statement {
-  statement(db, user.id, db.own_notices(user), season)
+// Each of these gives the current season unless it's asked for another.
+export query mine(user: User, db: State, now: Now, season: Year?) -> Statement {
+  statement(db, user.id, db.own_notices(user), season else db.today(now).year)
 }
 
-export query of_owner(staff: Staff, db: State, owner_id: Text, season: Year) -> Statement {
+export query of_owner(
+  staff: Staff,
+  db: State,
+  now: Now,
+  owner_id: Text,
+  season: Year?,
+) -> Statement {
   if not db.names.has(owner_id) { fail calls.not_found("There's no such owner.") }
-  statement(db, owner_id, db.notices_of(staff, owner_id), season)
+  statement(db, owner_id, db.notices_of(staff, owner_id), season else db.today(now).year)
 }
 
 fn statement(db: State, owner_id: Str, notices: [OpenedNotice], season: Year) -> Statement {
@@ -35,6 +42,7 @@ fn statement(db: State, owner_id: Str, notices: [OpenedNotice], season: Year) ->
   accepted = notices.filter(opened => opened.notice.decision?.verdict == :accepted)
   Statement {
     owner: account.name_of(db, owner_id),
+    season,
     credit: lines.sum(it => it.share),
     lines,
     open_nights: accepted
@@ -59,10 +67,18 @@ pub data OwnerCredit {
 }
 
 // `covered` is how many of the season's visitors stayed in a vacated berth.
-pub data Season { owners: List<OwnerCredit>, rebates: Money, visitors: Int, covered: Int }
+pub data Season {
+  year: Year,
+  owners: List<OwnerCredit>,
+  rebates: Money,
+  visitors: Int,
+  covered: Int,
+}
 
 // Lists everyone who has a berth now, or was away on one of the season's recorded nights.
-export query season(staff: Staff, db: State, season: Year) -> Season { summary(db, staff, season) }
+export query season(staff: Staff, db: State, now: Now, season: Year?) -> Season {
+  summary(db, staff, season else db.today(now).year)
+}
 
 pub fn summary(db: State, staff: Staff, year: Year) -> Season {
   var owners = Map.of(db.berth_holders(staff), id => (copy id, no_credit(db, staff, id)))
@@ -81,6 +97,7 @@ pub fn summary(db: State, staff: Staff, year: Year) -> Season {
   }
 
   Season {
+    year,
     owners: owners.values().sorted_by(it => it.owner),
     rebates: tallies.sum(tally => tally.rebate()),
     visitors: tallies.sum(tally => Int(tally.visitors)),

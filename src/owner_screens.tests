@@ -16,7 +16,7 @@ test "a newcomer is told that they need a berth" {
   play(() => {
     tab = joined("Mal").open_tab("/")
     expect tab.is_visible("You don't have a berth here yet") and not tab.is_visible("Hand in")
-    expect tab.texts(css("header nav a")) == ["My nights"]
+    expect tab.texts(css("header nav a")) == ["My nights", "My credit"]
   })
 }
 
@@ -144,5 +144,52 @@ test "an owner is told if a night was recorded while their withdrawal was on its
     wait(10s)
     expect tab.is_visible("March 1 is closed, since its visitors have been recorded.")
     expect tab.is_visible("Withdraw 1 night") and days_away(ann) == [[1, 2]]
+  })
+}
+
+test "an owner's credit lists the nights that earned it, and how each was worked out" {
+  play(() => {
+    tab = busy_week().bo.open_tab("/")
+    expect tab.texts(css(".stats dd")) == ["$26.66", "2 of 2", "0"]
+    tab.click("My credit")
+    expect tab.texts(css("tbody td")).chunks(6).map(row => row.join(" | "))
+      == ["Tue, Mar 2 | 12 | 6 | 2 | $40.00 | $20.00", "Mon, Mar 1 | 7 | 1 | 3 | $20.00 | $6.66"]
+
+    tab.click("Mon, Mar 1")
+    expect tab.texts(css("dialog p")) == [
+      "1 visitor in vacated berths × $20.00 = $20.00. That's $6.66 each for 3 owners, and a leftover cent for each of the 2 earliest notices.",
+      "The notice for berth A2 was number 3 of 3, and earned $6.66.",
+    ]
+    expect drawn_boats(tab) == ["6 of 6", "1 of 3", "0 of 0"]
+    tab.click("Close")
+    tab.click("Tue, Mar 2")
+    expect drawn_boats(tab) == ["6 of 6", "2 of 2", "4 of 4"]
+  })
+}
+
+// How many boats the picture has in how many slips: at the guest dock, in vacated berths, and
+// without a berth.
+pub fn drawn_boats(tab: BrowserTab) -> List<Text> {
+  rows = [
+    (css(".guest svg"), css(".guest .slip")),
+    (css(".vacated svg"), css(".vacated .slip")),
+    (css(".adrift svg"), css(".adrift .slip")),
+  ]
+  rows.map(((boats, slips)) => "{tab.count(boats)} of {tab.count(slips)}")
+}
+
+test "nights that earned nothing are shown on request, and other seasons by a link" {
+  play(() => {
+    tab = busy_week().ann.open_tab("/credit")
+    expect tab.texts(css(".stats dd")) == ["$26.67", "2 of 3", "3"]
+    expect tab.texts(css("tbody button")) == ["Tue, Mar 2", "Mon, Mar 1"]
+    tab.click("Also show 1 night that earned nothing")
+    tab.click("Wed, Mar 3")
+    expect tab.is_visible("No rebate, since the guest dock has room for every visitor.")
+    tab.click("Close")
+
+    tab.click("2026")
+    expect tab.texts(css(".stats dd")) == ["$0.00", "0 of 0", "0"]
+    expect tab.has_text(css("main"), "No night has earned anything this season.")
   })
 }

@@ -51,6 +51,9 @@ pub view Shell(children: view()) in Layout {
         if not @is_staff or @berth is not none {
           <NavLink section="nights"><Icon name={icons.moon}/>"My nights"</NavLink>
         }
+        if not @is_staff {
+          <NavLink section="credit"><Icon name={icons.coins}/>"My credit"</NavLink>
+        }
       </nav>
       <div class="row">
         <a class="account" href="/account" aria-label="Your account">

@@ -9,11 +9,14 @@ import ./away_calendar { AwayCalendar }
 import ./formats
 import ./layout { Field, Shell }
 import ./notice_list { NoticeList }
+import ./statement_screens { CreditStats }
+import ../../src/credits
 
 view MyNightsScreen() at "/nights" in Shell {
   live about = await Server.harbor.about()
   live berth = await Server.notices.my_berth()
   live my_notices = await Server.notices.mine()
+  live statement = await Server.credits.mine(none)
 
   <title>"My nights"</title>
   if @berth is some(berth) {
@@ -22,7 +25,9 @@ view MyNightsScreen() at "/nights" in Shell {
         <h1>{berth.boat}</h1>
         <p><span class="plate">{berth.name}</span> " Your berth at {@about.name}"</p>
       </hgroup>
+      <a class="button" href="/credit"><Icon name={icons.coins}/>"See what earned"</a>
     </header>
+    <CreditStats statement={@statement} currency={@about.currency}/>
     <Planner notices={@my_notices} harbor={@about}/>
   } else {
     <div class="empty">

@@ -42,7 +42,8 @@ fn open_nights(notice: Notice) -> List<Date> {
 
 fn withdrawn_nights(notice: Notice) -> List<Date> {
   if notice.standing is :returned | :withdrawn { return [] }
-  notice.first.through(notice.last).filter(it => not notice.nights.has(it) and not notice.struck.has(it))
+  notice.first.through(notice.last)
+    .filter(it => not notice.nights.has(it) and not notice.struck.has(it))
 }
 
 table badge_for(standing: Standing) -> (Str, Literal) {
@@ -63,13 +64,17 @@ view NoticeRow(notice: Notice, harbor: Harbor) {
       <p class="row"><strong>{@title}</strong><span class="badge {tone}">{label}</span></p>
       <NoticeFacts notice={notice} today={harbor.today}/>
     </div>
-    if @earned > 0 { <span class="earned">{formats.money(@earned, harbor.currency)}</span> }
+    if @earned > 0 {
+      <span class="earned">{formats.money(@earned, harbor.currency)}</span>
+    }
     if not open_nights(notice).is_empty() {
       <button aria-label="Withdraw from {@title}" on.click={@is_withdrawing = true}>
         "Withdraw…"
       </button>
     }
-    if @is_withdrawing { <WithdrawDialog notice={notice} on.close={@is_withdrawing = false}/> }
+    if @is_withdrawing {
+      <WithdrawDialog notice={notice} on.close={@is_withdrawing = false}/>
+    }
   </li>
 }
 
@@ -78,7 +83,9 @@ pub view NoticeFacts(notice: Notice, today: Date) {
 
   if not notice.nights.is_empty() { <small>{formats.night_count(notice.nights.size)}</small> }
   if not notice.remark.is_blank() { <small>"“{notice.remark}”"</small> }
-  if not @withdrawn.is_empty() { <small>"Withdrawn: {formats.runs(@withdrawn, today)}"</small> }
+  if not @withdrawn.is_empty() {
+    <small>"Withdrawn: {formats.runs(@withdrawn, today)}"</small>
+  }
   if not notice.struck.is_empty() {
     <small>"The harbormaster found your berth in use: {formats.runs(notice.struck, today)}"</small>
   }
@@ -122,7 +129,11 @@ view WithdrawDialog(notice: Notice, on.close) {
         <button type="button" class="ghost" on.click={@ticked = @choices}>"Tick all"</button>
         <button type="button" on.click={on.close()}>"Cancel"</button>
         <button class="danger" disabled={@chosen.is_empty()}>
-          if @chosen.is_empty() { "Withdraw" } else { "Withdraw {formats.night_count(@chosen.size)}" }
+          if @chosen.is_empty() {
+            "Withdraw"
+          } else {
+            "Withdraw {formats.night_count(@chosen.size)}"
+          }
         </button>
       </footer>
     </form>
