@@ -2,6 +2,7 @@
 import calls { Edit, Seen }
 import server/backend { Staff, Tx }
 import ./account
+import ./roles { Role }
 import ./state { BerthName, BoatName, database, State }
 
 pub data Berth { name: BerthName, boat: BoatName }
@@ -11,7 +12,7 @@ pub fn shown(saved: state.Berth?) -> Berth? {
 }
 
 // Someone who has an account. `berth` is none until they're given one.
-pub data Resident { key id: Text, name: Text, email: Text, berth: Berth? }
+pub data Resident { key id: Text, name: Text, email: Text, is_staff: Bool, berth: Berth? }
 
 // A berth as the harbormaster saw it when they chose to release it.
 pub data Tenancy { owner_id: Text, berth: Berth? }
@@ -22,7 +23,13 @@ export query residents(staff: Staff) -> List<Resident> {
   database.members().list().items.filter_map(member => {
     berth = shown(db.berth_of(staff, member.id))
     if member.disabled and berth is none { return none }
-    Resident { id: member.id, name: account.name_of(db, member.id), email: member.name, berth }
+    Resident {
+      id: member.id,
+      name: account.name_of(db, member.id),
+      email: member.name,
+      is_staff: member.role >= Role.staff.rank(),
+      berth,
+    }
   })
 }
 

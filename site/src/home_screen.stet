@@ -7,6 +7,6 @@ view HomeScreen() at "/" in Shell {
   live is_staff = await Server.account.is_staff()
 
   task go_on {
-    router.replace(if @is_staff { "/berths" } else { "/nights" })
+    router.replace(if @is_staff { "/desk" } else { "/nights" })
   }
 }

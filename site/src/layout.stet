@@ -45,6 +45,7 @@ pub view Shell(children: view()) in Layout {
       <a class="brand" href="/"><Icon name={icons.anchor}/>{@about.name}</a>
       <nav>
         if @is_staff {
+          <NavLink section="desk"><Icon name={icons.ship_wheel}/>"Desk"</NavLink>
           <NavLink section="berths"><Icon name={icons.sailboat}/>"Berths"</NavLink>
           <NavLink section="settings"><Icon name={icons.settings}/>"Settings"</NavLink>
         }

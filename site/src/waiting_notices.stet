@@ -1,0 +1,78 @@
+// The notices that the harbormaster has yet to accept or return.
+import calls
+import locale
+import time { Date }
+import widgets/dialog
+import widgets/toasts
+import ../../src/decisions { WaitingNotice }
+import ./formats
+import ./layout { Field }
+import ./notice_list { NoticeFacts }
+
+pub view WaitingNotices(waiting: List<WaitingNotice>, today: Date) {
+  <aside class="card stack" aria-label="Notices to answer">
+    <h2>
+      "Notices to answer"
+      if not waiting.is_empty() { " " <span class="badge warning">"{waiting.size}"</span> }
+    </h2>
+    if waiting.is_empty() { <p class="muted">"None is waiting."</p> }
+    <ul class="list waiting" tabindex="-1">
+      for entry in waiting key entry.notice.id { <WaitingRow entry={entry} today={today}/> }
+    </ul>
+  </aside>
+}
+
+view WaitingRow(entry: WaitingNotice, today: Date) {
+  live notice = entry.notice
+  live dates = formats.span(@notice.first, @notice.last, today)
+  live decision = calls.deciding_on(@notice)
+  var is_returning = false
+
+  <li>
+    <div>
+      <p>
+        if entry.berth != "" { <span class="plate">{entry.berth}</span> " " }
+        <strong>{entry.owner}</strong>
+      </p>
+      <p>{@dates}</p>
+      <NoticeFacts notice={@notice} today={today}/>
+      <small>"Handed in {locale.date_time(@notice.handed_in_at)}"</small>
+      if not entry.may_accept {
+        <small>"Another harbormaster has to accept your own notice."</small>
+      }
+    </div>
+    <div class="row">
+      if entry.may_accept {
+        <button
+          aria-label="Accept {entry.owner}, {@dates}"
+          on.click={
+            owner = entry.owner
+            await Server.decisions.accept(@decision.seen)
+            toasts.show("You've accepted {owner}'s notice.", kind: :success)
+          }
+        >
+          "Accept"
+        </button>
+      }
+      <button
+        class="ghost"
+        aria-label="Return {entry.owner}, {@dates}"
+        on.click={@is_returning = true}
+      >
+        "Return…"
+      </button>
+    </div>
+    if @is_returning {
+      <dialog.Dialog aria-label="Return this notice" on.close={@is_returning = false}>
+        <h2>"Return {entry.owner}'s notice for {@dates}?"</h2>
+        <form on.submit={await Server.decisions.send_back(@decision.seen, form)}>
+          <Field label="Tell them why" name="reason" required autofocus autocomplete="off"/>
+          <footer>
+            <button type="button" on.click={@is_returning = false}>"Cancel"</button>
+            <button class="danger">"Return it"</button>
+          </footer>
+        </form>
+      </dialog.Dialog>
+    }
+  </li>
+}
