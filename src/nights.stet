@@ -1,45 +1,36 @@
 // The harbormaster records how many visitors stayed each night, which closes that night.
 import calls { Seen }
 import time { Date }
-import server/backend { Staff, Tx }
-import ../share/rebate { Boats, Money, Tally, Terms }
+import server/backend { Now, Staff, Tx }
+import ../share/rebate { Boats, Tally, Terms }
 import ../share/wording
 import ./account
 import ./state { Entry, Night, State }
 
-// An owner who has handed in the night. `share` is none until it's recorded.
-pub data Away {
-  key notice_id: Text,
-  owner_id: Text,
-  owner: Text,
-  berth: Text,
-  is_accepted: Bool,
-  share: Money?,
-}
+// An owner who has handed in the night.
+pub data Away { key notice_id: Text, owner_id: Text, owner: Text, berth: Text, is_accepted: Bool }
 
 pub data ShownEntry { visitors: Int, terms: Terms, by: Text, at: Moment }
 
-// All that's known of one night. `away` has the earliest notice first. `entries` is empty until the
-// night is recorded, and its last one counts.
+// All that's known of one night. `away` has the earliest notice first, as `Tally.shares` does.
+// Until the night is recorded, `tally` is none and `entries` is empty. The last entry is the one
+// that counts.
 pub data Sheet { date: Date, away: List<Away>, tally: Tally?, entries: List<ShownEntry> }
 
 // A recorded night as the harbormaster saw it when they chose to correct it.
 pub data Version { date: Date, entry_count: Int }
 
-export query sheet(staff: Staff, db: State, date: Date) -> Sheet {
+// Gives tonight's unless it's asked for another.
+export query sheet(staff: Staff, db: State, now: Now, night: Date?) -> Sheet {
+  date = night else db.today(now)
   tally = db.tally(staff, date)
-  shares = tally?.shares() else []
-  var away = List<Away>()
-  for place, (notice_id, absence) in db.absences_on(staff, date) {
-    away.push(Away {
-      notice_id,
-      owner_id: absence.owner_id,
-      owner: account.name_of(db, absence.owner_id),
-      berth: absence.berth,
-      is_accepted: absence.is_accepted,
-      share: shares.get(place),
-    })
-  }
+  away = db.absences_on(staff, date).map(((notice_id, absence)) => Away {
+    notice_id,
+    owner_id: absence.owner_id,
+    owner: account.name_of(db, absence.owner_id),
+    berth: absence.berth,
+    is_accepted: absence.is_accepted,
+  })
 
   entries = (db.night(staff, date)?.entries() else []).map(entry => shown(db, entry))
   Sheet { date, away, tally, entries }

@@ -15,7 +15,9 @@ pub fn record_visitors(office: TestClient, day: Int, visitors: Boats) {
 
 // Each owner's share of a night in March, as in "Ann 6.67".
 pub fn shares_on(office: TestClient, day: Int) -> List<Text> {
-  office.send(Server.nights.sheet(march(day))).away.map(it => "{it.owner} {it.share else 0.00}")
+  recorded = office.send(Server.nights.sheet(march(day)))
+  shares = recorded.tally?.shares() else []
+  List.filled_by(shares.size, place => "{recorded.away[place].owner} {shares[place]}")
 }
 
 fn version(day: Int, entry_count: Int) -> Seen<Version> {

@@ -1,11 +1,16 @@
 // What a harbormaster sees and does on the page. `busy_week` has the figures that these expect.
 import test_tabs { css }
 import server/scenarios { becomes_true }
+import ../share/rebate { Terms }
 import ./account { joined, signed_in }
 import ./berths { owner }
-import ./harbor { march, open_office }
+import ./credits { busy_week, Cast }
+import ./decisions { accept_all }
+import ./harbor { march, open_office, set_terms }
 import ./main { play }
+import ./nights { shares_on }
 import ./notices { away }
+import ./owner_screens { drawn_boats }
 
 with scenarios, test_tabs
 
@@ -59,5 +64,71 @@ test "an owner who opens one of the office's addresses is turned away" {
     expect tab.is_visible("Go to the start") and not tab.is_visible("Notices to answer")
     tab.click("Go to the start")
     expect tab.address() == "/nights"
+  })
+}
+
+test "the harbormaster sees tonight's shares as they type, and records once nobody is waiting" {
+  play(() => {
+    office = open_office()
+    (ann, bo, cy) =
+      (owner(office, "Ann", "A1"), owner(office, "Bo", "A2"), owner(office, "Cy", "B1"))
+    _ = (away(bo, 1, 1), away(cy, 1, 1), away(ann, 1, 2))
+    desk = office.open_tab("/")
+    desk.click("Accept Ann, Mar 1 – Mar 2")
+    desk.click("Accept Cy, Mar 1")
+    desk.type("Visiting boats", "8")
+    expect desk.texts(css(".away .share")) == ["$20.00", "$20.00"]
+    expect desk.is_disabled("Record the night")
+
+    desk.click("Accept Bo, Mar 1")
+    expect desk.texts(css(".away a, .away .share"))
+      == ["Bo", "$13.34", "Cy", "$13.33", "Ann", "$13.33"]
+    expect drawn_boats(desk) == ["6 of 6", "2 of 3", "0 of 0"]
+    desk.click("Record the night")
+    expect desk.is_visible("Recorded") and not desk.is_visible("Boat is in…")
+    expect shares_on(office, 1) == ["Bo 13.34", "Cy 13.33", "Ann 13.33"]
+  })
+}
+
+test "a slip in the count is explained, and a boat that's in is struck from the night" {
+  play(() => {
+    office = open_office()
+    _ = away(owner(office, "Ann", "A1"), 1, 2)
+    accept_all(office)
+    desk = office.open_tab("/")
+    desk.type("Visiting boats", "-3")
+    desk.click("Record the night")
+    expect desk.is_visible("Enter a number of boats from 0 to 999.")
+
+    desk.click("Ann's boat is in")
+    desk.click("Strike this night")
+    desk.type("Visiting boats", "9")
+    expect desk.is_visible("No rebate, since no berth is vacated.")
+    expect drawn_boats(desk) == ["6 of 6", "0 of 0", "3 of 3"]
+
+    desk.visit("/logbook/2027-03-02")
+    expect desk.texts(css(".away a")) == ["Ann"] and not desk.is_visible("Record the night")
+  })
+}
+
+test "a correction changes the shares, keeps the first entry, and is shown to the owner" {
+  play(() => {
+    Cast { office, ann, .. } = busy_week()
+    tab = office.open_tab("/logbook/2027-03-02")
+    tab.click("Correct…")
+    tab.type("Visiting boats", "7")
+    tab.click("Save the correction")
+    expect tab.texts(css(".entries strong")) == ["7 visiting boats", "12 visiting boats"]
+    expect tab.texts(css(".away .share")) == ["$10.00", "$10.00"]
+
+    set_terms(office, Terms { capacity: 6, fee: 50.00, owners_percent: 50 })
+    tab.reload()
+    tab.click("Correct…")
+    tab.click("Use today's terms")
+    tab.click("Save the correction")
+    expect tab.texts(css(".away .share")) == ["$12.50", "$12.50"]
+
+    anns = ann.open_tab("/credit")
+    expect anns.texts(css(".stats .earned")) == ["$19.17"] and anns.count(css("td .badge")) == 1
   })
 }

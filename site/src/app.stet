@@ -7,6 +7,7 @@ import ./account_screen
 import ./berths_screen
 import ./desk_screen
 import ./home_screen
+import ./logbook_screens
 import ./my_nights_screen
 import ./people_screen
 import ./reset_screens

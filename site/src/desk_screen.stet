@@ -3,12 +3,15 @@ import locale
 import ../../src/berths
 import ../../src/decisions
 import ../../src/harbor
+import ../../src/nights
 import ./layout { Shell }
+import ./night_sheet { NightSheet }
 import ./waiting_notices { WaitingNotices }
 
 view DeskScreen() at "/desk" in Shell {
   live about = await Server.harbor.about()
   live waiting = await Server.decisions.waiting()
+  live tonight = await Server.nights.sheet(none)
   live residents = await Server.berths.residents()
   live newcomers = @residents.filter(it => it.berth is none and not it.is_staff)
 
@@ -40,5 +43,8 @@ view DeskScreen() at "/desk" in Shell {
       </span>
     </p>
   }
-  <WaitingNotices waiting={@waiting} today={@about.today}/>
+  <div class="with-aside">
+    <NightSheet key={@tonight.date} title="Tonight" sheet={@tonight} harbor={@about}/>
+    <WaitingNotices waiting={@waiting} today={@about.today}/>
+  </div>
 }

@@ -1,0 +1,128 @@
+// One night as the harbormaster sees it: its visitors, who was away, and what each of them gets.
+import locale
+import widgets/dialog
+import widgets/toasts
+import ../../share/rebate { Boats, Money, Tally }
+import ../../src/decisions
+import ../../src/harbor { Harbor }
+import ../../src/nights { Away, Sheet }
+import ./correction { Corrections }
+import ./formats
+import ./night_picture { NightPicture, RebateSum }
+
+pub view NightSheet(title: Str, sheet: Sheet, harbor: Harbor) {
+  var visitors: Boats? = none
+  live accepted = sheet.away.filter(it => it.is_accepted)
+
+  // Until the night is recorded, this follows what's typed.
+  live tally = sheet.tally else harbor.terms.map(terms => {
+    Tally { terms, visitors: @visitors else 0, vacated: @accepted.size }
+  })
+
+  live has_count = sheet.tally is not none or @visitors is not none
+  live shares: List<Money> = if @has_count { @tally?.shares() else [] } else { [] }
+
+  <article class="card stack">
+    <h2>
+      {title}
+      if sheet.tally is not none { " " <span class="badge success">"Recorded"</span> }
+    </h2>
+    if @tally is some(tally) {
+      <NightPicture tally={tally}/>
+      if sheet.tally is not none {
+        <Corrections sheet={sheet} harbor={harbor}/>
+      } else if sheet.date > harbor.today {
+        <p class="muted">"You can record this night's visitors once it has come."</p>
+      } else {
+        <RecordForm sheet={sheet} visitors={edit @visitors}/>
+      }
+      if @has_count { <RebateSum tally={tally} currency={harbor.currency}/> }
+    }
+    <h3>"Away, in the order that their notices came"</h3>
+    if sheet.away.is_empty() { <p class="muted">"Nobody has handed in this night."</p> }
+    <ol class="list away" tabindex="-1">
+      for away in sheet.away {
+        <AwayRow
+          away={away}
+          share={share_of(away, @accepted, @shares)}
+          sheet={sheet}
+          harbor={harbor}
+        />
+      }
+    </ol>
+  </article>
+}
+
+fn share_of(away: Away, accepted: [Away], shares: [Money]) -> Money? {
+  shares.get(try accepted.find(away))
+}
+
+view RecordForm(sheet: Sheet, edit visitors: Boats?) {
+  live waiting_count = sheet.away.count(it => not it.is_accepted)
+
+  <form
+    class="record"
+    on.submit={
+      date = sheet.date
+      await Server.nights.record(date, form)
+      toasts.show("{locale.date(date, :month_and_day)} is recorded.", kind: :success)
+    }
+  >
+    <div class="row">
+      <div>
+        <label>
+          "Visiting boats"
+          <input
+            name="visitors"
+            inputmode="numeric"
+            autocomplete="off"
+            value={edit @visitors}
+            required
+          />
+        </label>
+      </div>
+      <button class="primary" disabled={@waiting_count > 0}>"Record the night"</button>
+    </div>
+    if @waiting_count > 0 {
+      <small class="warning">
+        "First answer the {@waiting_count.with_noun("notice", "notices")} for this night, so that nobody misses their share."
+      </small>
+    } else {
+      <small class="muted">
+        "Count every visitor, wherever they lie. Once it's recorded, nobody can add or withdraw this night."
+      </small>
+    }
+  </form>
+}
+
+view AwayRow(away: Away, share: Money?, sheet: Sheet, harbor: Harbor) {
+  action strike() {
+    skip if running
+
+    is_sure = await dialog.confirm(
+      "Is berth {away.berth} in use on {formats.short_day(sheet.date)}?",
+      detail: "{away.owner} gets no share of this night. The rest of their notice stands.",
+      accept: "Strike this night",
+      is_destructive: true,
+    )
+    if is_sure { await Server.decisions.strike(away.notice_id, sheet.date) }
+  }
+
+  <li>
+    <div>
+      <span class="plate">{away.berth}</span>
+      " "
+      <a href="/credits/{away.owner_id}?season={sheet.date.year}">{away.owner}</a>
+    </div>
+    if share is some(amount) {
+      <span class="share" class.earned={amount > 0}>{formats.money(amount, harbor.currency)}</span>
+    }
+    if not away.is_accepted {
+      <span class="badge warning">"Waiting"</span>
+    } else if sheet.tally is none {
+      <button class="ghost small" aria-label="{away.owner}'s boat is in" on.click={strike()}>
+        "Boat is in…"
+      </button>
+    }
+  </li>
+}
