@@ -82,6 +82,14 @@ pub fn State.absences_on(self, _staff: Staff, night: Date) -> List<(Text, Absenc
   @absences.all().under(night.day_number()).map(row => (row.key().1, row.value()))
 }
 
+pub fn State.absence_count(self, _staff: Staff, night: Date) -> Int {
+  @absences.count_under(night.day_number())
+}
+
+pub fn State.first_night_away(self, _staff: Staff) -> Date? {
+  @absences.all().limit(1).keys().first().map(key => Date.from_day_number(key.0))
+}
+
 pub fn State.waiting_count(self, _staff: Staff, night: Date) -> Int {
   @absences.count_by(it => it.waiting, night.day_number())
 }

@@ -132,3 +132,31 @@ test "a correction changes the shares, keeps the first entry, and is shown to th
     expect anns.texts(css(".stats .earned")) == ["$19.17"] and anns.count(css("td .badge")) == 1
   })
 }
+
+test "the logbook shows each night of the month, and what they add up to" {
+  play(() => {
+    Cast { office, bo, .. } = busy_week()
+    _ = away(bo, 6, 7)
+    tab = office.open_tab("/logbook")
+    expect tab.texts(css(".stats dd")) == ["25", "2", "$60.00"]
+    expect tab.texts(css(".night > *"))[..24].join(", ")
+      == "1, 7 visitors, 3 away, $20.00, 2, 12 visitors, 2 away, $40.00, 3, 6 visitors, 1 away, "
+        + "4, To record, 1 away, 5, 1 away, 6, 1 away, 1 waiting, 7, 1 waiting, 8, 9, 10"
+
+    tab.click("Next month")
+    expect tab.is_visible("April 2027") and tab.texts(css(".stats dd")) == ["0", "0", "$0.00"]
+  })
+}
+
+test "the desk leads to a night that hasn't been recorded, and then stops asking" {
+  play(() => {
+    desk = busy_week().office.open_tab("/")
+    expect desk.texts(css(".alert"))
+      == ["Owners were away on 1 night that you haven't recorded. Record Thu, Mar 4"]
+    desk.click("Record Thu, Mar 4")
+    desk.type("Visiting boats", "0")
+    desk.click("Record the night")
+    desk.click("Desk")
+    expect desk.count(css(".alert")) == 0
+  })
+}

@@ -7,6 +7,7 @@ import ./berths
 import ./credits
 import ./decisions
 import ./harbor
+import ./logbook
 import ./nights
 import ./notices
 import ./people
@@ -27,6 +28,7 @@ pub fn add(edit router: backend.Router) {
   credits.add_routes(edit router)
   decisions.add_routes(edit router)
   harbor.add_routes(edit router)
+  logbook.add_routes(edit router)
   nights.add_routes(edit router)
   notices.add_routes(edit router)
   people.add_routes(edit router)

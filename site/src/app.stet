@@ -7,8 +7,9 @@ import ./account_screen
 import ./berths_screen
 import ./desk_screen
 import ./home_screen
-import ./logbook_screens
+import ./logbook_screen
 import ./my_nights_screen
+import ./night_screen
 import ./people_screen
 import ./reset_screens
 import ./settings_screen

@@ -3,7 +3,9 @@ import locale
 import ../../src/berths
 import ../../src/decisions
 import ../../src/harbor
+import ../../src/logbook
 import ../../src/nights
+import ./formats
 import ./layout { Shell }
 import ./night_sheet { NightSheet }
 import ./waiting_notices { WaitingNotices }
@@ -12,6 +14,7 @@ view DeskScreen() at "/desk" in Shell {
   live about = await Server.harbor.about()
   live waiting = await Server.decisions.waiting()
   live tonight = await Server.nights.sheet(none)
+  live overdue = await Server.logbook.overdue()
   live residents = await Server.berths.residents()
   live newcomers = @residents.filter(it => it.berth is none and not it.is_staff)
 
@@ -40,6 +43,14 @@ view DeskScreen() at "/desk" in Shell {
         "No owner has joined yet. Send them this site's address, or "
         <a href="/people">"invite them by email"</a>
         "."
+      </span>
+    </p>
+  }
+  if @overdue.first() is some(oldest) {
+    <p class="alert warning">
+      <span>
+        "Owners were away on {formats.night_count(@overdue.size)} that you haven't recorded. "
+        <a href="/logbook/{oldest}">"Record {formats.day(oldest)}"</a>
       </span>
     </p>
   }

@@ -1,4 +1,4 @@
-// The harbor's nights.
+// One night of the logbook, with any notices that are waiting for it.
 import icons { Icon }
 import locale
 import time { Date }

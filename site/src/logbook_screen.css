@@ -1,0 +1,25 @@
+.night {
+  display: grid;
+  align-content: start;
+  min-height: 6rem;
+  padding: 0.4rem 0.55rem;
+  overflow: hidden;
+  border: 1px solid var(--border);
+  border-radius: 0.45rem;
+  color: inherit;
+  text-decoration: none;
+}
+
+.night small { line-height: 1.3 }
+.date { font-weight: 600 }
+.night[aria-current] .date { text-decoration: underline 2px; text-underline-offset: 3px }
+.recorded { border-color: transparent; background: var(--muted) }
+.paid { background: var(--brass-wash) }
+.overdue { border: 1px dashed var(--warning) }
+.night:hover { border-color: var(--primary) }
+.vacated { color: var(--primary-text) }
+
+@media (width < 40rem) {
+  .night { justify-items: center; min-height: 4.5rem; padding: 0.25rem 0; text-align: center }
+  .night small { font-size: 0.56rem; letter-spacing: -0.02em; white-space: nowrap }
+}

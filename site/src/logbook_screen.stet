@@ -1,0 +1,61 @@
+// A month of the harbor's nights at a glance. Each leads to its own screen.
+import router
+import time { YearMonth }
+import ../../src/harbor { Harbor }
+import ../../src/logbook { Day }
+import ./calendar { MonthGrid, MonthHeading }
+import ./formats
+import ./layout { Shell }
+
+view LogbookScreen(month: YearMonth? = none) at "/logbook" in Shell {
+  live about = await Server.harbor.about()
+  live book = await Server.logbook.month(month)
+  live tallies = @book.days.filter_map(day => day.tally)
+
+  <title>"Logbook"</title>
+  <header>
+    <hgroup><h1>"Logbook"</h1><p>"Open a night to record it, or to see who is away."</p></hgroup>
+  </header>
+  <dl class="stats">
+    <div><dt>"Visitor nights"</dt><dd>"{@tallies.sum(it => Int(it.visitors))}"</dd></div>
+    <div><dt>"Nights with overflow"</dt><dd>"{@tallies.count(it => it.overflow() > 0)}"</dd></div>
+    <div>
+      <dt>"Rebates"</dt>
+      <dd class="earned">{formats.money(@tallies.sum(it => it.rebate()), @about.currency)}</dd>
+    </div>
+  </dl>
+  <div class="card stack">
+    <MonthHeading month={@book.month} on.change={router.replace("/logbook?month={value}")}/>
+    <MonthGrid month={@book.month}>
+      view cell(date) {
+        day = @book.days.first_where(it => it.date == date) else return
+        <DayLink day={day} harbor={@about}/>
+      }
+    </MonthGrid>
+  </div>
+}
+
+view DayLink(day: Day, harbor: Harbor) {
+  live rebate = day.tally?.rebate() else 0
+  live is_overdue = day.tally is none and day.date < harbor.today and day.accepted + day.waiting > 0
+
+  <a
+    class="night"
+    class.recorded={day.tally is not none}
+    class.paid={@rebate > 0}
+    class.overdue={@is_overdue}
+    href="/logbook/{day.date}"
+    aria-current={if day.date == harbor.today { "date" }}
+  >
+    <span class="date">"{day.date.day}"</span>
+    if day.tally is some(tally) {
+      <small>{tally.visitors.with_noun("visitor", "visitors")}</small>
+    }
+    if @is_overdue { <small class="warning">"To record"</small> }
+    if day.accepted > 0 { <small class="vacated">"{day.accepted} away"</small> }
+    if day.waiting > 0 { <small class="warning">"{day.waiting} waiting"</small> }
+    if @rebate > 0 {
+      <small class="earned">{formats.money(@rebate, harbor.currency)}</small>
+    }
+  </a>
+}
