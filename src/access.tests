@@ -57,7 +57,7 @@ test "an owner can't tell who else was away, or what they wrote" with scenarios 
 
 // What a lower role may use comes after `except`, so a route that's added later is refused too.
 const only_for_staff = """
-  /_calls/* except /_calls/account/* /_calls/reset/* /_calls/session /_calls/sign_out
+  /downloads/* /_calls/* except /_calls/account/* /_calls/reset/* /_calls/session /_calls/sign_out
   /_calls/harbor/about /_calls/notices/* /_calls/credits/mine
   """
 

@@ -1,5 +1,6 @@
 // What each owner has earned in a season, which is a calendar year.
 import calls
+import fields
 import time { Date, Year }
 import server/backend { Now, Staff, User }
 import ../share/rebate { Money, Tally }
@@ -65,6 +66,8 @@ pub data OwnerCredit {
   earning_nights: Int = 0,
   credit: Money = 0,
 }
+
+pub OwnerCredit is fields.Fields
 
 // `covered` is how many of the season's visitors stayed in a vacated berth.
 pub data Season {

@@ -160,3 +160,21 @@ test "the desk leads to a night that hasn't been recorded, and then stops asking
     expect desk.count(css(".alert")) == 0
   })
 }
+
+test "the credits are listed largest first, and each leads to its owner's nights" {
+  play(() => {
+    tab = busy_week().office.open_tab("/credits")
+    expect tab.texts(css(".stats dd")) == ["$60.00", "25", "3"]
+    expect tab.texts(css("tbody td")).chunks(5).map(row => row.join(" | ")) == [
+      "Ann | A1 | 3 | 2 | $26.67",
+      "Bo | A2 | 2 | 2 | $26.66",
+      "Cy | B1 | 1 | 1 | $6.67",
+      "Di | B2 | 0 | 0 | $0.00",
+    ]
+    expect tab.attribute("Download CSV", "href") == "/downloads/credits/2027"
+
+    tab.click("Cy")
+    expect tab.texts(css("h1, .stats .earned, tbody button"))
+      == ["Cy's credit", "$6.67", "Mon, Mar 1"]
+  })
+}

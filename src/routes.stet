@@ -5,6 +5,7 @@ import ./account
 import ./account_mail
 import ./berths
 import ./credits
+import ./credits_sheet
 import ./decisions
 import ./harbor
 import ./logbook
@@ -26,6 +27,7 @@ pub fn add(edit router: backend.Router) {
   account.add_routes(edit router)
   berths.add_routes(edit router)
   credits.add_routes(edit router)
+  credits_sheet.add_route(edit router)
   decisions.add_routes(edit router)
   harbor.add_routes(edit router)
   logbook.add_routes(edit router)

@@ -5,6 +5,7 @@ import site
 import ./layout { Layout, Welcome }
 import ./account_screen
 import ./berths_screen
+import ./credits_screen
 import ./desk_screen
 import ./home_screen
 import ./logbook_screen

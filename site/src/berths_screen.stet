@@ -65,8 +65,7 @@ view BerthTable(residents: List<Resident>, on.change: Text) {
     data_table.actions_column("Actions", width: 170),
   ]
   live rows = residents.filter_map(berth_row)
-  live table =
-    data_table.table(@rows, row => row.owner_id, @columns, default_sort: "berth", is_paged: false)
+  live table = data_table.table(@rows, row => row.owner_id, @columns, default_sort: "berth")
 
   if @rows.size > 10 { <data_table.Search table={@table}/> }
   <data_table.Table table={@table} label="Berths" empty="No berths have been given out yet.">
@@ -78,6 +77,7 @@ view BerthTable(residents: List<Resident>, on.change: Text) {
       }
     }
   </data_table.Table>
+  if @table.page_count > 1 { <data_table.Footer table={@table}/> }
 }
 
 view BerthButtons(row: BerthRow, on.change) {

@@ -47,6 +47,7 @@ pub view Shell(children: view()) in Layout {
         if @is_staff {
           <NavLink section="desk"><Icon name={icons.ship_wheel}/>"Desk"</NavLink>
           <NavLink section="logbook"><Icon name={icons.book_open}/>"Logbook"</NavLink>
+          <NavLink section="credits"><Icon name={icons.coins}/>"Credits"</NavLink>
           <NavLink section="berths"><Icon name={icons.sailboat}/>"Berths"</NavLink>
           <NavLink section="settings"><Icon name={icons.settings}/>"Settings"</NavLink>
         }
