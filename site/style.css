@@ -26,12 +26,24 @@ h2 { font-size: 1.25rem }
   .with-aside { grid-template-columns: minmax(0, 1fr) 23rem }
 }
 
+/* There are always three figures, which stay on one row even on a phone. */
+.stats { grid-template-columns: repeat(3, minmax(0, 1fr)); margin-bottom: 1.75rem }
+
+@media (width < 40rem) {
+  .stats { column-gap: 0.75rem; margin-bottom: 1.25rem }
+  .stats dt { font-size: 0.8rem }
+  .stats dd { font-size: 1.35rem }
+}
+
+.alert { max-width: none }
+h2 .badge { font-family: var(--font-sans); vertical-align: middle }
 .earned { color: var(--brass-ink); font-weight: 600; font-variant-numeric: tabular-nums }
 
 /* A berth's name looks like the plate that's screwed to its pontoon. */
 .plate {
   display: inline-block;
   min-width: 2.6em;
+  margin-inline-end: 0.25em;
   padding: 0.1em 0.45em;
   border-radius: 0.3em;
   background: light-dark(var(--deep-water), #2b5c88);

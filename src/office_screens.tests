@@ -85,7 +85,7 @@ test "the harbormaster sees tonight's shares as they type, and records once nobo
       == ["Bo", "$13.34", "Cy", "$13.33", "Ann", "$13.33"]
     expect drawn_boats(desk) == ["6 of 6", "2 of 3", "0 of 0"]
     desk.click("Record the night")
-    expect desk.is_visible("Recorded") and not desk.is_visible("Boat is in…")
+    expect desk.is_visible("Recorded") and not desk.is_visible("Boat is in")
     expect shares_on(office, 1) == ["Bo 13.34", "Cy 13.33", "Ann 13.33"]
   })
 }
@@ -115,7 +115,7 @@ test "a correction changes the shares, keeps the first entry, and is shown to th
   play(() => {
     Cast { office, ann, .. } = busy_week()
     tab = office.open_tab("/logbook/2027-03-02")
-    tab.click("Correct…")
+    tab.click("Correct")
     tab.type("Visiting boats", "7")
     tab.click("Save the correction")
     expect tab.texts(css(".entries strong")) == ["7 visiting boats", "12 visiting boats"]
@@ -123,7 +123,7 @@ test "a correction changes the shares, keeps the first entry, and is shown to th
 
     set_terms(office, Terms { capacity: 6, fee: 50.00, owners_percent: 50 })
     tab.reload()
-    tab.click("Correct…")
+    tab.click("Correct")
     tab.click("Use today's terms")
     tab.click("Save the correction")
     expect tab.texts(css(".away .share")) == ["$12.50", "$12.50"]

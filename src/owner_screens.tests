@@ -15,7 +15,7 @@ with scenarios, test_tabs
 test "a newcomer is told that they need a berth" {
   play(() => {
     tab = joined("Mal").open_tab("/")
-    expect tab.is_visible("You don't have a berth here yet") and not tab.is_visible("Hand in")
+    expect tab.is_visible("You don't have a berth here") and not tab.is_visible("Hand in")
     expect tab.texts(css("header nav a")) == ["My nights", "My credit"]
   })
 }
@@ -150,7 +150,7 @@ test "an owner is told if a night was recorded while their withdrawal was on its
 test "an owner's credit lists the nights that earned it, and how each was worked out" {
   play(() => {
     tab = busy_week().bo.open_tab("/")
-    expect tab.texts(css(".stats dd")) == ["$26.66", "2 of 2", "0"]
+    expect tab.texts(css(".stats dd")) == ["$26.66", "2 of 2", "0 nights"]
     tab.click("My credit")
     expect tab.texts(css("tbody td")).chunks(6).map(row => row.join(" | "))
       == ["Tue, Mar 2 | 12 | 6 | 2 | $40.00 | $20.00", "Mon, Mar 1 | 7 | 1 | 3 | $20.00 | $6.66"]
@@ -181,7 +181,7 @@ pub fn drawn_boats(tab: BrowserTab) -> List<Text> {
 test "nights that earned nothing are shown on request, and other seasons by a link" {
   play(() => {
     tab = busy_week().ann.open_tab("/credit")
-    expect tab.texts(css(".stats dd")) == ["$26.67", "2 of 3", "3"]
+    expect tab.texts(css(".stats dd")) == ["$26.67", "2 of 3", "3 nights"]
     expect tab.texts(css("tbody button")) == ["Tue, Mar 2", "Mon, Mar 1"]
     tab.click("Also show 1 night that earned nothing")
     tab.click("Wed, Mar 3")
@@ -189,7 +189,7 @@ test "nights that earned nothing are shown on request, and other seasons by a li
     tab.click("Close")
 
     tab.click("2026")
-    expect tab.texts(css(".stats dd")) == ["$0.00", "0 of 0", "0"]
+    expect tab.texts(css(".stats dd")) == ["$0.00", "0 of 0", "0 nights"]
     expect tab.has_text(css("main"), "No night has earned anything this season.")
   })
 }

@@ -59,9 +59,9 @@ view BerthsScreen() at "/berths" in Shell {
 view BerthTable(residents: List<Resident>, on.change: Text) {
   live columns = [
     data_table.column("berth", "Berth"),
-    data_table.column("boat", "Boat", cell_class: "card-top"),
+    data_table.column("boat", "Boat"),
     data_table.column("owner", "Owner"),
-    data_table.column("email", "Email"),
+    data_table.column("email", "Email", cell_class: "wide-only"),
     data_table.actions_column("Actions", width: 170),
   ]
   live rows = residents.filter_map(berth_row)

@@ -26,7 +26,7 @@ pub view Corrections(sheet: Sheet, harbor: Harbor) {
         </p>
       }
     </div>
-    <button class="end" on.click={@is_correcting = true}>"Correct…"</button>
+    <button class="end" on.click={@is_correcting = true}>"Correct"</button>
   </div>
   if @is_correcting {
     <dialog.Dialog aria-label="Correct this night" on.close={@is_correcting = false}>

@@ -20,11 +20,11 @@ view CreditsScreen(season: Year? = none) at "/credits" in Shell {
   </header>
   <dl class="stats">
     <div>
-      <dt>"Credited to owners"</dt>
+      <dt>"Total credit"</dt>
       <dd class="earned">{formats.money(@totals.rebates, @about.currency)}</dd>
     </div>
     <div><dt>"Visitor nights"</dt><dd>"{@totals.visitors}"</dd></div>
-    <div><dt>"Of those, in vacated berths"</dt><dd>"{@totals.covered}"</dd></div>
+    <div><dt>"In vacated berths"</dt><dd>"{@totals.covered}"</dd></div>
   </dl>
   <OwnerTable owners={@totals.owners} season={@totals.year} currency={@about.currency}/>
 }

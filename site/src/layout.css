@@ -1,3 +1,10 @@
+header, header nav { background: var(--deep-water) }
+header { --muted-foreground: #b9cee2; --primary-text: white }
+
+@media (width >= 48rem) {
+  header nav a:is([aria-current], :hover) { background: rgb(255 255 255 / 14%) }
+}
+
 .account { display: flex; align-items: center; gap: 0.5rem; color: inherit; text-decoration: none }
 .brand { font-family: var(--font-heading); font-size: 1.15rem }
 
@@ -12,9 +19,9 @@
   color: white;
 }
 
-.pitch :global(svg) { width: 3rem; height: 3rem; color: var(--brass) }
-.pitch h1 { font-size: clamp(2rem, 5vw, 3.5rem) }
-.pitch p { max-width: 28rem; color: #d3e4f3; font-size: 1.15rem }
+.pitch :global(svg) { width: min(100%, 28rem); height: auto }
+.pitch h1 { margin: 0; font-size: clamp(2rem, 5vw, 3.5rem) }
+.pitch p { margin: 0; max-width: 28rem; color: #d3e4f3; font-size: 1.15rem }
 .entrance { place-self: center; width: min(24rem, 100% - 2rem); margin-block: 2rem }
 
 @media (width < 48rem) {

@@ -6,6 +6,7 @@ import widgets/dialog
 import widgets/toasts
 import ../../src/account
 import ../../src/harbor
+import ./harbor_at_night { HarborAtNight }
 import ./sign_in { SignInAgain }
 import ../../src/notices
 
@@ -41,7 +42,7 @@ pub view Shell(children: view()) in Layout {
   }
 
   <div class="shell">
-    <header>
+    <header class="dark">
       <a class="brand" href="/"><Icon name={icons.anchor}/>{@about.name}</a>
       <nav>
         if @is_staff {
@@ -83,7 +84,7 @@ pub view Doorway(children: view()) in Layout { <Welcome>children()</Welcome> }
 pub view Welcome(children: view()) {
   <main class="welcome">
     <div class="pitch">
-      <Icon name={icons.anchor}/>
+      <HarborAtNight/>
       <h1>"Nights Away"</h1>
       <p>
         "Tell the harbor when your berth will stand empty. When the guest dock overflows, you get a share of the visitors' fees."

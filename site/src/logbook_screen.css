@@ -10,7 +10,8 @@
   text-decoration: none;
 }
 
-.night small { line-height: 1.3 }
+.night small { line-height: 1.35; white-space: nowrap }
+small :global(svg) { display: inline; width: 0.95em; height: 0.95em; margin-inline-end: 0.3em }
 .date { font-weight: 600 }
 .night[aria-current] .date { text-decoration: underline 2px; text-underline-offset: 3px }
 .recorded { border-color: transparent; background: var(--muted) }
@@ -21,5 +22,11 @@
 
 @media (width < 40rem) {
   .night { justify-items: center; min-height: 4.5rem; padding: 0.25rem 0; text-align: center }
-  .night small { font-size: 0.56rem; letter-spacing: -0.02em; white-space: nowrap }
+  .night small { font-size: 0.75rem }
+  .night .earned { font-size: 0.62rem }
+}
+
+/* Screen readers still get the words. */
+@media (width < 52rem) {
+  .word { position: absolute; width: 1px; height: 1px; overflow: hidden; clip-path: inset(50%) }
 }

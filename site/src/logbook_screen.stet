@@ -1,4 +1,5 @@
 // A month of the harbor's nights at a glance. Each leads to its own screen.
+import icons { Icon }
 import router
 import time { YearMonth }
 import ../../src/harbor { Harbor }
@@ -18,7 +19,7 @@ view LogbookScreen(month: YearMonth? = none) at "/logbook" in Shell {
   </header>
   <dl class="stats">
     <div><dt>"Visitor nights"</dt><dd>"{@tallies.sum(it => Int(it.visitors))}"</dd></div>
-    <div><dt>"Nights with overflow"</dt><dd>"{@tallies.count(it => it.overflow() > 0)}"</dd></div>
+    <div><dt>"Overflow nights"</dt><dd>"{@tallies.count(it => it.overflow() > 0)}"</dd></div>
     <div>
       <dt>"Rebates"</dt>
       <dd class="earned">{formats.money(@tallies.sum(it => it.rebate()), @about.currency)}</dd>
@@ -32,6 +33,7 @@ view LogbookScreen(month: YearMonth? = none) at "/logbook" in Shell {
         <DayLink day={day} harbor={@about}/>
       }
     </MonthGrid>
+    <Legend/>
   </div>
 }
 
@@ -49,13 +51,38 @@ view DayLink(day: Day, harbor: Harbor) {
   >
     <span class="date">"{day.date.day}"</span>
     if day.tally is some(tally) {
-      <small>{tally.visitors.with_noun("visitor", "visitors")}</small>
+      noun = if tally.visitors == 1 { "visitor" } else { "visitors" }
+      <small>
+        <Icon name={icons.sailboat}/>"{tally.visitors}"<span class="word">" {noun}"</span>
+      </small>
     }
-    if @is_overdue { <small class="warning">"To record"</small> }
-    if day.accepted > 0 { <small class="vacated">"{day.accepted} away"</small> }
-    if day.waiting > 0 { <small class="warning">"{day.waiting} waiting"</small> }
+    if @is_overdue {
+      <small class="warning">
+        <Icon name={icons.pencil}/><span class="word">"To record"</span>
+      </small>
+    }
+    if day.accepted > 0 {
+      <small class="vacated">
+        <Icon name={icons.moon}/>"{day.accepted}"<span class="word">" away"</span>
+      </small>
+    }
+    if day.waiting > 0 {
+      <small class="warning">
+        <Icon name={icons.hourglass}/>"{day.waiting}"<span class="word">" waiting"</span>
+      </small>
+    }
     if @rebate > 0 {
       <small class="earned">{formats.money(@rebate, harbor.currency)}</small>
     }
   </a>
+}
+
+// A phone's cells only have room for the icons.
+view Legend() {
+  <p class="row narrow-only" aria-hidden="true">
+    <small><Icon name={icons.sailboat}/>"Visitors"</small>
+    <small class="vacated"><Icon name={icons.moon}/>"Away"</small>
+    <small class="warning"><Icon name={icons.hourglass}/>"Waiting"</small>
+    <small class="warning"><Icon name={icons.pencil}/>"To record"</small>
+  </p>
 }

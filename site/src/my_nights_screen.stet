@@ -25,14 +25,14 @@ view MyNightsScreen() at "/nights" in Shell {
         <h1>{berth.boat}</h1>
         <p><span class="plate">{berth.name}</span> " Your berth at {@about.name}"</p>
       </hgroup>
-      <a class="button" href="/credit"><Icon name={icons.coins}/>"See what earned"</a>
+      <a class="button" href="/credit">"See the nights that earned"</a>
     </header>
     <CreditStats statement={@statement} currency={@about.currency}/>
     <Planner notices={@my_notices} harbor={@about}/>
   } else {
     <div class="empty">
       <Icon name={icons.anchor}/>
-      <h1>"You don't have a berth here yet"</h1>
+      <h1>"You don't have a berth here"</h1>
       <p>
         "Once the harbormaster has given you one, you can hand in the nights that you'll be away."
       </p>

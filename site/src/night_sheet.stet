@@ -58,34 +58,35 @@ fn share_of(away: Away, accepted: [Away], shares: [Money]) -> Money? {
 }
 
 view RecordForm(sheet: Sheet, edit visitors: Boats?) {
-  live waiting_count = sheet.away.count(it => not it.is_accepted)
+  live has_waiting = sheet.away.any(it => not it.is_accepted)
 
+  // A count that was typed yesterday mustn't be put back for tonight.
   <form
     class="record"
+    data-never-store=""
     on.submit={
       date = sheet.date
       await Server.nights.record(date, form)
       toasts.show("{locale.date(date, :month_and_day)} is recorded.", kind: :success)
     }
   >
+    <label for="visitors">"Visiting boats"</label>
     <div class="row">
       <div>
-        <label>
-          "Visiting boats"
-          <input
-            name="visitors"
-            inputmode="numeric"
-            autocomplete="off"
-            value={edit @visitors}
-            required
-          />
-        </label>
+        <input
+          id="visitors"
+          name="visitors"
+          inputmode="numeric"
+          autocomplete="off"
+          value={edit @visitors}
+          required
+        />
       </div>
-      <button class="primary" disabled={@waiting_count > 0}>"Record the night"</button>
+      <button class="primary" disabled={@has_waiting}>"Record the night"</button>
     </div>
-    if @waiting_count > 0 {
+    if @has_waiting {
       <small class="warning">
-        "First answer the {@waiting_count.with_noun("notice", "notices")} for this night, so that nobody misses their share."
+        "First answer each notice that's waiting for this night, so that nobody misses their share."
       </small>
     } else {
       <small class="muted">
@@ -120,8 +121,8 @@ view AwayRow(away: Away, share: Money?, sheet: Sheet, harbor: Harbor) {
     if not away.is_accepted {
       <span class="badge warning">"Waiting"</span>
     } else if sheet.tally is none {
-      <button class="ghost small" aria-label="{away.owner}'s boat is in" on.click={strike()}>
-        "Boat is in…"
+      <button class="small" aria-label="{away.owner}'s boat is in" on.click={strike()}>
+        "Boat is in"
       </button>
     }
   </li>

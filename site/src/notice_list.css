@@ -1,4 +1,4 @@
-small { display: block; overflow-wrap: anywhere }
+small { display: block; overflow-wrap: anywhere; white-space: normal }
 
 .choices {
   display: grid;

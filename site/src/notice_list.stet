@@ -69,7 +69,7 @@ view NoticeRow(notice: Notice, harbor: Harbor) {
     }
     if not open_nights(notice).is_empty() {
       <button aria-label="Withdraw from {@title}" on.click={@is_withdrawing = true}>
-        "Withdraw…"
+        "Withdraw"
       </button>
     }
     if @is_withdrawing {

@@ -62,10 +62,10 @@ pub view CreditStats(statement: Statement, currency: Currency) {
       <dd class="earned">{formats.money(statement.credit, currency)}</dd>
     </div>
     <div>
-      <dt>"Recorded nights that earned"</dt>
+      <dt>"Earning nights"</dt>
       <dd>"{statement.lines.count(line => line.share > 0)} of {statement.lines.size}"</dd>
     </div>
-    <div><dt>"Accepted nights still open"</dt><dd>"{statement.open_nights}"</dd></div>
+    <div><dt>"Yet to record"</dt><dd>{formats.night_count(statement.open_nights)}</dd></div>
   </dl>
 }
 

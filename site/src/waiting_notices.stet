@@ -59,7 +59,7 @@ view WaitingRow(entry: WaitingNotice, today: Date) {
         aria-label="Return {entry.owner}, {@dates}"
         on.click={@is_returning = true}
       >
-        "Return…"
+        "Return"
       </button>
     </div>
     if @is_returning {
