@@ -82,3 +82,13 @@ test "nobody joins without the code that was mailed to their address" with scena
     expect anonymous().send(Server.account.sign_in("bo@example.com", "a-password")) fails _
   })
 }
+
+test "the first admin gives their own name" with scenarios, test_tabs {
+  play(() => {
+    office = signed_in("admin")
+    tab = office.open_tab("/account")
+    tab.type("Your name", "Hal")
+    tab.click("Change name")
+    expect office.send(Server.account.my_name()) == "Hal"
+  })
+}
