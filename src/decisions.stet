@@ -3,6 +3,7 @@ import calls { Seen }
 import time { Date }
 import server/backend { Staff, Tx }
 import ./account
+import ./answer_mail
 import ./notices { Notice }
 import ./state { Decision, OpenedNotice, Reason, State, Verdict }
 
@@ -25,7 +26,7 @@ export mutation accept(staff: Staff, edit db: State, edit tx: Tx, seen: Seen<Not
     fail calls.forbidden("Another harbormaster has to accept your own notice.")
   }
 
-  decide(edit db, tx, opened, :accepted)
+  decide(edit db, edit tx, opened, :accepted)
   db.accept_absences(opened)
 }
 
@@ -37,7 +38,7 @@ export mutation send_back(
   reason: Reason,
 ) {
   opened = undecided(db, staff, seen)
-  decide(edit db, tx, opened, :returned(reason))
+  decide(edit db, edit tx, opened, :returned(reason))
   db.remove_absences(opened)
 }
 
@@ -68,7 +69,8 @@ fn undecided(db: State, staff: Staff, seen: Seen<Notice>) -> OpenedNotice {
   opened
 }
 
-fn decide(edit db: State, tx: Tx, opened: OpenedNotice, verdict: Verdict) {
+fn decide(edit db: State, edit tx: Tx, opened: OpenedNotice, verdict: Verdict) {
   decision = Decision { verdict, by: tx.user_id, at: tx.now }
   db.put_notice(opened, state.Notice { ..opened.notice, decision })
+  answer_mail.add(edit tx, opened, verdict)
 }

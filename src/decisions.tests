@@ -1,5 +1,5 @@
 import tasks
-import server/scenarios { TestClient }
+import server/scenarios { TestClient, checkpoint, last_as_reply, wait }
 import ./berths { owner }
 import ./harbor { march, open_office }
 import ./main { play }
@@ -108,5 +108,22 @@ test "a boat that's found in its berth loses that night, and keeps the others" {
     expect office.send(Server.decisions.strike(bos, march(1))) fails e
       and e.message.starts_with("March 1 is closed")
     expect shares_on(office, 1) == ["Bo 20.00"]
+  })
+}
+
+test "each owner is mailed the answer to their own notice, once" {
+  play(() => {
+    office = open_office()
+    _ = (away(owner(office, "Ann", "A1"), 2, 3), away(owner(office, "Bo", "A2"), 8, 9))
+    since = checkpoint()
+    office.send(Server.decisions.accept(oldest_waiting(office)))
+    office.send(Server.decisions.send_back(oldest_waiting(office), "We're dredging."))
+    wait(1h)
+
+    (anns, bos) =
+      (since.outgoing_calls("MAIL ann@example.com"), since.outgoing_calls("MAIL bo@example.com"))
+    expect anns.size == 1 and last_as_reply(anns).contains("starting March 2 was accepted")
+    expect bos.size == 1 and last_as_reply(bos).contains("starting March 8 was returned")
+    expect last_as_reply(bos).contains("https://app.example/nights")
   })
 }
