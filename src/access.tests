@@ -1,8 +1,10 @@
+import calls { Seen }
 import server/access_test { Customer }
+import server/request_search
 import server/scenarios { anonymous }
 import server/two_worlds
 import ./account { joined, signed_in }
-import ./berths { owner }
+import ./berths { give_berth, owner }
 import ./decisions { accept_all }
 import ./harbor { march, open_office }
 import ./main { play }
@@ -21,9 +23,14 @@ test "each route keeps users apart" with scenarios {
   ])
 }
 
-// The test above lets a `:shared` route send anything. This one plays a scene twice, changing only
-// a secret, and fails if any route then sends an outsider something different. Copy it for each
-// thing that your app hides, such as a private title or a bid.
+// A failure here usually means that a mutation is missing a refusal of its own.
+test "no request breaks a rule or gets a 500" (seed: request_search.Seed) with scenarios {
+  set_time_limit(10m)
+  request_search.run(play, seed, set_up_users, requests: 300)
+}
+
+// The first test lets a `:shared` route send anything. This one plays a scene twice, changing only
+// a secret, and fails if any route then sends an outsider something different.
 test "only staff can tell what a member's email address is" with scenarios {
   set_time_limit(5m)
   two_worlds.run(play, worlds => {
@@ -70,11 +77,16 @@ const only_for_admins = """
 // prints a line to add here, and a release waits for that.
 fn set_up_users(name: Str) -> Customer {
   admin = open_office()
-  (user, signed_out) = (owner(admin, name, name), joined("old-{name}"))
-  _ = user.send(Server.notices.hand_in(march(1), march(4), "{name} is cruising"))
+  (user, signed_out) = (joined(name), joined("old-{name}"))
   expect signed_out.post("/_calls/sign_out", "").status() == 204
   ((clerk, _), (leaver, leaver_id)) =
     (invited("clerk-{name}", :staff), invited("left-{name}", :staff))
+  give_berth(admin, name, name)
+  give_berth(admin, "left-{name}", "L{name}")
+  _ = leaver.send(Server.notices.hand_in(march(2), march(3), "{name} has left"))
+  _ = user.send(Server.notices.hand_in(march(1), march(4), "{name} is cruising"))
+  admin.send(Server.decisions.accept(Seen.of(user.send(Server.notices.mine())[0])))
+  _ = user.send(Server.notices.hand_in(march(6), march(7), "{name} is racing"))
   Customer {
     people: [user],
     staff: [copy admin, copy clerk],  // They may see every user's data.

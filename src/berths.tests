@@ -13,9 +13,13 @@ with scenarios
 // Has someone join, and gives them a berth. Their boat is named after them, as in "Ann's Boat".
 pub fn owner(office: TestClient, name: Str, berth_name: Str) -> TestClient {
   client = joined(name)
+  give_berth(office, name, berth_name)
+  client
+}
+
+pub fn give_berth(office: TestClient, name: Str, berth_name: Str) {
   berth = Berth { name: berth_name, boat: "{name}'s Boat" }
   _ = office.send(Server.berths.assign(id_of(office, name), Edit.of(none, berth)))
-  client
 }
 
 test "a berth has one owner, however its name is typed" {

@@ -1,6 +1,6 @@
 import tasks
 import server/scenarios { TestClient, checkpoint, last_as_reply, wait }
-import ./berths { owner }
+import ./berths { give_berth, owner }
 import ./harbor { march, open_office }
 import ./main { play }
 import ./nights { record_visitors, shares_on }
@@ -77,9 +77,8 @@ test "when one harbormaster accepts as another returns, one of them decides" {
 
 test "nobody accepts their own notice, and an owner decides nothing" {
   play(() => {
-    (office, (hal, hal_id)) = (open_office(), invited("Hal", :staff))
-    berth = berths.Berth { name: "A1", boat: "Pilot" }
-    _ = office.send(Server.berths.assign(hal_id, calls.Edit.of(none, berth)))
+    (office, (hal, _)) = (open_office(), invited("Hal", :staff))
+    give_berth(office, "Hal", "A1")
     _ = away(hal, 2, 3)
     (seen, bo) = (oldest_waiting(hal), owner(office, "Bo", "A2"))
     expect not hal.send(Server.decisions.waiting())[0].may_accept

@@ -1,4 +1,3 @@
-import calls
 import test_tabs { open_tab }
 import server/scenarios { TestClient, anonymous, checkpoint }
 import ./account { email_of, mailed_code, signed_in }
@@ -67,8 +66,7 @@ test "withdrawing an invitation frees the berth that came with it" with scenario
   play(() => {
     office = signed_in("admin")
     office.send(Server.people.invite("Ann", email_of("Ann"), :member))
-    berth = berths.Berth { name: "A1", boat: "Petrel" }
-    _ = office.send(Server.berths.assign(id_of(office, "Ann"), calls.Edit.of(none, berth)))
+    berths.give_berth(office, "Ann", "A1")
     office.send(Server.people.withdraw(id_of(office, "Ann")))
     _ = berths.owner(office, "Bo", "A1")
   })
