@@ -1,4 +1,4 @@
-// The edits that mutations make to the private rows. They check nothing, so a mutation first gives
+// The edits that mutations make to the private rows. They refuse nothing, so a mutation first gives
 // its own refusals, and rules.stet stops one that has missed a case.
 part of state
 
@@ -30,7 +30,8 @@ pub fn State.remove_absences(edit self, opened: OpenedNotice) {
   }
 }
 
-// This is for the nights of a notice that's being decided.
+// A notice that's being decided has no recorded night. A proof starts from any rows at all, so it
+// only knows that if it's tested here.
 fn State.expect_open(self, key: AbsenceKey) {
   if @nights.has(key.0) {
     panic("a night isn't recorded while a notice for it is waiting")

@@ -76,7 +76,10 @@ export mutation hand_in(
   id = tx.new_id()
   request = Request { first, last, remark, handed_in_at: tx.now }
   db.notices.insert(id, Private(user.id, state.Notice { request }))
-  for night in first.through(last) {
+
+  // This doesn't list the nights first, since `first` may be centuries ago.
+  for day in first.day_number()..=last.day_number() {
+    night = Date.from_day_number(day)
     check_is_free(db, user, night, today)
     db.add_absence(night, id, Absence { owner_id: user.id, berth: berth.name })
   }
