@@ -1,0 +1,102 @@
+#!/usr/bin/env python3
+"""Fills the built server with the longest notices that it allows, and checks the money."""
+import datetime
+import http.cookiejar
+import json
+import os
+import re
+import subprocess
+import time
+import urllib.error
+import urllib.request
+import uuid
+from decimal import Decimal
+
+URL = os.environ["URL"]
+PASSWORD = "a-long-password"
+OWNERS = 30
+
+
+class Client:
+    def __init__(self):
+        cookies = urllib.request.HTTPCookieProcessor(http.cookiejar.CookieJar())
+        self.opener = urllib.request.build_opener(cookies, urllib.request.ProxyHandler({}))
+
+    def call(self, export, /, **arguments):
+        key = str(uuid.uuid4())
+        headers = {"content-type": "application/json", "origin": URL, "idempotency-key": key}
+        body = json.dumps(arguments, default=float).encode()
+        request = urllib.request.Request(f"{URL}/_calls/{export}", body, headers)
+        try:
+            with self.opener.open(request, timeout=30) as reply:
+                return json.loads(reply.read() or "null", parse_float=Decimal)
+        except urllib.error.HTTPError as error:
+            raise AssertionError(f"{export}: {error.code} {error.read()}") from None
+
+
+def wait_for(pattern):
+    """Returns the first match in the server's log, where it also prints its mail."""
+    for _ in range(600):
+        with open("server.log") as log:
+            if found := re.search(pattern, log.read(), re.DOTALL):
+                return found
+        time.sleep(0.05)
+    raise AssertionError(f"the log never had {pattern}")
+
+
+def signed_in(email):
+    client = Client()
+    client.call("account/sign_in", email=email, password=PASSWORD)
+    return client
+
+
+def add_owner(office, number):
+    email = f"owner{number}@example.com"
+    office.call("people/invite", name=f"Owner {number:03}", email=email, role="member")
+    code = wait_for(re.escape(email) + r".*?/reset#([\w-]+)")[1]
+    Client().call("reset/set_password", code=code, password=PASSWORD)
+    owner_id = next(it["id"] for it in office.call("people/list") if it["email"] == email)
+    berth = {"name": f"A{number}", "boat": f"Boat {number}"}
+    office.call("berths/assign", owner_id=owner_id, change={"was": None, "now": berth})
+    return signed_in(email)
+
+
+def set_up_harbor(office):
+    # It's about noon in this zone, so the date doesn't change while the script runs.
+    zone = f"Etc/GMT{time.gmtime().tm_hour - 12:+d}"
+    terms = {"capacity": 992, "fee": 10_000, "owners_percent": 100}
+    was = office.call("harbor/settings")
+    now = {**was, "time_zone": zone, "terms": terms}
+    office.call("harbor/configure", change={"was": was, "now": now})
+
+
+def check():
+    wait_for("ready")
+    office = signed_in("admin@example.com")
+    set_up_harbor(office)
+    owners = [add_owner(office, number) for number in range(OWNERS)]
+    today = datetime.date.fromisoformat(office.call("harbor/about")["today"])
+    last = today + datetime.timedelta(days=365)
+    for owner in owners:
+        owner.call("notices/hand_in", first=str(today), last=str(last), remark="x" * 300)
+    for waiting in office.call("decisions/waiting"):
+        assert len(waiting["notice"]["nights"]) == 366
+        office.call("decisions/accept", seen=waiting["notice"])
+    office.call("nights/record", date=str(today), visitors=999)
+
+    # Seven boats overflow, and 70,000.00 over 30 owners is 2,333.33 each with ten cents left.
+    expected = [Decimal("2333.34")] * 10 + [Decimal("2333.33")] * 20
+    assert [owner.call("credits/mine", season=today.year)["credit"] for owner in owners] == expected
+    season = office.call("credits/season", season=today.year)
+    assert [it["credit"] for it in season["owners"]] == expected
+
+
+with open("server.log", "w") as log:
+    admin = {"ADMIN_EMAIL": "admin@example.com", "ADMIN_PASSWORD": PASSWORD}
+    environment = {**os.environ, **admin, "SMTP": "log"}
+    server = subprocess.Popen([os.environ["PROGRAM"]], env=environment, stdout=log, stderr=log)
+try:
+    check()
+finally:
+    server.terminate()
+    server.wait()
