@@ -67,3 +67,14 @@ test "the harbormaster sets the terms, and sees what they come to" with test_tab
       == Terms { capacity: 4, fee: 35.55, owners_percent: 30 }
   })
 }
+
+test "the harbormaster finds their time zone by typing" with test_tabs {
+  play(() => {
+    office = open_office()
+    tab = office.open_tab("/settings")
+    tab.type("Time zone", "new york")
+    tab.click("America/New_York")
+    tab.click("Save settings")
+    expect office.send(Server.harbor.settings()).time_zone == "America/New_York"
+  })
+}

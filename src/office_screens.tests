@@ -1,6 +1,6 @@
 // What a harbormaster sees and does on the page. `busy_week` has the figures that these expect.
 import test_tabs { css }
-import server/scenarios { becomes_true }
+import server/scenarios { becomes_true, wait }
 import ../share/rebate { Terms }
 import ./account { joined, signed_in }
 import ./berths { owner }
@@ -176,5 +176,16 @@ test "the credits are listed largest first, and each leads to its owner's nights
     tab.click("Cy")
     expect tab.texts(css("h1, .stats .earned, tbody button"))
       == ["Cy's credit", "$6.67", "Mon, Mar 1"]
+  })
+}
+
+test "a desk that's left open moves on to the new night, without the last one's count" {
+  play(() => {
+    office = open_office()
+    wait(14h + 50m)
+    desk = office.open_tab("/")
+    desk.type("Visiting boats", "9")
+    wait(20m)
+    expect desk.is_visible("Tuesday, March 2, 2027") and desk.value("Visiting boats") == ""
   })
 }

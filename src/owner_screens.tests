@@ -4,7 +4,7 @@ import server/scenarios { wait }
 import ./account { joined }
 import ./berths { owner }
 import ./credits { busy_week, Cast }
-import ./decisions { accept_all }
+import ./decisions { accept_all, oldest_waiting }
 import ./harbor { march, open_office }
 import ./main { play }
 import ./nights { record_visitors }
@@ -191,5 +191,27 @@ test "nights that earned nothing are shown on request, and other seasons by a li
     tab.click("2026")
     expect tab.texts(css(".stats dd")) == ["$0.00", "0 of 0", "0 nights"]
     expect tab.has_text(css("main"), "No night has earned anything this season.")
+  })
+}
+
+test "tonight's returned notice stays in view, and a waiting one isn't counted as yet to record" {
+  play(() => {
+    office = open_office()
+    ann = owner(office, "Ann", "A1")
+    _ = (away(ann, 1, 1), away(ann, 4, 5))
+    office.send(Server.decisions.send_back(oldest_waiting(office), "Too late."))
+    tab = ann.open_tab("/")
+    expect tab.texts(css(".current .badge")) == ["Returned", "Waiting"]
+    expect tab.texts(css(".stats dd")) == ["$0.00", "0 of 0", "0 nights"]
+  })
+}
+
+test "the calendar offers nights as far ahead as the server takes them" {
+  play(() => {
+    tab = owner(open_office(), "Ann", "A1").open_tab("/")
+    for _ in 0..11 { tab.click("Next month") }
+    expect not tab.is_disabled("Tue, Feb 29")
+    tab.click("Next month")
+    expect tab.is_disabled("Wed, Mar 1")
   })
 }
