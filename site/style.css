@@ -10,7 +10,7 @@
   --deep-water: #0e2f4d;
   --shallows: light-dark(#dcecf9, #16324b);
 
-  /* Brass is kept for money that has been earned. */
+  /* Brass is for money that has been earned. */
   --brass: #e9b949;
   --brass-wash: light-dark(#fcefc7, #43350f);
   --brass-ink: light-dark(#6b4a00, #f6d684);

@@ -1,6 +1,6 @@
-import test_tabs { css }
+import test_tabs { css, open_blank_tab }
 import server/scenarios { TestClient, wait }
-import ./account { joined, signed_in }
+import ./account { joined, sign_in_by_form, signed_in }
 import ./main { play }
 
 with scenarios
@@ -76,5 +76,20 @@ test "the harbormaster finds their time zone by typing" with test_tabs {
     tab.click("America/New_York")
     tab.click("Save settings")
     expect office.send(Server.harbor.settings()).time_zone == "America/New_York"
+  })
+}
+
+test "the suggested terms can be saved as they are, with the device's time zone" with test_tabs {
+  play(() => {
+    office = signed_in("admin")
+    tab = open_blank_tab()
+    tab.set_time_zone("Europe/Oslo")
+    tab.visit("/")
+    sign_in_by_form(tab, "admin", "a-password")
+    tab.click("Set up the harbor")
+    tab.click("Save settings")
+    expect office.send(Server.harbor.settings())
+      == Details { ..suggestion, time_zone: "Europe/Oslo" }
+    expect office.send(Server.harbor.about()).terms == suggestion.terms
   })
 }

@@ -5,8 +5,16 @@ header { --muted-foreground: #b9cee2; --primary-text: white }
   header nav a:is([aria-current], :hover) { background: rgb(255 255 255 / 14%) }
 }
 
+header nav a[aria-current] :global(svg) { color: var(--brass) }
+
+/* A tablet has the whole bar on one row, with no room for icons or the person's name. */
+@media (48rem <= width < 72rem) {
+  header nav :global(svg), .account .wide-only { display: none }
+}
+
 .account { display: flex; align-items: center; gap: 0.5rem; color: inherit; text-decoration: none }
-.brand { font-family: var(--font-heading); font-size: 1.15rem }
+.brand { font-family: var(--font-heading); font-size: 1.15rem; min-width: 0 }
+.brand span { overflow: hidden; text-overflow: ellipsis; white-space: nowrap }
 
 .welcome { display: grid; grid-template-columns: 1fr 1fr; min-height: 100dvh; padding: 0 }
 

@@ -43,7 +43,7 @@ pub view Shell(children: view()) in Layout {
 
   <div class="shell">
     <header class="dark">
-      <a class="brand" href="/"><Icon name={icons.anchor}/>{@about.name}</a>
+      <a class="brand" href="/"><Icon name={icons.anchor}/><span>{@about.name}</span></a>
       <nav>
         if @is_staff {
           <NavLink section="desk"><Icon name={icons.ship_wheel}/>"Desk"</NavLink>
@@ -61,7 +61,7 @@ pub view Shell(children: view()) in Layout {
       </nav>
       <div class="row">
         <a class="account" href="/account" aria-label="Your account">
-          <Avatar name={@name}/>
+          <Avatar name={@name} class="light"/>
           <span class="wide-only">{@name}</span>
         </a>
         // This waits for unfinished saves itself, and holds even if the tab is closed meanwhile.

@@ -25,7 +25,6 @@ view SettingsScreen() at "/settings" in Shell {
     </hgroup>
   </header>
   <form
-    style.max-width="52rem"
     edits={edit @draft}
     key={1}
     on.submit={

@@ -1,8 +1,8 @@
 // The notices that the harbormaster has yet to accept or return.
 import calls
-import locale
 import time { Date }
 import widgets/dialog
+import widgets/relative_time { RelativeTime }
 import widgets/toasts
 import ../../src/decisions { WaitingNotice }
 import ./formats
@@ -36,7 +36,7 @@ view WaitingRow(entry: WaitingNotice, today: Date) {
       </p>
       <p>{@dates}</p>
       <NoticeFacts notice={@notice} today={today}/>
-      <small>"Handed in {locale.date_time(@notice.handed_in_at)}"</small>
+      <small>"Handed in " <RelativeTime at={@notice.handed_in_at} is_past={true}/></small>
       if not entry.may_accept {
         <small>"Another harbormaster has to accept your own notice."</small>
       }

@@ -1,0 +1,1 @@
+li { column-gap: 0.75rem }

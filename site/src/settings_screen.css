@@ -1,0 +1,2 @@
+form { max-width: 52rem }
+label :global(input) { width: 100% }
