@@ -9,13 +9,14 @@ SPEC.md is silent on these. Each says what the app does until the owner decides 
 - **May an owner hand in a night that has passed but isn't recorded yet?** No, since the harbor couldn't have used the berth. They may still withdraw it.
 - **May a wrong count of visitors be put right?** Yes. That changes the night's rebate, but never who shares it, and the earlier entry stays on record.
 - **May an owner have two berths?** No. Someone with two boats needs an account for each.
-- **How is a credit paid?** Outside the app. The harbormaster downloads the season's credits for the bookkeeper.
+- **May a harbormaster have a berth?** Yes. Another harbormaster has to accept their notices, but they can record a night that they share in. Each entry has its author's name.
+- **How is a credit paid?** Outside the app. The harbormaster downloads the season's credits for the bookkeeper. A season is never closed, so a late correction can change a credit that has been paid.
 
 ## Rules that must always hold
 
 ### Who may see and do what
 - A visitor who isn't signed in sees only the sign-in form.
-- Anyone may join, but can't hand in nights until a harbormaster gives them a berth.
+- Anyone may join, but can't hand in nights until a harbormaster gives them a berth. Until then, all that they learn of the harbor is its name, its terms and whether tonight is recorded.
 - An owner sees their own notices, nights and credit. For a night that they were away, they also see how many visitors stayed and how many berths were vacated. They never see who else is away, or anyone else's credit.
 - A harbormaster sees everyone's notices and credits. Only a harbormaster can give out berths, change the harbor's settings, accept or return a notice, and record visitors.
 - An administrator is a harbormaster who can also give out roles.
@@ -23,7 +24,7 @@ SPEC.md is silent on these. Each says what the app does until the owner decides 
 ### Notices
 - Only I can hand in nights for my berth, and only from tonight on.
 - A berth has one owner, and neither a berth nor an owner counts twice in one night.
-- A notice is accepted or returned once, and never by the person who handed it in.
+- A notice is accepted or returned once, and is never accepted by the person who handed it in.
 - A notice can't be reworded, backdated, deleted or given more nights, so nobody jumps the queue.
 - Once a night's visitors are recorded, nobody can add it to a notice or take it off one.
 
@@ -33,3 +34,17 @@ SPEC.md is silent on these. Each says what the app does until the owner decides 
 - A night's rebate is split equally among everyone whose notice for it was accepted. Leftover cents go one each to the notices that were handed in first. No cent is lost or made up.
 - A recorded night keeps its fee and capacity when the settings change. It can only be changed by a correction, which keeps the earlier entry.
 - My season's credit is the sum of my shares of that season's nights.
+
+## Other rules
+- A night goes by the date on which it begins, in the harbor's time zone. That's UTC until the harbor is set up, and no night can be recorded before then.
+- A notice is one run of nights, which ends at most 365 days ahead. If any of them can't be handed in, the whole notice is refused. The same goes for withdrawing several nights.
+- A night that's withdrawn or returned can be handed in again, and goes to the back of the queue.
+- Returning a notice takes a reason, which the owner sees. The owner is mailed when a notice is accepted or returned.
+- If a boat is in its berth after all, the harbormaster can strike that night from an accepted notice, until the night is recorded.
+- When an owner moves to another berth, their open nights from tonight on move with them. When their berth is released, those nights are withdrawn, and they keep what they've earned.
+- Disabling an account doesn't release its berth or withdraw its nights.
+- "a1" and "A1" are the same berth.
+- A correction keeps the night's own terms, unless the harbormaster asks for today's. Owners can see that a night was corrected.
+- Changing the currency relabels every amount, and converts none.
+- A night has at most 999 visitors, and a fee is at most 10,000.
+- Everyone can change their own name.
