@@ -42,6 +42,8 @@ fn shown(db: State, entry: Entry) -> ShownEntry {
 }
 
 export mutation record(staff: Staff, edit db: State, edit tx: Tx, date: Date, visitors: Boats) {
+  claim if succeeds { db.night(staff, date)?.entry.visitors == visitors }
+
   if db.night(staff, date) is some(night) {
     who = account.name_of(db, night.entry.by)
     fail calls.invalid("{who} has already recorded {wording.day(date)}.")
@@ -69,6 +71,14 @@ export mutation correct(
   visitors: Boats,
   uses_current_terms: Bool = false,
 ) {
+  spec earlier = (old db).night(staff, seen.value.date)?.entry
+  spec wanted_terms = if uses_current_terms { (old db).settings?.terms } else { earlier?.terms }
+  claim if succeeds {
+    db.night(staff, seen.value.date) is some(saved)
+      and saved.entry.visitors == visitors
+      and saved.entry.terms == wanted_terms
+  }
+
   date = seen.value.date
   night = db.night(staff, date) else fail calls.invalid("{wording.day(date)} isn't recorded yet.")
   seen.check_unchanged(Version { date, entry_count: night.entries().size })

@@ -74,6 +74,12 @@ pub State is saved_state.Stored {
       entries_stay(before, after, author),
     )
     proved require kept_entries
+
+    kept_terms = tx.keeps_rule(
+      "an entry has today's terms, or the night's own",
+      entries_have_terms(before, after),
+    )
+    proved require kept_terms
   }
 }
 
@@ -100,7 +106,8 @@ fn notices_stay(before: State, after: State, author: Author) -> Bool {
 fn decided_once(before: State, after: State, author: Author) -> Bool {
   after.notices.all_changes(before.notices, (_, old_row, new_row) => {
     (earlier, decision) = (decision_on(old_row), decision_on(new_row))
-    decision == earlier or (author.is_staff and earlier is none and decision?.by == author.id)
+    is_signed = decision?.by == author.id and decision?.at == author.now
+    decision == earlier or (author.is_staff and earlier is none and is_signed)
   })
 }
 
@@ -166,6 +173,15 @@ fn entries_stay(before: State, after: State, author: Author) -> Bool {
     night = new_row else return false
     author.is_staff
       and night.entry.by == author.id
+      and night.entry.at == author.now
       and night.replaced == (old_row?.entries() else [])
+  })
+}
+
+// A first entry has no terms of its own to keep, so it can't be made until the harbor is set up.
+fn entries_have_terms(before: State, after: State) -> Bool {
+  after.nights.all_changes(before.nights, (_, old_row, new_row) => {
+    night = new_row else return true
+    before.settings?.terms == night.entry.terms or old_row?.entry.terms == night.entry.terms
   })
 }

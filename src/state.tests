@@ -3,6 +3,8 @@
 import ./harbor { march }
 
 const terms = Terms { capacity: 6, fee: 40.00, owners_percent: 50 }
+const earlier_terms = Terms { ..terms, fee: 30.00 }
+const gull_cove = Settings { name: "Gull Cove", time_zone: "UTC", currency: :usd, terms }
 const petrel = Berth { name: "A1", boat: "Petrel" }
 
 fn day(of_march: Int) -> DayNumber { march(of_march).day_number() }
@@ -11,17 +13,21 @@ fn day(of_march: Int) -> DayNumber { march(of_march).day_number() }
 fn now() -> Moment { march(3).start_of_day() + 9h }
 
 // Ann has berth A1, and has handed in March 3. Her earlier notice, for March 1, was accepted, and
-// that night is recorded.
+// that night is recorded. The fee has gone up since.
 fn sample_state() -> State {
-  var sample = State {}
+  var sample = State { settings: gull_cove }
   sample.berths.insert("ann", petrel)
   sample.notices.insert("1", notice_by("ann", now() - 24h))
   sample.absences.insert((day(3), "1"), absence_of("ann"))
   sample.notices.insert("0", notice_by("ann", now() - 72h))
   decide(edit sample, "0", "hal", :accepted)
   sample.absences.insert((day(1), "0"), Absence { ..absence_of("ann"), is_accepted: true })
-  sample.nights.insert(day(1), Night { entry: entry_by("hal", 9) })
+  sample.nights.insert(day(1), Night { entry: first_entry() })
   sample
+}
+
+fn first_entry() -> Entry {
+  Entry { ..entry_by("hal", 9), terms: earlier_terms, at: now() - 30h }
 }
 
 fn notice_by(owner_id: Str, handed_in_at: Moment = now()) -> Private<Notice> {
@@ -41,7 +47,10 @@ fn force_notice(edit db: State, owner_id: Str, night: Int) {
 
 // Returns the rule that this edit breaks, or "" if it's allowed. Hal is the harbormaster.
 fn broken_rule(user_id: Str, make_edit: fn(edit State)) -> Text {
-  before = sample_state()
+  broken_rule_in(sample_state(), user_id, make_edit)
+}
+
+fn broken_rule_in(before: State, user_id: Str, make_edit: fn(edit State)) -> Text {
   role = if user_id == "hal" { Role.staff } else { Role.member }
   var after = copy before, tx = saved_state.fake_tx(user_id, now(), role.rank())
   make_edit(edit after)
@@ -62,7 +71,7 @@ test "only a harbormaster gives out berths" {
 }
 
 test "only a harbormaster changes the settings" {
-  settings = Settings { name: "Gull Cove", time_zone: "UTC", currency: :usd, terms }
+  settings = Settings { ..gull_cove, terms: earlier_terms }
   expect broken_rule("hal", db => db.settings = settings) == ""
   expect broken_rule("ann", db => db.settings = settings).contains("changes the settings")
 }
@@ -96,9 +105,9 @@ test "a night is handed in before it has passed, for its owner's berth" {
   expect broken_rule("bo", db => force_notice(edit db, "bo", 4)).contains("its owner's berth")
 }
 
-fn decide(edit db: State, id: Str, by: Str, verdict: Verdict) {
+fn decide(edit db: State, id: Str, by: Str, verdict: Verdict, at: Moment = now()) {
   stored = db.notices.get(id) else panic("the sample has that notice")
-  decision = Decision { verdict, by, at: now() }
+  decision = Decision { verdict, by, at }
   db.notices.put(id, Private(stored.owner, Notice { ..contents(stored), decision }))
 }
 
@@ -106,6 +115,7 @@ test "a harbormaster decides a notice, once" {
   rule = "a harbormaster decides a notice, once"
   expect broken_rule("hal", db => decide(edit db, "1", "hal", :accepted)) == ""
   expect broken_rule("hal", db => decide(edit db, "1", "bo", :accepted)) == rule
+  expect broken_rule("hal", db => decide(edit db, "1", "hal", :accepted, at: now() - 1s)) == rule
   expect broken_rule("ann", db => decide(edit db, "1", "ann", :accepted))
     == "a notice stays as its owner handed it in"
   expect broken_rule("hal", db => decide(edit db, "0", "hal", :returned("No."))) == rule
@@ -135,10 +145,36 @@ test "a night isn't recorded early, or while a notice waits" {
 
 test "a harbormaster signs each entry, and none is lost" {
   rule = "a harbormaster signs each entry, and none is lost"
-  corrected = Night { entry: entry_by("hal", 2), replaced: [entry_by("hal", 9)] }
+  corrected = Night { entry: entry_by("hal", 2), replaced: [first_entry()] }
   expect broken_rule("hal", db => db.nights.put(day(1), corrected)) == ""
   expect broken_rule("hal", db => db.nights.put(day(1), Night { entry: corrected.entry })) == rule
   expect broken_rule("hal", db => db.nights.remove(day(1))) == rule
   anns = Night { entry: entry_by("ann", 99) }
   expect broken_rule(each("ann", "hal"), db => db.nights.put(day(2), anns)) == rule
+  backdated = Night { entry: Entry { ..entry_by("hal", 9), at: now() - 1s } }
+  expect broken_rule("hal", db => db.nights.put(day(2), backdated)) == rule
+}
+
+fn record_with(edit db: State, night: Int, its_terms: Terms) {
+  entry = Entry { ..entry_by("hal", 2), terms: its_terms }
+  replaced = db.nights.get(day(night))?.entries() else []
+  db.nights.put(day(night), Night { entry, replaced })
+}
+
+test "an entry has today's terms, or the night's own" {
+  rule = "an entry has today's terms, or the night's own"
+  expect broken_rule("hal", db => record_with(edit db, each(1, 2), terms)) == ""
+  expect broken_rule("hal", db => record_with(edit db, 1, earlier_terms)) == ""
+  expect broken_rule("hal", db => record_with(edit db, 2, earlier_terms)) == rule
+  for made_up in [
+    Terms { ..terms, capacity: 0 },
+    Terms { ..terms, fee: 40.01 },
+    Terms { ..earlier_terms, owners_percent: 100 },
+  ] {
+    expect broken_rule("hal", db => record_with(edit db, 1, made_up)) == rule
+    expect broken_rule("hal", db => record_with(edit db, 2, made_up)) == rule
+  }
+
+  // A harbor that hasn't been set up has no terms.
+  expect broken_rule_in(State {}, "hal", db => record_with(edit db, 2, terms)) == rule
 }
