@@ -26,13 +26,14 @@ SPEC.md is silent on these. Each says what the app does until the owner decides 
 - A berth has one owner, and neither a berth nor an owner counts twice in one night.
 - A notice is accepted or returned once, and is never accepted by the person who handed it in.
 - A notice can't be reworded, backdated, deleted or given more nights, so nobody jumps the queue.
+- A night is waiting or accepted just as its notice is, and lies within that notice's dates. A returned notice has no nights.
 - Once a night's visitors are recorded, nobody can add it to a notice or take it off one.
 
 ### Rebates
 - A night isn't recorded before it has come, or while a notice for it is waiting.
 - Only visitors beyond the guest dock's capacity earn a rebate, and no more of them than there are vacated berths.
 - A night's rebate is split equally among everyone whose notice for it was accepted. Leftover cents go one each to the notices that were handed in first. No cent is lost or made up.
-- A recorded night keeps its fee and capacity when the settings change. It can only be changed by a correction, which keeps the earlier entry.
+- A night is recorded with the terms that are in force, and keeps them when the settings change. It can only be changed by a correction, which keeps the earlier entry.
 - My season's credit is the sum of my shares of that season's nights.
 
 ## Other rules

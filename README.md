@@ -20,17 +20,23 @@ Given a night's terms, its visitors and how many owners were away (share/rebate.
 
 For every mutation, including any that's added later (src/rules.stet):
 - Once a night is recorded, nobody is added to it or taken off it.
-- A night isn't recorded before it has come, or while someone's claim to it is waiting. Only a harbormaster records or corrects it, in their own name, and no earlier entry is lost.
+- A night isn't recorded before it has come, or while someone's claim to it is waiting. Only a harbormaster records or corrects it, in their own name and with the true time, and no earlier entry is lost.
+- A first entry has the terms that are in force, and a correction has those or the night's own.
 - Only an owner adds nights for their berth, with a new notice, and never for a night that has passed. No other owner can withdraw them.
 - A notice isn't reworded, backdated or deleted. It's decided once, by a harbormaster. Nights are only accepted by a harbormaster who isn't their owner.
 - Only a harbormaster changes the settings or gives out berths.
 
-Accepting or returning a notice would panic, and save nothing, if one of its nights were already recorded, and accepting would if one were another owner's. So there, the rules on closed nights and on accepting your own are checked on every call. The proofs take the store's own code on trust.
+Of the saved rows, at a start and after every change (src/invariants.stet):
+- Each night that an owner is away belongs to a notice of theirs, lies within its dates and hasn't been struck from it.
+- It's accepted just when its notice is. A returned notice has no nights, and no notice has been accepted by its owner.
+- Everyone who counts on a recorded night was accepted.
+
+The proofs take the store's own code on trust.
 
 ## What's only tested
 
 - Finding a night's owners and their order, and adding their shares up into a season's credit. src/model.tests compares those with a paper ledger over random weeks.
-- That a returned notice gives up its nights, and that a request which should work isn't refused.
+- That a request which should work isn't refused.
 - Which date it is at the harbor.
 - That neither an owner nor a berth counts twice in a night, and that a berth has one owner. Unique indexes check those on every change.
 - That an owner can't see who else is away, or what they've earned. The compiler keeps other modules from reading those tables except through src/access.stet, and src/access.tests tries the routes as an outsider.
@@ -38,7 +44,7 @@ Accepting or returning a notice would panic, and save nothing, if one of its nig
 
 ## Finding your way
 
-- src/state.stet has the saved data, src/rules.stet its rules, and src/access.stet who may see it. Most of the other files in src/ export what the page calls.
+- src/state.stet has the saved data, src/rules.stet and src/invariants.stet its rules, and src/access.stet who may see it. Most of the other files in src/ export what the page calls.
 - site/src/ is the page, with a file for each screen. share/ is used by both sides.
 - After changing a saved type, run `stet accept` and commit saved/.
 

@@ -45,6 +45,8 @@ pub fn State.own_notices(self, user: User) -> List<OpenedNotice> {
 }
 
 pub fn State.any_notice(self, _staff: Staff, id: Str) -> OpenedNotice {
+  claim if succeeds { result.id == id and @is_current(result) }
+
   stored = @notices.get(id) else fail calls.not_found("There's no such notice.")
   OpenedNotice { id, owner_id: stored.owner, notice: contents(stored) }
 }

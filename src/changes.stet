@@ -2,39 +2,91 @@
 // its own refusals, and rules.stet stops one that has missed a case.
 part of state
 
-pub fn State.put_notice(edit self, opened: OpenedNotice, take notice: Notice) {
-  @notices.put(opened.id, Private(opened.owner_id, notice))
+// The notice has no nights until they're added.
+pub fn State.add_notice(edit self, id: Str, owner_id: Str, request: Request) -> OpenedNotice {
+  claim if (old self).is_valid() { @is_valid() }
+
+  notice = Notice { request }
+  @notices.insert(id, Private(owner_id, notice))
+  OpenedNotice { id, owner_id, notice }
 }
 
-pub fn State.add_absence(edit self, night: Date, notice_id: Str, take absence: Absence) {
-  @absences.insert((night.day_number(), notice_id), absence)
+pub fn State.add_absence(edit self, opened: OpenedNotice, night: DayNumber, berth: BerthName) {
+  spec request = opened.notice.request
+  claim if (old self).is_valid()
+      and (old self).is_current(opened)
+      and opened.notice == Notice { request }
+      and request.first.day_number() <= night <= request.last.day_number()
+      and @nights.row(night) is none {
+    @is_valid()
+  }
+
+  @absences.insert((night, opened.id), Absence { owner_id: opened.owner_id, berth })
 }
 
 pub fn State.remove_absence(edit self, night: Date, notice_id: Str) {
   @absences.remove((night.day_number(), notice_id))
 }
 
-pub fn State.accept_absences(edit self, opened: OpenedNotice) {
-  for key in @absences.all_with_key(it => it.notice, opened.id).keys() {
+// Saves the decision, along with what it does to the notice's nights.
+pub fn State.decide(edit self, opened: OpenedNotice, decision: Decision) {
+  claim if (old self).is_valid()
+      and (old self).is_current(opened)
+      and opened.notice.decision is none
+      and (decision.verdict is :returned(_) or decision.by != opened.owner_id) {
+    @is_valid()
+  }
+
+  proof accepted_nights_fit(opened.owner_id, opened.notice, decision)
+  @notices.put(opened.id, Private(opened.owner_id, Notice { ..opened.notice, decision }))
+  @settle_nights(opened.id, decision.verdict)
+}
+
+pub fn State.strike(edit self, opened: OpenedNotice, night: Date) {
+  claim if (old self).is_valid() and (old self).is_current(opened) { @is_valid() }
+
+  @remove_absence(night, opened.id)
+  notice = Notice { ..opened.notice, struck: opened.notice.struck + [night] }
+  proof other_nights_still_fit(opened.owner_id, opened.notice, night, notice)
+  @notices.put(opened.id, Private(opened.owner_id, notice))
+}
+
+pub spec fn State.is_current(self, opened: OpenedNotice) -> Bool {
+  @notices.row(opened.id) is some(stored)
+    and identical(stored, Private(opened.owner_id, opened.notice))
+}
+
+fn State.settle_nights(edit self, notice_id: Str, verdict: Verdict) {
+  spec earlier = old @absences
+  claim every key: AbsenceKey {
+    @absences.row(key)
+      == if key.1 == notice_id { settled(earlier.row(key), verdict) } else { earlier.row(key) }
+  }
+
+  keys = @absences.all_with_key(it => it.notice, notice_id).keys()
+  for done, key in keys {
+    invariant every other: AbsenceKey {
+      @absences.row(other)
+        == if keys[..done].has(other) {
+          settled(earlier.row(other), verdict)
+        } else {
+          earlier.row(other)
+        }
+    }
+
     absence = @absences.get(key) else continue
-    @expect_open(key)
-    if absence.owner_id != opened.owner_id { panic("a notice's nights are its owner's") }
-    @absences.put(key, Absence { ..absence, is_accepted: true })
+    match verdict {
+      :accepted => @absences.put(key, Absence { ..absence, is_accepted: true })
+      :returned(_) => @absences.remove(key)
+    }
   }
 }
 
-pub fn State.remove_absences(edit self, opened: OpenedNotice) {
-  for key in @absences.all_with_key(it => it.notice, opened.id).keys() {
-    @expect_open(key)
-    @absences.remove(key)
-  }
-}
-
-// A notice that's being decided has no recorded night. A proof starts from any rows at all, so it
-// only knows that if it's tested here.
-fn State.expect_open(self, key: AbsenceKey) {
-  if @nights.has(key.0) {
-    panic("a night isn't recorded while a notice for it is waiting")
+spec fn settled(row: Absence?, verdict: Verdict) -> Absence? {
+  if verdict is :accepted and row is some(absence) {
+    Absence { ..absence, is_accepted: true }
+  } else {
+    none
   }
 }
 

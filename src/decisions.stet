@@ -27,7 +27,6 @@ export mutation accept(staff: Staff, edit db: State, edit tx: Tx, seen: Seen<Not
   }
 
   decide(edit db, edit tx, opened, :accepted)
-  db.accept_absences(opened)
 }
 
 export mutation send_back(
@@ -39,7 +38,6 @@ export mutation send_back(
 ) {
   opened = undecided(db, staff, seen)
   decide(edit db, edit tx, opened, :returned(reason))
-  db.remove_absences(opened)
 }
 
 // Takes one night off an accepted notice, for a boat that's found in its berth.
@@ -52,12 +50,13 @@ export mutation strike(staff: Staff, edit db: State, notice_id: Text, night: Dat
 
   if opened.notice.decision is none { fail calls.invalid("First accept or return the notice.") }
 
-  db.remove_absence(night, notice_id)
-  db.put_notice(opened, state.Notice { ..opened.notice, struck: opened.notice.struck + [night] })
+  db.strike(opened, night)
 }
 
 // Returns the notice if it's still waiting, and is as the harbormaster saw it.
 fn undecided(db: State, staff: Staff, seen: Seen<Notice>) -> OpenedNotice {
+  claim if succeeds { db.is_current(result) and result.notice.decision is none }
+
   opened = db.any_notice(staff, seen.value.id)
   if opened.notice.decision is some(decision) {
     fail calls.invalid("{account.name_of(db, decision.by)} has already answered this notice.")
@@ -70,7 +69,6 @@ fn undecided(db: State, staff: Staff, seen: Seen<Notice>) -> OpenedNotice {
 }
 
 fn decide(edit db: State, edit tx: Tx, opened: OpenedNotice, verdict: Verdict) {
-  decision = Decision { verdict, by: tx.user_id, at: tx.now }
-  db.put_notice(opened, state.Notice { ..opened.notice, decision })
+  db.decide(opened, Decision { verdict, by: tx.user_id, at: tx.now })
   answer_mail.add(edit tx, opened, verdict)
 }

@@ -16,12 +16,13 @@ import ./people
 import ./routes
 import ./state { database }
 
-// Only these can look inside a saved notice. The first is for its owner, and the second takes
-// `Staff`.
+// Only these can look inside a saved notice. The first is for its owner, the second takes `Staff`,
+// and the rules send nothing.
 claim never uses private_rows.read_as except [
   state.open_own,
   state.State.any_notice,
   state.State.rules,
+  state.State.invariants,
 ]
 
 fn main() {

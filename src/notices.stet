@@ -2,12 +2,11 @@
 import calls
 import time { Date }
 import server/backend { Tx, User }
-import server/private_rows { Private }
 import ../share/horizon { max_days_ahead }
 import ../share/rebate { Money }
 import ../share/wording
 import ./berths { Berth }
-import ./state { Absence, Remark, Request, State }
+import ./state { Remark, Request, State }
 
 pub type Standing = waiting | accepted | returned | withdrawn
 
@@ -73,18 +72,19 @@ export mutation hand_in(
   today = db.today(tx.now)
   check_length(first, last, today)
 
-  id = tx.new_id()
-  request = Request { first, last, remark, handed_in_at: tx.now }
-  db.notices.insert(id, Private(user.id, state.Notice { request }))
+  opened =
+    db.add_notice(tx.new_id(), user.id, Request { first, last, remark, handed_in_at: tx.now })
 
   // This doesn't list the nights first, since `first` may be centuries ago.
   for day in first.day_number()..=last.day_number() {
-    night = Date.from_day_number(day)
-    check_is_free(db, user, night, today)
-    db.add_absence(night, id, Absence { owner_id: user.id, berth: berth.name })
+    invariant if (old db).is_valid() { db.is_valid() }
+
+    proof time.date_round_trip_from_day(day)
+    check_is_free(db, user, Date.from_day_number(day), today)
+    db.add_absence(opened, day, berth.name)
   }
 
-  id
+  opened.id
 }
 
 fn check_length(first: Date, last: Date, today: Date) {

@@ -34,11 +34,8 @@ pub State is saved_state.Stored {
       tx.keeps_rule("a harbormaster decides a notice, once", decided_once(before, after, author))
     proved require kept_decisions
 
-    kept_acceptance = tx.keeps_rule(
-      "a harbormaster accepts nights, but not their own",
-      accepted_by_another(before, after, author),
-    )
-    proved require kept_acceptance
+    is_fairly_accepted = accepted_by_another(before, after, author)
+    tx.guard_rule("a harbormaster accepts nights, but not their own", is_fairly_accepted)
 
     kept_own_nights = tx.keeps_rule(
       "no owner adds or withdraws another's nights",
@@ -57,11 +54,8 @@ pub State is saved_state.Stored {
       tx.keeps_rule("a night is handed in before it has passed", in_time(before, after, author))
     proved require kept_in_time
 
-    kept_closed = tx.keeps_rule(
-      "who was away can't change once a night is recorded",
-      stays_closed(before, after),
-    )
-    proved require kept_closed
+    is_closed = stays_closed(before, after)
+    tx.guard_rule("who was away can't change once a night is recorded", is_closed)
 
     kept_ready = tx.keeps_rule(
       "a night isn't recorded early, or while a notice waits",
@@ -80,6 +74,24 @@ pub State is saved_state.Stored {
       entries_have_terms(before, after),
     )
     proved require kept_terms
+
+    // These rest on the stored rows being valid, which the invariants below see to. The last says
+    // that no mutation runs into those.
+    if not tx.skips_proof {
+      proved require if before.is_valid() { is_fairly_accepted }
+      proved require if before.is_valid() { is_closed }
+      proved require if before.is_valid() { after.is_valid() }
+    }
+  }
+
+  // These also run when a new release starts, on all of the rows that it finds.
+  fn invariants(before: State, after: State, edit checks: saved_state.Checks) {
+    checks.guard_rule("a night agrees with its notice", nights_fit_notices(before, after))
+    checks.guard_rule("a notice agrees with its nights", notices_fit_nights(before, after))
+    checks.guard_rule("no notice is accepted by its owner", none_self_accepted(before, after))
+    checks.guard_rule("only accepted nights are recorded", recorded_are_accepted(before, after))
+
+    proved require if before.is_valid() and checks.have_passed() { after.is_valid() }
   }
 }
 

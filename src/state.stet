@@ -1,7 +1,8 @@
-// What the server saves. rules.stet has the rules that every change has to follow, and access.stet
-// says who may see what.
+// What the server saves. rules.stet has the rules that every change has to follow, invariants.stet
+// how the saved rows have to agree, and access.stet who may see what.
 part access
 part changes
+part invariants
 part rules
 
 import calls

@@ -1,5 +1,5 @@
-// These tests break each rule in rules.stet on purpose. The mutations never do, so nothing else
-// would notice if a rule were weakened or removed.
+// These tests break each rule in rules.stet and invariants.stet on purpose. The mutations never do,
+// so nothing else would notice if a rule were weakened or removed.
 import ./harbor { march }
 
 const terms = Terms { capacity: 6, fee: 40.00, owners_percent: 50 }
@@ -111,9 +111,14 @@ fn decide(edit db: State, id: Str, by: Str, verdict: Verdict, at: Moment = now()
   db.notices.put(id, Private(stored.owner, Notice { ..contents(stored), decision }))
 }
 
+fn accept_anns(edit db: State) {
+  decide(edit db, "1", "hal", :accepted)
+  db.absences.put((day(3), "1"), Absence { ..absence_of("ann"), is_accepted: true })
+}
+
 test "a harbormaster decides a notice, once" {
   rule = "a harbormaster decides a notice, once"
-  expect broken_rule("hal", db => decide(edit db, "1", "hal", :accepted)) == ""
+  expect broken_rule("hal", accept_anns) == ""
   expect broken_rule("hal", db => decide(edit db, "1", "bo", :accepted)) == rule
   expect broken_rule("hal", db => decide(edit db, "1", "hal", :accepted, at: now() - 1s)) == rule
   expect broken_rule("ann", db => decide(edit db, "1", "ann", :accepted))
@@ -125,7 +130,7 @@ test "a harbormaster accepts nights, but not their own" {
   rule = "a harbormaster accepts nights, but not their own"
   anns = Absence { ..absence_of("ann"), is_accepted: true }
   hals = Absence { owner_id: "hal", berth: "A9", is_accepted: true }
-  expect broken_rule("hal", db => db.absences.put((day(3), "1"), anns)) == ""
+  expect broken_rule("hal", accept_anns) == ""
   expect broken_rule("ann", db => db.absences.put((day(3), "1"), anns)) == rule
   expect broken_rule("hal", db => db.absences.put((day(3), "2"), hals)) == rule
 }
@@ -177,4 +182,81 @@ test "an entry has today's terms, or the night's own" {
 
   // A harbor that hasn't been set up has no terms.
   expect broken_rule_in(State {}, "hal", db => record_with(edit db, 2, terms)) == rule
+}
+
+// ## How the rows agree
+
+const night_rule = "a night agrees with its notice"
+const notice_rule = "a notice agrees with its nights"
+
+test "a notice and its nights are accepted together" {
+  accepted = Absence { ..absence_of("ann"), is_accepted: true }
+  expect broken_rule("hal", db => db.absences.put((day(3), "1"), accepted)) == night_rule
+  expect broken_rule("hal", db => decide(edit db, "1", "hal", :accepted)) == notice_rule
+
+  // Nor does a night go back to waiting.
+  var before = sample_state()
+  accept_anns(edit before)
+  expect broken_rule_in(before, "hal", db => db.absences.put((day(3), "1"), absence_of("ann")))
+    == night_rule
+}
+
+test "a returned notice keeps none of its nights" {
+  returned = Verdict.returned("No.")
+  expect broken_rule("hal", db => decide(edit db, "1", "hal", returned)) == notice_rule
+  expect broken_rule("hal", db => {
+    decide(edit db, "1", "hal", returned)
+    db.absences.put((day(3), "1"), Absence { ..absence_of("ann"), is_accepted: true })
+  }) == night_rule
+
+  expect broken_rule("hal", db => {
+    decide(edit db, "1", "hal", returned)
+    db.absences.remove((day(3), "1"))
+  }) == ""
+}
+
+test "a night lies within its notice's dates" {
+  for (night, rule) in [(4, night_rule), (5, ""), (6, ""), (7, night_rule)] {
+    request = Request { first: march(5), last: march(6), remark: "", handed_in_at: now() }
+    expect broken_rule("ann", db => {
+      db.notices.insert("2", Private("ann", Notice { request }))
+      db.absences.insert((day(night), "2"), absence_of("ann"))
+    }) == rule
+  }
+}
+
+fn mark_struck(edit db: State, id: Str, night: Int) {
+  stored = db.notices.get(id) else panic("the sample has that notice")
+  db.notices.put(id, Private(stored.owner, Notice { ..contents(stored), struck: [march(night)] }))
+}
+
+test "a night that's struck is no longer on its notice" {
+  expect broken_rule("hal", db => mark_struck(edit db, "0", 2)) == ""
+  expect broken_rule("hal", db => mark_struck(edit db, "0", 1)) == notice_rule
+}
+
+test "no notice is accepted by its owner, even one with no nights" {
+  var before = sample_state()
+  before.notices.insert("2", notice_by("hal"))
+  expect broken_rule_in(before, "hal", db => decide(edit db, "2", "hal", :returned("No."))) == ""
+  expect broken_rule_in(before, "hal", db => decide(edit db, "2", "hal", :accepted))
+    == "no notice is accepted by its owner"
+}
+
+// No change gets past rules.stet to these, but a backup or an upgrade could have such rows. A start
+// checks them as if they were all new.
+test "a start refuses rows that don't agree" {
+  expect is_fit_to_start(_ => {})
+  expect not is_fit_to_start(db => db.notices.remove("1"))
+  expect not is_fit_to_start(db => db.absences.put((day(3), "1"), absence_of("bo")))
+  expect not is_fit_to_start(db => db.nights.put(day(3), Night { entry: first_entry() }))
+  expect not is_fit_to_start(db => decide(edit db, "0", "ann", :accepted))
+}
+
+fn is_fit_to_start(make_edit: fn(edit State)) -> Bool {
+  var found = sample_state()
+  make_edit(edit found)
+  nights_fit_notices(State {}, found)
+    and none_self_accepted(State {}, found)
+    and recorded_are_accepted(State {}, found)
 }
