@@ -18,6 +18,11 @@ Given a night's terms, its visitors and how many owners were away (share/rebate.
 - Only overflow visitors earn a rebate, up to the number of vacated berths. Each earns the owners' percentage of the fee, rounded down to a cent. So the harbor never pays out more than those visitors' fees.
 - The shares add up to the rebate exactly. They differ by at most a cent, and an earlier place in the queue never gets less than a later one. None is negative, or more than one visitor's fee.
 
+From the saved rows to a credit (src/queue.stet, src/access.stet and src/credits.stet):
+- An owner's statement, the night's sheet and the harbormaster's table give an owner the same place in a night's queue: the number of that night's notices whose ids are earlier. So the statement and the table have the same share for that night, and it's one of the shares above.
+- A statement has a line for every recorded night of the season on the notices that it's given, and for no other night. Its credit is the sum of its lines.
+- Each credit in the harbormaster's table is the sum of that owner's shares, and the credits add up to the rebates of the season's recorded nights exactly.
+
 For every mutation, including any that's added later (src/rules.stet):
 - Once a night is recorded, nobody is added to it or taken off it.
 - A night isn't recorded before it has come, or while someone's claim to it is waiting. Only a harbormaster records or corrects it, in their own name and with the true time, and no earlier entry is lost.
@@ -35,7 +40,7 @@ The proofs take the store's own code on trust.
 
 ## What's only tested
 
-- Finding a night's owners and their order, and adding their shares up into a season's credit. src/model.tests compares those with a paper ledger over random weeks.
+- That a statement is given just its owner's notices and counts each once, so that its credit is the one in the table, and that a night's tally has its latest entry. src/model.tests compares both with a paper ledger over random weeks.
 - That a request which should work isn't refused.
 - Which date it is at the harbor.
 - That neither an owner nor a berth counts twice in a night, and that a berth has one owner. Unique indexes check those on every change.

@@ -81,7 +81,13 @@ pub fn State.has_own_absence(self, user: User, night: Date, notice_id: Str) -> B
 
 // Gives each absence with its notice's id, and the earliest notice first.
 pub fn State.absences_on(self, _staff: Staff, night: Date) -> List<(Text, Absence)> {
-  @absences.all().under(night.day_number()).map(row => (row.key().1, row.value()))
+  spec day = night.day_number()
+  claim result.size == @absences.count_under(day)
+  claim every i, (notice_id, absence) in result {
+    @absences.row((day, notice_id)) == absence and @place((day, notice_id)) == i
+  }
+
+  @queue(night.day_number()).map(key => (key.1, @absences.get(key) else panic("it's in the queue")))
 }
 
 pub fn State.absence_count(self, _staff: Staff, night: Date) -> Int {
@@ -118,19 +124,67 @@ pub data Earning { date: Date, berth: Text, tally: Tally, place: Size, is_correc
 
 pub fn Earning.share(self) -> Money { @tally.share(@place) }
 
+// Has one for each of the notice's nights that is recorded.
 pub fn State.earnings_of(self, opened: OpenedNotice) -> List<Earning> {
+  claim every it in result { @stands_at(it.date, opened.id, it.tally, it.place) }
+  claim result.all_distinct(it => it.date)
+  claim @has_every_night(result, opened.id)
+
+  keys = @absences.all_with_key(it => it.notice, opened.id).keys()
   var earnings = List<Earning>()
-  for row in @absences.all_with_key(it => it.notice, opened.id) {
-    night = row.key().0
-    tally = @tally_of(night) else continue
-    earnings.push(Earning {
-      date: Date.from_day_number(night),
-      berth: row.value().berth,
-      tally,
-      place: @absences.all().under(night).before(row.key()).count(),
-      is_corrected: @nights.get(night)?.replaced.is_empty() == false,
-    })
+  for done, key in keys {
+    invariant every it in earnings { @stands_at(it.date, opened.id, it.tally, it.place) }
+    invariant earnings.all_distinct(it => it.date)
+    invariant every night: DayNumber {
+      earnings.any(it => it.date.day_number() == night)
+        == (keys[..done].has((night, opened.id)) and @nights.row(night) is not none)
+    }
+
+    earnings.push(@earning_at(key) else continue)
   }
 
+  prove every date: Date { Date.from_day_number(date.day_number()) == date }
   earnings
+}
+
+fn State.earning_at(self, key: AbsenceKey) -> Earning? {
+  claim (result is none) == (@absences.row(key) is none or @nights.row(key.0) is none)
+  claim if result is some(it) {
+    it.date.day_number() == key.0 and @stands_at(it.date, key.1, it.tally, it.place)
+  }
+
+  tally = try @tally_of(key.0)
+  proof time.date_round_trip_from_day(key.0)
+  Earning {
+    date: Date.from_day_number(key.0),
+    berth: (try @absences.get(key)).berth,
+    tally,
+    place: @place_of(key),
+    is_corrected: @nights.get(key.0)?.replaced.is_empty() == false,
+  }
+}
+
+pub data Payout { notice_id: Text, owner_id: Text, share: Money }
+
+// Has one for each owner who was away, or none at all if the night isn't recorded.
+pub fn State.payouts(self, staff: Staff, date: Date) -> List<Payout> {
+  claim if @tally(staff, date) is some(tally) {
+    result.size == tally.vacated
+      and result.sum(it => it.share.units) == tally.rebate().units
+      and every place, it in result {
+        @stands_at(date, it.notice_id, tally, place)
+          and it.share == tally.share(place)
+          and @absences.row((date.day_number(), it.notice_id))?.owner_id == it.owner_id
+      }
+  } else {
+    result.is_empty()
+  }
+
+  shares = @tally(staff, date)?.shares() else return []
+  var payouts = List<Payout>()
+  for place, (notice_id, absence) in @absences_on(staff, date) {
+    payouts.push(Payout { notice_id, owner_id: absence.owner_id, share: shares[place] })
+  }
+
+  payouts
 }

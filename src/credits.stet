@@ -5,7 +5,7 @@ import time { Date, Year }
 import server/backend { Now, Staff, User }
 import ../share/rebate { Money, Tally }
 import ./account
-import ./state { Earning, OpenedNotice, State }
+import ./state { Earning, OpenedNotice, Payout, State }
 
 // A recorded night that the owner was away, with all that it takes to check their share.
 pub data Line {
@@ -37,9 +37,29 @@ export query of_owner(
 }
 
 fn statement(db: State, owner_id: Str, notices: [OpenedNotice], season: Year) -> Statement {
-  earnings = notices.flat_map(opened => db.earnings_of(opened))
+  claim result.credit.units == result.lines.sum(it => it.share.units)
+  claim every line in result.lines {
+    line.date.year == season
+      and line.share == line.tally.share(line.place)
+      and any opened in notices { db.stands_at(line.date, opened.id, line.tally, line.place) }
+  }
+
+  // No night is left out.
+  claim every opened in notices {
+    every date: Date {
+      if date.year == season and db.has_counted(date, opened.id) {
+        any line in result.lines { line.date == date }
+      }
+    }
+  }
+
+  earnings = all_earnings(db, notices)
   lines =
     earnings.filter(it => it.date.year == season).map(line).sorted_by(it => it.date).reversed()
+  prove every it in earnings {
+    if it.date.year == season { lines.has(line(it)) }
+  }
+
   accepted = notices.filter(opened => opened.notice.decision?.verdict == :accepted)
   Statement {
     owner: account.name_of(db, owner_id),
@@ -50,6 +70,27 @@ fn statement(db: State, owner_id: Str, notices: [OpenedNotice], season: Year) ->
       .flat_map(opened => db.nights_of(opened))
       .count(night => night.year == season and not db.is_recorded(night)),
   }
+}
+
+fn all_earnings(db: State, notices: [OpenedNotice]) -> List<Earning> {
+  claim every it in result {
+    any opened in notices { db.stands_at(it.date, opened.id, it.tally, it.place) }
+  }
+
+  claim every opened in notices { db.has_every_night(result, opened.id) }
+
+  var earnings = List<Earning>()
+  for done, opened in notices {
+    invariant every it in earnings {
+      any own in notices { db.stands_at(it.date, own.id, it.tally, it.place) }
+    }
+
+    invariant every i in 0..done { db.has_every_night(earnings, notices[i].id) }
+
+    earnings += db.earnings_of(opened)
+  }
+
+  earnings
 }
 
 fn line(earning: Earning) -> Line {
@@ -84,16 +125,45 @@ export query season(staff: Staff, db: State, now: Now, season: Year?) -> Season 
 }
 
 pub fn summary(db: State, staff: Staff, year: Year) -> Season {
+  claim result.owners.sum(it => it.credit.units) == result.rebates.units
+  claim result.rebates.units
+    == days_of(year).sum(date => db.tally(staff, date)?.rebate().units else 0)
+  claim every owner in result.owners {
+    owner.credit.units
+      == days_of(year).sum(date => paid_to(owner.owner_id, db.payouts(staff, date)))
+  }
+
   var owners = Map.of(db.berth_holders(staff), id => (copy id, no_credit(db, staff, id)))
   var tallies = List<Tally>()
-  for date in days_of(year) {
+  days = days_of(year)
+  for day, date in days {
+    invariant tallies.sum(it => it.rebate().units)
+      == days[..day].sum(it => db.tally(staff, it)?.rebate().units else 0)
+    invariant every id, owner in owners { owner.owner_id == id }
+    invariant every id: Text {
+      (owners.get(id)?.credit.units else 0)
+        == days[..day].sum(it => paid_to(id, db.payouts(staff, it)))
+    }
+
+    invariant owners.values().sum(it => it.credit.units) == tallies.sum(it => it.rebate().units)
+
     tally = db.tally(staff, date) else continue
-    shares = tally.shares()
-    for place, (_, absence) in db.absences_on(staff, date) {
-      edit owner = owners.get_or_insert(absence.owner_id, no_credit(db, staff, absence.owner_id))
+    payouts = db.payouts(staff, date)
+    for done, payout in payouts {
+      invariant every id, owner in owners { owner.owner_id == id }
+      invariant every id: Text {
+        (owners.get(id)?.credit.units else 0)
+          == days[..day].sum(it => paid_to(id, db.payouts(staff, it)))
+            + paid_to(id, payouts[..done])
+      }
+
+      invariant owners.values().sum(it => it.credit.units)
+        == tallies.sum(it => it.rebate().units) + payouts[..done].sum(it => it.share.units)
+
+      edit owner = owners.get_or_insert(payout.owner_id, no_credit(db, staff, payout.owner_id))
       owner.nights_away += 1
-      if shares[place] > 0 { owner.earning_nights += 1 }
-      owner.credit += shares[place]
+      if payout.share > 0 { owner.earning_nights += 1 }
+      owner.credit += payout.share
     }
 
     tallies.push(tally)
@@ -106,6 +176,10 @@ pub fn summary(db: State, staff: Staff, year: Year) -> Season {
     visitors: tallies.sum(tally => Int(tally.visitors)),
     covered: tallies.sum(tally => Int(tally.covered())),
   }
+}
+
+spec fn paid_to(owner_id: Text, payouts: [Payout]) -> Int {
+  payouts.sum(it => if it.owner_id == owner_id { it.share.units } else { 0 })
 }
 
 fn no_credit(db: State, staff: Staff, owner_id: Str) -> OwnerCredit {

@@ -1,8 +1,9 @@
 // What the server saves. rules.stet has the rules that every change has to follow, invariants.stet
-// how the saved rows have to agree, and access.stet who may see what.
+// how the saved rows have to agree, access.stet who may see what, and queue.stet who comes first.
 part access
 part changes
 part invariants
+part queue
 part rules
 
 import calls
