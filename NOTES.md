@@ -26,6 +26,7 @@ SPEC.md is silent on these. Each says what the app does until the owner decides 
 - A berth has one owner, and neither a berth nor an owner counts twice in one night.
 - A notice is accepted or returned once, and is never accepted by the person who handed it in.
 - A notice can't be reworded, backdated, deleted or given more nights, so nobody jumps the queue.
+- A new notice goes to the back of the queue. "Earliest" is the order in which the server saved them, even if they have the same time or its clock was set back.
 - A night is waiting or accepted just as its notice is, and lies within that notice's dates. A returned notice has no nights.
 - Once a night's visitors are recorded, nobody can add it to a notice or take it off one.
 

@@ -38,12 +38,16 @@ Of the saved rows, at a start and after every change (src/invariants.stet):
 
 The proofs take the store's own code on trust.
 
+## What's checked on every change, but not proved
+
+- That a new notice's id sorts after every earlier one's, which is what makes an earlier id an earlier notice. src/nights.tests tries it with the clock set back, across restarts, and with notices at the same instant.
+- That neither an owner nor a berth counts twice in a night, and that a berth has one owner. Unique indexes check those.
+
 ## What's only tested
 
 - That a statement is given just its owner's notices and counts each once, so that its credit is the one in the table, and that a night's tally has its latest entry. src/model.tests compares both with a paper ledger over random weeks.
 - That a request which should work isn't refused.
 - Which date it is at the harbor.
-- That neither an owner nor a berth counts twice in a night, and that a berth has one owner. Unique indexes check those on every change.
 - That an owner can't see who else is away, or what they've earned. The compiler keeps other modules from reading those tables except through src/access.stet, and src/access.tests tries the routes as an outsider.
 - Races, lost replies, crashes and restarts, the mail, and everything on the page.
 

@@ -2,7 +2,7 @@ import test_tabs { css }
 import server/scenarios { TestClient, wait }
 import ./account { joined, signed_in }
 import ./decisions { accept_all }
-import ./harbor { march, open_office }
+import ./harbor { march, open_office, set_terms, usual_terms }
 import ./main { play }
 import ./nights { record_visitors, shares_on }
 import ./notices { away, days_away }
@@ -73,6 +73,26 @@ test "a berth that changes hands isn't counted twice, and its last owner keeps w
     expect days_away(ann) == [[1, 2]] and vacated_on(office, 3) == ["Bo A1"]
     expect shares_on(office, 2) == ["Ann 20.00"]
     expect away(ann, 5, 5) fails e and e.kind is :forbidden
+  })
+}
+
+test "a berth isn't counted twice when the harbor's date goes back" {
+  play(() => {
+    office = open_office()
+    (ann, bo) = (owner(office, "Ann", "A1"), owner(office, "Bo", "A2"))
+    _ = (away(ann, 1, 1), away(bo, 1, 1))
+    wait(16h)
+    berth = Berth { name: "A1", boat: "Ann's Boat" }
+    office.send(Server.berths.release(Seen.of(Tenancy { owner_id: id_of(office, "Ann"), berth })))
+
+    // It's March 1 again, and Ann's night in A1 is still on her notice.
+    set_terms(office, usual_terms, time_zone: "America/New_York")
+    move =
+      Edit<Berth?>.of(Berth { name: "A2", boat: "Bo's Boat" }, Berth { name: "A1", boat: "Tern" })
+    expect office.send(Server.berths.assign(id_of(office, "Bo"), move)) fails e
+      and e.kind is :invalid
+    expect away(owner(office, "Cy", "A1"), 1, 2) fails e and e.kind is :invalid
+    expect vacated_on(office, 1) == ["Ann A1", "Bo A2"]
   })
 }
 

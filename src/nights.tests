@@ -1,11 +1,13 @@
+import clock { Clock }
 import tasks
-import server/scenarios { TestClient, kill, start, wait }
+import server/scenarios { TestClient, kill, move_clock, power_loss, start, wait }
 import ./account { signed_in }
 import ./berths { owner }
 import ./decisions { accept_all }
 import ./harbor { march, open_office, set_terms, usual_terms }
 import ./main { play }
 import ./notices { away, days_away }
+import ./credits
 
 with scenarios
 
@@ -40,6 +42,78 @@ test "leftover cents follow the order of handing in, and not of accepting, names
     wait(24h)
     record_visitors(office, 2, 8)
     expect shares_on(office, 2) == ["Cy 13.34", "Ann 13.33", "Bo 13.33"]
+  })
+}
+
+test "a notice doesn't jump the queue when the clock is set back" {
+  play(() => {
+    office = open_office()
+    owners = ["Di", "Cy", "Bo", "Ann"].map(name => owner(office, name, name))
+    _ = away(owners[0], 1, 1)
+    move_clock(-1h)
+    _ = away(owners[1], 1, 1)
+    kill()
+    move_clock(-1h)
+    start([])
+    _ = away(owners[2], 1, 1)
+    power_loss()
+    move_clock(-1h)
+    start([])
+    _ = away(owners[3], 1, 1)
+
+    waiting = office.send(Server.decisions.waiting())
+    expect waiting.map(it => it.owner) == ["Di", "Cy", "Bo", "Ann"]
+    times = waiting.map(it => it.notice.handed_in_at)
+    expect times.reversed() == times.sorted()  // By the clock, they came in the other order.
+
+    accept_all(office)
+    set_terms(office, Terms { ..usual_terms, fee: 40.06 })
+    record_visitors(office, 1, 7)
+    expect shares_on(office, 1) == ["Di 5.01", "Cy 5.01", "Bo 5.01", "Ann 5.00"]
+    expect owners.map(it => it.send(Server.credits.mine(2027)).credit) == [5.01, 5.01, 5.01, 5.00]
+  })
+}
+
+test "notices with the very same time keep the order in which they came" {
+  play(() => {
+    office = open_office()
+    names: List<Text> = ["Fay", "Ann", "Ed", "Bo", "Di", "Cy"]
+    owners = names.map(name => owner(office, name, name))
+    instant = Clock.now()
+    for client in owners {
+      move_clock(instant - Clock.now())
+      _ = away(client, 1, 1)
+    }
+
+    waiting = office.send(Server.decisions.waiting())
+    expect waiting.all(it => it.notice.handed_in_at == waiting[0].notice.handed_in_at)
+    expect waiting.map(it => it.owner) == names
+    accept_all(office)
+    record_visitors(office, 1, 7)
+    expect owners.map(it => it.send(Server.credits.mine(2027)).credit)
+      == [3.34, 3.34, 3.33, 3.33, 3.33, 3.33]
+  })
+}
+
+test "owners who hand in at once get a place each, which a restart doesn't change" {
+  play(() => {
+    simulate(only: [], () => {
+      office = open_office()
+      owners = ["Ann", "Bo", "Cy"].map(name => owner(office, name, name))
+      _ = tasks.map_index(3, i => away(owners[i], 1, 1))
+      queue = office.send(Server.decisions.waiting()).map(it => it.owner)
+      expect queue.sorted() == ["Ann", "Bo", "Cy"]
+      accept_all(office)
+      record_visitors(office, 1, 7)
+      kill()
+      start([])
+
+      expect shares_on(office, 1) == ["{queue[0]} 6.67", "{queue[1]} 6.67", "{queue[2]} 6.66"]
+      for client in owners {
+        statement = client.send(Server.credits.mine(2027))
+        expect statement.credit == if statement.owner == queue[2] { 6.66 } else { 6.67 }
+      }
+    })
   })
 }
 

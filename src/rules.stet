@@ -30,6 +30,9 @@ pub State is saved_state.Stored {
       tx.keeps_rule("a notice stays as its owner handed it in", notices_stay(before, after, author))
     proved require kept_notices
 
+    // This is only guarded, since a proof knows nothing about the order of `new_id`'s ids.
+    tx.guard_rule("a new notice goes to the back of the queue", joins_the_back(before, after))
+
     kept_decisions =
       tx.keeps_rule("a harbormaster decides a notice, once", decided_once(before, after, author))
     proved require kept_decisions
@@ -112,6 +115,12 @@ fn notices_stay(before: State, after: State, author: Author) -> Bool {
     request = contents(stored).request
     earlier = old_row else return stored.owner == author.id and request.handed_in_at == author.now
     author.is_staff and stored.owner == earlier.owner and request == contents(earlier).request
+  })
+}
+
+fn joins_the_back(before: State, after: State) -> Bool {
+  after.notices.all_changes(before.notices, (id, old_row, _) => {
+    old_row is not none or before.notices.all().after(id).count() == 0
   })
 }
 

@@ -86,6 +86,12 @@ test "a notice isn't forged, backdated, changed or deleted" {
   expect broken_rule(each("ann", "hal"), db => db.notices.remove("1")) == rule
 }
 
+test "a new notice goes to the back of the queue" {
+  expect broken_rule("ann", db => db.notices.put(each("10", "2"), notice_by("ann"))) == ""
+  expect broken_rule("ann", db => db.notices.put(each("", "05"), notice_by("ann")))
+    == "a new notice goes to the back of the queue"
+}
+
 test "no owner adds or withdraws another's nights" {
   rule = "no owner adds or withdraws another's nights"
   expect broken_rule(each("ann", "hal"), db => db.absences.remove((day(3), "1"))) == ""
