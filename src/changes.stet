@@ -28,6 +28,14 @@ pub fn State.remove_absence(edit self, night: Date, notice_id: Str) {
   @absences.remove((night.day_number(), notice_id))
 }
 
+// Whether all that has happened to the absences is that some of this owner's have gone.
+pub spec fn State.has_only_lost(self, earlier: State, owner_id: Text) -> Bool {
+  every key: AbsenceKey {
+    @absences.row(key) == earlier.absences.row(key)
+      or (@absences.row(key) is none and earlier.absences.row(key)?.owner_id == owner_id)
+  }
+}
+
 // Saves the decision, along with what it does to the notice's nights.
 pub fn State.decide(edit self, opened: OpenedNotice, decision: Decision) {
   claim if (old self).is_valid()
@@ -44,7 +52,9 @@ pub fn State.decide(edit self, opened: OpenedNotice, decision: Decision) {
 
 pub fn State.strike(edit self, opened: OpenedNotice, night: Date) {
   claim if (old self).is_valid() and (old self).is_current(opened) { @is_valid() }
+  claim is_refused(night.day_number(), @notices.row(opened.id))
 
+  proof time.epoch_day_round_trip(night)
   @remove_absence(night, opened.id)
   notice = Notice { ..opened.notice, struck: opened.notice.struck + [night] }
   proof other_nights_still_fit(opened.owner_id, opened.notice, night, notice)
@@ -104,8 +114,18 @@ pub fn State.move_berth(edit self, owner_id: Str, berth: Berth, now: Moment) {
 
 // The berth's next owner may hand in the same nights, so the last one's have to go.
 pub fn State.release_berth(edit self, owner_id: Str, now: Moment) {
+  claim @berths.row(owner_id) is none and @has_only_lost(old self, owner_id)
+  claim every key: AbsenceKey {
+    if @nights.row(key.0) is not none { @absences.row(key) == (old @absences).row(key) }
+  }
+
   @berths.remove(owner_id)
   for key in @coming_absences(owner_id, now) {
+    invariant @has_only_lost(old self, owner_id)
+    invariant every other: AbsenceKey {
+      if @nights.row(other.0) is not none { @absences.row(other) == (old @absences).row(other) }
+    }
+
     if not @nights.has(key.0) { @absences.remove(key) }
   }
 }

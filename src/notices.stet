@@ -119,6 +119,8 @@ export mutation withdraw(user: User, edit db: State, id: Text, nights: List<Date
   _ = db.own_notice(user, id)
   if nights.is_empty() { fail calls.invalid("Choose the nights to withdraw.") }
   for night in nights {
+    invariant db.has_only_lost(old db, user.id)
+
     if not db.has_own_absence(user, night, id) { continue }
     check_is_open(db, night)
     db.remove_absence(night, id)

@@ -46,6 +46,10 @@ pub State is saved_state.Stored {
     )
     proved require kept_own_nights
 
+    kept_nights =
+      tx.keeps_rule("no night is lost without a reason", none_lost(before, after, author))
+    proved require kept_nights
+
     kept_own_berth =
       tx.keeps_rule("a night is for its owner's berth", only_own_berth(before, after))
     proved require kept_own_berth
@@ -150,6 +154,24 @@ fn only_own_nights(before: State, after: State, author: Author) -> Bool {
       before.absences,
       it => author.is_staff or it.owner_id == author.id,
     )
+}
+
+// Its owner withdrew it, or can see why it went: the berth was released, the notice was returned,
+// or the night was struck.
+fn none_lost(before: State, after: State, author: Author) -> Bool {
+  after.absences.all_changes(before.absences, (key, old_row, new_row) => {
+    absence = old_row else return true
+    new_row is not none
+      or absence.owner_id == author.id
+      or not after.berths.has(absence.owner_id)
+      or is_refused(key.0, after.notices.get(key.1))
+  })
+}
+
+fn is_refused(night: DayNumber, row: Private<Notice>?) -> Bool {
+  stored = row else return false
+  notice = stored.read(private_rows.read_as(stored.owner)) else return false
+  notice.decision?.verdict is some(:returned(_)) or notice.struck.has(Date.from_day_number(night))
 }
 
 fn only_own_berth(before: State, after: State) -> Bool {

@@ -94,10 +94,25 @@ test "a new notice goes to the back of the queue" {
 
 test "no owner adds or withdraws another's nights" {
   rule = "no owner adds or withdraws another's nights"
-  expect broken_rule(each("ann", "hal"), db => db.absences.remove((day(3), "1"))) == ""
+  expect broken_rule("ann", db => db.absences.remove((day(3), "1"))) == ""
   expect broken_rule("bo", db => db.absences.remove((day(3), "1"))) == rule
   expect broken_rule("bo", db => db.absences.put((day(4), "1"), absence_of("ann"))) == rule
   expect broken_rule("hal", db => db.absences.put((day(3), "1"), absence_of("bo"))) == rule
+}
+
+test "no night is lost without a reason" {
+  expect lose_anns_night(_ => {}) == "no night is lost without a reason"
+  expect lose_anns_night(db => mark_struck(edit db, "1", 4)) == "no night is lost without a reason"
+  expect lose_anns_night(db => mark_struck(edit db, "1", 3)) == ""
+  expect lose_anns_night(db => decide(edit db, "1", "hal", :returned("No."))) == ""
+  expect lose_anns_night(db => db.berths.remove("ann")) == ""
+}
+
+fn lose_anns_night(give_reason: fn(edit State)) -> Text {
+  broken_rule("hal", db => {
+    give_reason(edit db)
+    db.absences.remove((day(3), "1"))
+  })
 }
 
 test "a night only comes with a new notice" {
@@ -143,7 +158,12 @@ test "a harbormaster accepts nights, but not their own" {
 
 test "who was away can't change once a night is recorded" {
   rule = "who was away can't change once a night is recorded"
-  expect broken_rule(each("ann", "hal"), db => db.absences.remove((day(1), "0"))) == rule
+  expect broken_rule("ann", db => db.absences.remove((day(1), "0"))) == rule
+  expect broken_rule("hal", db => {
+    mark_struck(edit db, "0", 1)
+    db.absences.remove((day(1), "0"))
+  }) == rule
+
   expect broken_rule("hal", db => db.absences.put((day(1), "0"), absence_of("ann"))) == rule
 }
 
