@@ -45,7 +45,7 @@ The proofs take the store's own code on trust.
 
 ## What's only tested
 
-- That a statement is given just its owner's notices and counts each once, so that its credit is the one in the table, and that a night's tally has its latest entry. src/model.tests compares both with a paper ledger over random weeks.
+- That a statement is given just its owner's notices and counts each once, so that its credit is the one in the table, and that a night's tally has its latest entry. src/model.tests compares every notice, night and line with a paper ledger, over random fortnights of handing in, withdrawing, deciding, striking, recording, correcting, new terms, and berths that move or are released.
 - That a request which should work isn't refused.
 - Which date it is at the harbor.
 - That an owner can't see who else is away, or what they've earned. The compiler keeps other modules from reading those tables except through src/access.stet, and src/access.tests tries the routes as an outsider.

@@ -1,68 +1,121 @@
-// Plays random weeks against the server and against a paper ledger, which is written from SPEC.md
-// and NOTES.md and shares no code with it. They have to refuse the same steps, and agree on every
-// credit.
-import calls { Seen }
+// Plays random fortnights against the server and against a paper ledger, which is written from
+// SPEC.md and NOTES.md and shares no code with it. They have to refuse the same steps, and at the
+// end of each day agree on every notice, every night and every line of every credit.
+import calls { Edit, Seen }
 import random
 import server/scenarios { TestClient, kill, start, wait }
-import ../share/rebate { Boats, Terms }
-import ./berths { owner }
+import ../share/rebate { Boats, Fee, Money, Percent, Terms }
+import ./account { joined }
+import ./berths { Berth, Tenancy }
+import ./credits
+import ./decisions
 import ./harbor { march, open_office, set_terms }
 import ./main { play }
-import ./nights { record_visitors }
+import ./nights { Version, record_visitors }
 import ./notices { away }
-import ./decisions
-import ./credits
+import ./people { id_of, invited }
 
-// Days are days of March.
-data Slip { id: Text, owner: Int, days: List<Int>, is_answered: Bool = false }
-data Ledger { today: Int = 1, slips: List<Slip> = [], visitors: Map<Int, Int> = Map() }
+// ## The ledger
+// Days are days of March, owners are places in `names`, and money is in cents.
 
-// The guest dock takes one boat. 35% of $33.33 is $11.6655, so a boat earns $11.66.
-const terms = Terms { capacity: 1, fee: 33.33, owners_percent: 35 }
-const cents_per_boat = 1166
+const names: List<Text> = ["Ann", "Bo", "Cy", "Di", "Ed", "Fay", "Hal"]
+const hal = 6  // He's a harbormaster too.
 
-fn Ledger.cents_for(self, owner: Int) -> Int {
-  var cents = 0
-  for day, visitors in @visitors {
-    sharers = @slips.filter(slip => slip.is_answered and slip.days.has(day))
-    boats = (visitors - 1).clamp(0, sharers.size)
-    for cent in 0..(boats * cents_per_boat) {
-      if sharers[cent % sharers.size].owner == owner { cents += 1 }
+type Answer = waiting | accepted | returned
+data Rates { capacity: Int, fee: Int, percent: Int }
+data Count { visitors: Int, rates: Rates }
+
+// `days` has the berth that's empty on each day.
+data Slip {
+  id: Text,
+  owner: Int,
+  days: Map<Int, Text>,
+  answer: Answer = :waiting,
+  struck: List<Int> = [],
+}
+
+// `slips` are in the order that they came. A day's last count is the one that holds.
+data Ledger {
+  today: Int = 1,
+  rates: Rates = Rates { capacity: 0, fee: 0, percent: 0 },
+  berths: Map<Int, Text> = Map(),
+  slips: List<Slip> = [],
+  counts: Map<Int, List<Count>> = Map(),
+}
+
+fn Ledger.slips_on(self, day: Int) -> List<Slip> { @slips.filter(slip => slip.days.has(day)) }
+
+fn Ledger.is_changeable(self, day: Int) -> Bool { day >= @today and not @counts.has(day) }
+
+// What one slip earned on a recorded day.
+data Earned { day: Int, slip: Slip, count: Count, place: Int, sharers: Int, cents: Int }
+
+// Deals each day's rebate out a cent at a time, starting with the earliest slip.
+fn Ledger.earned(self) -> List<Earned> {
+  var all = List<Earned>()
+  for day in @counts.keys().sorted() {
+    count = @counts[day].last() else panic("a recorded day has a count")
+    sharers = @slips_on(day).filter(slip => slip.answer is :accepted)
+    boats = (count.visitors - count.rates.capacity).clamp(0, sharers.size)
+    var piles = List.filled(sharers.size, 0)
+    for cent in 0..(boats * (count.rates.fee * count.rates.percent / 100)) {
+      piles[cent % sharers.size] += 1
+    }
+
+    for place, slip in sharers {
+      all.push(Earned { day, slip, count, place, sharers: sharers.size, cents: piles[place] })
     }
   }
 
-  cents
+  all
 }
 
-data World { office: TestClient, owners: List<TestClient>, ledger: Ledger = Ledger {} }
+// ## The steps
+
+// `worked` has the name of each step that was allowed.
+data World {
+  office: TestClient,
+  owners: List<TestClient>,
+  ledger: Ledger = Ledger {},
+  worked: Set<Text> = Set(),
+}
+
+// Makes the call, which has to be refused just if the ledger doesn't allow it.
+fn tried(is_allowed: Bool, call: fn() fails calls.CallError) -> Bool {
+  if is_allowed { call() } else { expect call() fails e and e.kind is :invalid }
+  is_allowed
+}
 
 fn World.hand_in(edit self, owner: Int, first: Int, last: Int) {
-  days = march(first).through(march(last)).map(date => Int(date.day))
-  is_allowed = days.all(day => {
-    day >= @ledger.today
-      and not @ledger.visitors.has(day)
-      and not @ledger.slips.any(slip => slip.owner == owner and slip.days.has(day))
+  berth = @ledger.berths.get(owner) else {
+    expect away(@owners[owner], first, last) fails e and e.kind is :forbidden
+    return
+  }
+
+  var days = Map<Int, Text>()
+  for day in first..=last { days[day] = berth }
+  is_allowed = days.keys().all(day => {
+    @ledger.is_changeable(day) and not @ledger.slips_on(day).any(slip => slip.owner == owner)
   })
 
   if is_allowed {
     @ledger.slips.push(Slip { id: away(@owners[owner], first, last), owner, days })
+    @worked.add("hand in")
   } else {
     expect away(@owners[owner], first, last) fails e and e.kind is :invalid
   }
 }
 
-fn World.withdraw(edit self, index: Int, day: Int) {
+fn World.withdraw(edit self, index: Int, days: [Int]) {
   slip = copy @ledger.slips[index]
-  call = Server.notices.withdraw(slip.id, [march(day)])
-  if slip.days.has(day) and @ledger.visitors.has(day) {
-    expect @owners[slip.owner].send(call) fails e and e.kind is :invalid
-  } else {
-    @owners[slip.owner].send(call)
-    @ledger.slips[index].days.retain(other => other != day)
-  }
+  is_allowed = not days.any(day => slip.days.has(day) and @ledger.counts.has(day))
+  call = Server.notices.withdraw(slip.id, days.map(march))
+  if not tried(is_allowed, () => @owners[slip.owner].send(call)) { return }
+  @ledger.slips[index].days.retain((day, _) => not days.has(day))
+  if days.any(day => slip.days.has(day)) { @worked.add("withdraw") }
 }
 
-fn World.answer(edit self, index: Int, accepts: Bool) {
+fn World.answer(edit self, index: Int, accepts: Bool, by_hal: Bool = false) {
   slip = copy @ledger.slips[index]
   notice = @owners[slip.owner].send(Server.notices.mine()).first_where(it => it.id == slip.id)
   seen = Seen.of(notice else panic("an owner sees all of their notices"))
@@ -72,66 +125,254 @@ fn World.answer(edit self, index: Int, accepts: Bool) {
     Server.decisions.send_back(seen, "No.")
   }
 
-  if slip.is_answered or slip.days.is_empty() {
-    expect @office.send(call) fails e and e.kind is :invalid
-  } else {
-    @office.send(call)
-    @ledger.slips[index].is_answered = true
+  staff = if by_hal { copy @owners[hal] } else { copy @office }
+  is_allowed = slip.answer is :waiting and not slip.days.is_empty()
+  if is_allowed and accepts and by_hal and slip.owner == hal {
+    expect staff.send(call) fails e and e.kind is :forbidden
+  } else if tried(is_allowed, () => staff.send(call)) {
+    @ledger.slips[index].answer = if accepts { :accepted } else { :returned }
     if not accepts { @ledger.slips[index].days.clear() }
+    @worked.add(if accepts { "accept" } else { "return" })
   }
 }
 
-fn World.record(edit self, day: Int, visitors: Boats) {
-  is_waiting = @ledger.slips.any(slip => not slip.is_answered and slip.days.has(day))
-  if day > @ledger.today or @ledger.visitors.has(day) or is_waiting {
-    expect record_visitors(@office, day, visitors) fails e and e.kind is :invalid
-  } else {
-    record_visitors(@office, day, visitors)
-    @ledger.visitors[day] = visitors
+fn World.strike(edit self, index: Int, day: Int) {
+  slip = copy @ledger.slips[index]
+  is_allowed = slip.answer is :accepted and slip.days.has(day) and not @ledger.counts.has(day)
+  if not tried(is_allowed, () => @office.send(Server.decisions.strike(slip.id, march(day)))) {
+    return
   }
+
+  @ledger.slips[index].days.retain((other, _) => other != day)
+  @ledger.slips[index].struck.push(day)
+  @worked.add("strike")
+}
+
+fn World.record(edit self, day: Int, visitors: Int) {
+  is_waiting = @ledger.slips_on(day).any(slip => slip.answer is :waiting)
+  is_allowed = day <= @ledger.today and not @ledger.counts.has(day) and not is_waiting
+  if not tried(is_allowed, () => record_visitors(@office, day, Boats(visitors))) { return }
+  @ledger.counts[day] = [Count { visitors, rates: @ledger.rates }]
+  @worked.add("record")
+}
+
+fn World.correct(edit self, day: Int, visitors: Int, uses_todays: Bool) {
+  counts = copy (@ledger.counts.get(day) else [])
+  seen = Seen.of(Version { date: march(day), entry_count: counts.size })
+  call = Server.nights.correct(seen, Boats(visitors), uses_todays)
+  _ = tried(not counts.is_empty(), () => @office.send(call))
+  last = counts.last() else return
+  count = Count { visitors, rates: if uses_todays { @ledger.rates } else { last.rates } }
+  if count == last { return }
+  @ledger.counts[day] = counts + [count]
+  if last.rates != @ledger.rates {
+    @worked.add(if uses_todays { "correct to new terms" } else { "correct on old terms" })
+  }
+}
+
+fn World.change_terms(edit self, rates: Rates) {
+  fee = Fee(Money.units(rates.fee))
+  set_terms(@office, Terms {
+    capacity: Boats(rates.capacity),
+    fee,
+    owners_percent: Percent(rates.percent),
+  })
+
+  @ledger.rates = rates
+}
+
+fn World.berth_of(self, owner: Int) -> Berth? {
+  @ledger.berths.get(owner).map(name => Berth { name, boat: "Tern" })
+}
+
+fn World.give_berth(edit self, owner: Int, name: Text) {
+  is_free = not @ledger.berths.any((other, taken) => other != owner and taken == name)
+  change = Edit<Berth?>.of(@berth_of(owner), Berth { name, boat: "Tern" })
+  call = Server.berths.assign(id_of(@office, names[owner]), change)
+  if not tried(is_free, () => { _ = @office.send(call) }) { return }
+  @ledger.berths[owner] = name
+  for (index, day) in @coming_days(owner) {
+    if @ledger.slips[index].days[day] != name { @worked.add("move nights") }
+    @ledger.slips[index].days[day] = name
+  }
+}
+
+fn World.release_berth(edit self, owner: Int) {
+  tenancy = Tenancy { owner_id: id_of(@office, names[owner]), berth: @berth_of(owner) }
+  @office.send(Server.berths.release(Seen.of(tenancy)))
+  @ledger.berths.retain((other, _) => other != owner)
+  for (index, day) in @coming_days(owner) {
+    @ledger.slips[index].days.retain((other, _) => other != day)
+    @worked.add("release nights")
+  }
+}
+
+// The owner's open days from tonight on, each after the index of its slip.
+fn World.coming_days(self, owner: Int) -> List<(Int, Int)> {
+  var found = List<(Int, Int)>()
+  for index, slip in @ledger.slips {
+    for day, _ in slip.days {
+      if slip.owner == owner and @ledger.is_changeable(day) { found.push((index, day)) }
+    }
+  }
+
+  found
 }
 
 fn World.take_step(edit self, edit rng: random.Rng) {
-  day = max(1, @ledger.today - 1 + rng.below(3))
-  count = @ledger.slips.size
-  match rng.below(10) {
-    0..=3 => @hand_in(rng.below(@owners.size), day, day + rng.below(4))
-    4 if count > 0 => @withdraw(rng.below(count), day)
-    5..=8 if count > 0 => @answer(max(0, count - 1 - rng.below(3)), accepts: rng.below(6) > 0)
-    9 => @record(day, Boats(rng.below(6)))
+  (owner, day) = (rng.below(names.size), max(1, @ledger.today + rng.between(-1, 1)))
+  slip_count = @ledger.slips.size
+  recent = max(0, slip_count - 1 - rng.below(5))
+  match rng.below(30) {
+    0..=9 => @hand_in(owner, day, day + rng.below(4))
+    10..=11 if slip_count > 0 => @withdraw(recent, [day, day + rng.below(3)])
+    12..=15 if slip_count > 0 => @answer(recent, rng.below(3) > 0, by_hal: rng.chance(0.5))
+    16..=17 if slip_count > 0 => @strike(recent, day)
+    18 => @record(day, rng.below(7))
+    19..=22 => @correct(rng.between(1, @ledger.today), rng.between(1, 4), rng.chance(0.5))
+    23..=24 => @change_terms(random_rates(edit rng))
+    25..=28 => @give_berth(owner, "B{rng.below(10)}")
+    29 => @release_berth(owner)
     else => {}
   }
 }
 
-// The harbormaster catches up on the notices, so that most nights get recorded.
-fn World.end_day(edit self, visitors: Boats) {
-  for index in reverse 0..@ledger.slips.size { @answer(index, accepts: true) }
-  @record(@ledger.today, visitors)
+fn random_rates(edit rng: random.Rng) -> Rates {
+  Rates { capacity: rng.below(2), fee: rng.between(1, 5000), percent: rng.between(1, 100) }
+}
+
+// A few more owners sail, and the harbormaster catches up on the notices, so that most nights get
+// recorded and have several to share them.
+fn World.end_day(edit self, edit rng: random.Rng) {
+  for _ in 0..5 {
+    @hand_in(rng.below(names.size), @ledger.today, @ledger.today)
+  }
+
+  for index in reverse 0..@ledger.slips.size {
+    if @ledger.slips[index].answer is :waiting and rng.chance(0.9) { @answer(index, accepts: true) }
+  }
+
+  if rng.chance(0.8) {
+    @record(@ledger.today, @ledger.rates.capacity + rng.between(1, 3))
+  }
+
   wait(24h)
   @ledger.today += 1
+}
+
+// ## Comparing them
+
+fn count_of(visitors: Int, terms: Terms) -> Count {
+  Terms { capacity, fee, owners_percent } = terms
+  Count { visitors, rates: Rates { capacity, fee: fee.units, percent: owners_percent } }
+}
+
+fn standing_of(slip: Slip) -> notices.Standing {
+  match slip.answer {
+    :returned => :returned
+    _ if slip.days.is_empty() and slip.struck.is_empty() => :withdrawn
+    :accepted => :accepted
+    :waiting => :waiting
+  }
+}
+
+fn World.compare_notices(self, owner: Int, earned: [Earned]) {
+  slips = @ledger.slips.filter(slip => slip.owner == owner)
+  shown = @owners[owner].send(Server.notices.mine())
+  expect shown.size == slips.size
+  for slip in slips {
+    notice = shown.first_where(it => it.id == slip.id) else panic("an owner sees all of theirs")
+    expect notice.standing == standing_of(slip)
+    expect notice.nights == slip.days.keys().sorted().map(march)
+    expect notice.struck == slip.struck.sorted().map(march)
+    expect notice.shares.map(it => (it.date, it.amount.units))
+      == earned.filter(it => it.slip.id == slip.id).map(it => (march(it.day), it.cents))
+  }
+}
+
+fn World.compare_statement(self, owner: Int, earned: [Earned]) {
+  statement = @owners[owner].send(Server.credits.mine(2027))
+  expect statement == @office.send(Server.credits.of_owner(id_of(@office, names[owner]), 2027))
+  expect statement.credit.units == earned.sum(it => it.cents)
+  expect statement.lines.map(it => it.date) == earned.reversed().map(it => march(it.day))
+  for index, line in statement.lines.reversed() {
+    Earned { day, slip, count, place, sharers, cents } = earned[index]
+    expect (line.share.units, Int(line.place), Int(line.tally.vacated)) == (cents, place, sharers)
+    expect count_of(line.tally.visitors, line.tally.terms) == count
+    expect line.berth == slip.days[day] and line.is_corrected == (@ledger.counts[day].size > 1)
+  }
+
+  accepted = @ledger.slips.filter(slip => slip.owner == owner and slip.answer is :accepted)
+  expect statement.open_nights == accepted.sum(slip => slip.days.size) - earned.size
+}
+
+fn World.compare_night(self, day: Int) {
+  sheet = @office.send(Server.nights.sheet(march(day)))
+  expect sheet.away.map(it => (it.notice_id, it.owner, it.berth, it.is_accepted))
+    == @ledger.slips_on(day)
+      .map(it => (it.id, names[it.owner], it.days[day], it.answer is :accepted))
+  expect sheet.entries.map(it => count_of(it.visitors, it.terms))
+    == (@ledger.counts.get(day) else [])
+}
+
+fn World.compare_season(self, earned: [Earned]) {
+  var rows = List<(Text, Int, Int, Int)>()
+  for owner, name in names {
+    own = earned.filter(it => it.slip.owner == owner)
+    if own.is_empty() and not @ledger.berths.has(owner) { continue }
+    rows.push((name, own.size, own.count(it => it.cents > 0), own.sum(it => it.cents)))
+  }
+
+  table = @office.send(Server.credits.season(2027))
+  expect table.owners.map(it => (it.owner, it.nights_away, it.earning_nights, it.credit.units))
+    == rows
+  expect table.rebates.units == earned.sum(it => it.cents)
+}
+
+fn World.compare(self) {
+  earned = @ledger.earned()
+  for owner in 0..names.size {
+    own = earned.filter(it => it.slip.owner == owner)
+    @compare_notices(owner, own)
+    @compare_statement(owner, own)
+  }
+
+  for day in 1..=(@ledger.today + 3) { @compare_night(day) }
+  @compare_season(earned)
+  waiting = @ledger.slips.filter(slip => slip.answer is :waiting and not slip.days.is_empty())
+  expect @office.send(Server.decisions.waiting()).map(it => it.notice.id)
+    == waiting.map(it => it.id)
 }
 
 test "the server agrees with a paper ledger" with scenarios {
   set_time_limit(3m)
   seed = each(0..10)
   play(() => {
-    office = open_office()
-    set_terms(office, terms)
-    names = ["Ann", "Bo", "Cy", "Di"]
-    var world = World { office, owners: names.map(name => owner(office, name, name)) }
     var rng = random.new(u64(seed))
-    for _ in 0..7 {
-      for _ in 0..12 { world.take_step(edit rng) }
-      world.end_day(Boats(2 + rng.below(4)))
+    office = open_office()
+    owners =
+      names.map(name => if name == names[hal] { invited(name, :staff).0 } else { joined(name) })
+    var world = World { office, owners }
+
+    // 35% of $33.33 is $11.6655, so a boat earns $11.66.
+    world.change_terms(Rates { capacity: 1, fee: 3333, percent: 35 })
+    for owner in 0..names.size { world.give_berth(owner, "B{owner}") }
+    for _ in 0..14 {
+      for _ in 0..40 { world.take_step(edit rng) }
+      world.end_day(edit rng)
+      world.compare()
     }
 
     kill()
     start([])
-    expected = List.filled_by(names.size, index => world.ledger.cents_for(index))
-    expect expected.sum() > 0  // A week in which nobody earned would show little.
-    expect world.owners.map(it => it.send(Server.credits.mine(2027)).credit.units) == expected
-    totals = office.send(Server.credits.season(2027))
-    expect totals.owners.map(it => it.credit.units) == expected
-    expect totals.rebates.units == expected.sum()
+    world.compare()
+
+    // A run with no leftover cent, or in which some step never worked, would show less.
+    earned = world.ledger.earned()
+    expect earned.any(it => earned.any(other => other.day == it.day and other.cents < it.cents))
+    expect world.worked.keys().sorted() == [
+      "accept", "correct on old terms", "correct to new terms", "hand in", "move nights", "record",
+      "release nights", "return", "strike", "withdraw",
+    ]
   })
 }
