@@ -1,16 +1,17 @@
-import calls { Seen }
+import calls { Edit, Seen }
 import server/access_test { Customer }
 import server/request_search
-import server/scenarios { anonymous }
+import server/scenarios { TestClient, anonymous, wait }
 import server/two_worlds
-import ./account { joined, signed_in }
-import ./berths { give_berth, owner }
-import ./decisions { accept_all }
+import ./account { email_of, joined, signed_in }
+import ./berths { Tenancy, give_berth, owner }
+import ./decisions { Offer, accept_all }
 import ./harbor { march, open_office }
 import ./main { play }
-import ./people { invited }
-import ./nights { record_visitors }
+import ./people { id_of, invited }
+import ./nights { Version, record_visitors }
 import ./notices { away }
+import ./logbook
 
 // This fails if a user can see or change what's another's, or use what's only for staff. It finds
 // each export by itself. The list has what's meant to be shared.
@@ -26,7 +27,8 @@ test "each route keeps users apart" with scenarios {
 // A failure here usually means that a mutation is missing a refusal of its own.
 test "no request breaks a rule or gets a 500" (seed: request_search.Seed) with scenarios {
   set_time_limit(10m)
-  request_search.run(play, seed, set_up_users, requests: 300)
+  needs_mail: [Str] = ["POST /_calls/reset/set_password"]  // The search can't read a mailed code.
+  request_search.run(play, seed, set_up_users, except: needs_mail, requests: 600)
 }
 
 // The first test lets a `:shared` route send anything. This one plays a scene twice, changing only
@@ -74,7 +76,8 @@ const only_for_admins = """
   """
 
 // This is called for each of two users, on one server. If the test can't make an export work, it
-// prints a line to add here, and a release waits for that.
+// prints a line to add here, and a release waits for that. The search for broken rules starts from
+// these requests too, so they include one of each kind that saves something.
 fn set_up_users(name: Str) -> Customer {
   admin = open_office()
   (user, signed_out) = (joined(name), joined("old-{name}"))
@@ -83,10 +86,11 @@ fn set_up_users(name: Str) -> Customer {
     (invited("clerk-{name}", :staff), invited("left-{name}", :staff))
   give_berth(admin, name, name)
   give_berth(admin, "left-{name}", "L{name}")
-  _ = leaver.send(Server.notices.hand_in(march(2), march(3), "{name} has left"))
-  _ = user.send(Server.notices.hand_in(march(1), march(4), "{name} is cruising"))
-  admin.send(Server.decisions.accept(Seen.of(user.send(Server.notices.mine())[0])))
+  _ = leaver.send(Server.notices.hand_in(march(5), march(6), "{name} has left"))
   _ = user.send(Server.notices.hand_in(march(6), march(7), "{name} is racing"))
+  change_accounts(name, admin)
+  decide_notices(name, user, admin)
+  spend_a_night(name, user, admin)
   Customer {
     people: [user],
     staff: [copy admin, copy clerk],  // They may see every user's data.
@@ -94,4 +98,39 @@ fn set_up_users(name: Str) -> Customer {
     refused: [(signed_out, "/_calls/account/my_name"), (clerk, only_for_admins)],
     leavers: [(leaver, admin.new_call(Server.people.set_disabled(leaver_id, true)))],
   }
+}
+
+// Here and in `decide_notices`, each step is undone, so that the search can take it again.
+fn change_accounts(name: Str, admin: TestClient) {
+  (id, berth) = (id_of(admin, "old-{name}"), berths.Berth { name: "O{name}", boat: "Tern" })
+  _ = admin.send(Server.berths.assign(id, Edit<berths.Berth?>.of(none, berth)))
+  admin.send(Server.berths.release(Seen.of(Tenancy { owner_id: id, berth })))
+  for role in [Role.staff, Role.member] { admin.send(Server.people.set_role(id, role)) }
+  for is_disabled in [true, false] { admin.send(Server.people.set_disabled(id, is_disabled)) }
+  admin.send(Server.people.invite("Guest", email_of("guest-{name}"), :member))
+  admin.send(Server.people.withdraw(id_of(admin, "guest-{name}")))
+  admin.send(Server.people.invite("Guest", email_of("guest-{name}"), :member))
+}
+
+fn decide_notices(name: Str, user: TestClient, office: TestClient) {
+  nights = [march(20), march(21)]
+  returned = user.send(Server.notices.hand_in(march(20), march(21), "{name} may sail"))
+  office.send(
+    Server.decisions.send_back(Seen.of(Offer { notice_id: returned, nights }), "Not yet.")
+  )
+  accepted = user.send(Server.notices.hand_in(march(20), march(21), "{name} will sail"))
+  office.send(Server.decisions.accept(Seen.of(Offer { notice_id: accepted, nights })))
+  office.send(Server.decisions.strike(accepted, march(20)))
+  user.send(Server.notices.withdraw(accepted, [march(21)]))
+}
+
+// Leaves the harbor a day later, so that the next user's night is open.
+fn spend_a_night(name: Str, user: TestClient, office: TestClient) {
+  tonight = user.send(Server.harbor.about()).today
+  notice_id = user.send(Server.notices.hand_in(tonight, tonight, "{name} is cruising"))
+  office.send(Server.decisions.accept(Seen.of(Offer { notice_id, nights: [tonight] })))
+  office.send(Server.nights.record(tonight, 7))
+  office.send(Server.nights.correct(Seen.of(Version { date: tonight, entry_count: 1 }), 8))
+  _ = office.send(Server.logbook.month(tonight.year_month()))
+  wait(24h)
 }

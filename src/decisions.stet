@@ -10,6 +10,9 @@ import ./state { Decision, OpenedNotice, Reason, State, Verdict }
 // `berth` is the one that would be vacated.
 pub data WaitingNotice { notice: Notice, owner: Text, berth: Text, may_accept: Bool }
 
+// A waiting notice as the harbormaster saw it when they answered. Only its nights can change.
+pub data Offer { notice_id: Text, nights: List<Date> }
+
 // Gives the oldest first.
 export query waiting(staff: Staff, db: State) -> List<WaitingNotice> {
   db.waiting_notices(staff).map(opened => WaitingNotice {
@@ -20,7 +23,7 @@ export query waiting(staff: Staff, db: State) -> List<WaitingNotice> {
   })
 }
 
-export mutation accept(staff: Staff, edit db: State, edit tx: Tx, seen: Seen<Notice>) {
+export mutation accept(staff: Staff, edit db: State, edit tx: Tx, seen: Seen<Offer>) {
   opened = undecided(db, staff, seen)
   if not state.may_accept(tx.user_id, opened) {
     fail calls.forbidden("Another harbormaster has to accept your own notice.")
@@ -33,7 +36,7 @@ export mutation send_back(
   staff: Staff,
   edit db: State,
   edit tx: Tx,
-  seen: Seen<Notice>,
+  seen: Seen<Offer>,
   reason: Reason,
 ) {
   opened = undecided(db, staff, seen)
@@ -54,15 +57,15 @@ export mutation strike(staff: Staff, edit db: State, notice_id: Text, night: Dat
 }
 
 // Returns the notice if it's still waiting, and is as the harbormaster saw it.
-fn undecided(db: State, staff: Staff, seen: Seen<Notice>) -> OpenedNotice {
+fn undecided(db: State, staff: Staff, seen: Seen<Offer>) -> OpenedNotice {
   claim if succeeds { db.is_current(result) and result.notice.decision is none }
 
-  opened = db.any_notice(staff, seen.value.id)
+  opened = db.any_notice(staff, seen.value.notice_id)
   if opened.notice.decision is some(decision) {
     fail calls.invalid("{account.name_of(db, decision.by)} has already answered this notice.")
   }
 
-  current = notices.shown(db, opened)
+  current = Offer { notice_id: opened.id, nights: db.nights_of(opened) }
   if current.nights.is_empty() { fail calls.invalid("This notice has been withdrawn.") }
   seen.check_unchanged(current, "Some of these nights have just been withdrawn. Have another look.")
   opened

@@ -9,13 +9,17 @@ import ./people { invited }
 
 with scenarios
 
-pub fn oldest_waiting(office: TestClient) -> Seen<Notice> {
-  Seen.of(office.send(Server.decisions.waiting())[0].notice)
+pub fn as_seen(notice: Notice) -> Seen<Offer> {
+  Seen.of(Offer { notice_id: notice.id, nights: notice.nights })
+}
+
+pub fn oldest_waiting(office: TestClient) -> Seen<Offer> {
+  as_seen(office.send(Server.decisions.waiting())[0].notice)
 }
 
 pub fn accept_all(office: TestClient) {
   for waiting in office.send(Server.decisions.waiting()) {
-    office.send(Server.decisions.accept(Seen.of(waiting.notice)))
+    office.send(Server.decisions.accept(as_seen(waiting.notice)))
   }
 }
 

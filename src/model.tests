@@ -8,7 +8,7 @@ import ../share/rebate { Boats, Fee, Money, Percent, Terms }
 import ./account { joined }
 import ./berths { Berth, Tenancy }
 import ./credits
-import ./decisions
+import ./decisions { Offer }
 import ./harbor { march, open_office, set_terms }
 import ./main { play }
 import ./nights { Version, record_visitors }
@@ -117,8 +117,7 @@ fn World.withdraw(edit self, index: Int, days: [Int]) {
 
 fn World.answer(edit self, index: Int, accepts: Bool, by_hal: Bool = false) {
   slip = copy @ledger.slips[index]
-  notice = @owners[slip.owner].send(Server.notices.mine()).first_where(it => it.id == slip.id)
-  seen = Seen.of(notice else panic("an owner sees all of their notices"))
+  seen = Seen.of(Offer { notice_id: slip.id, nights: slip.days.keys().sorted().map(march) })
   call = if accepts {
     Server.decisions.accept(seen)
   } else {

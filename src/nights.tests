@@ -3,7 +3,7 @@ import tasks
 import server/scenarios { TestClient, kill, move_clock, power_loss, start, wait }
 import ./account { signed_in }
 import ./berths { owner }
-import ./decisions { accept_all }
+import ./decisions { accept_all, as_seen }
 import ./harbor { march, open_office, set_terms, usual_terms }
 import ./main { play }
 import ./notices { away, days_away }
@@ -36,7 +36,7 @@ test "leftover cents follow the order of handing in, and not of accepting, names
     start([])
     _ = (away(ann, 1, 2), away(bo, 1, 3))
     for waiting in office.send(Server.decisions.waiting()).reversed() {
-      office.send(Server.decisions.accept(Seen.of(waiting.notice)))
+      office.send(Server.decisions.accept(as_seen(waiting.notice)))
     }
 
     wait(24h)

@@ -80,8 +80,9 @@ def check():
     for owner in owners:
         owner.call("notices/hand_in", first=str(today), last=str(last), remark="x" * 300)
     for waiting in office.call("decisions/waiting"):
-        assert len(waiting["notice"]["nights"]) == 366
-        office.call("decisions/accept", seen=waiting["notice"])
+        notice = waiting["notice"]
+        assert len(notice["nights"]) == 366
+        office.call("decisions/accept", seen={"notice_id": notice["id"], "nights": notice["nights"]})
     office.call("nights/record", date=str(today), visitors=999)
 
     # Seven boats overflow, and 70,000.00 over 30 owners is 2,333.33 each with ten cents left.

@@ -4,7 +4,7 @@ import time { Date }
 import widgets/dialog
 import widgets/relative_time { RelativeTime }
 import widgets/toasts
-import ../../src/decisions { WaitingNotice }
+import ../../src/decisions { Offer, WaitingNotice }
 import ./formats
 import ./layout { Field }
 import ./notice_list { NoticeFacts }
@@ -25,7 +25,7 @@ pub view WaitingNotices(waiting: List<WaitingNotice>, today: Date) {
 view WaitingRow(entry: WaitingNotice, today: Date) {
   live notice = entry.notice
   live dates = formats.span(@notice.first, @notice.last, today)
-  live decision = calls.deciding_on(@notice)
+  live decision = calls.deciding_on(Offer { notice_id: @notice.id, nights: @notice.nights })
   var is_returning = false
 
   <li>
