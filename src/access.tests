@@ -43,6 +43,8 @@ test "only staff can tell what a member's email address is" with scenarios {
       () => admin.post_call(Server.people.invite("Ann", "ann@example.com", :member)),
       () => admin.post_call(Server.people.invite("Ann", "amy@example.com", :member)),
     )
+
+    try_the_office([bo, anonymous()], id_of(admin, "bo"))
   })
 }
 
@@ -50,7 +52,8 @@ test "an owner can't tell who else was away, or what they wrote" with scenarios 
   set_time_limit(5m)
   two_worlds.run(play, worlds => {
     office = open_office()
-    (ann, bo) = (owner(office, "Ann", "A1"), owner(office, "Bo", "A2"))
+    (ann, (bo, _)) = (owner(office, "Ann", "A1"), invited("Bo"))
+    give_berth(office, "Bo", "A2")
     (cy, _) = (owner(office, "Cy", "A3"), away(bo, 1, 2))
     _ = worlds.secretly_either(
       owner: office,
@@ -59,9 +62,45 @@ test "an owner can't tell who else was away, or what they wrote" with scenarios 
       () => cy.post_call(Server.notices.hand_in(march(1), march(9), "We're at the boatyard.")),
     )
 
+    secret_id = office.send(Server.decisions.waiting())[1].notice.id
+    try_the_office([bo, anonymous()], secret_id)
     accept_all(office)
     record_visitors(office, 1, 7)
+    try_the_office([bo, anonymous()], secret_id)
   })
+}
+
+test "someone who stayed can't tell that anyone was away, or what they earned" with scenarios {
+  set_time_limit(5m)
+  two_worlds.run(play, worlds => {
+    office = open_office()
+    (ann, bo, newcomer) = (owner(office, "Ann", "A1"), owner(office, "Bo", "A2"), invited("Mal").0)
+    outsiders = [copy bo, newcomer, anonymous()]
+    bos_id = away(bo, 3, 4)
+    _ = worlds.secretly(
+      owner: ann,
+      outsiders: outsiders,
+      () => ann.post_call(Server.notices.hand_in(march(1), march(4), "The house is empty too.")),
+    )
+
+    accept_all(office)
+    wait(24h)
+    record_visitors(office, 1, 9)
+    try_the_office(outsiders, bos_id)
+  })
+}
+
+// Sends the writes whose arguments have to agree, since two_worlds can't make those up.
+fn try_the_office(outsiders: [TestClient], notice_id: Text) {
+  offer = Seen.of(Offer { notice_id, nights: march(1).through(march(3)) })
+  version = Seen.of(Version { date: march(1), entry_count: 1 })
+  for outsider in outsiders {
+    _ = outsider.post_call(Server.decisions.accept(offer))
+    _ = outsider.post_call(Server.decisions.send_back(offer, "No."))
+    _ = outsider.post_call(Server.decisions.strike(notice_id, march(2)))
+    _ = outsider.post_call(Server.notices.withdraw(notice_id, [march(2)]))
+    _ = outsider.post_call(Server.nights.correct(version, 8))
+  }
 }
 
 // What a lower role may use comes after `except`, so a route that's added later is refused too.
