@@ -19,7 +19,7 @@ Given a night's terms, its visitors and how many owners were away (share/rebate.
 - The shares add up to the rebate exactly. They differ by at most a cent, and an earlier place in the queue never gets less than a later one. None is negative, or more than one visitor's fee.
 
 From the saved rows to a credit (src/queue.stet, src/access.stet and src/credits.stet):
-- An owner's statement, the night's sheet and the harbormaster's table give an owner the same place in a night's queue: the number of that night's notices whose ids are earlier. So the statement and the table have the same share for that night, and it's one of the shares above.
+- An owner's statement and the harbormaster's table give an owner the same place in a night's queue: the number of that night's notices whose ids are earlier. So both have the same share for that night, and it's one of the shares above.
 - A statement has a line for every recorded night of the season on the notices that it's given, and for no other night. Its credit is the sum of its lines.
 - Each credit in the harbormaster's table is the sum of that owner's shares, and the credits add up to the rebates of the season's recorded nights exactly.
 
@@ -27,7 +27,7 @@ For every mutation, including any that's added later (src/rules.stet):
 - Once a night is recorded, nobody is added to it or taken off it.
 - A night isn't recorded before it has come, or while someone's claim to it is waiting. Only a harbormaster records or corrects it, in their own name and with the true time, and no earlier entry is lost.
 - A first entry has the terms that are in force, and a correction has those or the night's own.
-- Only an owner adds nights for their berth, with a new notice, and never for a night that has passed. No other owner can withdraw them, and a harbormaster can only take one off by striking it, returning its notice or releasing the berth.
+- Only an owner adds nights for their berth, with a new notice, and never for a night that has passed. No other owner can withdraw them, and a harbormaster can only take one off if it's struck, its notice is returned or its owner is left with no berth.
 - A notice isn't reworded, backdated or deleted. It's decided once, by a harbormaster. Nights are only accepted by a harbormaster who isn't their owner.
 - Only a harbormaster changes the settings or gives out berths.
 
@@ -36,19 +36,21 @@ Of the saved rows, at a start and after every change (src/invariants.stet):
 - It's accepted just when its notice is. A returned notice has no nights, and no notice has been accepted by its owner.
 - Everyone who counts on a recorded night was accepted.
 
-The proofs take the store's own code on trust.
+The rules in those two lists are also checked on every change, and a new release checks the second list on all of the rows that it finds. Recording and correcting are proved to save the count that was sent, and a correction the terms that were asked for (src/nights.stet). The proofs take the store's own code on trust, and don't show that any request is accepted.
 
 ## What's checked on every change, but not proved
 
+- That only a harbormaster sets someone else's name.
 - That a new notice's id sorts after every earlier one's, which is what makes an earlier id an earlier notice. src/nights.tests tries it with the clock set back, across restarts, and with notices at the same instant.
 - That neither an owner nor a berth counts twice in a night, and that a berth has one owner. Unique indexes check those.
 
 ## What's only tested
 
-- That a statement is given just its owner's notices and counts each once, so that its credit is the one in the table, and that a night's tally has its latest entry. src/model.tests compares every notice, night and line with a paper ledger, over random fortnights of handing in, withdrawing, deciding, striking, recording, correcting, new terms, and berths that move or are released.
-- That a request which should work isn't refused.
-- Which date it is at the harbor.
-- That an owner can't see who else is away, or what they've earned. The compiler keeps other modules from reading those tables except through src/access.stet, and src/access.tests tries the routes as an outsider.
+- That a statement is given just its owner's notices and counts each once, so that its credit is the one in the table, that a night's tally has its latest entry, and that the sheet lists a night's owners in order. src/model.tests compares every notice, night and line with a paper ledger, over random fortnights of handing in, withdrawing, deciding, striking, recording, correcting, new terms, and berths that move or are released.
+- That a request which should work isn't refused, and that an owner's coming nights move or go with their berth. The ledger checks those too.
+- That no request gets a 500. src/access.tests searches for one, and gets every write to save except setting a password, which takes a mailed code.
+- Which date it is at the harbor, and which dates are in a season.
+- That an owner can't see who else is away, or what they've earned. The compiler keeps other modules from reading those tables except through src/access.stet, and src/access.tests plays scenes with and without a secret, and compares all that outsiders are sent. It doesn't compare mail or timing, and an owner who shares a night is meant to see how many others do.
 - Races, lost replies, crashes and restarts, the mail, and everything on the page.
 
 ## Finding your way
