@@ -53,6 +53,21 @@ test "a notice can reach a year ahead, and no further" {
   })
 }
 
+test "an owner who hands in and withdraws over and over is stopped, and nobody else is" {
+  set_time_limit(3m)
+  play(() => {
+    office = open_office()
+    (ann, bo) = (owner(office, "Ann", "A1"), owner(office, "Bo", "A2"))
+    for _ in 0..2000 {
+      ann.send(Server.notices.withdraw(away(ann, 5, 5), [march(5)]))
+    }
+
+    expect away(ann, 5, 5) fails e
+      and e.message == "You've handed in 2,000 notices within a year, which is the most allowed."
+    _ = away(bo, 5, 5)
+  })
+}
+
 test "nobody hands in nights without a berth" {
   play(() => {
     expect away(anonymous(), 1, 2) fails e and e.kind is :signed_out
