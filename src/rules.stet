@@ -33,6 +33,8 @@ pub State is saved_state.Stored {
     // This is only guarded, since a proof knows nothing about the order of `new_id`'s ids.
     tx.guard_rule("a new notice goes to the back of the queue", joins_the_back(before, after))
 
+    tx.guard_rule("an owner's notices in a year are limited", within_limit(before, after, author))
+
     kept_decisions =
       tx.keeps_rule("a harbormaster decides a notice, once", decided_once(before, after, author))
     proved require kept_decisions
@@ -126,6 +128,17 @@ fn joins_the_back(before: State, after: State) -> Bool {
   after.notices.all_changes(before.notices, (id, old_row, _) => {
     old_row is not none or before.notices.all().after(id).count() == 0
   })
+}
+
+fn within_limit(before: State, after: State, author: Author) -> Bool {
+  after.notices.all_new_values(
+    before.notices,
+    stored => stored.owner,
+    owner_id => {
+      owned = after.notices.all_with_key(it => it.owner, owner_id).values()
+      owned.count(it => contents(it).is_within_a_year_of(author.now)) <= max_yearly_notices
+    },
+  )
 }
 
 fn decided_once(before: State, after: State, author: Author) -> Bool {

@@ -59,6 +59,14 @@ pub data Decision { verdict: Verdict, by: Text, at: Moment }
 // has taken off it since, because the berth wasn't empty after all.
 pub data Notice { request: Request, decision: Decision? = none, struck: List<Date> = [] }
 
+// A notice is never deleted, so without a limit one owner could fill the server. Someone who hands
+// in every night by itself, a year ahead, needs 731 in their first year and half that after.
+pub const max_yearly_notices = 2000
+
+pub fn Notice.is_within_a_year_of(self, now: Moment) -> Bool {
+  now - @request.handed_in_at < 24h * 365
+}
+
 pub data NoticeIndexes { owner: store.Index<Text> }
 
 pub NoticeIndexes is store.Indexes<Text, Private<Notice>> {

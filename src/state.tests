@@ -92,6 +92,24 @@ test "a new notice goes to the back of the queue" {
     == "a new notice goes to the back of the queue"
 }
 
+test "an owner's notices in a year are limited" {
+  rule = "an owner's notices in a year are limited"
+  expect add_one_more("bo", 1999, now()) == "" and add_one_more("bo", 2000, now()) == rule
+  expect add_one_more("bo", 2000, now() - 24h * 365 + 1s) == rule
+  expect add_one_more("bo", 2000, now() - 24h * 365) == ""
+  expect add_one_more("cy", 2000, now()) == ""
+}
+
+// Bo already has `count` notices.
+fn add_one_more(owner_id: Str, count: Int, handed_in_at: Moment) -> Text {
+  var before = sample_state()
+  for number in 0..count {
+    before.notices.insert("1-{number}", notice_by("bo", handed_in_at))
+  }
+
+  broken_rule_in(before, owner_id, db => db.notices.insert("2", notice_by(owner_id)))
+}
+
 test "no owner adds or withdraws another's nights" {
   rule = "no owner adds or withdraws another's nights"
   expect broken_rule("ann", db => db.absences.remove((day(3), "1"))) == ""
