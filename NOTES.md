@@ -41,6 +41,7 @@ SPEC.md is silent on these. Each says what the app does until the owner decides 
 ## Other rules
 - A night goes by the date on which it begins, in the harbor's time zone. That's UTC until the harbor is set up, and no night can be recorded before then.
 - A notice is one run of nights, which ends at most 365 days ahead. If any of them can't be handed in, the whole notice is refused. The same goes for withdrawing several nights.
+- An owner can hand in at most 2,000 notices in any 365 days, counting those that were withdrawn or returned.
 - A night that's withdrawn or returned can be handed in again, and goes to the back of the queue.
 - Returning a notice takes a reason, which the owner sees. The owner is mailed when a notice is accepted or returned.
 - If a boat is in its berth after all, the harbormaster can strike that night from an accepted notice, until the night is recorded.

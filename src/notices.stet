@@ -6,7 +6,7 @@ import ../share/horizon { max_days_ahead }
 import ../share/rebate { Money }
 import ../share/wording
 import ./berths { Berth }
-import ./state { Remark, Request, State }
+import ./state { max_yearly_notices, Remark, Request, State }
 
 pub type Standing = waiting | accepted | returned | withdrawn
 
@@ -71,6 +71,7 @@ export mutation hand_in(
   berth = db.own_berth(user) else fail calls.forbidden("The harbormaster hasn't given you a berth.")
   today = db.today(tx.now)
   check_length(first, last, today)
+  check_limit(db, user, tx.now)
 
   opened =
     db.add_notice(tx.new_id(), user.id, Request { first, last, remark, handed_in_at: tx.now })
@@ -94,6 +95,13 @@ fn check_length(first: Date, last: Date, today: Date) {
 
   if time.days_between(today, last) > max_days_ahead {
     fail calls.invalid("You can hand in nights up to a year ahead.", field: "last")
+  }
+}
+
+fn check_limit(db: State, user: User, now: Moment) {
+  if db.own_notices(user).count(it => it.notice.is_within_a_year_of(now)) >= max_yearly_notices {
+    most = max_yearly_notices.with_commas()
+    fail calls.invalid("You've handed in {most} notices within a year, which is the most allowed.")
   }
 }
 

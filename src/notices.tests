@@ -1,6 +1,6 @@
 import tasks
-import server/scenarios { TestClient, anonymous, kill, start }
-import ./account { joined }
+import server/scenarios { TestClient, anonymous, kill, start, wait }
+import ./account { joined, signed_in }
 import ./berths { owner }
 import ./harbor { march, open_office }
 import ./main { play }
@@ -53,7 +53,7 @@ test "a notice can reach a year ahead, and no further" {
   })
 }
 
-test "an owner who hands in and withdraws over and over is stopped, and nobody else is" {
+test "an owner who hands in and withdraws over and over is stopped for a year, and nobody else is" {
   set_time_limit(3m)
   play(() => {
     office = open_office()
@@ -65,6 +65,12 @@ test "an owner who hands in and withdraws over and over is stopped, and nobody e
     expect away(ann, 5, 5) fails e
       and e.message == "You've handed in 2,000 notices within a year, which is the most allowed."
     _ = away(bo, 5, 5)
+
+    kill()
+    wait(24h * 366)
+    start([])
+    tonight = Date { year: 2028, month: 3, day: 1 }
+    _ = signed_in("Ann").send(Server.notices.hand_in(tonight, tonight, ""))
   })
 }
 

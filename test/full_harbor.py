@@ -1,5 +1,5 @@
 #!/usr/bin/env python3
-"""Fills the built server with the longest notices that it allows, and checks the money."""
+"""Fills the built server with the longest notices that it allows, and the most, and checks the money."""
 import datetime
 import http.cookiejar
 import json
@@ -90,6 +90,21 @@ def check():
     assert [owner.call("credits/mine", season=today.year)["credit"] for owner in owners] == expected
     season = office.call("credits/season", season=today.year)
     assert [it["credit"] for it in season["owners"]] == expected
+    check_busiest_owner(office, add_owner(office, OWNERS), today)
+
+
+def check_busiest_owner(office, owner, today):
+    """Hands in each of a year's nights by itself, and then does it all over again, four times."""
+    nights = [str(today + datetime.timedelta(days=ahead)) for ahead in range(1, 366)]
+    for _ in range(5):
+        for notice in owner.call("notices/mine"):
+            if notice["nights"]:
+                owner.call("notices/withdraw", id=notice["id"], nights=notice["nights"])
+        for night in nights:
+            owner.call("notices/hand_in", first=night, last=night, remark="x" * 300)
+    assert len(owner.call("notices/mine")) == 5 * 365
+    assert len(office.call("decisions/waiting")) == 365
+    assert owner.call("credits/mine", season=today.year)["credit"] == 0
 
 
 with open("server.log", "w") as log:
