@@ -133,6 +133,28 @@ test "a correction changes the shares, keeps the first entry, and is shown to th
   })
 }
 
+test "a correction isn't given terms that were changed after the harbormaster read them" {
+  play(() => {
+    office = busy_week().office
+    set_terms(office, Terms { capacity: 6, fee: 50.00, owners_percent: 50 })
+    tab = office.open_tab("/logbook/2027-03-02")
+    tab.click("Correct")
+    tab.click("Use today's terms")
+    expect tab.has_text(css("dialog"), "Today's are room for 6, and 50% of $50.00.")
+    tab.set_network(:late_request(5s))
+    tab.click("Save the correction")
+    set_terms(office, Terms { capacity: 6, fee: 900.00, owners_percent: 50 })
+    wait(20s)
+    expect shares_on(office, 2) == ["Ann 20.00", "Bo 20.00"]
+
+    // They can go ahead once they've seen the new ones.
+    tab.set_network(:ok)
+    expect tab.has_text(css("dialog"), "Today's are room for 6, and 50% of $900.00.")
+    tab.click("Save the correction")
+    expect shares_on(office, 2) == ["Ann 450.00", "Bo 450.00"]
+  })
+}
+
 test "the logbook shows each night of the month, and what they add up to" {
   play(() => {
     Cast { office, bo, .. } = busy_week()
