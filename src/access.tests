@@ -6,7 +6,7 @@ import server/two_worlds
 import ./account { email_of, joined, signed_in }
 import ./berths { Tenancy, give_berth, owner }
 import ./decisions { Offer, accept_all }
-import ./harbor { march, open_office }
+import ./harbor { march, open_office, usual_terms }
 import ./main { play }
 import ./people { id_of, invited }
 import ./nights { Version, record_visitors }
@@ -93,7 +93,7 @@ test "someone who stayed can't tell that anyone was away, or what they earned" w
 // Sends the writes whose arguments have to agree, since two_worlds can't make those up.
 fn try_the_office(outsiders: [TestClient], notice_id: Text) {
   offer = Seen.of(Offer { notice_id, nights: march(1).through(march(3)) })
-  version = Seen.of(Version { date: march(1), entry_count: 1 })
+  version = Seen.of(Version { date: march(1), entry_count: 1, current_terms: usual_terms })
   for outsider in outsiders {
     _ = outsider.post_call(Server.decisions.accept(offer))
     _ = outsider.post_call(Server.decisions.send_back(offer, "No."))
@@ -169,7 +169,12 @@ fn spend_a_night(name: Str, user: TestClient, office: TestClient) {
   notice_id = user.send(Server.notices.hand_in(tonight, tonight, "{name} is cruising"))
   office.send(Server.decisions.accept(Seen.of(Offer { notice_id, nights: [tonight] })))
   office.send(Server.nights.record(tonight, 7))
-  office.send(Server.nights.correct(Seen.of(Version { date: tonight, entry_count: 1 }), 8))
+  office.send(
+    Server.nights.correct(
+      Seen.of(Version { date: tonight, entry_count: 1, current_terms: usual_terms }),
+      8,
+    )
+  )
   _ = office.send(Server.logbook.month(tonight.year_month()))
   wait(24h)
 }

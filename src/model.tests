@@ -157,7 +157,12 @@ fn World.record(edit self, day: Int, visitors: Int) {
 
 fn World.correct(edit self, day: Int, visitors: Int, uses_todays: Bool) {
   counts = copy (@ledger.counts.get(day) else [])
-  seen = Seen.of(Version { date: march(day), entry_count: counts.size })
+  seen = Seen.of(Version {
+    date: march(day),
+    entry_count: counts.size,
+    current_terms: terms_of(@ledger.rates),
+  })
+
   call = Server.nights.correct(seen, Boats(visitors), uses_todays)
   _ = tried(not counts.is_empty(), () => @office.send(call))
   last = counts.last() else return
@@ -169,14 +174,13 @@ fn World.correct(edit self, day: Int, visitors: Int, uses_todays: Bool) {
   }
 }
 
-fn World.change_terms(edit self, rates: Rates) {
+fn terms_of(rates: Rates) -> Terms {
   fee = Fee(Money.units(rates.fee))
-  set_terms(@office, Terms {
-    capacity: Boats(rates.capacity),
-    fee,
-    owners_percent: Percent(rates.percent),
-  })
+  Terms { capacity: Boats(rates.capacity), fee, owners_percent: Percent(rates.percent) }
+}
 
+fn World.change_terms(edit self, rates: Rates) {
+  set_terms(@office, terms_of(rates))
   @ledger.rates = rates
 }
 

@@ -17,8 +17,9 @@ pub data ShownEntry { visitors: Int, terms: Terms, by: Text, at: Moment }
 // that counts.
 pub data Sheet { date: Date, away: List<Away>, tally: Tally?, entries: List<ShownEntry> }
 
-// A recorded night as the harbormaster saw it when they chose to correct it.
-pub data Version { date: Date, entry_count: Int }
+// A recorded night as the harbormaster saw it when they chose to correct it, and the terms that
+// they were offered as today's.
+pub data Version { date: Date, entry_count: Int, current_terms: Terms? }
 
 // Gives tonight's unless it's asked for another.
 export query sheet(staff: Staff, db: State, now: Now, night: Date?) -> Sheet {
@@ -72,7 +73,7 @@ export mutation correct(
   uses_current_terms: Bool = false,
 ) {
   spec earlier = (old db).night(staff, seen.value.date)?.entry
-  spec wanted_terms = if uses_current_terms { (old db).settings?.terms } else { earlier?.terms }
+  spec wanted_terms = if uses_current_terms { seen.value.current_terms } else { earlier?.terms }
   claim if succeeds {
     db.night(staff, seen.value.date) is some(saved)
       and saved.entry.visitors == visitors
@@ -81,7 +82,7 @@ export mutation correct(
 
   date = seen.value.date
   night = db.night(staff, date) else fail calls.invalid("{wording.day(date)} isn't recorded yet.")
-  seen.check_unchanged(Version { date, entry_count: night.entries().size })
+  seen.check_unchanged(Version { ..seen.value, entry_count: night.entries().size })
 
   terms = if uses_current_terms { current_terms(db) } else { night.entry.terms }
   if visitors == night.entry.visitors and terms == night.entry.terms { return }

@@ -22,8 +22,10 @@ pub fn shares_on(office: TestClient, day: Int) -> List<Text> {
   List.filled_by(shares.size, place => "{recorded.away[place].owner} {shares[place]}")
 }
 
+const dearer_terms = Terms { capacity: 2, fee: 90.00, owners_percent: 100 }
+
 fn version(day: Int, entry_count: Int) -> Seen<Version> {
-  Seen.of(Version { date: march(day), entry_count })
+  Seen.of(Version { date: march(day), entry_count, current_terms: dearer_terms })
 }
 
 test "leftover cents follow the order of handing in, and not of accepting, names or first nights" {
@@ -197,7 +199,7 @@ test "new terms leave a recorded night alone, until a correction asks for them" 
     _ = (away(ann, 1, 1), away(bo, 1, 1))
     accept_all(office)
     record_visitors(office, 1, 7)
-    set_terms(office, Terms { capacity: 2, fee: 90.00, owners_percent: 100 })
+    set_terms(office, dearer_terms)
     expect shares_on(office, 1) == ["Ann 10.00", "Bo 10.00"]
 
     office.send(Server.nights.correct(version(1, 1), 8, false))

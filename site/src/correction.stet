@@ -10,7 +10,12 @@ import ./formats
 import ./layout { Field }
 
 pub view Corrections(sheet: Sheet, harbor: Harbor) {
-  live decision = calls.deciding_on(Version { date: sheet.date, entry_count: sheet.entries.size })
+  live decision = calls.deciding_on(Version {
+    date: sheet.date,
+    entry_count: sheet.entries.size,
+    current_terms: harbor.terms,
+  })
+
   var is_correcting = false
 
   latest = sheet.entries.last() else return
