@@ -48,7 +48,7 @@ SPEC.md is silent on these. Each says what the app does until the owner decides 
 - When an owner moves to another berth, their open nights from tonight on move with them. When their berth is released, those nights are withdrawn, and they keep what they've earned.
 - Disabling an account doesn't release its berth or withdraw its nights.
 - "a1" and "A1" are the same berth.
-- A correction keeps the night's own terms, unless the harbormaster asks for today's. Owners can see that a night was corrected.
+- A correction keeps the night's own terms, unless the harbormaster asks for today's. It's refused if the night or today's terms have changed since they were shown. Owners can see that a night was corrected.
 - Changing the currency relabels every amount, and converts none.
 - A night has at most 999 visitors, and a fee is at most 10,000.
 - Everyone can change their own name.

@@ -36,7 +36,7 @@ Of the saved rows, at a start and after every change (src/invariants.stet):
 - It's accepted just when its notice is. A returned notice has no nights, and no notice has been accepted by its owner.
 - Everyone who counts on a recorded night was accepted.
 
-The rules in those two lists are also checked on every change, and a new release checks the second list on all of the rows that it finds. Recording and correcting are proved to save the count that was sent, and a correction the terms that were asked for (src/nights.stet). The proofs take the store's own code on trust, and don't show that any request is accepted.
+The rules in those two lists are also checked on every change, and a new release checks the second list on all of the rows that it finds. Recording and correcting are proved to save the count that was sent, and a correction the terms that were asked for, as the harbormaster was shown them (src/nights.stet). The proofs take the store's own code on trust, and don't show that any request is accepted.
 
 ## What's checked on every change, but not proved
 

@@ -82,7 +82,11 @@ export mutation correct(
 
   date = seen.value.date
   night = db.night(staff, date) else fail calls.invalid("{wording.day(date)} isn't recorded yet.")
-  seen.check_unchanged(Version { ..seen.value, entry_count: night.entries().size })
+  seen.check_unchanged(Version {
+    date,
+    entry_count: night.entries().size,
+    current_terms: db.settings?.terms,
+  })
 
   terms = if uses_current_terms { current_terms(db) } else { night.entry.terms }
   if visitors == night.entry.visitors and terms == night.entry.terms { return }
