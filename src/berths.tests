@@ -22,6 +22,12 @@ pub fn give_berth(office: TestClient, name: Str, berth_name: Str) {
   _ = office.send(Server.berths.assign(id_of(office, name), Edit.of(none, berth)))
 }
 
+pub fn move_berth(office: TestClient, name: Str, from: Str, to: Str) {
+  boat: Text = "{name}'s Boat"
+  change = Edit<Berth?>.of(Berth { name: from, boat }, Berth { name: to, boat })
+  _ = office.send(Server.berths.assign(id_of(office, name), change))
+}
+
 test "a berth has one owner, however its name is typed" {
   play(() => {
     office = signed_in("admin")
@@ -51,8 +57,7 @@ test "an owner's coming nights move with them to another berth" {
     office = open_office()
     _ = away(owner(office, "Ann", "A1"), 1, 2)
     wait(24h)
-    (a1, b2) = (Berth { name: "A1", boat: "Ann's Boat" }, Berth { name: "B2", boat: "Ann's Boat" })
-    _ = office.send(Server.berths.assign(id_of(office, "Ann"), Edit<Berth?>.of(a1, b2)))
+    move_berth(office, "Ann", "A1", "B2")
     _ = away(owner(office, "Bo", "A1"), 2, 2)
     expect vacated_on(office, 1) == ["Ann A1"] and vacated_on(office, 2) == ["Ann B2", "Bo A1"]
   })

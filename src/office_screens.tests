@@ -3,7 +3,7 @@ import test_tabs { css }
 import server/scenarios { becomes_true, wait }
 import ../share/rebate { Terms }
 import ./account { joined, signed_in }
-import ./berths { owner }
+import ./berths { move_berth, owner }
 import ./credits { busy_week, Cast }
 import ./decisions { accept_all }
 import ./harbor { march, open_office, set_terms }
@@ -39,6 +39,18 @@ test "the harbormaster accepts one notice and returns another, and the owners se
     expect desk.is_visible("None is waiting.")
     expect becomes_true(15s, () => anns.is_visible("Accepted"))
     expect becomes_true(15s, () => bos.is_visible("The harbormaster says: We're dredging."))
+  })
+}
+
+test "a waiting notice names the berths that its nights are for, after its owner has moved" {
+  play(() => {
+    office = open_office()
+    ann = owner(office, "Ann", "A1")
+    _ = (away(ann, 1, 1), away(ann, 2, 3), away(ann, 4, 4))
+    wait(48h)
+    move_berth(office, "Ann", "A1", "B2")
+    expect office.open_tab("/").texts(css(".waiting li p:first-child"))
+      == ["A1 Ann", "A1 B2 Ann", "B2 Ann"]
   })
 }
 
