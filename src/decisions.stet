@@ -7,8 +7,8 @@ import ./answer_mail
 import ./notices { Notice }
 import ./state { Decision, OpenedNotice, Reason, State, Verdict }
 
-// `berth` is the one that would be vacated.
-pub data WaitingNotice { notice: Notice, owner: Text, berth: Text, may_accept: Bool }
+// `berths` has those that its nights are for, which is more than one if the owner moved partway.
+pub data WaitingNotice { notice: Notice, owner: Text, berths: List<Text>, may_accept: Bool }
 
 // A waiting notice as the harbormaster saw it when they answered. Only its nights can change.
 pub data Offer { notice_id: Text, nights: List<Date> }
@@ -18,7 +18,7 @@ export query waiting(staff: Staff, db: State) -> List<WaitingNotice> {
   db.waiting_notices(staff).map(opened => WaitingNotice {
     notice: notices.shown(db, opened),
     owner: account.name_of(db, opened.owner_id),
-    berth: db.berth_of(staff, opened.owner_id)?.name else "",
+    berths: if db.berth_of(staff, opened.owner_id) is some(berth) { [berth.name] } else { [] },
     may_accept: state.may_accept(staff.id, opened),
   })
 }

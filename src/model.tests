@@ -245,22 +245,26 @@ fn random_rates(edit rng: random.Rng) -> Rates {
 }
 
 // A few more owners sail, and the harbormaster catches up on the notices, so that most nights get
-// recorded and have several to share them.
+// recorded and have several to share them. Every fourth day the office is shut, so notices are
+// still waiting when their nights have passed.
 fn World.end_day(edit self, edit rng: random.Rng) {
   for _ in 0..5 {
     @hand_in(rng.below(names.size), @ledger.today, @ledger.today)
   }
 
+  if @ledger.today % 4 != 0 { @catch_up(edit rng) }
+  wait(24h)
+  @ledger.today += 1
+}
+
+fn World.catch_up(edit self, edit rng: random.Rng) {
   for index in reverse 0..@ledger.slips.size {
     if @ledger.slips[index].answer is :waiting and rng.chance(0.9) { @answer(index, accepts: true) }
   }
 
-  if rng.chance(0.8) {
-    @record(@ledger.today, @ledger.rates.capacity + rng.between(1, 3))
+  for day in max(1, @ledger.today - 1)..=@ledger.today {
+    if rng.chance(0.8) { @record(day, @ledger.rates.capacity + rng.between(1, 3)) }
   }
-
-  wait(24h)
-  @ledger.today += 1
 }
 
 // ## Comparing them
@@ -332,6 +336,17 @@ fn World.compare_season(self, earned: [Earned]) {
   expect table.rebates.units == earned.sum(it => it.cents)
 }
 
+fn World.compare_waiting(self) {
+  slips = @ledger.slips.filter(slip => slip.answer is :waiting and not slip.days.is_empty())
+  shown = @office.send(Server.decisions.waiting())
+  expect shown.map(it => it.notice.id) == slips.map(it => it.id)
+  for index, slip in slips {
+    expect shown[index].owner == names[slip.owner] and shown[index].may_accept
+    expect shown[index].notice.nights == slip.days.keys().sorted().map(march)
+    expect shown[index].berths.sorted() == Set.of(slip.days.values()).keys().sorted()
+  }
+}
+
 fn World.compare(self) {
   earned = @ledger.earned()
   for owner in 0..names.size {
@@ -342,9 +357,7 @@ fn World.compare(self) {
 
   for day in 1..=(@ledger.today + 3) { @compare_night(day) }
   @compare_season(earned)
-  waiting = @ledger.slips.filter(slip => slip.answer is :waiting and not slip.days.is_empty())
-  expect @office.send(Server.decisions.waiting()).map(it => it.notice.id)
-    == waiting.map(it => it.id)
+  @compare_waiting()
 }
 
 test "the server agrees with a paper ledger" with scenarios {
@@ -362,6 +375,7 @@ test "the server agrees with a paper ledger" with scenarios {
     for owner in 0..names.size { world.give_berth(owner, "B{owner}") }
     for _ in 0..14 {
       for _ in 0..40 { world.take_step(edit rng) }
+      world.compare_waiting()  // Few are left by the end of the day.
       world.end_day(edit rng)
       world.compare()
     }

@@ -31,7 +31,7 @@ view WaitingRow(entry: WaitingNotice, today: Date) {
   <li>
     <div>
       <p>
-        if entry.berth != "" { <span class="plate">{entry.berth}</span> " " }
+        for berth in entry.berths { <span class="plate">{berth}</span> " " }
         <strong>{entry.owner}</strong>
       </p>
       <p>{@dates}</p>
