@@ -71,6 +71,12 @@ pub fn State.nights_of(self, opened: OpenedNotice) -> List<Date> {
   @absences.all_with_key(it => it.notice, opened.id).keys().map(key => Date.from_day_number(key.0))
 }
 
+// The berths that those nights are for, each once.
+pub fn State.berths_of(self, opened: OpenedNotice) -> List<Text> {
+  absences = @absences.all_with_key(it => it.notice, opened.id).values()
+  Set.of(absences.map(it => Text(it.berth))).keys()
+}
+
 pub fn State.is_away(self, user: User, night: Date) -> Bool {
   @absences.find(it => it.owner, (user.id, night.day_number())) is not none
 }

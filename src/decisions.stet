@@ -18,7 +18,7 @@ export query waiting(staff: Staff, db: State) -> List<WaitingNotice> {
   db.waiting_notices(staff).map(opened => WaitingNotice {
     notice: notices.shown(db, opened),
     owner: account.name_of(db, opened.owner_id),
-    berths: if db.berth_of(staff, opened.owner_id) is some(berth) { [berth.name] } else { [] },
+    berths: db.berths_of(opened),
     may_accept: state.may_accept(staff.id, opened),
   })
 }
