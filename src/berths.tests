@@ -92,11 +92,13 @@ test "a berth isn't counted twice when the harbor's date goes back" {
 
     // It's March 1 again, and Ann's night in A1 is still on her notice.
     set_terms(office, usual_terms, time_zone: "America/New_York")
-    move =
-      Edit<Berth?>.of(Berth { name: "A2", boat: "Bo's Boat" }, Berth { name: "A1", boat: "Tern" })
-    expect office.send(Server.berths.assign(id_of(office, "Bo"), move)) fails e
+    expect move_berth(office, "Bo", "A2", "a1") fails e
       and e.kind is :invalid
-    expect away(owner(office, "Cy", "A1"), 1, 2) fails e and e.kind is :invalid
+      and e.message
+        == "Berth a1 is still Ann's on March 1, when Bo is away too. Move Bo after that night."
+    expect away(owner(office, "Cy", "A1"), 1, 2) fails e
+      and e.kind is :invalid
+      and e.message == "Berth A1 wasn't yours yet on March 1."
     expect vacated_on(office, 1) == ["Ann A1", "Bo A2"]
   })
 }
