@@ -37,6 +37,7 @@ data Slip {
 // `slips` are in the order that they came. A day's last count is the one that holds.
 data Ledger {
   today: Int = 1,
+  is_behind: Bool = false,  // whether the harbor's time zone makes it a day earlier than UTC
   rates: Rates = Rates { capacity: 0, fee: 0, percent: 0 },
   berths: Map<Int, Text> = Map(),
   slips: List<Slip> = [],
@@ -46,6 +47,10 @@ data Ledger {
 fn Ledger.slips_on(self, day: Int) -> List<Slip> { @slips.filter(slip => slip.days.has(day)) }
 
 fn Ledger.is_changeable(self, day: Int) -> Bool { day >= @today and not @counts.has(day) }
+
+fn Ledger.is_taken(self, berth: Text, day: Int, but_for: Int) -> Bool {
+  @slips.any(slip => slip.owner != but_for and slip.days.get(day) == berth)
+}
 
 // What one slip earned on a recorded day.
 data Earned { day: Int, slip: Slip, count: Count, place: Int, sharers: Int, cents: Int }
@@ -80,9 +85,16 @@ data World {
   worked: Set<Text> = Set(),
 }
 
-// Makes the call, which has to be refused just if the ledger doesn't allow it.
+// Makes the call, which has to be refused just if the ledger doesn't allow it. The app's own
+// refusals have the status 400. One that's left to the store has 409, and means nothing to a
+// person.
 fn tried(is_allowed: Bool, call: fn() fails calls.CallError) -> Bool {
-  if is_allowed { call() } else { expect call() fails e and e.kind is :invalid }
+  if is_allowed {
+    call()
+  } else {
+    expect call() fails e and e.kind is :invalid and e.status == 400
+  }
+
   is_allowed
 }
 
@@ -98,12 +110,14 @@ fn World.hand_in(edit self, owner: Int, first: Int, last: Int) {
     @ledger.is_changeable(day) and not @ledger.slips_on(day).any(slip => slip.owner == owner)
   })
 
-  if is_allowed {
-    @ledger.slips.push(Slip { id: away(@owners[owner], first, last), owner, days })
-    @worked.add("hand in")
-  } else {
-    expect away(@owners[owner], first, last) fails e and e.kind is :invalid
+  clashes = days.keys().any(day => @ledger.is_taken(berth, day, owner))
+  var id = ""
+  if not tried(is_allowed and not clashes, () => { id = away(@owners[owner], first, last) }) {
+    return
   }
+
+  @ledger.slips.push(Slip { id, owner, days })
+  @worked.add("hand in")
 }
 
 fn World.withdraw(edit self, index: Int, days: [Int]) {
@@ -180,8 +194,16 @@ fn terms_of(rates: Rates) -> Terms {
 }
 
 fn World.change_terms(edit self, rates: Rates) {
-  set_terms(@office, terms_of(rates))
+  set_terms(@office, terms_of(rates), if @ledger.is_behind { "Pacific/Honolulu" } else { "UTC" })
   @ledger.rates = rates
+}
+
+// Each day's steps are taken just after 09:00 UTC, when it's still the day before in Honolulu.
+fn World.change_zone(edit self) {
+  @ledger.today += if @ledger.is_behind { 1 } else { -1 }
+  @ledger.is_behind = not @ledger.is_behind
+  @change_terms(copy @ledger.rates)
+  @worked.add("change zone")
 }
 
 fn World.berth_of(self, owner: Int) -> Berth? {
@@ -192,7 +214,8 @@ fn World.give_berth(edit self, owner: Int, name: Text) {
   is_free = not @ledger.berths.any((other, taken) => other != owner and taken == name)
   change = Edit<Berth?>.of(@berth_of(owner), Berth { name, boat: "Tern" })
   call = Server.berths.assign(id_of(@office, names[owner]), change)
-  if not tried(is_free, () => { _ = @office.send(call) }) { return }
+  clashes = @coming_days(owner).any(((_, day)) => @ledger.is_taken(name, day, owner))
+  if not tried(is_free and not clashes, () => { _ = @office.send(call) }) { return }
   @ledger.berths[owner] = name
   for (index, day) in @coming_days(owner) {
     if @ledger.slips[index].days[day] != name { @worked.add("move nights") }
@@ -208,6 +231,13 @@ fn World.release_berth(edit self, owner: Int) {
     @ledger.slips[index].days.retain((other, _) => other != day)
     @worked.add("release nights")
   }
+}
+
+// One owner moves to a new berth, and another takes their old one.
+fn World.hand_over(edit self, from: Int, to: Int) {
+  name = copy (@ledger.berths.get(from) else return)
+  @give_berth(from, "C{@ledger.slips.size}")
+  @give_berth(to, name)
 }
 
 // The owner's open days from tonight on, each after the index of its slip.
@@ -226,7 +256,7 @@ fn World.take_step(edit self, edit rng: random.Rng) {
   (owner, day) = (rng.below(names.size), max(1, @ledger.today + rng.between(-1, 1)))
   slip_count = @ledger.slips.size
   recent = max(0, slip_count - 1 - rng.below(5))
-  match rng.below(30) {
+  match rng.below(34) {
     0..=9 => @hand_in(owner, day, day + rng.below(4))
     10..=11 if slip_count > 0 => @withdraw(recent, [day, day + rng.below(3)])
     12..=15 if slip_count > 0 => @answer(recent, rng.below(3) > 0, by_hal: rng.chance(0.5))
@@ -236,6 +266,8 @@ fn World.take_step(edit self, edit rng: random.Rng) {
     23..=24 => @change_terms(random_rates(edit rng))
     25..=28 => @give_berth(owner, "B{rng.below(10)}")
     29 => @release_berth(owner)
+    30..=31 => @hand_over(owner, rng.below(names.size))
+    32..=33 if @ledger.today > 1 => @change_zone()
     else => {}
   }
 }
@@ -374,7 +406,7 @@ test "the server agrees with a paper ledger" with scenarios {
     world.change_terms(Rates { capacity: 1, fee: 3333, percent: 35 })
     for owner in 0..names.size { world.give_berth(owner, "B{owner}") }
     for _ in 0..14 {
-      for _ in 0..40 { world.take_step(edit rng) }
+      for _ in 0..46 { world.take_step(edit rng) }
       world.compare_waiting()  // Few are left by the end of the day.
       world.end_day(edit rng)
       world.compare()
@@ -388,8 +420,17 @@ test "the server agrees with a paper ledger" with scenarios {
     earned = world.ledger.earned()
     expect earned.any(it => earned.any(other => other.day == it.day and other.cents < it.cents))
     expect world.worked.keys().sorted() == [
-      "accept", "correct on old terms", "correct to new terms", "hand in", "move nights", "record",
-      "release nights", "return", "strike", "withdraw",
+      "accept",
+      "change zone",
+      "correct on old terms",
+      "correct to new terms",
+      "hand in",
+      "move nights",
+      "record",
+      "release nights",
+      "return",
+      "strike",
+      "withdraw",
     ]
   })
 }
