@@ -46,6 +46,7 @@ SPEC.md is silent on these. Each says what the app does until the owner decides 
 - Returning a notice takes a reason, which the owner sees. The owner is mailed when a notice is accepted or returned.
 - If a boat is in its berth after all, the harbormaster can strike that night from an accepted notice, until the night is recorded.
 - When an owner moves to another berth, their open nights from tonight on move with them. When their berth is released, those nights are withdrawn, and they keep what they've earned.
+- If a new time zone takes the harbor's date back, a night that had passed stays with the berth that it was for. That berth's next owner can't hand the night in, or be moved there while they have it.
 - Disabling an account doesn't release its berth or withdraw its nights.
 - "a1" and "A1" are the same berth.
 - A correction keeps the night's own terms, unless the harbormaster asks for today's. It's refused if the night or today's terms have changed since they were shown. Owners can see that a night was corrected.

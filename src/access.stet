@@ -81,6 +81,29 @@ pub fn State.is_away(self, user: User, night: Date) -> Bool {
   @absences.find(it => it.owner, (user.id, night.day_number())) is not none
 }
 
+// A night stays with the berth that it was for once it has passed. If the harbor's date then goes
+// back, as it can with a new time zone, a berth that has changed hands may still have such a night.
+pub fn State.was_anothers_berth(self, user: User, night: Date) -> Bool {
+  berth = @own_berth(user) else return false
+  @other_owner_in(berth.name, night.day_number(), user.id) is not none
+}
+
+// The first such night that would keep an owner from moving to this berth, and whose it is.
+pub fn State.first_clash(self, _staff: Staff, owner_id: Text, berth_name: Str, now: Moment) -> (Date, Text)? {
+  for (night, _) in @coming_absences(owner_id, now) {
+    if not @nights.has(night) and @other_owner_in(berth_name, night, owner_id) is some(other_id) {
+      return (Date.from_day_number(night), other_id)
+    }
+  }
+
+  none
+}
+
+fn State.other_owner_in(self, berth_name: Str, night: DayNumber, owner_id: Str) -> Text? {
+  (_, absence) = try @absences.find(it => it.berth, (unicode.name_key(berth_name), night))
+  if absence.owner_id == owner_id { none } else { absence.owner_id }
+}
+
 pub fn State.has_own_absence(self, user: User, night: Date, notice_id: Str) -> Bool {
   @absences.get((night.day_number(), notice_id))?.owner_id == user.id
 }

@@ -1,6 +1,7 @@
 // The harbormaster says who has which berth.
 import calls { Edit, Seen }
 import server/backend { Staff, Tx }
+import ../share/wording
 import ./account
 import ./roles { Role }
 import ./state { BerthName, BoatName, database, State }
@@ -46,6 +47,13 @@ export mutation assign(
     change.over(shown(db.berth_of(staff, owner_id))) else fail calls.invalid("Name the berth.")
   if db.holder_of(staff, berth.name) is some(holder_id) and holder_id != owner_id {
     fail calls.invalid("Berth {berth.name} is already {account.name_of(db, holder_id)}'s.")
+  }
+
+  if db.first_clash(staff, owner_id, berth.name, tx.now) is some((night, other_id)) {
+    (owner, other) = (account.name_of(db, owner_id), account.name_of(db, other_id))
+    fail calls.invalid(
+      "Berth {berth.name} is still {other}'s on {wording.day(night)}, when {owner} is away too. Move {owner} after that night."
+    )
   }
 
   db.move_berth(owner_id, state.Berth { name: berth.name, boat: berth.boat }, tx.now)

@@ -81,7 +81,7 @@ export mutation hand_in(
     invariant if (old db).is_valid() { db.is_valid() }
 
     proof time.date_round_trip_from_day(day)
-    check_is_free(db, user, Date.from_day_number(day), today)
+    check_is_free(db, user, berth.name, Date.from_day_number(day), today)
     db.add_absence(opened, day, berth.name)
   }
 
@@ -105,7 +105,7 @@ fn check_limit(db: State, user: User, now: Moment) {
   }
 }
 
-fn check_is_free(db: State, user: User, night: Date, today: Date) {
+fn check_is_free(db: State, user: User, berth_name: Str, night: Date, today: Date) {
   if night.day_number() < today.day_number() {
     fail calls.invalid("{wording.day(night)} has already passed.", field: "first")
   }
@@ -113,6 +113,10 @@ fn check_is_free(db: State, user: User, night: Date, today: Date) {
   check_is_open(db, night)
   if db.is_away(user, night) {
     fail calls.invalid("You've already handed in {wording.day(night)}.")
+  }
+
+  if db.was_anothers_berth(user, night) {
+    fail calls.invalid("Berth {berth_name} wasn't yours yet on {wording.day(night)}.")
   }
 }
 
