@@ -204,6 +204,11 @@ fn World.change_zone(edit self) {
   @ledger.is_behind = not @ledger.is_behind
   @change_terms(copy @ledger.rates)
   @worked.add("change zone")
+
+  // Tonight is open again, though some of its berths may have changed hands.
+  if @ledger.is_behind {
+    for owner in 0..names.size { @hand_in(owner, @ledger.today, @ledger.today) }
+  }
 }
 
 fn World.berth_of(self, owner: Int) -> Berth? {
@@ -260,7 +265,8 @@ fn World.take_step(edit self, edit rng: random.Rng) {
     0..=9 => @hand_in(owner, day, day + rng.below(4))
     10..=11 if slip_count > 0 => @withdraw(recent, [day, day + rng.below(3)])
     12..=15 if slip_count > 0 => @answer(recent, rng.below(3) > 0, by_hal: rng.chance(0.5))
-    16..=17 if slip_count > 0 => @strike(recent, day)
+    16 if slip_count > 0 => @strike(recent, day)
+    17 if @ledger.slips.find_where(slip => slip.days.has(day)) is some(index) => @strike(index, day)
     18 => @record(day, rng.below(7))
     19..=22 => @correct(rng.between(1, @ledger.today), rng.between(1, 4), rng.chance(0.5))
     23..=24 => @change_terms(random_rates(edit rng))
