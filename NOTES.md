@@ -28,7 +28,7 @@ SPEC.md is silent on these. Each says what the app does until the owner decides 
 - A notice can't be reworded, backdated, deleted or given more nights, so nobody jumps the queue.
 - A new notice goes to the back of the queue. "Earliest" is the order in which the server saved them, even if they have the same time or its clock was set back.
 - A night is waiting or accepted just as its notice is, and lies within that notice's dates. A returned notice has no nights.
-- I only lose a night if I withdraw it, it's struck, its notice is returned or my berth is released.
+- I only lose a night if I withdraw it, it's struck, its notice is returned or my berth is released before it has passed.
 - Once a night's visitors are recorded, nobody can add it to a notice or take it off one.
 
 ### Rebates

@@ -27,7 +27,7 @@ For every mutation, including any that's added later (src/rules.stet):
 - Once a night is recorded, nobody is added to it or taken off it.
 - A night isn't recorded before it has come, or while someone's claim to it is waiting. Only a harbormaster records or corrects it, in their own name and with the true time, and no earlier entry is lost.
 - A first entry has the terms that are in force, and a correction has those or the night's own.
-- Only an owner adds nights for their berth, with a new notice, and never for a night that has passed. No other owner can withdraw them, and a harbormaster can only take one off if it's struck, its notice is returned or its owner is left with no berth.
+- Only an owner adds nights for their berth, with a new notice, and never for a night that has passed. No other owner can withdraw them, and a harbormaster can only take one off if it's struck, its notice is returned or its owner is left with no berth before it has passed.
 - A notice isn't reworded, backdated or deleted. It's decided once, by a harbormaster. Nights are only accepted by a harbormaster who isn't their owner.
 - Only a harbormaster changes the settings or gives out berths.
 

@@ -89,7 +89,13 @@ pub fn State.was_anothers_berth(self, user: User, night: Date) -> Bool {
 }
 
 // The first such night that would keep an owner from moving to this berth, and whose it is.
-pub fn State.first_clash(self, _staff: Staff, owner_id: Text, berth_name: Str, now: Moment) -> (Date, Text)? {
+pub fn State.first_clash(
+  self,
+  _staff: Staff,
+  owner_id: Text,
+  berth_name: Str,
+  now: Moment,
+) -> (Date, Text)? {
   for (night, _) in @coming_absences(owner_id, now) {
     if not @nights.has(night) and @other_owner_in(berth_name, night, owner_id) is some(other_id) {
       return (Date.from_day_number(night), other_id)

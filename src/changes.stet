@@ -45,6 +45,13 @@ pub fn State.decide(edit self, opened: OpenedNotice, decision: Decision) {
     @is_valid()
   }
 
+  // A night only goes if its notice is returned.
+  claim every key: AbsenceKey {
+    if (old @absences).row(key) is not none and @absences.row(key) is none {
+      is_refused(key.0, @notices.row(key.1))
+    }
+  }
+
   proof accepted_nights_fit(opened.owner_id, opened.notice, decision)
   @notices.put(opened.id, Private(opened.owner_id, Notice { ..opened.notice, decision }))
   @settle_nights(opened.id, decision.verdict)
@@ -114,16 +121,21 @@ pub fn State.move_berth(edit self, owner_id: Str, berth: Berth, now: Moment) {
 
 // The berth's next owner may hand in the same nights, so the last one's have to go.
 pub fn State.release_berth(edit self, owner_id: Str, now: Moment) {
+  spec tonight = (old self).today(now).day_number()
   claim @berths.row(owner_id) is none and @has_only_lost(old self, owner_id)
   claim every key: AbsenceKey {
-    if @nights.row(key.0) is not none { @absences.row(key) == (old @absences).row(key) }
+    if key.0 < tonight or @nights.row(key.0) is not none {
+      @absences.row(key) == (old @absences).row(key)
+    }
   }
 
   @berths.remove(owner_id)
   for key in @coming_absences(owner_id, now) {
     invariant @has_only_lost(old self, owner_id)
     invariant every other: AbsenceKey {
-      if @nights.row(other.0) is not none { @absences.row(other) == (old @absences).row(other) }
+      if other.0 < tonight or @nights.row(other.0) is not none {
+        @absences.row(other) == (old @absences).row(other)
+      }
     }
 
     if not @nights.has(key.0) { @absences.remove(key) }

@@ -169,14 +169,15 @@ fn only_own_nights(before: State, after: State, author: Author) -> Bool {
     )
 }
 
-// Its owner withdrew it, or can see why it went: the berth was released, the notice was returned,
-// or the night was struck.
+// Its owner withdrew it, or can see why it went: the berth was released before the night had
+// passed, the notice was returned, or the night was struck.
 fn none_lost(before: State, after: State, author: Author) -> Bool {
+  today = before.today(author.now).day_number()
   after.absences.all_changes(before.absences, (key, old_row, new_row) => {
     absence = old_row else return true
     new_row is not none
       or absence.owner_id == author.id
-      or not after.berths.has(absence.owner_id)
+      or (key.0 >= today and not after.berths.has(absence.owner_id))
       or is_refused(key.0, after.notices.get(key.1))
   })
 }

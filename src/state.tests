@@ -126,6 +126,15 @@ test "no night is lost without a reason" {
   expect lose_anns_night(db => db.berths.remove("ann")) == ""
 }
 
+test "releasing a berth takes no night that has passed" {
+  var before = sample_state()
+  before.absences.insert((day(2), "1"), absence_of("ann"))
+  expect broken_rule_in(before, "hal", db => {
+    db.berths.remove("ann")
+    db.absences.remove((day(2), "1"))
+  }) == "no night is lost without a reason"
+}
+
 fn lose_anns_night(give_reason: fn(edit State)) -> Text {
   broken_rule("hal", db => {
     give_reason(edit db)
