@@ -25,7 +25,7 @@ pub check OpenedNotice {
 }
 
 // Returns none if the notice is someone else's.
-pub fn open_own(user: User, id: Str, stored: Private<Notice>) -> OpenedNotice? {
+fn open_own(user: User, id: Str, stored: Private<Notice>) -> OpenedNotice? {
   claim (result is not none) == (stored.owner == user.id)
 
   notice = try stored.read(private_rows.read_as(user.id))

@@ -113,10 +113,10 @@ pub type State {
   pub settings: Settings? = none,  // none until a harbormaster has set the harbor up
   pub names: store.Table<Text, UserName> = store.Table(),  // by user id
   pub berths: store.Table<Text, Berth, store.InMemory, BerthIndexes> = store.Table(),  // by owner
-  pub notices: store.Table<Text, Private<Notice>, store.InMemory, NoticeIndexes> = store.Table(),
 
   // Who is away when would interest a burglar. `Private` doesn't hide a row's key or its owner, so
-  // this field is private instead, and other modules read it through access.stet.
+  // these fields are private, and other modules read them through access.stet.
+  notices: store.Table<Text, Private<Notice>, store.InMemory, NoticeIndexes> = store.Table(),
   absences: store.Table<AbsenceKey, Absence, store.InMemory, AbsenceIndexes> = store.Table(),
   nights: store.Table<DayNumber, Night> = store.Table(),
 }
