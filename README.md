@@ -42,6 +42,7 @@ The rules in those two lists are also checked on every change, and a new release
 
 - That only a harbormaster sets someone else's name.
 - That a new notice's id sorts after every earlier one's, which is what makes an earlier id an earlier notice. src/nights.tests tries it with the clock set back, across restarts, and with notices at the same instant.
+- That the harbor's time zone is one that the server knows. A new release checks that too, before it starts.
 - That an owner hands in at most 2,000 notices a year.
 - That neither an owner nor a berth counts twice in a night, and that a berth has one owner. Unique indexes check those.
 

@@ -87,6 +87,11 @@ fn recorded_are_accepted(before: State, after: State) -> Bool {
     )
 }
 
+fn has_known_zone(before: State, after: State) -> Bool {
+  settings = after.settings else return true
+  before.settings?.time_zone == settings.time_zone or tzdata.load(settings.time_zone) is not none
+}
+
 // ## Lemmas
 
 proof fn accepted_nights_fit(owner_id: Text, notice: Notice, decision: Decision) {

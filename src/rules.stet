@@ -99,6 +99,7 @@ pub State is saved_state.Stored {
     checks.guard_rule("a notice agrees with its nights", notices_fit_nights(before, after))
     checks.guard_rule("no notice is accepted by its owner", none_self_accepted(before, after))
     checks.guard_rule("only accepted nights are recorded", recorded_are_accepted(before, after))
+    checks.guard_rule("the harbor's time zone is known", has_known_zone(before, after))
 
     proved require if before.is_valid() and checks.have_passed() { after.is_valid() }
   }

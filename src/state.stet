@@ -138,5 +138,6 @@ pub const store_options: saved_state.Options = saved_state.Options {
 
 // The date at the harbor, which is also the date of tonight. It's by UTC until a zone is chosen.
 pub fn State.today(self, now: Moment) -> Date {
-  tzdata.load(@settings?.time_zone else "UTC")?.to_local(now).date else time.date(now)
+  zone = tzdata.load(@settings?.time_zone else "UTC") else panic("only a known zone is saved")
+  zone.to_local(now).date
 }

@@ -296,6 +296,14 @@ test "no notice is accepted by its owner, even one with no nights" {
     == "no notice is accepted by its owner"
 }
 
+test "the harbor's time zone is known" {
+  in_oslo = Settings { ..gull_cove, time_zone: "Europe/Oslo" }
+  in_atlantis = Settings { ..gull_cove, time_zone: "Atlantis" }
+  expect broken_rule("hal", db => db.settings = in_oslo) == ""
+  expect broken_rule("hal", db => db.settings = in_atlantis) == "the harbor's time zone is known"
+  expect not is_fit_to_start(db => db.settings = in_atlantis)
+}
+
 // No change gets past rules.stet to these, but a backup or an upgrade could have such rows. A start
 // checks them as if they were all new.
 test "a start refuses rows that don't agree" {
@@ -312,4 +320,5 @@ fn is_fit_to_start(make_edit: fn(edit State)) -> Bool {
   nights_fit_notices(State {}, found)
     and none_self_accepted(State {}, found)
     and recorded_are_accepted(State {}, found)
+    and has_known_zone(State {}, found)
 }
