@@ -3,10 +3,11 @@ import server/access_test { Customer }
 import server/request_search
 import server/scenarios { TestClient, anonymous, wait }
 import server/two_worlds
+import ../share/currency { Currency }
 import ./account { email_of, joined, signed_in }
 import ./berths { Tenancy, give_berth, owner }
 import ./decisions { Offer, accept_all }
-import ./harbor { march, open_office, usual_terms }
+import ./harbor { Details, march, open_office, usual_terms }
 import ./main { play }
 import ./people { id_of, invited }
 import ./nights { Version, record_visitors }
@@ -130,6 +131,7 @@ fn set_up_users(name: Str) -> Customer {
   change_accounts(name, admin)
   decide_notices(name, user, admin)
   spend_a_night(name, user, admin)
+  try_each_currency(admin)
   Customer {
     people: [user],
     staff: [copy admin, copy clerk],  // They may see every user's data.
@@ -161,6 +163,13 @@ fn decide_notices(name: Str, user: TestClient, office: TestClient) {
   office.send(Server.decisions.accept(Seen.of(Offer { notice_id: accepted, nights })))
   office.send(Server.decisions.strike(accepted, march(20)))
   user.send(Server.notices.withdraw(accepted, [march(21)]))
+}
+
+fn try_each_currency(office: TestClient) {
+  for currency in Currency.all.reversed() {
+    seen = office.send(Server.harbor.settings())
+    _ = office.send(Server.harbor.configure(Edit.of(seen, Details { ..seen, currency })))
+  }
 }
 
 // Leaves the harbor a day later, so that the next user's night is open.

@@ -48,6 +48,23 @@ test "a berth can't be given to nobody, or taken by an owner" {
   })
 }
 
+// access.tests can't try these as the member whom they're about, since each only works once.
+test "an owner can't move or release a berth, even their own" {
+  play(() => {
+    office = signed_in("admin")
+    (ann, bo) = (owner(office, "Ann", "A1"), owner(office, "Bo", "A2"))
+    (owner_id, berth) = (id_of(office, "Ann"), Berth { name: "A1", boat: "Ann's Boat" })
+    move = Edit<Berth?>.of(berth, Berth { ..berth, name: "B2" })
+    for member in [copy ann, bo] {
+      expect member.send(Server.berths.assign(owner_id, move)) fails e and e.kind is :forbidden
+      expect member.send(Server.berths.release(Seen.of(Tenancy { owner_id, berth }))) fails e
+        and e.kind is :forbidden
+    }
+
+    expect ann.send(Server.notices.my_berth()) == berth
+  })
+}
+
 fn vacated_on(office: TestClient, day: Int) -> List<Text> {
   office.send(Server.nights.sheet(march(day))).away.map(it => "{it.owner} {it.berth}")
 }
