@@ -3,14 +3,22 @@
 ## Open questions
 SPEC.md is silent on these. Each says what the app does until the owner decides otherwise.
 
+These can cost an owner or the harbor money, so they should be answered before a release:
+- **May a harbormaster have a berth, and act on a night that they share in?** Yes. Another harbormaster has to accept their notices, but alone they can strike the other owners, raise the terms, record the night and put the terms back. An entry shows its terms and its author's present name, but a strike and a change of settings show nobody's. The alternative is that someone else has to do those things.
+- **When may tonight be recorded?** At any hour of its date, and a night can't be reopened. So last night's count, entered under "Tonight" the next morning, shuts out everyone who sails later that day, and keeps a boat that comes home in the share. The alternatives are an hour before which it can't be recorded, or a way to reopen it.
+- **Can a wrong strike or return be undone?** Only by handing the night in again, which can't be done once it has passed. That owner then has no share of it. The alternative is to let a harbormaster restore it until it's recorded.
+- **Which terms does a night have if it's recorded late?** Those in force when it's recorded, so a fee that was lowered in the meantime lowers its rebate. The alternative is the terms of the night itself.
+- **May the currency change once credit has been earned?** Yes, with no warning. That relabels every amount and converts none, so $26.67 becomes 26.67 kronor, in past seasons too. The alternative is to fix it when the first night is recorded.
+- **Does a disabled account go on earning?** Yes. It keeps its berth and its nights, which its owner can no longer withdraw, until a harbormaster releases the berth. The alternative is to withdraw its coming nights.
+- **How is a credit paid?** Outside the app. The harbormaster downloads the season's credits for the bookkeeper. A season is never closed, so a late correction can change a credit that has been paid. The download tells owners apart only by their present berth, if they have one, and by a name that they choose, which may be another's. The alternatives are to close a season, and to add each owner's email address.
+
+The rest:
 - **How much of a visitor's fee is paid out?** The harbormaster sets the guest dock's capacity, the nightly fee and the owners' percentage. The rebate for one boat is that percentage of the fee, rounded down to a cent.
 - **What is a season?** A calendar year. A harbor whose summer spans New Year would see it as two.
 - **What if a notice is still waiting when its night is recorded?** The night can't be recorded until the notice is accepted or returned, so a slow office never costs an owner a share.
 - **May an owner hand in a night that has passed but isn't recorded yet?** No, since the harbor couldn't have used the berth. They may still withdraw it.
 - **May a wrong count of visitors be put right?** Yes. That changes the night's rebate, but never who shares it, and the earlier entry stays on record.
 - **May an owner have two berths?** No. Someone with two boats needs an account for each.
-- **May a harbormaster have a berth?** Yes. Another harbormaster has to accept their notices, but they can record a night that they share in. Each entry has its author's name.
-- **How is a credit paid?** Outside the app. The harbormaster downloads the season's credits for the bookkeeper. A season is never closed, so a late correction can change a credit that has been paid.
 
 ## Rules that must always hold
 
@@ -32,7 +40,7 @@ SPEC.md is silent on these. Each says what the app does until the owner decides 
 - Once a night's visitors are recorded, nobody can add it to a notice or take it off one.
 
 ### Rebates
-- A night isn't recorded before it has come, or while a notice for it is waiting.
+- A night isn't recorded before its date, or while a notice for it is waiting.
 - Only visitors beyond the guest dock's capacity earn a rebate, and no more of them than there are vacated berths.
 - A night's rebate is split equally among everyone whose notice for it was accepted. Leftover cents go one each to the notices that were handed in first. No cent is lost or made up.
 - A night is recorded with the terms that are in force, and keeps them when the settings change. It can only be changed by a correction, which keeps the earlier entry.
@@ -42,14 +50,12 @@ SPEC.md is silent on these. Each says what the app does until the owner decides 
 - A night goes by the date on which it begins, in the harbor's time zone. That's UTC until the harbor is set up, and no night can be recorded before then.
 - A notice is one run of nights, which ends at most 365 days ahead. If any of them can't be handed in, the whole notice is refused. The same goes for withdrawing several nights.
 - An owner can hand in at most 2,000 notices in any 365 days, counting those that were withdrawn or returned.
-- A night that's withdrawn or returned can be handed in again, and goes to the back of the queue.
+- A night that's withdrawn, returned or struck can be handed in again until it has passed, and goes to the back of the queue.
 - Returning a notice takes a reason, which the owner sees. The owner is mailed when a notice is accepted or returned.
 - If a boat is in its berth after all, the harbormaster can strike that night from an accepted notice, until the night is recorded.
 - When an owner moves to another berth, their open nights from tonight on move with them. When their berth is released, those nights are withdrawn, and they keep what they've earned.
 - If a new time zone takes the harbor's date back, a night that had passed stays with the berth that it was for. That berth's next owner can't hand the night in, or be moved there while they have it.
-- Disabling an account doesn't release its berth or withdraw its nights.
 - "a1" and "A1" are the same berth.
 - A correction keeps the night's own terms, unless the harbormaster asks for today's. It's refused if the night or today's terms have changed since they were shown. Owners can see that a night was corrected.
-- Changing the currency relabels every amount, and converts none.
 - A night has at most 999 visitors, and a fee is at most 10,000.
 - Everyone can change their own name.
