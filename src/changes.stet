@@ -144,8 +144,14 @@ pub fn State.release_berth(edit self, owner_id: Str, now: Moment) {
 
 // An owner's absences from tonight on.
 fn State.coming_absences(self, owner_id: Text, now: Moment) -> List<AbsenceKey> {
+  claim every key in result {
+    key.0 >= @today(now).day_number() and @absences.row(key)?.owner_id == owner_id
+  }
+
   tonight = @today(now).day_number()
-  @absences.all_by(it => it.owner).under(owner_id).keys().filter(key => key.0 >= tonight)
+  keys = @absences.all_by(it => it.owner).under(owner_id).keys()
+  prove every key in keys { @absences.row(key)?.owner_id == owner_id }
+  keys.filter(key => key.0 >= tonight)
 }
 
 pub fn State.put_night(edit self, date: Date, take night: Night) {
