@@ -7,7 +7,7 @@ import ../share/currency { Currency }
 import ./account { email_of, joined, signed_in }
 import ./berths { Tenancy, give_berth, owner }
 import ./decisions { Offer, accept_all }
-import ./harbor { Details, march, open_office, usual_terms }
+import ./harbor { Details, march, open_office, usual_terms, wait_until }
 import ./main { play }
 import ./people { id_of, invited }
 import ./nights { Version, record_visitors }
@@ -52,6 +52,7 @@ test "only staff can tell what a member's email address is" with scenarios {
 test "an owner can't tell who else was away, or what they wrote" with scenarios {
   set_time_limit(5m)
   two_worlds.run(play, worlds => {
+    wait_until(1, 17)
     office = open_office()
     (ann, (bo, _)) = (owner(office, "Ann", "A1"), invited("Bo"))
     give_berth(office, "Bo", "A2")
@@ -177,6 +178,7 @@ fn spend_a_night(name: Str, user: TestClient, office: TestClient) {
   tonight = user.send(Server.harbor.about()).today
   notice_id = user.send(Server.notices.hand_in(tonight, tonight, "{name} is cruising"))
   office.send(Server.decisions.accept(Seen.of(Offer { notice_id, nights: [tonight] })))
+  wait_until(tonight.day, 17)
   office.send(Server.nights.record(tonight, 7))
   office.send(
     Server.nights.correct(
@@ -185,5 +187,5 @@ fn spend_a_night(name: Str, user: TestClient, office: TestClient) {
     )
   )
   _ = office.send(Server.logbook.month(tonight.year_month()))
-  wait(24h)
+  wait_until(tonight.day + 1, 9)
 }

@@ -2,7 +2,7 @@ import test_tabs { css }
 import server/scenarios { TestClient, wait }
 import ./account { joined, signed_in }
 import ./decisions { accept_all }
-import ./harbor { march, open_office, set_terms, usual_terms }
+import ./harbor { march, open_office, set_terms, usual_terms, wait_until }
 import ./main { play }
 import ./nights { record_visitors, shares_on }
 import ./notices { away, days_away }
@@ -86,7 +86,7 @@ test "a berth that changes hands isn't counted twice, and its last owner keeps w
     ann = owner(office, "Ann", "A1")
     _ = away(ann, 1, 4)
     accept_all(office)
-    wait(24h)
+    wait_until(2, 17)
     record_visitors(office, 2, 7)
     berth = Berth { name: "A1", boat: "Ann's Boat" }
     office.send(Server.berths.release(Seen.of(Tenancy { owner_id: id_of(office, "Ann"), berth })))

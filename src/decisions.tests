@@ -1,7 +1,7 @@
 import tasks
 import server/scenarios { TestClient, checkpoint, last_as_reply, wait }
 import ./berths { give_berth, owner }
-import ./harbor { march, open_office }
+import ./harbor { march, open_office, wait_until }
 import ./main { play }
 import ./nights { record_visitors, shares_on }
 import ./notices { away, days_away }
@@ -107,6 +107,7 @@ test "a boat that's found in its berth loses that night, and keeps the others" {
     expect office.send(striking) fails e and e.message == "That night is no longer on the notice."
     expect days_away(ann) == [[2]] and ann.send(Server.notices.mine())[0].struck == [march(1)]
 
+    wait_until(1, 17)
     record_visitors(office, 1, 7)
     expect office.send(Server.decisions.strike(bos, march(1))) fails e
       and e.message.starts_with("March 1 is closed")

@@ -1,3 +1,4 @@
+import clock { Clock }
 import test_tabs { css, open_blank_tab }
 import server/scenarios { TestClient, wait }
 import ./account { joined, sign_in_by_form, signed_in }
@@ -23,6 +24,9 @@ pub fn set_terms(office: TestClient, terms: Terms, time_zone: Text = "UTC") {
 
 // A scene starts on March 1, 2027, just after 09:00 UTC.
 pub fn march(day: Int) -> Date { Date.of(2027, 3, day) else panic("March has no such day") }
+
+// Waits for that hour of a day in March, by UTC.
+pub fn wait_until(day: Int, hour: Int) { wait(march(day).start_of_day() + 1h * hour - Clock.now()) }
 
 test "the date changes at the harbor's midnight" {
   play(() => {

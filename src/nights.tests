@@ -4,7 +4,7 @@ import server/scenarios { TestClient, kill, move_clock, power_loss, start, wait 
 import ./account { signed_in }
 import ./berths { owner }
 import ./decisions { accept_all, as_seen }
-import ./harbor { march, open_office, set_terms, usual_terms }
+import ./harbor { march, open_office, set_terms, usual_terms, wait_until }
 import ./main { play }
 import ./notices { away, days_away }
 import ./credits
@@ -41,7 +41,7 @@ test "leftover cents follow the order of handing in, and not of accepting, names
       office.send(Server.decisions.accept(as_seen(waiting.notice)))
     }
 
-    wait(24h)
+    wait_until(2, 17)
     record_visitors(office, 2, 8)
     expect shares_on(office, 2) == ["Cy 13.34", "Ann 13.33", "Bo 13.33"]
   })
@@ -70,6 +70,7 @@ test "a notice doesn't jump the queue when the clock is set back" {
 
     accept_all(office)
     set_terms(office, Terms { ..usual_terms, fee: 40.06 })
+    wait_until(1, 17)
     record_visitors(office, 1, 7)
     expect shares_on(office, 1) == ["Di 5.01", "Cy 5.01", "Bo 5.01", "Ann 5.00"]
     expect owners.map(it => it.send(Server.credits.mine(2027)).credit) == [5.01, 5.01, 5.01, 5.00]
@@ -91,6 +92,7 @@ test "notices with the very same time keep the order in which they came" {
     expect waiting.all(it => it.notice.handed_in_at == waiting[0].notice.handed_in_at)
     expect waiting.map(it => it.owner) == names
     accept_all(office)
+    wait_until(1, 17)
     record_visitors(office, 1, 7)
     expect owners.map(it => it.send(Server.credits.mine(2027)).credit)
       == [3.34, 3.34, 3.33, 3.33, 3.33, 3.33]
@@ -106,6 +108,7 @@ test "owners who hand in at once get a place each, which a restart doesn't chang
       queue = office.send(Server.decisions.waiting()).map(it => it.owner)
       expect queue.sorted() == ["Ann", "Bo", "Cy"]
       accept_all(office)
+      wait_until(1, 17)
       record_visitors(office, 1, 7)
       kill()
       start([])
@@ -128,6 +131,7 @@ test "a night that's withdrawn and handed in again goes to the back of the queue
     ann.send(Server.notices.withdraw(anns, [march(1)]))
     _ = away(ann, 1, 1)
     accept_all(office)
+    wait_until(1, 17)
     record_visitors(office, 1, 7)
     expect shares_on(office, 1) == ["Bo 6.67", "Cy 6.67", "Ann 6.66"]
   })
@@ -139,6 +143,7 @@ test "a recorded night can't be added or withdrawn, but the notice's other night
     (ann, bo) = (owner(office, "Ann", "A1"), owner(office, "Bo", "A2"))
     id = away(ann, 1, 3)
     accept_all(office)
+    wait_until(1, 17)
     record_visitors(office, 1, each(0, 9))
 
     closed = "March 1 is closed, since its visitors have been recorded."
@@ -156,6 +161,7 @@ test "a recorded night can't be added or withdrawn, but the notice's other night
 
 test "a night isn't recorded without terms, early, past a waiting notice, twice or by an owner" {
   play(() => {
+    wait_until(1, 17)
     office = signed_in("admin")
     expect record_visitors(office, 1, 9) fails e and e.message.ends_with("in Settings.")
     set_terms(office, usual_terms)
@@ -180,6 +186,7 @@ test "when an owner withdraws a night as it's recorded, they get a share only if
       (ann, bo) = (owner(office, "Ann", "A1"), owner(office, "Bo", "A2"))
       (id, _) = (away(ann, 1, 1), away(bo, 1, 1))
       accept_all(office)
+      wait_until(1, 17)
       replies = tasks.map_index(2, i => match i {
         0 => ann.post_call(Server.notices.withdraw(id, [march(1)]))
         else => office.post_call(Server.nights.record(march(1), 7))
@@ -198,6 +205,7 @@ test "new terms leave a recorded night alone, until a correction asks for them" 
     (ann, bo) = (owner(office, "Ann", "A1"), owner(office, "Bo", "A2"))
     _ = (away(ann, 1, 1), away(bo, 1, 1))
     accept_all(office)
+    wait_until(1, 17)
     record_visitors(office, 1, 7)
     set_terms(office, dearer_terms)
     expect shares_on(office, 1) == ["Ann 10.00", "Bo 10.00"]

@@ -6,7 +6,7 @@ import ./account { joined, signed_in }
 import ./berths { move_berth, owner }
 import ./credits { busy_week, Cast }
 import ./decisions { accept_all }
-import ./harbor { march, open_office, set_terms }
+import ./harbor { march, open_office, set_terms, wait_until }
 import ./main { play }
 import ./nights { shares_on }
 import ./notices { away }
@@ -85,6 +85,7 @@ test "the harbormaster sees tonight's shares as they type, and records once nobo
     (ann, bo, cy) =
       (owner(office, "Ann", "A1"), owner(office, "Bo", "A2"), owner(office, "Cy", "B1"))
     _ = (away(bo, 1, 1), away(cy, 1, 1), away(ann, 1, 2))
+    wait_until(1, 17)
     desk = office.open_tab("/")
     desk.click("Accept Ann, Mar 1 – Mar 2")
     desk.click("Accept Cy, Mar 1")
@@ -107,6 +108,7 @@ test "a slip in the count is explained, and a boat that's in is struck from the 
     office = open_office()
     _ = away(owner(office, "Ann", "A1"), 1, 2)
     accept_all(office)
+    wait_until(1, 17)
     desk = office.open_tab("/")
     desk.type("Visiting boats", "-3")
     desk.click("Record the night")

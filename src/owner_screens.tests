@@ -5,7 +5,7 @@ import ./account { joined }
 import ./berths { owner }
 import ./credits { busy_week, Cast }
 import ./decisions { accept_all, oldest_waiting }
-import ./harbor { march, open_office }
+import ./harbor { march, open_office, wait_until }
 import ./main { play }
 import ./nights { record_visitors }
 import ./notices { away, days_away }
@@ -47,6 +47,7 @@ fn type_nights(tab: BrowserTab, first: Str, last: Str) {
 
 test "nights that can't be handed in are explained, and what was typed stays" {
   play(() => {
+    wait_until(1, 17)
     office = open_office()
     tab = owner(office, "Ann", "A1").open_tab("/")
     type_nights(tab, "2027-02-27", "2027-03-02")
@@ -135,6 +136,7 @@ test "an owner is told if a night was recorded while their withdrawal was on its
     ann = owner(office, "Ann", "A1")
     _ = away(ann, 1, 2)
     accept_all(office)
+    wait_until(1, 17)
     tab = ann.open_tab("/")
     tab.click("Withdraw from Mar 1 – Mar 2")
     tab.click("Tick all")

@@ -62,8 +62,9 @@ def add_owner(office, number):
 
 
 def set_up_harbor(office):
-    # It's about noon in this zone, so the date doesn't change while the script runs.
-    zone = f"Etc/GMT{time.gmtime().tm_hour - 12:+d}"
+    # It's about 20:00 in this zone, so tonight can be recorded for as long as the script runs.
+    hours_behind = (time.gmtime().tm_hour - 20 + 12) % 24 - 12
+    zone = f"Etc/GMT{hours_behind:+d}"
     terms = {"capacity": 992, "fee": 10_000, "owners_percent": 100}
     was = office.call("harbor/settings")
     now = {**was, "time_zone": zone, "terms": terms}
