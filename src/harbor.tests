@@ -25,6 +25,8 @@ pub fn set_terms(office: TestClient, terms: Terms, time_zone: Text = "UTC") {
 // A scene starts on March 1, 2027, just after 09:00 UTC.
 pub fn march(day: Int) -> Date { Date.of(2027, 3, day) else panic("March has no such day") }
 
+pub const february_28 = Date { year: 2027, month: 2, day: 28 }
+
 // Waits for that hour of a day in March, by UTC.
 pub fn wait_until(day: Int, hour: Int) { wait(march(day).start_of_day() + 1h * hour - Clock.now()) }
 

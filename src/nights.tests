@@ -4,7 +4,7 @@ import server/scenarios { TestClient, kill, move_clock, power_loss, start, wait 
 import ./account { signed_in }
 import ./berths { owner }
 import ./decisions { accept_all, as_seen }
-import ./harbor { march, open_office, set_terms, usual_terms, wait_until }
+import ./harbor { february_28, march, open_office, set_terms, usual_terms, wait_until }
 import ./main { play }
 import ./notices { away, days_away }
 import ./credits
@@ -175,6 +175,25 @@ test "a night isn't recorded without terms, early, past a waiting notice, twice 
     record_visitors(office, 1, 9)
     expect record_visitors(office, 1, 2) fails e
       and e.message == "Admin has already recorded March 1."
+    expect shares_on(office, 1) == ["Ann 20.00"]
+  })
+}
+
+test "tonight can't be recorded before 17:00 at the harbor, so an owner can still hand it in" {
+  play(() => {
+    office = signed_in("admin")
+    set_terms(office, usual_terms, time_zone: "Europe/Oslo")
+    ann = owner(office, "Ann", "A1")
+    wait_until(1, 15)
+    wait(59m)
+    expect record_visitors(office, 1, 7) fails e
+      and e.message == "March 1 can't be recorded before 17:00."
+    office.send(Server.nights.record(february_28, 7))
+    _ = away(ann, 1, 1)
+    accept_all(office)
+
+    wait_until(1, 16)
+    record_visitors(office, 1, 7)
     expect shares_on(office, 1) == ["Ann 20.00"]
   })
 }
