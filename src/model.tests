@@ -37,11 +37,17 @@ data Slip {
 // `slips` are in the order that they came. A day's last count is the one that holds.
 data Ledger {
   today: Int = 1,
-  is_behind: Bool = false,  // whether the harbor's time zone makes it a day earlier than UTC
+  hour: Int = 9,
+  is_behind: Bool = false,  // whether the harbor's clock is Honolulu's, ten hours behind UTC
   rates: Rates = Rates { capacity: 0, fee: 0, percent: 0 },
   berths: Map<Int, Text> = Map(),
   slips: List<Slip> = [],
   counts: Map<Int, List<Count>> = Map(),
+}
+
+fn Ledger.turn_clock(edit self, hours: Int) {
+  @today += (@hour + hours).floor_div(24)
+  @hour = (@hour + hours).floor_mod(24)
 }
 
 fn Ledger.slips_on(self, day: Int) -> List<Slip> { @slips.filter(slip => slip.days.has(day)) }
@@ -163,7 +169,8 @@ fn World.strike(edit self, index: Int, day: Int) {
 
 fn World.record(edit self, day: Int, visitors: Int) {
   is_waiting = @ledger.slips_on(day).any(slip => slip.answer is :waiting)
-  is_allowed = day <= @ledger.today and not @ledger.counts.has(day) and not is_waiting
+  is_early = @ledger.today * 24 + @ledger.hour < day * 24 + 17
+  is_allowed = not is_early and not @ledger.counts.has(day) and not is_waiting
   if not tried(is_allowed, () => record_visitors(@office, day, Boats(visitors))) { return }
   @ledger.counts[day] = [Count { visitors, rates: @ledger.rates }]
   @worked.add("record")
@@ -198,14 +205,19 @@ fn World.change_terms(edit self, rates: Rates) {
   @ledger.rates = rates
 }
 
-// Each day's steps are taken just after 09:00 UTC, when it's still the day before in Honolulu.
+fn World.let_pass(edit self, hours: Int) {
+  wait(1h * hours)
+  @ledger.turn_clock(hours)
+}
+
+// At 09:00 UTC it's still the day before in Honolulu.
 fn World.change_zone(edit self) {
-  @ledger.today += if @ledger.is_behind { 1 } else { -1 }
+  @ledger.turn_clock(if @ledger.is_behind { 10 } else { -10 })
   @ledger.is_behind = not @ledger.is_behind
   @change_terms(copy @ledger.rates)
   @worked.add("change zone")
 
-  // Tonight is open again, though some of its berths may have changed hands.
+  // Last night may be open again, though some of its berths may have changed hands.
   if @ledger.is_behind {
     for owner in 0..names.size { @hand_in(owner, @ledger.today, @ledger.today) }
   }
@@ -291,8 +303,7 @@ fn World.end_day(edit self, edit rng: random.Rng) {
   }
 
   if @ledger.today % 4 != 0 { @catch_up(edit rng) }
-  wait(24h)
-  @ledger.today += 1
+  @let_pass(16)
 }
 
 fn World.catch_up(edit self, edit rng: random.Rng) {
@@ -412,7 +423,12 @@ test "the server agrees with a paper ledger" with scenarios {
     world.change_terms(Rates { capacity: 1, fee: 3333, percent: 35 })
     for owner in 0..names.size { world.give_berth(owner, "B{owner}") }
     for _ in 0..14 {
-      for _ in 0..46 { world.take_step(edit rng) }
+      // The steps are taken just after 09:00, 16:00 and 17:00 UTC.
+      for (hours, steps) in [(0, 26), (7, 10), (1, 10)] {
+        world.let_pass(hours)
+        for _ in 0..steps { world.take_step(edit rng) }
+      }
+
       world.compare_waiting()  // Few are left by the end of the day.
       world.end_day(edit rng)
       world.compare()

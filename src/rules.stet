@@ -219,10 +219,11 @@ fn stays_closed(before: State, after: State) -> Bool {
 }
 
 fn recorded_when_ready(before: State, after: State, author: Author) -> Bool {
-  today = before.today(author.now).day_number()
+  clock = before.clock(author.now)
+  today = clock.date.day_number()
   after.nights.all_changes(before.nights, (night, old_row, _) => {
-    old_row is not none
-      or (night <= today and after.absences.count_by(it => it.waiting, night) == 0)
+    has_begun = night < today or (night == today and clock.time.hour >= 17)
+    old_row is not none or (has_begun and after.absences.count_by(it => it.waiting, night) == 0)
   })
 }
 

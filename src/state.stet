@@ -10,6 +10,7 @@ import calls
 import time { Date, DayNumber }
 import tzdata
 import unicode
+import zone { LocalTime }
 import server/backend { Staff, User }
 import server/members
 import server/private_rows { Private }
@@ -136,8 +137,11 @@ pub const store_options: saved_state.Options = saved_state.Options {
   },
 }
 
-// The date at the harbor, which is also the date of tonight. It's by UTC until a zone is chosen.
-pub fn State.today(self, now: Moment) -> Date {
+// What the harbor's clock shows. It's on UTC until a zone is chosen.
+pub fn State.clock(self, now: Moment) -> LocalTime {
   zone = tzdata.load(@settings?.time_zone else "UTC") else panic("only a known zone is saved")
-  zone.to_local(now).date
+  zone.to_local(now)
 }
+
+// The date at the harbor, which is also the date of tonight.
+pub fn State.today(self, now: Moment) -> Date { @clock(now).date }

@@ -51,8 +51,12 @@ fn broken_rule(user_id: Str, make_edit: fn(edit State)) -> Text {
 }
 
 fn broken_rule_in(before: State, user_id: Str, make_edit: fn(edit State)) -> Text {
+  broken_rule_at(now(), before, user_id, make_edit)
+}
+
+fn broken_rule_at(at: Moment, before: State, user_id: Str, make_edit: fn(edit State)) -> Text {
   role = if user_id == "hal" { Role.staff } else { Role.member }
-  var after = copy before, tx = saved_state.fake_tx(user_id, now(), role.rank())
+  var after = copy before, tx = saved_state.fake_tx(user_id, at, role.rank())
   make_edit(edit after)
   saved_state.run_rules(before, after, edit tx)
   if tx.broken_rule is some(rule) { "{rule.text()}" } else { "" }
@@ -195,10 +199,21 @@ test "who was away can't change once a night is recorded" {
 }
 
 test "a night isn't recorded early, or while a notice waits" {
-  night = Night { entry: entry_by("hal", 9) }
-  expect broken_rule("hal", db => db.nights.put(day(2), night)) == ""
-  expect broken_rule("hal", db => db.nights.put(day(each(3, 4)), night))
-    == "a night isn't recorded early, or while a notice waits"
+  rule = "a night isn't recorded early, or while a notice waits"
+  expect record_at(2, now()) == ""
+  expect record_at(each(3, 4), now() + 14h) == rule
+
+  // Nobody is waiting for March 4.
+  five_pm = march(4).start_of_day() + 17h
+  expect record_at(4, five_pm - 1ms) == rule and record_at(4, five_pm) == ""
+  expect record_at(4, five_pm - 1h - 1ms, "Europe/Oslo") == rule
+  expect record_at(4, five_pm - 1h, "Europe/Oslo") == ""
+}
+
+fn record_at(night: Int, at: Moment, time_zone: Text = "UTC") -> Text {
+  before = State { ..sample_state(), settings: Settings { ..gull_cove, time_zone } }
+  entry = Entry { ..entry_by("hal", 9), at }
+  broken_rule_at(at, before, "hal", db => db.nights.put(day(night), Night { entry }))
 }
 
 test "a harbormaster signs each entry, and none is lost" {
