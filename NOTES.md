@@ -5,7 +5,6 @@ SPEC.md is silent on these. Each says what the app does until the owner decides 
 
 These can cost an owner or the harbor money, so they should be answered before a release:
 - **May a harbormaster have a berth, and act on a night that they share in?** Yes. Another harbormaster has to accept their notices, but alone they can strike the other owners, raise the terms, record the night and put the terms back. An entry shows its terms and its author's present name, but a strike and a change of settings show nobody's. The alternative is that someone else has to do those things.
-- **When may tonight be recorded?** At any hour of its date, and a night can't be reopened. So last night's count, entered under "Tonight" the next morning, shuts out everyone who sails later that day, and keeps a boat that comes home in the share. The alternatives are an hour before which it can't be recorded, or a way to reopen it.
 - **Can a wrong strike or return be undone?** Only by handing the night in again, which can't be done once it has passed. That owner then has no share of it. The alternative is to let a harbormaster restore it until it's recorded.
 - **Which terms does a night have if it's recorded late?** Those in force when it's recorded, so a fee that was lowered in the meantime lowers its rebate. The alternative is the terms of the night itself.
 - **May the currency change once credit has been earned?** Yes, with no warning. That relabels every amount and converts none, so $26.67 becomes 26.67 kronor, in past seasons too. The alternative is to fix it when the first night is recorded.
@@ -40,7 +39,7 @@ The rest:
 - Once a night's visitors are recorded, nobody can add it to a notice or take it off one.
 
 ### Rebates
-- A night isn't recorded before its date, or while a notice for it is waiting.
+- A night isn't recorded before 17:00 on its date, by the harbor's clock, or while a notice for it is waiting. A recorded night is never reopened.
 - Only visitors beyond the guest dock's capacity earn a rebate, and no more of them than there are vacated berths.
 - A night's rebate is split equally among everyone whose notice for it was accepted. Leftover cents go one each to the notices that were handed in first. No cent is lost or made up.
 - A night is recorded with the terms that are in force, and keeps them when the settings change. It can only be changed by a correction, which keeps the earlier entry.
@@ -48,6 +47,7 @@ The rest:
 
 ## Other rules
 - A night goes by the date on which it begins, in the harbor's time zone. That's UTC until the harbor is set up, and no night can be recorded before then.
+- Until 17:00 the desk says that tonight can't be recorded, and points to last night if that's unrecorded. A desk that's left open offers the form at 17:00.
 - A notice is one run of nights, which ends at most 365 days ahead. If any of them can't be handed in, the whole notice is refused. The same goes for withdrawing several nights.
 - An owner can hand in at most 2,000 notices in any 365 days, counting those that were withdrawn or returned.
 - A night that's withdrawn, returned or struck can be handed in again until it has passed, and goes to the back of the queue.

@@ -101,6 +101,7 @@ fn try_the_office(outsiders: [TestClient], notice_id: Text) {
     _ = outsider.post_call(Server.decisions.send_back(offer, "No."))
     _ = outsider.post_call(Server.decisions.strike(notice_id, march(2)))
     _ = outsider.post_call(Server.notices.withdraw(notice_id, [march(2)]))
+    _ = outsider.post_call(Server.nights.record(march(1), 8))
     _ = outsider.post_call(Server.nights.correct(version, 8))
   }
 }

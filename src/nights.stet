@@ -2,6 +2,7 @@
 import calls { Seen }
 import time { Date }
 import server/backend { Now, Staff, Tx }
+import ../share/evening { evening_hour }
 import ../share/rebate { Boats, Tally, Terms }
 import ../share/wording
 import ./account
@@ -12,10 +13,19 @@ pub data Away { key notice_id: Text, owner_id: Text, owner: Text, berth: Text, i
 
 pub data ShownEntry { visitors: Int, terms: Terms, by: Text, at: Moment }
 
+// It's the night's date, but not yet its evening.
+pub data Daytime { time_left: time.Milliseconds, is_last_night_recorded: Bool }
+
 // All that's known of one night. `away` has the earliest notice first, as `Tally.shares` does.
 // Until the night is recorded, `tally` is none and `entries` is empty. The last entry is the one
 // that counts.
-pub data Sheet { date: Date, away: List<Away>, tally: Tally?, entries: List<ShownEntry> }
+pub data Sheet {
+  date: Date,
+  away: List<Away>,
+  tally: Tally?,
+  entries: List<ShownEntry>,
+  daytime: Daytime?,
+}
 
 // A recorded night as the harbormaster saw it when they chose to correct it, and the terms that
 // they were offered as today's.
@@ -34,7 +44,16 @@ export query sheet(staff: Staff, db: State, now: Now, night: Date?) -> Sheet {
   })
 
   entries = (db.night(staff, date)?.entries() else []).map(entry => shown(db, entry))
-  Sheet { date, away, tally, entries }
+  Sheet { date, away, tally, entries, daytime: daytime(db, date, now) }
+}
+
+fn daytime(db: State, date: Date, now: Moment) -> Daytime? {
+  clock = db.clock(now)
+  if date.day_number() != clock.date.day_number() or clock.time.hour >= evening_hour { return none }
+  Daytime {
+    time_left: 1h * evening_hour - Duration.from_ms(clock.time.ms_since_midnight()),
+    is_last_night_recorded: date.plus_days(-1) is some(last_night) and db.is_recorded(last_night),
+  }
 }
 
 fn shown(db: State, entry: Entry) -> ShownEntry {
@@ -52,6 +71,10 @@ export mutation record(staff: Staff, edit db: State, edit tx: Tx, date: Date, vi
 
   if date.day_number() > db.today(tx.now).day_number() {
     fail calls.invalid("{wording.day(date)} hasn't come yet.")
+  }
+
+  if daytime(db, date, tx.now) is not none {
+    fail calls.invalid("{wording.day(date)} can't be recorded before {evening_hour}:00.")
   }
 
   // Recording closes the night, so an owner who was still waiting would lose their share.

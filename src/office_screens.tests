@@ -1,12 +1,13 @@
 // What a harbormaster sees and does on the page. `busy_week` has the figures that these expect.
+import clock { Clock }
 import test_tabs { css }
-import server/scenarios { becomes_true, wait }
+import server/scenarios { becomes_true, move_clock, wait }
 import ../share/rebate { Terms }
 import ./account { joined, signed_in }
 import ./berths { move_berth, owner }
 import ./credits { busy_week, Cast }
 import ./decisions { accept_all }
-import ./harbor { march, open_office, set_terms, wait_until }
+import ./harbor { march, open_office, set_terms, usual_terms, wait_until }
 import ./main { play }
 import ./nights { shares_on }
 import ./notices { away }
@@ -222,6 +223,36 @@ test "a desk that's left open moves on to the new night, without the last one's 
     desk = office.open_tab("/")
     desk.type("Visiting boats", "9")
     wait(20m)
-    expect desk.is_visible("Tuesday, March 2, 2027") and desk.value("Visiting boats") == ""
+    expect desk.is_visible("Tuesday, March 2, 2027") and not desk.is_visible("Visiting boats")
+    move_clock(17h)
+    wait(20m)
+    expect desk.value("Visiting boats") == ""
+  })
+}
+
+test "until 17:00 the desk points to last night, and then it offers tonight's form by itself" {
+  play(() => {
+    office = signed_in("admin")
+    set_terms(office, usual_terms, time_zone: "Europe/Oslo")
+    ann = owner(office, "Ann", "A1")
+    wait_until(1, 15)
+    wait(59m)
+    (desk, other_tab) = (office.open_tab("/"), office.open_tab("/"))
+    too_early = "Tonight can't be recorded before 17:00, by the harbor's clock."
+    expect desk.texts(css(".daytime"))
+      == ["{too_early} Last night isn't recorded yet. Go to Sun, Feb 28"]
+
+    other_tab.click("Go to Sun, Feb 28")
+    other_tab.type("Visiting boats", "7")
+    other_tab.click("Record the night")
+    _ = away(ann, 1, 1)
+    accept_all(office)
+    wait(march(1).start_of_day() + 16h - 1s - Clock.now())
+    expect desk.texts(css(".daytime")) == [too_early] and not desk.is_visible("Visiting boats")
+
+    wait(2s)
+    desk.type("Visiting boats", "7")
+    desk.click("Record the night")
+    expect shares_on(office, 1) == ["Ann 20.00"]
   })
 }

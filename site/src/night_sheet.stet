@@ -1,11 +1,13 @@
 // One night as the harbormaster sees it: its visitors, who was away, and what each of them gets.
 import locale
+import time { Date }
 import widgets/dialog
 import widgets/toasts
+import ../../share/evening { evening_hour }
 import ../../share/rebate { Boats, Money, Tally }
 import ../../src/decisions
 import ../../src/harbor { Harbor }
-import ../../src/nights { Away, Sheet }
+import ../../src/nights { Away, Daytime, Sheet }
 import ./correction { Corrections }
 import ./formats
 import ./night_picture { NightPicture, RebateSum }
@@ -33,6 +35,8 @@ pub view NightSheet(title: Str, sheet: Sheet, harbor: Harbor) {
         <Corrections sheet={sheet} harbor={harbor}/>
       } else if sheet.date > harbor.today {
         <p class="muted">"You can record this night's visitors once it has come."</p>
+      } else if sheet.daytime is some(daytime) {
+        <UntilEvening date={sheet.date} daytime={daytime}/>
       } else {
         <RecordForm sheet={sheet} visitors={edit @visitors}/>
       }
@@ -55,6 +59,25 @@ pub view NightSheet(title: Str, sheet: Sheet, harbor: Harbor) {
 
 fn share_of(away: Away, accepted: [Away], shares: [Money]) -> Money? {
   shares.get(try accepted.find(away))
+}
+
+view UntilEvening(date: Date, daytime: Daytime) {
+  // No change is saved when the evening comes, so nothing else would bring the form. This goes by
+  // the time that's left, since the device's clock may be wrong.
+  task ask_again_in_the_evening {
+    restart on daytime.time_left
+
+    await sleep(daytime.time_left)
+    Server.refresh()
+  }
+
+  <p class="muted daytime">
+    "Tonight can't be recorded before {evening_hour}:00, by the harbor's clock."
+    if not daytime.is_last_night_recorded and date.plus_days(-1) is some(last_night) {
+      " Last night isn't recorded yet. "
+      <a href="/logbook/{last_night}">"Go to {formats.day(last_night)}"</a>
+    }
+  </p>
 }
 
 view RecordForm(sheet: Sheet, edit visitors: Boats?) {
