@@ -2,12 +2,13 @@ import clock { Clock }
 import tasks
 import server/scenarios { TestClient, kill, move_clock, power_loss, start, wait }
 import ./account { signed_in }
-import ./berths { owner }
+import ./berths { give_berth, owner }
 import ./decisions { accept_all, as_seen }
 import ./harbor { february_28, march, open_office, set_terms, usual_terms, wait_until }
 import ./main { play }
 import ./notices { away, days_away }
 import ./credits
+import ./people { invited }
 
 with scenarios
 
@@ -238,5 +239,39 @@ test "new terms leave a recorded night alone, until a correction asks for them" 
     expect office.send(Server.nights.sheet(march(1))).entries.map(it => it.visitors) == [7, 8, 3]
     expect office.send(Server.nights.correct(version(2, 0), 3, false)) fails e
       and e.message == "March 2 isn't recorded yet."
+  })
+}
+
+test "a harbormaster who is away can't strike another owner, or record or correct the night" {
+  play(() => {
+    (office, (hal, _)) = (open_office(), invited("Hal", :staff))
+    give_berth(office, "Hal", "H1")
+    (_, anns) = (away(hal, 1, 1), away(owner(office, "Ann", "A1"), 1, 1))
+    accept_all(office)
+    wait_until(1, 17)
+    while_open = "You've handed in this night yourself, so another harbormaster has to record it or strike anyone else from it. Or you can withdraw your own night."
+    expect hal.send(Server.decisions.strike(anns, march(1))) fails e and e.message == while_open
+    expect record_visitors(hal, 1, 7) fails e and e.message == while_open
+    record_visitors(office, 1, 7)
+    expect shares_on(office, 1) == ["Hal 10.00", "Ann 10.00"]
+
+    seen = Seen.of(Version { date: march(1), entry_count: 1, current_terms: usual_terms })
+    expect hal.send(Server.nights.correct(seen, 8)) fails e
+      and e.message == "You share in this night, so another harbormaster has to correct it."
+    office.send(Server.nights.correct(seen, 8))
+    expect shares_on(office, 1) == ["Hal 20.00", "Ann 20.00"]
+  })
+}
+
+test "an administrator can't record their own night either" {
+  play(() => {
+    (office, (hal, _)) = (open_office(), invited("Hal", :staff))
+    give_berth(office, "admin", "H1")
+    _ = away(office, 1, 1)
+    accept_all(hal)
+    wait_until(1, 17)
+    expect record_visitors(office, 1, 7) fails e and e.kind is :forbidden
+    record_visitors(hal, 1, 7)
+    expect shares_on(office, 1) == ["Admin 20.00"]
   })
 }
