@@ -11,7 +11,7 @@ import ./credits
 import ./decisions { Offer }
 import ./harbor { march, open_office, set_terms }
 import ./main { play }
-import ./nights { Version, record_visitors }
+import ./nights { Version }
 import ./notices { away }
 import ./people { id_of, invited }
 
@@ -52,6 +52,10 @@ fn Ledger.turn_clock(edit self, hours: Int) {
 
 fn Ledger.slips_on(self, day: Int) -> List<Slip> { @slips.filter(slip => slip.days.has(day)) }
 
+fn Ledger.is_away(self, owner: Int, day: Int) -> Bool {
+  @slips_on(day).any(slip => slip.owner == owner)
+}
+
 fn Ledger.is_changeable(self, day: Int) -> Bool { day >= @today and not @counts.has(day) }
 
 fn Ledger.is_taken(self, berth: Text, day: Int, but_for: Int) -> Bool {
@@ -83,7 +87,7 @@ fn Ledger.earned(self) -> List<Earned> {
 
 // ## The steps
 
-// `worked` has the name of each step that was allowed.
+// `worked` has the name of each step that did what it's there for.
 data World {
   office: TestClient,
   owners: List<TestClient>,
@@ -104,6 +108,18 @@ fn tried(is_allowed: Bool, call: fn() fails calls.CallError) -> Bool {
   is_allowed
 }
 
+fn World.staff(self, is_hal: Bool) -> TestClient {
+  if is_hal { @owners[hal] } else { @office }
+}
+
+// Hal has to be refused if he's away that day, whatever else is so.
+fn World.is_hal_stopped(edit self, day: Int, call: fn(TestClient) fails calls.CallError) -> Bool {
+  if not @ledger.is_away(hal, day) { return false }
+  expect call(@owners[hal]) fails e and e.kind is :forbidden
+  @worked.add("stop Hal")
+  true
+}
+
 fn World.hand_in(edit self, owner: Int, first: Int, last: Int) {
   berth = @ledger.berths.get(owner) else {
     expect away(@owners[owner], first, last) fails e and e.kind is :forbidden
@@ -113,7 +129,7 @@ fn World.hand_in(edit self, owner: Int, first: Int, last: Int) {
   var days = Map<Int, Text>()
   for day in first..=last { days[day] = berth }
   is_allowed = days.keys().all(day => {
-    @ledger.is_changeable(day) and not @ledger.slips_on(day).any(slip => slip.owner == owner)
+    @ledger.is_changeable(day) and not @ledger.is_away(owner, day)
   })
 
   clashes = days.keys().any(day => @ledger.is_taken(berth, day, owner))
@@ -144,7 +160,7 @@ fn World.answer(edit self, index: Int, accepts: Bool, by_hal: Bool = false) {
     Server.decisions.send_back(seen, "No.")
   }
 
-  staff = if by_hal { copy @owners[hal] } else { copy @office }
+  staff = @staff(by_hal)
   is_allowed = slip.answer is :waiting and not slip.days.is_empty()
   if is_allowed and accepts and by_hal and slip.owner == hal {
     expect staff.send(call) fails e and e.kind is :forbidden
@@ -155,28 +171,29 @@ fn World.answer(edit self, index: Int, accepts: Bool, by_hal: Bool = false) {
   }
 }
 
-fn World.strike(edit self, index: Int, day: Int) {
+fn World.strike(edit self, index: Int, day: Int, by_hal: Bool) {
   slip = copy @ledger.slips[index]
+  call = Server.decisions.strike(slip.id, march(day))
+  if by_hal and slip.owner != hal and @is_hal_stopped(day, it => it.send(call)) { return }
   is_allowed = slip.answer is :accepted and slip.days.has(day) and not @ledger.counts.has(day)
-  if not tried(is_allowed, () => @office.send(Server.decisions.strike(slip.id, march(day)))) {
-    return
-  }
-
+  if not tried(is_allowed, () => @staff(by_hal).send(call)) { return }
   @ledger.slips[index].days.retain((other, _) => other != day)
   @ledger.slips[index].struck.push(day)
   @worked.add("strike")
 }
 
-fn World.record(edit self, day: Int, visitors: Int) {
+fn World.record(edit self, day: Int, visitors: Int, by_hal: Bool) {
+  call = Server.nights.record(march(day), Boats(visitors))
+  if by_hal and @is_hal_stopped(day, it => it.send(call)) { return }
   is_waiting = @ledger.slips_on(day).any(slip => slip.answer is :waiting)
   is_early = @ledger.today * 24 + @ledger.hour < day * 24 + 17
   is_allowed = not is_early and not @ledger.counts.has(day) and not is_waiting
-  if not tried(is_allowed, () => record_visitors(@office, day, Boats(visitors))) { return }
+  if not tried(is_allowed, () => @staff(by_hal).send(call)) { return }
   @ledger.counts[day] = [Count { visitors, rates: @ledger.rates }]
   @worked.add("record")
 }
 
-fn World.correct(edit self, day: Int, visitors: Int, uses_todays: Bool) {
+fn World.correct(edit self, day: Int, visitors: Int, uses_todays: Bool, by_hal: Bool) {
   counts = copy (@ledger.counts.get(day) else [])
   seen = Seen.of(Version {
     date: march(day),
@@ -185,7 +202,8 @@ fn World.correct(edit self, day: Int, visitors: Int, uses_todays: Bool) {
   })
 
   call = Server.nights.correct(seen, Boats(visitors), uses_todays)
-  _ = tried(not counts.is_empty(), () => @office.send(call))
+  if by_hal and @is_hal_stopped(day, it => it.send(call)) { return }
+  _ = tried(not counts.is_empty(), () => @staff(by_hal).send(call))
   last = counts.last() else return
   count = Count { visitors, rates: if uses_todays { @ledger.rates } else { last.rates } }
   if count == last { return }
@@ -273,14 +291,17 @@ fn World.take_step(edit self, edit rng: random.Rng) {
   (owner, day) = (rng.below(names.size), max(1, @ledger.today + rng.between(-1, 1)))
   slip_count = @ledger.slips.size
   recent = max(0, slip_count - 1 - rng.below(5))
+  by_hal = rng.chance(0.4)
   match rng.below(34) {
     0..=9 => @hand_in(owner, day, day + rng.below(4))
     10..=11 if slip_count > 0 => @withdraw(recent, [day, day + rng.below(3)])
-    12..=15 if slip_count > 0 => @answer(recent, rng.below(3) > 0, by_hal: rng.chance(0.5))
-    16 if slip_count > 0 => @strike(recent, day)
-    17 if @ledger.slips.find_where(slip => slip.days.has(day)) is some(index) => @strike(index, day)
-    18 => @record(day, rng.below(7))
-    19..=22 => @correct(rng.between(1, @ledger.today), rng.between(1, 4), rng.chance(0.5))
+    12..=15 if slip_count > 0 => @answer(recent, rng.below(3) > 0, by_hal)
+    16 if slip_count > 0 => @strike(recent, day, by_hal)
+    17 if @ledger.slips.find_where(slip => slip.days.has(day)) is some(index) => {
+      @strike(index, day, by_hal)
+    }
+    18 => @record(day, rng.below(7), by_hal)
+    19..=22 => @correct(rng.between(1, @ledger.today), rng.between(1, 4), rng.chance(0.5), by_hal)
     23..=24 => @change_terms(random_rates(edit rng))
     25..=28 => @give_berth(owner, "B{rng.below(10)}")
     29 => @release_berth(owner)
@@ -312,7 +333,8 @@ fn World.catch_up(edit self, edit rng: random.Rng) {
   }
 
   for day in max(1, @ledger.today - 1)..=@ledger.today {
-    if rng.chance(0.8) { @record(day, @ledger.rates.capacity + rng.between(1, 3)) }
+    visitors = @ledger.rates.capacity + rng.between(1, 3)
+    if rng.chance(0.8) { @record(day, visitors, by_hal: rng.chance(0.2)) }
   }
 }
 
@@ -451,6 +473,7 @@ test "the server agrees with a paper ledger" with scenarios {
       "record",
       "release nights",
       "return",
+      "stop Hal",
       "strike",
       "withdraw",
     ]

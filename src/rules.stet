@@ -84,6 +84,18 @@ pub State is saved_state.Stored {
     )
     proved require kept_terms
 
+    kept_impartial_entries = tx.keeps_rule(
+      "nobody records or corrects a night that they share in",
+      entered_by_another(before, after, author),
+    )
+    proved require kept_impartial_entries
+
+    kept_impartial_strikes = tx.keeps_rule(
+      "nobody strikes another owner from a night that they share in",
+      struck_by_another(before, after, author),
+    )
+    proved require kept_impartial_strikes
+
     // These rest on the stored rows being valid, which the invariants below see to. The last says
     // that no mutation runs into those.
     if not tx.skips_proof {
@@ -243,4 +255,26 @@ fn entries_have_terms(before: State, after: State) -> Bool {
     night = new_row else return true
     before.settings?.terms == night.entry.terms or old_row?.entry.terms == night.entry.terms
   })
+}
+
+// ## A harbormaster's own nights
+
+fn entered_by_another(before: State, after: State, author: Author) -> Bool {
+  after.nights.all_changes(before.nights, (night, _, _) => not shares_in(after, night, author))
+}
+
+fn struck_by_another(before: State, after: State, author: Author) -> Bool {
+  after.notices.all_changes(before.notices, (_, old_row, new_row) => {
+    earlier = struck_from(old_row)
+    new_row?.owner == author.id or struck_from(new_row).all(night => {
+      earlier.has(night) or not shares_in(before, night.day_number(), author)
+    })
+  })
+}
+
+fn struck_from(row: Private<Notice>?) -> List<Date> { contents(row else return []).struck }
+
+// A night that's still waiting counts too.
+fn shares_in(db: State, night: DayNumber, author: Author) -> Bool {
+  db.absences.all().under(night).values().any(it => it.owner_id == author.id)
 }

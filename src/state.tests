@@ -252,6 +252,41 @@ test "an entry has today's terms, or the night's own" {
   expect broken_rule_in(State {}, "hal", db => record_with(edit db, 2, terms)) == rule
 }
 
+// ## A harbormaster's own nights
+
+// Hal has a notice of his own too, for one night.
+fn with_hal_away(night: Int, is_accepted: Bool) -> State {
+  var sample = sample_state()
+  sample.notices.insert("2", notice_by("hal"))
+  if is_accepted { decide(edit sample, "2", "ida", :accepted) }
+  sample.absences.insert((day(night), "2"), Absence { owner_id: "hal", berth: "H1", is_accepted })
+  sample
+}
+
+test "nobody records or corrects a night that they share in" {
+  rule = "nobody records or corrects a night that they share in"
+  for (night, other_night) in [(1, 2), (2, 1)] {
+    before = with_hal_away(night, is_accepted: true)
+    expect broken_rule_in(before, "hal", db => record_with(edit db, night, terms)) == rule
+    expect broken_rule_in(before, "hal", db => record_with(edit db, other_night, terms)) == ""
+  }
+}
+
+test "nobody strikes another owner from a night that they share in" {
+  rule = "nobody strikes another owner from a night that they share in"
+  is_accepted = each(true, false)
+  expect strike_march_3(with_hal_away(3, is_accepted), "1") == rule
+  expect strike_march_3(with_hal_away(3, is_accepted), "2") == ""
+  expect strike_march_3(with_hal_away(4, is_accepted), "1") == ""
+}
+
+fn strike_march_3(before: State, id: Str) -> Text {
+  broken_rule_in(before, "hal", db => {
+    mark_struck(edit db, id, 3)
+    db.absences.remove((day(3), id))
+  })
+}
+
 // ## How the rows agree
 
 const night_rule = "a night agrees with its notice"
