@@ -4,7 +4,6 @@
 SPEC.md is silent on these. Each says what the app does until the owner decides otherwise.
 
 These can cost an owner or the harbor money, so they should be answered before a release:
-- **May a harbormaster have a berth, and act on a night that they share in?** Yes. Another harbormaster has to accept their notices, but alone they can strike the other owners, raise the terms, record the night and put the terms back. An entry shows its terms and its author's present name, but a strike and a change of settings show nobody's. The alternative is that someone else has to do those things.
 - **Can a wrong strike or return be undone?** Only by handing the night in again, which can't be done once it has passed. That owner then has no share of it. The alternative is to let a harbormaster restore it until it's recorded.
 - **Which terms does a night have if it's recorded late?** Those in force when it's recorded, so a fee that was lowered in the meantime lowers its rebate. The alternative is the terms of the night itself.
 - **May the currency change once credit has been earned?** Yes, with no warning. That relabels every amount and converts none, so $26.67 becomes 26.67 kronor, in past seasons too. The alternative is to fix it when the first night is recorded.
@@ -26,6 +25,7 @@ The rest:
 - Anyone may join, but can't hand in nights until a harbormaster gives them a berth. Until then, all that they learn of the harbor is its name, its terms and whether tonight is recorded.
 - An owner sees their own notices, nights and credit. For a night that they were away, they also see how many visitors stayed and how many berths were vacated. They never see who else is away, or anyone else's credit.
 - A harbormaster sees everyone's notices and credits. Only a harbormaster can give out berths, change the harbor's settings, accept or return a notice, and record visitors.
+- A harbormaster may keep a berth. But while a night is on one of their own notices, waiting or accepted, they can't record it, correct it or strike anyone else from it. That goes for administrators too.
 - An administrator is a harbormaster who can also give out roles.
 
 ### Notices
@@ -53,6 +53,7 @@ The rest:
 - A night that's withdrawn, returned or struck can be handed in again until it has passed, and goes to the back of the queue.
 - Returning a notice takes a reason, which the owner sees. The owner is mailed when a notice is accepted or returned.
 - If a boat is in its berth after all, the harbormaster can strike that night from an accepted notice, until the night is recorded.
+- On a night of their own, a harbormaster is told that another has to record or correct it, or that they can withdraw theirs if it's unrecorded. They can still strike themselves, answer other owners' notices, release berths and change the terms.
 - When an owner moves to another berth, their open nights from tonight on move with them. When their berth is released, those nights are withdrawn, and they keep what they've earned.
 - If a new time zone takes the harbor's date back, a night that had passed stays with the berth that it was for. That berth's next owner can't hand the night in, or be moved there while they have it.
 - "a1" and "A1" are the same berth.

@@ -139,6 +139,17 @@ pub fn State.waiting_count(self, _staff: Staff, night: Date) -> Int {
 
 // ## Nights
 
+// A harbormaster may keep a berth, but can't record or correct a night that's on one of their own
+// notices, even one that's still waiting.
+pub fn State.may_record(self, _staff: Staff, staff_id: Str, night: Date) -> Bool {
+  @absences.find(it => it.owner, (staff_id, night.day_number())) is none
+}
+
+// Nor can they make their share of it larger by striking someone else.
+pub fn State.may_strike(self, staff: Staff, staff_id: Str, owner_id: Str, night: Date) -> Bool {
+  staff_id == owner_id or @may_record(staff, staff_id, night)
+}
+
 // Any owner can find out that a night is closed.
 pub fn State.is_recorded(self, date: Date) -> Bool { @nights.has(date.day_number()) }
 

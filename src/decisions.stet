@@ -2,6 +2,7 @@
 import calls { Seen }
 import time { Date }
 import server/backend { Staff, Tx }
+import ../share/wording
 import ./account
 import ./answer_mail
 import ./notices { Notice }
@@ -44,8 +45,12 @@ export mutation send_back(
 }
 
 // Takes one night off an accepted notice, for a boat that's found in its berth.
-export mutation strike(staff: Staff, edit db: State, notice_id: Text, night: Date) {
+export mutation strike(staff: Staff, edit db: State, edit tx: Tx, notice_id: Text, night: Date) {
   opened = db.any_notice(staff, notice_id)
+  if not db.may_strike(staff, tx.user_id, opened.owner_id, night) {
+    fail calls.forbidden(wording.own_night(db.is_recorded(night)))
+  }
+
   notices.check_is_open(db, night)
   if not db.nights_of(opened).has(night) {
     fail calls.invalid("That night is no longer on the notice.")

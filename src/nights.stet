@@ -9,7 +9,14 @@ import ./account
 import ./state { Entry, Night, State }
 
 // An owner who has handed in the night.
-pub data Away { key notice_id: Text, owner_id: Text, owner: Text, berth: Text, is_accepted: Bool }
+pub data Away {
+  key notice_id: Text,
+  owner_id: Text,
+  owner: Text,
+  berth: Text,
+  is_accepted: Bool,
+  may_strike: Bool,
+}
 
 pub data ShownEntry { visitors: Int, terms: Terms, by: Text, at: Moment }
 
@@ -25,6 +32,7 @@ pub data Sheet {
   tally: Tally?,
   entries: List<ShownEntry>,
   daytime: Daytime?,
+  may_record: Bool,  // or correct it, as far as who is asking goes
 }
 
 // A recorded night as the harbormaster saw it when they chose to correct it, and the terms that
@@ -41,10 +49,12 @@ export query sheet(staff: Staff, db: State, now: Now, night: Date?) -> Sheet {
     owner: account.name_of(db, absence.owner_id),
     berth: absence.berth,
     is_accepted: absence.is_accepted,
+    may_strike: db.may_strike(staff, staff.id, absence.owner_id, date),
   })
 
   entries = (db.night(staff, date)?.entries() else []).map(entry => shown(db, entry))
-  Sheet { date, away, tally, entries, daytime: daytime(db, date, now) }
+  may_record = db.may_record(staff, staff.id, date)
+  Sheet { date, away, tally, entries, daytime: daytime(db, date, now), may_record }
 }
 
 fn daytime(db: State, date: Date, now: Moment) -> Daytime? {
@@ -64,6 +74,7 @@ fn shown(db: State, entry: Entry) -> ShownEntry {
 export mutation record(staff: Staff, edit db: State, edit tx: Tx, date: Date, visitors: Boats) {
   claim if succeeds { db.night(staff, date)?.entry.visitors == visitors }
 
+  check_may_record(db, staff, tx.user_id, date)
   if db.night(staff, date) is some(night) {
     who = account.name_of(db, night.entry.by)
     fail calls.invalid("{who} has already recorded {wording.day(date)}.")
@@ -104,6 +115,7 @@ export mutation correct(
   }
 
   date = seen.value.date
+  check_may_record(db, staff, tx.user_id, date)
   night = db.night(staff, date) else fail calls.invalid("{wording.day(date)} isn't recorded yet.")
   seen.check_unchanged(Version {
     date,
@@ -115,6 +127,12 @@ export mutation correct(
   if visitors == night.entry.visitors and terms == night.entry.terms { return }
   entry = Entry { visitors, terms, by: tx.user_id, at: tx.now }
   db.put_night(date, Night { entry, replaced: night.entries() })
+}
+
+fn check_may_record(db: State, staff: Staff, staff_id: Str, date: Date) {
+  if not db.may_record(staff, staff_id, date) {
+    fail calls.forbidden(wording.own_night(db.is_recorded(date)))
+  }
 }
 
 fn current_terms(db: State) -> Terms {

@@ -275,3 +275,24 @@ test "an administrator can't record their own night either" {
     expect shares_on(office, 1) == ["Admin 20.00"]
   })
 }
+
+test "of a harbormaster's notice and their recording of that night, sent at once, one is saved" {
+  play(() => {
+    simulate(only: [], () => {
+      (office, (hal, _)) = (open_office(), invited("Hal", :staff))
+      give_berth(office, "Hal", "H1")
+      wait_until(1, 17)
+      replies = tasks.map_index(2, i => match i {
+        0 => hal.post_call(Server.notices.hand_in(march(1), march(1), ""))
+        else => hal.post_call(Server.nights.record(march(1), 7))
+      })
+
+      night = office.send(Server.nights.sheet(march(1)))
+      if night.tally is none {
+        expect replies[1].contains("another harbormaster has to") and night.away.size == 1
+      } else {
+        expect replies[0].contains("March 1 is closed") and night.away.is_empty()
+      }
+    })
+  })
+}

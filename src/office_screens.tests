@@ -4,14 +4,15 @@ import test_tabs { css }
 import server/scenarios { becomes_true, move_clock, wait }
 import ../share/rebate { Terms }
 import ./account { joined, signed_in }
-import ./berths { move_berth, owner }
+import ./berths { give_berth, move_berth, owner }
 import ./credits { busy_week, Cast }
 import ./decisions { accept_all }
 import ./harbor { march, open_office, set_terms, usual_terms, wait_until }
 import ./main { play }
-import ./nights { shares_on }
-import ./notices { away }
+import ./nights { record_visitors, shares_on }
+import ./notices { away, days_away }
 import ./owner_screens { drawn_boats }
+import ./people { invited }
 
 with scenarios, test_tabs
 
@@ -123,6 +124,53 @@ test "a slip in the count is explained, and a boat that's in is struck from the 
 
     desk.visit("/logbook/2027-03-02")
     expect desk.texts(css(".away a")) == ["Ann"] and not desk.is_visible("Record the night")
+  })
+}
+
+test "a harbormaster who is away is told that the night is for someone else to record or correct" {
+  play(() => {
+    (office, (hal, _)) = (open_office(), invited("Hal", :staff))
+    give_berth(office, "Hal", "H1")
+    _ = (away(hal, 1, 1), away(owner(office, "Ann", "A1"), 1, 1))
+    accept_all(office)
+    wait_until(1, 17)
+    desk = hal.open_tab("/")
+    expect desk.has_text(css(".own-night"), "another harbormaster has to record it or strike")
+    expect desk.has_text(css(".own-night"), "Or you can withdraw your own night.")
+    expect desk.is_visible("Hal's boat is in") and not desk.is_visible("Ann's boat is in")
+    expect not desk.is_visible("Record the night")
+
+    record_visitors(office, 1, 7)
+    expect becomes_true(15s, () => desk.is_visible("Recorded"))
+    expect desk.texts(css(".own-night"))
+      == ["You share in this night, so another harbormaster has to correct it."]
+    expect not desk.is_visible("Correct")
+  })
+}
+
+test "a harbormaster who withdraws their waiting night can then strike another owner, and record it" {
+  play(() => {
+    (office, (hal, _)) = (open_office(), invited("Hal", :staff))
+    give_berth(office, "Hal", "H1")
+    ann = owner(office, "Ann", "A1")
+    anns = away(ann, 1, 1)
+    accept_all(office)
+    _ = away(hal, 1, 1)
+    wait_until(1, 17)
+    expect hal.send(Server.decisions.strike(anns, march(1))) fails e and e.kind is :forbidden
+
+    desk = hal.open_tab("/")
+    expect not desk.is_visible("Ann's boat is in")
+    desk.click("Go to your notices")
+    desk.click("Withdraw from Mar 1")
+    desk.click("Tick all")
+    desk.click("Withdraw 1 night")
+    desk.click("Desk")
+    desk.click("Ann's boat is in")
+    desk.click("Strike this night")
+    desk.type("Visiting boats", "7")
+    desk.click("Record the night")
+    expect desk.is_visible("Recorded") and days_away(ann) == [[]]
   })
 }
 

@@ -31,7 +31,9 @@ pub view Corrections(sheet: Sheet, harbor: Harbor) {
         </p>
       }
     </div>
-    <button class="end" on.click={@is_correcting = true}>"Correct"</button>
+    if sheet.may_record {
+      <button class="end" on.click={@is_correcting = true}>"Correct"</button>
+    }
   </div>
   if @is_correcting {
     <dialog.Dialog aria-label="Correct this night" on.close={@is_correcting = false}>

@@ -5,6 +5,7 @@ import widgets/dialog
 import widgets/toasts
 import ../../share/evening { evening_hour }
 import ../../share/rebate { Boats, Money, Tally }
+import ../../share/wording
 import ../../src/decisions
 import ../../src/harbor { Harbor }
 import ../../src/nights { Away, Daytime, Sheet }
@@ -37,10 +38,18 @@ pub view NightSheet(title: Str, sheet: Sheet, harbor: Harbor) {
         <p class="muted">"You can record this night's visitors once it has come."</p>
       } else if sheet.daytime is some(daytime) {
         <UntilEvening date={sheet.date} daytime={daytime}/>
-      } else {
+      } else if sheet.may_record {
         <RecordForm sheet={sheet} visitors={edit @visitors}/>
       }
       if @has_count { <RebateSum tally={tally} currency={harbor.currency}/> }
+    }
+    if not sheet.may_record {
+      <p class="alert own-night">
+        <span>
+          {wording.own_night(sheet.tally is not none)}
+          if sheet.tally is none { " " <a href="/nights">"Go to your notices"</a> }
+        </span>
+      </p>
     }
     <h3>"Away, in the order that their notices came"</h3>
     if sheet.away.is_empty() { <p class="muted">"Nobody has handed in this night."</p> }
@@ -143,7 +152,7 @@ view AwayRow(away: Away, share: Money?, sheet: Sheet, harbor: Harbor) {
     }
     if not away.is_accepted {
       <span class="badge warning">"Waiting"</span>
-    } else if sheet.tally is none {
+    } else if sheet.tally is none and away.may_strike {
       <button class="small" aria-label="{away.owner}'s boat is in" on.click={strike()}>
         "Boat is in"
       </button>
