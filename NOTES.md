@@ -52,7 +52,7 @@ The rest:
 - An owner can hand in at most 2,000 notices in any 365 days, counting those that were withdrawn or returned.
 - A night that's withdrawn, returned or struck can be handed in again until it has passed, and goes to the back of the queue.
 - Returning a notice takes a reason, which the owner sees. The owner is mailed when a notice is accepted or returned.
-- If a boat is in its berth after all, the harbormaster can strike that night from an accepted notice, until the night is recorded.
+- If a boat is in its berth after all, the harbormaster can strike that night from an accepted notice, until the night is recorded. The owner sees who struck it, by their present name, and when. A strike that was saved before those were kept shows neither.
 - On a night of their own, a harbormaster is told that another has to record or correct it, or that they can withdraw theirs if it's unrecorded. They can still strike themselves, answer other owners' notices, release berths and change the terms.
 - When an owner moves to another berth, their open nights from tonight on move with them. When their berth is released, those nights are withdrawn, and they keep what they've earned.
 - If a new time zone takes the harbor's date back, a night that had passed stays with the berth that it was for. That berth's next owner can't hand the night in, or be moved there while they have it.

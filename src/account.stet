@@ -4,11 +4,18 @@ import server/backend { Password, Session, User }
 import ../share/joining { anyone_may_join }
 import ./account_mail
 import ./roles { Role }
-import ./state { database, State }
+import ./state { database, Signature, State }
 
 pub type UserName = state.UserName
 
 pub fn name_of(db: State, user_id: Str) -> Text { db.names.get(user_id) else "" }
+
+// Who did something, by their present name, and when.
+pub data Signed { by: Text, at: Moment }
+
+pub fn signed(db: State, signature: Signature?) -> Signed? {
+  signature.map(it => Signed { by: name_of(db, it.by), at: it.at })
+}
 
 export query my_name(user: User, db: State) -> UserName {
   db.names.get(user.id) else panic("every account is given a name")

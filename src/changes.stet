@@ -57,13 +57,13 @@ pub fn State.decide(edit self, opened: OpenedNotice, decision: Decision) {
   @settle_nights(opened.id, decision.verdict)
 }
 
-pub fn State.strike(edit self, opened: OpenedNotice, night: Date) {
+pub fn State.strike(edit self, opened: OpenedNotice, night: Date, signature: Signature) {
   claim if (old self).is_valid() and (old self).is_current(opened) { @is_valid() }
   claim is_refused(night.day_number(), @notices.row(opened.id))
 
   proof time.epoch_day_round_trip(night)
   @remove_absence(night, opened.id)
-  notice = Notice { ..opened.notice, struck: opened.notice.struck + [night] }
+  notice = Notice { ..opened.notice, struck: opened.notice.struck + [Strike { night, signature }] }
   proof other_nights_still_fit(opened.owner_id, opened.notice, night, notice)
   @notices.put(opened.id, Private(opened.owner_id, notice))
 }

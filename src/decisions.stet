@@ -6,7 +6,7 @@ import ../share/wording
 import ./account
 import ./answer_mail
 import ./notices { Notice }
-import ./state { Decision, OpenedNotice, Reason, State, Verdict }
+import ./state { Decision, OpenedNotice, Reason, Signature, State, Verdict }
 
 // `berths` has those that its nights are for, which is more than one if the owner moved partway.
 pub data WaitingNotice { notice: Notice, owner: Text, berths: List<Text>, may_accept: Bool }
@@ -58,7 +58,7 @@ export mutation strike(staff: Staff, edit db: State, edit tx: Tx, notice_id: Tex
 
   if opened.notice.decision is none { fail calls.invalid("First accept or return the notice.") }
 
-  db.strike(opened, night)
+  db.strike(opened, night, Signature { by: tx.user_id, at: tx.now })
 }
 
 // Returns the notice if it's still waiting, and is as the harbormaster saw it.

@@ -105,7 +105,8 @@ test "a boat that's found in its berth loses that night, and keeps the others" {
     expect bo.send(striking) fails e and e.kind is :forbidden
     office.send(striking)
     expect office.send(striking) fails e and e.message == "That night is no longer on the notice."
-    expect days_away(ann) == [[2]] and ann.send(Server.notices.mine())[0].struck == [march(1)]
+    expect days_away(ann) == [[2]]
+    expect ann.send(Server.notices.mine())[0].struck.map(it => it.night) == [march(1)]
 
     wait_until(1, 17)
     record_visitors(office, 1, 7)

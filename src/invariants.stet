@@ -36,11 +36,11 @@ pub proof fn new_state_is_valid() { claim State {}.is_valid() }
 // as long as the notice is, is accepted along with it, and can't be on one that was returned.
 fn fits(night: DayNumber, absence: Absence, row: Private<Notice>?) -> Bool {
   stored = row else return false
-  Notice { request, decision, struck } =
-    stored.read(private_rows.read_as(stored.owner)) else return false
+  notice = stored.read(private_rows.read_as(stored.owner)) else return false
+  Notice { request, decision, .. } = notice
   absence.owner_id == stored.owner
     and request.first.day_number() <= night <= request.last.day_number()
-    and not struck.has(Date.from_day_number(night))
+    and not notice.has_struck(Date.from_day_number(night))
     and match decision?.verdict {
       none => not absence.is_accepted
       some(:accepted) => absence.is_accepted
@@ -107,7 +107,10 @@ proof fn accepted_nights_fit(owner_id: Text, notice: Notice, decision: Decision)
 
 proof fn other_nights_still_fit(owner_id: Text, notice: Notice, struck: Date, shorter: Notice) {
   require shorter.request == notice.request and shorter.decision == notice.decision
-  require shorter.struck == notice.struck + [struck]
+  require every date: Date {
+    shorter.has_struck(date) == (notice.has_struck(date) or date == struck)
+  }
+
   claim every night: DayNumber {
     every absence: Absence {
       if night != struck.day_number() and agrees(night, absence, Private(owner_id, notice)) {

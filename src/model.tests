@@ -3,6 +3,7 @@
 // end of each day agree on every notice, every night and every line of every credit.
 import calls { Edit, Seen }
 import random
+import time
 import server/scenarios { TestClient, kill, start, wait }
 import ../share/rebate { Boats, Fee, Money, Percent, Terms }
 import ./account { joined }
@@ -25,13 +26,16 @@ type Answer = waiting | accepted | returned
 data Rates { capacity: Int, fee: Int, percent: Int }
 data Count { visitors: Int, rates: Rates }
 
+// Who did something, and in which hour of March by UTC.
+data Stamp { by: Text, hour: Int }
+
 // `days` has the berth that's empty on each day.
 data Slip {
   id: Text,
   owner: Int,
   days: Map<Int, Text>,
   answer: Answer = :waiting,
-  struck: List<Int> = [],
+  struck: List<(Int, Stamp)> = [],
 }
 
 // `slips` are in the order that they came. A day's last count is the one that holds.
@@ -48,6 +52,13 @@ data Ledger {
 fn Ledger.turn_clock(edit self, hours: Int) {
   @today += (@hour + hours).floor_div(24)
   @hour = (@hour + hours).floor_mod(24)
+}
+
+fn Ledger.stamp(self, by_hal: Bool) -> Stamp {
+  Stamp {
+    by: if by_hal { "Hal" } else { "Admin" },
+    hour: @today * 24 + @hour + if @is_behind { 10 } else { 0 },
+  }
 }
 
 fn Ledger.slips_on(self, day: Int) -> List<Slip> { @slips.filter(slip => slip.days.has(day)) }
@@ -178,7 +189,7 @@ fn World.strike(edit self, index: Int, day: Int, by_hal: Bool) {
   is_allowed = slip.answer is :accepted and slip.days.has(day) and not @ledger.counts.has(day)
   if not tried(is_allowed, () => @staff(by_hal).send(call)) { return }
   @ledger.slips[index].days.retain((other, _) => other != day)
-  @ledger.slips[index].struck.push(day)
+  @ledger.slips[index].struck.push((day, @ledger.stamp(by_hal)))
   @worked.add("strike")
 }
 
@@ -345,6 +356,13 @@ fn count_of(visitors: Int, terms: Terms) -> Count {
   Count { visitors, rates: Rates { capacity, fee: fee.units, percent: owners_percent } }
 }
 
+fn stamp_of(signed: account.Signed?) -> Stamp? {
+  signed.map(it => Stamp {
+    by: it.by,
+    hour: time.date(it.at).day * 24 + time.time_of_day(it.at).hour,
+  })
+}
+
 fn standing_of(slip: Slip) -> notices.Standing {
   match slip.answer {
     :returned => :returned
@@ -362,7 +380,8 @@ fn World.compare_notices(self, owner: Int, earned: [Earned]) {
     notice = shown.first_where(it => it.id == slip.id) else panic("an owner sees all of theirs")
     expect notice.standing == standing_of(slip)
     expect notice.nights == slip.days.keys().sorted().map(march)
-    expect notice.struck == slip.struck.sorted().map(march)
+    expect notice.struck.map(it => (it.night, stamp_of(it.signed)))
+      == slip.struck.sorted_by(it => it.0).map(((day, stamp)) => (march(day), some(copy stamp)))
     expect notice.shares.map(it => (it.date, it.amount.units))
       == earned.filter(it => it.slip.id == slip.id).map(it => (march(it.day), it.cents))
   }

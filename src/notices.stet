@@ -5,12 +5,17 @@ import server/backend { Tx, User }
 import ../share/horizon { max_days_ahead }
 import ../share/rebate { Money }
 import ../share/wording
+import ./account
+import ./account { Signed }
 import ./berths { Berth }
 import ./state { max_yearly_notices, Remark, Request, State }
 
 pub type Standing = waiting | accepted | returned | withdrawn
 
 pub data Share { date: Date, amount: Money }
+
+// `signed` is none if it isn't known who struck the night.
+pub data Strike { night: Date, signed: Signed? }
 
 // `nights` has those from `first` to `last` that are still on the notice, and `shares` has
 // one for each of those that is recorded.
@@ -24,12 +29,15 @@ pub data Notice {
   reason: Text,  // why it was returned, if it was
   nights: List<Date>,
   shares: List<Share>,
-  struck: List<Date>,
+  struck: List<Strike>,
 }
 
 pub fn shown(db: State, opened: state.OpenedNotice) -> Notice {
   Request { first, last, remark, handed_in_at } = opened.notice.request
-  (nights, struck) = (db.nights_of(opened), opened.notice.struck.sorted())
+  nights = db.nights_of(opened)
+  struck = opened.notice.struck
+    .sorted_by(it => it.night)
+    .map(it => Strike { night: it.night, signed: account.signed(db, it.signature) })
   (standing, reason): (Standing, Text) = match opened.notice.decision?.verdict {
     some(:returned(why)) => (:returned, why)
     _ if nights.is_empty() and struck.is_empty() => (:withdrawn, "")

@@ -168,6 +168,7 @@ test "a harbormaster who withdraws their waiting night can then strike another o
     desk.click("Desk")
     desk.click("Ann's boat is in")
     desk.click("Strike this night")
+    expect ann.open_tab("/").is_visible("Hal struck Mar 1 on Mar 1, 2027, 5:00 PM")
     desk.type("Visiting boats", "7")
     desk.click("Record the night")
     expect desk.is_visible("Recorded") and days_away(ann) == [[]]

@@ -102,6 +102,7 @@ test "an owner reads each notice's answer, and what it has earned" {
       "4 nights",
       "Withdrawn: Mar 6",
       "The harbormaster found your berth in use: Mar 4",
+      "Admin struck Mar 4 on Mar 5, 2027, 9:00 AM",
       "$26.67",
     ]
 

@@ -39,6 +39,12 @@ pub State is saved_state.Stored {
       tx.keeps_rule("a harbormaster decides a notice, once", decided_once(before, after, author))
     proved require kept_decisions
 
+    kept_strikes = tx.keeps_rule(
+      "a harbormaster signs each strike, and none is lost",
+      strikes_stay(before, after, author),
+    )
+    proved require kept_strikes
+
     is_fairly_accepted = accepted_by_another(before, after, author)
     tx.guard_rule("a harbormaster accepts nights, but not their own", is_fairly_accepted)
 
@@ -120,6 +126,10 @@ pub State is saved_state.Stored {
 // Who is making the change, and when.
 data Author { id: Text, is_staff: Bool, now: Moment }
 
+fn Author.has_signed(self, signature: Signature?) -> Bool {
+  signature?.by == @id and signature?.at == @now
+}
+
 // ## Notices
 
 fn contents(stored: Private<Notice>) -> Notice {
@@ -164,6 +174,18 @@ fn decided_once(before: State, after: State, author: Author) -> Bool {
 
 fn decision_on(row: Private<Notice>?) -> Decision? { contents(try row).decision }
 
+fn strikes_stay(before: State, after: State, author: Author) -> Bool {
+  after.notices.all_changes(before.notices, (_, old_row, new_row) => {
+    (earlier, strikes) = (strikes_on(old_row), strikes_on(new_row))
+    earlier.all(it => strikes.has(it))
+      and strikes.all(
+        it => earlier.has(it) or (author.is_staff and author.has_signed(it.signature))
+      )
+  })
+}
+
+fn strikes_on(row: Private<Notice>?) -> List<Strike> { contents(row else return []).struck }
+
 // ## Absences
 
 fn accepted_by_another(before: State, after: State, author: Author) -> Bool {
@@ -198,7 +220,7 @@ fn none_lost(before: State, after: State, author: Author) -> Bool {
 fn is_refused(night: DayNumber, row: Private<Notice>?) -> Bool {
   stored = row else return false
   notice = stored.read(private_rows.read_as(stored.owner)) else return false
-  notice.decision?.verdict is some(:returned(_)) or notice.struck.has(Date.from_day_number(night))
+  notice.decision?.verdict is some(:returned(_)) or notice.has_struck(Date.from_day_number(night))
 }
 
 fn only_own_berth(before: State, after: State) -> Bool {
@@ -265,14 +287,12 @@ fn entered_by_another(before: State, after: State, author: Author) -> Bool {
 
 fn struck_by_another(before: State, after: State, author: Author) -> Bool {
   after.notices.all_changes(before.notices, (_, old_row, new_row) => {
-    earlier = struck_from(old_row)
-    new_row?.owner == author.id or struck_from(new_row).all(night => {
-      earlier.has(night) or not shares_in(before, night.day_number(), author)
+    earlier = strikes_on(old_row)
+    new_row?.owner == author.id or strikes_on(new_row).all(it => {
+      earlier.has(it) or not shares_in(before, it.night.day_number(), author)
     })
   })
 }
-
-fn struck_from(row: Private<Notice>?) -> List<Date> { contents(row else return []).struck }
 
 // A night that's still waiting counts too.
 fn shares_in(db: State, night: DayNumber, author: Author) -> Bool {

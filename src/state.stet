@@ -56,9 +56,22 @@ pub type Reason = Text
 pub type Verdict = accepted | returned(Reason)
 pub data Decision { verdict: Verdict, by: Text, at: Moment }
 
+// Who did something, by their id, and when.
+pub data Signature { by: Text, at: Moment }
+
+// `signature` is none for a strike that was saved before they were signed.
+pub data Strike { night: Date, signature: Signature? }
+
+pub Strike is store.Row {
+  version = 2
+  fn upgrade(take night: Date) -> Strike { Strike { night, signature: none } }
+}
+
 // `decision` is none while the notice is waiting. `struck` has the nights that the harbormaster
 // has taken off it since, because the berth wasn't empty after all.
-pub data Notice { request: Request, decision: Decision? = none, struck: List<Date> = [] }
+pub data Notice { request: Request, decision: Decision? = none, struck: List<Strike> = [] }
+
+pub fn Notice.has_struck(self, night: Date) -> Bool { @struck.any(it => it.night == night) }
 
 // A notice is never deleted, so without a limit one owner could fill the server. Someone who hands
 // in every night by itself, a year ahead, needs 731 in their first year and half that after.

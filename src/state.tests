@@ -328,9 +328,28 @@ test "a night lies within its notice's dates" {
   }
 }
 
-fn mark_struck(edit db: State, id: Str, night: Int) {
+fn by_hal() -> Signature { Signature { by: "hal", at: now() } }
+
+fn mark_struck(edit db: State, id: Str, night: Int, signature: Signature? = by_hal()) {
   stored = db.notices.get(id) else panic("the sample has that notice")
-  db.notices.put(id, Private(stored.owner, Notice { ..contents(stored), struck: [march(night)] }))
+  struck: List<Strike> = [Strike { night: march(night), signature }]
+  db.notices.put(id, Private(stored.owner, Notice { ..contents(stored), struck }))
+}
+
+test "a harbormaster signs each strike, and none is lost" {
+  rule = "a harbormaster signs each strike, and none is lost"
+  expect broken_rule("hal", db => mark_struck(edit db, "0", 2)) == ""
+  for forged in [
+    none,
+    some(Signature { ..by_hal(), by: "ida" }),
+    some(Signature { ..by_hal(), at: now() - 1s }),
+  ] {
+    expect broken_rule("hal", db => mark_struck(edit db, "0", 2, forged)) == rule
+  }
+
+  var before = sample_state()
+  mark_struck(edit before, "0", 2, Signature { by: "ida", at: now() - 1h })
+  expect broken_rule_in(before, "hal", db => mark_struck(edit db, "0", each(2, 4))) == rule
 }
 
 test "a night that's struck is no longer on its notice" {

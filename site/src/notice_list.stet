@@ -1,4 +1,5 @@
 // An owner's notices, and the dialog in which they withdraw nights.
+import locale
 import time { Date }
 import widgets/dialog
 import widgets/toasts
@@ -42,8 +43,9 @@ fn open_nights(notice: Notice) -> List<Date> {
 
 fn withdrawn_nights(notice: Notice) -> List<Date> {
   if notice.standing is :returned | :withdrawn { return [] }
-  notice.first.through(notice.last)
-    .filter(it => not notice.nights.has(it) and not notice.struck.has(it))
+  notice.first.through(notice.last).filter(
+    night => not notice.nights.has(night) and not notice.struck.any(it => it.night == night)
+  )
 }
 
 table badge_for(standing: Standing) -> (Str, Literal) {
@@ -87,7 +89,14 @@ pub view NoticeFacts(notice: Notice, today: Date) {
     <small>"Withdrawn: {formats.runs(@withdrawn, today)}"</small>
   }
   if not notice.struck.is_empty() {
-    <small>"The harbormaster found your berth in use: {formats.runs(notice.struck, today)}"</small>
+    nights = notice.struck.map(it => it.night)
+    <small>"The harbormaster found your berth in use: {formats.runs(nights, today)}"</small>
+  }
+  for strike in notice.struck key strike.night {
+    signed = strike.signed else continue
+    <small>
+      "{signed.by} struck {formats.short_day(strike.night)} on {locale.date_time(signed.at)}"
+    </small>
   }
   if notice.standing is :returned { <small>"The harbormaster says: {notice.reason}"</small> }
 }

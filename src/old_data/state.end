@@ -1,0 +1,2 @@
+
+3424955503 13455 9 3 10226
