@@ -25,6 +25,7 @@ The rest:
 - Anyone may join, but can't hand in nights until a harbormaster gives them a berth. Until then, all that they learn of the harbor is its name, its terms and whether tonight is recorded.
 - An owner sees their own notices, nights and credit. For a night that they were away, they also see how many visitors stayed and how many berths were vacated. They never see who else is away, or anyone else's credit.
 - A harbormaster sees everyone's notices and credits. Only a harbormaster can give out berths, change the harbor's settings, accept or return a notice, and record visitors.
+- Settings lists every change of terms, newest first, with who made it and when. Only harbormasters see that list, and nothing on it is rewritten or removed.
 - A harbormaster may keep a berth. But while a night is on one of their own notices, waiting or accepted, they can't record it, correct it or strike anyone else from it. That goes for administrators too.
 - An administrator is a harbormaster who can also give out roles.
 
@@ -58,5 +59,6 @@ The rest:
 - If a new time zone takes the harbor's date back, a night that had passed stays with the berth that it was for. That berth's next owner can't hand the night in, or be moved there while they have it.
 - "a1" and "A1" are the same berth.
 - A correction keeps the night's own terms, unless the harbormaster asks for today's. It's refused if the night or today's terms have changed since they were shown. Owners can see that a night was corrected.
+- The terms are the guest dock's capacity, the fee and the owners' percentage. A save that leaves those three as they are isn't a change of terms. In data that was saved before changes were listed, the terms that it had count as the first, with no author or time.
 - A night has at most 999 visitors, and a fee is at most 10,000.
 - Everyone can change their own name.

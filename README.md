@@ -31,7 +31,7 @@ For every mutation, including any that's added later (src/rules.stet):
 - A first entry has the terms that are in force, and a correction has those or the night's own.
 - Only an owner adds nights for their berth, with a new notice, and never for a night that has passed. No other owner can withdraw them, and a harbormaster can only take one off if it's struck, its notice is returned or its owner is left with no berth before it has passed.
 - A notice isn't reworded, backdated or deleted. It's decided once, by a harbormaster. Nights are only accepted by a harbormaster who isn't their owner.
-- Only a harbormaster changes the settings or gives out berths.
+- Only a harbormaster changes the settings or gives out berths. Each change of terms is kept, in order, with its harbormaster's name and the true time.
 
 Of the saved rows, at a start and after every change (src/invariants.stet):
 - Each night that an owner is away belongs to a notice of theirs, lies within its dates and hasn't been struck from it.

@@ -15,6 +15,15 @@ pub fn State.holder_of(self, _staff: Staff, berth_name: Str) -> Text? {
   @berths.find(it => it.name, unicode.name_key(berth_name))?.0
 }
 
+// ## Terms
+
+// All the terms that the harbor has had, oldest first, each with who saved it.
+pub fn State.signed_terms(self, _staff: Staff) -> List<(Terms, Signature?)> {
+  settings = @settings else return []
+  [(settings.first_terms, settings.first_signature)]
+    + @terms_changes.all().values().map(it => (it.terms, some(it.signature)))
+}
+
 // ## Notices
 
 // A notice that the user has been allowed to read. Only this module can make one.

@@ -3,10 +3,12 @@ import calls { Edit }
 import text_search
 import time { Date }
 import tzdata
-import server/backend { Now, Staff, User }
+import server/backend { Now, Staff, Tx, User }
 import ../share/currency { Currency }
 import ../share/rebate { Terms }
-import ./state { HarborName, Settings, State }
+import ./account
+import ./account { Signed }
+import ./state { HarborName, Settings, Signature, State }
 
 // What every screen needs to know. `terms` is none until the harbormaster has set them, and `today`
 // is by the harbor's clock, wherever the reader has sailed to.
@@ -29,7 +31,8 @@ const suggestion = Details {
 }
 
 fn details(db: State) -> Details {
-  Settings { name, time_zone, currency, terms } = db.settings else return suggestion
+  Settings { name, time_zone, currency, .. } = db.settings else return suggestion
+  terms = db.current_terms() else panic("a harbor that's set up has terms")
   Details { name, time_zone, currency, terms }
 }
 
@@ -39,13 +42,23 @@ export query about(_user: User, db: State, now: Now) -> Harbor {
   Harbor {
     name,
     currency,
-    terms: db.settings?.terms,
+    terms: db.current_terms(),
     today,
     is_tonight_recorded: db.is_recorded(today),
   }
 }
 
 export query settings(_staff: Staff, db: State) -> Details { details(db) }
+
+// `signed` is none if it isn't known who saved them.
+pub data SavedTerms { terms: Terms, signed: Signed? }
+
+// Gives the newest first.
+export query terms_history(staff: Staff, db: State) -> List<SavedTerms> {
+  db.signed_terms(staff)
+    .reversed()
+    .map(((terms, signature)) => SavedTerms { terms, signed: account.signed(db, signature) })
+}
 
 export query time_zones(_staff: Staff, search: Text) -> List<Text> {
   var found = tzdata.names().filter(name => {
@@ -56,10 +69,29 @@ export query time_zones(_staff: Staff, search: Text) -> List<Text> {
   found
 }
 
-export mutation configure(_staff: Staff, edit db: State, change: Edit<Details>) -> Details {
+export mutation configure(
+  _staff: Staff,
+  edit db: State,
+  edit tx: Tx,
+  change: Edit<Details>,
+) -> Details {
   Details { name, time_zone, currency, terms } = change.over(details(db))
   zone_name = time_zone else ""
   if tzdata.load(zone_name) is none { fail calls.invalid("Choose the harbor's time zone.") }
-  db.settings = Settings { name, time_zone: zone_name, currency, terms }
+
+  signature = Signature { by: tx.user_id, at: tx.now }
+  db.settings = match db.settings {
+    some(saved) => Settings { ..saved, name, time_zone: zone_name, currency }
+    none => Settings {
+      name,
+      time_zone: zone_name,
+      currency,
+      first_terms: terms,
+      first_signature: signature,
+    }
+  }
+
+  // This comes last, so that it goes by the date in the new time zone.
+  if db.current_terms() != terms { db.change_terms(terms, signature) }
   details(db)
 }

@@ -1,8 +1,11 @@
 import clock { Clock }
-import test_tabs { css, open_blank_tab }
+import tasks
+import test_tabs { BrowserTab, css, open_blank_tab }
 import server/scenarios { TestClient, wait }
+import ../share/rebate { Fee }
 import ./account { joined, sign_in_by_form, signed_in }
 import ./main { play }
+import ./people { invited }
 
 with scenarios
 
@@ -97,5 +100,58 @@ test "the suggested terms can be saved as they are, with the device's time zone"
     expect office.send(Server.harbor.settings())
       == Details { ..suggestion, time_zone: "Europe/Oslo" }
     expect office.send(Server.harbor.about()).terms == suggestion.terms
+  })
+}
+
+pub fn set_fee(office: TestClient, fee: Fee) { set_terms(office, Terms { ..usual_terms, fee }) }
+
+pub fn listed_terms(tab: BrowserTab) -> List<Text> {
+  tab.texts(css("tbody td")).chunks(5).map(row => row.join(" | "))
+}
+
+test "the settings list each change of terms, newest first, for harbormasters alone"
+    with test_tabs {
+  play(() => {
+    office = signed_in("admin")
+    tab = office.open_tab("/settings")
+    expect not tab.is_visible("Changes of terms")
+    tab.click("Save settings")
+    tab.close()
+    (hal, ann) = (invited("Hal", :staff).0, joined("Ann"))
+    wait_until(2, 10)
+    set_fee(office, 60.00)
+    wait_until(2, 20)
+    set_fee(hal, 50.00)
+    wait_until(4, 9)
+    set_fee(office, 80.00)
+
+    // This leaves the terms as they are.
+    set_terms(hal, Terms { ..usual_terms, fee: 80.00 }, time_zone: "Europe/Oslo")
+    expect listed_terms(hal.open_tab("/settings")) == [
+      "Mar 4, 2027, 9:00 AM | Admin | 6 | $80.00 | 50%",
+      "Mar 2, 2027, 8:00 PM | Hal | 6 | $50.00 | 50%",
+      "Mar 2, 2027, 10:00 AM | Admin | 6 | $60.00 | 50%",
+      "Mar 1, 2027, 9:00 AM | Admin | 6 | $40.00 | 50%",
+    ]
+    expect ann.send(Server.harbor.terms_history()) fails e and e.kind is :forbidden
+  })
+}
+
+test "when two harbormasters change the terms at once, the one that's saved is listed" {
+  play(() => {
+    simulate(only: [], () => {
+      staff = [open_office(), invited("Hal", :staff).0]
+      seen = staff[0].send(Server.harbor.settings())
+      fees: [Fee] = [50.00, 60.00]
+      replies = tasks.map_index(2, i => {
+        changed = Details { ..seen, terms: Terms { ..usual_terms, fee: fees[i] } }
+        staff[i].post_call(Server.harbor.configure(Edit.of(seen, changed)))
+      })
+
+      expect replies.count(it => it.status() == 200) == 1
+      listed = staff[0].send(Server.harbor.terms_history())
+      expect listed.map(it => "{it.signed?.by else ""} {it.terms.fee}")
+        == [if replies[0].status() == 200 { "Admin 50.00" } else { "Hal 60.00" }, "Admin 40.00"]
+    })
   })
 }

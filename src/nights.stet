@@ -120,7 +120,7 @@ export mutation correct(
   seen.check_unchanged(Version {
     date,
     entry_count: night.entries().size,
-    current_terms: db.settings?.terms,
+    current_terms: db.current_terms(),
   })
 
   terms = if uses_current_terms { current_terms(db) } else { night.entry.terms }
@@ -136,6 +136,6 @@ fn check_may_record(db: State, staff: Staff, staff_id: Str, date: Date) {
 }
 
 fn current_terms(db: State) -> Terms {
-  db.settings?.terms
+  db.current_terms()
     else fail calls.invalid("First set the harbor's capacity and fee, in Settings.")
 }

@@ -10,7 +10,7 @@ pub State is saved_state.Stored {
 
   fn rules(before: State, after: State, edit tx: saved_state.Tx) {
     // A new table won't compile until it's listed here, so that it isn't left without a rule.
-    State { settings, names, berths, notices: _, absences: _, nights: _ } = after
+    State { settings, names, berths, notices: _, absences: _, nights: _, terms_changes: _ } = after
     author = Author { id: tx.user_id, is_staff: tx.role >= Role.staff.rank(), now: tx.now }
 
     own_name = names.all_changes(before.names, (member_id, _, _) => member_id == author.id)
@@ -20,6 +20,12 @@ pub State is saved_state.Stored {
     kept_settings =
       tx.keeps_rule("only a harbormaster changes the settings", same_settings or author.is_staff)
     proved require kept_settings
+
+    kept_history = tx.keeps_rule(
+      "a harbormaster signs each change of terms, and none is lost",
+      terms_stay(before, after, author),
+    )
+    proved require kept_history
 
     same_berths = berths.all_changes(before.berths, (_, _, _) => false)
     kept_berths =
@@ -128,6 +134,26 @@ data Author { id: Text, is_staff: Bool, now: Moment }
 
 fn Author.has_signed(self, signature: Signature?) -> Bool {
   signature?.by == @id and signature?.at == @now
+}
+
+// ## Settings
+
+fn terms_stay(before: State, after: State, author: Author) -> Bool {
+  keeps_first = match (before.settings, after.settings) {
+    (some(earlier), some(later)) =>
+      later.first_terms == earlier.first_terms and later.first_signature == earlier.first_signature
+    (some(_), none) => false
+    (none, some(first)) => author.has_signed(first.first_signature)
+    (none, none) => true
+  }
+
+  keeps_first
+    and after.terms_changes.all_changes(before.terms_changes, (number, old_row, new_row) => {
+      old_row is none
+        and number == before.terms_changes.size()
+        and author.is_staff
+        and author.has_signed(new_row?.signature)
+    })
 }
 
 // ## Notices
@@ -275,7 +301,7 @@ fn entries_stay(before: State, after: State, author: Author) -> Bool {
 fn entries_have_terms(before: State, after: State) -> Bool {
   after.nights.all_changes(before.nights, (_, old_row, new_row) => {
     night = new_row else return true
-    before.settings?.terms == night.entry.terms or old_row?.entry.terms == night.entry.terms
+    before.current_terms() == night.entry.terms or old_row?.entry.terms == night.entry.terms
   })
 }
 

@@ -1,10 +1,12 @@
 // What the server saves. rules.stet has the rules that every change has to follow, invariants.stet
-// how the saved rows have to agree, access.stet who may see what, and queue.stet who comes first.
+// how the saved rows have to agree, access.stet who may see what, queue.stet who comes first, and
+// terms.stet which terms apply.
 part access
 part changes
 part invariants
 part queue
 part rules
+part terms
 
 import calls
 import time { Date, DayNumber }
@@ -33,7 +35,23 @@ pub type BoatName = Text
 pub type HarborName = Text
   where not it.is_blank() and it.char_count() <= 40, "Name the harbor in up to 40 characters."
 
-pub data Settings { name: HarborName, time_zone: Text, currency: Currency, terms: Terms }
+// Who did something, by their id, and when.
+pub data Signature { by: Text, at: Moment }
+
+// The first terms never change, and each later change is a row of its own. They have no signature
+// in a harbor that was set up before changes were kept.
+pub data Settings {
+  name: HarborName,
+  time_zone: Text,
+  currency: Currency,
+  first_terms: Terms,
+  first_signature: Signature? = none,
+}
+
+pub Settings is store.Row { first_terms as "terms" }
+
+// `first_night` is the date on which it was saved, in the time zone that was saved with it.
+pub data TermsChange { terms: Terms, first_night: DayNumber, signature: Signature }
 
 pub data Berth { name: BerthName, boat: BoatName }
 
@@ -55,9 +73,6 @@ pub type Reason = Text
 
 pub type Verdict = accepted | returned(Reason)
 pub data Decision { verdict: Verdict, by: Text, at: Moment }
-
-// Who did something, by their id, and when.
-pub data Signature { by: Text, at: Moment }
 
 // `signature` is none for a strike that was saved before they were signed.
 pub data Strike { night: Date, signature: Signature? }
@@ -133,6 +148,9 @@ pub type State {
   notices: store.Table<Text, Private<Notice>, store.InMemory, NoticeIndexes> = store.Table(),
   absences: store.Table<AbsenceKey, Absence, store.InMemory, AbsenceIndexes> = store.Table(),
   nights: store.Table<DayNumber, Night> = store.Table(),
+
+  // These are numbered from 0 as they're saved, since the clock and the date can both go back.
+  terms_changes: store.Table<Int, TermsChange> = store.Table(),
 }
 
 pub State is store.Tables

@@ -4,7 +4,14 @@ import ./harbor { march }
 
 const terms = Terms { capacity: 6, fee: 40.00, owners_percent: 50 }
 const earlier_terms = Terms { ..terms, fee: 30.00 }
-const gull_cove = Settings { name: "Gull Cove", time_zone: "UTC", currency: :usd, terms }
+
+const gull_cove = Settings {
+  name: "Gull Cove",
+  time_zone: "UTC",
+  currency: :usd,
+  first_terms: terms,
+}
+
 const petrel = Berth { name: "A1", boat: "Petrel" }
 
 fn day(of_march: Int) -> DayNumber { march(of_march).day_number() }
@@ -36,6 +43,8 @@ fn notice_by(owner_id: Str, handed_in_at: Moment = now()) -> Private<Notice> {
 }
 
 fn entry_by(by: Str, visitors: Boats) -> Entry { Entry { visitors, terms, by, at: now() } }
+
+fn by_hal() -> Signature { Signature { by: "hal", at: now() } }
 
 fn absence_of(owner_id: Str) -> Absence { Absence { owner_id, berth: "A1" } }
 
@@ -75,9 +84,43 @@ test "only a harbormaster gives out berths" {
 }
 
 test "only a harbormaster changes the settings" {
-  settings = Settings { ..gull_cove, terms: earlier_terms }
+  settings = Settings { ..gull_cove, name: "Tern Bay" }
   expect broken_rule("hal", db => db.settings = settings) == ""
   expect broken_rule("ann", db => db.settings = settings).contains("changes the settings")
+}
+
+const history_rule = "a harbormaster signs each change of terms, and none is lost"
+
+fn new_terms(signature: Signature = by_hal()) -> TermsChange {
+  TermsChange { terms: earlier_terms, first_night: day(3), signature }
+}
+
+test "a harbormaster signs each change of terms" {
+  expect broken_rule("hal", db => db.terms_changes.put(0, new_terms())) == ""
+  for signature in [Signature { ..by_hal(), by: "ann" }, Signature { ..by_hal(), at: now() - 1s }] {
+    expect broken_rule(each("ann", "hal"), db => db.terms_changes.put(0, new_terms(signature)))
+      == history_rule
+  }
+
+  signed = Settings { ..gull_cove, first_signature: by_hal() }
+  expect broken_rule_in(State {}, "hal", db => db.settings = signed) == ""
+  expect broken_rule_in(State {}, "hal", db => db.settings = gull_cove) == history_rule
+}
+
+test "no terms are rewritten, removed or put out of order" {
+  var before = sample_state()
+  before.terms_changes.insert(0, new_terms(Signature { by: "ida", at: now() - 1h }))
+  expect broken_rule_in(before, "hal", db => db.terms_changes.put(1, new_terms())) == ""
+  expect broken_rule_in(before, "hal", db => db.terms_changes.put(each(-1, 0, 2), new_terms()))
+    == history_rule
+  expect broken_rule_in(before, "hal", db => db.terms_changes.remove(0)) == history_rule
+  for settings in [
+    none,
+    some(Settings { ..gull_cove, first_terms: earlier_terms }),
+    some(Settings { ..gull_cove, first_signature: by_hal() }),
+  ] {
+    expect broken_rule("hal", db => db.settings = settings) == history_rule
+  }
 }
 
 test "a notice isn't forged, backdated, changed or deleted" {
@@ -327,8 +370,6 @@ test "a night lies within its notice's dates" {
     }) == rule
   }
 }
-
-fn by_hal() -> Signature { Signature { by: "hal", at: now() } }
 
 fn mark_struck(edit db: State, id: Str, night: Int, signature: Signature? = by_hal()) {
   stored = db.notices.get(id) else panic("the sample has that notice")

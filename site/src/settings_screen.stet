@@ -1,16 +1,20 @@
 // The harbor's name, its clock, and the terms on which rebates are paid.
 import editing { Draft }
+import fields
 import locale
+import extra/data_table
 import widgets/combobox
 import widgets/toasts
 import ../../share/currency { Currency }
-import ../../share/rebate { Terms }
-import ../../src/harbor { Details }
+import ../../share/rebate { Money, Terms }
+import ../../src/harbor { Details, SavedTerms }
+import ./formats
 import ./layout { Field, Shell }
 
 view SettingsScreen() at "/settings" in Shell {
   live saved = await Server.harbor.settings()
   live about = await Server.harbor.about()
+  live history = await Server.harbor.terms_history()
 
   // Whoever sets a harbor up is probably sitting in it.
   var draft = Draft.of(@saved).preset((edit new) => {
@@ -38,6 +42,9 @@ view SettingsScreen() at "/settings" in Shell {
     </div>
     <footer><button class="primary">"Save settings"</button></footer>
   </form>
+  if not @history.is_empty() {
+    <TermsHistory history={@history} currency={@about.currency}/>
+  }
 }
 
 view HarborFields(edit details: Draft<Details>) {
@@ -99,4 +106,52 @@ view TermsFields(edit terms: Draft<Terms>, currency: Currency) {
       </output>
     }
   </div>
+}
+
+// `number` counts from the harbor's first terms.
+data TermsRow { number: Int, at: Moment?, by: Text?, capacity: Int, fee: Money, percent: Int }
+
+TermsRow is fields.Fields
+
+view TermsHistory(history: List<SavedTerms>, currency: Currency) {
+  live rows = List.filled_by(history.size, i => {
+    SavedTerms { terms, signed } = history[i]
+    Terms { capacity, fee, owners_percent } = terms
+    TermsRow {
+      number: history.size - i,
+      at: signed?.at,
+      by: signed?.by,
+      capacity,
+      fee,
+      percent: owners_percent,
+    }
+  })
+
+  live columns = [
+    data_table.column("at", "Saved", sortable: false),
+    data_table.column("by", "By", sortable: false),
+    data_table.column("capacity", "Guest dock", sortable: false),
+    data_table.column("fee", "Fee", sortable: false),
+    data_table.column("percent", "Owners' part", sortable: false),
+  ]
+  live table = data_table.table(@rows, row => "{row.number}", @columns)
+
+  <section>
+    <h2>"Changes of terms"</h2>
+    <data_table.Table table={@table} label="Changes of terms">
+      view cell(row, field) {
+        match field {
+          "at" => if row.at is some(at) {
+            {locale.date_time(at)}
+          } else {
+            <span class="muted">"Before this list began"</span>
+          }
+          "fee" => "{formats.money(row.fee, currency)}"
+          "percent" => "{row.percent}%"
+          else => "{@table.cell_text(row, field)}"
+        }
+      }
+    </data_table.Table>
+    if @table.page_count > 1 { <data_table.Footer table={@table}/> }
+  </section>
 }
