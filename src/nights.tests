@@ -1,10 +1,11 @@
 import clock { Clock }
 import tasks
 import server/scenarios { TestClient, kill, move_clock, power_loss, start, wait }
+import ../share/rebate { Fee, Money }
 import ./account { signed_in }
 import ./berths { give_berth, owner }
 import ./decisions { accept_all, as_seen }
-import ./harbor { february_28, march, open_office, set_terms, usual_terms, wait_until }
+import ./harbor { february_28, march, open_office, set_fee, set_terms, usual_terms, wait_until }
 import ./main { play }
 import ./notices { away, days_away }
 import ./credits
@@ -294,5 +295,31 @@ test "of a harbormaster's notice and their recording of that night, sent at once
         expect replies[0].contains("March 1 is closed") and night.away.is_empty()
       }
     })
+  })
+}
+
+test "a night that's recorded late has the terms of its own date, until a correction asks for today's" {
+  play(() => {
+    office = open_office()
+    ann = owner(office, "Ann", "A1")
+    _ = away(ann, 1, 3)
+    accept_all(office)
+    for (day, hour, fee) in [(2, 10, 60), (2, 20, 50), (4, 9, 80)] {
+      wait_until(day, hour)
+      set_fee(office, Fee(Money.units(fee * 100)))
+    }
+
+    for day in 1..=3 { record_visitors(office, day, 7) }
+    expect [1, 2, 3].flat_map(day => shares_on(office, day))
+      == ["Ann 20.00", "Ann 25.00", "Ann 25.00"]
+    expect ann.send(Server.credits.mine(2027)).credit == 70.00
+    office.send(Server.nights.record(february_28, 7))
+    expect office.send(Server.nights.sheet(february_28)).tally?.terms == usual_terms
+
+    current_terms = Terms { ..usual_terms, fee: 80.00 }
+    seen = Seen.of(Version { date: march(1), entry_count: 1, current_terms })
+    office.send(Server.nights.correct(seen, 7, true))
+    expect shares_on(office, 1) == ["Ann 40.00"]
+    expect ann.send(Server.credits.mine(2027)).credit == 90.00
   })
 }
