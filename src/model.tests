@@ -26,6 +26,8 @@ type Answer = waiting | accepted | returned
 data Rates { capacity: Int, fee: Int, percent: Int }
 data Count { visitors: Int, rates: Rates }
 
+const usual_rates = Rates { capacity: 6, fee: 4000, percent: 50 }
+
 // Who did something, and in which hour of March by UTC.
 data Stamp { by: Text, hour: Int }
 
@@ -43,7 +45,9 @@ data Ledger {
   today: Int = 1,
   hour: Int = 9,
   is_behind: Bool = false,  // whether the harbor's clock is Honolulu's, ten hours behind UTC
-  rates: Rates = Rates { capacity: 0, fee: 0, percent: 0 },
+  rates: Rates = usual_rates,
+  rates_by_day: List<Rates> = List.filled(32, usual_rates),  // what a first count would have
+  saved_rates: List<(Rates, Stamp)> = [(usual_rates, Stamp { by: "Admin", hour: 24 + 9 })],
   berths: Map<Int, Text> = Map(),
   slips: List<Slip> = [],
   counts: Map<Int, List<Count>> = Map(),
@@ -200,8 +204,10 @@ fn World.record(edit self, day: Int, visitors: Int, by_hal: Bool) {
   is_early = @ledger.today * 24 + @ledger.hour < day * 24 + 17
   is_allowed = not is_early and not @ledger.counts.has(day) and not is_waiting
   if not tried(is_allowed, () => @staff(by_hal).send(call)) { return }
-  @ledger.counts[day] = [Count { visitors, rates: @ledger.rates }]
-  @worked.add("record")
+  @ledger.counts[day] = [Count { visitors, rates: @ledger.rates_by_day[day] }]
+  @worked.add(
+    if @ledger.rates_by_day[day] == @ledger.rates { "record" } else { "record on old terms" }
+  )
 }
 
 fn World.correct(edit self, day: Int, visitors: Int, uses_todays: Bool, by_hal: Bool) {
@@ -229,9 +235,16 @@ fn terms_of(rates: Rates) -> Terms {
   Terms { capacity: Boats(rates.capacity), fee, owners_percent: Percent(rates.percent) }
 }
 
-fn World.change_terms(edit self, rates: Rates) {
-  set_terms(@office, terms_of(rates), if @ledger.is_behind { "Pacific/Honolulu" } else { "UTC" })
+fn World.change_terms(edit self, rates: Rates, by_hal: Bool = false) {
+  set_terms(
+    @staff(by_hal),
+    terms_of(rates),
+    if @ledger.is_behind { "Pacific/Honolulu" } else { "UTC" },
+  )
+  if rates == @ledger.rates { return }
   @ledger.rates = rates
+  @ledger.rates_by_day[@ledger.today..].fill(rates)
+  @ledger.saved_rates.push((rates, @ledger.stamp(by_hal)))
 }
 
 fn World.let_pass(edit self, hours: Int) {
@@ -240,10 +253,10 @@ fn World.let_pass(edit self, hours: Int) {
 }
 
 // At 09:00 UTC it's still the day before in Honolulu.
-fn World.change_zone(edit self) {
+fn World.change_zone(edit self, rates: Rates) {
   @ledger.turn_clock(if @ledger.is_behind { 10 } else { -10 })
   @ledger.is_behind = not @ledger.is_behind
-  @change_terms(copy @ledger.rates)
+  @change_terms(rates)
   @worked.add("change zone")
 
   // Last night may be open again, though some of its berths may have changed hands.
@@ -313,11 +326,12 @@ fn World.take_step(edit self, edit rng: random.Rng) {
     }
     18 => @record(day, rng.below(7), by_hal)
     19..=22 => @correct(rng.between(1, @ledger.today), rng.between(1, 4), rng.chance(0.5), by_hal)
-    23..=24 => @change_terms(random_rates(edit rng))
+    23..=24 => @change_terms(random_rates(edit rng), by_hal)
     25..=28 => @give_berth(owner, "B{rng.below(10)}")
     29 => @release_berth(owner)
     30..=31 => @hand_over(owner, rng.below(names.size))
-    32..=33 if @ledger.today > 1 => @change_zone()
+    32 if @ledger.today > 1 => @change_zone(copy @ledger.rates)
+    33 if @ledger.today > 1 => @change_zone(random_rates(edit rng))
     else => {}
   }
 }
@@ -344,7 +358,7 @@ fn World.catch_up(edit self, edit rng: random.Rng) {
   }
 
   for day in max(1, @ledger.today - 1)..=@ledger.today {
-    visitors = @ledger.rates.capacity + rng.between(1, 3)
+    visitors = @ledger.rates_by_day[day].capacity + rng.between(1, 3)
     if rng.chance(0.8) { @record(day, visitors, by_hal: rng.chance(0.2)) }
   }
 }
@@ -437,6 +451,12 @@ fn World.compare_waiting(self) {
   }
 }
 
+fn World.compare_terms(self) {
+  listed = @office.send(Server.harbor.terms_history())
+  expect listed.map(it => (it.terms, stamp_of(it.signed)))
+    == @ledger.saved_rates.reversed().map(((rates, stamp)) => (terms_of(rates), some(copy stamp)))
+}
+
 fn World.compare(self) {
   earned = @ledger.earned()
   for owner in 0..names.size {
@@ -448,6 +468,7 @@ fn World.compare(self) {
   for day in 1..=(@ledger.today + 3) { @compare_night(day) }
   @compare_season(earned)
   @compare_waiting()
+  @compare_terms()
 }
 
 test "the server agrees with a paper ledger" with scenarios {
@@ -490,6 +511,7 @@ test "the server agrees with a paper ledger" with scenarios {
       "hand in",
       "move nights",
       "record",
+      "record on old terms",
       "release nights",
       "return",
       "stop Hal",

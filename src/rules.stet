@@ -27,6 +27,12 @@ pub State is saved_state.Stored {
     )
     proved require kept_history
 
+    kept_first_nights = tx.keeps_rule(
+      "new terms apply from the night of the date on which they're saved",
+      terms_begin_tonight(before, after, author),
+    )
+    proved require kept_first_nights
+
     same_berths = berths.all_changes(before.berths, (_, _, _) => false)
     kept_berths =
       tx.keeps_rule("only a harbormaster gives out berths", same_berths or author.is_staff)
@@ -91,7 +97,7 @@ pub State is saved_state.Stored {
     proved require kept_entries
 
     kept_terms = tx.keeps_rule(
-      "an entry has today's terms, or the night's own",
+      "a night is recorded with its date's terms, and corrected with its own or today's",
       entries_have_terms(before, after),
     )
     proved require kept_terms
@@ -154,6 +160,15 @@ fn terms_stay(before: State, after: State, author: Author) -> Bool {
         and author.is_staff
         and author.has_signed(new_row?.signature)
     })
+}
+
+// That's by the time zone that's saved with them.
+fn terms_begin_tonight(before: State, after: State, author: Author) -> Bool {
+  after.terms_changes.all_new_values(
+    before.terms_changes,
+    change => change.first_night,
+    night => night == after.today(author.now).day_number(),
+  )
 }
 
 // ## Notices
@@ -297,11 +312,12 @@ fn entries_stay(before: State, after: State, author: Author) -> Bool {
   })
 }
 
-// A first entry has no terms of its own to keep, so it can't be made until the harbor is set up.
+// No date has terms until the harbor is set up, so no night can be recorded before then.
 fn entries_have_terms(before: State, after: State) -> Bool {
-  after.nights.all_changes(before.nights, (_, old_row, new_row) => {
-    night = new_row else return true
-    before.current_terms() == night.entry.terms or old_row?.entry.terms == night.entry.terms
+  after.nights.all_changes(before.nights, (night, old_row, new_row) => {
+    terms = new_row?.entry.terms else return true
+    earlier = old_row else return before.terms_on(night) == terms
+    earlier.entry.terms == terms or before.current_terms() == terms
   })
 }
 

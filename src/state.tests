@@ -107,6 +107,20 @@ test "a harbormaster signs each change of terms" {
   expect broken_rule_in(State {}, "hal", db => db.settings = gull_cove) == history_rule
 }
 
+test "new terms apply from the night of the date on which they're saved" {
+  rule = "new terms apply from the night of the date on which they're saved"
+  expect change_terms_from(3, "UTC") == "" and change_terms_from(each(2, 4), "UTC") == rule
+  expect change_terms_from(2, "Pacific/Honolulu") == ""
+  expect change_terms_from(3, "Pacific/Honolulu") == rule
+}
+
+fn change_terms_from(night: Int, time_zone: Text) -> Text {
+  broken_rule("hal", db => {
+    db.settings = Settings { ..gull_cove, time_zone }
+    db.terms_changes.put(0, TermsChange { ..new_terms(), first_night: day(night) })
+  })
+}
+
 test "no terms are rewritten, removed or put out of order" {
   var before = sample_state()
   before.terms_changes.insert(0, new_terms(Signature { by: "ida", at: now() - 1h }))
@@ -277,8 +291,23 @@ fn record_with(edit db: State, night: Int, its_terms: Terms) {
   db.nights.put(day(night), Night { entry, replaced })
 }
 
-test "an entry has today's terms, or the night's own" {
-  rule = "an entry has today's terms, or the night's own"
+const terms_rule =
+  "a night is recorded with its date's terms, and corrected with its own or today's"
+
+test "terms that were saved after a night are only for correcting it" {
+  var before = sample_state()
+  (dearer, dearest) = (Terms { ..terms, fee: 60.00 }, Terms { ..terms, fee: 80.00 })
+  before.terms_changes.insert(0, TermsChange { ..new_terms(), terms: dearer, first_night: day(2) })
+  before.terms_changes.insert(1, TermsChange { ..new_terms(), terms: dearest })
+  expect broken_rule_in(before, "hal", db => record_with(edit db, 2, dearer)) == ""
+  expect broken_rule_in(before, "hal", db => record_with(edit db, 2, each(terms, dearest)))
+    == terms_rule
+  expect broken_rule_in(before, "hal", db => record_with(edit db, 1, dearest)) == ""
+  expect broken_rule_in(before, "hal", db => record_with(edit db, 1, dearer)) == terms_rule
+}
+
+test "no entry has made-up terms, or another night's" {
+  rule = terms_rule
   expect broken_rule("hal", db => record_with(edit db, each(1, 2), terms)) == ""
   expect broken_rule("hal", db => record_with(edit db, 1, earlier_terms)) == ""
   expect broken_rule("hal", db => record_with(edit db, 2, earlier_terms)) == rule

@@ -7,7 +7,27 @@ pub fn State.current_terms(self) -> Terms? {
   @terms_changes.get(@terms_changes.size() - 1)?.terms else settings.first_terms
 }
 
+// The terms that a night is first recorded with: the last that were saved on or before its date, or
+// else the harbor's first.
+pub fn State.terms_on(self, night: DayNumber) -> Terms? {
+  settings = try @settings
+  for number in reverse 0..@terms_changes.size() {
+    change = @terms_changes.get(number) else panic("the changes are numbered without a gap")
+    if change.first_night <= night { return change.terms }
+  }
+
+  settings.first_terms
+}
+
 pub fn State.change_terms(edit self, terms: Terms, signature: Signature) {
+  require @settings is not none
+
+  // New terms are for tonight and every later night, and never reach back to an earlier one.
+  spec tonight = (old self).today(signature.at).day_number()
+  claim every night: DayNumber {
+    @terms_on(night) == if night < tonight { (old self).terms_on(night) } else { some(terms) }
+  }
+
   first_night = @today(signature.at).day_number()
   @terms_changes.insert(@terms_changes.size(), TermsChange { terms, first_night, signature })
 }
