@@ -5,7 +5,6 @@ SPEC.md is silent on these. Each says what the app does until the owner decides 
 
 These can cost an owner or the harbor money, so they should be answered before a release:
 - **Can a wrong strike or return be undone?** Only by handing the night in again, which can't be done once it has passed. That owner then has no share of it. The alternative is to let a harbormaster restore it until it's recorded.
-- **Which terms does a night have if it's recorded late?** Those in force when it's recorded, so a fee that was lowered in the meantime lowers its rebate. The alternative is the terms of the night itself.
 - **May the currency change once credit has been earned?** Yes, with no warning. That relabels every amount and converts none, so $26.67 becomes 26.67 kronor, in past seasons too. The alternative is to fix it when the first night is recorded.
 - **Does a disabled account go on earning?** Yes. It keeps its berth and its nights, which its owner can no longer withdraw, until a harbormaster releases the berth. The alternative is to withdraw its coming nights.
 - **How is a credit paid?** Outside the app. The harbormaster downloads the season's credits for the bookkeeper. A season is never closed, so a late correction can change a credit that has been paid. The download tells owners apart only by their present berth, if they have one, and by a name that they choose, which may be another's. The alternatives are to close a season, and to add each owner's email address.
@@ -43,7 +42,9 @@ The rest:
 - A night isn't recorded before 17:00 on its date, by the harbor's clock, or while a notice for it is waiting. A recorded night is never reopened.
 - Only visitors beyond the guest dock's capacity earn a rebate, and no more of them than there are vacated berths.
 - A night's rebate is split equally among everyone whose notice for it was accepted. Leftover cents go one each to the notices that were handed in first. No cent is lost or made up.
-- A night is recorded with the terms that are in force, and keeps them when the settings change. It can only be changed by a correction, which keeps the earlier entry.
+- New terms apply from the night of the date on which they're saved, in the time zone that's saved with them.
+- A night is first recorded with the last terms that were saved on or before its date, however late that's done. Nights before the harbor's first terms have those.
+- A recorded night keeps its terms when the settings change. It can only be changed by a correction, which keeps the earlier entry.
 - My season's credit is the sum of my shares of that season's nights.
 
 ## Other rules
@@ -58,7 +59,8 @@ The rest:
 - When an owner moves to another berth, their open nights from tonight on move with them. When their berth is released, those nights are withdrawn, and they keep what they've earned.
 - If a new time zone takes the harbor's date back, a night that had passed stays with the berth that it was for. That berth's next owner can't hand the night in, or be moved there while they have it.
 - "a1" and "A1" are the same berth.
-- A correction keeps the night's own terms, unless the harbormaster asks for today's. It's refused if the night or today's terms have changed since they were shown. Owners can see that a night was corrected.
-- The terms are the guest dock's capacity, the fee and the owners' percentage. A save that leaves those three as they are isn't a change of terms. In data that was saved before changes were listed, the terms that it had count as the first, with no author or time.
+- An unrecorded night's sheet shows and previews the terms that it will get.
+- A correction keeps the night's own terms, unless the harbormaster asks for today's, which are the ones that Settings shows. It's refused if the night or today's terms have changed since they were shown. Owners can see that a night was corrected.
+- The terms are the guest dock's capacity, the fee and the owners' percentage. A save that leaves those three as they are isn't a change of terms, so a new time zone by itself moves none. In data that was saved before changes were listed, the terms that it had count as the first, with no author or time.
 - A night has at most 999 visitors, and a fee is at most 10,000.
 - Everyone can change their own name.

@@ -28,7 +28,7 @@ For every mutation, including any that's added later (src/rules.stet):
 - A night isn't recorded before 17:00 on its date, or while someone's claim to it is waiting. Only a harbormaster records or corrects it, in their own name and with the true time, and no earlier entry is lost.
 - A strike has its harbormaster's name and the true time, and is never changed or removed.
 - Nobody records or corrects a night that's on one of their own notices, or strikes another owner from it.
-- A first entry has the terms that are in force, and a correction has those or the night's own.
+- A first entry has the terms of its night's date, and a correction has the night's own or today's. New terms apply from the night of the date on which they're saved, and change no earlier night's (src/terms.stet).
 - Only an owner adds nights for their berth, with a new notice, and never for a night that has passed. No other owner can withdraw them, and a harbormaster can only take one off if it's struck, its notice is returned or its owner is left with no berth before it has passed.
 - A notice isn't reworded, backdated or deleted. It's decided once, by a harbormaster. Nights are only accepted by a harbormaster who isn't their owner.
 - Only a harbormaster changes the settings or gives out berths. Each change of terms is kept, in order, with its harbormaster's name and the true time.

@@ -6,6 +6,7 @@ import ../share/rebate { Fee }
 import ./account { joined, sign_in_by_form, signed_in }
 import ./main { play }
 import ./people { invited }
+import ./nights
 
 with scenarios
 
@@ -154,4 +155,29 @@ test "when two harbormasters change the terms at once, the one that's saved is l
         == [if replies[0].status() == 200 { "Admin 50.00" } else { "Hal 60.00" }, "Admin 40.00"]
     })
   })
+}
+
+test "new terms begin on the date in the time zone that's saved with them" {
+  play(() => {
+    office = open_office()
+    wait_until(3, 9)
+    set_fee(office, 50.00)
+
+    // It's still March 2 in Honolulu, but a new zone by itself moves no terms.
+    set_terms(office, Terms { ..usual_terms, fee: 50.00 }, time_zone: "Pacific/Honolulu")
+    expect first_four_fees(office) == "40.00 40.00 50.00 50.00"
+    set_terms(office, Terms { ..usual_terms, fee: 60.00 }, time_zone: "Pacific/Honolulu")
+    expect first_four_fees(office) == "40.00 60.00 60.00 60.00"
+
+    // It's already March 4 in Auckland.
+    wait_until(3, 12)
+    set_terms(office, Terms { ..usual_terms, fee: 70.00 }, time_zone: "Pacific/Auckland")
+    expect first_four_fees(office) == "40.00 60.00 60.00 70.00"
+  })
+}
+
+fn first_four_fees(office: TestClient) -> Text {
+  [1, 2, 3, 4]
+    .map(day => "{office.send(Server.nights.sheet(march(day))).terms?.fee else 0}")
+    .join(" ")
 }

@@ -422,6 +422,7 @@ fn World.compare_night(self, day: Int) {
   expect sheet.away.map(it => (it.notice_id, it.owner, it.berth, it.is_accepted))
     == @ledger.slips_on(day)
       .map(it => (it.id, names[it.owner], it.days[day], it.answer is :accepted))
+  expect sheet.terms == terms_of(@ledger.rates_by_day[day])
   expect sheet.entries.map(it => count_of(it.visitors, it.terms))
     == (@ledger.counts.get(day) else [])
 }

@@ -29,6 +29,7 @@ pub data Daytime { time_left: time.Milliseconds, is_last_night_recorded: Bool }
 pub data Sheet {
   date: Date,
   away: List<Away>,
+  terms: Terms?,  // those of its date, which its first entry gets
   tally: Tally?,
   entries: List<ShownEntry>,
   daytime: Daytime?,
@@ -54,7 +55,15 @@ export query sheet(staff: Staff, db: State, now: Now, night: Date?) -> Sheet {
 
   entries = (db.night(staff, date)?.entries() else []).map(entry => shown(db, entry))
   may_record = db.may_record(staff, staff.id, date)
-  Sheet { date, away, tally, entries, daytime: daytime(db, date, now), may_record }
+  Sheet {
+    date,
+    away,
+    terms: db.terms_on(date.day_number()),
+    tally,
+    entries,
+    daytime: daytime(db, date, now),
+    may_record,
+  }
 }
 
 fn daytime(db: State, date: Date, now: Moment) -> Daytime? {
@@ -93,7 +102,8 @@ export mutation record(staff: Staff, edit db: State, edit tx: Tx, date: Date, vi
     fail calls.invalid("First accept or return each notice that's waiting for {wording.day(date)}.")
   }
 
-  entry = Entry { visitors, terms: current_terms(db), by: tx.user_id, at: tx.now }
+  terms = required(db.terms_on(date.day_number()))
+  entry = Entry { visitors, terms, by: tx.user_id, at: tx.now }
   db.put_night(date, Night { entry })
 }
 
@@ -123,7 +133,7 @@ export mutation correct(
     current_terms: db.current_terms(),
   })
 
-  terms = if uses_current_terms { current_terms(db) } else { night.entry.terms }
+  terms = if uses_current_terms { required(db.current_terms()) } else { night.entry.terms }
   if visitors == night.entry.visitors and terms == night.entry.terms { return }
   entry = Entry { visitors, terms, by: tx.user_id, at: tx.now }
   db.put_night(date, Night { entry, replaced: night.entries() })
@@ -135,7 +145,6 @@ fn check_may_record(db: State, staff: Staff, staff_id: Str, date: Date) {
   }
 }
 
-fn current_terms(db: State) -> Terms {
-  db.current_terms()
-    else fail calls.invalid("First set the harbor's capacity and fee, in Settings.")
+fn required(terms: Terms?) -> Terms {
+  terms else fail calls.invalid("First set the harbor's capacity and fee, in Settings.")
 }

@@ -7,7 +7,7 @@ import ./account { joined, signed_in }
 import ./berths { give_berth, move_berth, owner }
 import ./credits { busy_week, Cast }
 import ./decisions { accept_all }
-import ./harbor { march, open_office, set_terms, usual_terms, wait_until }
+import ./harbor { march, open_office, set_fee, set_terms, usual_terms, wait_until }
 import ./main { play }
 import ./nights { record_visitors, shares_on }
 import ./notices { away, days_away }
@@ -172,6 +172,32 @@ test "a harbormaster who withdraws their waiting night can then strike another o
     desk.type("Visiting boats", "7")
     desk.click("Record the night")
     expect desk.is_visible("Recorded") and days_away(ann) == [[]]
+  })
+}
+
+test "an unrecorded night's sheet shows and previews the terms of its own date" {
+  play(() => {
+    office = open_office()
+    _ = away(owner(office, "Ann", "A1"), 1, 3)
+    accept_all(office)
+    wait_until(2, 10)
+    set_fee(office, 60.00)
+    wait_until(2, 20)
+    set_fee(office, 50.00)
+    wait_until(4, 9)
+    set_fee(office, 80.00)
+    tab = office.open_tab("/")
+    expect tab.texts(css(".terms")) == ["This night has room for 6, and 50% of $80.00."]
+    for (day, fee, share) in [
+      (1, "$40.00", "$20.00"), (2, "$50.00", "$25.00"), (3, "$50.00", "$25.00"),
+    ] {
+      tab.visit("/logbook/{march(day)}")
+      expect tab.texts(css(".terms")) == ["This night has room for 6, and 50% of {fee}."]
+      tab.type("Visiting boats", "7")
+      expect tab.texts(css(".away .share")) == [share]
+      tab.click("Record the night")
+      expect tab.is_visible("Recorded") and tab.texts(css(".away .share")) == [share]
+    }
   })
 }
 

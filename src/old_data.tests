@@ -5,9 +5,10 @@
 import test_tabs { css }
 import server/scenarios { kill, start, write_file }
 import ./account { signed_in }
-import ./harbor { wait_until }
+import ./harbor { listed_terms, set_fee, wait_until }
 import ./main { play }
 import ./credits
+import ./nights { record_visitors, shares_on }
 
 with scenarios, test_tabs
 
@@ -33,5 +34,19 @@ test "old data opens with every credit as it was, and a strike that has no autho
     tab.click("Past and withdrawn notices (1)")
     expect tab.texts(css(".earlier small"))
       == ["1 night", "The harbormaster found your berth in use: Mar 1"]
+  })
+}
+
+test "the terms in old data count as the first, and have no author" {
+  play(() => {
+    start_on_old_data()
+    office = signed_in("admin")
+    set_fee(office, 60.00)
+    record_visitors(office, 1, 7)
+    expect shares_on(office, 1) == ["Ann 20.00"] and shares_on(office, 2) == ["Ann 7.51", "Bo 7.50"]
+    expect listed_terms(office.open_tab("/settings")) == [
+      "Mar 5, 2027, 9:00 AM | Admin | 6 | $60.00 | 50%",
+      "Before this list began |  | 6 | $40.00 | 50%",
+    ]
   })
 }

@@ -2,8 +2,6 @@
 import calls
 import locale
 import widgets/dialog
-import ../../share/currency { Currency }
-import ../../share/rebate { Terms }
 import ../../src/harbor { Harbor }
 import ../../src/nights { Sheet, Version }
 import ./formats
@@ -27,7 +25,7 @@ pub view Corrections(sheet: Sheet, harbor: Harbor) {
           <strong>{entry.visitors.with_noun("visiting boat", "visiting boats")}</strong>
           if i == 0 { ", recorded by " } else { ", corrected by " }
           "{entry.by} on {locale.date_time(entry.at)}"
-          if entry.terms != latest.terms { " ({terms_text(entry.terms, harbor.currency)})" }
+          if entry.terms != latest.terms { " ({formats.terms(entry.terms, harbor.currency)})" }
         </p>
       }
     </div>
@@ -61,8 +59,8 @@ pub view Corrections(sheet: Sheet, harbor: Harbor) {
             "Use today's terms"
           </label>
           <small class="muted">
-            "This night has {terms_text(latest.terms, harbor.currency)}. "
-            "Today's are {terms_text(current, harbor.currency)}."
+            "This night has {formats.terms(latest.terms, harbor.currency)}. "
+            "Today's are {formats.terms(current, harbor.currency)}."
           </small>
         }
         <footer>
@@ -72,8 +70,4 @@ pub view Corrections(sheet: Sheet, harbor: Harbor) {
       </form>
     </dialog.Dialog>
   }
-}
-
-fn terms_text(terms: Terms, currency: Currency) -> Text {
-  "room for {terms.capacity}, and {terms.owners_percent}% of {formats.money(terms.fee, currency)}"
 }

@@ -2,9 +2,14 @@
 import locale
 import time { Date }
 import ../../share/currency { Currency }
-import ../../share/rebate { Money }
+import ../../share/rebate { Money, Terms }
 
 pub fn money(amount: Money, currency: Currency) -> Text { locale.money(amount, currency.code) }
+
+// As in "room for 6, and 50% of $40.00".
+pub fn terms(given: Terms, currency: Currency) -> Text {
+  "room for {given.capacity}, and {given.owners_percent}% of {money(given.fee, currency)}"
+}
 
 // As in "Mar 4".
 pub fn short_day(date: Date) -> Text { locale.date(date, :month_and_day) }

@@ -18,7 +18,7 @@ pub view NightSheet(title: Str, sheet: Sheet, harbor: Harbor) {
   live accepted = sheet.away.filter(it => it.is_accepted)
 
   // Until the night is recorded, this follows what's typed.
-  live tally = sheet.tally else harbor.terms.map(terms => {
+  live tally = sheet.tally else sheet.terms.map(terms => {
     Tally { terms, visitors: @visitors else 0, vacated: @accepted.size }
   })
 
@@ -32,6 +32,9 @@ pub view NightSheet(title: Str, sheet: Sheet, harbor: Harbor) {
     </h2>
     if @tally is some(tally) {
       <NightPicture tally={tally}/>
+      if sheet.tally is none {
+        <p class="muted terms">"This night has {formats.terms(tally.terms, harbor.currency)}."</p>
+      }
       if sheet.tally is not none {
         <Corrections sheet={sheet} harbor={harbor}/>
       } else if sheet.date > harbor.today {

@@ -25,7 +25,7 @@ view SettingsScreen() at "/settings" in Shell {
   <header>
     <hgroup>
       <h1>"Settings"</h1>
-      <p>"New terms apply to the nights that you record from now on."</p>
+      <p>"New terms apply from tonight on. Earlier nights keep theirs, recorded or not."</p>
     </hgroup>
   </header>
   <form
