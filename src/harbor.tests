@@ -1,12 +1,17 @@
+import calls { Seen }
 import clock { Clock }
 import tasks
 import test_tabs { BrowserTab, css, open_blank_tab }
-import server/scenarios { TestClient, wait }
-import ../share/rebate { Fee }
+import server/scenarios { TestClient, kill, start, wait }
+import ../share/rebate { Boats, Fee }
 import ./account { joined, sign_in_by_form, signed_in }
 import ./main { play }
 import ./people { invited }
-import ./nights
+import ./nights { Version, record_visitors }
+import ./berths { owner }
+import ./decisions { accept_all }
+import ./notices { away }
+import ./credits
 
 with scenarios
 
@@ -22,8 +27,13 @@ pub fn open_office() -> TestClient {
 
 pub fn set_terms(office: TestClient, terms: Terms, time_zone: Text = "UTC") {
   seen = office.send(Server.harbor.settings())
-  changed = Details { name: "Gull Cove", time_zone, currency: :usd, terms }
+  changed = Details { ..seen, name: "Gull Cove", time_zone, terms }
   _ = office.send(Server.harbor.configure(Edit.of(seen, changed)))
+}
+
+pub fn set_currency(office: TestClient, currency: Currency, terms: Terms = usual_terms) {
+  seen = office.send(Server.harbor.settings())
+  _ = office.send(Server.harbor.configure(Edit.of(seen, Details { ..seen, currency, terms })))
 }
 
 // A scene starts on March 1, 2027, just after 09:00 UTC.
@@ -180,4 +190,40 @@ fn first_four_fees(office: TestClient) -> Text {
   [1, 2, 3, 4]
     .map(day => "{office.send(Server.nights.sheet(march(day))).terms?.fee else 0}")
     .join(" ")
+}
+
+const currency_is_fixed = "The currency can't be changed, since owners have earned credit in EUR."
+
+fn correct_march_1(office: TestClient, entry_count: Int, visitors: Boats) {
+  seen = Seen.of(Version { date: march(1), entry_count, current_terms: usual_terms })
+  office.send(Server.nights.correct(seen, visitors))
+}
+
+test "the currency can be changed until a night has a rebate, and not in any season after that" {
+  play(() => {
+    office = open_office()
+    ann = owner(office, "Ann", "A1")
+    _ = away(ann, 1, 1)
+    accept_all(office)
+    wait_until(1, 17)
+    record_visitors(office, 1, 6)
+    set_currency(office, :eur)
+    correct_march_1(office, 1, 7)
+    expect ann.send(Server.credits.mine(2027)).credit == 20.00
+
+    expect set_currency(office, :sek, Terms { ..usual_terms, fee: 50.00 }) fails e
+      and e.message == currency_is_fixed
+    harbor = ann.send(Server.harbor.about())
+    expect harbor.currency is :eur and harbor.terms == usual_terms
+    expect office.send(Server.harbor.terms_history()).size == 1
+    set_fee(office, 50.00)
+    expect ann.send(Server.harbor.about()).terms?.fee == 50.00
+
+    kill()
+    wait(24h * 320)
+    start([])
+    later_office = signed_in("admin")
+    expect "{later_office.send(Server.harbor.about()).today}" == "2028-01-15"
+    expect set_currency(later_office, :sek) fails e and e.message == currency_is_fixed
+  })
 }
