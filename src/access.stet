@@ -173,6 +173,13 @@ fn State.tally_of(self, night: DayNumber) -> Tally? {
   Tally { terms: entry.terms, visitors: entry.visitors, vacated: @absences.count_under(night) }
 }
 
+// Whether anyone has earned anything, in any season.
+fn State.has_any_rebate(self) -> Bool {
+  claim result == any night: DayNumber { @tally_of(night) is some(tally) and tally.rebate() > 0 }
+
+  @nights.all().keys().any(night => @tally_of(night) is some(tally) and tally.rebate() > 0)
+}
+
 // What an owner may know of a recorded night that they were away: how many others were, and how
 // many of those handed in first, but not who they are.
 pub data Earning { date: Date, berth: Text, tally: Tally, place: Size, is_corrected: Bool }

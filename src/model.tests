@@ -5,12 +5,13 @@ import calls { Edit, Seen }
 import random
 import time
 import server/scenarios { TestClient, kill, start, wait }
+import ../share/currency { Currency }
 import ../share/rebate { Boats, Fee, Money, Percent, Terms }
 import ./account { joined }
 import ./berths { Berth, Tenancy }
 import ./credits
 import ./decisions { Offer }
-import ./harbor { march, open_office, set_terms }
+import ./harbor { march, open_office, set_currency, set_terms }
 import ./main { play }
 import ./nights { Version }
 import ./notices { away }
@@ -45,6 +46,7 @@ data Ledger {
   today: Int = 1,
   hour: Int = 9,
   is_behind: Bool = false,  // whether the harbor's clock is Honolulu's, ten hours behind UTC
+  currency: Currency = :usd,
   rates: Rates = usual_rates,
   rates_by_day: List<Rates> = List.filled(32, usual_rates),  // what a first count would have
   saved_rates: List<(Rates, Stamp)> = [(usual_rates, Stamp { by: "Admin", hour: 24 + 9 })],
@@ -63,6 +65,13 @@ fn Ledger.stamp(self, by_hal: Bool) -> Stamp {
     by: if by_hal { "Hal" } else { "Admin" },
     hour: @today * 24 + @hour + if @is_behind { 10 } else { 0 },
   }
+}
+
+fn Ledger.save_rates(edit self, rates: Rates, by_hal: Bool) {
+  if rates == @rates { return }
+  @rates = rates
+  @rates_by_day[@today..].fill(rates)
+  @saved_rates.push((rates, @stamp(by_hal)))
 }
 
 fn Ledger.slips_on(self, day: Int) -> List<Slip> { @slips.filter(slip => slip.days.has(day)) }
@@ -241,10 +250,15 @@ fn World.change_terms(edit self, rates: Rates, by_hal: Bool = false) {
     terms_of(rates),
     if @ledger.is_behind { "Pacific/Honolulu" } else { "UTC" },
   )
-  if rates == @ledger.rates { return }
-  @ledger.rates = rates
-  @ledger.rates_by_day[@ledger.today..].fill(rates)
-  @ledger.saved_rates.push((rates, @ledger.stamp(by_hal)))
+  @ledger.save_rates(rates, by_hal)
+}
+
+// The new rates are in the same save, so they're refused along with it.
+fn World.change_currency(edit self, currency: Currency, rates: Rates) {
+  is_allowed = currency == @ledger.currency or @ledger.earned().all(it => it.cents == 0)
+  if not tried(is_allowed, () => set_currency(@office, currency, terms_of(rates))) { return }
+  @ledger.currency = currency
+  @ledger.save_rates(rates, by_hal: false)
 }
 
 fn World.let_pass(edit self, hours: Int) {
@@ -348,6 +362,7 @@ fn World.end_day(edit self, edit rng: random.Rng) {
     @hand_in(rng.below(names.size), @ledger.today, @ledger.today)
   }
 
+  @change_currency(Currency.all[rng.below(Currency.all.size)], random_rates(edit rng))
   if @ledger.today % 4 != 0 { @catch_up(edit rng) }
   @let_pass(16)
 }
@@ -453,6 +468,7 @@ fn World.compare_waiting(self) {
 }
 
 fn World.compare_terms(self) {
+  expect @office.send(Server.harbor.about()).currency == @ledger.currency
   listed = @office.send(Server.harbor.terms_history())
   expect listed.map(it => (it.terms, stamp_of(it.signed)))
     == @ledger.saved_rates.reversed().map(((rates, stamp)) => (terms_of(rates), some(copy stamp)))

@@ -33,6 +33,13 @@ pub State is saved_state.Stored {
     )
     proved require kept_first_nights
 
+    same_currency = settings?.currency == before.settings?.currency
+    kept_currency = tx.keeps_rule(
+      "credit that has been earned keeps its currency",
+      same_currency or not before.has_any_rebate(),
+    )
+    proved require kept_currency
+
     same_berths = berths.all_changes(before.berths, (_, _, _) => false)
     kept_berths =
       tx.keeps_rule("only a harbormaster gives out berths", same_berths or author.is_staff)

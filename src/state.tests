@@ -89,6 +89,17 @@ test "only a harbormaster changes the settings" {
   expect broken_rule("ann", db => db.settings = settings).contains("changes the settings")
 }
 
+test "credit that has been earned keeps its currency" {
+  in_kronor = Settings { ..gull_cove, currency: :sek }
+  expect broken_rule("hal", db => db.settings = in_kronor)
+    == "credit that has been earned keeps its currency"
+
+  // Only a night's latest entry counts.
+  var before = sample_state()
+  record_with(edit before, 1, terms)
+  expect broken_rule_in(before, "hal", db => db.settings = in_kronor) == ""
+}
+
 const history_rule = "a harbormaster signs each change of terms, and none is lost"
 
 fn new_terms(signature: Signature = by_hal()) -> TermsChange {
