@@ -5,7 +5,6 @@ SPEC.md is silent on these. Each says what the app does until the owner decides 
 
 These can cost an owner or the harbor money, so they should be answered before a release:
 - **Can a wrong strike or return be undone?** Only by handing the night in again, which can't be done once it has passed. That owner then has no share of it. The alternative is to let a harbormaster restore it until it's recorded.
-- **May the currency change once credit has been earned?** Yes, with no warning. That relabels every amount and converts none, so $26.67 becomes 26.67 kronor, in past seasons too. The alternative is to fix it when the first night is recorded.
 - **Does a disabled account go on earning?** Yes. It keeps its berth and its nights, which its owner can no longer withdraw, until a harbormaster releases the berth. The alternative is to withdraw its coming nights.
 - **How is a credit paid?** Outside the app. The harbormaster downloads the season's credits for the bookkeeper. A season is never closed, so a late correction can change a credit that has been paid. The download tells owners apart only by their present berth, if they have one, and by a name that they choose, which may be another's. The alternatives are to close a season, and to add each owner's email address.
 
@@ -45,6 +44,7 @@ The rest:
 - New terms apply from the night of the date on which they're saved, in the time zone that's saved with them.
 - A night is first recorded with the last terms that were saved on or before its date, however late that's done. Nights before the harbor's first terms have those.
 - A recorded night keeps its terms when the settings change. It can only be changed by a correction, which keeps the earlier entry.
+- Credit that has been earned never changes its currency. While any recorded night of any season has a rebate above zero, a save that changes the currency is refused whole, with the reason.
 - My season's credit is the sum of my shares of that season's nights.
 
 ## Other rules
@@ -62,5 +62,6 @@ The rest:
 - An unrecorded night's sheet shows and previews the terms that it will get.
 - A correction keeps the night's own terms, unless the harbormaster asks for today's, which are the ones that Settings shows. It's refused if the night or today's terms have changed since they were shown. Owners can see that a night was corrected.
 - The terms are the guest dock's capacity, the fee and the owners' percentage. A save that leaves those three as they are isn't a change of terms, so a new time zone by itself moves none. In data that was saved before changes were listed, the terms that it had count as the first, with no author or time.
+- While the currency can still be changed, a new one converts no fee, so earlier terms keep their figures in it.
 - A night has at most 999 visitors, and a fee is at most 10,000.
 - Everyone can change their own name.

@@ -31,6 +31,7 @@ For every mutation, including any that's added later (src/rules.stet):
 - A first entry has the terms of its night's date, and a correction has the night's own or today's. New terms apply from the night of the date on which they're saved, and change no earlier night's (src/terms.stet).
 - Only an owner adds nights for their berth, with a new notice, and never for a night that has passed. No other owner can withdraw them, and a harbormaster can only take one off if it's struck, its notice is returned or its owner is left with no berth before it has passed.
 - A notice isn't reworded, backdated or deleted. It's decided once, by a harbormaster. Nights are only accepted by a harbormaster who isn't their owner.
+- The currency doesn't change while any recorded night has a rebate.
 - Only a harbormaster changes the settings or gives out berths. Each change of terms is kept, in order, with its harbormaster's name and the true time.
 
 Of the saved rows, at a start and after every change (src/invariants.stet):

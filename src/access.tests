@@ -3,11 +3,10 @@ import server/access_test { Customer }
 import server/request_search
 import server/scenarios { TestClient, anonymous, wait }
 import server/two_worlds
-import ../share/currency { Currency }
 import ./account { email_of, joined, signed_in }
 import ./berths { Tenancy, give_berth, owner }
 import ./decisions { Offer, accept_all }
-import ./harbor { Details, march, open_office, usual_terms, wait_until }
+import ./harbor { march, open_office, usual_terms, wait_until }
 import ./main { play }
 import ./people { id_of, invited }
 import ./nights { Version, record_visitors }
@@ -133,7 +132,6 @@ fn set_up_users(name: Str) -> Customer {
   change_accounts(name, admin)
   decide_notices(name, user, admin)
   spend_a_night(name, user, admin)
-  try_each_currency(admin)
   Customer {
     people: [user],
     staff: [copy admin, copy clerk],  // They may see every user's data.
@@ -167,26 +165,20 @@ fn decide_notices(name: Str, user: TestClient, office: TestClient) {
   user.send(Server.notices.withdraw(accepted, [march(21)]))
 }
 
-fn try_each_currency(office: TestClient) {
-  for currency in Currency.all.reversed() {
-    seen = office.send(Server.harbor.settings())
-    _ = office.send(Server.harbor.configure(Edit.of(seen, Details { ..seen, currency })))
-  }
-}
-
 // Leaves the harbor a day later, so that the next user's night is open.
 fn spend_a_night(name: Str, user: TestClient, office: TestClient) {
   tonight = user.send(Server.harbor.about()).today
   notice_id = user.send(Server.notices.hand_in(tonight, tonight, "{name} is cruising"))
   office.send(Server.decisions.accept(Seen.of(Offer { notice_id, nights: [tonight] })))
   wait_until(tonight.day, 17)
-  office.send(Server.nights.record(tonight, 7))
-  office.send(
-    Server.nights.correct(
-      Seen.of(Version { date: tonight, entry_count: 1, current_terms: usual_terms }),
-      8,
-    )
-  )
+
+  // The search doesn't wait for the evening, so it needs a night that has passed too.
+  for date in [tonight.plus_days(-7) else panic("it's 2027"), tonight] {
+    office.send(Server.nights.record(date, 7))
+    seen = Seen.of(Version { date, entry_count: 1, current_terms: usual_terms })
+    office.send(Server.nights.correct(seen, 8))
+  }
+
   _ = office.send(Server.logbook.month(tonight.year_month()))
   wait_until(tonight.day + 1, 9)
 }

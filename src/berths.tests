@@ -48,7 +48,6 @@ test "a berth can't be given to nobody, or taken by an owner" {
   })
 }
 
-// access.tests can't try these as the member whom they're about, since each only works once.
 test "an owner can't move or release a berth, even their own" {
   play(() => {
     office = signed_in("admin")

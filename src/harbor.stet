@@ -70,14 +70,23 @@ export query time_zones(_staff: Staff, search: Text) -> List<Text> {
 }
 
 export mutation configure(
-  _staff: Staff,
+  staff: Staff,
   edit db: State,
   edit tx: Tx,
   change: Edit<Details>,
 ) -> Details {
+  // If the currency changes, nobody had a share of any night to be relabeled.
+  claim if succeeds and db.settings?.currency != (old db).settings?.currency {
+    every date: Date { (old db).payouts(staff, date).all(it => it.share == 0) }
+  }
+
   Details { name, time_zone, currency, terms } = change.over(details(db))
   zone_name = time_zone else ""
   if tzdata.load(zone_name) is none { fail calls.invalid("Choose the harbor's time zone.") }
+  if db.settings?.currency != currency and not db.may_change_currency(staff) {
+    code = details(db).currency.code
+    fail calls.invalid("The currency can't be changed, since owners have earned credit in {code}.")
+  }
 
   signature = Signature { by: tx.user_id, at: tx.now }
   db.settings = match db.settings {

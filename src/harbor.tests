@@ -11,7 +11,7 @@ import ./nights { Version, record_visitors }
 import ./berths { owner }
 import ./decisions { accept_all }
 import ./notices { away }
-import ./credits
+import ./credits { busy_week }
 
 with scenarios
 
@@ -192,6 +192,19 @@ fn first_four_fees(office: TestClient) -> Text {
     .join(" ")
 }
 
+// access.tests can't try these, since its users have earned something.
+test "a harbormaster can choose any currency at first, and an owner none" {
+  play(() => {
+    (office, ann) = (open_office(), joined("Ann"))
+    for currency in Currency.all.reversed() {
+      seen = office.send(Server.harbor.settings())
+      change = Edit.of(seen, Details { ..seen, currency })
+      expect ann.send(Server.harbor.configure(change)) fails e and e.kind is :forbidden
+      expect office.send(Server.harbor.configure(change)).currency == currency
+    }
+  })
+}
+
 const currency_is_fixed = "The currency can't be changed, since owners have earned credit in EUR."
 
 fn correct_march_1(office: TestClient, entry_count: Int, visitors: Boats) {
@@ -225,5 +238,21 @@ test "the currency can be changed until a night has a rebate, and not in any sea
     later_office = signed_in("admin")
     expect "{later_office.send(Server.harbor.about()).today}" == "2028-01-15"
     expect set_currency(later_office, :sek) fails e and e.message == currency_is_fixed
+  })
+}
+
+test "the page says why the currency stays, and then saves the other settings" with test_tabs {
+  play(() => {
+    office = busy_week().office
+    tab = office.open_tab("/settings")
+    tab.type("Harbor name", "Tern Bay")
+    tab.type("Currency", "sek")
+    tab.click("Save settings")
+    expect tab.is_visible("The currency can't be changed, since owners have earned credit in USD.")
+    expect office.send(Server.harbor.about()).name == "Gull Cove"
+
+    tab.type("Currency", "usd")
+    tab.click("Save settings")
+    expect office.send(Server.harbor.about()).name == "Tern Bay"
   })
 }
