@@ -1,11 +1,23 @@
-import server/scenarios { anonymous }
+import calls { Edit, Seen }
+import server/scenarios { TestClient, anonymous }
+import ./account
+import ./berths { Berth, Tenancy, owner }
 import ./credits { busy_week, Cast }
+import ./decisions { accept_all }
+import ./harbor { open_office, wait_until }
 import ./main { play }
+import ./nights { record_visitors }
+import ./notices { away }
+import ./people { id_of }
+
+pub fn downloaded(office: TestClient) -> List<Text> {
+  office.get("/downloads/credits/2027").body.replace("\"", "").lines().map(it => Text(it))
+}
 
 test "the spreadsheet has each owner's credit, and is only for a harbormaster" with scenarios {
   play(() => {
     Cast { office, ann, .. } = busy_week()
-    expect office.get("/downloads/credits/2027").body.replace("\"", "").lines() == [
+    expect downloaded(office) == [
       "Owner,Berth,Nights away,Nights that earned,Credit (USD)",
       "Ann,A1,3,2,26.67",
       "Bo,A2,2,2,26.66",
@@ -14,5 +26,25 @@ test "the spreadsheet has each owner's credit, and is only for a harbormaster" w
     ]
     expect ann.get("/downloads/credits/2027").status() == 403
     expect anonymous().get("/downloads/credits/2027").status() == 401
+  })
+}
+
+test "the spreadsheet tells two owners of one name apart, even one who has left" with scenarios {
+  play(() => {
+    office = open_office()
+    (ann, other) = (owner(office, "Ann", "A1"), owner(office, "Ann.B", "A2"))
+    _ = other.send(Server.account.rename(Edit.of("Ann.B", "Ann")))
+    _ = (away(ann, 1, 1), away(other, 1, 1))
+    accept_all(office)
+    wait_until(1, 17)
+    record_visitors(office, 1, 7)
+    (owner_id, berth) = (id_of(office, "Ann.B"), Berth { name: "A2", boat: "Ann.B's Boat" })
+    office.send(Server.berths.release(Seen.of(Tenancy { owner_id, berth })))
+    office.send(Server.people.set_disabled(owner_id, each(false, true)))
+    expect downloaded(office) == [
+      "Owner,Email,Berth,Nights away,Nights that earned,Credit (USD)",
+      "Ann,ann@example.com,A1,1,1,10.00",
+      "Ann,ann.b@example.com,,1,1,10.00",
+    ]
   })
 }
