@@ -7,9 +7,10 @@ import time
 import server/scenarios { TestClient, kill, start, wait }
 import ../share/currency { Currency }
 import ../share/rebate { Boats, Fee, Money, Percent, Terms }
-import ./account { joined }
+import ./account { email_of, joined }
 import ./berths { Berth, Tenancy }
 import ./credits
+import ./credits_sheet { downloaded }
 import ./decisions { Offer }
 import ./harbor { march, open_office, set_currency, set_terms }
 import ./main { play }
@@ -444,16 +445,23 @@ fn World.compare_night(self, day: Int) {
 
 fn World.compare_season(self, earned: [Earned]) {
   var rows = List<(Text, Int, Int, Int)>()
+  var lines: List<Text> = [
+    "Owner,Email,Berth,Nights away,Nights that earned,Credit ({@ledger.currency.code})",
+  ]
   for owner, name in names {
     own = earned.filter(it => it.slip.owner == owner)
     if own.is_empty() and not @ledger.berths.has(owner) { continue }
-    rows.push((name, own.size, own.count(it => it.cents > 0), own.sum(it => it.cents)))
+    (earning, cents) = (own.count(it => it.cents > 0), own.sum(it => it.cents))
+    rows.push((name, own.size, earning, cents))
+    berth = @ledger.berths.get(owner) else ""
+    lines.push("{name},{email_of(name)},{berth},{own.size},{earning},{Money.units(cents)}")
   }
 
   table = @office.send(Server.credits.season(2027))
   expect table.owners.map(it => (it.owner, it.nights_away, it.earning_nights, it.credit.units))
     == rows
   expect table.rebates.units == earned.sum(it => it.cents)
+  expect downloaded(@office) == lines
 }
 
 fn World.compare_waiting(self) {
