@@ -64,4 +64,5 @@ The rest:
 - The terms are the guest dock's capacity, the fee and the owners' percentage. A save that leaves those three as they are isn't a change of terms, so a new time zone by itself moves none. In data that was saved before changes were listed, the terms that it had count as the first, with no author or time.
 - While the currency can still be changed, a new one converts no fee, so earlier terms keep their figures in it.
 - A night has at most 999 visitors, and a fee is at most 10,000.
+- The download of a season's credits has each owner's email address after their name, also if they're disabled or have no berth now.
 - Everyone can change their own name.

@@ -1,7 +1,7 @@
 import calls { Edit, Seen }
-import server/scenarios { TestClient, anonymous }
-import ./account
-import ./berths { Berth, Tenancy, owner }
+import server/scenarios { TestClient, anonymous, wait }
+import ./account { signed_in }
+import ./berths { Berth, Tenancy, give_berth, owner }
 import ./credits { busy_week, Cast }
 import ./decisions { accept_all }
 import ./harbor { open_office, wait_until }
@@ -18,11 +18,11 @@ test "the spreadsheet has each owner's credit, and is only for a harbormaster" w
   play(() => {
     Cast { office, ann, .. } = busy_week()
     expect downloaded(office) == [
-      "Owner,Berth,Nights away,Nights that earned,Credit (USD)",
-      "Ann,A1,3,2,26.67",
-      "Bo,A2,2,2,26.66",
-      "Cy,B1,1,1,6.67",
-      "Di,B2,0,0,0.00",
+      "Owner,Email,Berth,Nights away,Nights that earned,Credit (USD)",
+      "Ann,ann@example.com,A1,3,2,26.67",
+      "Bo,bo@example.com,A2,2,2,26.66",
+      "Cy,cy@example.com,B1,1,1,6.67",
+      "Di,di@example.com,B2,0,0,0.00",
     ]
     expect ann.get("/downloads/credits/2027").status() == 403
     expect anonymous().get("/downloads/credits/2027").status() == 401
@@ -46,5 +46,15 @@ test "the spreadsheet tells two owners of one name apart, even one who has left"
       "Ann,ann@example.com,A1,1,1,10.00",
       "Ann,ann.b@example.com,,1,1,10.00",
     ]
+  })
+}
+
+test "the spreadsheet has an owner whose invitation has expired" with scenarios {
+  play(() => {
+    office = open_office()
+    office.send(Server.people.invite("Ann", "ann@example.com", :member))
+    give_berth(office, "Ann", "A1")
+    wait(24h * 100)
+    expect downloaded(signed_in("admin"))[1..] == ["Ann,ann@example.com,A1,0,0,0.00"]
   })
 }
