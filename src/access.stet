@@ -87,7 +87,15 @@ pub fn State.berths_of(self, opened: OpenedNotice) -> List<Text> {
 }
 
 pub fn State.is_away(self, user: User, night: Date) -> Bool {
-  @absences.find(it => it.owner, (user.id, night.day_number())) is not none
+  @shares_in(user.id, night.day_number())
+}
+
+// Whether the night is on one of this owner's notices, waiting or accepted.
+fn State.shares_in(self, owner_id: Text, night: DayNumber) -> Bool {
+  claim result
+    == any key: AbsenceKey { key.0 == night and @absences.row(key)?.owner_id == owner_id }
+
+  @absences.find(it => it.owner, (owner_id, night)) is not none
 }
 
 // A night stays with the berth that it was for once it has passed. If the harbor's date then goes
@@ -151,7 +159,7 @@ pub fn State.waiting_count(self, _staff: Staff, night: Date) -> Int {
 // A harbormaster may keep a berth, but can't record or correct a night that's on one of their own
 // notices, even one that's still waiting.
 pub fn State.may_record(self, _staff: Staff, staff_id: Str, night: Date) -> Bool {
-  @absences.find(it => it.owner, (staff_id, night.day_number())) is none
+  not @shares_in(staff_id, night.day_number())
 }
 
 // Nor can they make their share of it larger by striking someone else.

@@ -52,6 +52,9 @@ pub fn State.decide(edit self, opened: OpenedNotice, decision: Decision) {
     }
   }
 
+  claim @notices.differs_only_at(old @notices, opened.id)
+  claim strikes_on(@notices.row(opened.id)) == opened.notice.struck
+
   proof accepted_nights_fit(opened.owner_id, opened.notice, decision)
   @notices.put(opened.id, Private(opened.owner_id, Notice { ..opened.notice, decision }))
   @settle_nights(opened.id, decision.verdict)
@@ -60,6 +63,12 @@ pub fn State.decide(edit self, opened: OpenedNotice, decision: Decision) {
 pub fn State.strike(edit self, opened: OpenedNotice, night: Date, signature: Signature) {
   claim if (old self).is_valid() and (old self).is_current(opened) { @is_valid() }
   claim is_refused(night.day_number(), @notices.row(opened.id))
+  claim @notices.differs_only_at(old @notices, opened.id)
+  claim @notices.row(opened.id) is some(stored)
+    and stored.owner == opened.owner_id
+    and contents(stored).request == opened.notice.request
+    and contents(stored).decision == opened.notice.decision
+    and contents(stored).struck == opened.notice.struck + [Strike { night, signature }]
 
   proof time.epoch_day_round_trip(night)
   @remove_absence(night, opened.id)

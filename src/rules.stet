@@ -331,19 +331,14 @@ fn entries_have_terms(before: State, after: State) -> Bool {
 // ## A harbormaster's own nights
 
 fn entered_by_another(before: State, after: State, author: Author) -> Bool {
-  after.nights.all_changes(before.nights, (night, _, _) => not shares_in(after, night, author))
+  after.nights.all_changes(before.nights, (night, _, _) => not after.shares_in(author.id, night))
 }
 
 fn struck_by_another(before: State, after: State, author: Author) -> Bool {
   after.notices.all_changes(before.notices, (_, old_row, new_row) => {
     earlier = strikes_on(old_row)
     new_row?.owner == author.id or strikes_on(new_row).all(it => {
-      earlier.has(it) or not shares_in(before, it.night.day_number(), author)
+      earlier.has(it) or not before.shares_in(author.id, it.night.day_number())
     })
   })
-}
-
-// A night that's still waiting counts too.
-fn shares_in(db: State, night: DayNumber, author: Author) -> Bool {
-  db.absences.all().under(night).values().any(it => it.owner_id == author.id)
 }
