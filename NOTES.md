@@ -1,27 +1,14 @@
 # Notes
 
 ## Open questions
-SPEC.md is silent on these. Each says what the app does until the owner decides otherwise.
-
-These can cost an owner or the harbor money, so they should be answered before a release:
-- **Can a wrong strike or return be undone?** Only by handing the night in again, which can't be done once it has passed. That owner then has no share of it. The alternative is to let a harbormaster restore it until it's recorded.
-- **Does a disabled account go on earning?** Yes. It keeps its berth and its nights, which its owner can no longer withdraw, until a harbormaster releases the berth. The alternative is to withdraw its coming nights.
-- **How is a credit paid?** Outside the app. The harbormaster downloads the season's credits for the bookkeeper. A season is never closed, so a late correction can change a credit that has been paid. The download tells owners apart only by their present berth, if they have one, and by a name that they choose, which may be another's. The alternatives are to close a season, and to add each owner's email address.
-
-The rest:
-- **How much of a visitor's fee is paid out?** The harbormaster sets the guest dock's capacity, the nightly fee and the owners' percentage. The rebate for one boat is that percentage of the fee, rounded down to a cent.
-- **What is a season?** A calendar year. A harbor whose summer spans New Year would see it as two.
-- **What if a notice is still waiting when its night is recorded?** The night can't be recorded until the notice is accepted or returned, so a slow office never costs an owner a share.
-- **May an owner hand in a night that has passed but isn't recorded yet?** No, since the harbor couldn't have used the berth. They may still withdraw it.
-- **May a wrong count of visitors be put right?** Yes. That changes the night's rebate, but never who shares it, and the earlier entry stays on record.
-- **May an owner have two berths?** No. Someone with two boats needs an account for each.
+None.
 
 ## Rules that must always hold
 
 ### Who may see and do what
 - A visitor who isn't signed in sees only the sign-in form.
 - Anyone may join, but can't hand in nights until a harbormaster gives them a berth. Until then, all that they learn of the harbor is its name, its terms and whether tonight is recorded.
-- An owner sees their own notices, nights and credit. For a night that they were away, they also see how many visitors stayed and how many berths were vacated. They never see who else is away, or anyone else's credit.
+- An owner sees their own notices, nights and credit. For a night that they were away, they also see how many visitors stayed, how many berths were vacated and their own place in the queue. They never see who else is away, or anyone else's credit.
 - A harbormaster sees everyone's notices and credits. Only a harbormaster can give out berths, change the harbor's settings, accept or return a notice, and record visitors.
 - Settings lists every change of terms, newest first, with who made it and when. Only harbormasters see that list, and nothing on it is rewritten or removed.
 - A harbormaster may keep a berth. But while a night is on one of their own notices, waiting or accepted, they can't record it, correct it or strike anyone else from it. That goes for administrators too.
@@ -29,21 +16,23 @@ The rest:
 
 ### Notices
 - Only I can hand in nights for my berth, and only from tonight on.
-- A berth has one owner, and neither a berth nor an owner counts twice in one night.
+- A berth has one owner, an owner has one berth, and neither counts twice in one night. Someone with two boats needs an account for each.
 - A notice is accepted or returned once, and is never accepted by the person who handed it in.
 - A notice can't be reworded, backdated, deleted or given more nights, so nobody jumps the queue.
 - A new notice goes to the back of the queue. "Earliest" is the order in which the server saved them, even if they have the same time or its clock was set back.
 - A night is waiting or accepted just as its notice is, and lies within that notice's dates. A returned notice has no nights.
 - I only lose a night if I withdraw it, it's struck, its notice is returned or my berth is released before it has passed.
+- A strike or a return is final. The owner sees who struck a night, and when.
 - Once a night's visitors are recorded, nobody can add it to a notice or take it off one.
 
 ### Rebates
 - A night isn't recorded before 17:00 on its date, by the harbor's clock, or while a notice for it is waiting. A recorded night is never reopened.
 - Only visitors beyond the guest dock's capacity earn a rebate, and no more of them than there are vacated berths.
+- Each of those visitors earns the owners' percentage of the nightly fee, rounded down to a cent. A harbormaster sets the capacity, the fee and the percentage.
 - A night's rebate is split equally among everyone whose notice for it was accepted. Leftover cents go one each to the notices that were handed in first. No cent is lost or made up.
 - New terms apply from the night of the date on which they're saved, in the time zone that's saved with them.
 - A night is first recorded with the last terms that were saved on or before its date, however late that's done. Nights before the harbor's first terms have those.
-- A recorded night keeps its terms when the settings change. It can only be changed by a correction, which keeps the earlier entry.
+- A recorded night keeps its terms when the settings change. It can only be changed by a correction, which keeps the earlier entry and never changes who shares the rebate.
 - Credit that has been earned never changes its currency. While any recorded night of any season has a rebate above zero, a save that changes the currency is refused whole, with the reason.
 - My season's credit is the sum of my shares of that season's nights.
 
@@ -52,17 +41,21 @@ The rest:
 - Until 17:00 the desk says that tonight can't be recorded, and points to last night if that's unrecorded. A desk that's left open offers the form at 17:00.
 - A notice is one run of nights, which ends at most 365 days ahead. If any of them can't be handed in, the whole notice is refused. The same goes for withdrawing several nights.
 - An owner can hand in at most 2,000 notices in any 365 days, counting those that were withdrawn or returned.
+- A night that has passed can't be handed in, but can be withdrawn until it's recorded.
 - A night that's withdrawn, returned or struck can be handed in again until it has passed, and goes to the back of the queue.
 - Returning a notice takes a reason, which the owner sees. The owner is mailed when a notice is accepted or returned.
-- If a boat is in its berth after all, the harbormaster can strike that night from an accepted notice, until the night is recorded. The owner sees who struck it, by their present name, and when. A strike that was saved before those were kept shows neither.
+- If a boat is in its berth after all, the harbormaster can strike that night from an accepted notice, until the night is recorded. A strike that was saved before strikes were signed shows no author or time.
+- An entry, a strike and a change of terms show their author's present name, and their time by the reader's clock.
 - On a night of their own, a harbormaster is told that another has to record or correct it, or that they can withdraw theirs if it's unrecorded. They can still strike themselves, answer other owners' notices, release berths and change the terms.
 - When an owner moves to another berth, their open nights from tonight on move with them. When their berth is released, those nights are withdrawn, and they keep what they've earned.
+- A disabled account keeps its berth and its nights, and earns until a harbormaster releases the berth.
 - If a new time zone takes the harbor's date back, a night that had passed stays with the berth that it was for. That berth's next owner can't hand the night in, or be moved there while they have it.
 - "a1" and "A1" are the same berth.
 - An unrecorded night's sheet shows and previews the terms that it will get.
 - A correction keeps the night's own terms, unless the harbormaster asks for today's, which are the ones that Settings shows. It's refused if the night or today's terms have changed since they were shown. Owners can see that a night was corrected.
+- A season is a calendar year, and is never closed, so a late correction can change a credit that has been paid.
+- Credits are paid outside the app. The harbormaster downloads them for the bookkeeper, with each owner's email address after their name, also if they're disabled or have no berth now.
 - The terms are the guest dock's capacity, the fee and the owners' percentage. A save that leaves those three as they are isn't a change of terms, so a new time zone by itself moves none. In data that was saved before changes were listed, the terms that it had count as the first, with no author or time.
 - While the currency can still be changed, a new one converts no fee, so earlier terms keep their figures in it.
 - A night has at most 999 visitors, and a fee is at most 10,000.
-- The download of a season's credits has each owner's email address after their name, also if they're disabled or have no berth now.
 - Everyone can change their own name.

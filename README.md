@@ -2,7 +2,7 @@
 
 A web app for one small harbor. Resident boat owners hand in the nights that their berths will stand empty. The harbormaster accepts or returns each notice, and records how many visitors stayed each night. When the guest dock overflows, the owners who were away share a rebate, and each can see their season's credit and how every night earned it.
 
-SPEC.md is the brief. NOTES.md has the rules, and the questions that the brief leaves open.
+SPEC.md is the brief. NOTES.md has the rules.
 
 ## Starting it
 
@@ -23,12 +23,16 @@ From the saved rows to a credit (src/queue.stet, src/access.stet and src/credits
 - A statement has a line for every recorded night of the season on the notices that it's given, and for no other night. Its credit is the sum of its lines.
 - Each credit in the harbormaster's table is the sum of that owner's shares, and the credits add up to the rebates of the season's recorded nights exactly.
 
+Of the terms (src/terms.stet):
+- A date's terms are the last that were saved to begin on or before it, or else the harbor's first.
+- New terms are those of tonight and every later night, and change no earlier night's.
+
 For every mutation, including any that's added later (src/rules.stet):
 - Once a night is recorded, nobody is added to it or taken off it.
 - A night isn't recorded before 17:00 on its date, or while someone's claim to it is waiting. Only a harbormaster records or corrects it, in their own name and with the true time, and no earlier entry is lost.
 - A strike has its harbormaster's name and the true time, and is never changed or removed.
 - Nobody records or corrects a night that's on one of their own notices, or strikes another owner from it.
-- A first entry has the terms of its night's date, and a correction has the night's own or today's. New terms apply from the night of the date on which they're saved, and change no earlier night's (src/terms.stet).
+- A first entry has the terms of its night's date, and a correction has the night's own or today's. New terms begin with the date on which they're saved.
 - Only an owner adds nights for their berth, with a new notice, and never for a night that has passed. No other owner can withdraw them, and a harbormaster can only take one off if it's struck, its notice is returned or its owner is left with no berth before it has passed.
 - A notice isn't reworded, backdated or deleted. It's decided once, by a harbormaster. Nights are only accepted by a harbormaster who isn't their owner.
 - The currency doesn't change while any recorded night has a rebate.
@@ -51,8 +55,10 @@ The rules in those two lists are also checked on every change, and a new release
 
 ## What's only tested
 
-- That a statement is given just its owner's notices and counts each once, so that its credit is the one in the table, that a night's tally has its latest entry, and that the sheet lists a night's owners in order. src/model.tests compares every notice, night and line with a paper ledger, over random fortnights of handing in, withdrawing, deciding, striking, recording, correcting, new terms, a date that goes back with a new time zone, and berths that move or are released.
+- That a statement is given just its owner's notices and counts each once, so that its credit is the one in the table, that a night's tally has its latest entry, and that the sheet lists a night's owners in order. src/model.tests compares every notice, night and line with a paper ledger, over random fortnights of handing in, withdrawing, deciding, striking, recording and correcting at several hours, also by a harbormaster who is away, new terms and currencies, a date that goes back with a new time zone, and berths that move or are released.
 - That a request which should work isn't refused, that a notice gets the nights that were asked for, that a waiting one names their berths, and that an owner's coming nights move or go with their berth. The ledger checks those too.
+- That a save's terms are the ones that were typed, that today's are the last that were saved, and that the list of terms, each strike's author and the download's addresses are shown as they were saved. The ledger checks those as well.
+- That data from before strikes and terms were signed still opens. src/old_data.tests starts on files that the program wrote then.
 - That no request gets a 500. src/access.tests searches for one, and gets every write to save except setting a password, which takes a mailed code.
 - Which date and hour it is at the harbor, and which dates are in a season.
 - That an owner can't see who else is away, or what they've earned. The compiler keeps other modules from reading those tables except through src/access.stet, and src/access.tests plays scenes with and without a secret, and compares all that outsiders are sent. It doesn't compare mail or timing, and an owner who shares a night is meant to see how many others do.
@@ -60,7 +66,7 @@ The rules in those two lists are also checked on every change, and a new release
 
 ## Finding your way
 
-- src/state.stet has the saved data, src/rules.stet and src/invariants.stet its rules, and src/access.stet who may see it. Most of the other files in src/ export what the page calls.
+- src/state.stet has the saved data, src/rules.stet and src/invariants.stet its rules, and src/access.stet who may see it. src/terms.stet says which terms a date has. Most of the other files in src/ export what the page calls.
 - site/src/ is the page, with a file for each screen. share/ is used by both sides.
 - After changing a saved type, run `stet accept` and commit saved/.
 
@@ -73,5 +79,6 @@ For a hosting service, run `stet release --verify --target x86_64-linux-gnu` and
 - HOST=0.0.0.0 serves other machines, and PORT is 8080 by default. HOSTS lists the names that people call it by, separated by commas, such as notes.example.com or a router's nas.lan or nas.fritz.box. The server refuses any other, apart from an address or a local name such as localhost.
 - STET_BEHIND_PROXY=https says that a proxy in front of it handles TLS. With no proxy, as on a local network, set it to `none`. Passwords and cookies then travel unencrypted.
 - DATA is the folder that it saves in, which has to be on a disk that lasts. After the first start, set DATA_THERE=1, so that it won't start empty if that disk is missing. Back it up with `out/backup --from FOLDER --to NEW_FOLDER`, and never with cp.
+- Take a backup before you deploy a new release, since an earlier one refuses data that has a signed strike or signed terms.
 - ADMIN_EMAIL and ADMIN_PASSWORD add an admin. Use an address that's yours, since its mail can reset the password. If no admin can sign in, a new address adds another. Admins can demote or disable each other.
 - SMTP is the mail relay's HOST:PORT, and SMTP_LOGIN is user:password@HOST if it needs a login. MAIL_FROM is the sender's address, and SITE_URL is where a mail's links lead.
