@@ -61,14 +61,37 @@ def add_owner(office, number):
     return signed_in(email)
 
 
+def change_settings(office, **changes):
+    was = office.call("harbor/settings")
+    office.call("harbor/configure", change={"was": was, "now": {**was, **changes}})
+
+
 def set_up_harbor(office):
     # It's about 20:00 in this zone, so tonight can be recorded for as long as the script runs.
     hours_behind = (time.gmtime().tm_hour - 20 + 12) % 24 - 12
     zone = f"Etc/GMT{hours_behind:+d}"
     terms = {"capacity": 992, "fee": 10_000, "owners_percent": 100}
-    was = office.call("harbor/settings")
-    now = {**was, "time_zone": zone, "terms": terms}
-    office.call("harbor/configure", change={"was": was, "now": now})
+    change_settings(office, time_zone=zone, terms=terms)
+
+
+def check_long_history(office, today):
+    """Changes the terms 1,000 times, records the five years before that, and changes the currency."""
+    first = office.call("harbor/settings")["terms"]
+    for fee in range(9_001, 10_001):
+        change_settings(office, terms={**first, "fee": fee})
+    assert len(office.call("harbor/terms_history")) == 1_001
+    for ago in range(1, 5 * 365):
+        office.call("nights/record", date=str(today - datetime.timedelta(days=ago)), visitors=999)
+    change_settings(office, currency="eur")
+
+
+def check_strikes(office, owner):
+    """Strikes every open night from the longest notice."""
+    [notice] = owner.call("notices/mine")
+    for night in notice["nights"][1:]:
+        office.call("decisions/strike", notice_id=notice["id"], night=night)
+    [notice] = owner.call("notices/mine")
+    assert [it["signed"]["by"] for it in notice["struck"]] == ["Admin"] * 365
 
 
 def check():
@@ -77,6 +100,7 @@ def check():
     set_up_harbor(office)
     owners = [add_owner(office, number) for number in range(OWNERS)]
     today = datetime.date.fromisoformat(office.call("harbor/about")["today"])
+    check_long_history(office, today)
     last = today + datetime.timedelta(days=365)
     for owner in owners:
         owner.call("notices/hand_in", first=str(today), last=str(last), remark="x" * 300)
@@ -91,6 +115,9 @@ def check():
     assert [owner.call("credits/mine", season=today.year)["credit"] for owner in owners] == expected
     season = office.call("credits/season", season=today.year)
     assert [it["credit"] for it in season["owners"]] == expected
+    with office.opener.open(f"{URL}/downloads/credits/{today.year}", timeout=30) as download:
+        assert download.read().count(b"@example.com") == OWNERS
+    check_strikes(office, owners[0])
     check_busiest_owner(office, add_owner(office, OWNERS), today)
 
 
