@@ -6,3 +6,5 @@ ol:empty { display: none }
 .record .row { flex-wrap: nowrap; align-items: start }
 .record .row > div { flex: 0 1 12rem; min-width: 0 }
 .record input { width: 100%; min-width: 0 }
+article > p { margin-block: 0 }
+p a { white-space: nowrap }

@@ -1,2 +1,2 @@
-form { max-width: 52rem }
+form, section { max-width: 52rem }
 label :global(input) { width: 100% }
