@@ -110,7 +110,7 @@ test "owners who hand in at once get a place each, which a restart doesn't chang
       queue = office.send(Server.decisions.waiting()).map(it => it.owner)
       expect queue.sorted() == ["Ann", "Bo", "Cy"]
       accept_all(office)
-      wait_until(1, 17)
+      move_clock(8h)
       record_visitors(office, 1, 7)
       kill()
       start([])
@@ -207,7 +207,7 @@ test "when an owner withdraws a night as it's recorded, they get a share only if
       (ann, bo) = (owner(office, "Ann", "A1"), owner(office, "Bo", "A2"))
       (id, _) = (away(ann, 1, 1), away(bo, 1, 1))
       accept_all(office)
-      wait_until(1, 17)
+      move_clock(8h)
       replies = tasks.map_index(2, i => match i {
         0 => ann.post_call(Server.notices.withdraw(id, [march(1)]))
         else => office.post_call(Server.nights.record(march(1), 7))
@@ -282,7 +282,7 @@ test "of a harbormaster's notice and their recording of that night, sent at once
     simulate(only: [], () => {
       (office, (hal, _)) = (open_office(), invited("Hal", :staff))
       give_berth(office, "Hal", "H1")
-      wait_until(1, 17)
+      move_clock(8h)
       replies = tasks.map_index(2, i => match i {
         0 => hal.post_call(Server.notices.hand_in(march(1), march(1), ""))
         else => hal.post_call(Server.nights.record(march(1), 7))
