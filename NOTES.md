@@ -8,8 +8,8 @@ None.
 ### Who may see and do what
 - A visitor who isn't signed in sees only the sign-in form.
 - Anyone may join, but can't hand in nights until a harbormaster gives them a berth. Until then, all that they learn of the harbor is its name, its terms and whether tonight is recorded.
-- An owner sees their own notices, nights and credit. For a night that they were away, they also see how many visitors stayed, how many berths were vacated and their own place in the queue. They never see who else is away, or anyone else's credit.
-- A harbormaster sees everyone's notices and credits. Only a harbormaster can give out berths, change the harbor's settings, accept or return a notice, and record visitors.
+- An owner sees their own notices, nights, credit, balance and payments. For a night that they were away, they also see how many visitors stayed, how many berths were vacated and their own place in the queue. They never see who else is away, anyone else's credit or payments, or a payout's total.
+- A harbormaster sees everyone's notices, credits and payments. Only a harbormaster can give out berths, change the harbor's settings, accept or return a notice, record visitors, make or download a payout, and cancel a payment.
 - Settings lists every change of terms, newest first, with who made it and when. Only harbormasters see that list, and nothing on it is rewritten or removed.
 - A harbormaster may keep a berth. But while a night is on one of their own notices, waiting or accepted, they can't record it, correct it or strike anyone else from it. That goes for administrators too.
 - An administrator is a harbormaster who can also give out roles.
@@ -33,8 +33,18 @@ None.
 - New terms apply from the night of the date on which they're saved, in the time zone that's saved with them.
 - A night is first recorded with the last terms that were saved on or before its date, however late that's done. Nights before the harbor's first terms have those.
 - A recorded night keeps its terms when the settings change. It can only be changed by a correction, which keeps the earlier entry and never changes who shares the rebate.
-- Credit that has been earned never changes its currency. While any recorded night of any season has a rebate above zero, a save that changes the currency is refused whole, with the reason.
+- Credit that has been earned never changes its currency. While any recorded night of any season has a rebate above zero, and for good once there's a payout, a save that changes the currency is refused whole, with the reason.
 - My season's credit is the sum of my shares of that season's nights.
+
+### Payouts
+- My balance is my shares from all seasons, less my payments that aren't canceled. Below zero I'm overpaid. That's never asked back, but comes off later credit, also in another season.
+- A payout's last night has passed, by the harbor's clock, and isn't earlier than the previous payout's.
+- I'm due my shares of all recorded nights up to and including that one, less all that I've been paid. That holds if I'm disabled or have no berth.
+- No cent is paid twice. A payment is above zero, is exactly what was due and confirmed, and never takes my paid total above what I've earned by then.
+- If an included owner's amount has changed since the preview, nothing is saved. A payout with nobody in it is refused.
+- Nobody makes or cancels a payment to themselves, and a request that includes their own line is refused whole. That goes for administrators too.
+- Payouts are numbered from 1 without gaps. One is never changed or removed, except that each payment can be canceled once, with a reason. Who canceled it, when and why stay in the record.
+- A night that has been paid for can still be corrected. Before that's saved, the form shows whom it would leave overpaid, and by how much.
 
 ## Other rules
 - A night goes by the date on which it begins, in the harbor's time zone. That's UTC until the harbor is set up, and no night can be recorded before then.
@@ -53,8 +63,16 @@ None.
 - "a1" and "A1" are the same berth.
 - An unrecorded night's sheet shows and previews the terms that it will get.
 - A correction keeps the night's own terms, unless the harbormaster asks for today's, which are the ones that Settings shows. It's refused if the night or today's terms have changed since they were shown. Owners can see that a night was corrected.
-- A season is a calendar year, and is never closed, so a late correction can change a credit that has been paid.
-- Credits are paid outside the app. The harbormaster downloads them for the bookkeeper, with each owner's email address after their name, also if they're disabled or have no berth now.
+- A correction's form names each owner of that night whose balance would be below zero, with all that they'd then be overpaid. If that's no longer what the form showed, as after a new payout, the correction is refused and the new figures are shown.
+- A season is a calendar year, and is never closed. Its credit is what was earned, whether or not that has been paid.
+- Money moves outside the app. The harbormaster downloads a season's credits for the bookkeeper, with each owner's email address after their name, also if they're disabled or have no berth now.
+- The Payouts screen has the balance of everyone who has a berth, or has been away on a recorded night.
+- A preview starts with last night. It lists everyone who is due more than zero, and warns of each unrecorded night up to its date that's on a notice, waiting or accepted. Those go into a later payout once they're recorded.
+- A payout's note is optional, has up to 300 characters and is shown to the owners that it pays. A cancellation's reason has up to 300 too.
+- A payout whose payments have all been canceled still counts as the previous one, and still fixes the currency.
+- A payout keeps every name and address as it was when it was made, also its author's, and a cancellation keeps its author's name. Times are shown by the reader's clock.
+- A payout's download has the heading `Payout,Owner,Email,Amount (USD),Status`, in the harbor's currency, and a row for each payment, `paid` or `canceled`. It's sorted by name, without regard to case or accents, and then by address.
+- An owner is mailed the amount of each payment and cancellation, even if their account is disabled. They aren't shown a payout's number, which would tell them of other people's.
 - The terms are the guest dock's capacity, the fee and the owners' percentage. A save that leaves those three as they are isn't a change of terms, so a new time zone by itself moves none. In data that was saved before changes were listed, the terms that it had count as the first, with no author or time.
 - While the currency can still be changed, a new one converts no fee, so earlier terms keep their figures in it.
 - A night has at most 999 visitors, and a fee is at most 10,000.
