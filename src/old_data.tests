@@ -1,7 +1,4 @@
-// Starts this build on the files in old_data/, which the program wrote in a scene before strikes
-// and terms were signed. Ann and Bo were away on March 1 and 2, and Bo was struck from March 1,
-// which isn't recorded. March 2 was recorded with 7 visitors and a fee of $30.02, and the fee was
-// then put back to $40.
+// Starts this build on the files in old_data/, which earlier programs wrote in scenes.
 import test_tabs { css }
 import server/scenarios { kill, start, write_file }
 import ./account { signed_in }
@@ -12,22 +9,25 @@ import ./nights { record_visitors, shares_on }
 
 with scenarios, test_tabs
 
-const journal: [u8] = embed "old_data/state.0"
-const spare_journal: [u8] = embed "old_data/state.1"
-const journal_end: [u8] = embed "old_data/state.end"
+// From before strikes and terms were signed. Ann and Bo were away on March 1 and 2, and Bo was
+// struck from March 1, which isn't recorded. March 2 was recorded with 7 visitors and a fee of
+// $30.02, and the fee was then put back to $40.
+const before_signatures = embed "old_data/before_signatures/"
 
-fn start_on_old_data() {
+// From before there were payouts. Cy was away on March 1, Ann on March 1 to 4 and Bo on March 1 and
+// 2, and the first three nights were recorded with 7, 12 and 6 visitors.
+const before_payouts = embed "old_data/before_payouts/"
+
+fn start_on(files: [(Str, [u8])]) {
   kill()
   wait_until(5, 9)
-  write_file("data/state.0", journal)
-  write_file("data/state.1", spare_journal)
-  write_file("data/state.end", journal_end)
+  for (name, bytes) in files { write_file("data/{name}", bytes) }
   start([])
 }
 
 test "old data opens with every credit as it was, and a strike that has no author" {
   play(() => {
-    start_on_old_data()
+    start_on(before_signatures)
     (ann, bo) = (signed_in("Ann"), signed_in("Bo"))
     expect [ann, bo].map(it => it.send(Server.credits.mine(2027)).credit) == [7.51, 7.50]
     tab = bo.open_tab("/")
@@ -39,7 +39,7 @@ test "old data opens with every credit as it was, and a strike that has no autho
 
 test "the terms in old data count as the first, and have no author" {
   play(() => {
-    start_on_old_data()
+    start_on(before_signatures)
     office = signed_in("admin")
     set_fee(office, 60.00)
     record_visitors(office, 1, 7)
@@ -48,5 +48,13 @@ test "the terms in old data count as the first, and have no author" {
       "Mar 5, 2027, 9:00 AM | Admin | 6 | $60.00 | 50%",
       "Before this list began |  | 6 | $40.00 | 50%",
     ]
+  })
+}
+
+test "data from before payouts opens with every credit as it was" {
+  play(() => {
+    start_on(before_payouts)
+    expect ["Ann", "Bo", "Cy"].map(name => signed_in(name).send(Server.credits.mine(2027)).credit)
+      == [26.67, 26.66, 6.67]
   })
 }
