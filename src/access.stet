@@ -237,10 +237,11 @@ fn State.earning_at(self, key: AbsenceKey) -> Earning? {
   }
 }
 
-pub data Payout { notice_id: Text, owner_id: Text, share: Money }
+// One owner's part of a night's rebate.
+pub data Portion { notice_id: Text, owner_id: Text, share: Money }
 
 // Has one for each owner who was away, or none at all if the night isn't recorded.
-pub fn State.payouts(self, staff: Staff, date: Date) -> List<Payout> {
+pub fn State.portions(self, staff: Staff, date: Date) -> List<Portion> {
   claim if @tally(staff, date) is some(tally) {
     result.size == tally.vacated
       and result.sum(it => it.share.units) == tally.rebate().units
@@ -254,10 +255,10 @@ pub fn State.payouts(self, staff: Staff, date: Date) -> List<Payout> {
   }
 
   shares = @tally(staff, date)?.shares() else return []
-  var payouts = List<Payout>()
+  var portions = List<Portion>()
   for place, (notice_id, absence) in @absences_on(staff, date) {
-    payouts.push(Payout { notice_id, owner_id: absence.owner_id, share: shares[place] })
+    portions.push(Portion { notice_id, owner_id: absence.owner_id, share: shares[place] })
   }
 
-  payouts
+  portions
 }

@@ -5,7 +5,7 @@ import time { Date, Year }
 import server/backend { Now, Staff, User }
 import ../share/rebate { Money, Tally }
 import ./account
-import ./state { Earning, OpenedNotice, Payout, State }
+import ./state { Earning, OpenedNotice, Portion, State }
 
 // A recorded night that the owner was away, with all that it takes to check their share.
 pub data Line {
@@ -130,7 +130,7 @@ pub fn summary(db: State, staff: Staff, year: Year) -> Season {
     == days_of(year).sum(date => db.tally(staff, date)?.rebate().units else 0)
   claim every owner in result.owners {
     owner.credit.units
-      == days_of(year).sum(date => paid_to(owner.owner_id, db.payouts(staff, date)))
+      == days_of(year).sum(date => credited_to(owner.owner_id, db.portions(staff, date)))
   }
 
   var owners = Map.of(db.berth_holders(staff), id => (copy id, no_credit(db, staff, id)))
@@ -142,28 +142,28 @@ pub fn summary(db: State, staff: Staff, year: Year) -> Season {
     invariant every id, owner in owners { owner.owner_id == id }
     invariant every id: Text {
       (owners.get(id)?.credit.units else 0)
-        == days[..day].sum(it => paid_to(id, db.payouts(staff, it)))
+        == days[..day].sum(it => credited_to(id, db.portions(staff, it)))
     }
 
     invariant owners.values().sum(it => it.credit.units) == tallies.sum(it => it.rebate().units)
 
     tally = db.tally(staff, date) else continue
-    payouts = db.payouts(staff, date)
-    for done, payout in payouts {
+    portions = db.portions(staff, date)
+    for done, portion in portions {
       invariant every id, owner in owners { owner.owner_id == id }
       invariant every id: Text {
         (owners.get(id)?.credit.units else 0)
-          == days[..day].sum(it => paid_to(id, db.payouts(staff, it)))
-            + paid_to(id, payouts[..done])
+          == days[..day].sum(it => credited_to(id, db.portions(staff, it)))
+            + credited_to(id, portions[..done])
       }
 
       invariant owners.values().sum(it => it.credit.units)
-        == tallies.sum(it => it.rebate().units) + payouts[..done].sum(it => it.share.units)
+        == tallies.sum(it => it.rebate().units) + portions[..done].sum(it => it.share.units)
 
-      edit owner = owners.get_or_insert(payout.owner_id, no_credit(db, staff, payout.owner_id))
+      edit owner = owners.get_or_insert(portion.owner_id, no_credit(db, staff, portion.owner_id))
       owner.nights_away += 1
-      if payout.share > 0 { owner.earning_nights += 1 }
-      owner.credit += payout.share
+      if portion.share > 0 { owner.earning_nights += 1 }
+      owner.credit += portion.share
     }
 
     tallies.push(tally)
@@ -178,8 +178,8 @@ pub fn summary(db: State, staff: Staff, year: Year) -> Season {
   }
 }
 
-spec fn paid_to(owner_id: Text, payouts: [Payout]) -> Int {
-  payouts.sum(it => if it.owner_id == owner_id { it.share.units } else { 0 })
+spec fn credited_to(owner_id: Text, portions: [Portion]) -> Int {
+  portions.sum(it => if it.owner_id == owner_id { it.share.units } else { 0 })
 }
 
 fn no_credit(db: State, staff: Staff, owner_id: Str) -> OwnerCredit {

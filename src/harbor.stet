@@ -77,7 +77,7 @@ export mutation configure(
 ) -> Details {
   // If the currency changes, nobody had a share of any night to be relabeled.
   claim if succeeds and db.settings?.currency != (old db).settings?.currency {
-    every date: Date { (old db).payouts(staff, date).all(it => it.share == 0) }
+    every date: Date { (old db).portions(staff, date).all(it => it.share == 0) }
   }
 
   Details { name, time_zone, currency, terms } = change.over(details(db))
