@@ -262,3 +262,23 @@ pub fn State.portions(self, staff: Staff, date: Date) -> List<Portion> {
 
   portions
 }
+
+// ## Payouts
+
+// Everyone who has a berth now, or has been away on a recorded night.
+pub fn State.owners(self, _staff: Staff) -> List<Text> {
+  @names.all().keys().filter(id => {
+    @berths.has(id)
+      or @absences.all_by(it => it.owner).under(id).keys().any(key => @nights.has(key.0))
+  })
+}
+
+pub fn State.due_to(self, _staff: Staff, owner_id: Text, last_night: Date) -> Money {
+  @due(owner_id, last_night.day_number())
+}
+
+pub fn State.last_night_paid(self, _staff: Staff) -> Date? {
+  @paid_through().map(night => Date.from_day_number(night))
+}
+
+pub fn may_pay(staff_id: Str, owner_id: Str) -> Bool { staff_id != owner_id }

@@ -3,11 +3,13 @@ import server/access_test { Customer }
 import server/request_search
 import server/scenarios { TestClient, anonymous, wait }
 import server/two_worlds
+import ../share/rebate { Money }
 import ./account { email_of, joined, signed_in }
 import ./berths { Tenancy, give_berth, owner }
 import ./decisions { Offer, accept_all }
 import ./harbor { march, open_office, usual_terms, wait_until }
 import ./main { play }
+import ./payouts { Proposal }
 import ./people { id_of, invited }
 import ./nights { Version, record_visitors }
 import ./notices { away }
@@ -129,9 +131,12 @@ fn set_up_users(name: Str) -> Customer {
   give_berth(admin, "left-{name}", "L{name}")
   _ = leaver.send(Server.notices.hand_in(march(5), march(6), "{name} has left"))
   _ = user.send(Server.notices.hand_in(march(6), march(7), "{name} is racing"))
+  neighbor = owner(admin, "near-{name}", "N{name}")
+  neighbor_id = id_of(admin, "near-{name}")
   change_accounts(name, admin)
   decide_notices(name, user, admin)
-  spend_a_night(name, user, admin)
+  spend_a_night(name, [copy user, neighbor], admin)
+  pay_out(name, admin, neighbor_id)
   Customer {
     people: [user],
     staff: [copy admin, copy clerk],  // They may see every user's data.
@@ -166,10 +171,13 @@ fn decide_notices(name: Str, user: TestClient, office: TestClient) {
 }
 
 // Leaves the harbor a day later, so that the next user's night is open.
-fn spend_a_night(name: Str, user: TestClient, office: TestClient) {
-  tonight = user.send(Server.harbor.about()).today
-  notice_id = user.send(Server.notices.hand_in(tonight, tonight, "{name} is cruising"))
-  office.send(Server.decisions.accept(Seen.of(Offer { notice_id, nights: [tonight] })))
+fn spend_a_night(name: Str, owners: [TestClient], office: TestClient) {
+  tonight = owners[0].send(Server.harbor.about()).today
+  for client in owners {
+    notice_id = client.send(Server.notices.hand_in(tonight, tonight, "{name} is cruising"))
+    office.send(Server.decisions.accept(Seen.of(Offer { notice_id, nights: [tonight] })))
+  }
+
   wait_until(tonight.day, 17)
 
   // The search doesn't wait for the evening, so it needs a night that has passed too.
@@ -181,4 +189,12 @@ fn spend_a_night(name: Str, user: TestClient, office: TestClient) {
 
   _ = office.send(Server.logbook.month(tonight.year_month()))
   wait_until(tonight.day + 1, 9)
+}
+
+// This pays only the neighbor. If it named the user, the test would take it for a change to their
+// access, and wouldn't try the earlier requests that work once.
+fn pay_out(name: Str, office: TestClient, owner_id: Text) {
+  last_night = office.send(Server.harbor.about()).today.plus_days(-1) else panic("it's 2027")
+  amounts = Map.of([owner_id], id => (copy id, Money.units(2000)))
+  _ = office.send(Server.payouts.make(Seen.of(Proposal { last_night, amounts }), "For {name}"))
 }

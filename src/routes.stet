@@ -12,6 +12,7 @@ import ./harbor
 import ./logbook
 import ./nights
 import ./notices
+import ./payouts
 import ./people
 import ./reset
 import ./state { database }
@@ -34,6 +35,7 @@ pub fn add(edit router: backend.Router) {
   logbook.add_routes(edit router)
   nights.add_routes(edit router)
   notices.add_routes(edit router)
+  payouts.add_routes(edit router)
   people.add_routes(edit router)
   reset.add_routes(edit router)
   backend.add_sign_out(edit router, database)

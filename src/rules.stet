@@ -10,7 +10,17 @@ pub State is saved_state.Stored {
 
   fn rules(before: State, after: State, edit tx: saved_state.Tx) {
     // A new table won't compile until it's listed here, so that it isn't left without a rule.
-    State { settings, names, berths, notices: _, absences: _, nights: _, terms_changes: _ } = after
+    State {
+      settings,
+      names,
+      berths,
+      notices: _,
+      absences: _,
+      nights: _,
+      terms_changes: _,
+      payouts: _,
+    } = after
+
     author = Author { id: tx.user_id, is_staff: tx.role >= Role.staff.rank(), now: tx.now }
 
     own_name = names.all_changes(before.names, (member_id, _, _) => member_id == author.id)
@@ -120,6 +130,26 @@ pub State is saved_state.Stored {
       struck_by_another(before, after, author),
     )
     proved require kept_impartial_strikes
+
+    kept_payouts = tx.keeps_rule(
+      "a harbormaster signs each payout, and none is changed or lost",
+      payouts_stay(before, after, author),
+    )
+    proved require kept_payouts
+
+    kept_last_nights = tx.keeps_rule(
+      "a payout's last night has passed, and isn't before the previous one's",
+      payouts_move_on(before, after, author),
+    )
+    proved require kept_last_nights
+
+    kept_dues =
+      tx.keeps_rule("a payout pays someone, and each just what's due", pays_dues(before, after))
+    proved require kept_dues
+
+    kept_impartial_payments =
+      tx.keeps_rule("nobody pays themselves", paid_by_another(before, after, author))
+    proved require kept_impartial_payments
 
     // These rest on the stored rows being valid, which the invariants below see to. The last says
     // that no mutation runs into those.
@@ -342,5 +372,38 @@ fn struck_by_another(before: State, after: State, author: Author) -> Bool {
     new_row?.owner == author.id or strikes_on(new_row).all(it => {
       earlier.has(it) or not before.shares_in(author.id, it.night.day_number())
     })
+  })
+}
+
+// ## Payouts
+
+fn payouts_stay(before: State, after: State, author: Author) -> Bool {
+  after.payouts.all_changes(before.payouts, (number, old_row, new_row) => {
+    old_row is none
+      and number == before.payouts.size() + 1
+      and author.is_staff
+      and author.has_signed(new_row?.signature)
+  })
+}
+
+fn payouts_move_on(before: State, after: State, author: Author) -> Bool {
+  after.payouts.all_new_values(
+    before.payouts,
+    payout => payout.last_night,
+    night => (before.paid_through() else night) <= night < before.today(author.now).day_number(),
+  )
+}
+
+fn pays_dues(before: State, after: State) -> Bool {
+  after.payouts.all_changes(before.payouts, (_, old_row, new_row) => {
+    (none, some(payout)) = (old_row, new_row) else return true
+    not payout.payments.is_empty()
+      and payout.payments.all((id, it) => it.amount == before.due(id, payout.last_night))
+  })
+}
+
+fn paid_by_another(before: State, after: State, author: Author) -> Bool {
+  after.payouts.all_changes(before.payouts, (_, old_row, new_row) => {
+    new_row?.payments.get(author.id) == old_row?.payments.get(author.id)
   })
 }

@@ -1,8 +1,9 @@
 // What the server saves. rules.stet has the rules that every change has to follow, invariants.stet
-// how the saved rows have to agree, access.stet who may see what, queue.stet who comes first, and
-// terms.stet which terms apply.
+// how the saved rows have to agree, access.stet who may see what, queue.stet who comes first,
+// terms.stet which terms apply, and dues.stet what's left to pay.
 part access
 part changes
+part dues
 part invariants
 part queue
 part rules
@@ -138,6 +139,20 @@ pub data Night { entry: Entry, replaced: List<Entry> = [] }
 
 pub fn Night.entries(self) -> List<Entry> { @replaced + [@entry] }
 
+pub type Amount = Money where it > 0
+
+// `name` and `email` are the owner's, as they were when it was made.
+pub data Payment { name: Text, email: Text, amount: Amount }
+
+// `author` is the name that its signer had then.
+pub data Payout {
+  last_night: DayNumber,
+  note: Remark,
+  author: Text,
+  signature: Signature,
+  payments: Map<Text, Payment>,  // by owner, so nobody is in it twice
+}
+
 pub type State {
   pub settings: Settings? = none,  // none until a harbormaster has set the harbor up
   pub names: store.Table<Text, UserName> = store.Table(),  // by user id
@@ -151,6 +166,9 @@ pub type State {
 
   // These are numbered from 0 as they're saved, since the clock and the date can both go back.
   terms_changes: store.Table<Int, TermsChange> = store.Table(),
+
+  // These are numbered from 1. Balances aren't saved, but worked out from these and the shares.
+  payouts: store.Table<Int, Payout> = store.Table(),
 }
 
 pub State is store.Tables

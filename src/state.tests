@@ -370,6 +370,81 @@ fn strike_march_3(before: State, id: Str) -> Text {
   })
 }
 
+// ## Payouts
+// Ann earned $15.00 on March 1.
+
+const payout_rule = "a harbormaster signs each payout, and none is changed or lost"
+const dues_rule = "a payout pays someone, and each just what's due"
+
+fn payout_of(amount: Amount, last_night: Int = 1, owner_id: Text = "ann") -> Payout {
+  var payments = Map<Text, Payment>()
+  payments[owner_id] = Payment { name: "Ann", email: "ann@example.com", amount }
+  Payout { last_night: day(last_night), note: "", author: "Hal", signature: by_hal(), payments }
+}
+
+fn with_payout(payout: Payout) -> State {
+  var sample = sample_state()
+  sample.payouts.insert(1, payout)
+  sample
+}
+
+test "a harbormaster signs each payout, and gives it the next number" {
+  payout = payout_of(15.00)
+  expect broken_rule("hal", db => db.payouts.put(1, payout)) == ""
+  expect broken_rule("hal", db => db.payouts.put(each(0, 2), payout)) == payout_rule
+  for signature in [Signature { ..by_hal(), by: "bo" }, Signature { ..by_hal(), at: now() - 1s }] {
+    expect broken_rule(each("bo", "hal"), db => db.payouts.put(1, Payout { ..payout, signature }))
+      == payout_rule
+  }
+}
+
+test "a payout isn't changed or removed" {
+  payout = payout_of(10.00)
+  before = with_payout(payout)
+  expect broken_rule_in(before, "hal", db => db.payouts.remove(1)) == payout_rule
+  for changed in [
+    payout_of(5.00),
+    payout_of(10.00, last_night: 2),
+    payout_of(10.00, owner_id: "bo"),
+    Payout { ..payout, payments: Map() },
+    Payout { ..payout, note: "Spring" },
+    Payout { ..payout, author: "Ida" },
+    Payout { ..payout, signature: Signature { ..by_hal(), by: "ida" } },
+  ] {
+    expect broken_rule_in(before, "hal", db => db.payouts.put(1, changed)) == payout_rule
+  }
+}
+
+test "a payout's last night has passed, and isn't before the previous one's" {
+  rule = "a payout's last night has passed, and isn't before the previous one's"
+  before = with_payout(payout_of(10.00, last_night: 2))
+  for (night, broken) in [(1, rule), (2, ""), (3, rule)] {
+    expect broken_rule_in(before, "hal", db => db.payouts.put(2, payout_of(5.00, night))) == broken
+  }
+}
+
+test "a payout pays someone, and each just what's due" {
+  for payout in [
+    payout_of(14.99),
+    payout_of(15.01),
+    payout_of(15.00, owner_id: "bo"),
+    Payout { ..payout_of(15.00), last_night: day(1) - 1 },
+    Payout { ..payout_of(15.00), payments: Map() },
+  ] {
+    expect broken_rule("hal", db => db.payouts.put(1, payout)) == dues_rule
+  }
+
+  paid = with_payout(payout_of(15.00))
+  expect broken_rule_in(paid, "hal", db => db.payouts.put(2, payout_of(15.00))) == dues_rule
+}
+
+test "nobody pays themselves" {
+  before = with_hal_away(1, is_accepted: true)
+  expect broken_rule_in(before, "hal", db => db.payouts.put(1, payout_of(15.00))) == ""
+  expect broken_rule_in(before, "hal", db => db.payouts.put(1, payout_of(15.00, owner_id: "hal")))
+    == "nobody pays themselves"
+}
+
 // ## How the rows agree
 
 const night_rule = "a night agrees with its notice"

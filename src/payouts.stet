@@ -1,0 +1,93 @@
+// The harbormaster pays owners what they're due. The money moves outside the app.
+import calls { Seen }
+import time { Date }
+import extra/text_order
+import server/backend { Now, Staff, Tx }
+import server/http { Request }
+import ../share/rebate { Money }
+import ../share/wording
+import ./account
+import ./logbook
+import ./state { Amount, database, Payment, Payout, Remark, Signature, State }
+
+pub data Due { key owner_id: Text, owner: Text, email: Text, amount: Money, may_pay: Bool }
+
+// `unrecorded` has the nights that this payout would miss, though someone is away.
+pub data Preview { dues: List<Due>, unrecorded: List<Date> }
+
+// A payout as the harbormaster saw it when they confirmed, without the owners who are left out.
+pub data Proposal { last_night: Date, amounts: Map<Text, Money> }
+
+export query preview(staff: Staff, request: Request, now: Now, last_night: Date) -> Preview {
+  accounts = database.members()
+  database.read(request, db => {
+    check_last_night(db, staff, last_night, now)
+    dues = db.owners(staff).map(owner_id => Due {
+      owner_id,
+      owner: account.name_of(db, owner_id),
+      email: accounts.get(owner_id)?.name else panic("every owner has an account"),
+      amount: db.due_to(staff, owner_id, last_night),
+      may_pay: state.may_pay(staff.id, owner_id),
+    })
+
+    Preview {
+      dues: dues.filter(it => it.amount > 0).sorted_by(it => sort_key(it.owner, it.email)),
+      unrecorded: logbook.overdue(staff, db, now).filter(night => night <= last_night),
+    }
+  })
+}
+
+fn sort_key(name: Str, email: Text) -> (Text, Text) { (text_order.sort_key(name), email) }
+
+// Returns the payout's number.
+export mutation make(
+  staff: Staff,
+  edit db: State,
+  edit tx: Tx,
+  seen: Seen<Proposal>,
+  note: Remark,
+) -> Int {
+  Proposal { last_night, amounts } = seen.value
+  if amounts.any((owner_id, _) => not state.may_pay(tx.user_id, owner_id)) {
+    fail calls.forbidden(wording.own_payment)
+  }
+
+  check_last_night(db, staff, last_night, tx.now)
+  if amounts.is_empty() { fail calls.invalid("There's nobody in this payout.") }
+
+  var dues = Map<Text, Money>()
+  for owner_id, _ in amounts { dues[owner_id] = db.due_to(staff, owner_id, last_night) }
+  seen.check_unchanged(
+    Proposal { last_night, amounts: dues },
+    "These amounts have changed, so nothing was paid. Have another look.",
+  )
+
+  var payments = Map<Text, Payment>()
+  for owner_id, due in dues {
+    member = tx.members.get(owner_id) else fail calls.not_found("There's no such owner.")
+    name = account.name_of(db, owner_id)
+    amount = Amount.of(due) else fail calls.invalid("{name} isn't due anything.")
+    payments[owner_id] = Payment { name, email: member.name, amount }
+  }
+
+  db.add_payout(Payout {
+    last_night: last_night.day_number(),
+    note,
+    author: account.name_of(db, tx.user_id),
+    signature: Signature { by: tx.user_id, at: tx.now },
+    payments,
+  })
+}
+
+fn check_last_night(db: State, staff: Staff, last_night: Date, now: Moment) {
+  if last_night.day_number() >= db.today(now).day_number() {
+    fail calls.invalid("The last night to pay for has to have passed.")
+  }
+
+  if db.last_night_paid(staff) is some(previous)
+      and last_night.day_number() < previous.day_number() {
+    fail calls.invalid(
+      "The last night can't be before the previous payout's, which was {wording.day(previous)}, {previous.year}."
+    )
+  }
+}

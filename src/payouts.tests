@@ -1,0 +1,188 @@
+import tasks
+import server/scenarios { TestClient, kill, move_clock, start, wait }
+import ../share/rebate { Boats }
+import ./account { signed_in }
+import ./berths { owner }
+import ./credits
+import ./decisions { accept_all }
+import ./harbor { february_28, march, open_office, set_terms, usual_terms, wait_until }
+import ./main { play }
+import ./nights { Version, record_visitors }
+import ./notices { away }
+import ./people { id_of, invited }
+import ./roles { Role }
+
+with scenarios
+
+pub data Crew { office: TestClient, ann: TestClient, bo: TestClient, cy: TestClient }
+
+// It ends on March 5, when Ann has earned $26.67, Bo $26.66 and Cy $6.67. The nights are those of
+// `busy_week`, and Ann was also away on March 4, which isn't recorded.
+pub fn unpaid_week() -> Crew {
+  office = open_office()
+  (ann, bo, cy) = (owner(office, "Ann", "A1"), owner(office, "Bo", "A2"), owner(office, "Cy", "B1"))
+  _ = (away(cy, 1, 1), away(ann, 1, 4), away(bo, 1, 2))
+  accept_all(office)
+  move_clock(96h)
+  for (day, visitors) in [(1, 7), (2, 12), (3, 6)] { record_visitors(office, day, visitors) }
+  Crew { office, ann, bo, cy }
+}
+
+// Then payout 1 pays Ann and Bo all of that, and leaves Cy out.
+pub fn paid_week() -> Crew {
+  crew = unpaid_week()
+  expect pay(crew.office, march(4), without: ["Cy"], note: "Spring") == 1
+  crew
+}
+
+// Each line of a preview, as in "Ann 6.67".
+pub fn dues(office: TestClient, last_night: Date) -> List<Text> {
+  office.send(Server.payouts.preview(last_night)).dues.map(it => "{it.owner} {it.amount}")
+}
+
+pub fn proposal(office: TestClient, last_night: Date, without: [Text] = []) -> Seen<Proposal> {
+  lines = office.send(Server.payouts.preview(last_night)).dues
+  included = lines.filter(it => not without.has(it.owner))
+  Seen.of(Proposal { last_night, amounts: Map.of(included, it => (it.owner_id, it.amount)) })
+}
+
+pub fn pay(office: TestClient, last_night: Date, without: [Text] = [], note: Remark = "") -> Int {
+  office.send(Server.payouts.make(proposal(office, last_night, without), note))
+}
+
+pub fn correct(office: TestClient, day: Int, visitors: Boats) {
+  entry_count = office.send(Server.nights.sheet(march(day))).entries.size
+  seen = Seen.of(Version { date: march(day), entry_count, current_terms: usual_terms })
+  office.send(Server.nights.correct(seen, visitors))
+}
+
+fn pay_one(office: TestClient, day: Int, owner_id: Text, amount: Money) {
+  var amounts = Map<Text, Money>()
+  amounts[owner_id] = amount
+  _ = office.send(Server.payouts.make(Seen.of(Proposal { last_night: march(day), amounts }), ""))
+}
+
+const too_late = "The last night to pay for has to have passed."
+const too_early = "The last night can't be before the previous payout's, which was March 4, 2027."
+
+test "a preview has what's due up to its last night, and the nights that it would miss" {
+  play(() => {
+    office = unpaid_week().office
+    expect dues(office, february_28).is_empty()
+    expect dues(office, march(1)) == ["Ann 6.67", "Bo 6.66", "Cy 6.67"]
+    expect dues(office, march(4)) == ["Ann 26.67", "Bo 26.66", "Cy 6.67"]
+    expect office.send(Server.payouts.preview(march(3))).unrecorded.is_empty()
+    expect office.send(Server.payouts.preview(march(4))).unrecorded == [march(4)]
+    expect dues(office, march(5)) fails e and e.message == too_late
+    expect pay_one(office, 5, id_of(office, "Cy"), 6.67) fails e and e.message == too_late
+  })
+}
+
+test "a payout leaves the season's credit alone, and the next can't end before it" {
+  play(() => {
+    office = paid_week().office
+    expect dues(office, march(4)) == ["Cy 6.67"]
+    expect office.send(Server.credits.season(2027)).rebates == 60.00
+    expect dues(office, march(3)) fails e and e.message == too_early
+    expect pay_one(office, 3, id_of(office, "Cy"), 6.67) fails e and e.message == too_early
+  })
+}
+
+test "a night has passed at the harbor's midnight" {
+  play(() => {
+    office = unpaid_week().office
+    set_terms(office, usual_terms, time_zone: "Pacific/Honolulu")
+    expect pay(office, march(4)) fails e and e.message == too_late
+    wait(1h)
+    expect pay(office, march(4)) == 1
+  })
+}
+
+// Ann and Bo are overpaid by $10.00 each, and then Ann earns $20.00.
+fn overpaid_week() -> Crew {
+  crew = paid_week()
+  correct(crew.office, 2, 7)
+  record_visitors(crew.office, 4, 7)
+  crew
+}
+
+test "what was overpaid comes off later credit, and a payout with nobody in it is refused" {
+  play(() => {
+    office = overpaid_week().office
+    expect dues(office, march(4)) == ["Ann 10.00", "Cy 6.67"]
+    expect pay_one(office, 4, id_of(office, "Bo"), -10.00) fails e
+      and e.message == "Bo isn't due anything."
+    expect pay(office, march(4)) == 2
+    expect pay(office, march(4)) fails e and e.message == "There's nobody in this payout."
+    expect pay_one(office, 4, id_of(office, "Ann"), 0) fails e
+      and e.message == "Ann isn't due anything."
+  })
+}
+
+test "what was overpaid comes off the next season's credit too" {
+  play(() => {
+    Crew { office, bo, .. } = overpaid_week()
+    expect pay(office, march(4)) == 2
+    january_2 = Date { year: 2028, month: 1, day: 2 }
+    _ = bo.send(Server.notices.hand_in(january_2, january_2, ""))
+    accept_all(office)
+    kill()
+    wait(24h * 304)
+    start([])
+
+    (later_office, later_bo) = (signed_in("admin"), signed_in("Bo"))
+    expect "{later_office.send(Server.harbor.about()).today}" == "2028-01-03"
+    later_office.send(Server.nights.record(january_2, 7))
+    expect later_bo.send(Server.credits.mine(2028)).credit == 20.00
+    expect dues(later_office, january_2) == ["Bo 10.00"]
+    expect pay(later_office, january_2) == 3
+  })
+}
+
+test "nothing is saved unless each amount is the whole of what's due" {
+  play(() => {
+    office = unpaid_week().office
+    (everyone, not_ann) = (proposal(office, march(4)), proposal(office, march(4), ["Ann"]))
+    record_visitors(office, 4, 7)
+    expect office.send(Server.payouts.make(everyone, "")) fails e and e.code == "changed_elsewhere"
+    expect pay_one(office, 4, id_of(office, "Cy"), each(6.66, 6.68)) fails e
+      and e.code == "changed_elsewhere"
+    expect pay_one(office, 4, "nobody", 0) fails e and e.kind is :not_found
+    expect dues(office, march(4)) == ["Ann 46.67", "Bo 26.66", "Cy 6.67"]
+
+    // The amount of an owner who is left out doesn't matter.
+    expect office.send(Server.payouts.make(not_ann, "")) == 1
+    expect dues(office, march(4)) == ["Ann 46.67"]
+  })
+}
+
+test "when two harbormasters confirm at once, one payout is made" {
+  play(() => {
+    simulate(only: [], () => {
+      staff = [unpaid_week().office, invited("Hal", :staff).0]
+      record_visitors(staff[0], 4, 7)
+      seen = proposal(staff[0], march(4))
+      replies = tasks.map_index(2, i => staff[i].post_call(Server.payouts.make(seen, "")))
+      expect replies.count(it => it.status() == 200) == 1
+      expect replies.count(it => it.contains("changed_elsewhere")) == 1
+      kill()
+      start([])
+      expect dues(staff[0], march(4)).is_empty()
+    })
+  })
+}
+
+test "nobody pays themselves, and an owner pays nobody" {
+  play(() => {
+    Crew { office, ann, bo, .. } = unpaid_week()
+    office.send(Server.people.set_role(id_of(office, "Bo"), each(Role.staff, Role.admin)))
+    expect bo.send(Server.payouts.preview(march(4))).dues.map(it => it.may_pay)
+      == [true, false, true]
+    expect pay(bo, march(4)) fails e and e.message == "Another harbormaster has to pay you."
+    expect dues(ann, march(4)) fails e and e.kind is :forbidden
+    expect pay_one(ann, 4, id_of(office, "Cy"), 6.67) fails e and e.kind is :forbidden
+
+    expect pay(bo, march(4), without: ["Bo"]) == 1
+    expect dues(office, march(4)) == ["Bo 26.66"] and pay(office, march(4)) == 2
+  })
+}
