@@ -181,8 +181,11 @@ fn State.tally_of(self, night: DayNumber) -> Tally? {
   Tally { terms: entry.terms, visitors: entry.visitors, vacated: @absences.count_under(night) }
 }
 
-// Amounts are saved without their currency, so a new one would relabel what has been earned.
-pub fn State.may_change_currency(self, _staff: Staff) -> Bool { not @has_any_rebate() }
+// Amounts are saved without their currency, so a new one would relabel what has been earned or
+// paid.
+pub fn State.may_change_currency(self, _staff: Staff) -> Bool {
+  @payouts.size() == 0 and not @has_any_rebate()
+}
 
 // Whether anyone has earned anything, in any season.
 fn State.has_any_rebate(self) -> Bool {

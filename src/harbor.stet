@@ -85,7 +85,8 @@ export mutation configure(
   if tzdata.load(zone_name) is none { fail calls.invalid("Choose the harbor's time zone.") }
   if db.settings?.currency != currency and not db.may_change_currency(staff) {
     code = details(db).currency.code
-    fail calls.invalid("The currency can't be changed, since owners have earned credit in {code}.")
+    reason = if db.last_night_paid(staff) is none { "earned credit" } else { "been paid" }
+    fail calls.invalid("The currency can't be changed, since owners have {reason} in {code}.")
   }
 
   signature = Signature { by: tx.user_id, at: tx.now }

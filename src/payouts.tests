@@ -5,7 +5,9 @@ import ./account { signed_in }
 import ./berths { owner }
 import ./credits
 import ./decisions { accept_all }
-import ./harbor { february_28, march, open_office, set_terms, usual_terms, wait_until }
+import ./harbor {
+  february_28, march, open_office, set_currency, set_terms, usual_terms, wait_until,
+}
 import ./main { play }
 import ./nights { Version, record_visitors }
 import ./notices { away }
@@ -184,5 +186,15 @@ test "nobody pays themselves, and an owner pays nobody" {
 
     expect pay(bo, march(4), without: ["Bo"]) == 1
     expect dues(office, march(4)) == ["Bo 26.66"] and pay(office, march(4)) == 2
+  })
+}
+
+test "the currency stays once there's a payout, even if every rebate is corrected to zero" {
+  play(() => {
+    office = paid_week().office
+    for day in [1, 2] { correct(office, day, 6) }
+    expect office.send(Server.credits.season(2027)).rebates == 0
+    expect set_currency(office, :eur) fails e
+      and e.message == "The currency can't be changed, since owners have been paid in USD."
   })
 }

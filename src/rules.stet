@@ -50,6 +50,10 @@ pub State is saved_state.Stored {
     )
     proved require kept_currency
 
+    kept_paid_currency =
+      tx.keeps_rule("a payout keeps its currency", same_currency or after.payouts.size() == 0)
+    proved require kept_paid_currency
+
     same_berths = berths.all_changes(before.berths, (_, _, _) => false)
     kept_berths =
       tx.keeps_rule("only a harbormaster gives out berths", same_berths or author.is_staff)

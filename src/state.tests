@@ -438,6 +438,13 @@ test "a payout pays someone, and each just what's due" {
   expect broken_rule_in(paid, "hal", db => db.payouts.put(2, payout_of(15.00))) == dues_rule
 }
 
+test "a payout keeps its currency, even once no night has a rebate" {
+  var before = with_payout(payout_of(15.00))
+  record_with(edit before, 1, terms)
+  expect broken_rule_in(before, "hal", db => db.settings = Settings { ..gull_cove, currency: :sek })
+    == "a payout keeps its currency"
+}
+
 test "nobody pays themselves" {
   before = with_hal_away(1, is_accepted: true)
   expect broken_rule_in(before, "hal", db => db.payouts.put(1, payout_of(15.00))) == ""
