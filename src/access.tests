@@ -196,5 +196,8 @@ fn spend_a_night(name: Str, owners: [TestClient], office: TestClient) {
 fn pay_out(name: Str, office: TestClient, owner_id: Text) {
   last_night = office.send(Server.harbor.about()).today.plus_days(-1) else panic("it's 2027")
   amounts = Map.of([owner_id], id => (copy id, Money.units(2000)))
-  _ = office.send(Server.payouts.make(Seen.of(Proposal { last_night, amounts }), "For {name}"))
+  paying = Seen.of(Proposal { last_night, amounts })
+  number = office.send(Server.payouts.make(paying, "For {name}"))
+  office.send(Server.payouts.cancel(number, owner_id, "{name} gave the wrong account"))
+  _ = office.send(Server.payouts.make(paying, "For {name}, again"))  // for the search to cancel
 }

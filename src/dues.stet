@@ -14,7 +14,11 @@ fn State.paid(self, owner_id: Text) -> Money {
   @payouts.all().map(row => row.read(payout => payout.paid_to(owner_id))).sum()
 }
 
-fn Payout.paid_to(self, owner_id: Text) -> Money { @payments.get(owner_id)?.amount else 0 }
+fn Payout.paid_to(self, owner_id: Text) -> Money { @payments.get(owner_id)?.paid() else 0 }
+
+pub fn Payment.paid(self) -> Money {
+  if @cancellation is none { @amount } else { 0 }
+}
 
 // This is below zero for an owner who is overpaid.
 fn State.due(self, owner_id: Text, last_night: DayNumber) -> Money {
@@ -29,4 +33,10 @@ pub fn State.add_payout(edit self, take payout: Payout) -> Int {
   number = @payouts.size() + 1
   @payouts.insert(number, payout)
   number
+}
+
+pub fn State.cancel_payment(edit self, number: Int, owner_id: Text, cancellation: Cancellation) {
+  var payout = @payouts.get(number) else panic("the payment has been looked up")
+  payout.payments[owner_id].cancellation = cancellation
+  @payouts.put(number, payout)
 }

@@ -8,7 +8,7 @@ import ../share/rebate { Money }
 import ../share/wording
 import ./account
 import ./logbook
-import ./state { Amount, database, Payment, Payout, Remark, Signature, State }
+import ./state { Amount, Cancellation, database, Payment, Payout, Reason, Remark, Signature, State }
 
 pub data Due { key owner_id: Text, owner: Text, email: Text, amount: Money, may_pay: Bool }
 
@@ -90,4 +90,30 @@ fn check_last_night(db: State, staff: Staff, last_night: Date, now: Moment) {
       "The last night can't be before the previous payout's, which was {wording.day(previous)}, {previous.year}."
     )
   }
+}
+
+// For a transfer that has bounced. The payment stays in the record, and no longer counts as paid.
+export mutation cancel(
+  staff: Staff,
+  edit db: State,
+  edit tx: Tx,
+  number: Int,
+  owner_id: Text,
+  reason: Reason,
+) {
+  if not state.may_pay(tx.user_id, owner_id) {
+    fail calls.forbidden("Another harbormaster has to cancel a payment to you.")
+  }
+
+  payout = db.payout(staff, number)
+  payment = payout.payments.get(owner_id) else fail calls.not_found("There's no such payment.")
+  if payment.cancellation is some(earlier) {
+    fail calls.invalid("{earlier.author} has already canceled this payment.")
+  }
+
+  db.cancel_payment(number, owner_id, Cancellation {
+    reason,
+    author: account.name_of(db, tx.user_id),
+    signature: Signature { by: tx.user_id, at: tx.now },
+  })
 }

@@ -52,6 +52,10 @@ pub fn pay(office: TestClient, last_night: Date, without: [Text] = [], note: Rem
   office.send(Server.payouts.make(proposal(office, last_night, without), note))
 }
 
+pub fn cancel_payment(office: TestClient, number: Int, name: Str) {
+  office.send(Server.payouts.cancel(number, id_of(office, name), "Wrong account"))
+}
+
 pub fn correct(office: TestClient, day: Int, visitors: Boats) {
   entry_count = office.send(Server.nights.sheet(march(day))).entries.size
   seen = Seen.of(Version { date: march(day), entry_count, current_terms: usual_terms })
@@ -174,7 +178,7 @@ test "when two harbormasters confirm at once, one payout is made" {
   })
 }
 
-test "nobody pays themselves, and an owner pays nobody" {
+test "nobody makes or cancels a payment to themselves, and an owner does neither at all" {
   play(() => {
     Crew { office, ann, bo, .. } = unpaid_week()
     office.send(Server.people.set_role(id_of(office, "Bo"), each(Role.staff, Role.admin)))
@@ -186,6 +190,13 @@ test "nobody pays themselves, and an owner pays nobody" {
 
     expect pay(bo, march(4), without: ["Bo"]) == 1
     expect dues(office, march(4)) == ["Bo 26.66"] and pay(office, march(4)) == 2
+
+    expect cancel_payment(bo, 2, "Bo") fails e
+      and e.message == "Another harbormaster has to cancel a payment to you."
+    expect ann.send(Server.payouts.cancel(1, id_of(office, "Cy"), "No.")) fails e
+      and e.kind is :forbidden
+    cancel_payment(bo, 1, "Cy")
+    expect dues(office, march(4)) == ["Cy 6.67"]
   })
 }
 
@@ -196,5 +207,22 @@ test "the currency stays once there's a payout, even if every rebate is correcte
     expect office.send(Server.credits.season(2027)).rebates == 0
     expect set_currency(office, :eur) fails e
       and e.message == "The currency can't be changed, since owners have been paid in USD."
+  })
+}
+
+test "a payment is canceled once, with a reason, and is then due again" {
+  play(() => {
+    office = paid_week().office
+    for reason in ["", " ", "x".repeat(301)] {
+      body = "\{\"number\":1,\"owner_id\":\"{id_of(office, "Bo")}\",\"reason\":\"{reason}\"}"
+      expect office.post("/_calls/payouts/cancel", body).contains("Give a reason")
+    }
+
+    expect cancel_payment(office, 1, "Cy") fails e and e.message == "There's no such payment."
+    expect cancel_payment(office, 2, "Bo") fails e and e.message == "There's no such payout."
+    cancel_payment(office, 1, "Bo")
+    expect cancel_payment(office, 1, "Bo") fails e
+      and e.message == "Admin has already canceled this payment."
+    expect dues(office, march(4)) == ["Bo 26.66", "Cy 6.67"]
   })
 }

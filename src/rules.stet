@@ -141,6 +141,10 @@ pub State is saved_state.Stored {
     )
     proved require kept_payouts
 
+    kept_cancellations =
+      tx.keeps_rule("a harbormaster cancels a payment, once", canceled_once(before, after, author))
+    proved require kept_cancellations
+
     kept_last_nights = tx.keeps_rule(
       "a payout's last night has passed, and isn't before the previous one's",
       payouts_move_on(before, after, author),
@@ -151,8 +155,10 @@ pub State is saved_state.Stored {
       tx.keeps_rule("a payout pays someone, and each just what's due", pays_dues(before, after))
     proved require kept_dues
 
-    kept_impartial_payments =
-      tx.keeps_rule("nobody pays themselves", paid_by_another(before, after, author))
+    kept_impartial_payments = tx.keeps_rule(
+      "nobody makes or cancels a payment to themselves",
+      paid_by_another(before, after, author),
+    )
     proved require kept_impartial_payments
 
     // These rest on the stored rows being valid, which the invariants below see to. The last says
@@ -383,10 +389,30 @@ fn struck_by_another(before: State, after: State, author: Author) -> Bool {
 
 fn payouts_stay(before: State, after: State, author: Author) -> Bool {
   after.payouts.all_changes(before.payouts, (number, old_row, new_row) => {
-    old_row is none
-      and number == before.payouts.size() + 1
-      and author.is_staff
-      and author.has_signed(new_row?.signature)
+    payout = new_row else return false
+    if old_row is some(earlier) { return is_as_made(payout, earlier) }
+    number == before.payouts.size() + 1 and author.is_staff and author.has_signed(payout.signature)
+  })
+}
+
+// Whether they differ in nothing but cancellations.
+fn is_as_made(payout: Payout, earlier: Payout) -> Bool {
+  Payout { ..payout, payments: earlier.payments } == earlier
+    and earlier.payments.all((id, _) => payout.payments.has(id))
+    and payout.payments.all((id, it) => {
+      earlier.payments.get(id) is some(was)
+        and Payment { ..it, cancellation: was.cancellation } == was
+    })
+}
+
+fn canceled_once(before: State, after: State, author: Author) -> Bool {
+  after.payouts.all_changes(before.payouts, (_, old_row, new_row) => {
+    payout = new_row else return true
+    payout.payments.all((id, it) => {
+      was = old_row?.payments.get(id) else return it.cancellation is none
+      is_signed = author.is_staff and author.has_signed(it.cancellation?.signature)
+      it.cancellation == was.cancellation or (was.cancellation is none and is_signed)
+    })
   })
 }
 

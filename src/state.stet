@@ -141,10 +141,12 @@ pub fn Night.entries(self) -> List<Entry> { @replaced + [@entry] }
 
 pub type Amount = Money where it > 0
 
-// `name` and `email` are the owner's, as they were when it was made.
-pub data Payment { name: Text, email: Text, amount: Amount }
+// Here and in a payout, `author` is the name that its signer had then.
+pub data Cancellation { reason: Reason, author: Text, signature: Signature }
 
-// `author` is the name that its signer had then.
+// `name` and `email` are the owner's, as they were when it was made.
+pub data Payment { name: Text, email: Text, amount: Amount, cancellation: Cancellation? = none }
+
 pub data Payout {
   last_night: DayNumber,
   note: Remark,

@@ -445,11 +445,43 @@ test "a payout keeps its currency, even once no night has a rebate" {
     == "a payout keeps its currency"
 }
 
-test "nobody pays themselves" {
+fn bounced() -> Cancellation {
+  Cancellation { reason: "Wrong account", author: "Hal", signature: by_hal() }
+}
+
+fn canceled(payout: Payout, cancellation: Cancellation? = bounced()) -> Payout {
+  var changed = copy payout
+  for id in payout.payments.keys() { changed.payments[id].cancellation = cancellation }
+  changed
+}
+
+test "a harbormaster cancels a payment, once" {
+  rule = "a harbormaster cancels a payment, once"
+  payout = payout_of(15.00)
+  before = with_payout(payout)
+  expect broken_rule_in(before, "hal", db => db.payouts.put(1, canceled(payout))) == ""
+  expect broken_rule("hal", db => db.payouts.put(1, canceled(payout))) == rule
+  for signature in [Signature { ..by_hal(), by: "bo" }, Signature { ..by_hal(), at: now() - 1s }] {
+    forged = canceled(payout, Cancellation { ..bounced(), signature })
+    expect broken_rule_in(before, each("bo", "hal"), db => db.payouts.put(1, forged)) == rule
+  }
+
+  // It's final, and the amount is then due again.
+  after = with_payout(canceled(payout))
+  for other in [none, some(Cancellation { ..bounced(), reason: "No such bank" })] {
+    expect broken_rule_in(after, "hal", db => db.payouts.put(1, canceled(payout, other))) == rule
+  }
+
+  expect broken_rule_in(after, "hal", db => db.payouts.put(2, payout)) == ""
+}
+
+test "nobody makes or cancels a payment to themselves" {
+  rule = "nobody makes or cancels a payment to themselves"
+  hals = payout_of(15.00, owner_id: "hal")
   before = with_hal_away(1, is_accepted: true)
   expect broken_rule_in(before, "hal", db => db.payouts.put(1, payout_of(15.00))) == ""
-  expect broken_rule_in(before, "hal", db => db.payouts.put(1, payout_of(15.00, owner_id: "hal")))
-    == "nobody pays themselves"
+  expect broken_rule_in(before, "hal", db => db.payouts.put(1, hals)) == rule
+  expect broken_rule_in(with_payout(hals), "hal", db => db.payouts.put(1, canceled(hals))) == rule
 }
 
 // ## How the rows agree
