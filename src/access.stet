@@ -284,9 +284,9 @@ pub fn State.last_night_paid(self, _staff: Staff) -> Date? {
   @paid_through().map(night => Date.from_day_number(night))
 }
 
-pub fn State.payout(self, _staff: Staff, number: Int) -> Payout {
-  @payouts.get(number) else fail calls.not_found("There's no such payout.")
-}
+pub fn State.payout(self, _staff: Staff, number: Int) -> Payout? { @payouts.get(number) }
+
+pub fn State.payout_count(self, _staff: Staff) -> Size { @payouts.size() }
 
 // The same goes for canceling a payment.
 pub fn may_pay(staff_id: Str, owner_id: Str) -> Bool { staff_id != owner_id }

@@ -37,7 +37,8 @@ export query preview(staff: Staff, request: Request, now: Now, last_night: Date)
   })
 }
 
-fn sort_key(name: Str, email: Text) -> (Text, Text) { (text_order.sort_key(name), email) }
+// Owners are listed by name, and then by address.
+pub fn sort_key(name: Str, email: Text) -> (Text, Text) { (text_order.sort_key(name), email) }
 
 // Returns the payout's number.
 export mutation make(
@@ -105,7 +106,7 @@ export mutation cancel(
     fail calls.forbidden("Another harbormaster has to cancel a payment to you.")
   }
 
-  payout = db.payout(staff, number)
+  payout = db.payout(staff, number) else fail calls.not_found("There's no such payout.")
   payment = payout.payments.get(owner_id) else fail calls.not_found("There's no such payment.")
   if payment.cancellation is some(earlier) {
     fail calls.invalid("{earlier.author} has already canceled this payment.")

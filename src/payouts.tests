@@ -11,6 +11,7 @@ import ./harbor {
 import ./main { play }
 import ./nights { Version, record_visitors }
 import ./notices { away }
+import ./payout_record { totals }
 import ./people { id_of, invited }
 import ./roles { Role }
 
@@ -173,7 +174,7 @@ test "when two harbormasters confirm at once, one payout is made" {
       expect replies.count(it => it.contains("changed_elsewhere")) == 1
       kill()
       start([])
-      expect dues(staff[0], march(4)).is_empty()
+      expect totals(staff[0]) == ["1: 80.00"] and dues(staff[0], march(4)).is_empty()
     })
   })
 }
@@ -190,6 +191,7 @@ test "nobody makes or cancels a payment to themselves, and an owner does neither
 
     expect pay(bo, march(4), without: ["Bo"]) == 1
     expect dues(office, march(4)) == ["Bo 26.66"] and pay(office, march(4)) == 2
+    expect totals(office) == ["2: 26.66", "1: 33.34"]
 
     expect cancel_payment(bo, 2, "Bo") fails e
       and e.message == "Another harbormaster has to cancel a payment to you."

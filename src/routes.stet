@@ -12,6 +12,7 @@ import ./harbor
 import ./logbook
 import ./nights
 import ./notices
+import ./payout_record
 import ./payouts
 import ./people
 import ./reset
@@ -35,6 +36,8 @@ pub fn add(edit router: backend.Router) {
   logbook.add_routes(edit router)
   nights.add_routes(edit router)
   notices.add_routes(edit router)
+  payout_record.add_routes(edit router)
+  payout_record.add_download(edit router)
   payouts.add_routes(edit router)
   people.add_routes(edit router)
   reset.add_routes(edit router)
