@@ -36,6 +36,9 @@ h2 { font-size: 1.25rem }
 }
 
 .alert { max-width: none }
+
+/* A note or a reason can be long, even in a table's cell. */
+.prose { overflow-wrap: anywhere; white-space: normal }
 h2 .badge { font-family: var(--font-sans); vertical-align: middle }
 .earned { color: var(--brass-ink); font-weight: 600; font-variant-numeric: tabular-nums }
 

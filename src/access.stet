@@ -276,6 +276,34 @@ pub fn State.owners(self, _staff: Staff) -> List<Text> {
   })
 }
 
+// What an owner may know of a payout that they're in, which is nothing about anyone else.
+pub data Receipt { at: Moment, last_night: Date, note: Text, payment: Payment }
+
+// An owner's shares from all seasons, and their payments with the newest first.
+pub data Books { earned: Money, paid: Money, receipts: List<Receipt> }
+
+pub fn State.own_books(self, user: User) -> Books { @books(user.id) }
+
+pub fn State.books_of(self, _staff: Staff, owner_id: Text) -> Books { @books(owner_id) }
+
+fn State.books(self, owner_id: Text) -> Books {
+  receipts = @payouts.all().reversed().map(row => row.read(payout => receipt(payout, owner_id)))
+  Books {
+    earned: @earned(owner_id),
+    paid: @paid(owner_id),
+    receipts: receipts.filter_map(it => it),
+  }
+}
+
+fn receipt(payout: Payout, owner_id: Text) -> Receipt? {
+  Receipt {
+    at: payout.signature.at,
+    last_night: Date.from_day_number(payout.last_night),
+    note: payout.note,
+    payment: try payout.payments.get(owner_id),
+  }
+}
+
 pub fn State.due_to(self, _staff: Staff, owner_id: Text, last_night: Date) -> Money {
   @due(owner_id, last_night.day_number())
 }

@@ -9,7 +9,7 @@ import ./berths { Tenancy, give_berth, owner }
 import ./decisions { Offer, accept_all }
 import ./harbor { march, open_office, usual_terms, wait_until }
 import ./main { play }
-import ./payouts { Proposal }
+import ./payouts { Crew, Proposal, pay, proposal, unpaid_week }
 import ./people { id_of, invited }
 import ./nights { Version, record_visitors }
 import ./notices { away }
@@ -93,6 +93,31 @@ test "someone who stayed can't tell that anyone was away, or what they earned" w
   })
 }
 
+test "an owner can't tell what anyone else was paid, or that it was canceled" with scenarios {
+  set_time_limit(5m)
+  two_worlds.run(play, worlds => {
+    Crew { office, bo, .. } = unpaid_week()
+    outsiders = [copy bo, invited("Mal").0, anonymous()]
+    (anns, cys) =
+      (proposal(office, march(4), ["Bo", "Cy"]), proposal(office, march(4), ["Ann", "Bo"]))
+    _ = worlds.secretly_either(
+      owner: office,
+      outsiders: outsiders,
+      () => office.post_call(Server.payouts.make(anns, "Sorry that it's late.")),
+      () => office.post_call(Server.payouts.make(cys, "That's all for this year.")),
+    )
+
+    // Bo is in the next payout, along with whichever of them wasn't in that one.
+    number = pay(office, march(4))
+    _ = office.post_call(Server.payouts.cancel(number, id_of(office, "Ann"), "No such bank."))
+    try_the_office(outsiders, id_of(office, "Ann"))
+    for outsider in outsiders {
+      _ = outsider.post_call(Server.payouts.make(anns, ""))
+      _ = outsider.post_call(Server.payouts.cancel(1, id_of(office, "Ann"), "No."))
+    }
+  })
+}
+
 // Sends the writes whose arguments have to agree, since two_worlds can't make those up.
 fn try_the_office(outsiders: [TestClient], notice_id: Text) {
   offer = Seen.of(Offer { notice_id, nights: march(1).through(march(3)) })
@@ -110,7 +135,7 @@ fn try_the_office(outsiders: [TestClient], notice_id: Text) {
 // What a lower role may use comes after `except`, so a route that's added later is refused too.
 const only_for_staff = """
   /downloads/* /_calls/* except /_calls/account/* /_calls/reset/* /_calls/session /_calls/sign_out
-  /_calls/harbor/about /_calls/notices/* /_calls/credits/mine
+  /_calls/harbor/about /_calls/notices/* /_calls/credits/mine /_calls/balances/mine
   """
 
 const only_for_admins = """

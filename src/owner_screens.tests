@@ -184,7 +184,8 @@ pub fn drawn_boats(tab: BrowserTab) -> List<Text> {
 test "nights that earned nothing are shown on request, and other seasons by a link" {
   play(() => {
     tab = busy_week().ann.open_tab("/credit")
-    expect tab.texts(css(".stats dd")) == ["$26.67", "2 of 3", "3 nights"]
+    all_seasons: List<Text> = ["$26.67", "$0.00", "$26.67"]
+    expect tab.texts(css(".stats dd")) == ["$26.67", "2 of 3", "3 nights"] + all_seasons
     expect tab.texts(css("tbody button")) == ["Tue, Mar 2", "Mon, Mar 1"]
     tab.click("Also show 1 night that earned nothing")
     tab.click("Wed, Mar 3")
@@ -192,7 +193,7 @@ test "nights that earned nothing are shown on request, and other seasons by a li
     tab.click("Close")
 
     tab.click("2026")
-    expect tab.texts(css(".stats dd")) == ["$0.00", "0 of 0", "0 nights"]
+    expect tab.texts(css(".stats dd")) == ["$0.00", "0 of 0", "0 nights"] + all_seasons
     expect tab.has_text(css("main"), "No night has earned anything this season.")
   })
 }

@@ -2,6 +2,7 @@ import tasks
 import server/scenarios { TestClient, kill, move_clock, start, wait }
 import ../share/rebate { Boats }
 import ./account { signed_in }
+import ./balances { listed_balances }
 import ./berths { owner }
 import ./credits
 import ./decisions { accept_all }
@@ -143,6 +144,7 @@ test "what was overpaid comes off the next season's credit too" {
     expect later_bo.send(Server.credits.mine(2028)).credit == 20.00
     expect dues(later_office, january_2) == ["Bo 10.00"]
     expect pay(later_office, january_2) == 3
+    expect listed_balances(later_office) == ["Ann 0.00", "Bo 0.00", "Cy 0.00"]
   })
 }
 

@@ -4,6 +4,7 @@ import server/http
 import ./account
 import ./account_mail
 import ./answer_mail
+import ./balances
 import ./berths
 import ./credits
 import ./credits_sheet
@@ -28,6 +29,7 @@ pub fn config() -> http.Config {
 // A file's add_routes serves its queries and mutations.
 pub fn add(edit router: backend.Router) {
   account.add_routes(edit router)
+  balances.add_routes(edit router)
   berths.add_routes(edit router)
   credits.add_routes(edit router)
   credits_sheet.add_route(edit router)

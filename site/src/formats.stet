@@ -36,3 +36,8 @@ pub fn runs(nights: [Date], today: Date) -> Text {
 
   spans.join(", ")
 }
+
+// As in "$6.67", or "$10.00 overpaid" for one that's below zero.
+pub fn balance(amount: Money, currency: Currency) -> Text {
+  if amount < 0 { "{money(-amount, currency)} overpaid" } else { money(amount, currency) }
+}

@@ -1,4 +1,4 @@
-// An owner's credit for a season, and the nights that earned it.
+// An owner's credit for a season, the nights that earned it, and what they've been paid.
 import fields
 import locale
 import time { Date, Year }
@@ -6,25 +6,31 @@ import extra/data_table
 import widgets/dialog
 import ../../share/currency { Currency }
 import ../../share/rebate { Money }
+import ../../src/balances
 import ../../src/credits { Line, Statement }
 import ../../src/harbor { Harbor }
 import ./formats
 import ./layout { Shell }
 import ./night_picture { NightPicture, RebateSum }
+import ./payment_history { PaymentHistory }
 import ./season_picker { SeasonPicker }
 
 view MyCreditScreen(season: Year? = none) at "/credit" in Shell {
   live about = await Server.harbor.about()
   live statement = await Server.credits.mine(season)
+  live history = await Server.balances.mine()
 
   <StatementPage title="My credit" statement={@statement} harbor={@about}/>
+  <PaymentHistory history={@history} currency={@about.currency}/>
 }
 
 view OwnerCreditScreen(owner_id: Text, season: Year? = none) at "/credits/{owner_id}" in Shell {
   live about = await Server.harbor.about()
   live statement = await Server.credits.of_owner(owner_id, season)
+  live history = await Server.balances.of_owner(owner_id)
 
   <StatementPage title="{@statement.owner}'s credit" statement={@statement} harbor={@about}/>
+  <PaymentHistory history={@history} currency={@about.currency}/>
 }
 
 view StatementPage(title: Str, statement: Statement, harbor: Harbor) {
