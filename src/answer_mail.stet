@@ -41,17 +41,20 @@ fn send(mailer: Mailer, site_url: Href, job: jobs.Job<Answer>) {
   Answer { owner_id, subject } = job.value
   member = database.members().get(owner_id) else return
   if member.disabled { return }
-  address = smtp.Address.parse_international(member.name)
-    else fail jobs.give_up(error.other("the owner's address can't be mailed"))
   link: Href = "{site_url}/nights"
+  text: Text = "{subject} by the harbormaster.\n\nSee your nights at {link}\n"
+  send_to_owner(mailer, member.name, subject, text, job.idempotency_key)
+}
+
+pub fn send_to_owner(mailer: Mailer, email: Str, subject: Str, text: Str, idempotency_key: Str) {
+  address = smtp.Address.parse_international(email)
+    else fail jobs.give_up(error.other("the owner's address can't be mailed"))
   message = smtp.Mail {
     sender: smtp.Mailbox { name: "", address: mailer.sender },
     to: [smtp.Mailbox { name: "", address }],
     subject,
-    text: "{subject} by the harbormaster.\n\nSee your nights at {link}\n",
+    text,
   }
 
-  with mail.Transport = mailer.relay {
-    jobs.require_sent(mail.try_send(job.idempotency_key, message))
-  }
+  with mail.Transport = mailer.relay { jobs.require_sent(mail.try_send(idempotency_key, message)) }
 }

@@ -8,6 +8,7 @@ import ../share/rebate { Money }
 import ../share/wording
 import ./account
 import ./logbook
+import ./payment_mail
 import ./state { Amount, Cancellation, database, Payment, Payout, Reason, Remark, Signature, State }
 
 pub data Due { key owner_id: Text, owner: Text, email: Text, amount: Money, may_pay: Bool }
@@ -69,6 +70,7 @@ export mutation make(
     name = account.name_of(db, owner_id)
     amount = Amount.of(due) else fail calls.invalid("{name} isn't due anything.")
     payments[owner_id] = Payment { name, email: member.name, amount }
+    payment_mail.add(db, edit tx, owner_id, amount, :made)
   }
 
   db.add_payout(Payout {
@@ -112,6 +114,7 @@ export mutation cancel(
     fail calls.invalid("{earlier.author} has already canceled this payment.")
   }
 
+  payment_mail.add(db, edit tx, owner_id, payment.amount, :canceled)
   db.cancel_payment(number, owner_id, Cancellation {
     reason,
     author: account.name_of(db, tx.user_id),

@@ -1,5 +1,5 @@
 import tasks
-import server/scenarios { TestClient, kill, move_clock, start, wait }
+import server/scenarios { TestClient, checkpoint, kill, move_clock, start, wait }
 import ../share/rebate { Boats }
 import ./account { signed_in }
 import ./balances { listed_balances }
@@ -12,6 +12,7 @@ import ./harbor {
 import ./main { play }
 import ./nights { Version, record_visitors }
 import ./notices { away }
+import ./payment_mail { mail_counts }
 import ./payout_record { totals }
 import ./people { id_of, invited }
 import ./roles { Role }
@@ -170,12 +171,16 @@ test "when two harbormasters confirm at once, one payout is made" {
     simulate(only: [], () => {
       staff = [unpaid_week().office, invited("Hal", :staff).0]
       record_visitors(staff[0], 4, 7)
-      seen = proposal(staff[0], march(4))
+      wait(1m)
+      (seen, since) = (proposal(staff[0], march(4)), checkpoint())
       replies = tasks.map_index(2, i => staff[i].post_call(Server.payouts.make(seen, "")))
       expect replies.count(it => it.status() == 200) == 1
       expect replies.count(it => it.contains("changed_elsewhere")) == 1
+      wait(1m)
       kill()
       start([])
+      wait(1m)
+      expect mail_counts(since) == [1, 1, 1]
       expect totals(staff[0]) == ["1: 80.00"] and dues(staff[0], march(4)).is_empty()
     })
   })

@@ -13,6 +13,7 @@ import ./harbor
 import ./logbook
 import ./nights
 import ./notices
+import ./payment_mail
 import ./payout_record
 import ./payouts
 import ./people
@@ -47,6 +48,7 @@ pub fn add(edit router: backend.Router) {
   router.background(() => account_mail.send_codes(database))
   router.background(() => account_mail.send_links(database))
   router.background(() => answer_mail.send_all())
+  router.background(() => payment_mail.send_all())
 }
 
 // Says who sent each request.
