@@ -282,6 +282,9 @@ pub data Receipt { at: Moment, last_night: Date, note: Text, payment: Payment }
 // An owner's shares from all seasons, and their payments with the newest first.
 pub data Books { earned: Money, paid: Money, receipts: List<Receipt> }
 
+// This is below zero for an owner who is overpaid.
+pub fn Books.balance(self) -> Money { @earned - @paid }
+
 pub fn State.own_books(self, user: User) -> Books { @books(user.id) }
 
 pub fn State.books_of(self, _staff: Staff, owner_id: Text) -> Books { @books(owner_id) }

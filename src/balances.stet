@@ -37,7 +37,7 @@ export query all(staff: Staff, db: State) -> List<Balance> {
 
 fn totals(db: State, owner_id: Str, books: Books) -> Balance {
   Books { earned, paid, .. } = books
-  Balance { owner_id, owner: account.name_of(db, owner_id), earned, paid, balance: earned - paid }
+  Balance { owner_id, owner: account.name_of(db, owner_id), earned, paid, balance: books.balance() }
 }
 
 fn history(db: State, owner_id: Str, books: Books) -> History {

@@ -3,10 +3,10 @@ import calls { Seen }
 import time { Date }
 import server/backend { Now, Staff, Tx }
 import ../share/evening { evening_hour }
-import ../share/rebate { Boats, Tally, Terms }
+import ../share/rebate { Boats, Money, Tally, Terms }
 import ../share/wording
 import ./account
-import ./state { Entry, Night, State }
+import ./state { Entry, Night, Portion, State }
 
 // An owner who has handed in the night.
 pub data Away {
@@ -107,7 +107,34 @@ export mutation record(staff: Staff, edit db: State, edit tx: Tx, date: Date, vi
   db.put_night(date, Night { entry })
 }
 
-// The night keeps the terms that it was recorded with, unless those were the mistake.
+// `amount` is all that the owner would be overpaid, and not just this night's part of it.
+pub data Overpayment { key owner_id: Text, owner: Text, amount: Money }
+
+// Those of the night's owners whom this correction would leave overpaid.
+export query overpaid(
+  staff: Staff,
+  db: State,
+  date: Date,
+  visitors: Boats,
+  uses_current_terms: Bool,
+) -> List<Overpayment> {
+  tally = db.tally(staff, date) else return []
+  terms = if uses_current_terms { required(db.current_terms()) } else { tally.terms }
+  shares = Tally { ..tally, terms, visitors }.shares()
+  var found = List<Overpayment>()
+  for place, portion in db.portions(staff, date) {
+    Portion { owner_id, share, .. } = portion
+    balance = db.books_of(staff, owner_id).balance() - share + shares[place]
+    if balance < 0 {
+      found.push(Overpayment { owner_id, owner: account.name_of(db, owner_id), amount: -balance })
+    }
+  }
+
+  found
+}
+
+// The night keeps the terms that it was recorded with, unless those were the mistake. `warned_of`
+// is whom the form showed that it would leave overpaid.
 export mutation correct(
   staff: Staff,
   edit db: State,
@@ -115,6 +142,7 @@ export mutation correct(
   seen: Seen<Version>,
   visitors: Boats,
   uses_current_terms: Bool = false,
+  warned_of: List<Overpayment> = [],
 ) {
   spec earlier = (old db).night(staff, seen.value.date)?.entry
   spec wanted_terms = if uses_current_terms { seen.value.current_terms } else { earlier?.terms }
@@ -135,6 +163,11 @@ export mutation correct(
 
   terms = if uses_current_terms { required(db.current_terms()) } else { night.entry.terms }
   if visitors == night.entry.visitors and terms == night.entry.terms { return }
+  Seen.of(warned_of).check_unchanged(
+    overpaid(staff, db, date, visitors, uses_current_terms),
+    "Nothing was saved yet. First look at whom this would leave overpaid.",
+  )
+
   entry = Entry { visitors, terms, by: tx.user_id, at: tx.now }
   db.put_night(date, Night { entry, replaced: night.entries() })
 }

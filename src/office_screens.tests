@@ -12,6 +12,7 @@ import ./main { play }
 import ./nights { record_visitors, shares_on }
 import ./notices { away, days_away }
 import ./owner_screens { drawn_boats }
+import ./payouts { paid_week, pay, unpaid_week }
 import ./people { invited }
 
 with scenarios, test_tabs
@@ -242,6 +243,53 @@ test "a correction isn't given terms that were changed after the harbormaster re
     expect tab.has_text(css("dialog"), "Today's are room for 6, and 50% of $900.00.")
     tab.click("Save the correction")
     expect shares_on(office, 2) == ["Ann 450.00", "Bo 450.00"]
+  })
+}
+
+test "a correction's form first says whom it would leave overpaid, and by how much" {
+  play(() => {
+    office = paid_week().office
+    set_fee(office, 30.00)
+    tab = office.open_tab("/logbook/2027-03-02")
+    tab.click("Correct")
+    expect tab.value("Visiting boats") == "12" and tab.count(css(".overpaid")) == 0
+    tab.click("Use today's terms")
+    expect tab.texts(css(".overpaid p"))
+      == ["Ann will be overpaid by $5.00.", "Bo will be overpaid by $5.00."]
+    tab.click("Use today's terms")
+    tab.type("Visiting boats", "7")
+    expect tab.texts(css(".overpaid p"))
+      == ["Ann will be overpaid by $10.00.", "Bo will be overpaid by $10.00."]
+    expect shares_on(office, 2) == ["Ann 20.00", "Bo 20.00"]
+    tab.click("Save the correction")
+    expect shares_on(office, 2) == ["Ann 10.00", "Bo 10.00"] and tab.count(css("dialog")) == 0
+
+    // Ann's later credit covers what she would lose, and Cy hasn't been paid.
+    record_visitors(office, 4, 7)
+    tab.visit("/logbook/2027-03-01")
+    tab.click("Correct")
+    tab.type("Visiting boats", "6")
+    expect tab.texts(css(".overpaid p")) == ["Bo will be overpaid by $16.66."]
+  })
+}
+
+test "a correction that a payout overtakes isn't saved until its warning has been shown" {
+  play(() => {
+    office = unpaid_week().office
+    tab = office.open_tab("/logbook/2027-03-02")
+    tab.click("Correct")
+    tab.type("Visiting boats", "7")
+    expect tab.count(css(".overpaid")) == 0
+    tab.set_network(:late_request(5s))
+    tab.click("Save the correction")
+    _ = pay(office, march(4), without: ["Bo"])
+    wait(20s)
+    expect shares_on(office, 2) == ["Ann 20.00", "Bo 20.00"]
+
+    tab.set_network(:ok)
+    expect tab.texts(css(".overpaid p")) == ["Ann will be overpaid by $10.00."]
+    tab.click("Save the correction")
+    expect shares_on(office, 2) == ["Ann 10.00", "Bo 10.00"]
   })
 }
 

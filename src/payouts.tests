@@ -62,7 +62,8 @@ pub fn cancel_payment(office: TestClient, number: Int, name: Str) {
 pub fn correct(office: TestClient, day: Int, visitors: Boats) {
   entry_count = office.send(Server.nights.sheet(march(day))).entries.size
   seen = Seen.of(Version { date: march(day), entry_count, current_terms: usual_terms })
-  office.send(Server.nights.correct(seen, visitors))
+  warned_of = office.send(Server.nights.overpaid(march(day), visitors, false))
+  office.send(Server.nights.correct(seen, visitors, false, warned_of))
 }
 
 fn pay_one(office: TestClient, day: Int, owner_id: Text, amount: Money) {

@@ -1,9 +1,10 @@
 // Who recorded a night, and the dialog that puts a wrong entry right.
-import calls
+import calls { Seen }
 import locale
 import widgets/dialog
+import ../../share/rebate { Boats }
 import ../../src/harbor { Harbor }
-import ../../src/nights { Sheet, Version }
+import ../../src/nights { Overpayment, Sheet, ShownEntry, Version }
 import ./formats
 import ./layout { Field }
 
@@ -39,35 +40,59 @@ pub view Corrections(sheet: Sheet, harbor: Harbor) {
         <h2>"Correct {formats.day(sheet.date)}"</h2>
         <p>"The same owners share the new rebate, and can see that the night was corrected."</p>
       </hgroup>
-      <form
-        on.submit={
-          await Server.nights.correct(@decision.seen, form)
-          @is_correcting = false
-        }
-      >
-        <Field
-          label="Visiting boats"
-          name="visitors"
-          inputmode="numeric"
-          value="{latest.visitors}"
-          required
-          autofocus
-        />
-        if harbor.terms is some(current) and current != latest.terms {
-          <label>
-            <input type="checkbox" name="uses_current_terms"/>
-            "Use today's terms"
-          </label>
-          <small class="muted">
-            "This night has {formats.terms(latest.terms, harbor.currency)}. "
-            "Today's are {formats.terms(current, harbor.currency)}."
-          </small>
-        }
-        <footer>
-          <button type="button" on.click={@is_correcting = false}>"Cancel"</button>
-          <button class="primary">"Save the correction"</button>
-        </footer>
-      </form>
+      <CorrectionForm
+        seen={@decision.seen}
+        latest={latest}
+        harbor={harbor}
+        on.close={@is_correcting = false}
+      />
     </dialog.Dialog>
   }
+}
+
+view CorrectionForm(seen: Seen<Version>, latest: ShownEntry, harbor: Harbor, on.close) {
+  var visitors = Boats.of(latest.visitors)
+  var uses_current_terms = false
+  live overpaid = Server.nights.overpaid(seen.value.date, @visitors else 0, @uses_current_terms)
+  live warned_of: List<Overpayment> = if @visitors is none { [] } else { @overpaid else [] }
+
+  <form
+    on.submit={
+      await Server.nights.correct(seen, form, warned_of: @warned_of)
+      await on.close()
+    }
+  >
+    <Field
+      label="Visiting boats"
+      name="visitors"
+      inputmode="numeric"
+      value={edit @visitors}
+      required
+      autofocus
+    />
+    if harbor.terms is some(current) and current != latest.terms {
+      <label>
+        <input type="checkbox" name="uses_current_terms" checked={edit @uses_current_terms}/>
+        "Use today's terms"
+      </label>
+      <small class="muted">
+        "This night has {formats.terms(latest.terms, harbor.currency)}. "
+        "Today's are {formats.terms(current, harbor.currency)}."
+      </small>
+    }
+    if not @warned_of.is_empty() {
+      <div class="alert warning overpaid" role="status">
+        <div>
+          for it in @warned_of {
+            <p>"{it.owner} will be overpaid by {formats.money(it.amount, harbor.currency)}."</p>
+          }
+          <small>"That's never asked back, but comes off later credit."</small>
+        </div>
+      </div>
+    }
+    <footer>
+      <button type="button" on.click={on.close()}>"Cancel"</button>
+      <button class="primary">"Save the correction"</button>
+    </footer>
+  </form>
 }

@@ -1,0 +1,1 @@
+.overpaid p { margin: 0 }
