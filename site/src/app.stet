@@ -11,6 +11,7 @@ import ./home_screen
 import ./logbook_screen
 import ./my_nights_screen
 import ./night_screen
+import ./payouts_screen
 import ./people_screen
 import ./reset_screens
 import ./settings_screen

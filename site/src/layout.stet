@@ -49,6 +49,7 @@ pub view Shell(children: view()) in Layout {
           <NavLink section="desk"><Icon name={icons.ship_wheel}/>"Desk"</NavLink>
           <NavLink section="logbook"><Icon name={icons.book_open}/>"Logbook"</NavLink>
           <NavLink section="credits"><Icon name={icons.coins}/>"Credits"</NavLink>
+          <NavLink section="payouts"><Icon name={icons.hand_coins}/>"Payouts"</NavLink>
           <NavLink section="berths"><Icon name={icons.sailboat}/>"Berths"</NavLink>
           <NavLink section="settings"><Icon name={icons.settings}/>"Settings"</NavLink>
         }

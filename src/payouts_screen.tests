@@ -1,0 +1,153 @@
+// What a harbormaster sees and does on the Payouts screen. `unpaid_week` has the figures.
+import test_tabs { BrowserTab, css }
+import server/scenarios { becomes_true, wait }
+import ./account { signed_in }
+import ./balances
+import ./harbor { march }
+import ./main { play }
+import ./nights { record_visitors }
+import ./payout_record { totals }
+import ./payouts { correct, Crew, paid_week, pay, unpaid_week }
+import ./people { id_of, invited }
+
+with scenarios, test_tabs
+
+fn shown_balances(tab: BrowserTab) -> List<Text> {
+  tab.texts(css(".balances td")).chunks(4).map(row => row.join(" | "))
+}
+
+fn shown_dues(tab: BrowserTab) -> Text { tab.texts(css(".dues strong, .dues .number")).join(" ") }
+
+test "a new harbor has nobody to pay" {
+  play(() => {
+    tab = signed_in("admin").open_tab("/desk")
+    tab.click("Payouts")
+    expect tab.is_visible("No owner has a berth yet.") and tab.is_visible("Nobody is due anything.")
+  })
+}
+
+test "the harbormaster picks a night, leaves an owner out, adds a note and confirms" {
+  play(() => {
+    Crew { office, ann, .. } = unpaid_week()
+    tab = office.open_tab("/payouts")
+    expect tab.value("Last night to pay for") == "2027-03-04"
+    tab.type("Last night to pay for", "2027-03-01")
+    expect shown_dues(tab) == "Ann $6.67 Bo $6.66 Cy $6.67 $20.00" and tab.count(css(".alert")) == 0
+    tab.type("Last night to pay for", "2027-03-05")
+    expect tab.texts(css(".alert")) == ["The last night to pay for has to have passed."]
+    expect tab.count(css(".new-payout button")) == 0
+
+    tab.type("Last night to pay for", "2027-03-04")
+    expect shown_dues(tab) == "Ann $26.67 Bo $26.66 Cy $6.67 $60.00"
+    expect tab.has_text(css(".alert"), "away on 1 night that you haven't recorded: Mar 4.")
+    tab.click("Pay Cy, cy@example.com")
+    tab.type("Note for the owners (optional)", "x".repeat(301))
+    tab.click("Pay $53.33 to 2 owners")
+    expect tab.is_visible("Keep it to 300 characters.")
+    tab.type("Note for the owners (optional)", "Spring")
+    tab.click("Pay $53.33 to 2 owners")
+    expect totals(office) == ["1: 53.33"]
+    expect ann.send(Server.balances.mine()).payments[0].note == "Spring"
+    expect shown_balances(tab) == [
+      "Ann | $26.67 | $26.67 | $0.00",
+      "Bo | $26.66 | $26.66 | $0.00",
+      "Cy | $6.67 | $0.00 | $6.67",
+    ]
+
+    // The next payout starts afresh.
+    expect tab.is_visible("Pay $6.67 to 1 owner")
+    expect tab.value("Note for the owners (optional)") == ""
+    tab.type("Last night to pay for", "2027-03-03")
+    expect tab.has_text(css(".alert"), "can't be before the previous payout's")
+  })
+}
+
+test "an owner who is left out stays out when the date changes" {
+  play(() => {
+    tab = unpaid_week().office.open_tab("/payouts")
+    for name in ["Ann, ann", "Bo, bo", "Cy, cy"] { tab.click("Pay {name}@example.com") }
+    expect tab.is_disabled("Pay $0.00 to 0 owners")
+    tab.click("Pay Bo, bo@example.com")
+    tab.type("Last night to pay for", "2027-03-01")
+    tab.click("Pay $6.66 to 1 owner")
+    expect shown_balances(tab)[1] == "Bo | $26.66 | $6.66 | $20.00"
+  })
+}
+
+test "a balance below zero is shown as overpaid" {
+  play(() => {
+    office = paid_week().office
+    correct(office, 2, 7)
+    expect shown_balances(office.open_tab("/payouts")) == [
+      "Ann | $16.67 | $26.67 | $10.00 overpaid",
+      "Bo | $16.66 | $26.66 | $10.00 overpaid",
+      "Cy | $6.67 | $0.00 | $6.67",
+    ]
+  })
+}
+
+test "an amount that changes under an open preview stops it once, and is shown" {
+  play(() => {
+    office = unpaid_week().office
+    tab = office.open_tab("/payouts")
+    if each(true, false) {
+      tab.set_network(:late_request(5s))
+      tab.click("Pay $60.00 to 3 owners")
+      record_visitors(office, 4, 7)
+      wait(20s)
+      tab.set_network(:ok)
+    } else {
+      record_visitors(office, 4, 7)
+      expect becomes_true(15s, () => tab.is_visible("Pay $80.00 to 3 owners"))
+      tab.click("Pay $80.00 to 3 owners")
+    }
+
+    expect totals(office).is_empty() and tab.has_text(css("body"), "changed")
+    expect shown_dues(tab) == "Ann $46.67 Bo $26.66 Cy $6.67 $80.00"
+    tab.click("Pay $80.00 to 3 owners")
+    expect totals(office) == ["1: 80.00"] and tab.is_visible("Nobody is due anything.")
+    expect tab.is_visible("Payout 1 is saved.")
+  })
+}
+
+test "a harbormaster who is overtaken by another is told that they've paid nothing" {
+  play(() => {
+    office = unpaid_week().office
+    tab = invited("Hal", :staff).0.open_tab("/payouts")
+    tab.set_network(:late_request(2s))
+    tab.click("Pay $60.00 to 3 owners")
+    tab.set_network(:ok)
+    _ = pay(office, march(4))
+    wait(4s)
+    expect tab.is_visible("Nobody is due anything.") and totals(office) == ["1: 60.00"]
+    expect tab.has_text(css("body"), "These amounts have changed, so nothing was paid.")
+  })
+}
+
+test "a payout whose reply is lost is made once" {
+  play(() => {
+    office = unpaid_week().office
+    tab = office.open_tab("/payouts")
+    tab.set_network(:lost_reply(1))
+    tab.click("Pay $60.00 to 3 owners")
+    expect becomes_true(30s, () => tab.is_visible("Payout 1 is saved."))
+    expect totals(office) == ["1: 60.00"]
+  })
+}
+
+test "a harbormaster's own line is left out, and an owner is turned away" {
+  play(() => {
+    Crew { office, ann, bo, .. } = unpaid_week()
+    office.send(Server.people.set_role(id_of(office, "Bo"), :staff))
+    tab = bo.open_tab("/payouts")
+    expect tab.texts(css(".dues small"))
+      == ["ann@example.com", "Another harbormaster has to pay you.", "cy@example.com"]
+    expect tab.is_disabled("Pay Bo, bo@example.com")
+      and not tab.is_checked("Pay Bo, bo@example.com")
+    tab.click("Pay $33.34 to 2 owners")
+    expect totals(office) == ["1: 33.34"]
+
+    expect ann.open_tab("/payouts").is_visible("Go to the start")
+    expect not ann.open_tab("/credit").is_visible("Payouts")
+  })
+}
