@@ -35,7 +35,7 @@ pub data Payout {
 
 pub data Page { payouts: List<Payout>, page_count: Size }
 
-pub type PageNumber = Int where it >= 1
+pub type PageNumber = Size where it >= 1
 
 const page_size = 10
 

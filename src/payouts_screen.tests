@@ -7,7 +7,7 @@ import ./harbor { march }
 import ./main { play }
 import ./nights { record_visitors }
 import ./payout_record { totals }
-import ./payouts { correct, Crew, paid_week, pay, unpaid_week }
+import ./payouts { cancel_payment, correct, Crew, paid_week, pay, unpaid_week }
 import ./people { id_of, invited }
 
 with scenarios, test_tabs
@@ -23,6 +23,7 @@ test "a new harbor has nobody to pay" {
     tab = signed_in("admin").open_tab("/desk")
     tab.click("Payouts")
     expect tab.is_visible("No owner has a berth yet.") and tab.is_visible("Nobody is due anything.")
+    expect tab.is_visible("No payout has been made yet.")
   })
 }
 
@@ -146,8 +147,55 @@ test "a harbormaster's own line is left out, and an owner is turned away" {
       and not tab.is_checked("Pay Bo, bo@example.com")
     tab.click("Pay $33.34 to 2 owners")
     expect totals(office) == ["1: 33.34"]
+    _ = pay(office, march(4))
+    tab.reload()
+    expect tab.count(css(".payout td button")) == 2
+    expect not tab.is_visible("Cancel payment to bo@example.com in payout 2")
 
     expect ann.open_tab("/payouts").is_visible("Go to the start")
     expect not ann.open_tab("/credit").is_visible("Payouts")
+  })
+}
+
+test "the record has the newest payout first, and a payment is canceled there with a reason" {
+  play(() => {
+    office = paid_week().office
+    wait(1h)
+    tab = office.open_tab("/payouts")
+    tab.click("Cancel payment to bo@example.com in payout 1")
+    tab.type("Tell them why", " ")
+    tab.click("Cancel the payment")
+    expect tab.is_visible("Give a reason of up to 300 characters.")
+    tab.type("Tell them why", "Wrong account")
+    tab.click("Cancel the payment")
+    expect tab.count(css("dialog")) == 0
+      and shown_balances(tab)[1] == "Bo | $26.66 | $0.00 | $26.66"
+
+    tab.click("Pay $33.33 to 2 owners")
+    expect tab.texts(css(".payout hgroup > *")) == [
+      "Payout 2: $33.33",
+      "Through Mar 4, 2027. Made by Admin on Mar 5, 2027, 10:00 AM.",
+      "Payout 1: $26.67",
+      "Through Mar 4, 2027. Made by Admin on Mar 5, 2027, 9:00 AM.",
+      "Note: Spring",
+    ]
+    expect tab.texts(css(".payout td")).chunks(5).map(row => row.join(" | ")) == [
+      "Bo | bo@example.com | Paid | $26.66 | Cancel payment",
+      "Cy | cy@example.com | Paid | $6.67 | Cancel payment",
+      "Ann | ann@example.com | Paid | $26.67 | Cancel payment",
+      "Bo | bo@example.com | Canceled by Admin on Mar 5, 2027, 10:00 AM: Wrong account | $26.66 | ",
+    ]
+    expect tab.attribute("Download CSV of payout 1", "href") == "/downloads/payouts/1"
+  })
+}
+
+test "older payouts are on later pages" {
+  play(() => {
+    office = unpaid_week().office
+    for _ in 0..11 { cancel_payment(office, pay(office, march(4)), "Cy") }
+    tab = office.open_tab("/payouts")
+    expect tab.count(css(".payout")) == 10
+    tab.click("Next page")
+    expect tab.texts(css(".payout h3")) == ["Payout 1: $53.33"]
   })
 }

@@ -93,12 +93,18 @@ view PayoutForm(
               checked={@included.has(due)}
               disabled={not due.may_pay}
               on.change={
-                if checked { _ = @left_out.swap_remove(due.owner_id) } else { @left_out.add(due.owner_id) }
+                if checked {
+                  _ = @left_out.swap_remove(due.owner_id)
+                } else {
+                  @left_out.add(due.owner_id)
+                }
               }
             />
             <span class="prose">
               <strong>{due.owner}</strong>
-              <small>if due.may_pay { {due.email} } else { {wording.own_payment} }</small>
+              <small>
+                if due.may_pay { {due.email} } else { {wording.own_payment} }
+              </small>
             </span>
           </label>
           <span class="number">{formats.money(due.amount, currency)}</span>
@@ -109,10 +115,17 @@ view PayoutForm(
         <strong class="number">{formats.money(dues.sum(it => it.amount), currency)}</strong>
       </li>
     </ul>
-    <Field label="Note for the owners (optional)" name="note" value={edit @note} autocomplete="off"/>
+    <Field
+      label="Note for the owners (optional)"
+      name="note"
+      value={edit @note}
+      autocomplete="off"
+    />
     <button class="primary" disabled={@included.is_empty()}>
       "Pay {formats.money(@total, currency)} to {@included.size.with_noun("owner", "owners")}"
     </button>
-    <small class="muted">"Each owner is mailed their amount. The money moves outside this app."</small>
+    <small class="muted">
+      "Each owner is mailed their amount. The money moves outside this app."
+    </small>
   </form>
 }

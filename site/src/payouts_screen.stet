@@ -1,15 +1,19 @@
-// Every owner's balance, and the form that pays them.
+// Every owner's balance, the form that pays them, and the record of payouts.
 import extra/data_table
+import extra/data_table/pagination
 import ../../share/currency { Currency }
 import ../../src/balances { Balance }
 import ../../src/harbor
+import ../../src/payout_record { PageNumber }
 import ./formats
 import ./layout { Shell }
 import ./new_payout { NewPayout }
+import ./payout_card { PayoutCard }
 
-view PayoutsScreen() at "/payouts" in Shell {
+view PayoutsScreen(edit page: PageNumber = 1) at "/payouts" in Shell {
   live about = await Server.harbor.about()
   live owners = await Server.balances.all()
+  live record = await Server.payout_record.list(@page)
 
   <title>"Payouts"</title>
   <header>
@@ -22,6 +26,19 @@ view PayoutsScreen() at "/payouts" in Shell {
     <BalanceTable owners={@owners} currency={@about.currency}/>
     <NewPayout harbor={@about}/>
   </div>
+  <section class="stack">
+    <h2>"The record"</h2>
+    if @record.page_count == 0 { <p class="muted">"No payout has been made yet."</p> }
+    for payout in @record.payouts { <PayoutCard payout={payout} currency={@about.currency}/> }
+    if @record.page_count > 1 {
+      <pagination.Pagination
+        page={@page}
+        page_count={@record.page_count}
+        label="Pages of payouts"
+        on.change={@page = value}
+      />
+    }
+  </section>
 }
 
 view BalanceTable(owners: List<Balance>, currency: Currency) {
