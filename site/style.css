@@ -39,6 +39,7 @@ h2 { font-size: 1.25rem }
 
 /* A note or a reason can be long, even in a table's cell. */
 .prose { overflow-wrap: anywhere; white-space: normal }
+td .prose { min-width: 8rem }
 h2 .badge { font-family: var(--font-sans); vertical-align: middle }
 .earned { color: var(--brass-ink); font-weight: 600; font-variant-numeric: tabular-nums }
 

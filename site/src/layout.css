@@ -12,6 +12,10 @@ header nav a[aria-current] :global(svg) { color: var(--brass) }
   header nav :global(svg), .account .wide-only { display: none }
 }
 
+@media (48rem <= width < 56rem) {
+  header nav a { padding-inline: 0.35rem; font-size: 0.85rem }
+}
+
 .account { display: flex; align-items: center; gap: 0.5rem; color: inherit; text-decoration: none }
 .brand { font-family: var(--font-heading); font-size: 1.15rem; min-width: 0 }
 .brand span { overflow: hidden; text-overflow: ellipsis; white-space: nowrap }

@@ -115,12 +115,12 @@ view PayoutForm(
         <strong class="number">{formats.money(dues.sum(it => it.amount), currency)}</strong>
       </li>
     </ul>
-    <Field
-      label="Note for the owners (optional)"
-      name="note"
-      value={edit @note}
-      autocomplete="off"
-    />
+    // In an input, Enter would make the payout, which can't be undone.
+    <div>
+      <label>
+        "Note for the owners (optional)" <textarea name="note" rows="2" value={edit @note}/>
+      </label>
+    </div>
     <button class="primary" disabled={@included.is_empty()}>
       "Pay {formats.money(@total, currency)} to {@included.size.with_noun("owner", "owners")}"
     </button>

@@ -55,7 +55,7 @@ view PaymentTable(payments: List<Payment>, currency: Currency) {
       match field {
         "at" => "{locale.date_time(row.at)}"
         "last_night" => "{locale.date(row.last_night)}"
-        "note" => <span class="prose">{row.note}</span>
+        "note" => <div class="prose">{row.note}</div>
         "status" => <PaymentStatus cancellation={payments.get(row.index)?.cancellation}/>
         else => "{formats.money(row.amount, currency)}"
       }
@@ -65,12 +65,12 @@ view PaymentTable(payments: List<Payment>, currency: Currency) {
 }
 
 pub view PaymentStatus(cancellation: Cancellation?) {
-  if cancellation is some(Cancellation { reason, signed }) {
-    <div class="prose">
+  <div class="prose">
+    if cancellation is some(Cancellation { reason, signed }) {
       <span class="badge danger">"Canceled"</span>
       " by {signed.by} on {locale.date_time(signed.at)}: {reason}"
-    </div>
-  } else {
-    <span class="badge success">"Paid"</span>
-  }
+    } else {
+      <span class="badge success">"Paid"</span>
+    }
+  </div>
 }
