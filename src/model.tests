@@ -1,6 +1,6 @@
 // Plays random fortnights against the server and against a paper ledger, which is written from
 // SPEC.md and NOTES.md and shares no code with it. They have to refuse the same steps, and at the
-// end of each day agree on every notice, every night and every line of every credit.
+// end of each day agree on every notice, every night, every line of every credit and every payment.
 import calls { Edit, Seen }
 import random
 import time
@@ -8,6 +8,7 @@ import server/scenarios { TestClient, kill, start, wait }
 import ../share/currency { Currency }
 import ../share/rebate { Boats, Fee, Money, Percent, Terms }
 import ./account { email_of, joined }
+import ./balances
 import ./berths { Berth, Tenancy }
 import ./credits
 import ./credits_sheet { downloaded }
@@ -16,6 +17,8 @@ import ./harbor { march, open_office, set_currency, set_terms }
 import ./main { play }
 import ./nights { Version }
 import ./notices { away }
+import ./payout_record { PageNumber, payout_rows }
+import ./payouts { Proposal }
 import ./people { id_of, invited }
 
 // ## The ledger
@@ -42,6 +45,10 @@ data Slip {
   struck: List<(Int, Stamp)> = [],
 }
 
+// `bounced` is who canceled it, and when.
+data Transfer { owner: Int, cents: Int, bounced: Stamp? = none }
+data Batch { last_day: Int, stamp: Stamp, transfers: List<Transfer> }
+
 // `slips` are in the order that they came. A day's last count is the one that holds.
 data Ledger {
   today: Int = 1,
@@ -54,6 +61,7 @@ data Ledger {
   berths: Map<Int, Text> = Map(),
   slips: List<Slip> = [],
   counts: Map<Int, List<Count>> = Map(),
+  batches: List<Batch> = [],
 }
 
 fn Ledger.turn_clock(edit self, hours: Int) {
@@ -110,12 +118,30 @@ fn Ledger.earned(self) -> List<Earned> {
   all
 }
 
+fn Ledger.paid(self, owner: Int) -> Int {
+  @batches
+    .flat_map(it => it.transfers)
+    .filter(it => it.owner == owner and it.bounced is none)
+    .sum(it => it.cents)
+}
+
+// What each owner has earned up to and including that day, less all that they've been paid.
+fn Ledger.owed(self, last_day: Int = 31) -> List<Int> {
+  var owed = List.filled_by(names.size, owner => -@paid(owner))
+  for it in @earned() {
+    if it.day <= last_day { owed[it.slip.owner] += it.cents }
+  }
+
+  owed
+}
+
 // ## The steps
 
 // `worked` has the name of each step that did what it's there for.
 data World {
   office: TestClient,
   owners: List<TestClient>,
+  ids: List<Text>,
   ledger: Ledger = Ledger {},
   worked: Set<Text> = Set(),
 }
@@ -228,13 +254,20 @@ fn World.correct(edit self, day: Int, visitors: Int, uses_todays: Bool, by_hal: 
     current_terms: terms_of(@ledger.rates),
   })
 
-  call = Server.nights.correct(seen, Boats(visitors), uses_todays)
+  warned_of = @office.send(Server.nights.overpaid(march(day), Boats(visitors), uses_todays))
+  call = Server.nights.correct(seen, Boats(visitors), uses_todays, warned_of)
   if by_hal and @is_hal_stopped(day, it => it.send(call)) { return }
   _ = tried(not counts.is_empty(), () => @staff(by_hal).send(call))
   last = counts.last() else return
   count = Count { visitors, rates: if uses_todays { @ledger.rates } else { last.rates } }
   if count == last { return }
   @ledger.counts[day] = counts + [count]
+
+  owed = @ledger.owed()
+  overpaid = @ledger.slips_on(day).map(it => it.owner).filter(owner => owed[owner] < 0)
+  expect warned_of.map(it => (it.owner, it.amount.units))
+    == overpaid.map(owner => (names[owner], -owed[owner]))
+  if not overpaid.is_empty() { @worked.add("overpay") }
   if last.rates != @ledger.rates {
     @worked.add(if uses_todays { "correct to new terms" } else { "correct on old terms" })
   }
@@ -256,7 +289,8 @@ fn World.change_terms(edit self, rates: Rates, by_hal: Bool = false) {
 
 // The new rates are in the same save, so they're refused along with it.
 fn World.change_currency(edit self, currency: Currency, rates: Rates) {
-  is_allowed = currency == @ledger.currency or @ledger.earned().all(it => it.cents == 0)
+  is_free = @ledger.batches.is_empty() and @ledger.earned().all(it => it.cents == 0)
+  is_allowed = currency == @ledger.currency or is_free
   if not tried(is_allowed, () => set_currency(@office, currency, terms_of(rates))) { return }
   @ledger.currency = currency
   @ledger.save_rates(rates, by_hal: false)
@@ -348,6 +382,58 @@ fn World.take_step(edit self, edit rng: random.Rng) {
     32 if @ledger.today > 1 => @change_zone(copy @ledger.rates)
     33 if @ledger.today > 1 => @change_zone(random_rates(edit rng))
     else => {}
+  }
+}
+
+// Previews a payout, and confirms it for those of `wanted` who are due something.
+fn World.pay(edit self, last_day: Int, wanted: [Int], by_hal: Bool) {
+  (staff, last_night, owed) = (@staff(by_hal), march(last_day), @ledger.owed(last_day))
+  is_in_time = (@ledger.batches.last()?.last_day else 0) <= last_day < @ledger.today
+  due = List
+    .filled_by(names.size, owner => Transfer { owner, cents: owed[owner] })
+    .filter(it => it.cents > 0)
+  _ = tried(is_in_time, () => {
+    preview = staff.send(Server.payouts.preview(last_night))
+    expect preview.dues.map(it => (it.owner, it.amount.units, it.may_pay))
+      == due.map(it => (names[it.owner], it.cents, not (by_hal and it.owner == hal)))
+    expect preview.unrecorded == march(1).through(last_night).filter(it => {
+      not @ledger.counts.has(it.day) and not @ledger.slips_on(it.day).is_empty()
+    })
+  })
+
+  transfers = due.filter(it => wanted.has(it.owner))
+  amounts = Map.of(transfers, it => (@ids[it.owner], Money.units(it.cents)))
+  call = Server.payouts.make(Seen.of(Proposal { last_night, amounts }), "")
+  if by_hal and transfers.any(it => it.owner == hal) {
+    expect staff.send(call) fails e and e.kind is :forbidden
+  } else if tried(is_in_time and not transfers.is_empty(), () => {
+    number = staff.send(call)
+    expect number == @ledger.batches.size + 1
+  }) {
+    @ledger.batches.push(Batch { last_day, stamp: @ledger.stamp(by_hal), transfers })
+    @worked.add("pay")
+  }
+}
+
+fn World.cancel(edit self, batch: Int, index: Int, by_hal: Bool) {
+  transfer = copy @ledger.batches[batch].transfers[index]
+  call = Server.payouts.cancel(batch + 1, @ids[transfer.owner], "It bounced.")
+  if by_hal and transfer.owner == hal {
+    expect @owners[hal].send(call) fails e and e.kind is :forbidden
+  } else if tried(transfer.bounced is none, () => @staff(by_hal).send(call)) {
+    @ledger.batches[batch].transfers[index].bounced = @ledger.stamp(by_hal)
+    @worked.add("cancel")
+  }
+}
+
+fn World.do_the_books(edit self, edit rng: random.Rng) {
+  by_hal = rng.chance(0.4)
+  if @ledger.batches.is_empty() or rng.chance(0.7) {
+    wanted = List.filled_by(6, _ => rng.below(names.size))
+    @pay(max(1, @ledger.today - rng.below(4)), wanted, by_hal)
+  } else {
+    batch = rng.below(@ledger.batches.size)
+    @cancel(batch, rng.below(@ledger.batches[batch].transfers.size), by_hal)
   }
 }
 
@@ -482,16 +568,71 @@ fn World.compare_terms(self) {
     == @ledger.saved_rates.reversed().map(((rates, stamp)) => (terms_of(rates), some(copy stamp)))
 }
 
+fn World.compare_payments(self, owner: Int, earned: [Earned]) {
+  history = @owners[owner].send(Server.balances.mine())
+  expect history == @office.send(Server.balances.of_owner(@ids[owner]))
+  (cents, paid) = (earned.sum(it => it.cents), @ledger.paid(owner))
+  totals = history.totals
+  expect (totals.earned.units, totals.paid.units, totals.balance.units)
+    == (cents, paid, cents - paid)
+  expect history.payments.map(
+    it => (it.last_night, it.amount.units, stamp_of(it.cancellation?.signed))
+  )
+    == @ledger.batches.reversed().flat_map(batch => {
+      batch.transfers
+        .filter(it => it.owner == owner)
+        .map(it => (march(batch.last_day), it.cents, it.bounced))
+    })
+}
+
+fn World.compare_record(self, earned: [Earned]) {
+  var balances = List<(Text, Int)>()
+  for owner, cents in @ledger.owed() {
+    if @ledger.berths.has(owner) or earned.any(it => it.slip.owner == owner) {
+      balances.push((names[owner], cents))
+    }
+  }
+
+  expect @office.send(Server.balances.all()).map(it => (it.owner, it.balance.units)).sorted()
+    == balances
+
+  var listed = List<payout_record.Payout>()
+  for page in 1..=4 {
+    listed += @office.send(Server.payout_record.list(PageNumber(page))).payouts
+  }
+
+  expect listed.size == @ledger.batches.size
+  for index, payout in listed.reversed() {
+    Batch { last_day, stamp, transfers } = @ledger.batches[index]
+    expect (payout.number, payout.last_night, stamp_of(payout.signed))
+      == (index + 1, march(last_day), some(stamp))
+    expect payout.payments.map(it => (it.owner, it.amount.units, stamp_of(it.cancellation?.signed)))
+      == transfers.map(it => (names[it.owner], it.cents, it.bounced))
+    expect payout.total.units == transfers.filter(it => it.bounced is none).sum(it => it.cents)
+  }
+}
+
+fn World.compare_downloads(self) {
+  for index, batch in @ledger.batches {
+    expect payout_rows(@office, index + 1)[1..] == batch.transfers.map(it => {
+      (name, status) = (names[it.owner], if it.bounced is none { "paid" } else { "canceled" })
+      "{index + 1},{name},{email_of(name)},{Money.units(it.cents)},{status}"
+    })
+  }
+}
+
 fn World.compare(self) {
   earned = @ledger.earned()
   for owner in 0..names.size {
     own = earned.filter(it => it.slip.owner == owner)
     @compare_notices(owner, own)
     @compare_statement(owner, own)
+    @compare_payments(owner, own)
   }
 
   for day in 1..=(@ledger.today + 3) { @compare_night(day) }
   @compare_season(earned)
+  @compare_record(earned)
   @compare_waiting()
   @compare_terms()
 }
@@ -500,11 +641,11 @@ test "the server agrees with a paper ledger" with scenarios {
   set_time_limit(3m)
   seed = each(0..10)
   play(() => {
-    var rng = random.new(u64(seed))
+    var rng = random.new(u64(seed)), books_rng = random.new(u64(seed + 100))
     office = open_office()
     owners =
       names.map(name => if name == names[hal] { invited(name, :staff).0 } else { joined(name) })
-    var world = World { office, owners }
+    var world = World { office, owners, ids: names.map(name => id_of(office, name)) }
 
     // 35% of $33.33 is $11.6655, so a boat earns $11.66.
     world.change_terms(Rates { capacity: 1, fee: 3333, percent: 35 })
@@ -514,6 +655,7 @@ test "the server agrees with a paper ledger" with scenarios {
       for (hours, steps) in [(0, 26), (7, 10), (1, 10)] {
         world.let_pass(hours)
         for _ in 0..steps { world.take_step(edit rng) }
+        world.do_the_books(edit books_rng)
       }
 
       world.compare_waiting()  // Few are left by the end of the day.
@@ -524,17 +666,21 @@ test "the server agrees with a paper ledger" with scenarios {
     kill()
     start([])
     world.compare()
+    world.compare_downloads()
 
     // A run with no leftover cent, or in which some step never worked, would show less.
     earned = world.ledger.earned()
     expect earned.any(it => earned.any(other => other.day == it.day and other.cents < it.cents))
     expect world.worked.keys().sorted() == [
       "accept",
+      "cancel",
       "change zone",
       "correct on old terms",
       "correct to new terms",
       "hand in",
       "move nights",
+      "overpay",
+      "pay",
       "record",
       "record on old terms",
       "release nights",

@@ -1,11 +1,15 @@
 // Starts this build on the files in old_data/, which earlier programs wrote in scenes.
 import test_tabs { css }
-import server/scenarios { kill, start, write_file }
+import server/scenarios { checkpoint, kill, start, wait, write_file }
 import ./account { signed_in }
-import ./harbor { listed_terms, set_fee, wait_until }
+import ./balances { listed_balances }
+import ./harbor { listed_terms, march, set_fee, wait_until }
 import ./main { play }
 import ./credits
 import ./nights { record_visitors, shares_on }
+import ./payment_mail { mail_counts }
+import ./payout_record { totals }
+import ./payouts { dues, pay }
 
 with scenarios, test_tabs
 
@@ -51,10 +55,29 @@ test "the terms in old data count as the first, and have no author" {
   })
 }
 
-test "data from before payouts opens with every credit as it was" {
+test "data from before payouts opens with every credit as it was, and nothing paid" {
   play(() => {
     start_on(before_payouts)
     expect ["Ann", "Bo", "Cy"].map(name => signed_in(name).send(Server.credits.mine(2027)).credit)
       == [26.67, 26.66, 6.67]
+    office = signed_in("admin")
+    expect totals(office).is_empty()
+    expect listed_balances(office) == ["Ann 26.67", "Bo 26.66", "Cy 6.67"]
+
+    expect dues(office, march(1)) == ["Ann 6.67", "Bo 6.66", "Cy 6.67"]
+    expect dues(office, march(5)) fails _
+    expect dues(office, march(4)) == ["Ann 26.67", "Bo 26.66", "Cy 6.67"]
+    expect office.send(Server.payouts.preview(march(4))).unrecorded == [march(4)]
+    since = checkpoint()
+    expect pay(office, march(4), without: ["Cy"], note: "Spring") == 1
+    wait(1m)
+    kill()
+    start([])
+    expect totals(office) == ["1: 53.33"] and mail_counts(since) == [1, 1, 0]
+    expect listed_balances(office) == ["Ann 0.00", "Bo 0.00", "Cy 6.67"]
+    expect signed_in("Ann").send(Server.balances.mine()).payments.map(it => "{it.amount} {it.note}")
+      == ["26.67 Spring"]
+    expect office.send(Server.credits.season(2027)).rebates == 60.00
+    expect pay(office, march(3)) fails _
   })
 }
