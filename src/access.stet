@@ -133,6 +133,10 @@ pub fn State.has_own_absence(self, user: User, night: Date, notice_id: Str) -> B
 
 // Gives each absence with its notice's id, and the earliest notice first.
 pub fn State.absences_on(self, _staff: Staff, night: Date) -> List<(Text, Absence)> {
+  @queued_absences(night)
+}
+
+fn State.queued_absences(self, night: Date) -> List<(Text, Absence)> {
   spec day = night.day_number()
   claim result.size == @absences.count_under(day)
   claim every i, (notice_id, absence) in result {
@@ -244,8 +248,10 @@ fn State.earning_at(self, key: AbsenceKey) -> Earning? {
 pub data Portion { notice_id: Text, owner_id: Text, share: Money }
 
 // Has one for each owner who was away, or none at all if the night isn't recorded.
-pub fn State.portions(self, staff: Staff, date: Date) -> List<Portion> {
-  claim if @tally(staff, date) is some(tally) {
+pub fn State.portions(self, _staff: Staff, date: Date) -> List<Portion> { @portions_on(date) }
+
+fn State.portions_on(self, date: Date) -> List<Portion> {
+  claim if @tally_of(date.day_number()) is some(tally) {
     result.size == tally.vacated
       and result.sum(it => it.share.units) == tally.rebate().units
       and every place, it in result {
@@ -257,9 +263,9 @@ pub fn State.portions(self, staff: Staff, date: Date) -> List<Portion> {
     result.is_empty()
   }
 
-  shares = @tally(staff, date)?.shares() else return []
+  shares = @tally_of(date.day_number())?.shares() else return []
   var portions = List<Portion>()
-  for place, (notice_id, absence) in @absences_on(staff, date) {
+  for place, (notice_id, absence) in @queued_absences(date) {
     portions.push(Portion { notice_id, owner_id: absence.owner_id, share: shares[place] })
   }
 
@@ -268,34 +274,35 @@ pub fn State.portions(self, staff: Staff, date: Date) -> List<Portion> {
 
 // ## Payouts
 
-// Everyone who has a berth now, or has been away on a recorded night.
-pub fn State.owners(self, _staff: Staff) -> List<Text> {
-  @names.all().keys().filter(id => {
-    @berths.has(id)
-      or @absences.all_by(it => it.owner).under(id).keys().any(key => @nights.has(key.0))
-  })
+// An owner's totals over all seasons.
+pub data Books { earned: Money, paid: Money }
+
+// This is below zero for an owner who is overpaid.
+pub fn Books.balance(self) -> Money { @earned - @paid }
+
+// Has those of everyone who has a berth now, or has been away on a recorded night.
+pub fn State.all_books(self, _staff: Staff) -> Map<Text, Books> {
+  earnings = @earnings()
+  Map.of(@berths.all().keys() + earnings.keys(), id => (copy id, @books(earnings, id)))
+}
+
+fn State.books(self, earnings: Map<Text, Money>, owner_id: Text) -> Books {
+  Books { earned: earnings.get(owner_id) else 0, paid: @paid(owner_id) }
 }
 
 // What an owner may know of a payout that they're in, which is nothing about anyone else.
 pub data Receipt { at: Moment, last_night: Date, note: Text, payment: Payment }
 
-// An owner's shares from all seasons, and their payments with the newest first.
-pub data Books { earned: Money, paid: Money, receipts: List<Receipt> }
+pub fn State.own_history(self, user: User) -> (Books, List<Receipt>) { @history(user.id) }
 
-// This is below zero for an owner who is overpaid.
-pub fn Books.balance(self) -> Money { @earned - @paid }
+pub fn State.history_of(self, _staff: Staff, owner_id: Text) -> (Books, List<Receipt>) {
+  @history(owner_id)
+}
 
-pub fn State.own_books(self, user: User) -> Books { @books(user.id) }
-
-pub fn State.books_of(self, _staff: Staff, owner_id: Text) -> Books { @books(owner_id) }
-
-fn State.books(self, owner_id: Text) -> Books {
+// Gives the newest payment first.
+fn State.history(self, owner_id: Text) -> (Books, List<Receipt>) {
   receipts = @payouts.all().reversed().map(row => row.read(payout => receipt(payout, owner_id)))
-  Books {
-    earned: @earned(owner_id),
-    paid: @paid(owner_id),
-    receipts: receipts.filter_map(it => it),
-  }
+  (@books(@earnings(), owner_id), receipts.filter_map(it => it))
 }
 
 fn receipt(payout: Payout, owner_id: Text) -> Receipt? {
@@ -307,8 +314,8 @@ fn receipt(payout: Payout, owner_id: Text) -> Receipt? {
   }
 }
 
-pub fn State.due_to(self, _staff: Staff, owner_id: Text, last_night: Date) -> Money {
-  @due(owner_id, last_night.day_number())
+pub fn State.dues_through(self, _staff: Staff, last_night: Date) -> Map<Text, Amount> {
+  @dues(last_night.day_number())
 }
 
 pub fn State.last_night_paid(self, _staff: Staff) -> Date? {

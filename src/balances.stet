@@ -6,7 +6,7 @@ import server/backend { Staff, User }
 import ../share/rebate { Money }
 import ./account
 import ./payout_record { Cancellation }
-import ./state { Books, State }
+import ./state { Books, Receipt, State }
 
 // `balance` is below zero if the owner is overpaid.
 pub data Balance { owner_id: Text, owner: Text, earned: Money, paid: Money, balance: Money }
@@ -24,24 +24,25 @@ pub data Payment {
 // `payments` has the newest first.
 pub data History { totals: Balance, payments: List<Payment> }
 
-export query mine(user: User, db: State) -> History { history(db, user.id, db.own_books(user)) }
+export query mine(user: User, db: State) -> History { history(db, user.id, db.own_history(user)) }
 
 export query of_owner(staff: Staff, db: State, owner_id: Text) -> History {
   if not db.names.has(owner_id) { fail calls.not_found("There's no such owner.") }
-  history(db, owner_id, db.books_of(staff, owner_id))
+  history(db, owner_id, db.history_of(staff, owner_id))
 }
 
 export query all(staff: Staff, db: State) -> List<Balance> {
-  db.owners(staff).map(owner_id => totals(db, owner_id, db.books_of(staff, owner_id)))
+  db.all_books(staff).map((owner_id, books) => totals(db, owner_id, books))
 }
 
 fn totals(db: State, owner_id: Str, books: Books) -> Balance {
-  Books { earned, paid, .. } = books
+  Books { earned, paid } = books
   Balance { owner_id, owner: account.name_of(db, owner_id), earned, paid, balance: books.balance() }
 }
 
-fn history(db: State, owner_id: Str, books: Books) -> History {
-  payments = books.receipts.map(it => Payment {
+fn history(db: State, owner_id: Str, found: (Books, List<Receipt>)) -> History {
+  (books, receipts) = found
+  payments = receipts.map(it => Payment {
     at: it.at,
     last_night: it.last_night,
     note: it.note,

@@ -1,14 +1,23 @@
 // What an owner has earned over all seasons, what they've been paid, and what's left to pay.
 part of state
 
-// The owner's shares of the recorded nights up to and including `last_night`, or of them all.
-fn State.earned(self, owner_id: Text, last_night: DayNumber? = none) -> Money {
-  keys = @absences.all_by(it => it.owner).under(owner_id).keys()
-  keys.sum(key => if key.0 <= (last_night else key.0) { @share_at(key) } else { 0 })
+// Each owner's shares of the recorded nights up to and including `last_night`, or of them all. It
+// has everyone who was away on one. One walk of the harbor's nights is many times quicker than
+// looking up each owner's place in each of theirs.
+fn State.earnings(self, last_night: DayNumber? = none) -> Map<Text, Money> {
+  var earned = Map<Text, Money>()
+  for night in @recorded_through(last_night) {
+    for portion in @portions_on(Date.from_day_number(night)) {
+      earned.get_or_insert(portion.owner_id, 0) += portion.share
+    }
+  }
+
+  earned
 }
 
-// A night earns nothing until it's recorded.
-fn State.share_at(self, key: AbsenceKey) -> Money { @tally_of(key.0)?.share(@place_of(key)) else 0 }
+fn State.recorded_through(self, last_night: DayNumber?) -> List<DayNumber> {
+  @nights.all().keys().filter(night => night <= (last_night else night))
+}
 
 fn State.paid(self, owner_id: Text) -> Money {
   @payouts.all().map(row => row.read(payout => payout.paid_to(owner_id))).sum()
@@ -20,9 +29,14 @@ pub fn Payment.paid(self) -> Money {
   if @cancellation is none { @amount } else { 0 }
 }
 
-// This is below zero for an owner who is overpaid.
-fn State.due(self, owner_id: Text, last_night: DayNumber) -> Money {
-  @earned(owner_id, last_night) - @paid(owner_id)
+// It has everyone who is due more than zero.
+fn State.dues(self, last_night: DayNumber) -> Map<Text, Amount> {
+  var dues = Map<Text, Amount>()
+  for owner_id, earned in @earnings(last_night) {
+    dues[owner_id] = Amount.of(earned - @paid(owner_id)) else continue
+  }
+
+  dues
 }
 
 // The latest payout's last night.

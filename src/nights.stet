@@ -121,10 +121,11 @@ export query overpaid(
   tally = db.tally(staff, date) else return []
   terms = if uses_current_terms { required(db.current_terms()) } else { tally.terms }
   shares = Tally { ..tally, terms, visitors }.shares()
+  books = db.all_books(staff)
   var found = List<Overpayment>()
   for place, portion in db.portions(staff, date) {
     Portion { owner_id, share, .. } = portion
-    balance = db.books_of(staff, owner_id).balance() - share + shares[place]
+    balance = books[owner_id].balance() - share + shares[place]
     if balance < 0 {
       found.push(Overpayment { owner_id, owner: account.name_of(db, owner_id), amount: -balance })
     }

@@ -23,16 +23,16 @@ export query preview(staff: Staff, request: Request, now: Now, last_night: Date)
   accounts = database.members()
   database.read(request, db => {
     check_last_night(db, staff, last_night, now)
-    dues = db.owners(staff).map(owner_id => Due {
+    dues = db.dues_through(staff, last_night).map((owner_id, amount) => Due {
       owner_id,
       owner: account.name_of(db, owner_id),
       email: accounts.get(owner_id)?.name else panic("every owner has an account"),
-      amount: db.due_to(staff, owner_id, last_night),
+      amount,
       may_pay: state.may_pay(staff.id, owner_id),
     })
 
     Preview {
-      dues: dues.filter(it => it.amount > 0).sorted_by(it => sort_key(it.owner, it.email)),
+      dues: dues.sorted_by(it => sort_key(it.owner, it.email)),
       unrecorded: logbook.overdue(staff, db, now).filter(night => night <= last_night),
     }
   })
@@ -57,19 +57,17 @@ export mutation make(
   check_last_night(db, staff, last_night, tx.now)
   if amounts.is_empty() { fail calls.invalid("There's nobody in this payout.") }
 
-  var dues = Map<Text, Money>()
-  for owner_id, _ in amounts { dues[owner_id] = db.due_to(staff, owner_id, last_night) }
+  dues = db.dues_through(staff, last_night)
   seen.check_unchanged(
-    Proposal { last_night, amounts: dues },
+    Proposal { last_night, amounts: still_due(amounts, dues) },
     "These amounts have changed, so nothing was paid. Have another look.",
   )
 
   var payments = Map<Text, Payment>()
-  for owner_id, due in dues {
-    member = tx.members.get(owner_id) else fail calls.not_found("There's no such owner.")
-    name = account.name_of(db, owner_id)
-    amount = Amount.of(due) else fail calls.invalid("{name} isn't due anything.")
-    payments[owner_id] = Payment { name, email: member.name, amount }
+  for owner_id, _ in amounts {
+    email = tx.members.get(owner_id)?.name else panic("every owner has an account")
+    amount = dues[owner_id]
+    payments[owner_id] = Payment { name: account.name_of(db, owner_id), email, amount }
     payment_mail.add(db, edit tx, owner_id, amount, :made)
   }
 
@@ -80,6 +78,13 @@ export mutation make(
     signature: Signature { by: tx.user_id, at: tx.now },
     payments,
   })
+}
+
+// What a new preview would have for these owners.
+fn still_due(amounts: Map<Text, Money>, dues: Map<Text, Amount>) -> Map<Text, Money> {
+  var current = Map<Text, Money>()
+  for owner_id, _ in amounts { current[owner_id] = dues.get(owner_id) else continue }
+  current
 }
 
 fn check_last_night(db: State, staff: Staff, last_night: Date, now: Moment) {

@@ -120,12 +120,10 @@ test "what was overpaid comes off later credit, and a payout with nobody in it i
   play(() => {
     office = overpaid_week().office
     expect dues(office, march(4)) == ["Ann 10.00", "Cy 6.67"]
-    expect pay_one(office, 4, id_of(office, "Bo"), -10.00) fails e
-      and e.message == "Bo isn't due anything."
+    expect pay_one(office, 4, id_of(office, "Bo"), -10.00) fails e and e.code == "changed_elsewhere"
     expect pay(office, march(4)) == 2
     expect pay(office, march(4)) fails e and e.message == "There's nobody in this payout."
-    expect pay_one(office, 4, id_of(office, "Ann"), 0) fails e
-      and e.message == "Ann isn't due anything."
+    expect pay_one(office, 4, id_of(office, "Ann"), 0) fails e and e.code == "changed_elsewhere"
   })
 }
 
@@ -158,7 +156,7 @@ test "nothing is saved unless each amount is the whole of what's due" {
     expect office.send(Server.payouts.make(everyone, "")) fails e and e.code == "changed_elsewhere"
     expect pay_one(office, 4, id_of(office, "Cy"), each(6.66, 6.68)) fails e
       and e.code == "changed_elsewhere"
-    expect pay_one(office, 4, "nobody", 0) fails e and e.kind is :not_found
+    expect pay_one(office, 4, "nobody", 0) fails e and e.code == "changed_elsewhere"
     expect dues(office, march(4)) == ["Ann 46.67", "Bo 26.66", "Cy 6.67"]
 
     // The amount of an owner who is left out doesn't matter.

@@ -427,8 +427,8 @@ fn payouts_move_on(before: State, after: State, author: Author) -> Bool {
 fn pays_dues(before: State, after: State) -> Bool {
   after.payouts.all_changes(before.payouts, (_, old_row, new_row) => {
     (none, some(payout)) = (old_row, new_row) else return true
-    not payout.payments.is_empty()
-      and payout.payments.all((id, it) => it.amount == before.due(id, payout.last_night))
+    dues = before.dues(payout.last_night)
+    not payout.payments.is_empty() and payout.payments.all((id, it) => dues.get(id) == it.amount)
   })
 }
 
