@@ -67,8 +67,10 @@ def change_settings(office, **changes):
 
 
 def set_up_harbor(office):
-    # It's about 20:00 in this zone, so tonight can be recorded for as long as the script runs.
-    hours_behind = (time.gmtime().tm_hour - 20 + 12) % 24 - 12
+    # It's evening in this zone, so tonight can be recorded for as long as the script runs. And it's
+    # already tomorrow in UTC+14, which check_payouts needs.
+    hour = time.gmtime().tm_hour
+    hours_behind = next(it for it in range(-9, 13) if 19 <= (hour - it) % 24 <= 21)
     zone = f"Etc/GMT{hours_behind:+d}"
     terms = {"capacity": 992, "fee": 10_000, "owners_percent": 100}
     change_settings(office, time_zone=zone, terms=terms)
@@ -92,6 +94,30 @@ def check_strikes(office, owner):
         office.call("decisions/strike", notice_id=notice["id"], night=night)
     [notice] = owner.call("notices/mine")
     assert [it["signed"]["by"] for it in notice["struck"]] == ["Admin"] * 365
+
+
+def check_payouts(office, owners, tonight, shares):
+    """Pays every owner 40 times over, canceling it all in between, and then corrects the night."""
+    change_settings(office, time_zone="Etc/GMT-14")
+    for number in range(1, 41):
+        dues = office.call("payouts/preview", last_night=tonight)["dues"]
+        assert [it["amount"] for it in dues] == shares
+        seen = {"last_night": tonight, "amounts": {it["owner_id"]: it["amount"] for it in dues}}
+        assert office.call("payouts/make", seen=seen, note="x" * 300) == number
+        for it in dues if number < 40 else []:
+            office.call("payouts/cancel", number=number, owner_id=it["owner_id"], reason="x" * 300)
+    record = office.call("payout_record/list", page=1)
+    assert [it["total"] for it in record["payouts"]] == [70_000] + [0] * 9
+    with office.opener.open(f"{URL}/downloads/payouts/40", timeout=30) as download:
+        assert download.read().count(b"paid") == OWNERS
+
+    overpaid = office.call("nights/overpaid", date=tonight, visitors=0, uses_current_terms=False)
+    assert [it["amount"] for it in overpaid] == shares
+    seen = {"date": tonight, "entry_count": 1, "current_terms": office.call("harbor/about")["terms"]}
+    office.call("nights/correct", seen=seen, visitors=0, warned_of=overpaid)
+    assert sum(it["balance"] for it in office.call("balances/all")) == -70_000
+    history = owners[0].call("balances/mine")
+    assert history["totals"]["balance"] == -shares[0] and len(history["payments"]) == 40
 
 
 def check():
@@ -119,6 +145,7 @@ def check():
         assert download.read().count(b"@example.com") == OWNERS
     check_strikes(office, owners[0])
     check_busiest_owner(office, add_owner(office, OWNERS), today)
+    check_payouts(office, owners, str(today), expected)
 
 
 def check_busiest_owner(office, owner, today):
