@@ -247,6 +247,10 @@ fn State.earning_at(self, key: AbsenceKey) -> Earning? {
 // One owner's part of a night's rebate.
 pub data Portion { notice_id: Text, owner_id: Text, share: Money }
 
+pub spec fn credited_to(owner_id: Text, portions: [Portion]) -> Int {
+  portions.sum(it => if it.owner_id == owner_id { it.share.units } else { 0 })
+}
+
 // Has one for each owner who was away, or none at all if the night isn't recorded.
 pub fn State.portions(self, _staff: Staff, date: Date) -> List<Portion> { @portions_on(date) }
 
@@ -282,8 +286,16 @@ pub fn Books.balance(self) -> Money { @earned - @paid }
 
 // Has those of everyone who has a berth now, or has been away on a recorded night.
 pub fn State.all_books(self, _staff: Staff) -> Map<Text, Books> {
+  claim every id, books in result {
+    books.earned.units == @cents_earned(id, none) and books.paid.units == @cents_paid(id)
+  }
+
+  claim every id: Text { @cents_earned(id, none) == 0 or result.has(id) }
+
   earnings = @earnings()
-  Map.of(@berths.all().keys() + earnings.keys(), id => (copy id, @books(earnings, id)))
+  var found = Map<Text, Books>()
+  for id in @berths.all().keys() + earnings.keys() { found[id] = @books(earnings, id) }
+  found
 }
 
 fn State.books(self, earnings: Map<Text, Money>, owner_id: Text) -> Books {

@@ -5,7 +5,7 @@ import time { Date, Year }
 import server/backend { Now, Staff, User }
 import ../share/rebate { Money, Tally }
 import ./account
-import ./state { Earning, OpenedNotice, Portion, State }
+import ./state { credited_to, Earning, OpenedNotice, State }
 
 // A recorded night that the owner was away, with all that it takes to check their share.
 pub data Line {
@@ -176,10 +176,6 @@ pub fn summary(db: State, staff: Staff, year: Year) -> Season {
     visitors: tallies.sum(tally => Int(tally.visitors)),
     covered: tallies.sum(tally => Int(tally.covered())),
   }
-}
-
-spec fn credited_to(owner_id: Text, portions: [Portion]) -> Int {
-  portions.sum(it => if it.owner_id == owner_id { it.share.units } else { 0 })
 }
 
 fn no_credit(db: State, staff: Staff, owner_id: Str) -> OwnerCredit {

@@ -49,6 +49,21 @@ export mutation make(
   seen: Seen<Proposal>,
   note: Remark,
 ) -> Int {
+  // Each owner is paid just what was confirmed, and anyone who was left out nothing.
+  claim if succeeds {
+    every id: Text {
+      db.cents_paid(id) == (old db).cents_paid(id) + (seen.value.amounts.get(id)?.units else 0)
+    }
+  }
+
+  // Nobody is paid more than they've earned.
+  claim if succeeds {
+    every id: Text {
+      db.cents_paid(id) == (old db).cents_paid(id)
+        or db.cents_paid(id) <= (old db).cents_earned(id, none)
+    }
+  }
+
   Proposal { last_night, amounts } = seen.value
   if amounts.any((owner_id, _) => not state.may_pay(tx.user_id, owner_id)) {
     fail calls.forbidden(wording.own_payment)
@@ -65,10 +80,20 @@ export mutation make(
 
   var payments = Map<Text, Payment>()
   for owner_id, _ in amounts {
+    invariant every id: Text { payments.has(id) == (amounts.has(id) and not _rest.has(id)) }
+    invariant every id, it in payments { dues.get(id) == it.amount and it.cancellation is none }
+
     email = tx.members.get(owner_id)?.name else panic("every owner has an account")
     amount = dues[owner_id]
     payments[owner_id] = Payment { name: account.name_of(db, owner_id), email, amount }
     payment_mail.add(db, edit tx, owner_id, amount, :made)
+  }
+
+  prove payments.has(amounts.keys()[0])
+  prove every id in amounts.keys() {
+    db.cents_earned(id, last_night.day_number()) <= db.cents_earned(id, none)
+  } by {
+    db.earnings_grow(id, last_night.day_number())
   }
 
   db.add_payout(Payout {
@@ -82,6 +107,10 @@ export mutation make(
 
 // What a new preview would have for these owners.
 fn still_due(amounts: Map<Text, Money>, dues: Map<Text, Amount>) -> Map<Text, Money> {
+  claim every id: Text {
+    result.get(id)?.units == if amounts.has(id) { dues.get(id)?.units } else { none }
+  }
+
   var current = Map<Text, Money>()
   for owner_id, _ in amounts { current[owner_id] = dues.get(owner_id) else continue }
   current
@@ -109,6 +138,14 @@ export mutation cancel(
   owner_id: Text,
   reason: Reason,
 ) {
+  // That one payment comes off that one owner's total. rules.stet allows no other numbers.
+  spec canceled = (old db).payout(staff, number)?.payments.get(owner_id)?.amount.units else 0
+  claim if succeeds and 1 <= number <= (old db).payout_count(staff) {
+    every id: Text {
+      db.cents_paid(id) == (old db).cents_paid(id) - if id == owner_id { canceled } else { 0 }
+    }
+  }
+
   if not state.may_pay(tx.user_id, owner_id) {
     fail calls.forbidden("Another harbormaster has to cancel a payment to you.")
   }
