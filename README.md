@@ -1,6 +1,6 @@
 # Nights Away From the Berth
 
-A web app for one small harbor. Resident boat owners hand in the nights that their berths will stand empty. The harbormaster accepts or returns each notice, and records how many visitors stayed each night. When the guest dock overflows, the owners who were away share a rebate, and each can see their season's credit and how every night earned it.
+A web app for one small harbor. Resident boat owners hand in the nights that their berths will stand empty. The harbormaster accepts or returns each notice, and records how many visitors stayed each night. When the guest dock overflows, the owners who were away share a rebate, and each can see their season's credit and how every night earned it. The harbormaster pays those credits in payouts. The money moves outside the app, which keeps each owner's balance and a record of every payment.
 
 SPEC.md is the brief. NOTES.md has the rules.
 
@@ -23,6 +23,12 @@ From the saved rows to a credit (src/queue.stet, src/access.stet and src/credits
 - A statement has a line for every recorded night of the season on the notices that it's given, and for no other night. Its credit is the sum of its lines.
 - Each credit in the harbormaster's table is the sum of that owner's shares, and the credits add up to the rebates of the season's recorded nights exactly.
 
+From shares to payments (src/dues.stet, src/balances.stet and src/payouts.stet):
+- What an owner has earned is the sum of their shares of all recorded nights, which are the shares that the harbormaster's table adds up. What they've been paid is the sum of their payments that aren't canceled, and their balance is the difference. The Payouts screen is sent those figures for everyone who has earned anything.
+- An owner is due their shares up to and including the last night, less all that they've been paid, if that's above zero.
+- A payout adds just the confirmed amount to each included owner's paid total, and nothing to anyone else's. It takes none of those totals above what that owner has earned.
+- A cancellation takes just that payment off its owner's paid total.
+
 Of the terms (src/terms.stet):
 - A date's terms are the last that were saved to begin on or before it, or else the harbor's first.
 - New terms are those of tonight and every later night, and change no earlier night's.
@@ -35,7 +41,10 @@ For every mutation, including any that's added later (src/rules.stet):
 - A first entry has the terms of its night's date, and a correction has the night's own or today's. New terms begin with the date on which they're saved.
 - Only an owner adds nights for their berth, with a new notice, and never for a night that has passed. No other owner can withdraw them, and a harbormaster can only take one off if it's struck, its notice is returned or its owner is left with no berth before it has passed.
 - A notice isn't reworded, backdated or deleted. It's decided once, by a harbormaster. Nights are only accepted by a harbormaster who isn't their owner.
-- The currency doesn't change while any recorded night has a rebate.
+- Payouts are numbered from 1 without gaps, each with its harbormaster's id and the true time. Its last night has passed, and isn't before the previous payout's. It pays someone, and each payment is exactly what its owner was due.
+- A payout is never changed or removed, except that a harbormaster can cancel each payment once, with their own id and the true time.
+- Nobody makes or cancels a payment to themselves.
+- The currency doesn't change while any recorded night has a rebate, or once there's a payout.
 - Only a harbormaster changes the settings or gives out berths. Each change of terms is kept, in order, with its harbormaster's name and the true time.
 
 Of the saved rows, at a start and after every change (src/invariants.stet):
@@ -55,22 +64,23 @@ The rules in those two lists are also checked on every change, and a new release
 
 ## What's only tested
 
-- That a statement is given just its owner's notices and counts each once, so that its credit is the one in the table, that a night's tally has its latest entry, and that the sheet lists a night's owners in order. src/model.tests compares every notice, night and line with a paper ledger, over random fortnights of handing in, withdrawing, deciding, striking, recording and correcting at several hours, also by a harbormaster who is away, new terms and currencies, a date that goes back with a new time zone, and berths that move or are released.
+- That a statement is given just its owner's notices and counts each once, so that its credit is the one in the table, that a night's tally has its latest entry, and that the sheet lists a night's owners in order. src/model.tests compares every notice, night and line with a paper ledger, over random fortnights of handing in, withdrawing, deciding, striking, recording, correcting, paying and canceling at several hours, also by a harbormaster who is away, new terms and currencies, a date that goes back with a new time zone, and berths that move or are released.
 - That a request which should work isn't refused, that a notice gets the nights that were asked for, that a waiting one names their berths, and that an owner's coming nights move or go with their berth. The ledger checks those too.
 - That a save's terms are the ones that were typed, that today's are the last that were saved, and that the list of terms, each strike's author and the download's addresses are shown as they were saved. The ledger checks those as well.
-- That data from before strikes and terms were signed still opens. src/old_data.tests starts on files that the program wrote then.
+- That a preview lists just those who are due and the nights that it would miss, that a correction's form names just those whom it would leave overpaid, and that the record, its downloads and an owner's payments are shown as they were saved. The ledger checks those. Scenes check that a payout saves the right note, names and addresses.
+- That data from before strikes and terms were signed, or from before payouts, still opens. src/old_data.tests starts on files that the program wrote then.
 - That no request gets a 500. src/access.tests searches for one, and gets every write to save except setting a password, which takes a mailed code.
 - Which date and hour it is at the harbor, and which dates are in a season.
-- That an owner can't see who else is away, or what they've earned. The compiler keeps other modules from reading those tables except through src/access.stet, and src/access.tests plays scenes with and without a secret, and compares all that outsiders are sent. It doesn't compare mail or timing, and an owner who shares a night is meant to see how many others do.
+- That an owner can't see who else is away, or what they've earned or been paid. The compiler keeps other modules from reading those tables except through src/access.stet, and src/access.tests plays scenes with and without a secret, and compares all that outsiders are sent. It doesn't compare mail or timing, and an owner who shares a night is meant to see how many others do.
 - Races, lost replies, crashes and restarts, the mail, and everything on the page.
 
 ## Finding your way
 
-- src/state.stet has the saved data, src/rules.stet and src/invariants.stet its rules, and src/access.stet who may see it. src/terms.stet says which terms a date has. Most of the other files in src/ export what the page calls.
+- src/state.stet has the saved data, src/rules.stet and src/invariants.stet its rules, and src/access.stet who may see it. src/terms.stet says which terms a date has, and src/dues.stet what's left to pay. Most of the other files in src/ export what the page calls.
 - site/src/ is the page, with a file for each screen. share/ is used by both sides.
 - After changing a saved type, run `stet accept` and commit saved/.
 
-The page uses Stet's look, data_table, dialog, toasts, menus, combobox, relative_time, avatar and icons. The calendars are written by hand, since they aren't tables of rows and this copy of Stet has no date picker. Notices and people are plain lists and not data tables, since each row is a few lines of text with its buttons. Tabs are left out because each screen has an address, tooltips because owners are mostly on phones, and shortcuts because a day's work is one number and a few clicks.
+The page uses Stet's look, data_table and its pagination, dialog, toasts, menus, combobox, relative_time, avatar and icons. The calendars are written by hand, since they aren't tables of rows and this copy of Stet has no date picker. Notices and people are plain lists and not data tables, since each row is a few lines of text with its buttons. A payout's preview is a plain list of checkboxes, since every line has to be in view, starts ticked and may be locked, which a data table's selection doesn't offer. Tabs are left out because each screen has an address, tooltips because owners are mostly on phones, and shortcuts because a day's work is one number and a few clicks.
 
 ## Putting it online
 Stet's pages are experimental, and `stet doc KNOWN.pages` lists their known bugs.
@@ -79,6 +89,6 @@ For a hosting service, run `stet release --verify --target x86_64-linux-gnu` and
 - HOST=0.0.0.0 serves other machines, and PORT is 8080 by default. HOSTS lists the names that people call it by, separated by commas, such as notes.example.com or a router's nas.lan or nas.fritz.box. The server refuses any other, apart from an address or a local name such as localhost.
 - STET_BEHIND_PROXY=https says that a proxy in front of it handles TLS. With no proxy, as on a local network, set it to `none`. Passwords and cookies then travel unencrypted.
 - DATA is the folder that it saves in, which has to be on a disk that lasts. After the first start, set DATA_THERE=1, so that it won't start empty if that disk is missing. Back it up with `out/backup --from FOLDER --to NEW_FOLDER`, and never with cp.
-- Take a backup before you deploy a new release, since an earlier one refuses data that has a signed strike or signed terms.
+- Take a backup before you deploy a new release, since an earlier one refuses data that has a payout, a signed strike or signed terms.
 - ADMIN_EMAIL and ADMIN_PASSWORD add an admin. Use an address that's yours, since its mail can reset the password. If no admin can sign in, a new address adds another. Admins can demote or disable each other.
 - SMTP is the mail relay's HOST:PORT, and SMTP_LOGIN is user:password@HOST if it needs a login. MAIL_FROM is the sender's address, and SITE_URL is where a mail's links lead.
