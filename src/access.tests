@@ -122,6 +122,7 @@ test "an owner can't tell what anyone else was paid, or that it was canceled" wi
 fn try_the_office(outsiders: [TestClient], notice_id: Text) {
   offer = Seen.of(Offer { notice_id, nights: march(1).through(march(3)) })
   version = Seen.of(Version { date: march(1), entry_count: 1, current_terms: usual_terms })
+  paying = Seen.of(Proposal { last_night: march(1), amounts: Map() })
   for outsider in outsiders {
     _ = outsider.post_call(Server.decisions.accept(offer))
     _ = outsider.post_call(Server.decisions.send_back(offer, "No."))
@@ -129,6 +130,8 @@ fn try_the_office(outsiders: [TestClient], notice_id: Text) {
     _ = outsider.post_call(Server.notices.withdraw(notice_id, [march(2)]))
     _ = outsider.post_call(Server.nights.record(march(1), 8))
     _ = outsider.post_call(Server.nights.correct(version, 8))
+    _ = outsider.post_call(Server.nights.overpaid(march(1), 0, false))
+    _ = outsider.post_call(Server.payouts.make(paying, ""))
   }
 }
 
@@ -156,12 +159,11 @@ fn set_up_users(name: Str) -> Customer {
   give_berth(admin, "left-{name}", "L{name}")
   _ = leaver.send(Server.notices.hand_in(march(5), march(6), "{name} has left"))
   _ = user.send(Server.notices.hand_in(march(6), march(7), "{name} is racing"))
-  neighbor = owner(admin, "near-{name}", "N{name}")
-  neighbor_id = id_of(admin, "near-{name}")
+  user_id = id_of(admin, name)
   change_accounts(name, admin)
   decide_notices(name, user, admin)
-  spend_a_night(name, [copy user, neighbor], admin)
-  pay_out(name, admin, neighbor_id)
+  spend_a_night(name, user, admin)
+  pay_out(name, admin, user_id)
   Customer {
     people: [user],
     staff: [copy admin, copy clerk],  // They may see every user's data.
@@ -196,13 +198,10 @@ fn decide_notices(name: Str, user: TestClient, office: TestClient) {
 }
 
 // Leaves the harbor a day later, so that the next user's night is open.
-fn spend_a_night(name: Str, owners: [TestClient], office: TestClient) {
-  tonight = owners[0].send(Server.harbor.about()).today
-  for client in owners {
-    notice_id = client.send(Server.notices.hand_in(tonight, tonight, "{name} is cruising"))
-    office.send(Server.decisions.accept(Seen.of(Offer { notice_id, nights: [tonight] })))
-  }
-
+fn spend_a_night(name: Str, user: TestClient, office: TestClient) {
+  tonight = user.send(Server.harbor.about()).today
+  notice_id = user.send(Server.notices.hand_in(tonight, tonight, "{name} is cruising"))
+  office.send(Server.decisions.accept(Seen.of(Offer { notice_id, nights: [tonight] })))
   wait_until(tonight.day, 17)
 
   // The search doesn't wait for the evening, so it needs a night that has passed too.
@@ -216,8 +215,7 @@ fn spend_a_night(name: Str, owners: [TestClient], office: TestClient) {
   wait_until(tonight.day + 1, 9)
 }
 
-// This pays only the neighbor. If it named the user, the test would take it for a change to their
-// access, and wouldn't try the earlier requests that work once.
+// This asks for no preview. After one, the test wouldn't try the earlier requests that work once.
 fn pay_out(name: Str, office: TestClient, owner_id: Text) {
   last_night = office.send(Server.harbor.about()).today.plus_days(-1) else panic("it's 2027")
   amounts = Map.of([owner_id], id => (copy id, Money.units(2000)))
