@@ -12,7 +12,7 @@ import ./main { play }
 import ./nights { record_visitors, shares_on }
 import ./notices { away, days_away }
 import ./owner_screens { drawn_boats }
-import ./payouts { paid_week, pay, unpaid_week }
+import ./payouts { correct, paid_week, pay, unpaid_week }
 import ./people { invited }
 
 with scenarios, test_tabs
@@ -243,6 +243,22 @@ test "a correction isn't given terms that were changed after the harbormaster re
     expect tab.has_text(css("dialog"), "Today's are room for 6, and 50% of $900.00.")
     tab.click("Save the correction")
     expect shares_on(office, 2) == ["Ann 450.00", "Bo 450.00"]
+  })
+}
+
+test "a correction is stopped once if the night is corrected under its open form" {
+  play(() => {
+    office = busy_week().office
+    tab = office.open_tab("/logbook/2027-03-02")
+    tab.click("Correct")
+    tab.type("Visiting boats", "7")
+    correct(office, 2, 6)
+    expect becomes_true(15s, () => tab.count(css(".entries p")) == 2)
+    tab.click("Save the correction")
+    expect tab.has_text(css("dialog"), "has changed since")
+    expect shares_on(office, 2) == ["Ann 0.00", "Bo 0.00"]
+    tab.click("Save the correction")
+    expect shares_on(office, 2) == ["Ann 10.00", "Bo 10.00"]
   })
 }
 

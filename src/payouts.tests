@@ -185,6 +185,34 @@ test "when two harbormasters confirm at once, one payout is made" {
   })
 }
 
+test "when two harbormasters cancel a payment as a third pays, nobody is paid twice" {
+  play(() => {
+    simulate(only: [], () => {
+      (office, (hal, _), (ida, _)) =
+        (paid_week().office, invited("Hal", :staff), invited("Ida", :staff))
+      bo_id = id_of(office, "Bo")
+      again = Proposal {
+        last_night: march(4),
+        amounts: Map.of([bo_id], id => (copy id, Money.units(2666))),
+      }
+
+      replies = tasks.map_index(3, i => match i {
+        0 => hal.post_call(Server.payouts.cancel(1, bo_id, "Wrong account"))
+        1 => ida.post_call(Server.payouts.cancel(1, bo_id, "No such bank"))
+        else => office.post_call(Server.payouts.make(Seen.of(again), ""))
+      })
+
+      expect replies[..2].count(it => it.status() == 200) == 1
+      expect replies[..2].count(it => it.contains("has already canceled")) == 1
+      if replies[2].status() == 200 {
+        expect totals(office) == ["2: 26.66", "1: 26.67"]
+      } else {
+        expect replies[2].contains("changed_elsewhere") and totals(office) == ["1: 26.67"]
+      }
+    })
+  })
+}
+
 test "nobody makes or cancels a payment to themselves, and an owner does neither at all" {
   play(() => {
     Crew { office, ann, bo, .. } = unpaid_week()
