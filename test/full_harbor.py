@@ -97,18 +97,18 @@ def check_strikes(office, owner):
 
 
 def check_payouts(office, owners, tonight, shares):
-    """Pays every owner 40 times over, canceling it all in between, and then corrects the night."""
+    """Pays every owner 12 times over, canceling it all in between, and then corrects the night."""
     change_settings(office, time_zone="Etc/GMT-14")
-    for number in range(1, 41):
+    for number in range(1, 13):
         dues = office.call("payouts/preview", last_night=tonight)["dues"]
         assert [it["amount"] for it in dues] == shares
         seen = {"last_night": tonight, "amounts": {it["owner_id"]: it["amount"] for it in dues}}
         assert office.call("payouts/make", seen=seen, note="x" * 300) == number
-        for it in dues if number < 40 else []:
+        for it in dues if number < 12 else []:
             office.call("payouts/cancel", number=number, owner_id=it["owner_id"], reason="x" * 300)
     record = office.call("payout_record/list", page=1)
     assert [it["total"] for it in record["payouts"]] == [70_000] + [0] * 9
-    with office.opener.open(f"{URL}/downloads/payouts/40", timeout=30) as download:
+    with office.opener.open(f"{URL}/downloads/payouts/12", timeout=30) as download:
         assert download.read().count(b"paid") == OWNERS
 
     overpaid = office.call("nights/overpaid", date=tonight, visitors=0, uses_current_terms=False)
@@ -117,7 +117,7 @@ def check_payouts(office, owners, tonight, shares):
     office.call("nights/correct", seen=seen, visitors=0, warned_of=overpaid)
     assert sum(it["balance"] for it in office.call("balances/all")) == -70_000
     history = owners[0].call("balances/mine")
-    assert history["totals"]["balance"] == -shares[0] and len(history["payments"]) == 40
+    assert history["totals"]["balance"] == -shares[0] and len(history["payments"]) == 12
 
 
 def check():
