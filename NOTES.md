@@ -1,7 +1,7 @@
 # Notes
 
 ## Open questions
-None.
+- The ticket on changing dates says that a night that's only within the old dates is withdrawn, but a recorded night can't be. A change that would withdraw one is refused whole, and so is one that would gain a night that's recorded. Should it keep the recorded nights and save the rest instead?
 
 ## Rules that must always hold
 
@@ -24,6 +24,13 @@ None.
 - I only lose a night if I withdraw it, it's struck, its notice is returned or my berth is released before it has passed.
 - A strike or a return is final. The owner sees who struck a night, and when.
 - Once a night's visitors are recorded, nobody can add it to a notice or take it off one.
+
+### Trips
+- A trip begins as one notice, and each change of dates that gains nights adds a notice to it, for just those nights. Its dates run from the first to the last night that it still has, waiting or accepted.
+- Only I can change the dates of my trips, and only while they have a night.
+- A change of dates is saved whole or not at all.
+- A night within both the old dates and the new stays as it was, with its answer and its place in the queue. If it was off the trip, it stays off. A night that's only within the old dates is withdrawn.
+- A night that's only within the new dates is gained. It goes to the back of the queue, and earns nothing unless a harbormaster accepts it. Returning it takes away no accepted night.
 
 ### Rebates
 - A night isn't recorded before 17:00 on its date, by the harbor's clock, or while a notice for it is waiting. A recorded night is never reopened.
@@ -50,10 +57,15 @@ None.
 - A night goes by the date on which it begins, in the harbor's time zone. That's UTC until the harbor is set up, and no night can be recorded before then.
 - Until 17:00 the desk says that tonight can't be recorded, and points to last night if that's unrecorded. A desk that's left open offers the form at 17:00.
 - A notice is one run of nights, which ends at most 365 days ahead. If any of them can't be handed in, the whole notice is refused. The same goes for withdrawing several nights.
-- An owner can hand in at most 2,000 notices in any 365 days, counting those that were withdrawn or returned.
+- An owner can hand in at most 2,000 notices in any 365 days, counting those that were withdrawn or returned, and each change of dates that gains nights.
 - A night that has passed can't be handed in, but can be withdrawn until it's recorded.
 - A night that's withdrawn, returned or struck can be handed in again until it has passed, and goes to the back of the queue.
 - Returning a notice takes a reason, which the owner sees. The owner is mailed when a notice is accepted or returned.
+- A change of dates is refused, with the reason, if its last night is before its first, or if a night that it would gain has passed, is more than 365 days ahead, is on another of the owner's trips or couldn't be handed in for another reason. An owner with no berth can only shorten a trip. Saving the same dates does nothing.
+- If a trip's dates have changed since its form was opened, as after a return, the save is stopped once and the owner is shown the present dates.
+- The desk asks about each change's gained nights together, with the trip's earlier dates and its note. They get one answer and one mail, apart from any other nights of that trip that are waiting.
+- An owner's list shows each trip once, with its present dates, what it has earned, and which nights are waiting, withdrawn, struck or returned. A return and its reason are shown until all of its nights have been gained again. A trip with no nights left shows the dates that were last handed in for it.
+- Each notice that was saved before dates could be changed is a trip of its own.
 - If a boat is in its berth after all, the harbormaster can strike that night from an accepted notice, until the night is recorded. A strike that was saved before strikes were signed shows no author or time.
 - An entry, a strike and a change of terms show their author's present name, and their time by the reader's clock.
 - On a night of their own, a harbormaster is told that another has to record or correct it, or that they can withdraw theirs if it's unrecorded. They can still strike themselves, answer other owners' notices, release berths and change the terms.
@@ -66,6 +78,7 @@ None.
 - A correction's form names each owner of that night whose balance would be below zero, with all that they'd then be overpaid. If that's no longer what the form showed, as after a new payout, the correction is refused and the new figures are shown.
 - A season is a calendar year, and is never closed. Its credit is what was earned, whether or not that has been paid.
 - Money moves outside the app. The harbormaster downloads a season's credits for the bookkeeper, with each owner's email address after their name, also if they're disabled or have no berth now.
+- A lone harbormaster isn't paid until there's a second. Money that was paid before there were payouts is entered by making one.
 - The Payouts screen has the balance of everyone who has a berth, or has been away on a recorded night.
 - A preview starts with last night. It lists everyone who is due more than zero, and warns of each unrecorded night up to its date that's on a notice, waiting or accepted. Those go into a later payout once they're recorded.
 - A payout's note is optional, has up to 300 characters and is shown to the owners that it pays. A cancellation's reason has up to 300 too.
