@@ -7,6 +7,7 @@ import ./harbor { listed_terms, march, set_fee, wait_until }
 import ./main { play }
 import ./credits
 import ./nights { record_visitors, shares_on }
+import ./notices { days_away }
 import ./payment_mail { mail_counts }
 import ./payout_record { totals }
 import ./payouts { dues, pay }
@@ -22,9 +23,13 @@ const before_signatures = embed "old_data/before_signatures/"
 // 2, and the first three nights were recorded with 7, 12 and 6 visitors.
 const before_payouts = embed "old_data/before_payouts/"
 
-fn start_on(files: [(Str, [u8])]) {
+// From before a trip's dates could be changed. It's the morning of March 1, Ann's notice for March
+// 10 to 14 is accepted, and Bo has a berth.
+const before_trips = embed "old_data/before_trips/"
+
+fn start_on(files: [(Str, [u8])], day: Int = 5, hour: Int = 9) {
   kill()
-  wait_until(5, 9)
+  wait_until(day, hour)
   for (name, bytes) in files { write_file("data/{name}", bytes) }
   start([])
 }
@@ -79,5 +84,14 @@ test "data from before payouts opens with every credit as it was, and nothing pa
       == ["26.67 Spring"]
     expect office.send(Server.credits.season(2027)).rebates == 60.00
     expect pay(office, march(3)) fails _
+  })
+}
+
+test "a notice in data from before changes of dates is a trip of its own" {
+  play(() => {
+    start_on(before_trips, day: 1, hour: 10)
+    ann = signed_in("Ann")
+    expect days_away(ann) == [[10, 11, 12, 13, 14]]
+    expect ann.send(Server.notices.mine())[0].standing is :accepted
   })
 }
