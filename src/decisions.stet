@@ -5,8 +5,19 @@ import server/backend { Staff, Tx }
 import ../share/wording
 import ./account
 import ./answer_mail
-import ./notices { Notice }
-import ./state { Decision, OpenedNotice, Reason, Signature, State, Verdict }
+import ./notices
+import ./state { Decision, OpenedNotice, Reason, Request, Signature, State, Verdict }
+
+// `nights` has those that are waiting, and `withdrawn` the rest of those that were handed in.
+pub data Notice {
+  key id: Text,
+  first: Date,
+  last: Date,
+  remark: Text,
+  handed_in_at: Moment,
+  nights: List<Date>,
+  withdrawn: List<Date>,
+}
 
 // `berths` has those that its nights are for, which is more than one if the owner moved partway.
 pub data WaitingNotice { notice: Notice, owner: Text, berths: List<Text>, may_accept: Bool }
@@ -17,11 +28,19 @@ pub data Offer { notice_id: Text, nights: List<Date> }
 // Gives the oldest first.
 export query waiting(staff: Staff, db: State) -> List<WaitingNotice> {
   db.waiting_notices(staff).map(opened => WaitingNotice {
-    notice: notices.shown(db, opened),
+    notice: shown(db, opened),
     owner: account.name_of(db, opened.owner_id),
     berths: db.berths_of(opened),
     may_accept: state.may_accept(staff.id, opened),
   })
+}
+
+fn shown(db: State, opened: OpenedNotice) -> Notice {
+  Request { first, last, remark, handed_in_at } = opened.notice.request
+  nights = db.nights_of(opened)
+  kept = Set.of(nights)
+  withdrawn = opened.notice.request.nights().filter(night => not kept.has(night))
+  Notice { id: opened.id, first, last, remark, handed_in_at, nights, withdrawn }
 }
 
 export mutation accept(staff: Staff, edit db: State, edit tx: Tx, seen: Seen<Offer>) {

@@ -35,7 +35,8 @@ test "notices wait in the order that they came, until they're accepted or return
     expect office.send(Server.decisions.waiting()).is_empty()
     expect ann.send(Server.notices.mine())[0].standing is :accepted and days_away(ann) == [[2, 3]]
     returned = bo.send(Server.notices.mine())[0]
-    expect returned.standing is :returned and returned.reason == "We're dredging."
+    expect returned.standing is :returned
+      and returned.returns.map(it => it.reason) == ["We're dredging."]
 
     // A returned notice frees its nights.
     _ = away(bo, 8, 9)

@@ -20,6 +20,7 @@ import ./notices { away }
 import ./payout_record { PageNumber, payout_rows }
 import ./payouts { Proposal }
 import ./people { id_of, invited }
+import ./trips
 
 // ## The ledger
 // Days are days of March, owners are places in `names`, and money is in cents.
@@ -479,7 +480,7 @@ fn stamp_of(signed: account.Signed?) -> Stamp? {
   })
 }
 
-fn standing_of(slip: Slip) -> notices.Standing {
+fn standing_of(slip: Slip) -> trips.Standing {
   match slip.answer {
     :returned => :returned
     _ if slip.days.is_empty() and slip.struck.is_empty() => :withdrawn

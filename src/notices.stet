@@ -3,68 +3,16 @@ import calls
 import time { Date }
 import server/backend { Tx, User }
 import ../share/horizon { max_days_ahead }
-import ../share/rebate { Money }
 import ../share/wording
-import ./account
-import ./account { Signed }
 import ./berths { Berth }
 import ./state { max_yearly_notices, Remark, Request, State }
-
-pub type Standing = waiting | accepted | returned | withdrawn
-
-pub data Share { date: Date, amount: Money }
-
-// `signed` is none if it isn't known who struck the night.
-pub data Strike { night: Date, signed: Signed? }
-
-// `nights` has those from `first` to `last` that are still on the notice, and `shares` has
-// one for each of those that is recorded.
-pub data Notice {
-  key id: Text,
-  first: Date,
-  last: Date,
-  remark: Text,
-  handed_in_at: Moment,
-  standing: Standing,
-  reason: Text,  // why it was returned, if it was
-  nights: List<Date>,
-  shares: List<Share>,
-  struck: List<Strike>,
-}
-
-pub fn shown(db: State, opened: state.OpenedNotice) -> Notice {
-  Request { first, last, remark, handed_in_at } = opened.notice.request
-  nights = db.nights_of(opened)
-  struck = opened.notice.struck
-    .sorted_by(it => it.night)
-    .map(it => Strike { night: it.night, signed: account.signed(db, it.signature) })
-  (standing, reason): (Standing, Text) = match opened.notice.decision?.verdict {
-    some(:returned(why)) => (:returned, why)
-    _ if nights.is_empty() and struck.is_empty() => (:withdrawn, "")
-    some(:accepted) => (:accepted, "")
-    none => (:waiting, "")
-  }
-
-  shares = db.earnings_of(opened).map(it => Share { date: it.date, amount: it.share() })
-  Notice {
-    id: opened.id,
-    first,
-    last,
-    remark,
-    handed_in_at,
-    standing,
-    reason,
-    nights,
-    shares,
-    struck,
-  }
-}
+import ./trips { Trip }
 
 export query my_berth(user: User, db: State) -> Berth? { berths.shown(db.own_berth(user)) }
 
-// Gives the user's notices in the order of their first nights.
-export query mine(user: User, db: State) -> List<Notice> {
-  db.own_notices(user).map(opened => shown(db, opened)).sorted_by(notice => notice.first)
+// Gives the user's trips in the order of their first nights.
+export query mine(user: User, db: State) -> List<Trip> {
+  db.own_notices(user).map(opened => trips.shown(db, [opened])).sorted_by(it => it.dates.first)
 }
 
 // Returns the notice's id. If any of its nights is refused, so is the whole notice.

@@ -97,7 +97,7 @@ test "an owner reads each notice's answer, and what it has earned" {
     ann.send(Server.notices.withdraw(id, [march(6)]))
     tab = ann.open_tab("/")
     expect tab.texts(css(".current strong, .current .badge, .current small, .current .earned")) == [
-      "Mar 1 – Mar 6",
+      "Mar 1 – Mar 5",
       "Accepted",
       "4 nights",
       "Withdrawn: Mar 6",

@@ -69,6 +69,8 @@ pub type Remark = Text where it.char_count() <= 300, "Keep it to 300 characters.
 // What an owner handed in. It never changes, even if some of its nights are withdrawn.
 pub data Request { first: Date, last: Date, remark: Remark, handed_in_at: Moment }
 
+pub fn Request.nights(self) -> List<Date> { @first.through(@last) }
+
 pub type Reason = Text
   where not it.is_blank() and it.char_count() <= 300, "Give a reason of up to 300 characters."
 

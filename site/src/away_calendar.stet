@@ -5,17 +5,17 @@ import ../../share/currency { Currency }
 import ../../share/horizon { max_days_ahead }
 import ../../share/rebate { Money }
 import ../../src/harbor { Harbor }
-import ../../src/notices { Notice }
+import ../../src/trips { Trip }
 import ./calendar { MonthGrid, MonthHeading }
 import ./formats
 
 type Mark = free | out_of_reach | waiting | accepted | no_rebate | earned(Money)
 
-fn mark_for(date: Date, notices: [Notice], harbor: Harbor) -> Mark {
-  if notices.first_where(it => it.nights.has(date)) is some(notice) {
-    return match notice.shares.first_where(it => it.date == date)?.amount {
+fn mark_for(date: Date, trips: [Trip], harbor: Harbor) -> Mark {
+  if trips.first_where(it => it.nights.has(date)) is some(trip) {
+    return match trip.shares.first_where(it => it.date == date)?.amount {
       some(amount) => if amount > 0 { :earned(amount) } else { :no_rebate }
-      none => if notice.standing is :accepted { :accepted } else { :waiting }
+      none => if trip.waiting.has(date) { :waiting } else { :accepted }
     }
   }
 
@@ -44,13 +44,7 @@ table Mark.class_name(self) -> Literal {
 }
 
 // `first` and `last` are the nights that have been picked so far.
-pub view AwayCalendar(
-  notices: List<Notice>,
-  harbor: Harbor,
-  first: Date?,
-  last: Date?,
-  on.pick: Date,
-) {
+pub view AwayCalendar(trips: List<Trip>, harbor: Harbor, first: Date?, last: Date?, on.pick: Date) {
   var month = harbor.today.year_month()
 
   <div class="card stack">
@@ -59,7 +53,7 @@ pub view AwayCalendar(
       view cell(date) {
         <DayButton
           date={date}
-          mark={mark_for(date, notices, harbor)}
+          mark={mark_for(date, trips, harbor)}
           harbor={harbor}
           is_picked={first is some(from) and last is some(to) and from <= date <= to}
           on.pick={on.pick(date)}

@@ -4,18 +4,19 @@ import time { Date }
 import widgets/toasts
 import ../../share/rebate { Terms }
 import ../../src/harbor { Harbor }
-import ../../src/notices { Notice }
+import ../../src/trips { Trip }
 import ./away_calendar { AwayCalendar }
 import ./formats
 import ./layout { Field, Shell }
-import ./notice_list { NoticeList }
 import ./statement_screens { CreditStats }
+import ./trip_list { TripList }
 import ../../src/credits
+import ../../src/notices
 
 view MyNightsScreen() at "/nights" in Shell {
   live about = await Server.harbor.about()
   live berth = await Server.notices.my_berth()
-  live my_notices = await Server.notices.mine()
+  live my_trips = await Server.notices.mine()
   live statement = await Server.credits.mine(none)
 
   <title>"My nights"</title>
@@ -28,7 +29,7 @@ view MyNightsScreen() at "/nights" in Shell {
       <a class="button" href="/credit">"See the nights that earned"</a>
     </header>
     <CreditStats statement={@statement} currency={@about.currency}/>
-    <Planner notices={@my_notices} harbor={@about}/>
+    <Planner trips={@my_trips} harbor={@about}/>
   } else {
     <div class="empty">
       <Icon name={icons.anchor}/>
@@ -38,13 +39,13 @@ view MyNightsScreen() at "/nights" in Shell {
       </p>
     </div>
   }
-  if @berth is not none or not @my_notices.is_empty() {
-    <NoticeList notices={@my_notices} harbor={@about}/>
+  if @berth is not none or not @my_trips.is_empty() {
+    <TripList trips={@my_trips} harbor={@about}/>
   }
 }
 
 // The calendar and the form are two ways to choose the same nights.
-view Planner(notices: List<Notice>, harbor: Harbor) {
+view Planner(trips: List<Trip>, harbor: Harbor) {
   var first: Date? = none
   var last: Date? = none
   var is_picking_last = false
@@ -61,13 +62,7 @@ view Planner(notices: List<Notice>, harbor: Harbor) {
   }
 
   <div class="with-aside">
-    <AwayCalendar
-      notices={notices}
-      harbor={harbor}
-      first={@first}
-      last={@last}
-      on.pick={pick(value)}
-    />
+    <AwayCalendar trips={trips} harbor={harbor} first={@first} last={@last} on.pick={pick(value)}/>
     <form
       class="card"
       on.submit={

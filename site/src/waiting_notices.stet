@@ -7,7 +7,7 @@ import widgets/toasts
 import ../../src/decisions { Offer, WaitingNotice }
 import ./formats
 import ./layout { Field }
-import ./notice_list { NoticeFacts }
+import ./trip_list { NightFacts }
 
 pub view WaitingNotices(waiting: List<WaitingNotice>, today: Date) {
   <aside class="card stack" aria-label="Notices to answer">
@@ -35,7 +35,12 @@ view WaitingRow(entry: WaitingNotice, today: Date) {
         <strong>{entry.owner}</strong>
       </p>
       <p>{@dates}</p>
-      <NoticeFacts notice={@notice} today={today}/>
+      <NightFacts
+        nights={@notice.nights}
+        remark={@notice.remark}
+        withdrawn={@notice.withdrawn}
+        today={today}
+      />
       <small>"Handed in " <RelativeTime at={@notice.handed_in_at} is_past={true}/></small>
       if not entry.may_accept {
         <small>"Another harbormaster has to accept your own notice."</small>

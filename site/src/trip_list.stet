@@ -1,15 +1,16 @@
-// An owner's notices, and the dialog in which they withdraw nights.
+// An owner's trips, and the dialog in which they withdraw nights.
 import locale
 import time { Date }
 import widgets/dialog
 import widgets/toasts
 import ../../src/harbor { Harbor }
-import ../../src/notices { Notice, Standing }
+import ../../src/trips { Standing, Trip }
 import ./formats
+import ../../src/notices
 
-pub view NoticeList(notices: List<Notice>, harbor: Harbor) {
-  live current = notices.filter(notice => is_current(notice, harbor.today))
-  live earlier = notices.filter(notice => not is_current(notice, harbor.today)).reversed()
+pub view TripList(trips: List<Trip>, harbor: Harbor) {
+  live current = trips.filter(trip => is_current(trip, harbor.today))
+  live earlier = trips.filter(trip => not is_current(trip, harbor.today)).reversed()
 
   <section>
     <h2>"Your notices"</h2>
@@ -17,35 +18,29 @@ pub view NoticeList(notices: List<Notice>, harbor: Harbor) {
       <p class="empty">"You have no nights coming up."</p>
     } else {
       <ul class="list current">
-        for notice in @current { <NoticeRow notice={notice} harbor={harbor}/> }
+        for trip in @current { <TripRow trip={trip} harbor={harbor}/> }
       </ul>
     }
     if not @earlier.is_empty() {
       <details>
         <summary>"Past and withdrawn notices ({@earlier.size})"</summary>
         <ul class="list earlier">
-          for notice in @earlier { <NoticeRow notice={notice} harbor={harbor}/> }
+          for trip in @earlier { <TripRow trip={trip} harbor={harbor}/> }
         </ul>
       </details>
     }
   </section>
 }
 
-// A notice stays in view while it can be withdrawn, or its answer still matters.
-fn is_current(notice: Notice, today: Date) -> Bool {
-  is_refused = notice.standing is :returned or not notice.struck.is_empty()
-  not open_nights(notice).is_empty() or (is_refused and notice.last >= today)
+// A trip stays in view while it can be withdrawn, or its answer still matters.
+fn is_current(trip: Trip, today: Date) -> Bool {
+  refused = trip.returns.flat_map(it => it.nights) + trip.struck.map(it => it.night)
+  is_over = (trip.nights + trip.withdrawn + refused).all(night => night < today)
+  not open_nights(trip).is_empty() or (not refused.is_empty() and not is_over)
 }
 
-fn open_nights(notice: Notice) -> List<Date> {
-  notice.nights.filter(night => not notice.shares.any(share => share.date == night))
-}
-
-fn withdrawn_nights(notice: Notice) -> List<Date> {
-  if notice.standing is :returned | :withdrawn { return [] }
-  notice.first.through(notice.last).filter(
-    night => not notice.nights.has(night) and not notice.struck.any(it => it.night == night)
-  )
+fn open_nights(trip: Trip) -> List<Date> {
+  trip.nights.filter(night => not trip.shares.any(share => share.date == night))
 }
 
 table badge_for(standing: Standing) -> (Str, Literal) {
@@ -55,54 +50,61 @@ table badge_for(standing: Standing) -> (Str, Literal) {
   :withdrawn => ("Withdrawn", "muted")
 }
 
-view NoticeRow(notice: Notice, harbor: Harbor) {
-  live title = formats.span(notice.first, notice.last, harbor.today)
-  live earned = notice.shares.sum(share => share.amount)
+view TripRow(trip: Trip, harbor: Harbor) {
+  live title = formats.span(trip.dates.first, trip.dates.last, harbor.today)
+  live earned = trip.shares.sum(share => share.amount)
   var is_withdrawing = false
 
   <li tabindex="-1">
     <div>
-      (label, tone) = badge_for(notice.standing)
+      (label, tone) = badge_for(trip.standing)
       <p class="row"><strong>{@title}</strong><span class="badge {tone}">{label}</span></p>
-      <NoticeFacts notice={notice} today={harbor.today}/>
+      <NightFacts
+        nights={trip.nights}
+        remark={trip.remark}
+        withdrawn={trip.withdrawn}
+        today={harbor.today}
+      />
+      <Refusals trip={trip} today={harbor.today}/>
     </div>
     if @earned > 0 {
       <span class="earned">{formats.money(@earned, harbor.currency)}</span>
     }
-    if not open_nights(notice).is_empty() {
+    if not open_nights(trip).is_empty() {
       <button aria-label="Withdraw from {@title}" on.click={@is_withdrawing = true}>
         "Withdraw"
       </button>
     }
     if @is_withdrawing {
-      <WithdrawDialog notice={notice} on.close={@is_withdrawing = false}/>
+      <WithdrawDialog trip={trip} on.close={@is_withdrawing = false}/>
     }
   </li>
 }
 
-pub view NoticeFacts(notice: Notice, today: Date) {
-  live withdrawn = withdrawn_nights(notice)
+pub view NightFacts(nights: List<Date>, remark: Str, withdrawn: List<Date>, today: Date) {
+  if not nights.is_empty() { <small>{formats.night_count(nights.size)}</small> }
+  if not remark.is_blank() { <small>"“{remark}”"</small> }
+  if not withdrawn.is_empty() { <small>"Withdrawn: {formats.runs(withdrawn, today)}"</small> }
+}
 
-  if not notice.nights.is_empty() { <small>{formats.night_count(notice.nights.size)}</small> }
-  if not notice.remark.is_blank() { <small>"“{notice.remark}”"</small> }
-  if not @withdrawn.is_empty() {
-    <small>"Withdrawn: {formats.runs(@withdrawn, today)}"</small>
-  }
-  if not notice.struck.is_empty() {
-    nights = notice.struck.map(it => it.night)
+view Refusals(trip: Trip, today: Date) {
+  if not trip.struck.is_empty() {
+    nights = trip.struck.map(it => it.night)
     <small>"The harbormaster found your berth in use: {formats.runs(nights, today)}"</small>
   }
-  for strike in notice.struck key strike.night {
+  for strike in trip.struck key strike.night {
     signed = strike.signed else continue
     <small>
       "{signed.by} struck {formats.short_day(strike.night)} on {locale.date_time(signed.at)}"
     </small>
   }
-  if notice.standing is :returned { <small>"The harbormaster says: {notice.reason}"</small> }
+  for i, returned in trip.returns key i {
+    <small>"The harbormaster says: {returned.reason}"</small>
+  }
 }
 
-view WithdrawDialog(notice: Notice, on.close) {
-  live choices = open_nights(notice)
+view WithdrawDialog(trip: Trip, on.close) {
+  live choices = open_nights(trip)
 
   // A night that's recorded while this is open drops out of the choices, and so out of these.
   var ticked = List<Date>()
@@ -121,7 +123,7 @@ view WithdrawDialog(notice: Notice, on.close) {
     <form
       on.submit={
         nights = @chosen
-        await Server.notices.withdraw(notice.id, nights)
+        await Server.notices.withdraw(trip.id, nights)
         toasts.show("You've withdrawn {formats.night_count(nights.size)}.")
         on.close()
       }
