@@ -73,6 +73,41 @@ pub fn State.waiting_notices(self, staff: Staff) -> List<OpenedNotice> {
 
 pub fn may_accept(staff_id: Str, opened: OpenedNotice) -> Bool { staff_id != opened.owner_id }
 
+// ## Trips
+
+fn OpenedNotice.trip_id(self) -> Text { @notice.request.change?.trip_id else @id }
+
+// Returns the notice that the trip began with.
+pub fn State.own_trip(self, user: User, id: Str) -> OpenedNotice {
+  original = @own_notice(user, id)
+  if original.notice.request.change is not none { fail calls.not_found("There's no such trip.") }
+  original
+}
+
+// Gives each trip's notices, oldest first.
+pub fn State.own_trips(self, user: User) -> List<List<OpenedNotice>> {
+  var trips = Map<Text, List<OpenedNotice>>()
+  for opened in take @own_notices(user) { trips.get_or_insert(opened.trip_id(), []).push(opened) }
+  trips.values()
+}
+
+// Gives them in the order of their nights.
+pub fn State.own_trip_absences(self, user: User, trip_id: Str) -> List<AbsenceKey> {
+  keys = @absences.all_by(it => it.owner).under(user.id).keys()
+  keys.filter(key => @is_on_own_trip(user, key.1, trip_id))
+}
+
+// Returns the id of the notice by which the trip has this night, if it does.
+pub fn State.own_notice_for(self, user: User, trip_id: Str, night: Date) -> Text? {
+  ((_, notice_id), _) = try @absences.find(it => it.owner, (user.id, night.day_number()))
+  if @is_on_own_trip(user, notice_id, trip_id) { notice_id } else { none }
+}
+
+fn State.is_on_own_trip(self, user: User, notice_id: Str, trip_id: Str) -> Bool {
+  stored = @notices.get(notice_id) else return false
+  open_own(user, notice_id, stored) is some(opened) and opened.trip_id() == trip_id
+}
+
 // ## Absences
 
 // The nights that are still on a notice, in order.
@@ -125,10 +160,6 @@ pub fn State.first_clash(
 fn State.other_owner_in(self, berth_name: Str, night: DayNumber, owner_id: Str) -> Text? {
   (_, absence) = try @absences.find(it => it.berth, (unicode.name_key(berth_name), night))
   if absence.owner_id == owner_id { none } else { absence.owner_id }
-}
-
-pub fn State.has_own_absence(self, user: User, night: Date, notice_id: Str) -> Bool {
-  @absences.get((night.day_number(), notice_id))?.owner_id == user.id
 }
 
 // Gives each absence with its notice's id, and the earliest notice first.

@@ -14,6 +14,7 @@ import ./people { id_of, invited }
 import ./nights { Version, record_visitors }
 import ./notices { away }
 import ./logbook
+import ./trips { in_march }
 
 // This fails if a user can see or change what's another's, or use what's only for staff. It finds
 // each export by itself. The list has what's meant to be shared.
@@ -123,7 +124,9 @@ fn try_the_office(outsiders: [TestClient], notice_id: Text) {
   offer = Seen.of(Offer { notice_id, nights: march(1).through(march(3)) })
   version = Seen.of(Version { date: march(1), entry_count: 1, current_terms: usual_terms })
   paying = Seen.of(Proposal { last_night: march(1), amounts: Map() })
+  moving = Edit.of(in_march(1, 3), in_march(2, 5))
   for outsider in outsiders {
+    _ = outsider.post_call(Server.notices.change_dates(notice_id, moving))
     _ = outsider.post_call(Server.decisions.accept(offer))
     _ = outsider.post_call(Server.decisions.send_back(offer, "No."))
     _ = outsider.post_call(Server.decisions.strike(notice_id, march(2)))
@@ -195,6 +198,11 @@ fn decide_notices(name: Str, user: TestClient, office: TestClient) {
   office.send(Server.decisions.accept(Seen.of(Offer { notice_id: accepted, nights })))
   office.send(Server.decisions.strike(accepted, march(20)))
   user.send(Server.notices.withdraw(accepted, [march(21)]))
+  moved = user.send(Server.notices.hand_in(march(25), march(26), "{name} waits for the wind"))
+  (sooner, later) = (in_march(25, 26), in_march(26, 28))
+  for change in [Edit.of(sooner, later), Edit.of(later, sooner)] {
+    _ = user.send(Server.notices.change_dates(moved, change))
+  }
 }
 
 // Leaves the harbor a day later, so that the next user's night is open.

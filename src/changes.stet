@@ -16,7 +16,7 @@ pub fn State.add_absence(edit self, opened: OpenedNotice, night: DayNumber, bert
   claim if (old self).is_valid()
       and (old self).is_current(opened)
       and opened.notice == Notice { request }
-      and request.first.day_number() <= night <= request.last.day_number()
+      and request.asks_for(night)
       and @nights.row(night) is none {
     @is_valid()
   }

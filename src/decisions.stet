@@ -36,7 +36,7 @@ export query waiting(staff: Staff, db: State) -> List<WaitingNotice> {
 }
 
 fn shown(db: State, opened: OpenedNotice) -> Notice {
-  Request { first, last, remark, handed_in_at } = opened.notice.request
+  Request { first, last, remark, handed_in_at, .. } = opened.notice.request
   nights = db.nights_of(opened)
   kept = Set.of(nights)
   withdrawn = opened.notice.request.nights().filter(night => not kept.has(night))

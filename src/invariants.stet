@@ -32,14 +32,14 @@ spec fn agrees(night: DayNumber, absence: Absence, row: Private<Notice>?) -> Boo
 
 pub proof fn new_state_is_valid() { claim State {}.is_valid() }
 
-// A night is its notice's owner's, lies within its dates and hasn't been struck. It's waiting for
-// as long as the notice is, is accepted along with it, and can't be on one that was returned.
+// A night is its notice's owner's, is one that it asked for and hasn't been struck. It's waiting
+// for as long as the notice is, is accepted along with it, and can't be on one that was returned.
 fn fits(night: DayNumber, absence: Absence, row: Private<Notice>?) -> Bool {
   stored = row else return false
   notice = stored.read(private_rows.read_as(stored.owner)) else return false
   Notice { request, decision, .. } = notice
   absence.owner_id == stored.owner
-    and request.first.day_number() <= night <= request.last.day_number()
+    and request.asks_for(night)
     and not notice.has_struck(Date.from_day_number(night))
     and match decision?.verdict {
       none => not absence.is_accepted

@@ -3,14 +3,16 @@ import test_tabs { css }
 import server/scenarios { checkpoint, kill, start, wait, write_file }
 import ./account { signed_in }
 import ./balances { listed_balances }
+import ./decisions { accept_all }
 import ./harbor { listed_terms, march, set_fee, wait_until }
 import ./main { play }
 import ./credits
 import ./nights { record_visitors, shares_on }
-import ./notices { days_away }
+import ./notices
 import ./payment_mail { mail_counts }
 import ./payout_record { totals }
 import ./payouts { dues, pay }
+import ./trips { asked, change_to, in_march, listed }
 
 with scenarios, test_tabs
 
@@ -90,8 +92,20 @@ test "data from before payouts opens with every credit as it was, and nothing pa
 test "a notice in data from before changes of dates is a trip of its own" {
   play(() => {
     start_on(before_trips, day: 1, hour: 10)
-    ann = signed_in("Ann")
-    expect days_away(ann) == [[10, 11, 12, 13, 14]]
-    expect ann.send(Server.notices.mine())[0].standing is :accepted
+
+    // A scene's usual keys are those of the scene that wrote the files, and haven't expired yet.
+    office = signed_in("admin").with_header("idempotency-key", "new-answer")
+    ann = signed_in("Ann").with_header("idempotency-key", "new-dates")
+    expect listed(ann) == ["10 to 14: accepted 10 11 12 13 14"]
+    change_to(ann, ann.send(Server.notices.mine())[0].id, in_march(12, 17))
+    expect listed(ann) == ["12 to 17: accepted 12 13 14, waiting 15 16 17"]
+    expect asked(office) == ["Ann 15 16 17"]
+    since = checkpoint()
+    accept_all(office)
+    wait(1m)
+    kill()
+    start([])
+    expect listed(ann) == ["12 to 17: accepted 12 13 14 15 16 17"]
+    expect since.outgoing_calls("MAIL ann@example.com").size == 1
   })
 }

@@ -63,6 +63,9 @@ pub State is saved_state.Stored {
       tx.keeps_rule("a notice stays as its owner handed it in", notices_stay(before, after, author))
     proved require kept_notices
 
+    kept_trips = tx.keeps_rule("only its owner adds to a trip", joins_own_trip(before, after))
+    proved require kept_trips
+
     // This is only guarded, since a proof knows nothing about the order of `new_id`'s ids.
     tx.guard_rule("a new notice goes to the back of the queue", joins_the_back(before, after))
 
@@ -234,6 +237,15 @@ fn notices_stay(before: State, after: State, author: Author) -> Bool {
     request = contents(stored).request
     earlier = old_row else return stored.owner == author.id and request.handed_in_at == author.now
     author.is_staff and stored.owner == earlier.owner and request == contents(earlier).request
+  })
+}
+
+fn joins_own_trip(before: State, after: State) -> Bool {
+  after.notices.all_changes(before.notices, (_, old_row, new_row) => {
+    (none, some(stored)) = (old_row, new_row) else return true
+    change = contents(stored).request.change else return true
+    original = before.notices.get(change.trip_id) else return false
+    original.owner == stored.owner and contents(original).request.change is none
   })
 }
 

@@ -20,6 +20,7 @@ import server/private_rows { Private }
 import server/saved_state
 import server/store
 import ../share/currency { Currency }
+import ../share/dates { Dates }
 import ../share/rebate { Boats, Money, Tally, Terms }
 import ./roles { Role }
 
@@ -66,10 +67,26 @@ pub BerthIndexes is store.Indexes<Text, Berth> {
 
 pub type Remark = Text where it.char_count() <= 300, "Keep it to 300 characters."
 
-// What an owner handed in. It never changes, even if some of its nights are withdrawn.
-pub data Request { first: Date, last: Date, remark: Remark, handed_in_at: Moment }
+// A trip goes by the id of its first notice. `earlier` is the dates that it had until this change.
+pub data DateChange { trip_id: Text, earlier: Dates }
 
-pub fn Request.nights(self) -> List<Date> { @first.through(@last) }
+// What an owner handed in. It never changes, even if some of its nights are withdrawn. One that has
+// a `change` gives a trip new dates, and asks for just the nights that it gains by them.
+pub data Request {
+  first: Date,
+  last: Date,
+  remark: Remark,
+  handed_in_at: Moment,
+  change: DateChange? = none,
+}
+
+pub fn Request.asks_for(self, night: DayNumber) -> Bool {
+  @first.day_number() <= night <= @last.day_number() and @change?.earlier.spans(night) != true
+}
+
+pub fn Request.nights(self) -> List<Date> {
+  @first.through(@last).filter(night => @asks_for(night.day_number()))
+}
 
 pub type Reason = Text
   where not it.is_blank() and it.char_count() <= 300, "Give a reason of up to 300 characters."

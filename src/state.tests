@@ -158,6 +158,24 @@ test "a notice isn't forged, backdated, changed or deleted" {
   expect broken_rule(each("ann", "hal"), db => db.notices.remove("1")) == rule
 }
 
+// Adds a notice that changes a trip from March 3 to 5, to March 1 to 9.
+fn add_change(edit db: State, id: Text, owner_id: Str, trip_id: Text) {
+  change = DateChange { trip_id, earlier: Dates { first: march(3), last: march(5) } }
+  request = Request { ..contents(notice_by(owner_id)).request, change }
+  db.notices.insert(id, Private(owner_id, Notice { request }))
+}
+
+test "only its owner adds to a trip" {
+  rule = "only its owner adds to a trip"
+  var before = sample_state()
+  add_change(edit before, "2", "ann", "1")
+  expect broken_rule_in(before, "ann", db => add_change(edit db, "3", "ann", "1")) == ""
+  expect broken_rule_in(before, "ann", db => add_change(edit db, "3", "ann", each("2", "3", "9")))
+    == rule
+  other = each("bo", "hal")
+  expect broken_rule_in(before, other, db => add_change(edit db, "3", other, "1")) == rule
+}
+
 test "a new notice goes to the back of the queue" {
   expect broken_rule("ann", db => db.notices.put(each("10", "2"), notice_by("ann"))) == ""
   expect broken_rule("ann", db => db.notices.put(each("", "05"), notice_by("ann")))
@@ -520,6 +538,15 @@ test "a night lies within its notice's dates" {
     request = Request { first: march(5), last: march(6), remark: "", handed_in_at: now() }
     expect broken_rule("ann", db => {
       db.notices.insert("2", Private("ann", Notice { request }))
+      db.absences.insert((day(night), "2"), absence_of("ann"))
+    }) == rule
+  }
+}
+
+test "a change of dates gains no night that was within the old ones" {
+  for (night, rule) in [(4, night_rule), (5, night_rule), (6, "")] {
+    expect broken_rule("ann", db => {
+      add_change(edit db, "2", "ann", "1")
       db.absences.insert((day(night), "2"), absence_of("ann"))
     }) == rule
   }

@@ -1,0 +1,200 @@
+import calls { Edit }
+import server/scenarios { TestClient, anonymous, kill, start }
+import ./berths { owner }
+import ./decisions { accept_all, oldest_waiting }
+import ./harbor { february_28, march, open_office, wait_until }
+import ./main { play }
+import ./nights { record_visitors, shares_on }
+import ./notices { away, days_away }
+import ./credits
+
+with scenarios
+
+// `id` is Ann's trip's.
+pub data Start { office: TestClient, ann: TestClient, bo: TestClient, id: Text }
+
+// It's the morning of March 1, and Ann's trip of March 10 to 14 is accepted.
+pub fn accepted_trip() -> Start {
+  office = open_office()
+  (ann, bo) = (owner(office, "Ann", "A1"), owner(office, "Bo", "A2"))
+  id = away(ann, 10, 14)
+  accept_all(office)
+  Start { office, ann, bo, id }
+}
+
+pub fn in_march(first: Int, last: Int) -> Dates { Dates { first: march(first), last: march(last) } }
+
+fn trip_of(client: TestClient, id: Str) -> Trip {
+  client.send(Server.notices.mine()).first_where(it => it.id == id) else panic("it's their trip")
+}
+
+// Gives a trip these dates, from a form that's up to date.
+pub fn change_to(client: TestClient, id: Text, wanted: Dates) {
+  _ = client.send(Server.notices.change_dates(id, Edit.of(trip_of(client, id).dates, wanted)))
+}
+
+fn days(nights: [Date]) -> Text { nights.map(it => "{it.day}").join(" ") }
+
+// As in "12 to 15: accepted 12 13, waiting 14 15".
+pub fn listed(client: TestClient) -> List<Text> {
+  client.send(Server.notices.mine()).map(trip => {
+    accepted = trip.nights.filter(night => not trip.waiting.has(night))
+    parts = [("accepted", days(accepted)), ("waiting", days(trip.waiting))]
+      .filter(it => it.1 != "")
+      .map(it => "{it.0} {it.1}")
+    "{trip.dates.first.day} to {trip.dates.last.day}: {parts.join(", ")}"
+  })
+}
+
+// The nights that the desk asks about, as in "Ann 15 16".
+pub fn asked(office: TestClient) -> List<Text> {
+  office.send(Server.decisions.waiting()).map(it => "{it.owner} {days(it.notice.nights)}")
+}
+
+test "a trip that's moved keeps its accepted nights, and only the gained ones wait" {
+  play(() => {
+    Start { office, ann, id, .. } = accepted_trip()
+    change_to(ann, id, in_march(12, 17))
+    expect listed(ann) == ["12 to 17: accepted 12 13 14, waiting 15 16 17"]
+    expect asked(office) == ["Ann 15 16 17"]
+    accept_all(office)
+    kill()
+    start([])
+    expect listed(ann) == ["12 to 17: accepted 12 13 14 15 16 17"]
+    expect days(trip_of(ann, id).withdrawn) == "10 11"
+  })
+}
+
+test "returning gained nights takes away no accepted one, and they can be gained again" {
+  play(() => {
+    Start { office, ann, id, .. } = accepted_trip()
+    change_to(ann, id, in_march(12, 17))
+    office.send(Server.decisions.send_back(oldest_waiting(office), "Dredging"))
+    expect listed(ann) == ["12 to 14: accepted 12 13 14"] and trip_of(ann, id).standing is :accepted
+    expect trip_of(ann, id).returns.map(it => "{days(it.nights)}: {it.reason}")
+      == ["15 16 17: Dredging"]
+
+    change_to(ann, id, in_march(12, 15))
+    expect trip_of(ann, id).returns.map(it => days(it.nights)) == ["16 17"]
+    change_to(ann, id, in_march(12, 17))
+    expect trip_of(ann, id).returns.is_empty() and asked(office) == ["Ann 15", "Ann 16 17"]
+  })
+}
+
+test "a shorter trip needs no answer, and one that grows at both ends needs one" {
+  play(() => {
+    Start { office, ann, id, .. } = accepted_trip()
+    for _ in 0..2 {
+      change_to(ann, id, in_march(11, 13))
+      expect listed(ann) == ["11 to 13: accepted 11 12 13"] and asked(office).is_empty()
+    }
+
+    change_to(ann, id, in_march(9, 15))
+    expect listed(ann) == ["9 to 15: accepted 11 12 13, waiting 9 10 14 15"]
+    expect asked(office) == ["Ann 9 10 14 15"] and trip_of(ann, id).withdrawn.is_empty()
+  })
+}
+
+test "a trip that's made longer while its owner is away earns as one" {
+  play(() => {
+    Start { office, ann, id, .. } = accepted_trip()
+    for day in 10..=16 {
+      if day == 13 {
+        wait_until(13, 9)
+        expect ann.send(Server.credits.mine(2027)).credit == 60.00
+        change_to(ann, id, in_march(10, 16))
+        accept_all(office)
+      }
+
+      wait_until(day, 17)
+      record_visitors(office, day, 7)
+    }
+
+    expect listed(ann) == ["10 to 16: accepted 10 11 12 13 14 15 16"]
+    expect trip_of(ann, id).shares.sum(it => it.amount) == 140.00
+    expect ann.send(Server.credits.mine(2027)).credit == 140.00
+  })
+}
+
+test "a night that's off the trip stays off, even if another trip has it" {
+  play(() => {
+    Start { ann, id, .. } = accepted_trip()
+    ann.send(Server.notices.withdraw(id, [march(12)]))
+    change_to(ann, id, in_march(10, 16))
+    expect listed(ann) == ["10 to 16: accepted 10 11 13 14, waiting 15 16"]
+
+    _ = away(ann, 12, 12)
+    change_to(ann, id, in_march(12, 17))
+    expect listed(ann) == ["12 to 12: waiting 12", "13 to 17: accepted 13 14, waiting 15 16 17"]
+    change_to(ann, id, in_march(14, 17))
+    expect days_away(ann) == [[12], [14, 15, 16, 17]]
+  })
+}
+
+test "a change is refused whole, with the reason" {
+  play(() => {
+    Start { office, ann, id, .. } = accepted_trip()
+    _ = away(ann, 20, 22)
+    (long_ago, far_off) = (Date.of(0, 1, 1) else never, Date.of(9999, 12, 31) else never)
+    for (wanted, why) in [
+      (in_march(12, 20), "March 20 is on another of your trips."),
+      (in_march(14, 12), "The last night can't be before the first."),
+      (Dates { first: february_28, last: march(12) }, "February 28 has already passed."),
+      (Dates { first: long_ago, last: march(12) }, "January 1 has already passed."),
+      (Dates { first: march(23), last: far_off }, "You can hand in nights up to a year ahead."),
+    ] {
+      expect change_to(ann, id, wanted) fails e and e.message == why
+      expect listed(ann) == ["10 to 14: accepted 10 11 12 13 14", "20 to 22: waiting 20 21 22"]
+      expect asked(office) == ["Ann 20 21 22"]
+    }
+  })
+}
+
+test "a trip can reach a year ahead, and no further" {
+  play(() => {
+    ann = accepted_trip().ann
+    id = away(ann, 20, 22)
+    expect change_to(ann, id, Dates {
+      first: march(20),
+      last: Date.of(2028, 3, 1) else never,
+    }) fails e and e.message == "You can hand in nights up to a year ahead."
+
+    wanted = Dates { first: march(20), last: Date.of(2028, 2, 29) else never }
+    change_to(ann, id, wanted)
+    expect trip_of(ann, id).dates == wanted and trip_of(ann, id).waiting.size == 347
+  })
+}
+
+test "only its owner can change a trip" {
+  play(() => {
+    Start { office, ann, bo, id } = accepted_trip()
+    call = Server.notices.change_dates(id, Edit.of(in_march(10, 14), in_march(12, each(13, 17))))
+    for other in [bo, office] { expect other.send(call) fails e and e.kind is :not_found }
+    expect anonymous().send(call) fails e and e.kind is :signed_out
+    expect listed(ann) == ["10 to 14: accepted 10 11 12 13 14"]
+  })
+}
+
+test "a trip can move to other dates altogether before it's answered" {
+  play(() => {
+    Start { office, bo, .. } = accepted_trip()
+    change_to(bo, away(bo, 3, 4), in_march(6, 7))
+    expect listed(bo) == ["6 to 7: waiting 6 7"] and asked(office) == ["Bo 6 7"]
+    wait_until(3, 17)
+    record_visitors(office, 3, 7)
+    expect shares_on(office, 3).is_empty() and office.send(Server.credits.season(2027)).rebates == 0
+  })
+}
+
+test "an owner withdraws from all of a trip's notices at once" {
+  play(() => {
+    Start { office, ann, id, .. } = accepted_trip()
+    change_to(ann, id, in_march(10, 16))
+    ann.send(Server.notices.withdraw(id, [march(10), march(16)]))
+    expect listed(ann) == ["11 to 15: accepted 11 12 13 14, waiting 15"]
+    ann.send(Server.notices.withdraw(id, march(11).through(march(15))))
+    expect trip_of(ann, id).standing is :withdrawn and asked(office).is_empty()
+    expect change_to(ann, id, in_march(20, 21)) fails e
+      and e.message == "This trip has no nights left."
+  })
+}
