@@ -2,6 +2,7 @@
 import error
 import json { Json }
 import smtp
+import time { Date }
 import server/backend { Tx }
 import server/jobs
 import server/mail
@@ -22,10 +23,18 @@ Answers is jobs.Queue {
 }
 
 // Call this in the change that saves the decision, so that neither happens without the other.
-pub fn add(edit tx: Tx, opened: OpenedNotice, verdict: Verdict) {
+// `nights` are those that were answered.
+pub fn add(edit tx: Tx, opened: OpenedNotice, nights: [Date], verdict: Verdict) {
   outcome = if verdict is :accepted { "accepted" } else { "returned" }
-  first_night = wording.day(opened.notice.request.first)
-  subject: Text = "Your notice starting {first_night} was {outcome}"
+  request = opened.notice.request
+
+  // The answer to a change mustn't read as if it were for the whole trip.
+  subject: Text = if request.change is none {
+    "Your notice starting {wording.day(request.first)} was {outcome}"
+  } else {
+    "Your notice of new nights starting {wording.day(nights[0])} was {outcome}"
+  }
+
   Answers {}.add(edit tx, opened.owner_id, Answer { owner_id: opened.owner_id, subject })
 }
 

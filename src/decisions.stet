@@ -2,13 +2,15 @@
 import calls { Seen }
 import time { Date }
 import server/backend { Staff, Tx }
+import ../share/dates { Dates }
 import ../share/wording
 import ./account
 import ./answer_mail
 import ./notices
 import ./state { Decision, OpenedNotice, Reason, Request, Signature, State, Verdict }
 
-// `nights` has those that are waiting, and `withdrawn` the rest of those that were handed in.
+// `nights` has those that are waiting, and `withdrawn` the rest of those that were handed in. If
+// a trip gained them by a change, `earlier` is the dates that it had until then.
 pub data Notice {
   key id: Text,
   first: Date,
@@ -17,6 +19,7 @@ pub data Notice {
   handed_in_at: Moment,
   nights: List<Date>,
   withdrawn: List<Date>,
+  earlier: Dates?,
 }
 
 // `berths` has those that its nights are for, which is more than one if the owner moved partway.
@@ -36,11 +39,20 @@ export query waiting(staff: Staff, db: State) -> List<WaitingNotice> {
 }
 
 fn shown(db: State, opened: OpenedNotice) -> Notice {
-  Request { first, last, remark, handed_in_at, .. } = opened.notice.request
+  Request { first, last, remark, handed_in_at, change } = opened.notice.request
   nights = db.nights_of(opened)
   kept = Set.of(nights)
   withdrawn = opened.notice.request.nights().filter(night => not kept.has(night))
-  Notice { id: opened.id, first, last, remark, handed_in_at, nights, withdrawn }
+  Notice {
+    id: opened.id,
+    first,
+    last,
+    remark,
+    handed_in_at,
+    nights,
+    withdrawn,
+    earlier: change?.earlier,
+  }
 }
 
 export mutation accept(staff: Staff, edit db: State, edit tx: Tx, seen: Seen<Offer>) {
@@ -96,6 +108,7 @@ fn undecided(db: State, staff: Staff, seen: Seen<Offer>) -> OpenedNotice {
 }
 
 fn decide(edit db: State, edit tx: Tx, opened: OpenedNotice, verdict: Verdict) {
+  nights = db.nights_of(opened)
   db.decide(opened, Decision { verdict, by: tx.user_id, at: tx.now })
-  answer_mail.add(edit tx, opened, verdict)
+  answer_mail.add(edit tx, opened, nights, verdict)
 }

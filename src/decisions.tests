@@ -6,6 +6,7 @@ import ./main { play }
 import ./nights { record_visitors, shares_on }
 import ./notices { away, days_away }
 import ./people { invited }
+import ./trips { Start, accepted_trip, change_to, in_march }
 
 with scenarios
 
@@ -131,5 +132,27 @@ test "each owner is mailed the answer to their own notice, once" {
     expect anns.size == 1 and last_as_reply(anns).contains("starting March 2 was accepted")
     expect bos.size == 1 and last_as_reply(bos).contains("starting March 8 was returned")
     expect last_as_reply(bos).contains("https://app.example/nights")
+  })
+}
+
+test "an owner is mailed one answer to the nights that a change gains" {
+  play(() => {
+    Start { office, ann, id, .. } = accepted_trip()
+    wait(1m)
+    since = checkpoint()
+    change_to(ann, id, in_march(12, 17))
+    office.send(Server.decisions.send_back(oldest_waiting(office), "Dredging"))
+    wait(1m)
+    mail = since.outgoing_calls("MAIL ann@example.com")
+    expect mail.size == 1
+      and last_as_reply(mail).contains("new nights starting March 15 was returned")
+
+    change_to(ann, id, in_march(9, 15))
+    accept_all(office)
+    change_to(ann, id, in_march(10, 15))  // This gains nothing.
+    wait(1m)
+    later = since.outgoing_calls("MAIL ann@example.com")
+    expect later.size == 2
+      and last_as_reply(later).contains("new nights starting March 9 was accepted")
   })
 }

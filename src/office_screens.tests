@@ -14,6 +14,7 @@ import ./notices { away, days_away }
 import ./owner_screens { drawn_boats }
 import ./payouts { correct, paid_week, pay, unpaid_week }
 import ./people { invited }
+import ./trips { change_to, in_march, listed }
 
 with scenarios, test_tabs
 
@@ -70,6 +71,29 @@ test "Accept is stopped once if the owner has changed the notice since it was sh
     expect ann.send(Server.notices.mine())[0].standing is :waiting
     desk.click("Accept Ann, Mar 2 – Mar 4")
     expect ann.send(Server.notices.mine())[0].standing is :accepted
+  })
+}
+
+test "the desk asks about just the nights that a trip gains, with its earlier dates and its note" {
+  play(() => {
+    office = open_office()
+    ann = owner(office, "Ann", "A1")
+    id = ann.send(Server.notices.hand_in(march(11), march(13), "Off to the islands"))
+    accept_all(office)
+    change_to(ann, id, in_march(9, 15))
+    desk = office.open_tab("/")
+    expect desk.texts(css(".waiting p, .waiting small"))[..5] == [
+      "A1 Ann",
+      "Mar 9 – Mar 10, Mar 14 – Mar 15",
+      "New nights for a trip that was Mar 11 – Mar 13",
+      "4 nights",
+      "“Off to the islands”",
+    ]
+    expect not desk.has_text(css(".waiting"), "Withdrawn")
+
+    desk.click("Accept Ann, Mar 9 – Mar 10, Mar 14 – Mar 15")
+    expect desk.is_visible("None is waiting.")
+    expect listed(ann) == ["9 to 15: accepted 9 10 11 12 13 14 15"]
   })
 }
 

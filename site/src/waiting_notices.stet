@@ -24,7 +24,11 @@ pub view WaitingNotices(waiting: List<WaitingNotice>, today: Date) {
 
 view WaitingRow(entry: WaitingNotice, today: Date) {
   live notice = entry.notice
-  live dates = formats.span(@notice.first, @notice.last, today)
+  live dates = if @notice.earlier is none {
+    formats.span(@notice.first, @notice.last, today)
+  } else {
+    formats.runs(@notice.nights, today)
+  }
   live decision = calls.deciding_on(Offer { notice_id: @notice.id, nights: @notice.nights })
   var is_returning = false
 
@@ -35,6 +39,9 @@ view WaitingRow(entry: WaitingNotice, today: Date) {
         <strong>{entry.owner}</strong>
       </p>
       <p>{@dates}</p>
+      if @notice.earlier is some(earlier) {
+        <small>"New nights for a trip that was {formats.span(earlier.first, earlier.last, today)}"</small>
+      }
       <NightFacts
         nights={@notice.nights}
         remark={@notice.remark}
@@ -70,6 +77,7 @@ view WaitingRow(entry: WaitingNotice, today: Date) {
     if @is_returning {
       <dialog.Dialog aria-label="Return this notice" on.close={@is_returning = false}>
         <h2>"Return {entry.owner}'s notice for {@dates}?"</h2>
+        if @notice.earlier is not none { <p>"Any other nights of their trip stay as they are."</p> }
         <form on.submit={await Server.decisions.send_back(@decision.seen, form)}>
           <Field label="Tell them why" name="reason" required autofocus autocomplete="off"/>
           <footer>
