@@ -109,12 +109,14 @@ test "an owner reads each notice's answer, and what it has earned" {
     // All of Bo's nights are recorded, so there's nothing to withdraw.
     bos = bo.open_tab("/")
     bos.click("Past and withdrawn notices (1)")
-    expect bos.is_visible("You have no nights coming up.") and bos.count(css(".list button")) == 0
+    expect bos.is_visible("You have no nights coming up.")
+    expect bos.texts(css(".list button")) == ["Change dates"]
 
     dis = di.open_tab("/")
     dis.click("Past and withdrawn notices (1)")
     expect dis.is_visible("Returned")
     expect dis.is_visible("The harbormaster says: We're dredging by your berth.")
+    expect dis.count(css(".list button")) == 0
   })
 }
 

@@ -1,4 +1,12 @@
 small { display: block; overflow-wrap: anywhere; white-space: normal }
+.badge { white-space: normal }
+li { flex-wrap: wrap }
+li > .actions { flex: none }
+
+/* A phone has no room for two buttons beside a trip. */
+@media (width < 40rem) {
+  li > .actions { flex-basis: 100% }
+}
 
 .choices {
   display: grid;

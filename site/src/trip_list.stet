@@ -1,4 +1,5 @@
-// An owner's trips, and the dialog in which they withdraw nights.
+// An owner's trips, and the dialogs in which they change their dates or withdraw nights.
+import editing { Draft }
 import locale
 import time { Date }
 import widgets/dialog
@@ -6,6 +7,7 @@ import widgets/toasts
 import ../../src/harbor { Harbor }
 import ../../src/trips { Standing, Trip }
 import ./formats
+import ./layout { Field }
 import ../../src/notices
 
 pub view TripList(trips: List<Trip>, harbor: Harbor) {
@@ -53,12 +55,19 @@ table badge_for(standing: Standing) -> (Str, Literal) {
 view TripRow(trip: Trip, harbor: Harbor) {
   live title = formats.span(trip.dates.first, trip.dates.last, harbor.today)
   live earned = trip.shares.sum(share => share.amount)
+  var is_changing = false
   var is_withdrawing = false
 
   <li tabindex="-1">
     <div>
       (label, tone) = badge_for(trip.standing)
-      <p class="row"><strong>{@title}</strong><span class="badge {tone}">{label}</span></p>
+      <p class="row">
+        <strong>{@title}</strong>
+        <span class="badge {tone}">{label}</span>
+        if trip.standing is :accepted and not trip.waiting.is_empty() {
+          <span class="badge warning">"Waiting: {formats.runs(trip.waiting, harbor.today)}"</span>
+        }
+      </p>
       <NightFacts
         nights={trip.nights}
         remark={trip.remark}
@@ -70,11 +79,19 @@ view TripRow(trip: Trip, harbor: Harbor) {
     if @earned > 0 {
       <span class="earned">{formats.money(@earned, harbor.currency)}</span>
     }
-    if not open_nights(trip).is_empty() {
-      <button aria-label="Withdraw from {@title}" on.click={@is_withdrawing = true}>
-        "Withdraw"
-      </button>
+    if not trip.nights.is_empty() {
+      <div class="row actions">
+        <button aria-label="Change dates of {@title}" on.click={@is_changing = true}>
+          "Change dates"
+        </button>
+        if not open_nights(trip).is_empty() {
+          <button aria-label="Withdraw from {@title}" on.click={@is_withdrawing = true}>
+            "Withdraw"
+          </button>
+        }
+      </div>
     }
+    if @is_changing { <DatesDialog trip={trip} title={@title} on.close={@is_changing = false}/> }
     if @is_withdrawing {
       <WithdrawDialog trip={trip} on.close={@is_withdrawing = false}/>
     }
@@ -88,19 +105,54 @@ pub view NightFacts(nights: List<Date>, remark: Str, withdrawn: List<Date>, toda
 }
 
 view Refusals(trip: Trip, today: Date) {
+  // A night that was gained again can have been struck twice.
   if not trip.struck.is_empty() {
-    nights = trip.struck.map(it => it.night)
+    nights = Set.of(trip.struck.map(it => it.night)).keys()
     <small>"The harbormaster found your berth in use: {formats.runs(nights, today)}"</small>
   }
-  for strike in trip.struck key strike.night {
+  for i, strike in trip.struck key i {
     signed = strike.signed else continue
     <small>
       "{signed.by} struck {formats.short_day(strike.night)} on {locale.date_time(signed.at)}"
     </small>
   }
   for i, returned in trip.returns key i {
+    if returned.nights != trip.dates.first.through(trip.dates.last) {
+      <small>"Returned: {formats.runs(returned.nights, today)}"</small>
+    }
     <small>"The harbormaster says: {returned.reason}"</small>
   }
+}
+
+view DatesDialog(trip: Trip, title: Str, on.close) {
+  var draft = Draft.of(trip.dates)
+
+  <dialog.Dialog aria-label="Change dates" on.close={on.close()}>
+    <hgroup>
+      <h2>"Change the dates of {title}"</h2>
+      <p>
+        "Nights within both the old dates and the new stay as they are. "
+        "Those that you leave out are withdrawn, and those that you add wait for the harbormaster."
+      </p>
+    </hgroup>
+    <form
+      edits={edit @draft}
+      key={trip.id}
+      on.submit={
+        await Server.notices.change_dates(trip.id, form)
+        on.close()
+      }
+    >
+      <div class="pair">
+        <Field label="New first night" type="date" value={edit @draft.first} required/>
+        <Field label="New last night" type="date" value={edit @draft.last} required/>
+      </div>
+      <footer>
+        <button type="button" on.click={on.close()}>"Cancel"</button>
+        <button class="primary">"Save"</button>
+      </footer>
+    </form>
+  </dialog.Dialog>
 }
 
 view WithdrawDialog(trip: Trip, on.close) {
