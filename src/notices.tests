@@ -4,6 +4,7 @@ import ./account { joined, signed_in }
 import ./berths { owner }
 import ./harbor { march, open_office }
 import ./main { play }
+import ./trips { change_to, in_march }
 
 with scenarios
 
@@ -58,12 +59,16 @@ test "an owner who hands in and withdraws over and over is stopped for a year, a
   play(() => {
     office = open_office()
     (ann, bo) = (owner(office, "Ann", "A1"), owner(office, "Bo", "A2"))
-    for _ in 0..2000 {
+    id = away(ann, 10, 12)
+    change_to(ann, id, in_march(10, 13))
+    for _ in 0..1998 {
       ann.send(Server.notices.withdraw(away(ann, 5, 5), [march(5)]))
     }
 
     expect away(ann, 5, 5) fails e
       and e.message == "You've handed in 2,000 notices within a year, which is the most allowed."
+    expect change_to(ann, id, in_march(10, 14)) fails e and e.message.contains("2,000 notices")
+    change_to(ann, id, in_march(10, 11))
     _ = away(bo, 5, 5)
 
     kill()

@@ -1,12 +1,14 @@
-import calls { Edit }
+import calls { Edit, Seen }
+import tasks
 import server/scenarios { TestClient, anonymous, kill, start }
-import ./berths { owner }
+import ./berths { Tenancy, owner }
+import ./credits
 import ./decisions { accept_all, oldest_waiting }
 import ./harbor { february_28, march, open_office, wait_until }
 import ./main { play }
 import ./nights { record_visitors, shares_on }
 import ./notices { away, days_away }
-import ./credits
+import ./people { id_of }
 
 with scenarios
 
@@ -196,5 +198,113 @@ test "an owner withdraws from all of a trip's notices at once" {
     expect trip_of(ann, id).standing is :withdrawn and asked(office).is_empty()
     expect change_to(ann, id, in_march(20, 21)) fails e
       and e.message == "This trip has no nights left."
+  })
+}
+
+test "a change neither withdraws nor gains a night that's recorded" {
+  play(() => {
+    Start { office, ann, bo, id } = accepted_trip()
+    bos = away(bo, 11, 12)
+    wait_until(10, 17)
+    record_visitors(office, 10, 7)
+    for (client, trip_id, wanted) in [(ann, id, in_march(12, 17)), (bo, bos, in_march(10, 11))] {
+      expect change_to(client, trip_id, wanted) fails e
+        and e.message == "March 10 is closed, since its visitors have been recorded."
+    }
+
+    expect listed(ann) == ["10 to 14: accepted 10 11 12 13 14"] and asked(office) == ["Bo 11 12"]
+
+    // A night that has passed can still go, until it's recorded.
+    wait_until(12, 9)
+    change_to(bo, bos, in_march(12, 13))
+    expect listed(bo) == ["12 to 13: waiting 12 13"]
+  })
+}
+
+test "a gained night earns nothing unless it's accepted, and then goes to the back of the queue" {
+  play(() => {
+    Start { office, ann, bo, id } = accepted_trip()
+    _ = (away(bo, 14, 16), away(owner(office, "Cy", "A3"), 14, 16))
+    accept_all(office)
+    change_to(ann, id, in_march(14, 15))
+    accept_all(office)
+    change_to(ann, id, in_march(14, 16))
+    wait_until(16, 17)
+    expect record_visitors(office, 16, 7) fails e
+      and e.message.starts_with("First accept or return")
+    office.send(Server.decisions.send_back(oldest_waiting(office), "No."))
+    for day in 14..=16 { record_visitors(office, day, 7) }
+    expect shares_on(office, 14) == ["Ann 6.67", "Bo 6.67", "Cy 6.66"]
+    expect shares_on(office, 15) == ["Bo 6.67", "Cy 6.67", "Ann 6.66"]
+    expect shares_on(office, 16) == ["Bo 10.00", "Cy 10.00"]
+  })
+}
+
+test "an owner whose berth was released can only shorten a trip" {
+  play(() => {
+    Start { office, ann, id, .. } = accepted_trip()
+    wait_until(13, 9)
+    tenancy = Tenancy { owner_id: id_of(office, "Ann"), berth: ann.send(Server.notices.my_berth()) }
+    office.send(Server.berths.release(Seen.of(tenancy)))
+    expect change_to(ann, id, in_march(11, 13)) fails e and e.kind is :forbidden
+    expect listed(ann) == ["10 to 12: accepted 10 11 12"]
+    change_to(ann, id, in_march(11, 12))
+    expect listed(ann) == ["11 to 12: accepted 11 12"]
+  })
+}
+
+test "of two changes that are sent at once, one is saved" {
+  play(() => {
+    simulate(only: [], () => {
+      Start { ann, id, .. } = accepted_trip()
+      wanted = [in_march(13, 16), in_march(8, 11)]
+      replies = tasks.map_index(2, i => {
+        ann.post_call(Server.notices.change_dates(id, Edit.of(in_march(10, 14), wanted[i])))
+      })
+
+      if replies[0].status() == 200 {
+        expect listed(ann) == ["13 to 16: accepted 13 14, waiting 15 16"]
+        expect replies[1].contains("changed_elsewhere")
+      } else {
+        expect listed(ann) == ["8 to 11: accepted 10 11, waiting 8 9"]
+        expect replies[0].contains("changed_elsewhere") and replies[1].status() == 200
+      }
+    })
+  })
+}
+
+test "an acceptance that crosses a change never covers a night that the desk didn't show" {
+  play(() => {
+    simulate(only: [], () => {
+      Start { office, bo, .. } = accepted_trip()
+      (id, seen) = (away(bo, 3, 4), oldest_waiting(office))
+      replies = tasks.map_index(2, i => match i {
+        0 => office.post_call(Server.decisions.accept(seen))
+        else =>
+          bo.post_call(Server.notices.change_dates(id, Edit.of(in_march(3, 4), in_march(4, 5))))
+      })
+
+      if replies[0].status() == 200 {
+        expect listed(bo) == ["4 to 5: accepted 4, waiting 5"]
+      } else {
+        expect listed(bo) == ["4 to 5: waiting 4 5"]
+      }
+    })
+  })
+}
+
+test "a change is saved whole or not at all, even if the server crashes or its disk fails" {
+  play(() => {
+    Start { office, ann, id, .. } = accepted_trip()
+    same_call = ann.with_header("idempotency-key", "new-dates")
+    call = Server.notices.change_dates(id, Edit.of(in_march(10, 14), in_march(12, 17)))
+    reply = simulate(() => same_call.post_call(call))
+    kill()
+    start([])
+    changed: List<Text> = ["12 to 17: accepted 12 13 14, waiting 15 16 17"]
+    expect listed(ann) == changed
+      or (reply.end != :status(200) and listed(ann) == ["10 to 14: accepted 10 11 12 13 14"])
+    _ = same_call.send(call)
+    expect listed(ann) == changed and asked(office) == ["Ann 15 16 17"]
   })
 }
