@@ -1,6 +1,6 @@
 // Plays random fortnights against the server and against a paper ledger, which is written from
 // SPEC.md and NOTES.md and shares no code with it. They have to refuse the same steps, and at the
-// end of each day agree on every notice, every night, every line of every credit and every payment.
+// end of each day agree on every trip, every night, every line of every credit and every payment.
 import calls { Edit, Seen }
 import random
 import time
@@ -20,7 +20,7 @@ import ./notices { away }
 import ./payout_record { PageNumber, payout_rows }
 import ./payouts { Proposal }
 import ./people { id_of, invited }
-import ./trips
+import ./trips { in_march }
 
 // ## The ledger
 // Days are days of March, owners are places in `names`, and money is in cents.
@@ -37,10 +37,13 @@ const usual_rates = Rates { capacity: 6, fee: 4000, percent: 50 }
 // Who did something, and in which hour of March by UTC.
 data Stamp { by: Text, hour: Int }
 
-// `days` has the berth that's empty on each day.
+// `trip` is the id of its trip's first slip. `asked` has the days that it came with, and `days` the
+// berth that's empty on each that it still has.
 data Slip {
   id: Text,
+  trip: Text,
   owner: Int,
+  asked: List<Int>,
   days: Map<Int, Text>,
   answer: Answer = :waiting,
   struck: List<(Int, Stamp)> = [],
@@ -85,6 +88,16 @@ fn Ledger.save_rates(edit self, rates: Rates, by_hal: Bool) {
 }
 
 fn Ledger.slips_on(self, day: Int) -> List<Slip> { @slips.filter(slip => slip.days.has(day)) }
+
+fn Ledger.days_of(self, trip: Text) -> List<Int> {
+  @slips.filter(slip => slip.trip == trip).flat_map(slip => slip.days.keys()).sorted()
+}
+
+fn Ledger.take_off(edit self, trip: Text, days: [Int]) {
+  for edit slip in @slips {
+    if slip.trip == trip { slip.days.retain((day, _) => not days.has(day)) }
+  }
+}
 
 fn Ledger.is_away(self, owner: Int, day: Int) -> Bool {
   @slips_on(day).any(slip => slip.owner == owner)
@@ -190,17 +203,55 @@ fn World.hand_in(edit self, owner: Int, first: Int, last: Int) {
     return
   }
 
-  @ledger.slips.push(Slip { id, owner, days })
+  @ledger.slips.push(Slip { id, trip: id, owner, asked: days.keys(), days })
   @worked.add("hand in")
 }
 
 fn World.withdraw(edit self, index: Int, days: [Int]) {
   slip = copy @ledger.slips[index]
-  is_allowed = not days.any(day => slip.days.has(day) and @ledger.counts.has(day))
-  call = Server.notices.withdraw(slip.id, days.map(march))
+  lost = @ledger.days_of(slip.trip).filter(day => days.has(day))
+  is_allowed = not lost.any(day => @ledger.counts.has(day))
+  call = Server.notices.withdraw(slip.trip, days.map(march))
   if not tried(is_allowed, () => @owners[slip.owner].send(call)) { return }
-  @ledger.slips[index].days.retain((day, _) => not days.has(day))
-  if days.any(day => slip.days.has(day)) { @worked.add("withdraw") }
+  @ledger.take_off(slip.trip, lost)
+  if not lost.is_empty() { @worked.add("withdraw") }
+}
+
+// Moves the first and the last night of this slip's trip by so many days each.
+fn World.change_dates(edit self, index: Int, first_by: Int, last_by: Int) {
+  Slip { trip, owner, .. } = copy @ledger.slips[index]
+  had = @ledger.days_of(trip)
+  (old_first, old_last) = (had.first() else @ledger.today, had.last() else @ledger.today)
+  (first, last) = ((old_first + first_by).clamp(1, 31), (old_last + last_by).clamp(1, 31))
+  lost = had.filter(day => day < first or day > last)
+  berth = copy (@ledger.berths.get(owner) else "")
+  var gained = Map<Int, Text>()
+  for day in first..=last {
+    if day < old_first or day > old_last { gained[day] = berth }
+  }
+
+  client = copy @owners[owner]
+  change = Edit.of(in_march(old_first, old_last), in_march(first, last))
+  call = Server.notices.change_dates(trip, change)
+  may_lose = not had.is_empty() and first <= last and not lost.any(day => @ledger.counts.has(day))
+  if may_lose and berth == "" and not gained.is_empty() {
+    expect client.send(call) fails e and e.kind is :forbidden
+    return
+  }
+
+  may_gain = gained.keys().all(day => {
+    @ledger.is_changeable(day)
+      and not @ledger.is_away(owner, day)
+      and not @ledger.is_taken(berth, day, owner)
+  })
+
+  if not tried(may_lose and may_gain, () => { _ = client.send(call) }) { return }
+  @ledger.take_off(trip, lost)
+  if not lost.is_empty() { @worked.add("drop nights") }
+  if gained.is_empty() { return }
+  id = @office.send(Server.decisions.waiting()).last()?.notice.id else panic("they're waiting")
+  @ledger.slips.push(Slip { id, trip, owner, asked: gained.keys(), days: gained })
+  @worked.add("gain nights")
 }
 
 fn World.answer(edit self, index: Int, accepts: Bool, by_hal: Bool = false) {
@@ -386,6 +437,12 @@ fn World.take_step(edit self, edit rng: random.Rng) {
   }
 }
 
+fn World.change_plans(edit self, edit rng: random.Rng) {
+  if @ledger.slips.is_empty() { return }
+  recent = max(0, @ledger.slips.size - 1 - rng.below(8))
+  @change_dates(recent, rng.between(-1, 2), rng.between(-1, 3))
+}
+
 // Previews a payout, and confirms it for those of `wanted` who are due something.
 fn World.pay(edit self, last_day: Int, wanted: [Int], by_hal: Bool) {
   (staff, last_night, owed) = (@staff(by_hal), march(last_day), @ledger.owed(last_day))
@@ -480,27 +537,52 @@ fn stamp_of(signed: account.Signed?) -> Stamp? {
   })
 }
 
-fn standing_of(slip: Slip) -> trips.Standing {
-  match slip.answer {
-    :returned => :returned
-    _ if slip.days.is_empty() and slip.struck.is_empty() => :withdrawn
-    :accepted => :accepted
-    :waiting => :waiting
+// The days that are off a trip, other than by a strike, each with the last slip that asked for it.
+fn days_lost(slips: [Slip]) -> List<(Int, Slip)> {
+  var lost = List<(Int, Slip)>()
+  for day in 1..=31 {
+    slip = slips.last_where(it => it.asked.has(day)) else continue
+    if not slip.days.has(day) and not slip.struck.any(it => it.0 == day) { lost.push((day, slip)) }
   }
+
+  lost
 }
 
-fn World.compare_notices(self, owner: Int, earned: [Earned]) {
-  slips = @ledger.slips.filter(slip => slip.owner == owner)
+fn standing_of(slips: [Slip]) -> trips.Standing {
+  answers = slips.filter(slip => not slip.days.is_empty()).map(slip => slip.answer)
+  if answers.has(:accepted) { return :accepted }
+  if answers.has(:waiting) { return :waiting }
+  if days_lost(slips).any(it => it.1.answer is :returned) { return :returned }
+  if slips.all(slip => slip.struck.is_empty()) { :withdrawn } else { :accepted }
+}
+
+fn World.compare_trips(self, owner: Int, earned: [Earned]) {
+  ids = @ledger.slips.filter(slip => slip.owner == owner and slip.id == slip.trip).map(it => it.id)
   shown = @owners[owner].send(Server.notices.mine())
-  expect shown.size == slips.size
-  for slip in slips {
-    notice = shown.first_where(it => it.id == slip.id) else panic("an owner sees all of theirs")
-    expect notice.standing == standing_of(slip)
-    expect notice.nights == slip.days.keys().sorted().map(march)
-    expect notice.struck.map(it => (it.night, stamp_of(it.signed)))
-      == slip.struck.sorted_by(it => it.0).map(((day, stamp)) => (march(day), some(copy stamp)))
-    expect notice.shares.map(it => (it.date, it.amount.units))
-      == earned.filter(it => it.slip.id == slip.id).map(it => (march(it.day), it.cents))
+  expect shown.map(it => it.id).sorted() == ids.sorted()
+  for trip in shown {
+    (slips, days) = (@ledger.slips.filter(slip => slip.trip == trip.id), @ledger.days_of(trip.id))
+    expect trip.standing == standing_of(slips)
+    expect trip.nights == days.map(march)
+    expect days.is_empty() or trip.dates == in_march(days[0], days[days.size - 1])
+    expect trip.waiting
+      == slips
+        .filter(it => it.answer is :waiting)
+        .flat_map(it => it.days.keys())
+        .sorted()
+        .map(march)
+    expect trip.struck.map(it => (it.night, stamp_of(it.signed)))
+      == slips
+        .flat_map(it => it.struck)
+        .sorted_by(it => it.0)
+        .map(((day, stamp)) => (march(day), some(copy stamp)))
+    expect trip.shares.map(it => (it.date, it.amount.units))
+      == earned.filter(it => it.slip.trip == trip.id).map(it => (march(it.day), it.cents))
+
+    lost = if trip.standing is :withdrawn { [] } else { days_lost(slips) }
+    expect trip.returns.flat_map(it => it.nights).sorted()
+      == lost.filter(it => it.1.answer is :returned).map(it => march(it.0))
+    expect trip.withdrawn == lost.filter(it => it.1.answer is not :returned).map(it => march(it.0))
   }
 }
 
@@ -558,6 +640,8 @@ fn World.compare_waiting(self) {
   for index, slip in slips {
     expect shown[index].owner == names[slip.owner] and shown[index].may_accept
     expect shown[index].notice.nights == slip.days.keys().sorted().map(march)
+    expect shown[index].notice.withdrawn
+      == slip.asked.filter(day => not slip.days.has(day)).map(march)
     expect shown[index].berths.sorted() == Set.of(slip.days.values()).keys().sorted()
   }
 }
@@ -626,7 +710,7 @@ fn World.compare(self) {
   earned = @ledger.earned()
   for owner in 0..names.size {
     own = earned.filter(it => it.slip.owner == owner)
-    @compare_notices(owner, own)
+    @compare_trips(owner, own)
     @compare_statement(owner, own)
     @compare_payments(owner, own)
   }
@@ -643,6 +727,7 @@ test "the server agrees with a paper ledger" with scenarios {
   seed = each(0..10)
   play(() => {
     var rng = random.new(u64(seed)), books_rng = random.new(u64(seed + 100))
+    var plans_rng = random.new(u64(seed + 200))
     office = open_office()
     owners =
       names.map(name => if name == names[hal] { invited(name, :staff).0 } else { joined(name) })
@@ -655,7 +740,11 @@ test "the server agrees with a paper ledger" with scenarios {
       // The steps are taken just after 09:00, 16:00 and 17:00 UTC.
       for (hours, steps) in [(0, 26), (7, 10), (1, 10)] {
         world.let_pass(hours)
-        for _ in 0..steps { world.take_step(edit rng) }
+        for step in 0..steps {
+          world.take_step(edit rng)
+          if step % 4 == 3 { world.change_plans(edit plans_rng) }
+        }
+
         world.do_the_books(edit books_rng)
       }
 
@@ -678,6 +767,8 @@ test "the server agrees with a paper ledger" with scenarios {
       "change zone",
       "correct on old terms",
       "correct to new terms",
+      "drop nights",
+      "gain nights",
       "hand in",
       "move nights",
       "overpay",

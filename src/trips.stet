@@ -40,8 +40,11 @@ pub fn shown(db: State, notices: [OpenedNotice]) -> Trip {
   struck = notices
     .flat_map(it => it.notice.struck)
     .map(it => Strike { night: it.night, signed: account.signed(db, it.signature) })
-  is_withdrawn = nights.is_empty() and struck.is_empty() and notices.all(it => reason(it) is none)
-  (withdrawn, returns) = if is_withdrawn { ([], []) } else { losses(notices, nights) }
+
+  // This saves listing the nights of what may be thousands of trips that were simply withdrawn.
+  was_refused = not struck.is_empty() or notices.any(it => reason(it) is not none)
+  (withdrawn, returns) =
+    if nights.is_empty() and not was_refused { ([], []) } else { losses(notices, nights) }
   standing: Standing = match (nights.is_empty(), returns.is_empty()) {
     (false, _) => if waiting.size == nights.size { :waiting } else { :accepted }
     (true, false) => :returned
@@ -57,7 +60,7 @@ pub fn shown(db: State, notices: [OpenedNotice]) -> Trip {
     nights,
     waiting: waiting.sorted(),
     shares: earnings.map(it => Share { date: it.date, amount: it.share() }),
-    withdrawn,
+    withdrawn: if standing is :withdrawn { [] } else { withdrawn },
     struck: struck.sorted_by(it => it.night),
     returns,
   }

@@ -83,6 +83,19 @@ test "returning gained nights takes away no accepted one, and they can be gained
   })
 }
 
+test "a trip whose returned nights were gained again and withdrawn is just withdrawn" {
+  play(() => {
+    Start { office, ann, id, .. } = accepted_trip()
+    change_to(ann, id, in_march(10, 15))
+    office.send(Server.decisions.send_back(oldest_waiting(office), "Dredging"))
+    change_to(ann, id, in_march(15, 16))
+    ann.send(Server.notices.withdraw(id, [march(15), march(16)]))
+    trip = trip_of(ann, id)
+    expect trip.standing is :withdrawn and trip.dates == in_march(15, 16)
+    expect trip.withdrawn.is_empty() and trip.returns.is_empty()
+  })
+}
+
 test "a shorter trip needs no answer, and one that grows at both ends needs one" {
   play(() => {
     Start { office, ann, id, .. } = accepted_trip()
