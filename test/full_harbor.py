@@ -146,6 +146,7 @@ def check():
     check_strikes(office, owners[0])
     check_busiest_owner(office, add_owner(office, OWNERS), today)
     check_payouts(office, owners, str(today), expected)
+    check_restless_owner(office, add_owner(office, OWNERS + 1))
 
 
 def check_busiest_owner(office, owner, today):
@@ -160,6 +161,21 @@ def check_busiest_owner(office, owner, today):
     assert len(owner.call("notices/mine")) == 5 * 365
     assert len(office.call("decisions/waiting")) == 365
     assert owner.call("credits/mine", season=today.year)["credit"] == 0
+
+
+def check_restless_owner(office, owner):
+    """Stretches one trip to a whole year and cuts it back, 50 times, and then a night at a time."""
+    today = datetime.date.fromisoformat(office.call("harbor/about")["today"])
+    nights = [str(today + datetime.timedelta(days=ahead)) for ahead in range(1, 366)]
+    dates = {"first": nights[0], "last": nights[0]}
+    trip_id = owner.call("notices/hand_in", **dates, remark="x" * 300)
+    for last in [nights[-1], nights[0]] * 50 + nights[1:]:
+        change = {"was": dates, "now": {**dates, "last": last}}
+        dates = owner.call("notices/change_dates", trip_id=trip_id, change=change)
+    [trip] = owner.call("notices/mine")
+    assert trip["waiting"] == nights and trip["withdrawn"] == []
+    owner.call("notices/withdraw", id=trip_id, nights=nights)
+    assert [it["standing"] for it in owner.call("notices/mine")] == ["withdrawn"]
 
 
 with open("server.log", "w") as log:
