@@ -43,8 +43,12 @@ pub fn shown(db: State, notices: [OpenedNotice]) -> Trip {
 
   // This saves listing the nights of what may be thousands of trips that were simply withdrawn.
   was_refused = not struck.is_empty() or notices.any(it => reason(it) is not none)
-  (withdrawn, returns) =
-    if nights.is_empty() and not was_refused { ([], []) } else { losses(notices, nights) }
+  (withdrawn, returns) = if nights.is_empty() and not was_refused {
+    ([], [])
+  } else {
+    losses(notices, nights)
+  }
+
   standing: Standing = match (nights.is_empty(), returns.is_empty()) {
     (false, _) => if waiting.size == nights.size { :waiting } else { :accepted }
     (true, false) => :returned

@@ -91,7 +91,9 @@ view TripRow(trip: Trip, harbor: Harbor) {
         }
       </div>
     }
-    if @is_changing { <DatesDialog trip={trip} title={@title} on.close={@is_changing = false}/> }
+    if @is_changing {
+      <DatesDialog trip={trip} title={@title} on.close={@is_changing = false}/>
+    }
     if @is_withdrawing {
       <WithdrawDialog trip={trip} on.close={@is_withdrawing = false}/>
     }

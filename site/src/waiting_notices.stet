@@ -29,6 +29,7 @@ view WaitingRow(entry: WaitingNotice, today: Date) {
   } else {
     formats.runs(@notice.nights, today)
   }
+
   live decision = calls.deciding_on(Offer { notice_id: @notice.id, nights: @notice.nights })
   var is_returning = false
 
@@ -40,7 +41,9 @@ view WaitingRow(entry: WaitingNotice, today: Date) {
       </p>
       <p>{@dates}</p>
       if @notice.earlier is some(earlier) {
-        <small>"New nights for a trip that was {formats.span(earlier.first, earlier.last, today)}"</small>
+        <small>
+          "New nights for a trip that was {formats.span(earlier.first, earlier.last, today)}"
+        </small>
       }
       <NightFacts
         nights={@notice.nights}
