@@ -77,8 +77,28 @@ pub fn may_accept(staff_id: Str, opened: OpenedNotice) -> Bool { staff_id != ope
 
 fn OpenedNotice.trip_id(self) -> Text { @notice.request.change?.trip_id else @id }
 
+// Whether this is a night that the owner's trip still has, waiting or accepted.
+pub spec fn State.is_on_trip(self, key: AbsenceKey, owner_id: Text, trip_id: Text) -> Bool {
+  @absences.row(key)?.owner_id == owner_id and @is_trips_notice(key.1, owner_id, trip_id)
+}
+
+pub spec fn State.is_trips_notice(self, id: Text, owner_id: Text, trip_id: Text) -> Bool {
+  opaque
+  @notices.row(id) is some(stored)
+    and stored.owner == owner_id
+    and (contents(stored).request.change?.trip_id else id) == trip_id
+}
+
+pub spec fn State.absence_at(self, key: AbsenceKey) -> Absence? { @absences.row(key) }
+
 // Returns the notice that the trip began with.
 pub fn State.own_trip(self, user: User, id: Str) -> OpenedNotice {
+  claim if succeeds {
+    @notices.row(id) is some(stored)
+      and stored.owner == user.id
+      and contents(stored).request.change is none
+  }
+
   original = @own_notice(user, id)
   if original.notice.request.change is not none { fail calls.not_found("There's no such trip.") }
   original
@@ -91,10 +111,32 @@ pub fn State.own_trips(self, user: User) -> List<List<OpenedNotice>> {
   trips.values()
 }
 
-// Gives them in the order of their nights.
-pub fn State.own_trip_absences(self, user: User, trip_id: Str) -> List<AbsenceKey> {
+pub fn State.own_trip_absences(self, user: User, trip_id: Text) -> List<AbsenceKey> {
+  claim every key: AbsenceKey { result.has(key) == @is_on_trip(key, user.id, trip_id) }
+
   keys = @absences.all_by(it => it.owner).under(user.id).keys()
+  prove every key in keys { @absences.row(key)?.owner_id == user.id }
   keys.filter(key => @is_on_own_trip(user, key.1, trip_id))
+}
+
+// The first and the last night that the trip still has.
+pub fn State.own_trip_dates(self, user: User, trip_id: Text) -> Dates? {
+  claim every key: AbsenceKey {
+    if @is_on_trip(key, user.id, trip_id) { result is some(dates) and dates.spans(key.0) }
+  }
+
+  claim if result is some(dates) {
+    (any key: AbsenceKey {
+      key.0 == dates.first.day_number() and @is_on_trip(key, user.id, trip_id)
+    })
+      and any key: AbsenceKey {
+        key.0 == dates.last.day_number() and @is_on_trip(key, user.id, trip_id)
+      }
+  }
+
+  keys = @own_trip_absences(user, trip_id)
+  (first, last) = (try keys.min_by(key => key.0), try keys.max_by(key => key.0))
+  Dates { first: Date.from_day_number(first.0), last: Date.from_day_number(last.0) }
 }
 
 // Returns the id of the notice by which the trip has this night, if it does.
@@ -104,6 +146,8 @@ pub fn State.own_notice_for(self, user: User, trip_id: Str, night: Date) -> Text
 }
 
 fn State.is_on_own_trip(self, user: User, notice_id: Str, trip_id: Str) -> Bool {
+  claim result == @is_trips_notice(notice_id, user.id, trip_id)
+
   stored = @notices.get(notice_id) else return false
   open_own(user, notice_id, stored) is some(opened) and opened.trip_id() == trip_id
 }

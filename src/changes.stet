@@ -5,6 +5,12 @@ part of state
 // The notice has no nights until they're added.
 pub fn State.add_notice(edit self, id: Str, owner_id: Str, request: Request) -> OpenedNotice {
   claim if (old self).is_valid() { @is_valid() }
+  claim @notices.differs_only_at(old @notices, id) and (old @notices).row(id) is none
+  claim @notices.row(id) is some(stored)
+    and stored.owner == owner_id
+    and contents(stored).request.handed_in_at == request.handed_in_at
+    and contents(stored).decision is none
+    and contents(stored).struck.is_empty()
 
   notice = Notice { request }
   @notices.insert(id, Private(owner_id, notice))

@@ -1,13 +1,15 @@
 // An owner hands in the nights that they'll be away, withdraws those that they won't be, and
 // changes the dates of a trip.
 import calls { Edit }
-import time { Date }
+import time { Date, DayNumber }
 import server/backend { Tx, User }
 import ../share/dates { Dates }
 import ../share/horizon { max_days_ahead }
 import ../share/wording
 import ./berths { Berth }
-import ./state { BerthName, DateChange, max_yearly_notices, Remark, Request, State }
+import ./state {
+  Absence, AbsenceKey, BerthName, DateChange, max_yearly_notices, Remark, Request, State,
+}
 import ./trips { Trip }
 
 export query my_berth(user: User, db: State) -> Berth? { berths.shown(db.own_berth(user)) }
@@ -38,8 +40,7 @@ export mutation hand_in(
   })
 }
 
-// Withdraws the nights that are only within the trip's old dates, and hands in those that are only
-// within the new. If any of them is refused, so is the whole change.
+// If any night is refused, so is the whole change.
 export mutation change_dates(
   user: User,
   edit db: State,
@@ -47,20 +48,30 @@ export mutation change_dates(
   trip_id: Text,
   change: Edit<Dates>,
 ) -> Dates {
+  spec was = old db
+  claim if succeeds {
+    was.own_trip_dates(user, trip_id) is some(earlier)
+      and change.over(earlier) returns wanted
+      and has_moved(was, db, user.id, trip_id, earlier, wanted)
+  }
+
+  // Nobody gets an accepted night by it, and nobody else's nights are touched.
+  claim if succeeds {
+    every key: AbsenceKey {
+      db.absence_at(key) == was.absence_at(key)
+        or (db.absence_at(key)?.is_accepted != true
+          and (was.absence_at(key)?.owner_id else user.id) == user.id)
+    }
+  }
+
   remark = db.own_trip(user, trip_id).notice.request.remark
   earlier =
-    present_dates(db, user, trip_id) else fail calls.invalid("This trip has no nights left.")
+    db.own_trip_dates(user, trip_id) else fail calls.invalid("This trip has no nights left.")
   wanted = change.over(earlier)
   Dates { first, last } = wanted
   check_order(first, last)
-
-  for (day, notice_id) in db.own_trip_absences(user, trip_id) {
-    if wanted.spans(day) { continue }
-    check_is_open(db, Date.from_day_number(day))
-    db.remove_absence(Date.from_day_number(day), notice_id)
-  }
-
-  if not (earlier.spans(first.day_number()) and earlier.spans(last.day_number())) {
+  withdraw_outside(edit db, user, trip_id, wanted)
+  if not earlier.spans(first.day_number()) or not earlier.spans(last.day_number()) {
     request = Request {
       first,
       last,
@@ -72,12 +83,73 @@ export mutation change_dates(
     _ = add_notice(edit db, edit tx, user, own_berth_name(db, user), request)
   }
 
-  present_dates(db, user, trip_id) else wanted
+  db.own_trip_dates(user, trip_id) else wanted
 }
 
-fn present_dates(db: State, user: User, trip_id: Str) -> Dates? {
-  nights = db.own_trip_absences(user, trip_id).map(key => Date.from_day_number(key.0))
-  Dates { first: try nights.first(), last: try nights.last() }
+// The trip has lost its nights that are outside the new dates, and gained every night that's only
+// within those. All other nights are as they were.
+spec fn has_moved(
+  was: State,
+  db: State,
+  owner_id: Text,
+  trip_id: Text,
+  earlier: Dates,
+  wanted: Dates,
+) -> Bool {
+  opaque
+  (every key: AbsenceKey {
+    if was.is_on_trip(key, owner_id, trip_id) and not is_within(key.0, wanted) {
+      db.absence_at(key) is none
+    } else if is_within(key.0, wanted)
+        and not is_within(key.0, earlier)
+        and was.absence_at(key) is none {
+      db.absence_at(key) is none or db.is_on_trip(key, owner_id, trip_id)
+    } else {
+      db.absence_at(key) == was.absence_at(key)
+    }
+  })
+    and every night: DayNumber {
+      if is_within(night, wanted) and not is_within(night, earlier) {
+        any id: Text { db.is_on_trip((night, id), owner_id, trip_id) }
+      }
+    }
+}
+
+// This doesn't call `Dates.spans`, so that a slip there can't make a wrong change look right.
+spec fn is_within(night: Int, dates: Dates) -> Bool {
+  not (night < dates.first.day_number() or night > dates.last.day_number())
+}
+
+fn withdraw_outside(edit db: State, user: User, trip_id: Text, wanted: Dates) {
+  spec was = old db
+  claim if succeeds {
+    every key: AbsenceKey {
+      db.absence_at(key)
+        == if was.is_on_trip(key, user.id, trip_id) and not wanted.spans(key.0) {
+          none
+        } else {
+          was.absence_at(key)
+        }
+    }
+  }
+
+  keys = db.own_trip_absences(user, trip_id)
+  for done, (day, notice_id) in keys {
+    invariant db.has_only_lost(was, user.id)
+    invariant every key: AbsenceKey {
+      db.absence_at(key)
+        == if keys[..done].has(key) and not wanted.spans(key.0) {
+          none
+        } else {
+          was.absence_at(key)
+        }
+    }
+
+    if wanted.spans(day) { continue }
+    proof time.date_round_trip_from_day(day)
+    check_is_open(db, Date.from_day_number(day))
+    db.remove_absence(Date.from_day_number(day), notice_id)
+  }
 }
 
 // Returns its id.
@@ -88,6 +160,25 @@ fn add_notice(
   berth_name: BerthName,
   request: Request,
 ) -> Text {
+  spec was = old db
+  claim if succeeds {
+    every key: AbsenceKey {
+      db.absence_at(key)
+        == if key.1 == result and request.asks_for(key.0) {
+          Absence { owner_id: user.id, berth: berth_name }
+        } else {
+          was.absence_at(key)
+        }
+    }
+  }
+
+  claim if succeeds {
+    db.is_trips_notice(result, user.id, request.change?.trip_id else result)
+      and every night: DayNumber {
+        not request.asks_for(night) or was.absence_at((night, result)) is none
+      }
+  }
+
   check_limit(db, user, tx.now)
   today = db.today(tx.now)
   opened = db.add_notice(tx.new_id(), user.id, request)
@@ -95,17 +186,23 @@ fn add_notice(
   // This doesn't list the nights first, since the dates may be centuries apart.
   for day in request.first.day_number()..=request.last.day_number() {
     invariant if (old db).is_valid() { db.is_valid() }
+    invariant every key: AbsenceKey {
+      db.absence_at(key)
+        == if key.1 == opened.id and key.0 < day and request.asks_for(key.0) {
+          Absence { owner_id: user.id, berth: berth_name }
+        } else {
+          was.absence_at(key)
+        }
+    }
+
+    invariant every done: DayNumber {
+      if done < day and request.asks_for(done) { was.absence_at((done, opened.id)) is none }
+    }
 
     if not request.asks_for(day) { continue }
     proof time.date_round_trip_from_day(day)
-    check_is_free(
-      db,
-      user,
-      berth_name,
-      Date.from_day_number(day),
-      today,
-      request.change is not none,
-    )
+    night = Date.from_day_number(day)
+    check_is_free(db, user, berth_name, night, today, is_gained: request.change is not none)
     db.add_absence(opened, day, berth_name)
   }
 
