@@ -76,7 +76,6 @@ pub fn Tally.shares(self) -> List<Money> {
 
   var shares = List<Money>()
   for place in 0..@vacated {
-    invariant shares.size == place and every done in 0..place { shares[done] == @share(done) }
     invariant shares.sum(share => share.units)
       == place * (@rebate().units / max(1, @vacated)) + min(place, @leftover_cents())
 

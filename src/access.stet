@@ -309,7 +309,6 @@ fn State.earning_at(self, key: AbsenceKey) -> Earning? {
   }
 
   tally = try @tally_of(key.0)
-  proof time.date_round_trip_from_day(key.0)
   Earning {
     date: Date.from_day_number(key.0),
     berth: (try @absences.get(key)).berth,

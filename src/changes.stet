@@ -9,8 +9,10 @@ pub fn State.add_notice(edit self, id: Str, owner_id: Str, request: Request) -> 
   claim @notices.row(id) is some(stored)
     and stored.owner == owner_id
     and contents(stored).request.handed_in_at == request.handed_in_at
+    and identical(contents(stored).request.change, request.change)
     and contents(stored).decision is none
     and contents(stored).struck.is_empty()
+  claim @is_trips_notice(id, owner_id, request.change?.trip_id else id)
 
   notice = Notice { request }
   @notices.insert(id, Private(owner_id, notice))
@@ -146,13 +148,6 @@ pub fn State.release_berth(edit self, owner_id: Str, now: Moment) {
 
   @berths.remove(owner_id)
   for key in @coming_absences(owner_id, now) {
-    invariant @has_only_lost(old self, owner_id)
-    invariant every other: AbsenceKey {
-      if other.0 < tonight or @nights.row(other.0) is not none {
-        @absences.row(other) == (old @absences).row(other)
-      }
-    }
-
     if not @nights.has(key.0) { @absences.remove(key) }
   }
 }

@@ -80,15 +80,7 @@ fn all_earnings(db: State, notices: [OpenedNotice]) -> List<Earning> {
   claim every opened in notices { db.has_every_night(result, opened.id) }
 
   var earnings = List<Earning>()
-  for done, opened in notices {
-    invariant every it in earnings {
-      any own in notices { db.stands_at(it.date, own.id, it.tally, it.place) }
-    }
-
-    invariant every i in 0..done { db.has_every_night(earnings, notices[i].id) }
-
-    earnings += db.earnings_of(opened)
-  }
+  for opened in notices { earnings += db.earnings_of(opened) }
 
   earnings
 }

@@ -118,6 +118,4 @@ proof fn other_nights_still_fit(owner_id: Text, notice: Notice, struck: Date, sh
       }
     }
   }
-
-  prove every night: DayNumber { Date.from_day_number(night).day_number() == night }
 }

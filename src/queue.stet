@@ -84,11 +84,12 @@ proof fn State.place_is_index(self, night: DayNumber, keys: [AbsenceKey], index:
 
   claim @place(keys[index]) == index
 
-  prove every i in 0..keys.size { keys.has(keys[i]) and keys[i].0 == night }
+  // The keys before this one are ahead of it.
   prove every i in 0..index { @is_ahead(keys[i], keys[index]) }
+
+  // The rest aren't, so each list fits inside the other.
   prove every i in index..keys.size { not @is_ahead(keys[i], keys[index]) }
 
   pigeonhole(keys[..index], it => it, @ahead_of(keys[index]))
-  prove every other in @ahead_of(keys[index]) { keys.has(other) and @is_ahead(other, keys[index]) }
   pigeonhole(@ahead_of(keys[index]), it => it, keys[..index])
 }
