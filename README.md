@@ -1,6 +1,6 @@
 # Nights Away From the Berth
 
-A web app for one small harbor. Resident boat owners hand in the nights that their berths will stand empty. The harbormaster accepts or returns each notice, and records how many visitors stayed each night. When the guest dock overflows, the owners who were away share a rebate, and each can see their season's credit and how every night earned it. The harbormaster pays those credits in payouts. The money moves outside the app, which keeps each owner's balance and a record of every payment.
+A web app for one small harbor. Resident boat owners hand in the nights that their berths will stand empty, and can change a trip's dates later. The harbormaster accepts or returns each notice, and records how many visitors stayed each night. When the guest dock overflows, the owners who were away share a rebate, and each can see their season's credit and how every night earned it. The harbormaster pays those credits in payouts. The money moves outside the app, which keeps each owner's balance and a record of every payment.
 
 SPEC.md is the brief. NOTES.md has the rules.
 
@@ -33,6 +33,11 @@ Of the terms (src/terms.stet):
 - A date's terms are the last that were saved to begin on or before it, or else the harbor's first.
 - New terms are those of tonight and every later night, and change no earlier night's.
 
+Of a change of dates that's saved (src/notices.stet and src/access.stet):
+- The old dates run from the first to the last night that the trip still has.
+- The trip loses its nights that are outside the new dates, and gains every night that's only within the new. Every other night stays as it was, so one that was off the trip stays off.
+- No night becomes accepted by it, and no other owner's night is touched.
+
 For every mutation, including any that's added later (src/rules.stet):
 - Once a night is recorded, nobody is added to it or taken off it.
 - A night isn't recorded before 17:00 on its date, or while someone's claim to it is waiting. Only a harbormaster records or corrects it, in their own name and with the true time, and no earlier entry is lost.
@@ -40,6 +45,7 @@ For every mutation, including any that's added later (src/rules.stet):
 - Nobody records or corrects a night that's on one of their own notices, or strikes another owner from it.
 - A first entry has the terms of its night's date, and a correction has the night's own or today's. New terms begin with the date on which they're saved.
 - Only an owner adds nights for their berth, with a new notice, and never for a night that has passed. No other owner can withdraw them, and a harbormaster can only take one off if it's struck, its notice is returned or its owner is left with no berth before it has passed.
+- Only its owner adds a notice to a trip.
 - A notice isn't reworded, backdated or deleted. It's decided once, by a harbormaster. Nights are only accepted by a harbormaster who isn't their owner.
 - Payouts are numbered from 1 without gaps, each with its harbormaster's id and the true time. Its last night has passed, and isn't before the previous payout's. It pays someone, and each payment is exactly what its owner was due.
 - A payout is never changed or removed, except that a harbormaster can cancel each payment once, with their own id and the true time.
@@ -48,9 +54,9 @@ For every mutation, including any that's added later (src/rules.stet):
 - Only a harbormaster changes the settings or gives out berths. Each change of terms is kept, in order, with its harbormaster's name and the true time.
 
 Of the saved rows, at a start and after every change (src/invariants.stet):
-- Each night that an owner is away belongs to a notice of theirs, lies within its dates and hasn't been struck from it.
+- Each night that an owner is away belongs to a notice of theirs, lies within its dates and hasn't been struck from it. If a trip gained it, it's outside the earlier dates that were saved with that change.
 - It's accepted just when its notice is. A returned notice has no nights, and no notice has been accepted by its owner.
-- Everyone who counts on a recorded night was accepted.
+- Everyone who counts on a recorded night was accepted, so a gained night earns nothing without that.
 
 The rules in those two lists are also checked on every change, and a new release checks the second list on all of the rows that it finds. Recording and correcting are proved to save the count that was sent, and a correction the terms that were asked for: the night's own, or the very ones that the request gives as today's (src/nights.stet). The proofs take the store's own code on trust, and don't show that any request is accepted.
 
@@ -59,16 +65,17 @@ The rules in those two lists are also checked on every change, and a new release
 - That only a harbormaster sets someone else's name.
 - That a new notice's id sorts after every earlier one's, which is what makes an earlier id an earlier notice. src/nights.tests tries it with the clock set back, across restarts, and with notices at the same instant.
 - That the harbor's time zone is one that the server knows. A new release checks that too, before it starts.
-- That an owner hands in at most 2,000 notices a year.
+- That an owner hands in at most 2,000 notices a year, counting each change of dates that gains nights.
 - That neither an owner nor a berth counts twice in a night, and that a berth has one owner. Unique indexes check those.
 
 ## What's only tested
 
-- That a statement is given just its owner's notices and counts each once, so that its credit is the one in the table, that a night's tally has its latest entry, and that the sheet lists a night's owners in order. src/model.tests compares every notice, night and line with a paper ledger, over random fortnights of handing in, withdrawing, deciding, striking, recording, correcting, paying and canceling at several hours, also by a harbormaster who is away, new terms and currencies, a date that goes back with a new time zone, and berths that move or are released.
+- That a statement is given just its owner's notices and counts each once, so that its credit is the one in the table, that a night's tally has its latest entry, and that the sheet lists a night's owners in order. src/model.tests compares every trip, night and line with a paper ledger, over random fortnights of handing in, changing dates, withdrawing, deciding, striking, recording, correcting, paying and canceling at several hours, also by a harbormaster who is away, new terms and currencies, a date that goes back with a new time zone, and berths that move or are released.
 - That a request which should work isn't refused, that a notice gets the nights that were asked for, that a waiting one names their berths, and that an owner's coming nights move or go with their berth. The ledger checks those too.
+- That an owner's list has each trip once, with its dates, its earnings and the nights that are waiting, withdrawn or returned, and that the desk asks about just the nights that are waiting. The ledger checks those. Scenes check each reason for refusing a change of dates, including the limit of 365 days, and that one which is refused or cut off by a crash saves all or nothing.
 - That a save's terms are the ones that were typed, that today's are the last that were saved, and that the list of terms, each strike's author and the download's addresses are shown as they were saved. The ledger checks those as well.
 - That a preview lists just those who are due and the nights that it would miss, that a correction's form names just those whom it would leave overpaid, and that the record, its downloads and an owner's payments are shown as they were saved. The ledger checks those. Scenes check that a payout saves the right note, names and addresses.
-- That data from before strikes and terms were signed, or from before payouts, still opens. src/old_data.tests starts on files that the program wrote then.
+- That data from before strikes and terms were signed, or from before payouts or changes of dates, still opens. src/old_data.tests starts on files that the program wrote then.
 - That no request gets a 500. src/access.tests searches for one, and gets every write to save except setting a password, which takes a mailed code.
 - Which date and hour it is at the harbor, and which dates are in a season.
 - That an owner can't see who else is away, or what they've earned or been paid. The compiler keeps other modules from reading those tables except through src/access.stet, and src/access.tests plays scenes with and without a secret, and compares all that outsiders are sent. It doesn't compare mail or timing, and an owner who shares a night is meant to see how many others do.
@@ -76,11 +83,11 @@ The rules in those two lists are also checked on every change, and a new release
 
 ## Finding your way
 
-- src/state.stet has the saved data, src/rules.stet and src/invariants.stet its rules, and src/access.stet who may see it. src/terms.stet says which terms a date has, and src/dues.stet what's left to pay. Most of the other files in src/ export what the page calls.
+- src/state.stet has the saved data, src/rules.stet and src/invariants.stet its rules, and src/access.stet who may see it. src/terms.stet says which terms a date has, src/dues.stet what's left to pay, and src/trips.stet how a trip's notices are shown as one. Most of the other files in src/ export what the page calls.
 - site/src/ is the page, with a file for each screen. share/ is used by both sides.
 - After changing a saved type, run `stet accept` and commit saved/.
 
-The page uses Stet's look, data_table and its pagination, dialog, toasts, menus, combobox, relative_time, avatar and icons. The calendars are written by hand, since they aren't tables of rows and this copy of Stet has no date picker. Notices and people are plain lists and not data tables, since each row is a few lines of text with its buttons. A payout's preview is a plain list of checkboxes, since every line has to be in view, starts ticked and may be locked, which a data table's selection doesn't offer. Tabs are left out because each screen has an address, tooltips because owners are mostly on phones, and shortcuts because a day's work is one number and a few clicks.
+The page uses Stet's look, data_table and its pagination, dialog, toasts, menus, combobox, relative_time, avatar and icons. The calendars are written by hand, since they aren't tables of rows and this copy of Stet has no date picker. Trips, notices and people are plain lists and not data tables, since each row is a few lines of text with its buttons. A payout's preview is a plain list of checkboxes, since every line has to be in view, starts ticked and may be locked, which a data table's selection doesn't offer. Tabs are left out because each screen has an address, tooltips because owners are mostly on phones, and shortcuts because a day's work is one number and a few clicks.
 
 ## Putting it online
 Stet's pages are experimental, and `stet doc KNOWN.pages` lists their known bugs.
@@ -89,6 +96,6 @@ For a hosting service, run `stet release --verify --target x86_64-linux-gnu` and
 - HOST=0.0.0.0 serves other machines, and PORT is 8080 by default. HOSTS lists the names that people call it by, separated by commas, such as notes.example.com or a router's nas.lan or nas.fritz.box. The server refuses any other, apart from an address or a local name such as localhost.
 - STET_BEHIND_PROXY=https says that a proxy in front of it handles TLS. With no proxy, as on a local network, set it to `none`. Passwords and cookies then travel unencrypted.
 - DATA is the folder that it saves in, which has to be on a disk that lasts. After the first start, set DATA_THERE=1, so that it won't start empty if that disk is missing. Back it up with `out/backup --from FOLDER --to NEW_FOLDER`, and never with cp.
-- Take a backup before you deploy a new release, since an earlier one refuses data that has a payout, a signed strike or signed terms.
+- Take a backup before you deploy a new release, since an earlier one refuses data that has a payout, a signed strike, signed terms or a trip that has gained nights.
 - ADMIN_EMAIL and ADMIN_PASSWORD add an admin. Use an address that's yours, since its mail can reset the password. If no admin can sign in, a new address adds another. Admins can demote or disable each other.
 - SMTP is the mail relay's HOST:PORT, and SMTP_LOGIN is user:password@HOST if it needs a login. MAIL_FROM is the sender's address, and SITE_URL is where a mail's links lead.
