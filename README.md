@@ -14,63 +14,71 @@ Open http://127.0.0.1:8081 and sign in with those. You're the first harbormaster
 
 ## What's proved
 
+The proofs are about what the server saves and works out. What the screens, the mail and the downloads then say is only tested, and REVIEWS.md has the known mistakes there. The proofs trust Stet's store and its accounts, and don't show that a request which should work is accepted.
+
 Given a night's terms, its visitors and how many owners were away (share/rebate.stet):
 - Only overflow visitors earn a rebate, up to the number of vacated berths. Each earns the owners' percentage of the fee, rounded down to a cent. So the harbor never pays out more than those visitors' fees.
 - The shares add up to the rebate exactly. They differ by at most a cent, and an earlier place in the queue never gets less than a later one. None is negative, or more than one visitor's fee.
 
-From the saved rows to a credit (src/queue.stet, src/access.stet and src/credits.stet):
-- An owner's statement and the harbormaster's table give an owner the same place in a night's queue: the number of that night's notices whose ids are earlier. So both have the same share for that night, and it's one of the shares above.
-- A statement has a line for every recorded night of the season on the notices that it's given, and for no other night. Its credit is the sum of its lines.
+Of a season's credit (src/queue.stet, src/access.stet and src/credits.stet):
+- An owner's statement and the harbormaster's table give them the same place in a night's queue, and so the same share. That the queue is in the order of handing in is checked on every change, but not proved.
+- A statement has a line for every recorded night of the season on the owner's notices, and for no other night. Its credit is the sum of its lines. Finding those notices, and counting each once, is only tested.
 - Each credit in the harbormaster's table is the sum of that owner's shares, and the credits add up to the rebates of the season's recorded nights exactly.
 
-From shares to payments (src/dues.stet, src/balances.stet and src/payouts.stet):
-- What an owner has earned is the sum of their shares of all recorded nights, which are the shares that the harbormaster's table adds up. What they've been paid is the sum of their payments that aren't canceled, and their balance is the difference. The Payouts screen is sent those figures for everyone who has earned anything.
-- An owner is due their shares up to and including the last night, less all that they've been paid, if that's above zero.
-- A payout adds just the confirmed amount to each included owner's paid total, and nothing to anyone else's. It takes none of those totals above what that owner has earned.
+Of balances and payments (src/dues.stet, src/balances.stet and src/payouts.stet):
+- An owner has earned the sum of their shares of all recorded nights, and has been paid the sum of their payments that aren't canceled. Their balance is the difference. The Payouts screen is sent those figures for everyone who has earned anything.
+- An owner is due their shares up to and including a payout's last night, less all that they've been paid, if that's above zero.
+- A payout adds just the confirmed amount to each included owner's paid total, and nothing to anyone else's. It never pays an owner more than they've earned, though a later correction can leave them overpaid.
 - A cancellation takes just that payment off its owner's paid total.
 
 Of the terms (src/terms.stet):
 - A date's terms are the last that were saved to begin on or before it, or else the harbor's first.
-- New terms are those of tonight and every later night, and change no earlier night's.
+- New terms apply from tonight on, and change no earlier night's. If tonight is already recorded, it keeps the terms that it had.
 
 Of a change of dates that's saved (src/notices.stet and src/access.stet):
 - The old dates run from the first to the last night that the trip still has.
-- The trip loses its nights that are outside the new dates, and gains every night that's only within the new. Every other night stays as it was, so one that was off the trip stays off.
+- The trip loses its nights that are outside the new dates, and gains every night that's only within the new. Every other night stays as it was, so a gap in the middle of the trip stays a gap.
 - No night becomes accepted by it, and no other owner's night is touched.
 
-For every mutation, including any that's added later (src/rules.stet):
+Of every request that saves something, including any kind that's added later (src/rules.stet):
 - Once a night is recorded, nobody is added to it or taken off it.
-- A night isn't recorded before 17:00 on its date, or while someone's claim to it is waiting. Only a harbormaster records or corrects it, in their own name and with the true time, and no earlier entry is lost.
-- A strike has its harbormaster's name and the true time, and is never changed or removed.
-- Nobody records or corrects a night that's on one of their own notices, or strikes another owner from it.
-- A first entry has the terms of its night's date, and a correction has the night's own or today's. New terms begin with the date on which they're saved.
-- Only an owner adds nights for their berth, with a new notice, and never for a night that has passed. No other owner can withdraw them, and a harbormaster can only take one off if it's struck, its notice is returned or its owner is left with no berth before it has passed.
-- Only its owner adds a notice to a trip.
+- A night isn't recorded before 17:00 on its date, or while a notice for it is waiting. That's by the harbor's time zone, which any harbormaster can change.
+- Only a harbormaster records or corrects a night, and no earlier entry is lost.
+- Only a harbormaster strikes a night from a notice, as when the boat is in after all. A strike is never changed or removed, though the owner can ask for that night again.
+- Nobody records or corrects a night that's on one of their own notices, or strikes another owner from it. They can still raise their share of it by returning a notice, releasing a berth or changing the terms.
+- A night is first recorded with the terms of its date, and is corrected with its own or today's. New terms begin with the date on which they're saved.
+- Only an owner adds nights for their berth or to their trip. That takes a new notice, and is never for a night that has passed.
+- No other owner can take a night away. A harbormaster can only do so by striking it, returning its notice, or releasing the berth before the night has passed.
 - A notice isn't reworded, backdated or deleted. It's decided once, by a harbormaster. Nights are only accepted by a harbormaster who isn't their owner.
-- Payouts are numbered from 1 without gaps, each with its harbormaster's id and the true time. Its last night has passed, and isn't before the previous payout's. It pays someone, and each payment is exactly what its owner was due.
-- A payout is never changed or removed, except that a harbormaster can cancel each payment once, with their own id and the true time.
+- Only a harbormaster makes a payout, and they're numbered from 1 without gaps. A payout's last night has passed, and isn't before the previous one's. It pays someone, and each payment is exactly what its owner was due.
+- A payout is never changed or removed, except that a harbormaster can cancel each payment once.
 - Nobody makes or cancels a payment to themselves.
 - The currency doesn't change while any recorded night has a rebate, or once there's a payout.
-- Only a harbormaster changes the settings or gives out berths. Each change of terms is kept, in order, with its harbormaster's name and the true time.
+- Only a harbormaster changes the settings or gives out berths. Each change of terms is kept, in order.
+- Each entry, strike, answer, change of terms, payout and cancellation is saved with its author's account and the true time. The screens show only a name, which anyone can change to match another's.
 
 Of the saved rows, at a start and after every change (src/invariants.stet):
-- Each night that an owner is away belongs to a notice of theirs, lies within its dates and hasn't been struck from it. If a trip gained it, it's outside the earlier dates that were saved with that change.
-- It's accepted just when its notice is. A returned notice has no nights, and no notice has been accepted by its owner.
+- Each night that an owner is away belongs to a notice of theirs, lies within its dates and hasn't been struck from it. A notice that changes a trip's dates has only nights that are outside the old ones.
+- A night is accepted just when its notice is. A returned notice has no nights, and no notice has been accepted by its owner.
 - Everyone who counts on a recorded night was accepted, so a gained night earns nothing without that.
 
-The rules in those two lists are also checked on every change, and a new release checks the second list on all of the rows that it finds. Recording and correcting are proved to save the count that was sent, and a correction the terms that were asked for: the night's own, or the very ones that the request gives as today's (src/nights.stet). The proofs take the store's own code on trust, and don't show that any request is accepted.
+The rules in those last two lists are also checked on every change, and a new release checks the second on all of the rows that it finds.
+
+Of recording and correcting a night (src/nights.stet):
+- The number of visitors that's saved is the one that was sent.
+- A correction keeps the night's own terms. If it asks for today's, it gets the very ones that the form sent as today's.
 
 ## What's checked on every change, but not proved
 
 - That only a harbormaster sets someone else's name.
-- That a new notice's id sorts after every earlier one's, which is what makes an earlier id an earlier notice. src/nights.tests tries it with the clock set back, across restarts, and with notices at the same instant.
+- That a new notice goes to the back of the queue. src/nights.tests tries it with the clock set back, across restarts, and with notices at the same instant.
 - That the harbor's time zone is one that the server knows. A new release checks that too, before it starts.
 - That an owner hands in at most 2,000 notices a year, counting each change of dates that gains nights.
 - That neither an owner nor a berth counts twice in a night, and that a berth has one owner. Unique indexes check those.
 
 ## What's only tested
 
-- That a statement is given just its owner's notices and counts each once, so that its credit is the one in the table, that a night's tally has its latest entry, and that the sheet lists a night's owners in order. src/model.tests compares every trip, night and line with a paper ledger, over random fortnights of handing in, changing dates, withdrawing, deciding, striking, recording, correcting, paying and canceling at several hours, also by a harbormaster who is away, new terms and currencies, a date that goes back with a new time zone, and berths that move or are released.
+- That a statement is given just its owner's notices and counts each once, so that its credit is the one in the table, that a night's rebate is worked out from its latest entry, and that the sheet lists a night's owners in order. src/model.tests compares every trip, night and line with a paper ledger, over random fortnights of handing in, changing dates, withdrawing, deciding, striking, recording, correcting, paying and canceling at several hours, also by a harbormaster who is away, new terms and currencies, a date that goes back with a new time zone, and berths that move or are released.
 - That a request which should work isn't refused, that a notice gets the nights that were asked for, that a waiting one names their berths, and that an owner's coming nights move or go with their berth. The ledger checks those too.
 - That an owner's list has each trip once, with its dates, its earnings and the nights that are waiting, withdrawn or returned, and that the desk asks about just the nights that are waiting. The ledger checks those. Scenes check each reason for refusing a change of dates, including the limit of 365 days, and that one which is refused or cut off by a crash saves all or nothing.
 - That a save's terms are the ones that were typed, that today's are the last that were saved, and that the list of terms, each strike's author and the download's addresses are shown as they were saved. The ledger checks those as well.
