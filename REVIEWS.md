@@ -51,3 +51,51 @@ The payouts ticket kept the next three. They're here for what they allow.
 - **A harbormaster can still take a night for himself.** Hal, Ann and Bo have March 10. Hal returns Bo's notice, releases Ann's berth and gives it back, and sets the fee to $400 at 100%. The administrator records 7 visitors, and Hal alone gets $400.00. Ann's whole trip just says "Withdrawn", as if she had done it, and no screen says who released her berth.
 - **A payout can be made in another's name.** Hal renames himself Admin, makes a payout and takes his own name back. The record says "Made by Admin" for good. His account is saved with it, but no screen shows that.
 - **Tonight can still be closed at breakfast.** At 09:00 a harbormaster sets the zone to Asia/Tokyo, records tonight and sets it back. Bo can't hand the night in, and Settings lists no change.
+
+## 2027-01-09, a second look (25efa61)
+
+This one looked where the first didn't: at payouts, old data, the mail relay, accounts and other currencies. I found no lost data, wrong sum or way into someone else's rows. But the Payouts form can save a payment that nobody meant, and that can't be undone. The five bugs above are still open, and I didn't try them again.
+
+### What I tried
+- Old data: I built four earlier releases (4f1474b, 545a372, e9cb082 and 3071afb), filled each, killed it and started today's on its folder. Credits, strikes, sessions and invitations all came through, as did the mail that 545a372 had queued. Each earlier release refused the data once a trip had gained nights, and harmed nothing.
+- The data folder: each of the store's files cut in half or removed, after a stop and after `kill -9`; a link to the folder; and a second server on it. It either had every notice or refused to start.
+- Mail through a relay that was down or refused an address, and with no relay set.
+- Size: 300 owners with year-long notices, 60 payouts, and a trip that gained nights 1,999 times. No read that I timed took over 0.2 s, and a restart took about 1 s.
+- Accounts: a harbormaster acting on an equal, an administrator and their invitations, and being demoted or disabled with a screen open.
+- In scenes with the real page: payouts by keyboard, with Back, a reload and a bad network; a night or the settings changed under an open form; midnight, New Year and the start of summer time; fees typed in German and French; and the main screens on a phone, in kroner.
+- I couldn't try a backup, since `stet deploy docker`, which writes out/backup, doesn't run with this copy of Stet.
+
+### Bugs, worst first
+The first three start from `unpaid_week` in src/payouts.tests, on the Payouts screen. It's March 5, Ann is due $26.67, Bo $26.66 and Cy $6.67, and March 4 isn't recorded. I saw those three in Chromium too.
+
+**6. Enter on an owner's checkbox pays everyone.**
+- Input: the harbormaster wants to leave Cy out. He moves to Cy's checkbox and presses Enter.
+- Right: nothing is paid until he uses the Pay button. NOTES.md says that a payment is what was confirmed, and that a payout is never removed.
+- Seen: with no question asked, "Payout 1: $60.00" is saved, with Cy in it. The most that he can do is cancel each payment, which stays in the record.
+
+**7. A second press of Pay pays the owner who was just left out.**
+- Input: he unticks Cy, and presses Enter on "Pay $53.33 to 2 owners". Half a second later he presses it again.
+- Right: one payout, without Cy. A repeated press shouldn't confirm another list of owners.
+- Seen: "Payout 1: $53.33" and "Payout 2: $6.67". As soon as the first is saved, Cy is ticked again and the same button, which still has the focus, pays him. A double click was ignored, but a second click 0.1 s after the save wasn't.
+
+**8. An owner who was left out is put back in without a word.**
+- Input: he unticks Cy, follows the preview's own link "Record Thu, Mar 4", records 7 visitors and goes Back.
+- Right: Cy is still left out, or the page says that the choice was lost, as it does for a typed note.
+- Seen: Cy is ticked, and the button is "Pay $80.00 to 3 owners". Ann's amount has just risen, so a new total is no warning. Opening Cy's credit from the balances and going Back does it too, and also puts a last night of March 1 back to March 4.
+
+**9. After a mail outage, an owner's last mail says the opposite of what happened.**
+- Input: Ann is paid $20.00. The relay goes down, answering 421, and her payment is canceled. After 40 seconds the relay is back, and she's paid again.
+- Right: she can tell from her mail that she's paid, by its order or by what it says.
+- Seen: "A payment to you of 20.00 USD was made" twice, and 23 seconds later "A payment to you of 20.00 USD was canceled". Each is dated when it was sent, and none says when or which payment. The other way round, a payment that's made in the outage and canceled after it ends with "was made". A disabled owner has only the mail to go by.
+
+**10. On a phone, amounts in kroner are cut off or overprinted.**
+- Input: the harbor is in NOK, with room for 2 and 75% of 650. Three owners are away, and March 1 to 25 are each recorded with 9 visitors. The screen is 390 pixels wide, and the browser is in US English.
+- Right: the figures can be read. NOK is one of the currencies that Settings offers.
+- Seen: the logbook shows each night's NOK 1,462.50 as "NOK 1,46", and the month's total runs off the screen. Ann's credit of NOK 12,187.50 is printed over the "25 of 25" beside it, and her calendar has "OK 487.5". The total on Credits is overprinted too. Even CHF 20.00 is clipped on her calendar.
+
+### For the owner to decide
+I saw each of these, and each follows the rules as they're written.
+- **A mistaken payout fixes the earliest date for good.** After one through March 4 whose payments are all canceled, one through March 2 is refused. The form starts with last night, so one slip in January rules out a payout through December 31.
+- **A correction that takes a whole share is hidden.** Ann has been paid, and March 2 is corrected to 6 visitors. She's "$20.00 overpaid", but the night has left her table, and nothing says "Corrected". It's behind "Also show 2 nights that earned nothing".
+- **Mail that can't be sent is only in the log.** The relay refused Cy's address, so he was never told of his payment. The form says "Each owner is mailed their amount", and the record has no sign of it.
+- **One berth can be given out twice under two spellings.** With Ann in "A1", Bo can be given "A 1", "A01", or "A1" with an invisible character pasted after it. Both count as vacated, so 8 visitors earn $40.00 and not $20.00.
