@@ -1,8 +1,5 @@
 # Notes
 
-## Open questions
-- The ticket on changing dates says that a night that's only within the old dates is withdrawn, but a recorded night can't be. A change that would withdraw one is refused whole, and so is one that would gain a night that's recorded. Should it keep the recorded nights and save the rest instead?
-
 ## Rules that must always hold
 
 ### Who may see and do what
@@ -61,7 +58,7 @@
 - A night that has passed can't be handed in, but can be withdrawn until it's recorded.
 - A night that's withdrawn, returned or struck can be handed in again until it has passed, and goes to the back of the queue.
 - Returning a notice takes a reason, which the owner sees. The owner is mailed when a notice is accepted or returned.
-- A change of dates is refused, with the reason, if its last night is before its first, or if a night that it would gain has passed, is more than 365 days ahead, is on another of the owner's trips or couldn't be handed in for another reason. An owner with no berth can only shorten a trip. Saving the same dates does nothing.
+- A change of dates is refused whole, with the reason, if its last night is before its first, if it would drop or gain a recorded night, or if a night that it would gain has passed, is more than 365 days ahead, is on another of the owner's trips or couldn't be handed in for another reason. An owner with no berth can only shorten a trip. Saving the same dates does nothing.
 - If a trip's dates have changed since its form was opened, as after a return, the save is stopped once and the owner is shown the present dates.
 - The desk asks about each change's gained nights together, with the trip's earlier dates and its note. They get one answer and one mail, apart from any other nights of that trip that are waiting.
 - An owner's list shows each trip once, with its present dates, what it has earned, and which nights are waiting, withdrawn, struck or returned. A return and its reason are shown until all of its nights have been gained again. A trip with no nights left shows the dates that were last handed in for it.
