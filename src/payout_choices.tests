@@ -1,6 +1,9 @@
 // Whom the payout form pays, and when. `unpaid_week` has the figures.
-import test_tabs { css }
-import server/scenarios { checkpoint, wait }
+import random
+import test_tabs { BrowserTab, css }
+import server/scenarios { TestClient, checkpoint, wait }
+import ./account { email_of }
+import ./harbor { march }
 import ./main { play }
 import ./payment_mail { mail_counts }
 import ./payout_record { totals }
@@ -36,5 +39,99 @@ test "a second press of Pay doesn't pay the owner who was left out" {
     tab.click(cys_box)
     tab.click("Pay $6.67 to 1 owner")
     expect totals(office) == ["2: 6.67", "1: 53.33"]
+  })
+}
+
+// ## Random sittings
+
+const date_field = "Last night to pay for"
+
+// What the harbormaster has chosen on this tab, and each payout that he meant, as its last night
+// and its owners.
+data Sitting {
+  office: TestClient,
+  tab: BrowserTab,
+  left_out: Set<Text> = Set(),
+  last_day: Int = 4,
+  meant: List<(Int, List<Text>)> = [],
+}
+
+fn box_of(name: Str) -> Text { "Pay {name}, {email_of(name)}" }
+
+fn any_of(edit rng: random.Rng, choices: [Text]) -> Text { choices[rng.below(choices.size)] }
+
+fn Sitting.due(self) -> List<Text> {
+  @office.send(Server.payouts.preview(march(@last_day))).dues.map(it => it.owner)
+}
+
+fn Sitting.toggle(edit self, name: Text, by_key: Bool) {
+  if by_key { @tab.press_in(box_of(name), "space") } else { @tab.click(box_of(name)) }
+  if @left_out.has(name) { _ = @left_out.swap_remove(name) } else { @left_out.add(name) }
+}
+
+fn Sitting.choose_night(edit self, day: Int) {
+  @last_day = max(day, @meant.last()?.0 else 1)
+  @tab.type(date_field, "{march(@last_day)}")
+}
+
+fn Sitting.press_pay(edit self, how: Str) {
+  ticked = @due().filter(name => not @left_out.has(name))
+  if ticked.is_empty() { return }
+  button = css(".new-payout button")
+  if how == "click" { @tab.click(button) } else { @tab.press_in(button, how) }
+  @meant.push((@last_day, ticked))
+}
+
+// This makes the owners due again, so that the sitting can go on.
+fn Sitting.cancel_last_payout(self) {
+  for payment in @office.send(Server.payout_record.list(1)).payouts.first()?.payments else [] {
+    if payment.cancellation is not none { continue }
+    @tab.click("Cancel payment to {payment.email} in payout {@meant.size}")
+    @tab.type("Tell them why", "Wrong account")
+    @tab.press("enter")
+    wait(1s)
+  }
+}
+
+fn Sitting.take_step(edit self, edit rng: random.Rng) {
+  due = @due()
+  match rng.below(10) {
+    0..=2 if not due.is_empty() => @toggle(any_of(edit rng, due), by_key: rng.chance(0.5))
+    3..=5 if not due.is_empty() => {
+      fields = due.map(box_of) + [date_field, "Note for the owners (optional)"]
+      @tab.press_in(
+        any_of(edit rng, fields),
+        any_of(edit rng, ["enter", "shift+enter", "ctrl+enter"]),
+      )
+    }
+    6 => @choose_night(rng.between(1, 4))
+    7..=8 if not due.is_empty() => @press_pay(any_of(edit rng, ["click", "enter", "space"]))
+    else => @cancel_last_payout()
+  }
+}
+
+fn Sitting.compare(self) {
+  made = @office.send(Server.payout_record.list(1)).payouts
+  expect made.map(it => (Int(it.last_night.day), it.payments.map(payment => payment.owner)))
+    == @meant.reversed()[..min(10, @meant.size)]
+  expect @tab.value(date_field) == "{march(@last_day)}"
+  for name in @due() {
+    expect @tab.is_checked(box_of(name)) == not @left_out.has(name)
+  }
+}
+
+test "only Pay makes a payout, and only the harbormaster changes who is in it" {
+  set_time_limit(3m)
+  seed = each(0..4)
+  play(() => {
+    office = unpaid_week().office
+    var rng = random.new(u64(seed)), sitting = Sitting { office, tab: office.open_tab("/payouts") }
+    for _ in 0..50 {
+      sitting.take_step(edit rng)
+      wait(1s)
+      sitting.compare()
+    }
+
+    expect sitting.meant.any(it => it.1.size < 3)
   })
 }
