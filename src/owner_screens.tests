@@ -127,6 +127,8 @@ test "an owner who comes home early withdraws the nights that are still open" {
     tab.click("Withdraw from Mar 1 – Mar 6")
     expect tab.texts(css(".choices label")) == ["Thu, Mar 4", "Fri, Mar 5", "Sat, Mar 6"]
     tab.click("Tick all")
+    tab.press_in("Thu, Mar 4", "enter")
+    expect days_away(ann) == [[1, 2, 3, 4, 5, 6]]
     tab.click(css(".choices label", text: "Thu, Mar 4"))
     tab.click("Withdraw 2 nights")
     expect tab.is_visible("Withdrawn: Mar 5 – Mar 6") and days_away(ann) == [[1, 2, 3, 4]]

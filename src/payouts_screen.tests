@@ -55,8 +55,7 @@ test "the harbormaster picks a night, leaves an owner out, adds a note and confi
       "Cy | $6.67 | $0.00 | $6.67",
     ]
 
-    // The next payout starts afresh.
-    expect tab.is_visible("Pay $6.67 to 1 owner")
+    expect tab.is_disabled("Pay $0.00 to 0 owners")
     expect tab.value("Note for the owners (optional)") == ""
     tab.type("Last night to pay for", "2027-03-03")
     expect tab.has_text(css(".alert"), "can't be before the previous payout's")

@@ -12,13 +12,13 @@ import ./layout { Field }
 pub view NewPayout(harbor: Harbor) {
   var last_night = harbor.today.plus_days(-1)
 
-  // These outlast a change of date, so that nobody is put back in unnoticed.
+  // This outlasts a change of date and a payout, so that nobody is put back in unnoticed.
   var left_out = Set<Text>()
   var note = ""
 
-  <aside class="card stack new-payout" aria-label="New payout">
+  <aside class="card stack new-payout" aria-label="New payout" data-never-store="">
     <h2>"New payout"</h2>
-    <Field label="Last night to pay for" type="date" value={edit @last_night} data-never-store=""/>
+    <Field label="Last night to pay for" type="date" value={edit @last_night}/>
     if @last_night is some(night) {
       <PayoutPreview
         key={night}
@@ -75,47 +75,47 @@ view PayoutForm(
     amounts: Map.of(@included, it => (it.owner_id, it.amount)),
   })
 
+  <ul class="list dues">
+    for due in dues {
+      <li>
+        <label>
+          <input
+            type="checkbox"
+            aria-label="Pay {due.owner}, {due.email}"
+            checked={@included.has(due)}
+            disabled={not due.may_pay}
+            on.change={
+              if checked {
+                _ = @left_out.swap_remove(due.owner_id)
+              } else {
+                @left_out.add(due.owner_id)
+              }
+            }
+          />
+          <span class="prose">
+            <strong>{due.owner}</strong>
+            <small>
+              if due.may_pay { {due.email} } else { {wording.own_payment} }
+            </small>
+          </span>
+        </label>
+        <span class="number">{formats.money(due.amount, currency)}</span>
+      </li>
+    }
+    <li class="total">
+      <div>"Due in all"</div>
+      <strong class="number">{formats.money(dues.sum(it => it.amount), currency)}</strong>
+    </li>
+  </ul>
+
+  // Keep every <input> out of this form. Enter in one would make the payout, which can't be undone.
   <form
-    data-never-store=""
     on.submit={
       number = await Server.payouts.make(@decision.seen, form)
-      (@left_out, @note) = (Set(), "")
+      @note = ""
       toasts.show("Payout {number} is saved.", kind: :success)
     }
   >
-    <ul class="list dues">
-      for due in dues {
-        <li>
-          <label>
-            <input
-              type="checkbox"
-              aria-label="Pay {due.owner}, {due.email}"
-              checked={@included.has(due)}
-              disabled={not due.may_pay}
-              on.change={
-                if checked {
-                  _ = @left_out.swap_remove(due.owner_id)
-                } else {
-                  @left_out.add(due.owner_id)
-                }
-              }
-            />
-            <span class="prose">
-              <strong>{due.owner}</strong>
-              <small>
-                if due.may_pay { {due.email} } else { {wording.own_payment} }
-              </small>
-            </span>
-          </label>
-          <span class="number">{formats.money(due.amount, currency)}</span>
-        </li>
-      }
-      <li class="total">
-        <div>"Due in all"</div>
-        <strong class="number">{formats.money(dues.sum(it => it.amount), currency)}</strong>
-      </li>
-    </ul>
-    // In an input, Enter would make the payout, which can't be undone.
     <div>
       <label>
         "Note for the owners (optional)" <textarea name="note" rows="2" value={edit @note}/>

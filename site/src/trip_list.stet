@@ -174,6 +174,15 @@ view WithdrawDialog(trip: Trip, on.close) {
       <h2>"Which nights will you be in your berth?"</h2>
       <p>"A night can be withdrawn until the harbormaster has recorded its visitors."</p>
     </hgroup>
+    // These are outside the form, where Enter on one would withdraw the nights for good.
+    <div class="choices">
+      for night in @choices key night {
+        <label>
+          <input type="checkbox" checked={@ticked.has(night)} on.change={tick(night, checked)}/>
+          {formats.day(night)}
+        </label>
+      }
+    </div>
     <form
       on.submit={
         nights = @chosen
@@ -182,14 +191,6 @@ view WithdrawDialog(trip: Trip, on.close) {
         on.close()
       }
     >
-      <div class="choices">
-        for night in @choices key night {
-          <label>
-            <input type="checkbox" checked={@ticked.has(night)} on.change={tick(night, checked)}/>
-            {formats.day(night)}
-          </label>
-        }
-      </div>
       <footer>
         <button type="button" class="ghost" on.click={@ticked = @choices}>"Tick all"</button>
         <button type="button" on.click={on.close()}>"Cancel"</button>
