@@ -1,17 +1,19 @@
 // Whom the payout form pays, and when. `unpaid_week` has the figures.
 import random
 import test_tabs { BrowserTab, css }
-import server/scenarios { TestClient, checkpoint, wait }
-import ./account { email_of }
+import server/scenarios { TestClient, becomes_true, checkpoint, wait }
+import ./account { email_of, sign_in_by_form }
 import ./harbor { march }
 import ./main { play }
 import ./payment_mail { mail_counts }
 import ./payout_record { totals }
 import ./payouts { unpaid_week }
+import ./people { invited }
 
 with scenarios, test_tabs
 
 const cys_box = "Pay Cy, cy@example.com"
+const date_field = "Last night to pay for"
 
 test "Enter on an owner's checkbox pays nobody" {
   play(() => {
@@ -42,9 +44,62 @@ test "a second press of Pay doesn't pay the owner who was left out" {
   })
 }
 
-// ## Random sittings
+test "an owner stays out while a night is recorded by the preview's link" {
+  play(() => {
+    tab = unpaid_week().office.open_tab("/payouts")
+    tab.click(cys_box)
+    tab.click("Record Thu, Mar 4")
+    tab.type("Visiting boats", "7")
+    tab.click("Record the night")
+    tab.back()
+    expect not tab.is_checked(cys_box) and tab.is_visible("Pay $73.33 to 2 owners")
+  })
+}
 
-const date_field = "Last night to pay for"
+test "the choices outlast a visit to another screen, but not a reload" {
+  play(() => {
+    tab = unpaid_week().office.open_tab("/payouts")
+    tab.type(date_field, "2027-03-01")
+    tab.click(cys_box)
+    tab.click(css(".balances a", text: "Cy"))
+    tab.click("Payouts")
+    expect tab.value(date_field) == "2027-03-01" and tab.is_visible("Pay $13.33 to 2 owners")
+    tab.reload()
+    expect tab.value(date_field) == "2027-03-04" and tab.is_visible("Pay $60.00 to 3 owners")
+  })
+}
+
+test "a last night that wasn't chosen is last night whenever the screen is opened" {
+  play(() => {
+    tab = unpaid_week().office.open_tab("/payouts")
+    tab.click(cys_box)
+    tab.click("Desk")
+    wait(16h)
+    tab.click("Payouts")
+    expect tab.value(date_field) == "2027-03-05" and not tab.is_checked(cys_box)
+  })
+}
+
+test "a new sign-in starts afresh, even with no reload" {
+  play(() => {
+    (office, (hal, hals_id)) = (unpaid_week().office, invited("Hal", :staff))
+    tab = hal.open_tab("/payouts")
+    tab.type(date_field, "2027-03-01")
+    tab.click(cys_box)
+    is_elsewhere = each(false, true)
+    if is_elsewhere { tab.click("Desk") }
+    for is_disabled in [true, false] {
+      office.send(Server.people.set_disabled(hals_id, is_disabled))
+    }
+
+    expect becomes_true(1m, () => tab.is_visible("Your session has ended."))
+    sign_in_by_form(tab, "Hal", "a-password")
+    if is_elsewhere { tab.click("Payouts") }
+    expect tab.value(date_field) == "2027-03-04" and tab.is_visible("Pay $60.00 to 3 owners")
+  })
+}
+
+// ## Random sittings
 
 // What the harbormaster has chosen on this tab, and each payout that he meant, as its last night
 // and its owners.
