@@ -102,13 +102,16 @@ test "a new sign-in starts afresh, even with no reload" {
 // ## Random sittings
 
 // What the harbormaster has chosen on this tab, and each payout that he meant, as its last night
-// and its owners.
+// and its owners. The tab's history has so many other visits to Payouts `behind` and `ahead`, with
+// one other screen between each two.
 data Sitting {
   office: TestClient,
   tab: BrowserTab,
   left_out: Set<Text> = Set(),
   last_day: Int = 4,
   meant: List<(Int, List<Text>)> = [],
+  behind: Int = 0,
+  ahead: Int = 0,
 }
 
 fn box_of(name: Str) -> Text { "Pay {name}, {email_of(name)}" }
@@ -148,9 +151,30 @@ fn Sitting.cancel_last_payout(self) {
   }
 }
 
+fn Sitting.visit(edit self, link: Str, goes_back: Bool) {
+  @tab.click(link)
+  wait(1s)
+  if goes_back { @tab.back() } else { @tab.click("Payouts") }
+  (@behind, @ahead) = (@behind + if goes_back { 0 } else { 1 }, 0)
+}
+
+// Goes to an earlier or a later visit, which may have been left with other choices.
+fn Sitting.travel(edit self, by: Int) {
+  for _ in 0..2 {
+    if by < 0 { @tab.back() } else { @tab.forward() }
+  }
+
+  (@behind, @ahead) = (@behind + by, @ahead - by)
+}
+
+fn Sitting.reload(edit self) {
+  @tab.reload()
+  (@left_out, @last_day) = (Set(), 4)
+}
+
 fn Sitting.take_step(edit self, edit rng: random.Rng) {
   due = @due()
-  match rng.below(10) {
+  match rng.below(18) {
     0..=2 if not due.is_empty() => @toggle(any_of(edit rng, due), by_key: rng.chance(0.5))
     3..=5 if not due.is_empty() => {
       fields = due.map(box_of) + [date_field, "Note for the owners (optional)"]
@@ -161,6 +185,13 @@ fn Sitting.take_step(edit self, edit rng: random.Rng) {
     }
     6 => @choose_night(rng.between(1, 4))
     7..=8 if not due.is_empty() => @press_pay(any_of(edit rng, ["click", "enter", "space"]))
+    9..=11 => {
+      links = [css(".brand"), css(".balances a", text: "Cy"), "Logbook", "Your account"]
+      @visit(any_of(edit rng, links), goes_back: rng.chance(0.3))
+    }
+    12..=13 if @behind > 0 => @travel(-1)
+    14 if @ahead > 0 => @travel(1)
+    15 => @reload()
     else => @cancel_last_payout()
   }
 }
@@ -181,7 +212,7 @@ test "only Pay makes a payout, and only the harbormaster changes who is in it" {
   play(() => {
     office = unpaid_week().office
     var rng = random.new(u64(seed)), sitting = Sitting { office, tab: office.open_tab("/payouts") }
-    for _ in 0..50 {
+    for _ in 0..70 {
       sitting.take_step(edit rng)
       wait(1s)
       sitting.compare()
