@@ -45,7 +45,7 @@
 - A payout's last night has passed, by the harbor's clock, and isn't earlier than the previous payout's.
 - I'm due my shares of all recorded nights up to and including that one, less all that I've been paid. That holds if I'm disabled or have no berth.
 - No cent is paid twice. A payment is above zero, is exactly what was due and confirmed, and never takes my paid total above what I've earned by then.
-- Nobody is paid unless a harbormaster presses Pay, by pointer or keyboard, with them ticked. An owner who is left out stays unticked, also after a payout, until they're ticked.
+- Nobody is paid unless a harbormaster presses Pay, by pointer or keyboard, with them ticked. An owner who is left out stays unticked, also after a payout or a visit to another screen, until the harbormaster ticks them, reloads or signs in again.
 - If an included owner's amount has changed since the preview, nothing is saved. A payout with nobody in it is refused.
 - Nobody makes or cancels a payment to themselves, and a request that includes their own line is refused whole. That goes for administrators too.
 - Payouts are numbered from 1 without gaps. One is never changed or removed, except that each payment can be canceled once, with a reason. Who canceled it, when and why stay in the record.
@@ -78,7 +78,7 @@
 - Money moves outside the app. The harbormaster downloads a season's credits for the bookkeeper, with each owner's email address after their name, also if they're disabled or have no berth now.
 - A lone harbormaster isn't paid until there's a second. Money that was paid before there were payouts is entered by making one.
 - The Payouts screen has the balance of everyone who has a berth, or has been away on a recorded night.
-- A preview starts with last night. It lists everyone who is due more than zero, and warns of each unrecorded night up to its date that's on a notice, waiting or accepted. Those go into a later payout once they're recorded.
+- A preview starts with last night, or with the night that was last chosen, until a reload or a new sign-in. It lists everyone who is due more than zero, and warns of each unrecorded night up to its date that's on a notice, waiting or accepted. Those go into a later payout once they're recorded.
 - A payout's note is optional, has up to 300 characters and is shown to the owners that it pays. It's cleared from the form once that's saved. A cancellation's reason has up to 300 too.
 - A payout whose payments have all been canceled still counts as the previous one, and still fixes the currency.
 - A payout keeps every name and address as it was when it was made, also its author's, and a cancellation keeps its author's name. Times are shown by the reader's clock.

@@ -4,6 +4,10 @@ A web app for one small harbor. Resident boat owners hand in the nights that the
 
 SPEC.md is the brief. NOTES.md has the rules.
 
+## Limits
+
+- The Payouts screen keeps who is left out, and a last night that was chosen, in that tab only. They stay while the harbormaster visits the app's other screens. A reload or a new sign-in starts afresh, with everyone ticked, and so does an address that's typed into the browser, since that loads the page again.
+
 ## Starting it
 
     ADMIN_EMAIL=you@example.com ADMIN_PASSWORD=a-long-password stet run --watch
@@ -83,6 +87,7 @@ Of recording and correcting a night (src/nights.stet):
 - That an owner's list has each trip once, with its dates, its earnings and the nights that are waiting, withdrawn or returned, and that the desk asks about just the nights that are waiting. The ledger checks those. Scenes check each reason for refusing a change of dates, including the limit of 365 days, and that one which is refused or cut off by a crash saves all or nothing.
 - That a save's terms are the ones that were typed, that today's are the last that were saved, and that the list of terms, each strike's author and the download's addresses are shown as they were saved. The ledger checks those as well.
 - That a preview lists just those who are due and the nights that it would miss, that a correction's form names just those whom it would leave overpaid, and that the record, its downloads and an owner's payments are shown as they were saved. The ledger checks those. Scenes check that a payout saves the right note, names and addresses.
+- That only Pay makes a payout, for just those who are ticked, and that whoever is left out stays out. src/payout_choices.tests checks that after each step of random sittings, with keys, payouts, other screens, Back, Forward and reloads.
 - That data from before strikes and terms were signed, or from before payouts or changes of dates, still opens. src/old_data.tests starts on files that the program wrote then.
 - That no request gets a 500. src/access.tests searches for one, and gets every write to save except setting a password, which takes a mailed code.
 - Which date and hour it is at the harbor, and which dates are in a season.

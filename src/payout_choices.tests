@@ -46,13 +46,16 @@ test "a second press of Pay doesn't pay the owner who was left out" {
 
 test "an owner stays out while a night is recorded by the preview's link" {
   play(() => {
-    tab = unpaid_week().office.open_tab("/payouts")
+    office = unpaid_week().office
+    tab = office.open_tab("/payouts")
     tab.click(cys_box)
     tab.click("Record Thu, Mar 4")
     tab.type("Visiting boats", "7")
     tab.click("Record the night")
     tab.back()
-    expect not tab.is_checked(cys_box) and tab.is_visible("Pay $73.33 to 2 owners")
+    expect not tab.is_checked(cys_box)
+    tab.click("Pay $73.33 to 2 owners")
+    expect totals(office) == ["1: 73.33"]
   })
 }
 
@@ -66,6 +69,29 @@ test "the choices outlast a visit to another screen, but not a reload" {
     expect tab.value(date_field) == "2027-03-01" and tab.is_visible("Pay $13.33 to 2 owners")
     tab.reload()
     expect tab.value(date_field) == "2027-03-04" and tab.is_visible("Pay $60.00 to 3 owners")
+  })
+}
+
+test "going Back to an earlier visit doesn't bring back its choices" {
+  play(() => {
+    tab = unpaid_week().office.open_tab("/payouts")
+    for night in ["2027-03-02", "2027-03-01"] {
+      tab.click(cys_box)
+      tab.click("Desk")
+      tab.click("Payouts")
+      tab.type(date_field, night)
+    }
+
+    tab.type("Note for the owners (optional)", each("", "Spring"))
+    tab.click("Desk")
+    tab.click("Payouts")
+    tab.type(date_field, "2027-03-03")
+    tab.click(cys_box)
+    for _ in 0..3 {
+      tab.back()
+      tab.back()
+      expect tab.value(date_field) == "2027-03-03" and not tab.is_checked(cys_box)
+    }
   })
 }
 

@@ -9,29 +9,42 @@ import ../../src/payouts { Due, Preview, Proposal }
 import ./formats
 import ./layout { Field }
 
-pub view NewPayout(harbor: Harbor) {
-  var last_night = harbor.today.plus_days(-1)
+// These belong to no view, so they outlast a change of date, a payout and a visit to another screen.
+var left_out = Set<Text>()
+var chosen_night: Date? = none
 
-  // This outlasts a change of date and a payout, so that nobody is put back in unnoticed.
-  var left_out = Set<Text>()
+// Signing in again under an open screen doesn't reload the page.
+task forget_the_choices {
+  run while Server.session_ended
+
+  (@left_out, @chosen_night) = (Set(), none)
+}
+
+pub view NewPayout(harbor: Harbor) {
+  var last_night = @chosen_night else harbor.today.plus_days(-1)
   var note = ""
+
+  task forget_the_night {
+    run while Server.session_ended
+
+    @last_night = harbor.today.plus_days(-1)
+  }
 
   <aside class="card stack new-payout" aria-label="New payout" data-never-store="">
     <h2>"New payout"</h2>
-    <Field label="Last night to pay for" type="date" value={edit @last_night}/>
+    <Field
+      label="Last night to pay for"
+      type="date"
+      value={edit @last_night}
+      on.input={@chosen_night = @last_night}
+    />
     if @last_night is some(night) {
-      <PayoutPreview
-        key={night}
-        last_night={night}
-        harbor={harbor}
-        left_out={edit @left_out}
-        note={edit @note}
-      />
+      <PayoutPreview key={night} last_night={night} harbor={harbor} note={edit @note}/>
     }
   </aside>
 }
 
-view PayoutPreview(last_night: Date, harbor: Harbor, edit left_out: Set<Text>, edit note: Text) {
+view PayoutPreview(last_night: Date, harbor: Harbor, edit note: Text) {
   live preview = Server.payouts.preview(last_night)
 
   if @preview.failure is some(error) {
@@ -54,7 +67,6 @@ view PayoutPreview(last_night: Date, harbor: Harbor, edit left_out: Set<Text>, e
         last_night={last_night}
         dues={preview.dues}
         currency={harbor.currency}
-        left_out={edit @left_out}
         note={edit @note}
       />
     }
@@ -65,7 +77,6 @@ view PayoutForm(
   last_night: Date,
   dues: List<Due>,
   currency: Currency,
-  edit left_out: Set<Text>,
   edit note: Text,
 ) {
   live included = dues.filter(it => it.may_pay and not @left_out.has(it.owner_id))
