@@ -86,5 +86,6 @@
 - An owner is mailed the amount of each payment and cancellation, even if their account is disabled. They aren't shown a payout's number, which would tell them of other people's.
 - The terms are the guest dock's capacity, the fee and the owners' percentage. A save that leaves those three as they are isn't a change of terms, so a new time zone by itself moves none. In data that was saved before changes were listed, the terms that it had count as the first, with no author or time.
 - While the currency can still be changed, a new one converts no fee, so earlier terms keep their figures in it.
+- On a phone, no amount is cut off or overprinted. A calendar's day that's too narrow for its amount leaves out the currency, and shows none of the figure if that still doesn't fit.
 - A night has at most 999 visitors, and a fee is at most 10,000.
 - Everyone can change their own name.

@@ -26,13 +26,17 @@ h2 { font-size: 1.25rem }
   .with-aside { grid-template-columns: minmax(0, 1fr) 23rem }
 }
 
-/* There are always three figures, which stay on one row even on a phone. */
-.stats { grid-template-columns: repeat(3, minmax(0, 1fr)); margin-bottom: 1.75rem }
+/* The figures share a row equally, but one that needs more room gets it, or a row of its own. */
+.stats { display: flex; flex-wrap: wrap; margin-bottom: 1.75rem }
+.stats > div { flex: 1; min-width: fit-content }
 
 @media (width < 40rem) {
-  .stats { column-gap: 0.75rem; margin-bottom: 1.25rem }
+  .stats { column-gap: 1.1rem; margin-bottom: 1.25rem }
   .stats dt { font-size: 0.8rem }
   .stats dd { font-size: 1.35rem }
+
+  /* A day needs all the width that it can get for its amount. */
+  .calendar { padding-inline: 0.35rem }
 }
 
 .alert { max-width: none }
@@ -40,6 +44,10 @@ h2 { font-size: 1.25rem }
 /* A note or a reason can be long, even in a table's cell. */
 .prose { overflow-wrap: anywhere; white-space: normal }
 td .prose { min-width: 8rem }
+
+/* On a phone, a table's cell would otherwise break an amount between two digits. */
+td.unbroken { min-width: max-content }
+
 h2 .badge { font-family: var(--font-sans); vertical-align: middle }
 .earned { color: var(--brass-ink); font-weight: 600; font-variant-numeric: tabular-nums }
 

@@ -1,5 +1,6 @@
 .day {
   display: grid;
+  grid-template-columns: minmax(0, 1fr);
   align-content: start;
   gap: 0.3rem;
   justify-items: center;
@@ -9,9 +10,10 @@
   border: 1px solid var(--border);
   border-radius: 0.45rem;
   opacity: 1;
+  text-align: center;
 }
 
-.day small { color: inherit; font-size: 0.75rem; font-weight: 600; line-height: 1.1 }
+.day :global(small) { color: inherit; font-size: 0.75rem; font-weight: 600; line-height: 1.1 }
 .day[aria-current] .date { font-weight: 700; text-decoration: underline 2px; text-underline-offset: 3px }
 .free:hover { border-color: var(--primary) }
 .free[aria-pressed=true] { border-color: var(--primary); background: var(--primary); color: var(--primary-foreground) }
@@ -22,6 +24,6 @@
 .earned { border-color: transparent; background: var(--brass-wash); color: var(--brass-ink) }
 
 @media (width < 40rem) {
-  .day { min-height: 3.1rem; padding: 0.3rem 0; text-align: center }
-  .day small { font-size: 0.6rem }
+  .day { min-height: 3.1rem; padding: 0.3rem 0 }
+  .day :global(small) { font-size: 0.6rem }
 }

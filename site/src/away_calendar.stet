@@ -7,6 +7,7 @@ import ../../share/rebate { Money }
 import ../../src/harbor { Harbor }
 import ../../src/trips { Trip }
 import ./calendar { MonthGrid, MonthHeading }
+import ./day_amount { DayAmount }
 import ./formats
 
 type Mark = free | out_of_reach | waiting | accepted | no_rebate | earned(Money)
@@ -47,7 +48,7 @@ table Mark.class_name(self) -> Literal {
 pub view AwayCalendar(trips: List<Trip>, harbor: Harbor, first: Date?, last: Date?, on.pick: Date) {
   var month = harbor.today.year_month()
 
-  <div class="card stack">
+  <div class="card stack calendar">
     <MonthHeading month={@month} on.change={@month = value}/>
     <MonthGrid month={@month}>
       view cell(date) {
@@ -76,6 +77,10 @@ view DayButton(date: Date, mark: Mark, harbor: Harbor, is_picked: Bool, on.pick)
     on.click={on.pick()}
   >
     <span class="date">"{date.day}"</span>
-    <small>{@caption}</small>
+    if mark is :earned(amount) {
+      <DayAmount amount={amount} currency={harbor.currency}/>
+    } else {
+      <small>{@caption}</small>
+    }
   </button>
 }

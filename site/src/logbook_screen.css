@@ -1,5 +1,6 @@
 .night {
   display: grid;
+  grid-template-columns: minmax(0, 1fr);
   align-content: start;
   min-height: 6rem;
   padding: 0.4rem 0.55rem;
@@ -23,7 +24,8 @@ small :global(svg) { display: inline; width: 0.95em; height: 0.95em; margin-inli
 @media (width < 40rem) {
   .night { justify-items: center; min-height: 4.5rem; padding: 0.25rem 0; text-align: center }
   .night small { font-size: 0.75rem }
-  .night .earned { font-size: 0.62rem }
+  .night :global(.amount) { font-size: 0.62rem; font-weight: 500 }
+  .calendar p { padding-inline: 0.65rem }
 }
 
 /* Screen readers still get the words. */

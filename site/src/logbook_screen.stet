@@ -5,6 +5,7 @@ import time { YearMonth }
 import ../../src/harbor { Harbor }
 import ../../src/logbook { Day }
 import ./calendar { MonthGrid, MonthHeading }
+import ./day_amount { DayAmount }
 import ./formats
 import ./layout { Shell }
 
@@ -25,7 +26,7 @@ view LogbookScreen(month: YearMonth? = none) at "/logbook" in Shell {
       <dd class="earned">{formats.money(@tallies.sum(it => it.rebate()), @about.currency)}</dd>
     </div>
   </dl>
-  <div class="card stack">
+  <div class="card stack calendar">
     <MonthHeading month={@book.month} on.change={router.replace("/logbook?month={value}")}/>
     <MonthGrid month={@book.month}>
       view cell(date) {
@@ -72,7 +73,7 @@ view DayLink(day: Day, harbor: Harbor) {
       </small>
     }
     if @rebate > 0 {
-      <small class="earned">{formats.money(@rebate, harbor.currency)}</small>
+      <DayAmount amount={@rebate} currency={harbor.currency}/>
     }
   </a>
 }

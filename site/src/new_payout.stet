@@ -9,7 +9,7 @@ import ../../src/payouts { Due, Preview, Proposal }
 import ./formats
 import ./layout { Field }
 
-// These belong to no view, so they outlast a change of date, a payout and a visit to another screen.
+// These belong to no view, so they outlast a new date, a payout and a visit to another screen.
 var left_out = Set<Text>()
 var chosen_night: Date? = none
 
@@ -73,12 +73,7 @@ view PayoutPreview(last_night: Date, harbor: Harbor, edit note: Text) {
   }
 }
 
-view PayoutForm(
-  last_night: Date,
-  dues: List<Due>,
-  currency: Currency,
-  edit note: Text,
-) {
+view PayoutForm(last_night: Date, dues: List<Due>, currency: Currency, edit note: Text) {
   live included = dues.filter(it => it.may_pay and not @left_out.has(it.owner_id))
   live total = @included.sum(it => it.amount)
   live decision = calls.deciding_on(Proposal {

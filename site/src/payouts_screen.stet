@@ -44,8 +44,8 @@ view PayoutsScreen(edit page: PageNumber = 1) at "/payouts" in Shell {
 view BalanceTable(owners: List<Balance>, currency: Currency) {
   live columns = [
     data_table.column("owner", "Owner"),
-    data_table.column("earned", "Earned"),
-    data_table.column("paid", "Paid"),
+    data_table.column("earned", "Earned", cell_class: "unbroken"),
+    data_table.column("paid", "Paid", cell_class: "unbroken"),
     data_table.column("balance", "Balance", cell_class: "card-top"),
   ]
   live table = data_table.table(owners, row => row.owner_id, @columns, default_sort: "owner")

@@ -107,7 +107,7 @@ view LineTable(lines: List<Line>, currency: Currency, on.open: Date) {
     data_table.column("visitors", "Visitors"),
     data_table.column("overflow", "Overflow", cell_class: "wide-only"),
     data_table.column("vacated", "Berths vacated"),
-    data_table.column("rebate", "Night's rebate"),
+    data_table.column("rebate", "Night's rebate", cell_class: "unbroken"),
     data_table.column("share", "Share", cell_class: "card-top"),
   ]
   live rows = lines.map(line_row)

@@ -1,5 +1,5 @@
 small { display: block; overflow-wrap: anywhere; white-space: normal }
-.badge { white-space: normal }
+.badge { max-width: 100%; white-space: normal }
 li { flex-wrap: wrap }
 li > .actions { flex: none }
 
