@@ -12,6 +12,7 @@ import ./notices
 import ./payment_mail { mail_counts }
 import ./payout_record { totals }
 import ./payouts { dues, pay }
+import ./trip_screens { list_texts }
 import ./trips { asked, change_to, in_march, listed }
 
 with scenarios, test_tabs
@@ -28,6 +29,15 @@ const before_payouts = embed "old_data/before_payouts/"
 // From before a trip's dates could be changed. It's the morning of March 1, Ann's notice for March
 // 10 to 14 is accepted, and Bo has a berth.
 const before_trips = embed "old_data/before_trips/"
+
+// From before it was saved which nights a return or a release took. It's the morning of March 1.
+// - Ann's accepted March 10 to 14 was changed to end on March 20, and then on March 16. The
+//   waiting nights were returned.
+// - Bo's March 3 to 20 was changed to March 6 to 22, and its first notice was returned. It was then
+//   changed to March 21 to 23, and those were accepted.
+// - Cy withdrew March 14 from his accepted March 10 to 14, and his berth was released.
+// - Di's March 3 to 20 was cut to March 6 and 7, and is waiting.
+const before_losses = embed "old_data/before_losses/"
 
 fn start_on(files: [(Str, [u8])], day: Int = 5, hour: Int = 9) {
   kill()
@@ -107,5 +117,24 @@ test "a notice in data from before changes of dates is a trip of its own" {
     start([])
     expect listed(ann) == ["12 to 17: accepted 12 13 14 15 16 17"]
     expect since.outgoing_calls("MAIL ann@example.com").size == 1
+  })
+}
+
+test "a return or a release reads as it did, where old data can't tell which nights it took" {
+  play(() => {
+    start_on(before_losses, day: 1, hour: 10)
+    expect list_texts(signed_in("Ann").open_tab("/")) == [
+      "Mar 10 – Mar 14",
+      "Accepted",
+      "5 nights",
+      "Returned: Mar 15 – Mar 20",
+      "The harbormaster says: Dredging",
+    ]
+
+    cys = signed_in("Cy").open_tab("/")
+    cys.click("Past and withdrawn notices (1)")
+    expect cys.texts(css(".earlier p > *, .earlier small")) == ["Mar 10 – Mar 14", "Withdrawn"]
+    expect listed(signed_in("Bo")) == ["21 to 23: accepted 21 22 23"]
+    expect asked(signed_in("admin")) == ["Di 6 7"]
   })
 }

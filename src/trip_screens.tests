@@ -15,7 +15,7 @@ fn type_dates(tab: BrowserTab, first: Str, last: Str) {
   tab.type("New last night", last)
 }
 
-fn list_texts(tab: BrowserTab) -> List<Text> {
+pub fn list_texts(tab: BrowserTab) -> List<Text> {
   tab.texts(css(".current strong, .current .badge, .current small, .current .earned"))
 }
 
