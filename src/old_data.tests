@@ -3,7 +3,7 @@ import test_tabs { css }
 import server/scenarios { checkpoint, kill, start, wait, write_file }
 import ./account { signed_in }
 import ./balances { listed_balances }
-import ./decisions { accept_all }
+import ./decisions { accept_all, oldest_waiting }
 import ./harbor { listed_terms, march, set_fee, wait_until }
 import ./main { play }
 import ./credits
@@ -136,5 +136,17 @@ test "a return or a release reads as it did, where old data can't tell which nig
     expect cys.texts(css(".earlier p > *, .earlier small")) == ["Mar 10 – Mar 14", "Withdrawn"]
     expect listed(signed_in("Bo")) == ["21 to 23: accepted 21 22 23"]
     expect asked(signed_in("admin")) == ["Di 6 7"]
+  })
+}
+
+test "a return covers just the nights that it answered, where old data can tell" {
+  play(() => {
+    start_on(before_losses, day: 1, hour: 10)
+    office = signed_in("admin").with_header("idempotency-key", "new-return")
+    office.send(Server.decisions.send_back(oldest_waiting(office), "Dredging"))
+    expect list_texts(signed_in("Di").open_tab("/"))[..3]
+      == ["Mar 6 – Mar 7", "Returned", "Withdrawn: Mar 3 – Mar 5, Mar 8 – Mar 20"]
+    expect list_texts(signed_in("Bo").open_tab("/"))[3..5]
+      == ["Withdrawn: Mar 3 – Mar 5", "Returned: Mar 6 – Mar 20"]
   })
 }

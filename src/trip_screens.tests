@@ -79,6 +79,60 @@ test "an owner sees which nights were returned, and why" {
   })
 }
 
+test "a return covers just the gained nights that it answered" {
+  play(() => {
+    Start { office, ann, id, .. } = accepted_trip()
+    for last in [20, 16] { change_to(ann, id, in_march(10, last)) }
+    office.send(Server.decisions.send_back(oldest_waiting(office), "Dredging"))
+    tab = ann.open_tab("/")
+    expect list_texts(tab) == [
+      "Mar 10 – Mar 14",
+      "Accepted",
+      "5 nights",
+      "Withdrawn: Mar 17 – Mar 20",
+      "Returned: Mar 15 – Mar 16",
+      "The harbormaster says: Dredging",
+    ]
+
+    change_to(ann, id, in_march(10, 16))
+    accept_all(office)
+    tab.reload()
+    expect list_texts(tab)
+      == ["Mar 10 – Mar 16", "Accepted", "7 nights", "Withdrawn: Mar 17 – Mar 20"]
+  })
+}
+
+test "a first notice that was cut and then returned is listed by the nights that were returned" {
+  play(() => {
+    Start { office, bo, .. } = accepted_trip()
+    change_to(bo, away(bo, 3, 20), in_march(6, 7))
+    office.send(Server.decisions.send_back(oldest_waiting(office), "Dredging"))
+    expect list_texts(bo.open_tab("/")) == [
+      "Mar 6 – Mar 7",
+      "Returned",
+      "Withdrawn: Mar 3 – Mar 5, Mar 8 – Mar 20",
+      "The harbormaster says: Dredging",
+    ]
+  })
+}
+
+test "a trip that's moved after a return and then withdrawn isn't marked as returned" {
+  play(() => {
+    Start { office, ann, id, .. } = accepted_trip()
+    change_to(ann, id, in_march(10, 15))
+    office.send(Server.decisions.send_back(oldest_waiting(office), "Dredging"))
+    change_to(ann, id, in_march(20, 21))
+    ann.send(Server.notices.withdraw(id, [march(20), march(21)]))
+    expect list_texts(ann.open_tab("/")) == [
+      "Mar 20 – Mar 21",
+      "Withdrawn",
+      "Withdrawn: Mar 10 – Mar 14, Mar 20 – Mar 21",
+      "Returned: Mar 15",
+      "The harbormaster says: Dredging",
+    ]
+  })
+}
+
 test "a trip whose nights are all recorded can be made longer, and shows all that it has earned" {
   play(() => {
     Start { office, ann, .. } = accepted_trip()
