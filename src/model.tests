@@ -6,6 +6,7 @@ import random
 import time
 import server/scenarios { TestClient, kill, start, wait }
 import ../share/currency { Currency }
+import ../share/dates { Dates }
 import ../share/rebate { Boats, Fee, Money, Percent, Terms }
 import ./account { email_of, joined }
 import ./balances
@@ -37,16 +38,26 @@ const usual_rates = Rates { capacity: 6, fee: 4000, percent: 50 }
 // Who did something, and in which hour of March by UTC.
 data Stamp { by: Text, hour: Int }
 
-// `trip` is the id of its trip's first slip. `asked` has the days that it came with, and `days` the
-// berth that's empty on each that it still has.
+// How a day came off a slip. It's written down by the step that takes it off.
+type Fate = withdrawn | returned | struck
+
+// `trip` is the id of its trip's first slip, and `span` the days that were typed for that. `asked`
+// has the days that it came with, and `days` the berth that's empty on each that it still has.
 data Slip {
   id: Text,
   trip: Text,
   owner: Int,
+  span: (Int, Int),
   asked: List<Int>,
   days: Map<Int, Text>,
   answer: Answer = :waiting,
   struck: List<(Int, Stamp)> = [],
+  fates: Map<Int, Fate> = Map(),
+}
+
+fn Slip.lose(edit self, day: Int, fate: Fate) {
+  if @days.has(day) { @fates[day] = fate }
+  @days.retain((other, _) => other != day)
 }
 
 // `bounced` is who canceled it, and when.
@@ -95,7 +106,8 @@ fn Ledger.days_of(self, trip: Text) -> List<Int> {
 
 fn Ledger.take_off(edit self, trip: Text, days: [Int]) {
   for edit slip in @slips {
-    if slip.trip == trip { slip.days.retain((day, _) => not days.has(day)) }
+    if slip.trip != trip { continue }
+    for day in days { slip.lose(day, :withdrawn) }
   }
 }
 
@@ -203,7 +215,7 @@ fn World.hand_in(edit self, owner: Int, first: Int, last: Int) {
     return
   }
 
-  @ledger.slips.push(Slip { id, trip: id, owner, asked: days.keys(), days })
+  @ledger.slips.push(Slip { id, trip: id, owner, span: (first, last), asked: days.keys(), days })
   @worked.add("hand in")
 }
 
@@ -250,7 +262,15 @@ fn World.change_dates(edit self, index: Int, first_by: Int, last_by: Int) {
   if not lost.is_empty() { @worked.add("drop nights") }
   if gained.is_empty() { return }
   id = @office.send(Server.decisions.waiting()).last()?.notice.id else panic("they're waiting")
-  @ledger.slips.push(Slip { id, trip, owner, asked: gained.keys(), days: gained })
+  @ledger.slips.push(Slip {
+    id,
+    trip,
+    owner,
+    span: (first, last),
+    asked: gained.keys(),
+    days: gained,
+  })
+
   @worked.add("gain nights")
 }
 
@@ -269,8 +289,9 @@ fn World.answer(edit self, index: Int, accepts: Bool, by_hal: Bool = false) {
     expect staff.send(call) fails e and e.kind is :forbidden
   } else if tried(is_allowed, () => staff.send(call)) {
     @ledger.slips[index].answer = if accepts { :accepted } else { :returned }
-    if not accepts { @ledger.slips[index].days.clear() }
     @worked.add(if accepts { "accept" } else { "return" })
+    if accepts { return }
+    for day in slip.days.keys() { @ledger.slips[index].lose(day, :returned) }
   }
 }
 
@@ -280,7 +301,7 @@ fn World.strike(edit self, index: Int, day: Int, by_hal: Bool) {
   if by_hal and slip.owner != hal and @is_hal_stopped(day, it => it.send(call)) { return }
   is_allowed = slip.answer is :accepted and slip.days.has(day) and not @ledger.counts.has(day)
   if not tried(is_allowed, () => @staff(by_hal).send(call)) { return }
-  @ledger.slips[index].days.retain((other, _) => other != day)
+  @ledger.slips[index].lose(day, :struck)
   @ledger.slips[index].struck.push((day, @ledger.stamp(by_hal)))
   @worked.add("strike")
 }
@@ -388,7 +409,7 @@ fn World.release_berth(edit self, owner: Int) {
   @office.send(Server.berths.release(Seen.of(tenancy)))
   @ledger.berths.retain((other, _) => other != owner)
   for (index, day) in @coming_days(owner) {
-    @ledger.slips[index].days.retain((other, _) => other != day)
+    @ledger.slips[index].lose(day, :withdrawn)
     @worked.add("release nights")
   }
 }
@@ -537,24 +558,34 @@ fn stamp_of(signed: account.Signed?) -> Stamp? {
   })
 }
 
-// The days that are off a trip, other than by a strike, each with the last slip that asked for it.
-fn days_lost(slips: [Slip]) -> List<(Int, Slip)> {
-  var lost = List<(Int, Slip)>()
+// The days that are off a trip, each with how it came off the last slip that asked for it.
+fn days_lost(slips: [Slip]) -> List<(Int, Fate)> {
+  var lost = List<(Int, Fate)>()
   for day in 1..=31 {
-    slip = slips.last_where(it => it.asked.has(day)) else continue
-    if not slip.days.has(day) and not slip.struck.any(it => it.0 == day) { lost.push((day, slip)) }
+    lost.push((day, slips.last_where(it => it.asked.has(day))?.fates.get(day) else continue))
   }
 
   lost
 }
 
-fn standing_of(slips: [Slip]) -> trips.Standing {
+// A trip's mark, and the first and the last day that it's shown for.
+fn heading_of(slips: [Slip]) -> (trips.Standing, Dates) {
   answers = slips.filter(slip => not slip.days.is_empty()).map(slip => slip.answer)
-  if answers.has(:accepted) { return :accepted }
-  if answers.has(:waiting) { return :waiting }
-  if days_lost(slips).any(it => it.1.answer is :returned) { return :returned }
-  if slips.all(slip => slip.struck.is_empty()) { :withdrawn } else { :accepted }
+  if ends_of(slips.flat_map(slip => slip.days.keys())) is some(dates) {
+    return (if answers.has(:accepted) { :accepted } else { :waiting }, dates)
+  }
+
+  (first, last) = slips[slips.size - 1].span
+  lost = days_lost(slips).filter(it => first <= it.0 <= last)
+  if ends_of(lost.filter(it => it.1 is :returned).map(it => it.0)) is some(dates) {
+    return (:returned, dates)
+  }
+
+  is_struck = slips.any(slip => not slip.struck.is_empty())
+  (if is_struck { :accepted } else { :withdrawn }, in_march(first, last))
 }
+
+fn ends_of(days: [Int]) -> Dates? { in_march(try days.min(), try days.max()) }
 
 fn World.compare_trips(self, owner: Int, earned: [Earned]) {
   ids = @ledger.slips.filter(slip => slip.owner == owner and slip.id == slip.trip).map(it => it.id)
@@ -562,9 +593,8 @@ fn World.compare_trips(self, owner: Int, earned: [Earned]) {
   expect shown.map(it => it.id).sorted() == ids.sorted()
   for trip in shown {
     (slips, days) = (@ledger.slips.filter(slip => slip.trip == trip.id), @ledger.days_of(trip.id))
-    expect trip.standing == standing_of(slips)
+    expect (trip.standing, trip.dates) == heading_of(slips)
     expect trip.nights == days.map(march)
-    expect days.is_empty() or trip.dates == in_march(days[0], days[days.size - 1])
     expect trip.waiting
       == slips
         .filter(it => it.answer is :waiting)
@@ -579,10 +609,12 @@ fn World.compare_trips(self, owner: Int, earned: [Earned]) {
     expect trip.shares.map(it => (it.date, it.amount.units))
       == earned.filter(it => it.slip.trip == trip.id).map(it => (march(it.day), it.cents))
 
-    lost = if trip.standing is :withdrawn { [] } else { days_lost(slips) }
+    // A trip that's marked as withdrawn lists no days, unless some went in another way.
+    var lost = days_lost(slips)
+    if trip.standing is :withdrawn and lost.all(it => it.1 is :withdrawn) { lost = [] }
     expect trip.returns.flat_map(it => it.nights).sorted()
-      == lost.filter(it => it.1.answer is :returned).map(it => march(it.0))
-    expect trip.withdrawn == lost.filter(it => it.1.answer is not :returned).map(it => march(it.0))
+      == lost.filter(it => it.1 is :returned).map(it => march(it.0))
+    expect trip.withdrawn == lost.filter(it => it.1 is :withdrawn).map(it => march(it.0))
   }
 }
 
