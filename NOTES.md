@@ -19,6 +19,7 @@
 - A new notice goes to the back of the queue. "Earliest" is the order in which the server saved them, even if they have the same time or its clock was set back.
 - A night is waiting or accepted just as its notice is, and lies within that notice's dates. A returned notice has no nights.
 - I only lose a night if I withdraw it, it's struck, its notice is returned or my berth is released before it has passed.
+- A return covers just the nights that it answered. Those that were withdrawn before it stay withdrawn.
 - A strike or a return is final. The owner sees who struck a night, and when.
 - Once a night's visitors are recorded, nobody can add it to a notice or take it off one.
 
@@ -62,7 +63,7 @@
 - A change of dates is refused whole, with the reason, if its last night is before its first, if it would drop or gain a recorded night, or if a night that it would gain has passed, is more than 365 days ahead, is on another of the owner's trips or couldn't be handed in for another reason. An owner with no berth can only shorten a trip. Saving the same dates does nothing.
 - If a trip's dates have changed since its form was opened, as after a return, the save is stopped once and the owner is shown the present dates.
 - The desk asks about each change's gained nights together, with the trip's earlier dates and its note. They get one answer and one mail, apart from any other nights of that trip that are waiting.
-- An owner's list shows each trip once, with its present dates, what it has earned, and which nights are waiting, withdrawn, struck or returned. A return and its reason are shown until all of its nights have been gained again. A trip with no nights left shows the dates that were last handed in for it.
+- An owner's list shows each trip once, with its present dates, what it has earned, and which nights are waiting, withdrawn, struck or returned. A return and its reason are shown until all of its nights have been gained again. A trip with no nights left goes by the dates that were last handed in for it. If any of those nights were returned, it's marked Returned, and its heading has just those.
 - Each notice that was saved before dates could be changed is a trip of its own.
 - If a boat is in its berth after all, the harbormaster can strike that night from an accepted notice, until the night is recorded. A strike that was saved before strikes were signed shows no author or time.
 - An entry, a strike and a change of terms show their author's present name, and their time by the reader's clock.

@@ -7,6 +7,7 @@ SPEC.md is the brief. NOTES.md has the rules.
 ## Limits
 
 - The Payouts screen keeps who is left out, and a last night that was chosen, in that tab only. They stay while the harbormaster visits the app's other screens. A reload or a new sign-in starts afresh, with everyone ticked, and so does an address that's typed into the browser, since that loads the page again.
+- Earlier releases didn't save which nights a return answered. Such a return is shown for every night that its notice asked for, even one that the owner had withdrawn. Only a night that had been dropped by a change which also gained nights can be told apart.
 
 ## Starting it
 

@@ -159,7 +159,13 @@ pub fn State.nights_of(self, opened: OpenedNotice) -> List<Date> {
   @absences.all_with_key(it => it.notice, opened.id).keys().map(key => Date.from_day_number(key.0))
 }
 
-// The berths that those nights are for, each once.
+// The nights that a harbormaster has taken off it, other than by a strike.
+pub fn State.losses_of(self, opened: OpenedNotice) -> Map<Date, Loss> {
+  rows = @losses.all_with_key(it => it.notice, opened.id).to_list()
+  Map.of(rows, ((key, loss)) => (Date.from_day_number(key.0), loss))
+}
+
+// The berths that a notice's nights are for, each once.
 pub fn State.berths_of(self, opened: OpenedNotice) -> List<Text> {
   absences = @absences.all_with_key(it => it.notice, opened.id).values()
   Set.of(absences.map(it => Text(it.berth))).keys()

@@ -53,10 +53,14 @@ pub fn State.decide(edit self, opened: OpenedNotice, decision: Decision) {
     @is_valid()
   }
 
-  // A night only goes if its notice is returned.
+  // A night only goes if its notice is returned, and just those that go are saved as returned.
   claim every key: AbsenceKey {
     if (old @absences).row(key) is not none and @absences.row(key) is none {
-      is_refused(key.0, @notices.row(key.1))
+      is_returned(@notices.row(key.1))
+        and (old @losses).row(key) is none
+        and @losses.row(key) == some(Loss.returned)
+    } else {
+      @losses.row(key) == (old @losses).row(key)
     }
   }
 
@@ -70,7 +74,7 @@ pub fn State.decide(edit self, opened: OpenedNotice, decision: Decision) {
 
 pub fn State.strike(edit self, opened: OpenedNotice, night: Date, signature: Signature) {
   claim if (old self).is_valid() and (old self).is_current(opened) { @is_valid() }
-  claim is_refused(night.day_number(), @notices.row(opened.id))
+  claim is_struck(night.day_number(), @notices.row(opened.id))
   claim @notices.differs_only_at(old @notices, opened.id)
   claim @notices.row(opened.id) is some(stored)
     and stored.owner == opened.owner_id
@@ -111,9 +115,14 @@ fn State.settle_nights(edit self, notice_id: Str, verdict: Verdict) {
     absence = @absences.get(key) else continue
     match verdict {
       :accepted => @absences.put(key, Absence { ..absence, is_accepted: true })
-      :returned(_) => @absences.remove(key)
+      :returned(_) => @take_night(key, :returned)
     }
   }
+}
+
+fn State.take_night(edit self, key: AbsenceKey, loss: Loss) {
+  @absences.remove(key)
+  @losses.insert(key, loss)
 }
 
 spec fn settled(row: Absence?, verdict: Verdict) -> Absence? {

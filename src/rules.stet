@@ -16,6 +16,7 @@ pub State is saved_state.Stored {
       berths,
       notices: _,
       absences: _,
+      losses: _,
       nights: _,
       terms_changes: _,
       payouts: _,
@@ -93,6 +94,12 @@ pub State is saved_state.Stored {
     kept_nights =
       tx.keeps_rule("no night is lost without a reason", none_lost(before, after, author))
     proved require kept_nights
+
+    kept_losses = tx.keeps_rule(
+      "a loss is saved as it happens, and for good",
+      losses_are_true(before, after, author),
+    )
+    proved require kept_losses
 
     kept_own_berth =
       tx.keeps_rule("a night is for its owner's berth", only_own_berth(before, after))
@@ -315,14 +322,30 @@ fn none_lost(before: State, after: State, author: Author) -> Bool {
     new_row is not none
       or absence.owner_id == author.id
       or (key.0 >= today and not after.berths.has(absence.owner_id))
-      or is_refused(key.0, after.notices.get(key.1))
+      or after.losses.has(key)
+      or is_struck(key.0, after.notices.get(key.1))
   })
 }
 
-fn is_refused(night: DayNumber, row: Private<Notice>?) -> Bool {
+fn is_struck(night: DayNumber, row: Private<Notice>?) -> Bool {
   stored = row else return false
   notice = stored.read(private_rows.read_as(stored.owner)) else return false
-  notice.decision?.verdict is some(:returned(_)) or notice.has_struck(Date.from_day_number(night))
+  notice.has_struck(Date.from_day_number(night))
+}
+
+// So a night that its owner has withdrawn is never put down to a harbormaster.
+fn losses_are_true(before: State, after: State, author: Author) -> Bool {
+  after.losses.all_changes(before.losses, (key, old_row, new_row) => {
+    (none, some(loss)) = (old_row, new_row) else return false
+    author.is_staff and before.absences.has(key) and not after.absences.has(key) and match loss {
+      :returned => is_returned(after.notices.get(key.1))
+    }
+  })
+}
+
+fn is_returned(row: Private<Notice>?) -> Bool {
+  stored = row else return false
+  stored.read(private_rows.read_as(stored.owner))?.decision?.verdict is some(:returned(_))
 }
 
 fn only_own_berth(before: State, after: State) -> Bool {

@@ -149,6 +149,16 @@ pub AbsenceIndexes is store.Indexes<AbsenceKey, Absence> {
   }
 }
 
+// How a harbormaster took a night off its notice, other than by a strike. A night that's gone with
+// neither was withdrawn by its owner.
+pub type Loss = | returned
+
+pub data LossIndexes { notice: store.Index<Text> }
+
+pub LossIndexes is store.Indexes<AbsenceKey, Loss> {
+  fn add_keys(edit self, key: AbsenceKey, _loss: Loss) { @notice.add(key.1) }
+}
+
 // An entry keeps the terms of its day, so that new ones don't change what has been earned.
 pub data Entry { visitors: Boats, terms: Terms, by: Text, at: Moment }
 
@@ -183,6 +193,7 @@ pub type State {
   // these fields are private, and other modules read them through access.stet.
   notices: store.Table<Text, Private<Notice>, store.InMemory, NoticeIndexes> = store.Table(),
   absences: store.Table<AbsenceKey, Absence, store.InMemory, AbsenceIndexes> = store.Table(),
+  losses: store.Table<AbsenceKey, Loss, store.InMemory, LossIndexes> = store.Table(),
   nights: store.Table<DayNumber, Night> = store.Table(),
 
   // These are numbered from 0 as they're saved, since the clock and the date can both go back.

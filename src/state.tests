@@ -212,8 +212,34 @@ test "no night is lost without a reason" {
   expect lose_anns_night(_ => {}) == "no night is lost without a reason"
   expect lose_anns_night(db => mark_struck(edit db, "1", 4)) == "no night is lost without a reason"
   expect lose_anns_night(db => mark_struck(edit db, "1", 3)) == ""
-  expect lose_anns_night(db => decide(edit db, "1", "hal", :returned("No."))) == ""
+  expect lose_anns_night(db => decide(edit db, "1", "hal", :returned("No.")))
+    == "no night is lost without a reason"
+  expect lose_anns_night(mark_returned) == ""
   expect lose_anns_night(db => db.berths.remove("ann")) == ""
+}
+
+fn mark_returned(edit db: State) {
+  decide(edit db, "1", "hal", :returned("No."))
+  db.losses.put((day(3), "1"), :returned)
+}
+
+const loss_rule = "a loss is saved as it happens, and for good"
+
+test "a night is only saved as returned by the return that takes it" {
+  expect lose_anns_night(db => db.losses.put((day(3), "1"), :returned)) == loss_rule
+  expect broken_rule("hal", mark_returned) == loss_rule
+
+  // The notice asked for March 4, but no longer has it.
+  expect lose_anns_night(db => {
+    mark_returned(edit db)
+    db.losses.put((day(4), "1"), :returned)
+  }) == loss_rule
+
+  var before = sample_state()
+  mark_returned(edit before)
+  before.absences.remove((day(3), "1"))
+  expect broken_rule_in(before, each("ann", "hal"), db => db.losses.remove((day(3), "1")))
+    == loss_rule
 }
 
 test "releasing a berth takes no night that has passed" {
@@ -528,7 +554,7 @@ test "a returned notice keeps none of its nights" {
   }) == night_rule
 
   expect broken_rule("hal", db => {
-    decide(edit db, "1", "hal", returned)
+    mark_returned(edit db)
     db.absences.remove((day(3), "1"))
   }) == ""
 }

@@ -4,7 +4,7 @@ import ../share/dates { Dates }
 import ../share/rebate { Money }
 import ./account
 import ./account { Signed }
-import ./state { OpenedNotice, State }
+import ./state { Decision, Loss, OpenedNotice, Request, State }
 
 // A trip is accepted if any of its nights is.
 pub type Standing = waiting | accepted | returned | withdrawn
@@ -17,8 +17,7 @@ pub data Strike { night: Date, signed: Signed? }
 pub data Return { nights: List<Date>, reason: Text }
 
 // `nights` has those that are still on the trip, `waiting` those of them that have no answer yet,
-// and `shares` one for each that is recorded. If it has no nights, `dates` are the last that were
-// handed in for it.
+// and `shares` one for each that is recorded.
 pub data Trip {
   key id: Text,
   dates: Dates,
@@ -43,31 +42,41 @@ pub fn shown(db: State, notices: [OpenedNotice]) -> Trip {
 
   // This saves listing the nights of what may be thousands of trips that were simply withdrawn.
   was_refused = not struck.is_empty() or notices.any(it => reason(it) is not none)
-  (withdrawn, returns) = if nights.is_empty() and not was_refused {
-    ([], [])
+  Losses { withdrawn, returns } = if nights.is_empty() and not was_refused {
+    Losses {}
   } else {
-    losses(notices, nights)
+    losses(db, notices, nights)
   }
 
-  standing: Standing = match (nights.is_empty(), returns.is_empty()) {
-    (false, _) => if waiting.size == nights.size { :waiting } else { :accepted }
-    (true, false) => :returned
-    (true, true) => if struck.is_empty() { :withdrawn } else { :accepted }
+  (standing, dates) = if ends_of(nights) is some(kept) {
+    (if waiting.size == nights.size { Standing.waiting } else { Standing.accepted }, kept)
+  } else {
+    ending(latest, returns, was_struck: not struck.is_empty())
   }
 
   earnings = notices.flat_map(it => db.earnings_of(it)).sorted_by(it => it.date)
   Trip {
     id: original.id,
-    dates: Dates { first: nights.first() else latest.first, last: nights.last() else latest.last },
+    dates,
     remark: original.notice.request.remark,
     standing,
     nights,
     waiting: waiting.sorted(),
     shares: earnings.map(it => Share { date: it.date, amount: it.share() }),
-    withdrawn: if standing is :withdrawn { [] } else { withdrawn },
+    withdrawn: if standing is :withdrawn and returns.is_empty() { [] } else { withdrawn },
     struck: struck.sorted_by(it => it.night),
     returns,
   }
+}
+
+fn ends_of(nights: [Date]) -> Dates? { Dates { first: try nights.min(), last: try nights.max() } }
+
+// A trip with no nights left goes by what became of the dates that were last handed in for it.
+fn ending(latest: Request, returns: [Return], was_struck: Bool) -> (Standing, Dates) {
+  last_dates = Dates { first: latest.first, last: latest.last }
+  returned = returns.flat_map(it => it.nights).filter(it => last_dates.spans(it.day_number()))
+  if ends_of(returned) is some(dates) { return (:returned, dates) }
+  (if was_struck { :accepted } else { :withdrawn }, last_dates)
 }
 
 // Why the notice was returned, if it was.
@@ -75,18 +84,43 @@ fn reason(opened: OpenedNotice) -> Text? {
   if opened.notice.decision?.verdict is some(:returned(why)) { why } else { none }
 }
 
-// The nights that have been withdrawn from the trip, and those that were returned. Where several
-// notices asked for a night, the latest says what became of it.
-fn losses(notices: [OpenedNotice], nights: [Date]) -> (List<Date>, List<Return>) {
+data Losses { withdrawn: List<Date> = [], returns: List<Return> = [] }
+
+// What became of the nights that are off the trip, unless they were struck. Where several notices
+// asked for a night, the latest says.
+fn losses(db: State, notices: [OpenedNotice], nights: [Date]) -> Losses {
   var settled = Set.of(nights), withdrawn = List<Date>(), returns = List<Return>()
-  for opened in reverse notices {
-    lost = opened.notice.request.nights().filter(night => not settled.has(night))
-    for night in lost { settled.add(night) }
-    match reason(opened) {
-      none => withdrawn += lost.filter(night => not opened.notice.has_struck(night))
-      some(why) => if not lost.is_empty() { returns.push(Return { nights: lost, reason: why }) }
+  for i, opened in reverse notices {
+    var taken = db.losses_of(opened), returned = List<Date>()
+    if taken.is_empty() { taken = old_return(opened, later: notices[i + 1..]) }
+    for night in opened.notice.request.nights() {
+      if settled.has(night) { continue }
+      settled.add(night)
+      match taken.get(night) {
+        some(:returned) => returned.push(night)
+        none => if not opened.notice.has_struck(night) { withdrawn.push(night) }
+      }
+    }
+
+    if reason(opened) is some(why) and not returned.is_empty() {
+      returns.push(Return { nights: returned, reason: why })
     }
   }
 
-  (withdrawn.sorted(), returns.reversed())
+  Losses { withdrawn: withdrawn.sorted(), returns: returns.reversed() }
+}
+
+// A return from before losses were saved is taken to cover all that its notice asked for, except
+// what a later notice had already left out of the trip's dates.
+fn old_return(opened: OpenedNotice, later: [OpenedNotice]) -> Map<Date, Loss> {
+  some(Decision { verdict: :returned(_), at, .. }) = opened.notice.decision else return Map()
+  var first = opened.notice.request.first, last = opened.notice.request.last
+  for it in later {
+    change = it.notice.request
+    if change.handed_in_at < at {
+      (first, last) = (max(first, change.first), min(last, change.last))
+    }
+  }
+
+  Map.of(first.through(last), night => (night, Loss.returned))
 }
