@@ -28,6 +28,12 @@ pub fn move_berth(office: TestClient, name: Str, from: Str, to: Str) {
   _ = office.send(Server.berths.assign(id_of(office, name), change))
 }
 
+pub fn release_berth(office: TestClient, name: Str) {
+  owner_id = id_of(office, name)
+  berth = office.send(Server.berths.residents()).first_where(it => it.id == owner_id)?.berth
+  office.send(Server.berths.release(Seen.of(Tenancy { owner_id, berth })))
+}
+
 test "a berth has one owner, however its name is typed" {
   play(() => {
     office = signed_in("admin")

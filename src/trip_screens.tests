@@ -1,11 +1,13 @@
 // Changing a trip's dates on the page.
 import test_tabs { BrowserTab, css }
-import server/scenarios { wait }
+import server/scenarios { kill, start, wait }
+import ./berths { give_berth, release_berth }
 import ./decisions { accept_all, oldest_waiting }
 import ./harbor { march, wait_until }
 import ./main { play }
 import ./nights { record_visitors }
 import ./notices { away }
+import ./people { invited }
 import ./trips { Start, accepted_trip, asked, change_to, in_march, listed }
 
 with scenarios, test_tabs
@@ -130,6 +132,64 @@ test "a trip that's moved after a return and then withdrawn isn't marked as retu
       "Returned: Mar 15",
       "The harbormaster says: Dredging",
     ]
+  })
+}
+
+test "an owner sees which nights a release cost her, and whose it was, until they've passed" {
+  play(() => {
+    Start { office, ann, id, .. } = accepted_trip()
+    ann.send(Server.notices.withdraw(id, [march(14)]))
+    hal = invited("Hal", :staff).0
+    release_berth(hal, "Ann")
+    give_berth(hal, "Ann", "A1")
+    released: List<Text> = [
+      "Mar 10 – Mar 13",
+      "Berth released",
+      "Withdrawn: Mar 14",
+      "You lost Mar 10 – Mar 13 when Hal released your berth on Mar 1, 2027, 9:00 AM",
+    ]
+    expect list_texts(ann.open_tab("/")) == released
+    kill()
+    start([])
+    expect list_texts(ann.open_tab("/")) == released
+
+    again = away(ann, 10, 13)
+    expect list_texts(ann.open_tab("/")) == released + ["Mar 10 – Mar 13", "Waiting", "4 nights"]
+    expect asked(office) == ["Ann 10 11 12 13"]
+    ann.send(Server.notices.withdraw(again, march(10).through(march(13))))
+    wait_until(14, 23)
+    expect list_texts(ann.open_tab("/")) == released
+    wait_until(15, 1)
+    expect ann.open_tab("/").is_visible("Past and withdrawn notices (2)")
+  })
+}
+
+test "a release partway through a trip is told once, and until its nights are gained again" {
+  play(() => {
+    Start { office, ann, id, .. } = accepted_trip()
+    change_to(ann, id, in_march(10, 16))
+    wait_until(12, 9)
+    release_berth(office, "Ann")
+    when = "when Admin released your berth on Mar 12, 2027, 9:00 AM"
+    expect list_texts(ann.open_tab("/"))
+      == ["Mar 10 – Mar 11", "Accepted", "2 nights", "You lost Mar 12 – Mar 16 {when}"]
+
+    give_berth(office, "Ann", "A1")
+    change_to(ann, id, in_march(10, 14))
+    expect list_texts(ann.open_tab("/")).last() == "You lost Mar 15 – Mar 16 {when}"
+    change_to(ann, id, in_march(10, 16))
+    expect list_texts(ann.open_tab("/")).last() == "7 nights"
+  })
+}
+
+test "the desk doesn't say that an owner withdrew the nights that a release took" {
+  play(() => {
+    Start { office, bo, .. } = accepted_trip()
+    bo.send(Server.notices.withdraw(away(bo, 1, 5), [march(5)]))
+    wait_until(3, 9)
+    release_berth(office, "Bo")
+    expect office.open_tab("/").texts(css(".waiting small"))[..3]
+      == ["2 nights", "Withdrawn: Mar 5", "Berth released: Mar 3 – Mar 4"]
   })
 }
 
