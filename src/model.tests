@@ -39,7 +39,7 @@ const usual_rates = Rates { capacity: 6, fee: 4000, percent: 50 }
 data Stamp { by: Text, hour: Int }
 
 // How a day came off a slip. It's written down by the step that takes it off.
-type Fate = withdrawn | returned | struck
+type Fate = withdrawn | returned | struck | released(Stamp)
 
 // `trip` is the id of its trip's first slip, and `span` the days that were typed for that. `asked`
 // has the days that it came with, and `days` the berth that's empty on each that it still has.
@@ -404,12 +404,12 @@ fn World.give_berth(edit self, owner: Int, name: Text) {
   }
 }
 
-fn World.release_berth(edit self, owner: Int) {
+fn World.release_berth(edit self, owner: Int, by_hal: Bool) {
   tenancy = Tenancy { owner_id: id_of(@office, names[owner]), berth: @berth_of(owner) }
-  @office.send(Server.berths.release(Seen.of(tenancy)))
+  @staff(by_hal).send(Server.berths.release(Seen.of(tenancy)))
   @ledger.berths.retain((other, _) => other != owner)
   for (index, day) in @coming_days(owner) {
-    @ledger.slips[index].lose(day, :withdrawn)
+    @ledger.slips[index].lose(day, :released(@ledger.stamp(by_hal)))
     @worked.add("release nights")
   }
 }
@@ -450,7 +450,7 @@ fn World.take_step(edit self, edit rng: random.Rng) {
     19..=22 => @correct(rng.between(1, @ledger.today), rng.between(1, 4), rng.chance(0.5), by_hal)
     23..=24 => @change_terms(random_rates(edit rng), by_hal)
     25..=28 => @give_berth(owner, "B{rng.below(10)}")
-    29 => @release_berth(owner)
+    29 => @release_berth(owner, by_hal)
     30..=31 => @hand_over(owner, rng.below(names.size))
     32 if @ledger.today > 1 => @change_zone(copy @ledger.rates)
     33 if @ledger.today > 1 => @change_zone(random_rates(edit rng))
@@ -577,6 +577,10 @@ fn heading_of(slips: [Slip]) -> (trips.Standing, Dates) {
 
   (first, last) = slips[slips.size - 1].span
   lost = days_lost(slips).filter(it => first <= it.0 <= last)
+  if ends_of(lost.filter(it => it.1 is :released(_)).map(it => it.0)) is some(dates) {
+    return (:released, dates)
+  }
+
   if ends_of(lost.filter(it => it.1 is :returned).map(it => it.0)) is some(dates) {
     return (:returned, dates)
   }
@@ -673,7 +677,7 @@ fn World.compare_waiting(self) {
     expect shown[index].owner == names[slip.owner] and shown[index].may_accept
     expect shown[index].notice.nights == slip.days.keys().sorted().map(march)
     expect shown[index].notice.withdrawn
-      == slip.asked.filter(day => not slip.days.has(day)).map(march)
+      == slip.asked.filter(day => slip.fates.get(day) is some(:withdrawn)).map(march)
     expect shown[index].berths.sorted() == Set.of(slip.days.values()).keys().sorted()
   }
 }

@@ -7,7 +7,7 @@ import ./account { Signed }
 import ./state { Decision, Loss, OpenedNotice, Request, State }
 
 // A trip is accepted if any of its nights is.
-pub type Standing = waiting | accepted | returned | withdrawn
+pub type Standing = waiting | accepted | returned | released | withdrawn
 
 pub data Share { date: Date, amount: Money }
 

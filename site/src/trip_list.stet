@@ -49,6 +49,7 @@ table badge_for(standing: Standing) -> (Str, Literal) {
   :waiting   => ("Waiting", "warning")
   :accepted  => ("Accepted", "success")
   :returned  => ("Returned", "danger")
+  :released  => ("Berth released", "danger")
   :withdrawn => ("Withdrawn", "muted")
 }
 
