@@ -20,7 +20,8 @@
 - A night is waiting or accepted just as its notice is, and lies within that notice's dates. A returned notice has no nights.
 - I only lose a night if I withdraw it, it's struck, its notice is returned or my berth is released before it has passed.
 - A return covers just the nights that it answered. Those that were withdrawn before it stay withdrawn.
-- A strike or a return is final. The owner sees who struck a night, and when.
+- A strike, a return or the loss of nights by a release is final. The owner sees who struck a night or released the berth, and when.
+- My list shows a night as returned only if a harbormaster returned it, and as withdrawn only if I withdrew it.
 - Once a night's visitors are recorded, nobody can add it to a notice or take it off one.
 
 ### Trips
@@ -58,17 +59,17 @@
 - A notice is one run of nights, which ends at most 365 days ahead. If any of them can't be handed in, the whole notice is refused. The same goes for withdrawing several nights.
 - An owner can hand in at most 2,000 notices in any 365 days, counting those that were withdrawn or returned, and each change of dates that gains nights.
 - A night that has passed can't be handed in, but can be withdrawn until it's recorded.
-- A night that's withdrawn, returned or struck can be handed in again until it has passed, and goes to the back of the queue.
+- A night that's withdrawn, returned, struck or lost by a release can be handed in again until it has passed, and goes to the back of the queue.
 - Returning a notice takes a reason, which the owner sees. The owner is mailed when a notice is accepted or returned.
 - A change of dates is refused whole, with the reason, if its last night is before its first, if it would drop or gain a recorded night, or if a night that it would gain has passed, is more than 365 days ahead, is on another of the owner's trips or couldn't be handed in for another reason. An owner with no berth can only shorten a trip. Saving the same dates does nothing.
 - If a trip's dates have changed since its form was opened, as after a return, the save is stopped once and the owner is shown the present dates.
 - The desk asks about each change's gained nights together, with the trip's earlier dates and its note. They get one answer and one mail, apart from any other nights of that trip that are waiting.
-- An owner's list shows each trip once, with its present dates, what it has earned, and which nights are waiting, withdrawn, struck or returned. A return and its reason are shown until all of its nights have been gained again. A trip with no nights left goes by the dates that were last handed in for it. If any of those nights were returned, it's marked Returned, and its heading has just those.
+- An owner's list shows each trip once, with its present dates, what it has earned, and which nights are waiting, withdrawn, struck, returned or lost by a release. A return and its reason, or a release, is shown until that trip has gained all of its nights again. It keeps the trip among the current ones until all of the trip's nights have passed. A trip with no nights left goes by the dates that were last handed in for it. It's marked "Berth released" if a release took any of those nights, or else "Returned" if any were returned, and its heading then spans just the nights that went that way.
 - Each notice that was saved before dates could be changed is a trip of its own.
 - If a boat is in its berth after all, the harbormaster can strike that night from an accepted notice, until the night is recorded. A strike that was saved before strikes were signed shows no author or time.
-- An entry, a strike and a change of terms show their author's present name, and their time by the reader's clock.
+- An entry, a strike, a release and a change of terms show their author's present name, and their time by the reader's clock.
 - On a night of their own, a harbormaster is told that another has to record or correct it, or that they can withdraw theirs if it's unrecorded. They can still strike themselves, answer other owners' notices, release berths and change the terms.
-- When an owner moves to another berth, their open nights from tonight on move with them. When their berth is released, those nights are withdrawn, and they keep what they've earned.
+- When an owner moves to another berth, their open nights from tonight on move with them. When their berth is released, they lose those nights, and keep what they've earned. Giving the berth back restores none. If a notice still has earlier nights waiting, the desk names those that the release took.
 - A disabled account keeps its berth and its nights, and earns until a harbormaster releases the berth.
 - If a new time zone takes the harbor's date back, a night that had passed stays with the berth that it was for. That berth's next owner can't hand the night in, or be moved there while they have it.
 - "a1" and "A1" are the same berth.

@@ -4,7 +4,7 @@ import server/backend { Staff, Tx }
 import ../share/wording
 import ./account
 import ./roles { Role }
-import ./state { BerthName, BoatName, database, State }
+import ./state { BerthName, BoatName, database, Signature, State }
 
 pub data Berth { name: BerthName, boat: BoatName }
 
@@ -63,5 +63,5 @@ export mutation assign(
 export mutation release(staff: Staff, edit db: State, edit tx: Tx, seen: Seen<Tenancy>) {
   owner_id = seen.value.owner_id
   seen.check_unchanged(Tenancy { owner_id, berth: shown(db.berth_of(staff, owner_id)) })
-  db.release_berth(owner_id, tx.now)
+  db.release_berth(owner_id, Signature { by: tx.user_id, at: tx.now })
 }

@@ -44,6 +44,17 @@ pub spec fn State.has_only_lost(self, earlier: State, owner_id: Text) -> Bool {
   }
 }
 
+// Whether each night that has gone is newly saved with this loss, and no other night is.
+spec fn State.has_saved_losses(self, earlier: State, loss: Loss) -> Bool {
+  every key: AbsenceKey {
+    if earlier.absences.row(key) is not none and @absences.row(key) is none {
+      earlier.losses.row(key) is none and @losses.row(key) == loss
+    } else {
+      @losses.row(key) == earlier.losses.row(key)
+    }
+  }
+}
+
 // Saves the decision, along with what it does to the notice's nights.
 pub fn State.decide(edit self, opened: OpenedNotice, decision: Decision) {
   claim if (old self).is_valid()
@@ -53,17 +64,14 @@ pub fn State.decide(edit self, opened: OpenedNotice, decision: Decision) {
     @is_valid()
   }
 
-  // A night only goes if its notice is returned, and just those that go are saved as returned.
+  // A night only goes if its notice is returned.
   claim every key: AbsenceKey {
     if (old @absences).row(key) is not none and @absences.row(key) is none {
       is_returned(@notices.row(key.1))
-        and (old @losses).row(key) is none
-        and @losses.row(key) == some(Loss.returned)
-    } else {
-      @losses.row(key) == (old @losses).row(key)
     }
   }
 
+  claim @has_saved_losses(old self, :returned)
   claim @notices.differs_only_at(old @notices, opened.id)
   claim strikes_on(@notices.row(opened.id)) == opened.notice.struck
 
@@ -146,8 +154,8 @@ pub fn State.move_berth(edit self, owner_id: Str, berth: Berth, now: Moment) {
 }
 
 // The berth's next owner may hand in the same nights, so the last one's have to go.
-pub fn State.release_berth(edit self, owner_id: Str, now: Moment) {
-  spec tonight = (old self).today(now).day_number()
+pub fn State.release_berth(edit self, owner_id: Str, signature: Signature) {
+  spec tonight = (old self).today(signature.at).day_number()
   claim @berths.row(owner_id) is none and @has_only_lost(old self, owner_id)
   claim every key: AbsenceKey {
     if key.0 < tonight or @nights.row(key.0) is not none {
@@ -155,9 +163,11 @@ pub fn State.release_berth(edit self, owner_id: Str, now: Moment) {
     }
   }
 
+  claim @has_saved_losses(old self, :released(signature))
+
   @berths.remove(owner_id)
-  for key in @coming_absences(owner_id, now) {
-    if not @nights.has(key.0) { @absences.remove(key) }
+  for key in @coming_absences(owner_id, signature.at) {
+    if not @nights.has(key.0) { @take_night(key, :released(signature)) }
   }
 }
 

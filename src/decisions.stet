@@ -9,8 +9,9 @@ import ./answer_mail
 import ./notices
 import ./state { Decision, OpenedNotice, Reason, Request, Signature, State, Verdict }
 
-// `nights` has those that are waiting, and `withdrawn` the rest of those that were handed in. If
-// a trip gained them by a change, `earlier` is the dates that it had until then.
+// `nights` has those that are waiting. The rest of those that were handed in are `withdrawn`, or
+// were `released` with the berth. If a trip gained them by a change, `earlier` is the dates that it
+// had until then.
 pub data Notice {
   key id: Text,
   first: Date,
@@ -19,6 +20,7 @@ pub data Notice {
   handed_in_at: Moment,
   nights: List<Date>,
   withdrawn: List<Date>,
+  released: List<Date>,
   earlier: Dates?,
 }
 
@@ -41,8 +43,9 @@ export query waiting(staff: Staff, db: State) -> List<WaitingNotice> {
 fn shown(db: State, opened: OpenedNotice) -> Notice {
   Request { first, last, remark, handed_in_at, change } = opened.notice.request
   nights = db.nights_of(opened)
-  kept = Set.of(nights)
-  withdrawn = opened.notice.request.nights().filter(night => not kept.has(night))
+  released = db.losses_of(opened).keys()  // A notice that's waiting can have no other loss.
+  others = Set.of(nights + released)
+  withdrawn = opened.notice.request.nights().filter(night => not others.has(night))
   Notice {
     id: opened.id,
     first,
@@ -51,6 +54,7 @@ fn shown(db: State, opened: OpenedNotice) -> Notice {
     handed_in_at,
     nights,
     withdrawn,
+    released,
     earlier: change?.earlier,
   }
 }
@@ -102,8 +106,9 @@ fn undecided(db: State, staff: Staff, seen: Seen<Offer>) -> OpenedNotice {
   }
 
   current = Offer { notice_id: opened.id, nights: db.nights_of(opened) }
-  if current.nights.is_empty() { fail calls.invalid("This notice has been withdrawn.") }
-  seen.check_unchanged(current, "Some of these nights have just been withdrawn. Have another look.")
+  gone = if db.losses_of(opened).is_empty() { "withdrawn" } else { "lost with the berth" }
+  if current.nights.is_empty() { fail calls.invalid("This notice has been {gone}.") }
+  seen.check_unchanged(current, "Some of these nights have just been {gone}. Have another look.")
   opened
 }
 

@@ -1,6 +1,6 @@
 import tasks
 import server/scenarios { TestClient, checkpoint, last_as_reply, wait }
-import ./berths { give_berth, owner }
+import ./berths { give_berth, owner, release_berth }
 import ./harbor { march, open_office, wait_until }
 import ./main { play }
 import ./nights { record_visitors, shares_on }
@@ -154,5 +154,16 @@ test "an owner is mailed one answer to the nights that a change gains" {
     later = since.outgoing_calls("MAIL ann@example.com")
     expect later.size == 2
       and last_as_reply(later).contains("new nights starting March 9 was accepted")
+  })
+}
+
+test "an answer that comes after a release isn't told that the owner withdrew" {
+  play(() => {
+    office = open_office()
+    _ = away(owner(office, "Ann", "A1"), 2, 3)
+    seen = oldest_waiting(office)
+    release_berth(office, "Ann")
+    expect office.send(Server.decisions.accept(seen)) fails e
+      and e.message == "This notice has been lost with the berth."
   })
 }

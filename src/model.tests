@@ -618,6 +618,13 @@ fn World.compare_trips(self, owner: Int, earned: [Earned]) {
     if trip.standing is :withdrawn and lost.all(it => it.1 is :withdrawn) { lost = [] }
     expect trip.returns.flat_map(it => it.nights).sorted()
       == lost.filter(it => it.1 is :returned).map(it => march(it.0))
+    expect trip.releases
+        .flat_map(it => it.nights.map(night => (night, stamp_of(it.signed))))
+        .sorted_by(it => it.0)
+      == lost.filter_map(((day, fate)) => {
+        if fate is :released(stamp) { (march(day), some(copy stamp)) } else { none }
+      })
+
     expect trip.withdrawn == lost.filter(it => it.1 is :withdrawn).map(it => march(it.0))
   }
 }
@@ -678,6 +685,8 @@ fn World.compare_waiting(self) {
     expect shown[index].notice.nights == slip.days.keys().sorted().map(march)
     expect shown[index].notice.withdrawn
       == slip.asked.filter(day => slip.fates.get(day) is some(:withdrawn)).map(march)
+    expect shown[index].notice.released
+      == slip.asked.filter(day => slip.fates.get(day) is some(:released(_))).map(march)
     expect shown[index].berths.sorted() == Set.of(slip.days.values()).keys().sorted()
   }
 }

@@ -313,15 +313,12 @@ fn only_own_nights(before: State, after: State, author: Author) -> Bool {
     )
 }
 
-// Its owner withdrew it, or can see why it went: the berth was released before the night had
-// passed, the notice was returned, or the night was struck.
+// Its owner withdrew it, or can see why it went: it's saved as a loss, or was struck.
 fn none_lost(before: State, after: State, author: Author) -> Bool {
-  today = before.today(author.now).day_number()
   after.absences.all_changes(before.absences, (key, old_row, new_row) => {
     absence = old_row else return true
     new_row is not none
       or absence.owner_id == author.id
-      or (key.0 >= today and not after.berths.has(absence.owner_id))
       or after.losses.has(key)
       or is_struck(key.0, after.notices.get(key.1))
   })
@@ -333,12 +330,18 @@ fn is_struck(night: DayNumber, row: Private<Notice>?) -> Bool {
   notice.has_struck(Date.from_day_number(night))
 }
 
-// So a night that its owner has withdrawn is never put down to a harbormaster.
+// A loss is of a night that this very change takes: its notice is returned, or the berth is
+// released before it has passed. So one that its owner has withdrawn is never put down to a
+// harbormaster.
 fn losses_are_true(before: State, after: State, author: Author) -> Bool {
+  today = before.today(author.now).day_number()
   after.losses.all_changes(before.losses, (key, old_row, new_row) => {
     (none, some(loss)) = (old_row, new_row) else return false
-    author.is_staff and before.absences.has(key) and not after.absences.has(key) and match loss {
+    absence = before.absences.get(key) else return false
+    author.is_staff and not after.absences.has(key) and match loss {
       :returned => is_returned(after.notices.get(key.1))
+      :released(signature) =>
+        author.has_signed(signature) and key.0 >= today and not after.berths.has(absence.owner_id)
     }
   })
 }

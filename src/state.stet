@@ -151,7 +151,7 @@ pub AbsenceIndexes is store.Indexes<AbsenceKey, Absence> {
 
 // How a harbormaster took a night off its notice, other than by a strike. A night that's gone with
 // neither was withdrawn by its owner.
-pub type Loss = | returned
+pub type Loss = returned | released(Signature)
 
 pub data LossIndexes { notice: store.Index<Text> }
 

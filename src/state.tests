@@ -215,12 +215,18 @@ test "no night is lost without a reason" {
   expect lose_anns_night(db => decide(edit db, "1", "hal", :returned("No.")))
     == "no night is lost without a reason"
   expect lose_anns_night(mark_returned) == ""
-  expect lose_anns_night(db => db.berths.remove("ann")) == ""
+  expect lose_anns_night(db => db.berths.remove("ann")) == "no night is lost without a reason"
+  expect lose_anns_night(db => mark_released(edit db, 3)) == ""
 }
 
 fn mark_returned(edit db: State) {
   decide(edit db, "1", "hal", :returned("No."))
   db.losses.put((day(3), "1"), :returned)
+}
+
+fn mark_released(edit db: State, night: Int, signature: Signature = by_hal()) {
+  db.berths.remove("ann")
+  db.losses.put((day(night), "1"), :released(signature))
 }
 
 const loss_rule = "a loss is saved as it happens, and for good"
@@ -242,13 +248,20 @@ test "a night is only saved as returned by the return that takes it" {
     == loss_rule
 }
 
+test "a night is only saved as released by whoever releases its berth" {
+  expect lose_anns_night(db => db.losses.put((day(3), "1"), :released(by_hal()))) == loss_rule
+  for forged in [Signature { ..by_hal(), by: "ida" }, Signature { ..by_hal(), at: now() - 1s }] {
+    expect lose_anns_night(db => mark_released(edit db, 3, forged)) == loss_rule
+  }
+}
+
 test "releasing a berth takes no night that has passed" {
   var before = sample_state()
   before.absences.insert((day(2), "1"), absence_of("ann"))
   expect broken_rule_in(before, "hal", db => {
-    db.berths.remove("ann")
+    mark_released(edit db, 2)
     db.absences.remove((day(2), "1"))
-  }) == "no night is lost without a reason"
+  }) == loss_rule
 }
 
 fn lose_anns_night(give_reason: fn(edit State)) -> Text {

@@ -148,19 +148,24 @@ test "an owner sees which nights a release cost her, and whose it was, until the
       "Withdrawn: Mar 14",
       "You lost Mar 10 – Mar 13 when Hal released your berth on Mar 1, 2027, 9:00 AM",
     ]
-    expect list_texts(ann.open_tab("/")) == released
+    tab = ann.open_tab("/")
+    expect list_texts(tab) == released
     kill()
     start([])
-    expect list_texts(ann.open_tab("/")) == released
+    tab.reload()
+    expect list_texts(tab) == released
 
     again = away(ann, 10, 13)
-    expect list_texts(ann.open_tab("/")) == released + ["Mar 10 – Mar 13", "Waiting", "4 nights"]
+    tab.reload()
+    expect list_texts(tab) == released + ["Mar 10 – Mar 13", "Waiting", "4 nights"]
     expect asked(office) == ["Ann 10 11 12 13"]
     ann.send(Server.notices.withdraw(again, march(10).through(march(13))))
+    tab.close()
     wait_until(14, 23)
-    expect list_texts(ann.open_tab("/")) == released
+    later = ann.open_tab("/")
+    expect list_texts(later) == released
     wait_until(15, 1)
-    expect ann.open_tab("/").is_visible("Past and withdrawn notices (2)")
+    expect later.is_visible("Past and withdrawn notices (2)")
   })
 }
 

@@ -4,7 +4,7 @@ import ../share/dates { Dates }
 import ../share/rebate { Money }
 import ./account
 import ./account { Signed }
-import ./state { Decision, Loss, OpenedNotice, Request, State }
+import ./state { Decision, Loss, OpenedNotice, Request, Signature, State }
 
 // A trip is accepted if any of its nights is.
 pub type Standing = waiting | accepted | returned | released | withdrawn
@@ -15,6 +15,9 @@ pub data Share { date: Date, amount: Money }
 pub data Strike { night: Date, signed: Signed? }
 
 pub data Return { nights: List<Date>, reason: Text }
+
+// The nights that a release of the berth took.
+pub data Release { nights: List<Date>, signed: Signed }
 
 // `nights` has those that are still on the trip, `waiting` those of them that have no answer yet,
 // and `shares` one for each that is recorded.
@@ -29,6 +32,7 @@ pub data Trip {
   withdrawn: List<Date>,  // empty if the whole trip was
   struck: List<Strike>,
   returns: List<Return>,
+  releases: List<Release>,
 }
 
 // Takes the trip's notices, oldest first.
@@ -41,19 +45,19 @@ pub fn shown(db: State, notices: [OpenedNotice]) -> Trip {
     .map(it => Strike { night: it.night, signed: account.signed(db, it.signature) })
 
   // This saves listing the nights of what may be thousands of trips that were simply withdrawn.
-  was_refused = not struck.is_empty() or notices.any(it => reason(it) is not none)
-  Losses { withdrawn, returns } = if nights.is_empty() and not was_refused {
-    Losses {}
-  } else {
-    losses(db, notices, nights)
-  }
+  was_withdrawn = nights.is_empty()
+    and struck.is_empty()
+    and notices.all(it => reason(it) is none and db.losses_of(it).is_empty())
+  lost = if was_withdrawn { Losses {} } else { losses(db, notices, nights) }
 
   (standing, dates) = if ends_of(nights) is some(kept) {
     (if waiting.size == nights.size { Standing.waiting } else { Standing.accepted }, kept)
   } else {
-    ending(latest, returns, was_struck: not struck.is_empty())
+    ending(latest, lost, was_struck: not struck.is_empty())
   }
 
+  Losses { withdrawn, returns, releases } = take lost
+  is_all_withdrawn = standing is :withdrawn and returns.is_empty() and releases.is_empty()
   earnings = notices.flat_map(it => db.earnings_of(it)).sorted_by(it => it.date)
   Trip {
     id: original.id,
@@ -63,19 +67,26 @@ pub fn shown(db: State, notices: [OpenedNotice]) -> Trip {
     nights,
     waiting: waiting.sorted(),
     shares: earnings.map(it => Share { date: it.date, amount: it.share() }),
-    withdrawn: if standing is :withdrawn and returns.is_empty() { [] } else { withdrawn },
+    withdrawn: if is_all_withdrawn { [] } else { withdrawn },
     struck: struck.sorted_by(it => it.night),
     returns,
+    releases,
   }
 }
 
 fn ends_of(nights: [Date]) -> Dates? { Dates { first: try nights.min(), last: try nights.max() } }
 
 // A trip with no nights left goes by what became of the dates that were last handed in for it.
-fn ending(latest: Request, returns: [Return], was_struck: Bool) -> (Standing, Dates) {
+fn ending(latest: Request, lost: Losses, was_struck: Bool) -> (Standing, Dates) {
   last_dates = Dates { first: latest.first, last: latest.last }
-  returned = returns.flat_map(it => it.nights).filter(it => last_dates.spans(it.day_number()))
-  if ends_of(returned) is some(dates) { return (:returned, dates) }
+  for (standing, taken) in [
+    (Standing.released, lost.releases.flat_map(it => it.nights)),
+    (Standing.returned, lost.returns.flat_map(it => it.nights)),
+  ] {
+    dates = ends_of(taken.filter(it => last_dates.spans(it.day_number()))) else continue
+    return (standing, dates)
+  }
+
   (if was_struck { :accepted } else { :withdrawn }, last_dates)
 }
 
@@ -84,12 +95,13 @@ fn reason(opened: OpenedNotice) -> Text? {
   if opened.notice.decision?.verdict is some(:returned(why)) { why } else { none }
 }
 
-data Losses { withdrawn: List<Date> = [], returns: List<Return> = [] }
+data Losses { withdrawn: List<Date> = [], returns: List<Return> = [], releases: List<Release> = [] }
 
 // What became of the nights that are off the trip, unless they were struck. Where several notices
 // asked for a night, the latest says.
 fn losses(db: State, notices: [OpenedNotice], nights: [Date]) -> Losses {
   var settled = Set.of(nights), withdrawn = List<Date>(), returns = List<Return>()
+  var released = Map<Signature, List<Date>>()
   for i, opened in reverse notices {
     var taken = db.losses_of(opened), returned = List<Date>()
     if taken.is_empty() { taken = old_return(opened, later: notices[i + 1..]) }
@@ -98,6 +110,7 @@ fn losses(db: State, notices: [OpenedNotice], nights: [Date]) -> Losses {
       settled.add(night)
       match taken.get(night) {
         some(:returned) => returned.push(night)
+        some(:released(signature)) => released.get_or_insert(signature, []).push(night)
         none => if not opened.notice.has_struck(night) { withdrawn.push(night) }
       }
     }
@@ -107,7 +120,16 @@ fn losses(db: State, notices: [OpenedNotice], nights: [Date]) -> Losses {
     }
   }
 
-  Losses { withdrawn: withdrawn.sorted(), returns: returns.reversed() }
+  releases = released.map((signature, days) => Release {
+    nights: days.sorted(),
+    signed: Signed { by: account.name_of(db, signature.by), at: signature.at },
+  })
+
+  Losses {
+    withdrawn: withdrawn.sorted(),
+    returns: returns.reversed(),
+    releases: releases.sorted_by(it => it.signed.at),
+  }
 }
 
 // A return from before losses were saved is taken to cover all that its notice asked for, except

@@ -89,7 +89,7 @@ view BerthButtons(row: BerthRow, on.change) {
 
     is_sure = await dialog.confirm(
       "Release berth {row.berth}?",
-      detail: "{row.owner} keeps the credit they've earned, but their nights from tonight on are withdrawn.",
+      detail: "{row.owner} keeps the credit they've earned, but loses their nights from tonight on, and will see that you released it.",
       accept: "Release it",
       is_destructive: true,
     )

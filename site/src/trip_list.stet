@@ -36,7 +36,9 @@ pub view TripList(trips: List<Trip>, harbor: Harbor) {
 
 // A trip stays in view while it can be withdrawn, or its answer still matters.
 fn is_current(trip: Trip, today: Date) -> Bool {
-  refused = trip.returns.flat_map(it => it.nights) + trip.struck.map(it => it.night)
+  refused = trip.returns.flat_map(it => it.nights)
+    + trip.releases.flat_map(it => it.nights)
+    + trip.struck.map(it => it.night)
   is_over = (trip.nights + trip.withdrawn + refused).all(night => night < today)
   not open_nights(trip).is_empty() or (not refused.is_empty() and not is_over)
 }
@@ -124,6 +126,12 @@ view Refusals(trip: Trip, today: Date) {
       <small>"Returned: {formats.runs(returned.nights, today)}"</small>
     }
     <small>"The harbormaster says: {returned.reason}"</small>
+  }
+  for i, release in trip.releases key i {
+    <small>
+      "You lost {formats.runs(release.nights, today)} "
+      "when {release.signed.by} released your berth on {locale.date_time(release.signed.at)}"
+    </small>
   }
 }
 

@@ -51,6 +51,9 @@ view WaitingRow(entry: WaitingNotice, today: Date) {
         withdrawn={@notice.withdrawn}
         today={today}
       />
+      if not @notice.released.is_empty() {
+        <small>"Berth released: {formats.runs(@notice.released, today)}"</small>
+      }
       <small>"Handed in " <RelativeTime at={@notice.handed_in_at} is_past={true}/></small>
       if not entry.may_accept {
         <small>"Another harbormaster has to accept your own notice."</small>
