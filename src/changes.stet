@@ -64,16 +64,15 @@ pub fn State.decide(edit self, opened: OpenedNotice, decision: Decision) {
     @is_valid()
   }
 
-  // A night only goes if its notice is returned.
-  claim every key: AbsenceKey {
-    if (old @absences).row(key) is not none and @absences.row(key) is none {
-      is_returned(@notices.row(key.1))
-    }
-  }
-
+  // Just this notice's nights are accepted or go.
+  claim @has_settled(old self, opened.id, decision.verdict)
   claim @has_saved_losses(old self, :returned)
   claim @notices.differs_only_at(old @notices, opened.id)
-  claim strikes_on(@notices.row(opened.id)) == opened.notice.struck
+  claim @notices.row(opened.id) is some(stored)
+    and stored.owner == opened.owner_id
+    and contents(stored).request == opened.notice.request
+    and contents(stored).decision == decision
+    and contents(stored).struck == opened.notice.struck
 
   proof accepted_nights_fit(opened.owner_id, opened.notice, decision)
   @notices.put(opened.id, Private(opened.owner_id, Notice { ..opened.notice, decision }))
@@ -104,13 +103,11 @@ pub spec fn State.is_current(self, opened: OpenedNotice) -> Bool {
 
 fn State.settle_nights(edit self, notice_id: Str, verdict: Verdict) {
   spec earlier = old @absences
-  claim every key: AbsenceKey {
-    @absences.row(key)
-      == if key.1 == notice_id { settled(earlier.row(key), verdict) } else { earlier.row(key) }
-  }
+  claim @has_settled(old self, notice_id, verdict) and @has_saved_losses(old self, :returned)
 
   keys = @absences.all_with_key(it => it.notice, notice_id).keys()
   for done, key in keys {
+    invariant @has_saved_losses(old self, :returned)
     invariant every other: AbsenceKey {
       @absences.row(other)
         == if keys[..done].has(other) {
@@ -131,6 +128,13 @@ fn State.settle_nights(edit self, notice_id: Str, verdict: Verdict) {
 fn State.take_night(edit self, key: AbsenceKey, loss: Loss) {
   @absences.remove(key)
   @losses.insert(key, loss)
+}
+
+spec fn State.has_settled(self, earlier: State, notice_id: Text, verdict: Verdict) -> Bool {
+  every key: AbsenceKey {
+    was = earlier.absences.row(key)
+    @absences.row(key) == if key.1 == notice_id { settled(was, verdict) } else { was }
+  }
 }
 
 spec fn settled(row: Absence?, verdict: Verdict) -> Absence? {
