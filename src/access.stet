@@ -165,6 +165,10 @@ pub fn State.losses_of(self, opened: OpenedNotice) -> Map<Date, Loss> {
   Map.of(rows, ((key, loss)) => (Date.from_day_number(key.0), loss))
 }
 
+pub fn State.has_losses(self, opened: OpenedNotice) -> Bool {
+  @losses.all_with_key(it => it.notice, opened.id).limit(1).count() > 0
+}
+
 // The berths that a notice's nights are for, each once.
 pub fn State.berths_of(self, opened: OpenedNotice) -> List<Text> {
   absences = @absences.all_with_key(it => it.notice, opened.id).values()

@@ -106,7 +106,7 @@ fn undecided(db: State, staff: Staff, seen: Seen<Offer>) -> OpenedNotice {
   }
 
   current = Offer { notice_id: opened.id, nights: db.nights_of(opened) }
-  gone = if db.losses_of(opened).is_empty() { "withdrawn" } else { "lost with the berth" }
+  gone = if db.has_losses(opened) { "lost with the berth" } else { "withdrawn" }
   if current.nights.is_empty() { fail calls.invalid("This notice has been {gone}.") }
   seen.check_unchanged(current, "Some of these nights have just been {gone}. Have another look.")
   opened

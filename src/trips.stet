@@ -47,7 +47,7 @@ pub fn shown(db: State, notices: [OpenedNotice]) -> Trip {
   // This saves listing the nights of what may be thousands of trips that were simply withdrawn.
   was_withdrawn = nights.is_empty()
     and struck.is_empty()
-    and notices.all(it => reason(it) is none and db.losses_of(it).is_empty())
+    and notices.all(it => reason(it) is none and not db.has_losses(it))
   lost = if was_withdrawn { Losses {} } else { losses(db, notices, nights) }
 
   (standing, dates) = if ends_of(nights) is some(kept) {

@@ -306,6 +306,27 @@ test "an acceptance that crosses a change never covers a night that the desk did
   })
 }
 
+test "a night that's withdrawn as the berth is released is put down to whoever was first" {
+  play(() => {
+    simulate(only: [], () => {
+      Start { office, ann, id, .. } = accepted_trip()
+      tenancy = Tenancy {
+        owner_id: id_of(office, "Ann"),
+        berth: ann.send(Server.notices.my_berth()),
+      }
+
+      _ = tasks.map_index(2, i => match i {
+        0 => office.send(Server.berths.release(Seen.of(tenancy)))
+        else => ann.send(Server.notices.withdraw(id, [march(14)]))
+      })
+
+      trip = trip_of(ann, id)
+      shown = "{trip.releases.map(it => days(it.nights)).join(", ")} / {days(trip.withdrawn)}"
+      expect shown is "10 11 12 13 / 14" | "10 11 12 13 14 / "
+    })
+  })
+}
+
 test "a change is saved whole or not at all, even if the server crashes or its disk fails" {
   play(() => {
     Start { office, ann, id, .. } = accepted_trip()

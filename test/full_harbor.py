@@ -147,6 +147,7 @@ def check():
     check_busiest_owner(office, add_owner(office, OWNERS), today)
     check_payouts(office, owners, str(today), expected)
     check_restless_owner(office, add_owner(office, OWNERS + 1))
+    check_unlucky_owner(office, add_owner(office, OWNERS + 2), OWNERS + 2)
 
 
 def check_busiest_owner(office, owner, today):
@@ -176,6 +177,29 @@ def check_restless_owner(office, owner):
     assert trip["waiting"] == nights and trip["withdrawn"] == []
     owner.call("notices/withdraw", id=trip_id, nights=nights)
     assert [it["standing"] for it in owner.call("notices/mine")] == ["withdrawn"]
+
+
+def check_unlucky_owner(office, owner, number):
+    """Loses 40 year-long trips, less a night withdrawn from each, to returns and releases in turn."""
+    today = datetime.date.fromisoformat(office.call("harbor/about")["today"])
+    nights = [str(today + datetime.timedelta(days=ahead)) for ahead in range(1, 366)]
+    [resident] = [it for it in office.call("berths/residents") if it["name"] == f"Owner {number:03}"]
+    tenancy = {"owner_id": resident["id"], "berth": resident["berth"]}
+    for turn in range(40):
+        trip_id = owner.call("notices/hand_in", first=nights[0], last=nights[-1], remark="")
+        owner.call("notices/withdraw", id=trip_id, nights=nights[:1])
+        if turn % 2 == 0:
+            seen = {"notice_id": trip_id, "nights": nights[1:]}
+            office.call("decisions/send_back", seen=seen, reason="x" * 300)
+        else:
+            office.call("berths/release", seen=tenancy)
+            change = {"was": None, "now": resident["berth"]}
+            office.call("berths/assign", owner_id=resident["id"], change=change)
+    trips = owner.call("notices/mine")
+    assert [it["standing"] for it in trips] == ["returned", "released"] * 20
+    for trip in trips:
+        [loss] = trip["returns"] + trip["releases"]
+        assert loss["nights"] == nights[1:] and trip["withdrawn"] == nights[:1]
 
 
 with open("server.log", "w") as log:
