@@ -6,7 +6,7 @@ SPEC.md is the brief. NOTES.md has the rules.
 
 ## Limits
 
-- The Payouts screen keeps who is left out, and a last night that was chosen, in that tab only. They stay while the harbormaster visits the app's other screens. A reload or a new sign-in starts afresh, with everyone ticked, and so does an address that's typed into the browser, since that loads the page again.
+- The Payouts screen keeps who is left out, and a last night that was chosen, in that tab only. They stay while the harbormaster visits the app's other screens. A reload or a new sign-in starts afresh, with everyone ticked, and so does an address that's typed into the browser, since that loads the page again. The page also reloads itself after a new version is deployed.
 - Earlier versions didn't save which nights a return answered. Such a return is shown for every night that its notice asked for, even one that the owner had withdrawn. Only a night that had been dropped by a change which also gained nights can be told apart.
 - Nor did they save anything about the release of a berth. Nights that were lost that way before this version are shown as withdrawn.
 
@@ -55,13 +55,14 @@ Of every request that saves something, including any kind that's added later (sr
 - A night is first recorded with the terms of its date, and is corrected with its own or today's. New terms begin with the date on which they're saved.
 - Only an owner adds nights for their berth or to their trip. That takes a new notice, and is never for a night that has passed.
 - No other owner can take a night away. A harbormaster can only do so by striking it, returning its notice, or releasing the berth before the night has passed.
+- Each night that a harbormaster takes from another owner is saved as struck, returned or released. A night is only saved as returned or released by the request that takes it, so never after it was withdrawn, and that's never changed or removed. Making the owner's list from those is only tested.
 - A notice isn't reworded, backdated or deleted. It's decided once, by a harbormaster. Nights are only accepted by a harbormaster who isn't their owner.
 - Only a harbormaster makes a payout, and they're numbered from 1 without gaps. A payout's last night has passed, and isn't before the previous one's. It pays someone, and each payment is exactly what its owner was due.
 - A payout is never changed or removed, except that a harbormaster can cancel each payment once.
 - Nobody makes or cancels a payment to themselves.
 - The currency doesn't change while any recorded night has a rebate, or once there's a payout.
 - Only a harbormaster changes the settings or gives out berths. Each change of terms is kept, in order.
-- Each entry, strike, answer, change of terms, payout and cancellation is saved with its author's account and the true time. The screens show only a name, which anyone can change to match another's.
+- Each entry, strike, answer, night lost by a release, change of terms, payout and cancellation is saved with its author's account and the true time. The screens show only a name, which anyone can change to match another's.
 
 Of the saved rows, at a start and after every change (src/invariants.stet):
 - Each night that an owner is away belongs to a notice of theirs, lies within its dates and hasn't been struck from it. A notice that changes a trip's dates has only nights that are outside the old ones.
@@ -86,12 +87,12 @@ Of recording and correcting a night (src/nights.stet):
 
 - That a statement is given just its owner's notices and counts each once, so that its credit is the one in the table, that a night's rebate is worked out from its latest entry, and that the sheet lists a night's owners in order. src/model.tests compares every trip, night and line with a paper ledger, over random fortnights of handing in, changing dates, withdrawing, deciding, striking, recording, correcting, paying and canceling at several hours, also by a harbormaster who is away, new terms and currencies, a date that goes back with a new time zone, and berths that move or are released.
 - That a request which should work isn't refused, that a notice gets the nights that were asked for, that a waiting one names their berths, and that an owner's coming nights move or go with their berth. The ledger checks those too.
-- That an owner's list has each trip once, with its dates, its earnings and the nights that are waiting, withdrawn or returned, and that the desk asks about just the nights that are waiting. The ledger checks those. Scenes check each reason for refusing a change of dates, including the limit of 365 days, and that one which is refused or cut off by a crash saves all or nothing.
+- That an owner's list has each trip once, with its dates, its earnings and the nights that are waiting, withdrawn, returned or lost by a release, with its author, and that the desk asks about just the nights that are waiting. The ledger checks those. Scenes check each reason for refusing a change of dates, including the limit of 365 days, and that one which is refused or cut off by a crash saves all or nothing.
 - That a save's terms are the ones that were typed, that today's are the last that were saved, and that the list of terms, each strike's author and the download's addresses are shown as they were saved. The ledger checks those as well.
 - That a preview lists just those who are due and the nights that it would miss, that a correction's form names just those whom it would leave overpaid, and that the record, its downloads and an owner's payments are shown as they were saved. The ledger checks those. Scenes check that a payout saves the right note, names and addresses.
 - That only Pay makes a payout, for just those who are ticked, and that whoever is left out stays out. src/payout_choices.tests checks that after each step of random sittings, with keys, payouts, other screens, Back, Forward and reloads.
-- That no amount is cut off or overprinted on a screen 390 pixels wide. src/phone.tests measures each screen that has amounts in Chromium, in every currency.
-- That data from before strikes and terms were signed, or from before payouts or changes of dates, still opens. src/old_data.tests starts on files that the program wrote then.
+- That no amount is cut off or overprinted on a screen 390 pixels wide. src/phone.tests measures each screen that has amounts, in every currency, but only in Chromium and with the test machine's fonts.
+- That data from before strikes and terms were signed, or from before payouts, changes of dates or saved returns and releases, still opens. src/old_data.tests starts on files that the program wrote then.
 - That no request gets a 500. src/access.tests searches for one, and gets every write to save except setting a password, which takes a mailed code.
 - Which date and hour it is at the harbor, and which dates are in a season.
 - That an owner can't see who else is away, or what they've earned or been paid. The compiler keeps other modules from reading those tables except through src/access.stet, and src/access.tests plays scenes with and without a secret, and compares all that outsiders are sent. It doesn't compare mail or timing, and an owner who shares a night is meant to see how many others do.

@@ -1,5 +1,7 @@
 # Reviews
 
+Bugs 2, 5, 6, 7, 8 and 10 below have since been fixed, as has the second half of bug 3, and an owner now sees who released their berth. Bugs 1, 4 and 9, and the first half of bug 3, are still open.
+
 ## 2027-01-09, after "Change the dates of a trip" (4f3b58a)
 
 I found no lost data, wrong money or way into someone else's rows. The bugs are all in what an owner is told about a trip.
