@@ -53,6 +53,9 @@
 - Payouts are numbered from 1 without gaps. One is never changed or removed, except that each payment can be canceled once, with a reason. Who canceled it, when and why stay in the record.
 - A night that has been paid for can still be corrected. Before that's saved, the form shows whom it would leave overpaid, and by how much.
 
+### Screens
+- On a phone, no amount is cut off or overprinted, in any currency.
+
 ## Other rules
 - A night goes by the date on which it begins, in the harbor's time zone. That's UTC until the harbor is set up, and no night can be recorded before then.
 - Until 17:00 the desk says that tonight can't be recorded, and points to last night if that's unrecorded. A desk that's left open offers the form at 17:00.
@@ -88,6 +91,6 @@
 - An owner is mailed the amount of each payment and cancellation, even if their account is disabled. They aren't shown a payout's number, which would tell them of other people's.
 - The terms are the guest dock's capacity, the fee and the owners' percentage. A save that leaves those three as they are isn't a change of terms, so a new time zone by itself moves none. In data that was saved before changes were listed, the terms that it had count as the first, with no author or time.
 - While the currency can still be changed, a new one converts no fee, so earlier terms keep their figures in it.
-- On a phone, no amount is cut off or overprinted. A calendar's day that's too narrow for its amount leaves out the currency, and shows none of the figure if that still doesn't fit.
+- A calendar's day that's too narrow for its amount leaves out the currency, and shows none of the figure if that still doesn't fit.
 - A night has at most 999 visitors, and a fee is at most 10,000.
 - Everyone can change their own name.
