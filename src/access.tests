@@ -4,17 +4,22 @@ import server/request_search
 import server/scenarios { TestClient, anonymous, wait }
 import server/two_worlds
 import ../share/rebate { Money }
-import ./account { email_of, joined, signed_in }
-import ./berths { Tenancy, give_berth, owner }
-import ./decisions { Offer, accept_all }
-import ./harbor { march, open_office, usual_terms, wait_until }
-import ./main { play }
-import ./payouts { Crew, Proposal, pay, proposal, unpaid_week }
-import ./people { id_of, invited }
-import ./nights { Version, record_visitors }
-import ./notices { away }
+import ./berths { Tenancy }
+import ./decisions { Offer }
+import ./harbor
 import ./logbook
-import ./trips { in_march }
+import ./main { play }
+import ./nights { Version }
+import ./notices
+import ./payouts { Proposal }
+import ./people
+import ./roles { Role }
+import ./helpers/calendar { in_march, march, wait_until }
+import ./helpers/harbors { Crew, open_office, unpaid_week }
+import ./helpers/steps {
+  accept_all, away, give_berth, owner, pay, proposal, record_visitors, usual_terms,
+}
+import ./helpers/users { email_of, id_of, invited, joined, signed_in }
 
 // This fails if a user can see or change what's another's, or use what's only for staff. It finds
 // each export by itself. The list has what's meant to be shared.

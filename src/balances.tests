@@ -1,18 +1,13 @@
 import test_tabs { BrowserTab, css }
-import server/scenarios { TestClient, wait }
-import ./account { joined }
-import ./berths { owner }
-import ./harbor { march }
+import server/scenarios { wait }
 import ./main { play }
-import ./payouts { cancel_payment, correct, Crew, paid_week, pay }
-import ./people { id_of }
+import ./helpers/calendar { march }
+import ./helpers/harbors { Crew, paid_week }
+import ./helpers/readings { asked, listed_balances }
+import ./helpers/steps { cancel_payment, correct, owner, pay }
+import ./helpers/users { id_of, joined }
 
 with scenarios
-
-// Each owner's balance, as in "Ann 26.67".
-pub fn listed_balances(office: TestClient) -> List<Text> {
-  office.send(Server.balances.all()).map(it => "{it.owner} {it.balance}").sorted()
-}
 
 fn shown_totals(tab: BrowserTab) -> List<Text> { tab.texts(css(".history dd")) }
 

@@ -1,38 +1,17 @@
 import test_tabs { css }
 import server/scenarios { TestClient, wait }
-import ./account { joined, signed_in }
-import ./decisions { accept_all }
-import ./harbor { march, open_office, set_terms, usual_terms, wait_until }
 import ./main { play }
-import ./nights { record_visitors, shares_on }
-import ./notices { away, days_away }
-import ./people { id_of }
+import ./nights
+import ./notices
+import ./helpers/calendar { march, wait_until }
+import ./helpers/harbors { open_office }
+import ./helpers/readings { days_away, shares_on }
+import ./helpers/steps {
+  accept_all, away, move_berth, owner, record_visitors, set_terms, usual_terms,
+}
+import ./helpers/users { id_of, joined, signed_in }
 
 with scenarios
-
-// Has someone join, and gives them a berth. Their boat is named after them, as in "Ann's Boat".
-pub fn owner(office: TestClient, name: Str, berth_name: Str) -> TestClient {
-  client = joined(name)
-  give_berth(office, name, berth_name)
-  client
-}
-
-pub fn give_berth(office: TestClient, name: Str, berth_name: Str) {
-  berth = Berth { name: berth_name, boat: "{name}'s Boat" }
-  _ = office.send(Server.berths.assign(id_of(office, name), Edit.of(none, berth)))
-}
-
-pub fn move_berth(office: TestClient, name: Str, from: Str, to: Str) {
-  boat: Text = "{name}'s Boat"
-  change = Edit<Berth?>.of(Berth { name: from, boat }, Berth { name: to, boat })
-  _ = office.send(Server.berths.assign(id_of(office, name), change))
-}
-
-pub fn release_berth(office: TestClient, name: Str) {
-  owner_id = id_of(office, name)
-  berth = office.send(Server.berths.residents()).first_where(it => it.id == owner_id)?.berth
-  office.send(Server.berths.release(Seen.of(Tenancy { owner_id, berth })))
-}
 
 test "a berth has one owner, however its name is typed" {
   play(() => {

@@ -1,40 +1,13 @@
-import server/scenarios { TestClient, kill, start, wait }
-import ./account { signed_in }
-import ./berths { owner }
-import ./decisions { accept_all, oldest_waiting }
-import ./harbor { march, open_office }
+import server/scenarios { kill, start, wait }
 import ./main { play }
-import ./nights { record_visitors }
-import ./notices { away }
-import ./people { id_of }
+import ./nights
+import ./notices
+import ./helpers/calendar { march }
+import ./helpers/harbors { Cast, busy_week, open_office }
+import ./helpers/steps { accept_all, owner }
+import ./helpers/users { id_of, signed_in }
 
 with scenarios
-
-pub data Cast {
-  office: TestClient,
-  ann: TestClient,
-  bo: TestClient,
-  cy: TestClient,
-  di: TestClient,
-}
-
-// It ends on March 5, with March 4 not yet recorded. Di's notice for March 1 was returned.
-//
-//   Night  Visitors  Away, earliest notice first  Rebate  Shares
-//   1      7         Cy, Ann, Bo                  20.00   6.67, 6.67, 6.66
-//   2      12        Ann, Bo                      40.00   20.00, 20.00
-//   3      6         Ann                          0.00    0.00
-pub fn busy_week() -> Cast {
-  office = open_office()
-  (ann, bo) = (owner(office, "Ann", "A1"), owner(office, "Bo", "A2"))
-  (cy, di) = (owner(office, "Cy", "B1"), owner(office, "Di", "B2"))
-  _ = (away(di, 1, 1), away(cy, 1, 1), away(ann, 1, 6), away(bo, 1, 2))
-  office.send(Server.decisions.send_back(oldest_waiting(office), "We're dredging by your berth."))
-  accept_all(office)
-  wait(96h)
-  for (day, visitors) in [(1, 7), (2, 12), (3, 6)] { record_visitors(office, day, visitors) }
-  Cast { office, ann, bo, cy, di }
-}
 
 test "an owner's credit is the sum of their shares, and outlasts a restart" {
   play(() => {

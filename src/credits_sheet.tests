@@ -1,18 +1,14 @@
 import calls { Edit, Seen }
-import server/scenarios { TestClient, anonymous, wait }
-import ./account { signed_in }
-import ./berths { Berth, Tenancy, give_berth, owner }
-import ./credits { busy_week, Cast }
-import ./decisions { accept_all }
-import ./harbor { open_office, wait_until }
+import server/scenarios { anonymous, wait }
+import ./account
+import ./berths { Berth, Tenancy }
 import ./main { play }
-import ./nights { record_visitors }
-import ./notices { away }
-import ./people { id_of }
-
-pub fn downloaded(office: TestClient) -> List<Text> {
-  office.get("/downloads/credits/2027").body.replace("\"", "").lines().map(it => Text(it))
-}
+import ./people
+import ./helpers/calendar { wait_until }
+import ./helpers/harbors { Cast, busy_week, open_office }
+import ./helpers/readings { downloaded }
+import ./helpers/steps { accept_all, away, give_berth, owner, record_visitors }
+import ./helpers/users { id_of, signed_in }
 
 test "the spreadsheet has each owner's credit, and is only for a harbormaster" with scenarios {
   play(() => {

@@ -1,28 +1,15 @@
 import tasks
-import server/scenarios { TestClient, checkpoint, last_as_reply, wait }
-import ./berths { give_berth, owner, release_berth }
-import ./harbor { march, open_office, wait_until }
+import server/scenarios { checkpoint, last_as_reply, wait }
 import ./main { play }
-import ./nights { record_visitors, shares_on }
-import ./notices { away, days_away }
-import ./people { invited }
-import ./trips { Start, accepted_trip, change_to, in_march }
+import ./helpers/calendar { in_march, march, wait_until }
+import ./helpers/harbors { Start, accepted_trip, open_office }
+import ./helpers/readings { days_away, shares_on }
+import ./helpers/steps {
+  accept_all, away, change_to, give_berth, oldest_waiting, owner, record_visitors, release_berth,
+}
+import ./helpers/users { invited }
 
 with scenarios
-
-pub fn as_seen(notice: Notice) -> Seen<Offer> {
-  Seen.of(Offer { notice_id: notice.id, nights: notice.nights })
-}
-
-pub fn oldest_waiting(office: TestClient) -> Seen<Offer> {
-  as_seen(office.send(Server.decisions.waiting())[0].notice)
-}
-
-pub fn accept_all(office: TestClient) {
-  for waiting in office.send(Server.decisions.waiting()) {
-    office.send(Server.decisions.accept(as_seen(waiting.notice)))
-  }
-}
 
 test "notices wait in the order that they came, until they're accepted or returned" {
   play(() => {

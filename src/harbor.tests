@@ -1,48 +1,20 @@
 import calls { Seen }
-import clock { Clock }
 import tasks
-import test_tabs { BrowserTab, css, open_blank_tab }
+import test_tabs { css, open_blank_tab }
 import server/scenarios { TestClient, kill, start, wait }
 import ../share/rebate { Boats, Fee }
-import ./account { joined, sign_in_by_form, signed_in }
+import ./credits
 import ./main { play }
-import ./people { invited }
-import ./nights { Version, record_visitors }
-import ./berths { owner }
-import ./decisions { accept_all }
-import ./notices { away }
-import ./credits { busy_week }
+import ./nights { Version }
+import ./helpers/calendar { march, wait_until }
+import ./helpers/harbors { busy_week, open_office }
+import ./helpers/readings { listed, listed_terms }
+import ./helpers/steps {
+  accept_all, away, owner, record_visitors, set_currency, set_fee, set_terms, usual_terms,
+}
+import ./helpers/users { invited, joined, sign_in_by_form, signed_in }
 
 with scenarios
-
-// The guest dock takes six boats, and the owners get $20 of each overflow visitor's $40.
-pub const usual_terms = Terms { capacity: 6, fee: 40.00, owners_percent: 50 }
-
-// Signs the harbormaster in, and sets the harbor up.
-pub fn open_office() -> TestClient {
-  office = signed_in("admin")
-  set_terms(office, usual_terms)
-  office
-}
-
-pub fn set_terms(office: TestClient, terms: Terms, time_zone: Text = "UTC") {
-  seen = office.send(Server.harbor.settings())
-  changed = Details { ..seen, name: "Gull Cove", time_zone, terms }
-  _ = office.send(Server.harbor.configure(Edit.of(seen, changed)))
-}
-
-pub fn set_currency(office: TestClient, currency: Currency, terms: Terms = usual_terms) {
-  seen = office.send(Server.harbor.settings())
-  _ = office.send(Server.harbor.configure(Edit.of(seen, Details { ..seen, currency, terms })))
-}
-
-// A scene starts on March 1, 2027, just after 09:00 UTC.
-pub fn march(day: Int) -> Date { Date.of(2027, 3, day) else panic("March has no such day") }
-
-pub const february_28 = Date { year: 2027, month: 2, day: 28 }
-
-// Waits for that hour of a day in March, by UTC.
-pub fn wait_until(day: Int, hour: Int) { wait(march(day).start_of_day() + 1h * hour - Clock.now()) }
 
 test "the date changes at the harbor's midnight" {
   play(() => {
@@ -112,12 +84,6 @@ test "the suggested terms can be saved as they are, with the device's time zone"
       == Details { ..suggestion, time_zone: "Europe/Oslo" }
     expect office.send(Server.harbor.about()).terms == suggestion.terms
   })
-}
-
-pub fn set_fee(office: TestClient, fee: Fee) { set_terms(office, Terms { ..usual_terms, fee }) }
-
-pub fn listed_terms(tab: BrowserTab) -> List<Text> {
-  tab.texts(css("tbody td")).chunks(5).map(row => row.join(" | "))
 }
 
 test "the settings list each change of terms, newest first, for harbormasters alone"

@@ -8,20 +8,23 @@ import server/scenarios { TestClient, kill, start, wait }
 import ../share/currency { Currency }
 import ../share/dates { Dates }
 import ../share/rebate { Boats, Fee, Money, Percent, Terms }
-import ./account { email_of, joined }
+import ./account
 import ./balances
 import ./berths { Berth, Tenancy }
 import ./credits
-import ./credits_sheet { downloaded }
 import ./decisions { Offer }
-import ./harbor { march, open_office, set_currency, set_terms }
+import ./harbor
 import ./main { play }
 import ./nights { Version }
-import ./notices { away }
-import ./payout_record { PageNumber, payout_rows }
+import ./notices
+import ./payout_record { PageNumber }
 import ./payouts { Proposal }
-import ./people { id_of, invited }
-import ./trips { in_march }
+import ./trips
+import ./helpers/calendar { in_march, march }
+import ./helpers/harbors { open_office }
+import ./helpers/readings { asked, days, downloaded, listed, payout_rows, totals }
+import ./helpers/steps { away, correct, owner, pay, set_currency, set_terms }
+import ./helpers/users { email_of, id_of, invited, joined }
 
 // ## The ledger
 // Days are days of March, owners are places in `names`, and money is in cents.

@@ -1,28 +1,20 @@
 import clock { Clock }
 import tasks
-import server/scenarios { TestClient, kill, move_clock, power_loss, start, wait }
-import ../share/rebate { Fee, Money }
-import ./account { signed_in }
-import ./berths { give_berth, owner }
-import ./decisions { accept_all, as_seen }
-import ./harbor { february_28, march, open_office, set_fee, set_terms, usual_terms, wait_until }
-import ./main { play }
-import ./notices { away, days_away }
+import server/scenarios { kill, move_clock, power_loss, start, wait }
+import ../share/rebate { Fee }
 import ./credits
-import ./people { invited }
+import ./decisions
+import ./main { play }
+import ./notices
+import ./helpers/calendar { february_28, march, wait_until }
+import ./helpers/harbors { open_office }
+import ./helpers/readings { days_away, shares_on }
+import ./helpers/steps {
+  accept_all, as_seen, away, give_berth, owner, record_visitors, set_fee, set_terms, usual_terms,
+}
+import ./helpers/users { invited, signed_in }
 
 with scenarios
-
-pub fn record_visitors(office: TestClient, day: Int, visitors: Boats) {
-  office.send(Server.nights.record(march(day), visitors))
-}
-
-// Each owner's share of a night in March, as in "Ann 6.67".
-pub fn shares_on(office: TestClient, day: Int) -> List<Text> {
-  recorded = office.send(Server.nights.sheet(march(day)))
-  shares = recorded.tally?.shares() else []
-  List.filled_by(shares.size, place => "{recorded.away[place].owner} {shares[place]}")
-}
 
 const dearer_terms = Terms { capacity: 2, fee: 90.00, owners_percent: 100 }
 

@@ -1,22 +1,13 @@
 import tasks
-import server/scenarios { TestClient, anonymous, kill, start, wait }
-import ./account { joined, signed_in }
-import ./berths { owner }
-import ./harbor { march, open_office }
+import server/scenarios { anonymous, kill, start, wait }
 import ./main { play }
-import ./trips { change_to, in_march }
+import ./helpers/calendar { in_march, march }
+import ./helpers/harbors { open_office }
+import ./helpers/readings { days_away }
+import ./helpers/steps { away, change_to, owner }
+import ./helpers/users { joined, signed_in }
 
 with scenarios
-
-// Hands in some nights in March, and returns the notice's id.
-pub fn away(client: TestClient, first: Int, last: Int) -> Text {
-  client.send(Server.notices.hand_in(march(first), march(last), ""))
-}
-
-// The days of the month that are still on each of someone's notices.
-pub fn days_away(client: TestClient) -> List<List<Int>> {
-  client.send(Server.notices.mine()).map(notice => notice.nights.map(night => Int(night.day)))
-}
 
 test "a notice has each night from its first to its last" {
   play(() => {

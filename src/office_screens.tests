@@ -1,20 +1,19 @@
 // What a harbormaster sees and does on the page. `busy_week` has the figures that these expect.
 import clock { Clock }
 import test_tabs { css }
-import server/scenarios { becomes_true, move_clock, wait }
+import server/scenarios { becomes_true, move_clock, start, wait }
 import ../share/rebate { Terms }
-import ./account { joined, signed_in }
-import ./berths { give_berth, move_berth, owner }
-import ./credits { busy_week, Cast }
-import ./decisions { accept_all }
-import ./harbor { march, open_office, set_fee, set_terms, usual_terms, wait_until }
+import ./decisions
 import ./main { play }
-import ./nights { record_visitors, shares_on }
-import ./notices { away, days_away }
-import ./owner_screens { drawn_boats }
-import ./payouts { correct, paid_week, pay, unpaid_week }
-import ./people { invited }
-import ./trips { change_to, in_march, listed }
+import ./notices
+import ./helpers/calendar { in_march, march, wait_until }
+import ./helpers/harbors { Cast, busy_week, open_office, paid_week, unpaid_week }
+import ./helpers/readings { days_away, drawn_boats, listed, shares_on }
+import ./helpers/steps {
+  accept_all, away, change_to, correct, give_berth, move_berth, owner, pay, record_visitors,
+  set_fee, set_terms, usual_terms,
+}
+import ./helpers/users { invited, joined, signed_in }
 
 with scenarios, test_tabs
 

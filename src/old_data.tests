@@ -1,19 +1,18 @@
 // Starts this build on the files in old_data/, which earlier programs wrote in scenes.
 import test_tabs { css }
 import server/scenarios { checkpoint, kill, start, wait, write_file }
-import ./account { signed_in }
-import ./balances { listed_balances }
-import ./decisions { accept_all, oldest_waiting }
-import ./harbor { listed_terms, march, set_fee, wait_until }
-import ./main { play }
+import ./balances
 import ./credits
-import ./nights { record_visitors, shares_on }
+import ./decisions
+import ./main { play }
 import ./notices
-import ./payment_mail { mail_counts }
-import ./payout_record { totals }
-import ./payouts { dues, pay }
-import ./trip_screens { list_texts }
-import ./trips { asked, change_to, in_march, listed }
+import ./payouts
+import ./helpers/calendar { in_march, march, wait_until }
+import ./helpers/readings {
+  asked, dues, list_texts, listed, listed_balances, listed_terms, mail_counts, shares_on, totals,
+}
+import ./helpers/steps { accept_all, change_to, oldest_waiting, pay, record_visitors, set_fee }
+import ./helpers/users { signed_in }
 
 with scenarios, test_tabs
 

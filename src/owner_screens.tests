@@ -1,14 +1,14 @@
 // What an owner sees and does on the page. `busy_week` has the figures that these expect.
 import test_tabs { BrowserTab, css }
 import server/scenarios { wait }
-import ./account { joined }
-import ./berths { owner }
-import ./credits { busy_week, Cast }
-import ./decisions { accept_all, oldest_waiting }
-import ./harbor { march, open_office, wait_until }
+import ./decisions
 import ./main { play }
-import ./nights { record_visitors }
-import ./notices { away, days_away }
+import ./notices
+import ./helpers/calendar { march, wait_until }
+import ./helpers/harbors { Cast, busy_week, open_office }
+import ./helpers/readings { days_away, drawn_boats }
+import ./helpers/steps { accept_all, away, oldest_waiting, owner, record_visitors }
+import ./helpers/users { joined }
 
 with scenarios, test_tabs
 
@@ -172,17 +172,6 @@ test "an owner's credit lists the nights that earned it, and how each was worked
     tab.click("Tue, Mar 2")
     expect drawn_boats(tab) == ["6 of 6", "2 of 2", "4 of 4"]
   })
-}
-
-// How many boats the picture has in how many slips: at the guest dock, in vacated berths, and
-// without a berth.
-pub fn drawn_boats(tab: BrowserTab) -> List<Text> {
-  rows = [
-    (css(".guest svg"), css(".guest .slip")),
-    (css(".vacated svg"), css(".vacated .slip")),
-    (css(".adrift svg"), css(".adrift .slip")),
-  ]
-  rows.map(((boats, slips)) => "{tab.count(boats)} of {tab.count(slips)}")
 }
 
 test "nights that earned nothing are shown on request, and other seasons by a link" {

@@ -1,16 +1,13 @@
 import server/scenarios { Checkpoint, checkpoint, last_as_reply, wait }
-import ./account { email_of }
-import ./harbor { march }
 import ./main { play }
-import ./payouts { cancel_payment, pay, unpaid_week }
-import ./people { id_of }
+import ./people
+import ./helpers/calendar { march }
+import ./helpers/harbors { unpaid_week }
+import ./helpers/readings { mail_counts }
+import ./helpers/steps { cancel_payment, pay }
+import ./helpers/users { email_of, id_of }
 
 with scenarios
-
-// How many mails Ann, Bo and Cy have each been sent.
-pub fn mail_counts(since: Checkpoint) -> List<Int> {
-  ["Ann", "Bo", "Cy"].map(name => Int(since.outgoing_calls("MAIL {email_of(name)}").size))
-}
 
 fn last_mail(since: Checkpoint, name: Str) -> Text {
   last_as_reply(since.outgoing_calls("MAIL {email_of(name)}")).body

@@ -2,13 +2,14 @@
 import random
 import test_tabs { BrowserTab, css }
 import server/scenarios { TestClient, becomes_true, checkpoint, wait }
-import ./account { email_of, sign_in_by_form }
-import ./harbor { march }
 import ./main { play }
-import ./payment_mail { mail_counts }
-import ./payout_record { totals }
-import ./payouts { unpaid_week }
-import ./people { invited }
+import ./payout_record
+import ./payouts
+import ./people
+import ./helpers/calendar { march }
+import ./helpers/harbors { unpaid_week }
+import ./helpers/readings { mail_counts, totals }
+import ./helpers/users { email_of, invited, sign_in_by_form }
 
 with scenarios, test_tabs
 

@@ -1,24 +1,17 @@
 import calls { Edit, Seen }
-import server/scenarios { TestClient, anonymous, kill, start }
-import ./berths { Berth, Tenancy, owner }
-import ./decisions { accept_all }
-import ./harbor { march, open_office, set_currency, wait_until }
+import server/scenarios { anonymous, kill, start }
+import ./berths { Berth, Tenancy }
 import ./main { play }
-import ./nights { record_visitors }
-import ./notices { away }
-import ./payouts { cancel_payment, correct, Crew, paid_week, pay, unpaid_week }
-import ./people { id_of }
+import ./people
+import ./helpers/calendar { march, wait_until }
+import ./helpers/harbors { Crew, open_office, paid_week, unpaid_week }
+import ./helpers/readings { payout_rows, totals }
+import ./helpers/steps {
+  accept_all, away, cancel_payment, correct, owner, pay, record_visitors, set_currency,
+}
+import ./helpers/users { id_of }
 
 with scenarios
-
-// Each payout on the first page, as in "1: 53.33".
-pub fn totals(office: TestClient) -> List<Text> {
-  office.send(Server.payout_record.list(1)).payouts.map(it => "{it.number}: {it.total}")
-}
-
-pub fn payout_rows(office: TestClient, number: Int) -> List<Text> {
-  office.get("/downloads/payouts/{number}").body.replace("\"", "").lines().map(it => Text(it))
-}
 
 test "a payout stays as it was made, through a correction, a later payout and a restart" {
   play(() => {

@@ -1,70 +1,22 @@
 import tasks
-import server/scenarios { TestClient, checkpoint, kill, move_clock, start, wait }
-import ../share/rebate { Boats }
-import ./account { signed_in }
-import ./balances { listed_balances }
-import ./berths { owner }
+import server/scenarios { TestClient, checkpoint, kill, start, wait }
 import ./credits
-import ./decisions { accept_all }
-import ./harbor {
-  february_28, march, open_office, set_currency, set_terms, usual_terms, wait_until,
-}
+import ./harbor
 import ./main { play }
-import ./nights { Version, record_visitors }
-import ./notices { away }
-import ./payment_mail { mail_counts }
-import ./payout_record { totals }
-import ./people { id_of, invited }
+import ./nights
+import ./notices
+import ./people
 import ./roles { Role }
+import ./helpers/calendar { february_28, march }
+import ./helpers/harbors { Crew, paid_week, unpaid_week }
+import ./helpers/readings { dues, listed_balances, mail_counts, totals }
+import ./helpers/steps {
+  accept_all, cancel_payment, correct, pay, proposal, record_visitors, set_currency, set_terms,
+  usual_terms,
+}
+import ./helpers/users { id_of, invited, signed_in }
 
 with scenarios
-
-pub data Crew { office: TestClient, ann: TestClient, bo: TestClient, cy: TestClient }
-
-// It ends on March 5, when Ann has earned $26.67, Bo $26.66 and Cy $6.67. The nights are those of
-// `busy_week`, and Ann was also away on March 4, which isn't recorded.
-pub fn unpaid_week() -> Crew {
-  office = open_office()
-  (ann, bo, cy) = (owner(office, "Ann", "A1"), owner(office, "Bo", "A2"), owner(office, "Cy", "B1"))
-  _ = (away(cy, 1, 1), away(ann, 1, 4), away(bo, 1, 2))
-  accept_all(office)
-  move_clock(96h)
-  for (day, visitors) in [(1, 7), (2, 12), (3, 6)] { record_visitors(office, day, visitors) }
-  Crew { office, ann, bo, cy }
-}
-
-// Then payout 1 pays Ann and Bo all of that, and leaves Cy out.
-pub fn paid_week() -> Crew {
-  crew = unpaid_week()
-  expect pay(crew.office, march(4), without: ["Cy"], note: "Spring") == 1
-  crew
-}
-
-// Each line of a preview, as in "Ann 6.67".
-pub fn dues(office: TestClient, last_night: Date) -> List<Text> {
-  office.send(Server.payouts.preview(last_night)).dues.map(it => "{it.owner} {it.amount}")
-}
-
-pub fn proposal(office: TestClient, last_night: Date, without: [Text] = []) -> Seen<Proposal> {
-  lines = office.send(Server.payouts.preview(last_night)).dues
-  included = lines.filter(it => not without.has(it.owner))
-  Seen.of(Proposal { last_night, amounts: Map.of(included, it => (it.owner_id, it.amount)) })
-}
-
-pub fn pay(office: TestClient, last_night: Date, without: [Text] = [], note: Remark = "") -> Int {
-  office.send(Server.payouts.make(proposal(office, last_night, without), note))
-}
-
-pub fn cancel_payment(office: TestClient, number: Int, name: Str) {
-  office.send(Server.payouts.cancel(number, id_of(office, name), "Wrong account"))
-}
-
-pub fn correct(office: TestClient, day: Int, visitors: Boats) {
-  entry_count = office.send(Server.nights.sheet(march(day))).entries.size
-  seen = Seen.of(Version { date: march(day), entry_count, current_terms: usual_terms })
-  warned_of = office.send(Server.nights.overpaid(march(day), visitors, false))
-  office.send(Server.nights.correct(seen, visitors, false, warned_of))
-}
 
 fn pay_one(office: TestClient, day: Int, owner_id: Text, amount: Money) {
   var amounts = Map<Text, Money>()

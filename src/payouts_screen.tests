@@ -1,14 +1,14 @@
 // What a harbormaster sees and does on the Payouts screen. `unpaid_week` has the figures.
 import test_tabs { BrowserTab, css }
-import server/scenarios { becomes_true, wait }
-import ./account { signed_in }
+import server/scenarios { becomes_true, start, wait }
 import ./balances
-import ./harbor { march }
 import ./main { play }
-import ./nights { record_visitors }
-import ./payout_record { totals }
-import ./payouts { cancel_payment, correct, Crew, paid_week, pay, unpaid_week }
-import ./people { id_of, invited }
+import ./people
+import ./helpers/calendar { march }
+import ./helpers/harbors { Crew, paid_week, unpaid_week }
+import ./helpers/readings { totals }
+import ./helpers/steps { away, cancel_payment, correct, owner, pay, record_visitors }
+import ./helpers/users { id_of, invited, signed_in }
 
 with scenarios, test_tabs
 

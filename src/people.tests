@@ -1,24 +1,9 @@
-import test_tabs { open_tab }
-import server/scenarios { TestClient, anonymous, checkpoint }
-import ./account { email_of, mailed_code, signed_in }
+import test_tabs
+import server/scenarios { anonymous, checkpoint }
 import ./main { play }
-import ./people
 import ./reset
-import ./roles { Role }
-import ./berths
-
-// Returns someone whom the admin has invited, and their account's id.
-pub fn invited(name: Str, role: Role = :member) -> (TestClient, Text) {
-  (admin, since) = (signed_in("admin"), checkpoint())
-  admin.send(Server.people.invite(name, email_of(name), role))
-  anonymous().send(Server.reset.set_password(mailed_code(name, since), "a-password"))
-  (signed_in(name), id_of(admin, name))
-}
-
-pub fn id_of(staff: TestClient, name: Str) -> Text {
-  everyone = staff.send(Server.people.list())
-  copy (everyone.first_where(it => it.email == email_of(name)) else panic("not listed")).id
-}
+import ./helpers/steps { give_berth, owner }
+import ./helpers/users { email_of, id_of, invited, mailed_code, signed_in }
 
 test "an admin invites someone as staff, demotes them, and disables them"
     with scenarios, test_tabs {
@@ -66,8 +51,8 @@ test "withdrawing an invitation frees the berth that came with it" with scenario
   play(() => {
     office = signed_in("admin")
     office.send(Server.people.invite("Ann", email_of("Ann"), :member))
-    berths.give_berth(office, "Ann", "A1")
+    give_berth(office, "Ann", "A1")
     office.send(Server.people.withdraw(id_of(office, "Ann")))
-    _ = berths.owner(office, "Bo", "A1")
+    _ = owner(office, "Bo", "A1")
   })
 }

@@ -4,16 +4,15 @@ import test_tabs { BrowserTab, css, open_blank_tab }
 import server/scenarios { TestClient, move_clock }
 import ../share/currency { Currency }
 import ../share/rebate { Fee, Terms }
-import ./account { UserName, sign_in_by_form, signed_in }
-import ./berths { owner }
-import ./decisions { accept_all }
-import ./harbor { march, set_currency, set_terms }
+import ./account { UserName }
 import ./main { play }
-import ./nights { Version, record_visitors }
-import ./notices { away }
-import ./payouts { pay }
-import ./people { id_of }
-import ./trips { change_to, in_march }
+import ./nights { Version }
+import ./notices
+import ./helpers/calendar { in_march, march }
+import ./helpers/steps {
+  accept_all, away, change_to, owner, pay, record_visitors, set_currency, set_terms,
+}
+import ./helpers/users { id_of, sign_in_by_form, signed_in }
 
 with scenarios, test_tabs
 

@@ -1,6 +1,6 @@
 // These tests break each rule in rules.stet and invariants.stet on purpose. The mutations never do,
 // so nothing else would notice if a rule were weakened or removed.
-import ./harbor { march }
+import ./helpers/calendar { march }
 
 const terms = Terms { capacity: 6, fee: 40.00, owners_percent: 50 }
 const earlier_terms = Terms { ..terms, fee: 30.00 }

@@ -1,24 +1,23 @@
 // Changing a trip's dates on the page.
 import test_tabs { BrowserTab, css }
 import server/scenarios { kill, start, wait }
-import ./berths { give_berth, release_berth }
-import ./decisions { accept_all, oldest_waiting }
-import ./harbor { march, wait_until }
+import ./decisions
 import ./main { play }
-import ./nights { record_visitors }
-import ./notices { away }
-import ./people { invited }
-import ./trips { Start, accepted_trip, asked, change_to, in_march, listed }
+import ./nights
+import ./notices
+import ./helpers/calendar { in_march, march, wait_until }
+import ./helpers/harbors { Start, accepted_trip }
+import ./helpers/readings { asked, list_texts, listed }
+import ./helpers/steps {
+  accept_all, away, change_to, give_berth, oldest_waiting, record_visitors, release_berth,
+}
+import ./helpers/users { invited }
 
 with scenarios, test_tabs
 
 fn type_dates(tab: BrowserTab, first: Str, last: Str) {
   tab.type("New first night", first)
   tab.type("New last night", last)
-}
-
-pub fn list_texts(tab: BrowserTab) -> List<Text> {
-  tab.texts(css(".current strong, .current .badge, .current small, .current .earned"))
 }
 
 test "an owner moves a trip, and her list and her calendar say which nights are waiting" {

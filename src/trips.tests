@@ -1,57 +1,20 @@
 import calls { Edit, Seen }
 import tasks
-import server/scenarios { TestClient, anonymous, kill, start }
-import ./berths { Tenancy, owner }
+import server/scenarios { anonymous, kill, start }
+import ./berths { Tenancy }
 import ./credits
-import ./decisions { accept_all, oldest_waiting }
-import ./harbor { february_28, march, open_office, wait_until }
+import ./decisions
 import ./main { play }
-import ./nights { record_visitors, shares_on }
-import ./notices { away, days_away }
-import ./people { id_of }
+import ./notices
+import ./helpers/calendar { february_28, in_march, march, wait_until }
+import ./helpers/harbors { Start, accepted_trip }
+import ./helpers/readings { asked, days, days_away, listed, shares_on }
+import ./helpers/steps {
+  accept_all, away, change_to, oldest_waiting, owner, record_visitors, trip_of,
+}
+import ./helpers/users { id_of }
 
 with scenarios
-
-// `id` is Ann's trip's.
-pub data Start { office: TestClient, ann: TestClient, bo: TestClient, id: Text }
-
-// It's the morning of March 1, and Ann's trip of March 10 to 14 is accepted.
-pub fn accepted_trip() -> Start {
-  office = open_office()
-  (ann, bo) = (owner(office, "Ann", "A1"), owner(office, "Bo", "A2"))
-  id = away(ann, 10, 14)
-  accept_all(office)
-  Start { office, ann, bo, id }
-}
-
-pub fn in_march(first: Int, last: Int) -> Dates { Dates { first: march(first), last: march(last) } }
-
-fn trip_of(client: TestClient, id: Str) -> Trip {
-  client.send(Server.notices.mine()).first_where(it => it.id == id) else panic("it's their trip")
-}
-
-// Gives a trip these dates, from a form that's up to date.
-pub fn change_to(client: TestClient, id: Text, wanted: Dates) {
-  _ = client.send(Server.notices.change_dates(id, Edit.of(trip_of(client, id).dates, wanted)))
-}
-
-fn days(nights: [Date]) -> Text { nights.map(it => "{it.day}").join(" ") }
-
-// As in "12 to 15: accepted 12 13, waiting 14 15".
-pub fn listed(client: TestClient) -> List<Text> {
-  client.send(Server.notices.mine()).map(trip => {
-    accepted = trip.nights.filter(night => not trip.waiting.has(night))
-    parts = [("accepted", days(accepted)), ("waiting", days(trip.waiting))]
-      .filter(it => it.1 != "")
-      .map(it => "{it.0} {it.1}")
-    "{trip.dates.first.day} to {trip.dates.last.day}: {parts.join(", ")}"
-  })
-}
-
-// The nights that the desk asks about, as in "Ann 15 16".
-pub fn asked(office: TestClient) -> List<Text> {
-  office.send(Server.decisions.waiting()).map(it => "{it.owner} {days(it.notice.nights)}")
-}
 
 test "a trip that's moved keeps its accepted nights, and only the gained ones wait" {
   play(() => {
