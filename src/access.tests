@@ -15,7 +15,7 @@ import ./payouts { Proposal }
 import ./people
 import ./roles { Role }
 import ./helpers/calendar { in_march, march, wait_until }
-import ./helpers/harbors { Crew, open_office, unpaid_week }
+import ./helpers/harbors { Cast, busy_week, open_office }
 import ./helpers/steps {
   accept_all, away, give_berth, owner, pay, proposal, record_visitors, usual_terms,
 }
@@ -102,7 +102,7 @@ test "someone who stayed can't tell that anyone was away, or what they earned" w
 test "an owner can't tell what anyone else was paid, or that it was canceled" with scenarios {
   set_time_limit(5m)
   two_worlds.run(play, worlds => {
-    Crew { office, bo, .. } = unpaid_week()
+    Cast { office, bo, .. } = busy_week()
     outsiders = [copy bo, invited("Mal").0, anonymous()]
     (anns, cys) =
       (proposal(office, march(4), ["Bo", "Cy"]), proposal(office, march(4), ["Ann", "Bo"]))

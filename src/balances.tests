@@ -2,9 +2,9 @@ import test_tabs { BrowserTab, css }
 import server/scenarios { wait }
 import ./main { play }
 import ./helpers/calendar { march }
-import ./helpers/harbors { Crew, paid_week }
+import ./helpers/harbors { Cast, paid_week }
 import ./helpers/readings { asked, listed_balances }
-import ./helpers/steps { cancel_payment, correct, owner, pay }
+import ./helpers/steps { cancel_payment, correct, pay }
 import ./helpers/users { id_of, joined }
 
 with scenarios
@@ -17,8 +17,8 @@ fn shown_payments(tab: BrowserTab) -> List<Text> {
 
 test "the office has a balance for each owner, and not for someone who has only joined" {
   play(() => {
-    Crew { office, ann, .. } = paid_week()
-    _ = (owner(office, "Di", "B2"), joined("Mal"))
+    Cast { office, ann, .. } = paid_week()
+    _ = joined("Mal")
     expect listed_balances(office) == ["Ann 0.00", "Bo 0.00", "Cy 6.67", "Di 0.00"]
     for day in [1, 2] { correct(office, day, 6) }
     expect listed_balances(office) == ["Ann -26.67", "Bo -26.66", "Cy 0.00", "Di 0.00"]
@@ -30,7 +30,7 @@ test "the office has a balance for each owner, and not for someone who has only 
 
 test "an owner sees their own payment and its note, in any season" with test_tabs {
   play(() => {
-    Crew { ann, cy, .. } = paid_week()
+    Cast { ann, cy, .. } = paid_week()
     (anns, cys) = (ann.open_tab(each("/credit", "/credit?season=2026")), cy.open_tab("/credit"))
     expect shown_totals(anns) == ["$26.67", "$26.67", "$0.00"]
     expect shown_payments(anns) == ["Mar 5, 2027, 9:00 AM | Mar 4, 2027 | Spring | Paid | $26.67"]
@@ -41,7 +41,7 @@ test "an owner sees their own payment and its note, in any season" with test_tab
 
 test "an owner sees that they're overpaid, and so does a harbormaster" with test_tabs {
   play(() => {
-    Crew { office, ann, bo, .. } = paid_week()
+    Cast { office, ann, bo, .. } = paid_week()
     correct(office, 2, 7)
     expect shown_totals(bo.open_tab("/credit")) == ["$16.66", "$26.66", "$10.00 overpaid"]
     for tab in [ann.open_tab("/credit"), office.open_tab("/credits/{id_of(office, "Ann")}")] {
@@ -53,7 +53,7 @@ test "an owner sees that they're overpaid, and so does a harbormaster" with test
 
 test "an owner sees who canceled their payment, when and why" with test_tabs {
   play(() => {
-    Crew { office, bo, .. } = paid_week()
+    Cast { office, bo, .. } = paid_week()
     wait(1h)
     cancel_payment(office, 1, "Bo")
     expect shown_totals(bo.open_tab("/credit")) == ["$26.66", "$0.00", "$26.66"]

@@ -7,7 +7,7 @@ import ./decisions
 import ./main { play }
 import ./notices
 import ./helpers/calendar { in_march, march, wait_until }
-import ./helpers/harbors { Cast, busy_week, open_office, paid_week, unpaid_week }
+import ./helpers/harbors { Cast, busy_week, open_office, paid_week }
 import ./helpers/readings { days_away, drawn_boats, listed, shares_on }
 import ./helpers/steps {
   accept_all, away, change_to, correct, give_berth, move_berth, owner, pay, record_visitors,
@@ -314,7 +314,7 @@ test "a correction's form first says whom it would leave overpaid, and by how mu
 
 test "a correction that a payout overtakes isn't saved until its warning has been shown" {
   play(() => {
-    office = unpaid_week().office
+    office = busy_week().office
     tab = office.open_tab("/logbook/2027-03-02")
     tab.click("Correct")
     tab.type("Visiting boats", "7")

@@ -2,7 +2,7 @@ import server/scenarios { Checkpoint, checkpoint, last_as_reply, wait }
 import ./main { play }
 import ./people
 import ./helpers/calendar { march }
-import ./helpers/harbors { unpaid_week }
+import ./helpers/harbors { busy_week }
 import ./helpers/readings { mail_counts }
 import ./helpers/steps { cancel_payment, pay }
 import ./helpers/users { email_of, id_of }
@@ -19,7 +19,7 @@ fn text_about(what: Str) -> Text {
 
 test "an owner is mailed their own amount for each payment and cancellation, even if disabled" {
   play(() => {
-    office = unpaid_week().office
+    office = busy_week().office
     office.send(Server.people.set_disabled(id_of(office, "Bo"), each(false, true)))
     wait(1m)
     since = checkpoint()

@@ -1,4 +1,4 @@
-// Whom the payout form pays, and when. `unpaid_week` has the figures.
+// Whom the payout form pays, and when. `busy_week` has the figures.
 import random
 import test_tabs { BrowserTab, css }
 import server/scenarios { TestClient, becomes_true, checkpoint, wait }
@@ -7,7 +7,7 @@ import ./payout_record
 import ./payouts
 import ./people
 import ./helpers/calendar { march }
-import ./helpers/harbors { unpaid_week }
+import ./helpers/harbors { busy_week }
 import ./helpers/readings { mail_counts, totals }
 import ./helpers/users { email_of, invited, sign_in_by_form }
 
@@ -18,7 +18,7 @@ const date_field = "Last night to pay for"
 
 test "Enter on an owner's checkbox pays nobody" {
   play(() => {
-    office = unpaid_week().office
+    office = busy_week().office
     tab = office.open_tab("/payouts")
     wait(1m)
     since = checkpoint()
@@ -30,7 +30,7 @@ test "Enter on an owner's checkbox pays nobody" {
 
 test "a second press of Pay doesn't pay the owner who was left out" {
   play(() => {
-    office = unpaid_week().office
+    office = busy_week().office
     tab = office.open_tab("/payouts")
     tab.click(cys_box)
     tab.press_in("Pay $53.33 to 2 owners", "enter")
@@ -47,7 +47,7 @@ test "a second press of Pay doesn't pay the owner who was left out" {
 
 test "an owner stays out while a night is recorded by the preview's link" {
   play(() => {
-    office = unpaid_week().office
+    office = busy_week().office
     tab = office.open_tab("/payouts")
     tab.click(cys_box)
     tab.click("Record Thu, Mar 4")
@@ -62,7 +62,7 @@ test "an owner stays out while a night is recorded by the preview's link" {
 
 test "the choices outlast a visit to another screen, but not a reload" {
   play(() => {
-    tab = unpaid_week().office.open_tab("/payouts")
+    tab = busy_week().office.open_tab("/payouts")
     tab.type(date_field, "2027-03-01")
     tab.click(cys_box)
     tab.click(css(".balances a", text: "Cy"))
@@ -75,7 +75,7 @@ test "the choices outlast a visit to another screen, but not a reload" {
 
 test "going Back to an earlier visit doesn't bring back its choices" {
   play(() => {
-    tab = unpaid_week().office.open_tab("/payouts")
+    tab = busy_week().office.open_tab("/payouts")
     for night in ["2027-03-02", "2027-03-01"] {
       tab.click(cys_box)
       tab.click("Desk")
@@ -98,7 +98,7 @@ test "going Back to an earlier visit doesn't bring back its choices" {
 
 test "a last night that wasn't chosen is last night whenever the screen is opened" {
   play(() => {
-    tab = unpaid_week().office.open_tab("/payouts")
+    tab = busy_week().office.open_tab("/payouts")
     tab.click(cys_box)
     tab.click("Desk")
     wait(16h)
@@ -109,7 +109,7 @@ test "a last night that wasn't chosen is last night whenever the screen is opene
 
 test "a new sign-in starts afresh, even with no reload" {
   play(() => {
-    (office, (hal, hals_id)) = (unpaid_week().office, invited("Hal", :staff))
+    (office, (hal, hals_id)) = (busy_week().office, invited("Hal", :staff))
     tab = hal.open_tab("/payouts")
     tab.type(date_field, "2027-03-01")
     tab.click(cys_box)
@@ -237,7 +237,7 @@ test "only Pay makes a payout, and only the harbormaster changes who is in it" {
   set_time_limit(3m)
   seed = each(0..4)
   play(() => {
-    office = unpaid_week().office
+    office = busy_week().office
     var rng = random.new(u64(seed)), sitting = Sitting { office, tab: office.open_tab("/payouts") }
     for _ in 0..70 {
       sitting.take_step(edit rng)

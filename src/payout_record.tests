@@ -4,7 +4,7 @@ import ./berths { Berth, Tenancy }
 import ./main { play }
 import ./people
 import ./helpers/calendar { march, wait_until }
-import ./helpers/harbors { Crew, open_office, paid_week, unpaid_week }
+import ./helpers/harbors { Cast, busy_week, open_office, paid_week }
 import ./helpers/readings { payout_rows, totals }
 import ./helpers/steps {
   accept_all, away, cancel_payment, correct, owner, pay, record_visitors, set_currency,
@@ -34,7 +34,7 @@ test "a payout stays as it was made, through a correction, a later payout and a 
 
 test "a canceled payment stays in the record, and its owner is paid again after leaving" {
   play(() => {
-    Crew { office, bo, .. } = paid_week()
+    Cast { office, bo, .. } = paid_week()
     cancel_payment(office, 1, "Bo")
     expect totals(office) == ["1: 26.67"]
 
@@ -77,7 +77,7 @@ test "a download is in the harbor's currency, and sorted by name and then addres
 
 test "the record is in pages, newest first" {
   play(() => {
-    office = unpaid_week().office
+    office = busy_week().office
     expect office.send(Server.payout_record.list(1)) == Page { payouts: [], page_count: 0 }
     for _ in 0..11 { cancel_payment(office, pay(office, march(4)), "Cy") }
     numbers: [PageNumber] = [1, 2, 3]
@@ -90,7 +90,7 @@ test "the record is in pages, newest first" {
 
 test "the record and its downloads are only for a harbormaster" {
   play(() => {
-    Crew { office, ann, .. } = paid_week()
+    Cast { office, ann, .. } = paid_week()
     expect totals(ann) fails e and e.kind is :forbidden
     expect ann.get("/downloads/payouts/{each(1, 2)}").status() == 403
     expect anonymous().get("/downloads/payouts/1").status() == 401

@@ -8,7 +8,7 @@ import ./notices
 import ./people
 import ./roles { Role }
 import ./helpers/calendar { february_28, march }
-import ./helpers/harbors { Crew, paid_week, unpaid_week }
+import ./helpers/harbors { Cast, busy_week, paid_week }
 import ./helpers/readings { dues, listed_balances, mail_counts, totals }
 import ./helpers/steps {
   accept_all, cancel_payment, correct, pay, proposal, record_visitors, set_currency, set_terms,
@@ -29,7 +29,7 @@ const too_early = "The last night can't be before the previous payout's, which w
 
 test "a preview has what's due up to its last night, and the nights that it would miss" {
   play(() => {
-    office = unpaid_week().office
+    office = busy_week().office
     expect dues(office, february_28).is_empty()
     expect dues(office, march(1)) == ["Ann 6.67", "Bo 6.66", "Cy 6.67"]
     expect dues(office, march(4)) == ["Ann 26.67", "Bo 26.66", "Cy 6.67"]
@@ -52,7 +52,7 @@ test "a payout leaves the season's credit alone, and the next can't end before i
 
 test "a night has passed at the harbor's midnight" {
   play(() => {
-    office = unpaid_week().office
+    office = busy_week().office
     set_terms(office, usual_terms, time_zone: "Pacific/Honolulu")
     expect pay(office, march(4)) fails e and e.message == too_late
     wait(1h)
@@ -61,11 +61,11 @@ test "a night has passed at the harbor's midnight" {
 }
 
 // Ann and Bo are overpaid by $10.00 each, and then Ann earns $20.00.
-fn overpaid_week() -> Crew {
-  crew = paid_week()
-  correct(crew.office, 2, 7)
-  record_visitors(crew.office, 4, 7)
-  crew
+fn overpaid_week() -> Cast {
+  cast = paid_week()
+  correct(cast.office, 2, 7)
+  record_visitors(cast.office, 4, 7)
+  cast
 }
 
 test "what was overpaid comes off later credit, and a payout with nobody in it is refused" {
@@ -81,7 +81,7 @@ test "what was overpaid comes off later credit, and a payout with nobody in it i
 
 test "what was overpaid comes off the next season's credit too" {
   play(() => {
-    Crew { office, bo, .. } = overpaid_week()
+    Cast { office, bo, .. } = overpaid_week()
     expect pay(office, march(4)) == 2
     january_2 = Date { year: 2028, month: 1, day: 2 }
     _ = bo.send(Server.notices.hand_in(january_2, january_2, ""))
@@ -96,13 +96,13 @@ test "what was overpaid comes off the next season's credit too" {
     expect later_bo.send(Server.credits.mine(2028)).credit == 20.00
     expect dues(later_office, january_2) == ["Bo 10.00"]
     expect pay(later_office, january_2) == 3
-    expect listed_balances(later_office) == ["Ann 0.00", "Bo 0.00", "Cy 0.00"]
+    expect listed_balances(later_office) == ["Ann 0.00", "Bo 0.00", "Cy 0.00", "Di 0.00"]
   })
 }
 
 test "nothing is saved unless each amount is the whole of what's due" {
   play(() => {
-    office = unpaid_week().office
+    office = busy_week().office
     (everyone, not_ann) = (proposal(office, march(4)), proposal(office, march(4), ["Ann"]))
     record_visitors(office, 4, 7)
     expect office.send(Server.payouts.make(everyone, "")) fails e and e.code == "changed_elsewhere"
@@ -120,7 +120,7 @@ test "nothing is saved unless each amount is the whole of what's due" {
 test "when two harbormasters confirm at once, one payout is made" {
   play(() => {
     simulate(only: [], () => {
-      staff = [unpaid_week().office, invited("Hal", :staff).0]
+      staff = [busy_week().office, invited("Hal", :staff).0]
       record_visitors(staff[0], 4, 7)
       wait(1m)
       (seen, since) = (proposal(staff[0], march(4)), checkpoint())
@@ -167,7 +167,7 @@ test "when two harbormasters cancel a payment as a third pays, nobody is paid tw
 
 test "nobody makes or cancels a payment to themselves, and an owner does neither at all" {
   play(() => {
-    Crew { office, ann, bo, .. } = unpaid_week()
+    Cast { office, ann, bo, .. } = busy_week()
     office.send(Server.people.set_role(id_of(office, "Bo"), each(Role.staff, Role.admin)))
     expect bo.send(Server.payouts.preview(march(4))).dues.map(it => it.may_pay)
       == [true, false, true]

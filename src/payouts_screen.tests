@@ -1,11 +1,11 @@
-// What a harbormaster sees and does on the Payouts screen. `unpaid_week` has the figures.
+// What a harbormaster sees and does on the Payouts screen. `busy_week` has the figures.
 import test_tabs { BrowserTab, css }
 import server/scenarios { becomes_true, start, wait }
 import ./balances
 import ./main { play }
 import ./people
 import ./helpers/calendar { march }
-import ./helpers/harbors { Crew, paid_week, unpaid_week }
+import ./helpers/harbors { Cast, busy_week, paid_week }
 import ./helpers/readings { totals }
 import ./helpers/steps { away, cancel_payment, correct, owner, pay, record_visitors }
 import ./helpers/users { id_of, invited, signed_in }
@@ -29,7 +29,7 @@ test "a new harbor has nobody to pay" {
 
 test "the harbormaster picks a night, leaves an owner out, adds a note and confirms" {
   play(() => {
-    Crew { office, ann, .. } = unpaid_week()
+    Cast { office, ann, .. } = busy_week()
     tab = office.open_tab("/payouts")
     expect tab.value("Last night to pay for") == "2027-03-04"
     tab.type("Last night to pay for", "2027-03-01")
@@ -53,6 +53,7 @@ test "the harbormaster picks a night, leaves an owner out, adds a note and confi
       "Ann | $26.67 | $26.67 | $0.00",
       "Bo | $26.66 | $26.66 | $0.00",
       "Cy | $6.67 | $0.00 | $6.67",
+      "Di | $0.00 | $0.00 | $0.00",
     ]
 
     expect tab.is_disabled("Pay $0.00 to 0 owners")
@@ -64,7 +65,7 @@ test "the harbormaster picks a night, leaves an owner out, adds a note and confi
 
 test "an owner who is left out stays out when the date changes" {
   play(() => {
-    tab = unpaid_week().office.open_tab("/payouts")
+    tab = busy_week().office.open_tab("/payouts")
     for name in ["Ann, ann", "Bo, bo", "Cy, cy"] { tab.click("Pay {name}@example.com") }
     expect tab.is_disabled("Pay $0.00 to 0 owners")
     tab.click("Pay Bo, bo@example.com")
@@ -82,13 +83,14 @@ test "a balance below zero is shown as overpaid" {
       "Ann | $16.67 | $26.67 | $10.00 overpaid",
       "Bo | $16.66 | $26.66 | $10.00 overpaid",
       "Cy | $6.67 | $0.00 | $6.67",
+      "Di | $0.00 | $0.00 | $0.00",
     ]
   })
 }
 
 test "an amount that changes under an open preview stops it once, and is shown" {
   play(() => {
-    office = unpaid_week().office
+    office = busy_week().office
     tab = office.open_tab("/payouts")
     if each(true, false) {
       tab.set_network(:late_request(5s))
@@ -112,7 +114,7 @@ test "an amount that changes under an open preview stops it once, and is shown" 
 
 test "a harbormaster who is overtaken by another is told that they've paid nothing" {
   play(() => {
-    office = unpaid_week().office
+    office = busy_week().office
     tab = invited("Hal", :staff).0.open_tab("/payouts")
     tab.set_network(:late_request(2s))
     tab.click("Pay $60.00 to 3 owners")
@@ -126,7 +128,7 @@ test "a harbormaster who is overtaken by another is told that they've paid nothi
 
 test "a payout whose reply is lost is made once" {
   play(() => {
-    office = unpaid_week().office
+    office = busy_week().office
     tab = office.open_tab("/payouts")
     tab.set_network(:lost_reply(1))
     tab.click("Pay $60.00 to 3 owners")
@@ -137,7 +139,7 @@ test "a payout whose reply is lost is made once" {
 
 test "a harbormaster's own line is left out, and an owner is turned away" {
   play(() => {
-    Crew { office, ann, bo, .. } = unpaid_week()
+    Cast { office, ann, bo, .. } = busy_week()
     office.send(Server.people.set_role(id_of(office, "Bo"), :staff))
     tab = bo.open_tab("/payouts")
     expect tab.texts(css(".dues small"))
@@ -190,7 +192,7 @@ test "the record has the newest payout first, and a payment is canceled there wi
 
 test "older payouts are on later pages" {
   play(() => {
-    office = unpaid_week().office
+    office = busy_week().office
     for _ in 0..11 { cancel_payment(office, pay(office, march(4)), "Cy") }
     tab = office.open_tab("/payouts")
     expect tab.count(css(".payout")) == 10

@@ -1,5 +1,5 @@
 // The harbors that scenes start from.
-import server/scenarios { TestClient, move_clock, wait }
+import server/scenarios { TestClient, move_clock }
 import ../decisions
 import ./calendar { march }
 import ./steps {
@@ -34,7 +34,8 @@ pub data Cast {
   di: TestClient,
 }
 
-// It ends on March 5, with March 4 not yet recorded. Di's notice for March 1 was returned.
+// It ends on March 5, when Ann has earned $26.67, Bo $26.66 and Cy $6.67, and nobody has been paid.
+// Ann is also away on March 4 to 6, which aren't recorded. Di's notice for March 1 was returned.
 //
 //   Night  Visitors  Away, earliest notice first  Rebate  Shares
 //   1      7         Cy, Ann, Bo                  20.00   6.67, 6.67, 6.66
@@ -47,28 +48,14 @@ pub fn busy_week() -> Cast {
   _ = (away(di, 1, 1), away(cy, 1, 1), away(ann, 1, 6), away(bo, 1, 2))
   office.send(Server.decisions.send_back(oldest_waiting(office), "We're dredging by your berth."))
   accept_all(office)
-  wait(96h)
+  move_clock(96h)
   for (day, visitors) in [(1, 7), (2, 12), (3, 6)] { record_visitors(office, day, visitors) }
   Cast { office, ann, bo, cy, di }
 }
 
-pub data Crew { office: TestClient, ann: TestClient, bo: TestClient, cy: TestClient }
-
-// It ends on March 5, when Ann has earned $26.67, Bo $26.66 and Cy $6.67. The nights are those of
-// `busy_week`, and Ann was also away on March 4, which isn't recorded.
-pub fn unpaid_week() -> Crew {
-  office = open_office()
-  (ann, bo, cy) = (owner(office, "Ann", "A1"), owner(office, "Bo", "A2"), owner(office, "Cy", "B1"))
-  _ = (away(cy, 1, 1), away(ann, 1, 4), away(bo, 1, 2))
-  accept_all(office)
-  move_clock(96h)
-  for (day, visitors) in [(1, 7), (2, 12), (3, 6)] { record_visitors(office, day, visitors) }
-  Crew { office, ann, bo, cy }
-}
-
 // Then payout 1 pays Ann and Bo all of that, and leaves Cy out.
-pub fn paid_week() -> Crew {
-  crew = unpaid_week()
-  expect pay(crew.office, march(4), without: ["Cy"], note: "Spring") == 1
-  crew
+pub fn paid_week() -> Cast {
+  cast = busy_week()
+  expect pay(cast.office, march(4), without: ["Cy"], note: "Spring") == 1
+  cast
 }
