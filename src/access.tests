@@ -4,7 +4,6 @@ import server/request_search
 import server/scenarios { TestClient, anonymous, wait }
 import server/two_worlds
 import ../share/rebate { Money }
-import ./berths { Tenancy }
 import ./decisions { Offer }
 import ./harbor
 import ./logbook
@@ -17,7 +16,7 @@ import ./roles { Role }
 import ./helpers/calendar { in_march, march, wait_until }
 import ./helpers/harbors { Cast, busy_week, open_office }
 import ./helpers/steps {
-  accept_all, away, give_berth, owner, pay, proposal, record_visitors, usual_terms,
+  accept_all, away, give_berth, owner, pay, proposal, record_visitors, release_berth, usual_terms,
 }
 import ./helpers/users { email_of, id_of, invited, joined, signed_in }
 
@@ -183,9 +182,9 @@ fn set_up_users(name: Str) -> Customer {
 
 // Here and in `decide_notices`, each step is undone, so that the search can take it again.
 fn change_accounts(name: Str, admin: TestClient) {
-  (id, berth) = (id_of(admin, "old-{name}"), berths.Berth { name: "O{name}", boat: "Tern" })
-  _ = admin.send(Server.berths.assign(id, Edit<berths.Berth?>.of(none, berth)))
-  admin.send(Server.berths.release(Seen.of(Tenancy { owner_id: id, berth })))
+  id = id_of(admin, "old-{name}")
+  give_berth(admin, "old-{name}", "O{name}")
+  release_berth(admin, "old-{name}")
   for role in [Role.staff, Role.member] { admin.send(Server.people.set_role(id, role)) }
   for is_disabled in [true, false] { admin.send(Server.people.set_disabled(id, is_disabled)) }
   admin.send(Server.people.invite("Guest", email_of("guest-{name}"), :member))
@@ -220,6 +219,9 @@ fn spend_a_night(name: Str, user: TestClient, office: TestClient) {
   // The search doesn't wait for the evening, so it needs a night that has passed too.
   for date in [tonight.plus_days(-7) else panic("it's 2027"), tonight] {
     office.send(Server.nights.record(date, 7))
+
+    // This doesn't read the sheet, as `version_of` would. After that, the test wouldn't try the
+    // earlier requests that work once.
     seen = Seen.of(Version { date, entry_count: 1, current_terms: usual_terms })
     office.send(Server.nights.correct(seen, 8))
   }
@@ -228,7 +230,7 @@ fn spend_a_night(name: Str, user: TestClient, office: TestClient) {
   wait_until(tonight.day + 1, 9)
 }
 
-// This asks for no preview. After one, the test wouldn't try the earlier requests that work once.
+// For the same reason, this asks for no preview, as `pay` would.
 fn pay_out(name: Str, office: TestClient, owner_id: Text) {
   last_night = office.send(Server.harbor.about()).today.plus_days(-1) else panic("it's 2027")
   amounts = Map.of([owner_id], id => (copy id, Money.units(2000)))

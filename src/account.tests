@@ -1,24 +1,20 @@
-import test_tabs { BrowserTab, open_tab }
+import test_tabs { open_tab }
 import server/scenarios { anonymous, checkpoint }
 import ./main { play }
-import ./helpers/users {
-  email_of, invited, joined, mailed_code, post_join, sign_in_by_form, signed_in,
-}
+import ./helpers/users { email_of, joined, mailed_code, post_join, sign_in_by_form, signed_in }
 
-pub fn join_by_form(tab: BrowserTab, name: Str) {
-  if not anyone_may_join {
-    _ = invited(name)
-    return sign_in_by_form(tab, name, "a-password")
-  }
-
-  tab.click("Create an account")
-  tab.type("Email", email_of(name))
-  tab.type("Name", name)
-  tab.type("Password", "a-password")
-  since = checkpoint()
-  tab.click("Join")
-  tab.type("Code", mailed_code(name, since))
-  tab.click("Join")
+test "someone joins by the form, with the code that's mailed to them" with scenarios, test_tabs {
+  play(() => {
+    (tab, since) = (open_tab("/"), checkpoint())
+    tab.click("Create an account")
+    tab.type("Email", email_of("Ann"))
+    tab.type("Name", "Ann")
+    tab.type("Password", "a-password")
+    tab.click("Join")
+    tab.type("Code", mailed_code("Ann", since))
+    tab.click("Join")
+    expect tab.is_visible("Sign out") and signed_in("Ann").send(Server.account.my_name()) == "Ann"
+  })
 }
 
 test "signing in takes the right password, which its owner can change" with scenarios, test_tabs {

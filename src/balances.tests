@@ -3,24 +3,22 @@ import server/scenarios { wait }
 import ./main { play }
 import ./helpers/calendar { march }
 import ./helpers/harbors { Cast, paid_week }
-import ./helpers/readings { asked, listed_balances }
-import ./helpers/steps { cancel_payment, correct, pay }
+import ./helpers/readings { asked, listed_balances, table_rows }
+import ./helpers/steps { cancel_payment, correct_visitors, pay }
 import ./helpers/users { id_of, joined }
 
 with scenarios
 
 fn shown_totals(tab: BrowserTab) -> List<Text> { tab.texts(css(".history dd")) }
 
-fn shown_payments(tab: BrowserTab) -> List<Text> {
-  tab.texts(css(".history tbody td")).chunks(5).map(row => row.join(" | "))
-}
+fn shown_payments(tab: BrowserTab) -> List<Text> { table_rows(tab, columns: 5, part: ".history") }
 
 test "the office has a balance for each owner, and not for someone who has only joined" {
   play(() => {
     Cast { office, ann, .. } = paid_week()
     _ = joined("Mal")
     expect listed_balances(office) == ["Ann 0.00", "Bo 0.00", "Cy 6.67", "Di 0.00"]
-    for day in [1, 2] { correct(office, day, 6) }
+    for day in [1, 2] { correct_visitors(office, day, 6) }
     expect listed_balances(office) == ["Ann -26.67", "Bo -26.66", "Cy 0.00", "Di 0.00"]
 
     expect listed_balances(ann) fails e and e.kind is :forbidden
@@ -42,7 +40,7 @@ test "an owner sees their own payment and its note, in any season" with test_tab
 test "an owner sees that they're overpaid, and so does a harbormaster" with test_tabs {
   play(() => {
     Cast { office, ann, bo, .. } = paid_week()
-    correct(office, 2, 7)
+    correct_visitors(office, 2, 7)
     expect shown_totals(bo.open_tab("/credit")) == ["$16.66", "$26.66", "$10.00 overpaid"]
     for tab in [ann.open_tab("/credit"), office.open_tab("/credits/{id_of(office, "Ann")}")] {
       expect shown_totals(tab) == ["$16.67", "$26.67", "$10.00 overpaid"]

@@ -7,7 +7,8 @@ import ./helpers/calendar { march, wait_until }
 import ./helpers/harbors { open_office }
 import ./helpers/readings { days_away, shares_on }
 import ./helpers/steps {
-  accept_all, away, move_berth, owner, record_visitors, set_terms, usual_terms,
+  accept_all, away, move_berth, owner, record_visitors, release_berth, set_terms, tenancy_of,
+  usual_terms,
 }
 import ./helpers/users { id_of, joined, signed_in }
 
@@ -41,7 +42,7 @@ test "an owner can't move or release a berth, even their own" {
     move = Edit<Berth?>.of(berth, Berth { ..berth, name: "B2" })
     for member in [copy ann, bo] {
       expect member.send(Server.berths.assign(owner_id, move)) fails e and e.kind is :forbidden
-      expect member.send(Server.berths.release(Seen.of(Tenancy { owner_id, berth }))) fails e
+      expect member.send(Server.berths.release(tenancy_of(office, "Ann"))) fails e
         and e.kind is :forbidden
     }
 
@@ -72,8 +73,7 @@ test "a berth that changes hands isn't counted twice, and its last owner keeps w
     accept_all(office)
     wait_until(2, 17)
     record_visitors(office, 2, 7)
-    berth = Berth { name: "A1", boat: "Ann's Boat" }
-    office.send(Server.berths.release(Seen.of(Tenancy { owner_id: id_of(office, "Ann"), berth })))
+    release_berth(office, "Ann")
     _ = away(owner(office, "Bo", "A1"), 3, 3)
 
     expect days_away(ann) == [[1, 2]] and vacated_on(office, 3) == ["Bo A1"]
@@ -88,8 +88,7 @@ test "a berth isn't counted twice when the harbor's date goes back" {
     (ann, bo) = (owner(office, "Ann", "A1"), owner(office, "Bo", "A2"))
     _ = (away(ann, 1, 1), away(bo, 1, 1))
     wait(16h)
-    berth = Berth { name: "A1", boat: "Ann's Boat" }
-    office.send(Server.berths.release(Seen.of(Tenancy { owner_id: id_of(office, "Ann"), berth })))
+    release_berth(office, "Ann")
 
     // It's March 1 again, and Ann's night in A1 is still on her notice.
     set_terms(office, usual_terms, time_zone: "America/New_York")

@@ -1,19 +1,18 @@
-import calls { Edit, Seen }
+import calls { Edit }
 import server/scenarios { anonymous, wait }
 import ./account
-import ./berths { Berth, Tenancy }
 import ./main { play }
 import ./people
 import ./helpers/calendar { wait_until }
 import ./helpers/harbors { Cast, busy_week, open_office }
-import ./helpers/readings { downloaded }
-import ./helpers/steps { accept_all, away, give_berth, owner, record_visitors }
+import ./helpers/readings { credit_rows }
+import ./helpers/steps { accept_all, away, give_berth, owner, record_visitors, release_berth }
 import ./helpers/users { id_of, signed_in }
 
 test "the spreadsheet has each owner's credit, and is only for a harbormaster" with scenarios {
   play(() => {
     Cast { office, ann, .. } = busy_week()
-    expect downloaded(office) == [
+    expect credit_rows(office) == [
       "Owner,Email,Berth,Nights away,Nights that earned,Credit (USD)",
       "Ann,ann@example.com,A1,3,2,26.67",
       "Bo,bo@example.com,A2,2,2,26.66",
@@ -34,10 +33,9 @@ test "the spreadsheet tells two owners of one name apart, even one who has left"
     accept_all(office)
     wait_until(1, 17)
     record_visitors(office, 1, 7)
-    (owner_id, berth) = (id_of(office, "Ann.B"), Berth { name: "A2", boat: "Ann.B's Boat" })
-    office.send(Server.berths.release(Seen.of(Tenancy { owner_id, berth })))
-    office.send(Server.people.set_disabled(owner_id, each(false, true)))
-    expect downloaded(office) == [
+    release_berth(office, "Ann.B")
+    office.send(Server.people.set_disabled(id_of(office, "Ann.B"), each(false, true)))
+    expect credit_rows(office) == [
       "Owner,Email,Berth,Nights away,Nights that earned,Credit (USD)",
       "Ann,ann@example.com,A1,1,1,10.00",
       "Ann,ann.b@example.com,,1,1,10.00",
@@ -51,6 +49,6 @@ test "the spreadsheet has an owner whose invitation has expired" with scenarios 
     office.send(Server.people.invite("Ann", "ann@example.com", :member))
     give_berth(office, "Ann", "A1")
     wait(24h * 100)
-    expect downloaded(signed_in("admin"))[1..] == ["Ann,ann@example.com,A1,0,0,0.00"]
+    expect credit_rows(signed_in("admin"))[1..] == ["Ann,ann@example.com,A1,0,0,0.00"]
   })
 }

@@ -6,6 +6,7 @@ import ./helpers/harbors { Start, accepted_trip, open_office }
 import ./helpers/readings { days_away, shares_on }
 import ./helpers/steps {
   accept_all, away, change_to, give_berth, oldest_waiting, owner, record_visitors, release_berth,
+  return_oldest,
 }
 import ./helpers/users { invited }
 
@@ -18,7 +19,7 @@ test "notices wait in the order that they came, until they're accepted or return
     _ = (away(bo, 8, 9), away(ann, 2, 3))
     expect office.send(Server.decisions.waiting()).map(it => it.owner) == ["Bo", "Ann"]
 
-    office.send(Server.decisions.send_back(oldest_waiting(office), "We're dredging."))
+    return_oldest(office, "We're dredging.")
     office.send(Server.decisions.accept(oldest_waiting(office)))
     expect office.send(Server.decisions.waiting()).is_empty()
     expect ann.send(Server.notices.mine())[0].standing is :accepted and days_away(ann) == [[2, 3]]
@@ -111,7 +112,7 @@ test "each owner is mailed the answer to their own notice, once" {
     _ = (away(owner(office, "Ann", "A1"), 2, 3), away(owner(office, "Bo", "A2"), 8, 9))
     since = checkpoint()
     office.send(Server.decisions.accept(oldest_waiting(office)))
-    office.send(Server.decisions.send_back(oldest_waiting(office), "We're dredging."))
+    return_oldest(office, "We're dredging.")
     wait(1h)
 
     (anns, bos) =
@@ -128,7 +129,7 @@ test "an owner is mailed one answer to the nights that a change gains" {
     wait(1m)
     since = checkpoint()
     change_to(ann, id, in_march(12, 17))
-    office.send(Server.decisions.send_back(oldest_waiting(office), "Dredging"))
+    return_oldest(office, "Dredging")
     wait(1m)
     mail = since.outgoing_calls("MAIL ann@example.com")
     expect mail.size == 1

@@ -1,16 +1,16 @@
-import calls { Seen }
 import tasks
 import test_tabs { css, open_blank_tab }
 import server/scenarios { TestClient, kill, start, wait }
 import ../share/rebate { Boats, Fee }
 import ./credits
 import ./main { play }
-import ./nights { Version }
+import ./nights
 import ./helpers/calendar { march, wait_until }
 import ./helpers/harbors { busy_week, open_office }
-import ./helpers/readings { listed, listed_terms }
+import ./helpers/readings { listed, table_rows }
 import ./helpers/steps {
-  accept_all, away, owner, record_visitors, set_currency, set_fee, set_terms, usual_terms,
+  accept_all, away, correct_visitors, owner, record_visitors, set_currency, set_fee, set_terms,
+  usual_terms,
 }
 import ./helpers/users { invited, joined, sign_in_by_form, signed_in }
 
@@ -104,7 +104,7 @@ test "the settings list each change of terms, newest first, for harbormasters al
 
     // This leaves the terms as they are.
     set_terms(hal, Terms { ..usual_terms, fee: 80.00 }, time_zone: "Europe/Oslo")
-    expect listed_terms(hal.open_tab("/settings")) == [
+    expect table_rows(hal.open_tab("/settings"), columns: 5) == [
       "Mar 4, 2027, 9:00 AM | Admin | 6 | $80.00 | 50%",
       "Mar 2, 2027, 8:00 PM | Hal | 6 | $50.00 | 50%",
       "Mar 2, 2027, 10:00 AM | Admin | 6 | $60.00 | 50%",
@@ -173,11 +173,6 @@ test "a harbormaster can choose any currency at first, and an owner none" {
 
 const currency_is_fixed = "The currency can't be changed, since owners have earned credit in EUR."
 
-fn correct_march_1(office: TestClient, entry_count: Int, visitors: Boats) {
-  seen = Seen.of(Version { date: march(1), entry_count, current_terms: usual_terms })
-  office.send(Server.nights.correct(seen, visitors))
-}
-
 test "the currency can be changed until a night has a rebate, and not in any season after that" {
   play(() => {
     office = open_office()
@@ -187,7 +182,7 @@ test "the currency can be changed until a night has a rebate, and not in any sea
     wait_until(1, 17)
     record_visitors(office, 1, 6)
     set_currency(office, :eur)
-    correct_march_1(office, 1, 7)
+    correct_visitors(office, 1, 7)
     expect ann.send(Server.credits.mine(2027)).credit == 20.00
 
     expect set_currency(office, :sek, Terms { ..usual_terms, fee: 50.00 }) fails e

@@ -22,8 +22,8 @@ import ./payouts { Proposal }
 import ./trips
 import ./helpers/calendar { in_march, march }
 import ./helpers/harbors { open_office }
-import ./helpers/readings { asked, days, downloaded, listed, payout_rows, totals }
-import ./helpers/steps { away, correct, owner, pay, set_currency, set_terms }
+import ./helpers/readings { asked, credit_rows, days, listed, payout_rows, totals }
+import ./helpers/steps { away, owner, pay, set_currency, set_terms }
 import ./helpers/users { email_of, id_of, invited, joined }
 
 // ## The ledger
@@ -676,7 +676,7 @@ fn World.compare_season(self, earned: [Earned]) {
   expect table.owners.map(it => (it.owner, it.nights_away, it.earning_nights, it.credit.units))
     == rows
   expect table.rebates.units == earned.sum(it => it.cents)
-  expect downloaded(@office) == lines
+  expect credit_rows(@office) == lines
 }
 
 fn World.compare_waiting(self) {

@@ -10,17 +10,12 @@ import ./helpers/calendar { february_28, march, wait_until }
 import ./helpers/harbors { open_office }
 import ./helpers/readings { days_away, shares_on }
 import ./helpers/steps {
-  accept_all, as_seen, away, give_berth, owner, record_visitors, set_fee, set_terms, usual_terms,
+  accept_all, as_seen, away, correct_visitors, give_berth, owner, record_visitors, set_fee,
+  set_terms, usual_terms, version_of,
 }
 import ./helpers/users { invited, signed_in }
 
 with scenarios
-
-const dearer_terms = Terms { capacity: 2, fee: 90.00, owners_percent: 100 }
-
-fn version(day: Int, entry_count: Int) -> Seen<Version> {
-  Seen.of(Version { date: march(day), entry_count, current_terms: dearer_terms })
-}
 
 test "leftover cents follow the order of handing in, and not of accepting, names or first nights" {
   play(() => {
@@ -220,18 +215,18 @@ test "new terms leave a recorded night alone, until a correction asks for them" 
     accept_all(office)
     wait_until(1, 17)
     record_visitors(office, 1, 7)
-    set_terms(office, dearer_terms)
+    set_terms(office, Terms { capacity: 2, fee: 90.00, owners_percent: 100 })
     expect shares_on(office, 1) == ["Ann 10.00", "Bo 10.00"]
 
-    office.send(Server.nights.correct(version(1, 1), 8, false))
+    first_version = version_of(office, march(1))
+    correct_visitors(office, 1, 8)
     expect shares_on(office, 1) == ["Ann 20.00", "Bo 20.00"]
-    expect office.send(Server.nights.correct(version(1, 1), 0, false)) fails e
+    expect office.send(Server.nights.correct(first_version, 0)) fails e
       and e.code == "changed_elsewhere"
-    office.send(Server.nights.correct(version(1, 2), 3, true))
+    correct_visitors(office, 1, 3, uses_current_terms: true)
     expect shares_on(office, 1) == ["Ann 45.00", "Bo 45.00"]
     expect office.send(Server.nights.sheet(march(1))).entries.map(it => it.visitors) == [7, 8, 3]
-    expect office.send(Server.nights.correct(version(2, 0), 3, false)) fails e
-      and e.message == "March 2 isn't recorded yet."
+    expect correct_visitors(office, 2, 3) fails e and e.message == "March 2 isn't recorded yet."
   })
 }
 
@@ -248,10 +243,9 @@ test "a harbormaster who is away can't strike another owner, or record or correc
     record_visitors(office, 1, 7)
     expect shares_on(office, 1) == ["Hal 10.00", "Ann 10.00"]
 
-    seen = Seen.of(Version { date: march(1), entry_count: 1, current_terms: usual_terms })
-    expect hal.send(Server.nights.correct(seen, 8)) fails e
+    expect correct_visitors(hal, 1, 8) fails e
       and e.message == "You share in this night, so another harbormaster has to correct it."
-    office.send(Server.nights.correct(seen, 8))
+    correct_visitors(office, 1, 8)
     expect shares_on(office, 1) == ["Hal 20.00", "Ann 20.00"]
   })
 }
@@ -308,9 +302,7 @@ test "a night that's recorded late has the terms of its own date, until a correc
     office.send(Server.nights.record(february_28, 7))
     expect office.send(Server.nights.sheet(february_28)).tally?.terms == usual_terms
 
-    current_terms = Terms { ..usual_terms, fee: 80.00 }
-    seen = Seen.of(Version { date: march(1), entry_count: 1, current_terms })
-    office.send(Server.nights.correct(seen, 7, true))
+    correct_visitors(office, 1, 7, uses_current_terms: true)
     expect shares_on(office, 1) == ["Ann 40.00"]
     expect ann.send(Server.credits.mine(2027)).credit == 90.00
   })

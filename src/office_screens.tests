@@ -8,10 +8,10 @@ import ./main { play }
 import ./notices
 import ./helpers/calendar { in_march, march, wait_until }
 import ./helpers/harbors { Cast, busy_week, open_office, paid_week }
-import ./helpers/readings { days_away, drawn_boats, listed, shares_on }
+import ./helpers/readings { days_away, drawn_boats, listed, shares_on, table_rows }
 import ./helpers/steps {
-  accept_all, away, change_to, correct, give_berth, move_berth, owner, pay, record_visitors,
-  set_fee, set_terms, usual_terms,
+  accept_all, away, change_to, correct_visitors, give_berth, move_berth, owner, pay,
+  record_visitors, set_fee, set_terms, usual_terms,
 }
 import ./helpers/users { invited, joined, signed_in }
 
@@ -275,7 +275,7 @@ test "a correction is stopped once if the night is corrected under its open form
     tab = office.open_tab("/logbook/2027-03-02")
     tab.click("Correct")
     tab.type("Visiting boats", "7")
-    correct(office, 2, 6)
+    correct_visitors(office, 2, 6)
     expect becomes_true(15s, () => tab.count(css(".entries p")) == 2)
     tab.click("Save the correction")
     expect tab.has_text(css("dialog"), "has changed since")
@@ -364,7 +364,7 @@ test "the credits are listed largest first, and each leads to its owner's nights
   play(() => {
     tab = busy_week().office.open_tab("/credits")
     expect tab.texts(css(".stats dd")) == ["$60.00", "25", "3"]
-    expect tab.texts(css("tbody td")).chunks(5).map(row => row.join(" | ")) == [
+    expect table_rows(tab, columns: 5) == [
       "Ann | A1 | 3 | 2 | $26.67",
       "Bo | A2 | 2 | 2 | $26.66",
       "Cy | B1 | 1 | 1 | $6.67",

@@ -3,15 +3,14 @@ import test_tabs { css }
 import server/scenarios { checkpoint, kill, start, wait, write_file }
 import ./balances
 import ./credits
-import ./decisions
 import ./main { play }
 import ./notices
 import ./payouts
 import ./helpers/calendar { in_march, march, wait_until }
 import ./helpers/readings {
-  asked, dues, list_texts, listed, listed_balances, listed_terms, mail_counts, shares_on, totals,
+  asked, dues, list_texts, listed, listed_balances, mail_counts, shares_on, table_rows, totals,
 }
-import ./helpers/steps { accept_all, change_to, oldest_waiting, pay, record_visitors, set_fee }
+import ./helpers/steps { accept_all, change_to, pay, record_visitors, return_oldest, set_fee }
 import ./helpers/users { signed_in }
 
 with scenarios, test_tabs
@@ -64,7 +63,7 @@ test "the terms in old data count as the first, and have no author" {
     set_fee(office, 60.00)
     record_visitors(office, 1, 7)
     expect shares_on(office, 1) == ["Ann 20.00"] and shares_on(office, 2) == ["Ann 7.51", "Bo 7.50"]
-    expect listed_terms(office.open_tab("/settings")) == [
+    expect table_rows(office.open_tab("/settings"), columns: 5) == [
       "Mar 5, 2027, 9:00 AM | Admin | 6 | $60.00 | 50%",
       "Before this list began |  | 6 | $40.00 | 50%",
     ]
@@ -142,7 +141,7 @@ test "a return covers just the nights that it answered, where old data can tell"
   play(() => {
     start_on(before_losses, day: 1, hour: 10)
     office = signed_in("admin").with_header("idempotency-key", "new-return")
-    office.send(Server.decisions.send_back(oldest_waiting(office), "Dredging"))
+    return_oldest(office, "Dredging")
     expect list_texts(signed_in("Di").open_tab("/"))[..3]
       == ["Mar 6 – Mar 7", "Returned", "Withdrawn: Mar 3 – Mar 5, Mar 8 – Mar 20"]
     expect list_texts(signed_in("Bo").open_tab("/"))[3..5]

@@ -6,8 +6,8 @@ import ./main { play }
 import ./notices
 import ./helpers/calendar { march, wait_until }
 import ./helpers/harbors { Cast, busy_week, open_office }
-import ./helpers/readings { days_away, drawn_boats }
-import ./helpers/steps { accept_all, away, oldest_waiting, owner, record_visitors }
+import ./helpers/readings { days_away, drawn_boats, table_rows }
+import ./helpers/steps { accept_all, away, owner, record_visitors, return_oldest }
 import ./helpers/users { joined }
 
 with scenarios, test_tabs
@@ -159,7 +159,7 @@ test "an owner's credit lists the nights that earned it, and how each was worked
     tab = busy_week().bo.open_tab("/")
     expect tab.texts(css(".stats dd")) == ["$26.66", "2 of 2", "0 nights"]
     tab.click("My credit")
-    expect tab.texts(css("tbody td")).chunks(6).map(row => row.join(" | "))
+    expect table_rows(tab, columns: 6)
       == ["Tue, Mar 2 | 12 | 6 | 2 | $40.00 | $20.00", "Mon, Mar 1 | 7 | 1 | 3 | $20.00 | $6.66"]
 
     tab.click("Mon, Mar 1")
@@ -196,7 +196,7 @@ test "tonight's returned notice stays in view, and a waiting one isn't counted a
     office = open_office()
     ann = owner(office, "Ann", "A1")
     _ = (away(ann, 1, 1), away(ann, 4, 5))
-    office.send(Server.decisions.send_back(oldest_waiting(office), "Too late."))
+    return_oldest(office, "Too late.")
     tab = ann.open_tab("/")
     expect tab.texts(css(".current .badge")) == ["Returned", "Waiting"]
     expect tab.texts(css(".stats dd")) == ["$0.00", "0 of 0", "0 nights"]

@@ -1,13 +1,13 @@
-import calls { Edit, Seen }
+import calls { Edit }
 import server/scenarios { anonymous, kill, start }
-import ./berths { Berth, Tenancy }
 import ./main { play }
 import ./people
 import ./helpers/calendar { march, wait_until }
 import ./helpers/harbors { Cast, busy_week, open_office, paid_week }
 import ./helpers/readings { payout_rows, totals }
 import ./helpers/steps {
-  accept_all, away, cancel_payment, correct, owner, pay, record_visitors, set_currency,
+  accept_all, away, cancel_payment, correct_visitors, owner, pay, record_visitors, release_berth,
+  set_currency,
 }
 import ./helpers/users { id_of }
 
@@ -20,7 +20,7 @@ test "a payout stays as it was made, through a correction, a later payout and a 
     expect (first.last_night, first.note, first.signed.by) == (march(4), "Spring", "Admin")
     expect time.date(first.signed.at) == march(5)
 
-    correct(office, 2, 7)
+    correct_visitors(office, 2, 7)
     record_visitors(office, 4, 7)
     _ = (pay(office, march(4)), office.send(Server.account.rename(Edit.of("Admin", "Ida"))))
     kill()
@@ -38,10 +38,9 @@ test "a canceled payment stays in the record, and its owner is paid again after 
     cancel_payment(office, 1, "Bo")
     expect totals(office) == ["1: 26.67"]
 
-    (owner_id, berth) = (id_of(office, "Bo"), Berth { name: "A2", boat: "Bo's Boat" })
     _ = bo.send(Server.account.rename(Edit.of("Bo", "Robert")))
-    office.send(Server.berths.release(Seen.of(Tenancy { owner_id, berth })))
-    office.send(Server.people.set_disabled(owner_id, true))
+    release_berth(office, "Bo")
+    office.send(Server.people.set_disabled(id_of(office, "Bo"), true))
     expect pay(office, march(4)) == 2
     expect payout_rows(office, 2)[1..]
       == ["2,Cy,cy@example.com,6.67,paid", "2,Robert,bo@example.com,26.66,paid"]

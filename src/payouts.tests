@@ -11,8 +11,8 @@ import ./helpers/calendar { february_28, march }
 import ./helpers/harbors { Cast, busy_week, paid_week }
 import ./helpers/readings { dues, listed_balances, mail_counts, totals }
 import ./helpers/steps {
-  accept_all, cancel_payment, correct, pay, proposal, record_visitors, set_currency, set_terms,
-  usual_terms,
+  accept_all, cancel_payment, correct_visitors, pay, proposal, record_visitors, set_currency,
+  set_terms, usual_terms,
 }
 import ./helpers/users { id_of, invited, signed_in }
 
@@ -63,7 +63,7 @@ test "a night has passed at the harbor's midnight" {
 // Ann and Bo are overpaid by $10.00 each, and then Ann earns $20.00.
 fn overpaid_week() -> Cast {
   cast = paid_week()
-  correct(cast.office, 2, 7)
+  correct_visitors(cast.office, 2, 7)
   record_visitors(cast.office, 4, 7)
   cast
 }
@@ -191,7 +191,7 @@ test "nobody makes or cancels a payment to themselves, and an owner does neither
 test "the currency stays once there's a payout, even if every rebate is corrected to zero" {
   play(() => {
     office = paid_week().office
-    for day in [1, 2] { correct(office, day, 6) }
+    for day in [1, 2] { correct_visitors(office, day, 6) }
     expect office.send(Server.credits.season(2027)).rebates == 0
     expect set_currency(office, :eur) fails e
       and e.message == "The currency can't be changed, since owners have been paid in USD."

@@ -6,15 +6,13 @@ import ./main { play }
 import ./people
 import ./helpers/calendar { march }
 import ./helpers/harbors { Cast, busy_week, paid_week }
-import ./helpers/readings { totals }
-import ./helpers/steps { away, cancel_payment, correct, owner, pay, record_visitors }
+import ./helpers/readings { table_rows, totals }
+import ./helpers/steps { away, cancel_payment, correct_visitors, owner, pay, record_visitors }
 import ./helpers/users { id_of, invited, signed_in }
 
 with scenarios, test_tabs
 
-fn shown_balances(tab: BrowserTab) -> List<Text> {
-  tab.texts(css(".balances td")).chunks(4).map(row => row.join(" | "))
-}
+fn shown_balances(tab: BrowserTab) -> List<Text> { table_rows(tab, columns: 4, part: ".balances") }
 
 fn shown_dues(tab: BrowserTab) -> Text { tab.texts(css(".dues strong, .dues .number")).join(" ") }
 
@@ -78,7 +76,7 @@ test "an owner who is left out stays out when the date changes" {
 test "a balance below zero is shown as overpaid" {
   play(() => {
     office = paid_week().office
-    correct(office, 2, 7)
+    correct_visitors(office, 2, 7)
     expect shown_balances(office.open_tab("/payouts")) == [
       "Ann | $16.67 | $26.67 | $10.00 overpaid",
       "Bo | $16.66 | $26.66 | $10.00 overpaid",
@@ -180,7 +178,7 @@ test "the record has the newest payout first, and a payment is canceled there wi
       "Through Mar 4, 2027. Made by Admin on Mar 5, 2027, 9:00 AM.",
       "Note: Spring",
     ]
-    expect tab.texts(css(".payout td")).chunks(5).map(row => row.join(" | ")) == [
+    expect table_rows(tab, columns: 5, part: ".payout") == [
       "Bo | bo@example.com | Paid | $26.66 | Cancel payment",
       "Cy | cy@example.com | Paid | $6.67 | Cancel payment",
       "Ann | ann@example.com | Paid | $26.67 | Cancel payment",

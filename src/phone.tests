@@ -1,24 +1,28 @@
 // Whether amounts can be read on a screen that's 390 pixels wide.
-import calls { Edit, Seen }
+import calls { Edit }
 import test_tabs { BrowserTab, css, open_blank_tab }
 import server/scenarios { TestClient, move_clock }
 import ../share/currency { Currency }
 import ../share/rebate { Fee, Terms }
 import ./account { UserName }
 import ./main { play }
-import ./nights { Version }
+import ./nights
 import ./notices
 import ./helpers/calendar { in_march, march }
 import ./helpers/steps {
-  accept_all, away, change_to, owner, pay, record_visitors, set_currency, set_terms,
+  accept_all, away, change_to, correct_visitors, owner, pay, record_visitors, set_currency,
+  set_terms,
 }
 import ./helpers/users { id_of, sign_in_by_form, signed_in }
 
 with scenarios, test_tabs
 
-fn on_phone(client: TestClient, address: Str) -> BrowserTab {
-  tab = client.open_tab(address)
+fn phone_of(name: Str, language: Str = "en-US") -> BrowserTab {
+  tab = open_blank_tab(browser: name)
+  tab.set_language(language)
   tab.resize(390, 800)
+  tab.visit("/")
+  sign_in_by_form(tab, name, "a-password")
   tab
 }
 
@@ -33,12 +37,13 @@ test "a month's amounts in kroner can be read" {
     move_clock(24h * 25)
     for day in 1..=25 { record_visitors(office, day, 9) }
 
-    for (client, address, total, daily) in [
-      (office, "/logbook", "NOK 36,562.50", "1,462.50"),
-      (office, "/credits", "NOK 36,562.50", ""),
-      (owners[0], "/nights", "NOK 12,187.50", "487.50"),
+    (admins, anns) = (phone_of("admin"), phone_of("Ann"))
+    for (tab, address, total, daily) in [
+      (admins, "/logbook", "NOK 36,562.50", "1,462.50"),
+      (admins, "/credits", "NOK 36,562.50", ""),
+      (anns, "/nights", "NOK 12,187.50", "487.50"),
     ] {
-      tab = on_phone(client, address)
+      tab.visit(address)
       expect tab.texts(css(".stats .earned")) == [total]
       expect not tab.overflows_horizontally(css("html, .stats dd"))
       if daily == "" { continue }
@@ -75,9 +80,7 @@ fn rich_harbor(currency: Currency) -> TestClient {
   }
 
   _ = pay(office, march(14), without: List.filled_by(10, i => "Owner{i}"))
-  seen = Seen.of(Version { date: march(14), entry_count: 1, current_terms: highest_terms })
-  warned_of = office.send(Server.nights.overpaid(march(14), 0, false))
-  office.send(Server.nights.correct(seen, 0, false, warned_of))
+  correct_visitors(office, 14, 0)
   office
 }
 
@@ -104,15 +107,6 @@ fn expect_readable(tab: BrowserTab, part: Str = "main") {
       expect (text, boxes.count(it => it.overlaps(boxes[i]))) == (text, 1)
     }
   }
-}
-
-fn phone_of(name: Str, language: Str) -> BrowserTab {
-  tab = open_blank_tab(browser: name)
-  tab.set_language(language)
-  tab.resize(390, 800)
-  tab.visit("/")
-  sign_in_by_form(tab, name, "a-password")
-  tab
 }
 
 test "no amount is cut off or overprinted, on any screen and in any currency" {
@@ -161,7 +155,7 @@ test "amounts in the millions can be read too" {
     for night in nights { office_later.send(Server.nights.record(night, 999)) }
     _ = pay(office_later, nights[100], without: List.filled_by(98, i => "Owner{i + 2}"))
 
-    tab = phone_of("admin", "en-US")
+    tab = phone_of("admin")
     for screen in ["logbook", "logbook/{nights[0]}", "credits", "payouts"] {
       tab.visit("/{screen}")
       expect_readable(tab)

@@ -9,7 +9,7 @@ import ./helpers/calendar { in_march, march, wait_until }
 import ./helpers/harbors { Start, accepted_trip }
 import ./helpers/readings { asked, list_texts, listed }
 import ./helpers/steps {
-  accept_all, away, change_to, give_berth, oldest_waiting, record_visitors, release_berth,
+  accept_all, away, change_to, give_berth, record_visitors, release_berth, return_oldest,
 }
 import ./helpers/users { invited }
 
@@ -55,7 +55,7 @@ test "an owner sees which nights were returned, and why" {
   play(() => {
     Start { office, ann, id, .. } = accepted_trip()
     change_to(ann, id, in_march(12, 17))
-    office.send(Server.decisions.send_back(oldest_waiting(office), "Dredging"))
+    return_oldest(office, "Dredging")
     tab = ann.open_tab("/")
     expect list_texts(tab) == [
       "Mar 12 – Mar 14",
@@ -68,7 +68,7 @@ test "an owner sees which nights were returned, and why" {
 
     // Moved altogether and returned, it has no nights left to change.
     change_to(ann, id, in_march(15, 18))
-    office.send(Server.decisions.send_back(oldest_waiting(office), "Still dredging"))
+    return_oldest(office, "Still dredging")
     tab.reload()
     expect list_texts(tab) == [
       "Mar 15 – Mar 18",
@@ -84,7 +84,7 @@ test "a return covers just the gained nights that it answered" {
   play(() => {
     Start { office, ann, id, .. } = accepted_trip()
     for last in [20, 16] { change_to(ann, id, in_march(10, last)) }
-    office.send(Server.decisions.send_back(oldest_waiting(office), "Dredging"))
+    return_oldest(office, "Dredging")
     tab = ann.open_tab("/")
     expect list_texts(tab) == [
       "Mar 10 – Mar 14",
@@ -107,7 +107,7 @@ test "a first notice that was cut and then returned is listed by the nights that
   play(() => {
     Start { office, bo, .. } = accepted_trip()
     change_to(bo, away(bo, 3, 20), in_march(6, 7))
-    office.send(Server.decisions.send_back(oldest_waiting(office), "Dredging"))
+    return_oldest(office, "Dredging")
     expect list_texts(bo.open_tab("/")) == [
       "Mar 6 – Mar 7",
       "Returned",
@@ -121,7 +121,7 @@ test "a trip that's moved after a return and then withdrawn isn't marked as retu
   play(() => {
     Start { office, ann, id, .. } = accepted_trip()
     change_to(ann, id, in_march(10, 15))
-    office.send(Server.decisions.send_back(oldest_waiting(office), "Dredging"))
+    return_oldest(office, "Dredging")
     change_to(ann, id, in_march(20, 21))
     ann.send(Server.notices.withdraw(id, [march(20), march(21)]))
     expect list_texts(ann.open_tab("/")) == [
@@ -266,7 +266,7 @@ test "nights that are returned under an open form aren't asked for again unseen"
     tab.type("New first night", "2027-03-11")
     tab.set_network(:late_request(2s))
     tab.click("Save")
-    office.send(Server.decisions.send_back(oldest_waiting(office), "Dredging"))
+    return_oldest(office, "Dredging")
     wait(10s)
     tab.set_network(:ok)
     expect listed(ann) == ["10 to 14: accepted 10 11 12 13 14"]

@@ -1,7 +1,7 @@
-import calls { Edit, Seen }
+import calls { Edit }
 import tasks
 import server/scenarios { anonymous, kill, start }
-import ./berths { Tenancy }
+import ./berths
 import ./credits
 import ./decisions
 import ./main { play }
@@ -10,9 +10,9 @@ import ./helpers/calendar { february_28, in_march, march, wait_until }
 import ./helpers/harbors { Start, accepted_trip }
 import ./helpers/readings { asked, days, days_away, listed, shares_on }
 import ./helpers/steps {
-  accept_all, away, change_to, oldest_waiting, owner, record_visitors, trip_of,
+  accept_all, away, change_to, oldest_waiting, owner, record_visitors, release_berth, return_oldest,
+  tenancy_of, trip_of,
 }
-import ./helpers/users { id_of }
 
 with scenarios
 
@@ -34,7 +34,7 @@ test "returning gained nights takes away no accepted one, and they can be gained
   play(() => {
     Start { office, ann, id, .. } = accepted_trip()
     change_to(ann, id, in_march(12, 17))
-    office.send(Server.decisions.send_back(oldest_waiting(office), "Dredging"))
+    return_oldest(office, "Dredging")
     expect listed(ann) == ["12 to 14: accepted 12 13 14"] and trip_of(ann, id).standing is :accepted
     expect trip_of(ann, id).returns.map(it => "{days(it.nights)}: {it.reason}")
       == ["15 16 17: Dredging"]
@@ -50,7 +50,7 @@ test "a trip whose returned nights were gained again and withdrawn is just withd
   play(() => {
     Start { office, ann, id, .. } = accepted_trip()
     change_to(ann, id, in_march(10, 15))
-    office.send(Server.decisions.send_back(oldest_waiting(office), "Dredging"))
+    return_oldest(office, "Dredging")
     change_to(ann, id, in_march(15, 16))
     ann.send(Server.notices.withdraw(id, [march(15), march(16)]))
     trip = trip_of(ann, id)
@@ -208,7 +208,7 @@ test "a gained night earns nothing unless it's accepted, and then goes to the ba
     wait_until(16, 17)
     expect record_visitors(office, 16, 7) fails e
       and e.message.starts_with("First accept or return")
-    office.send(Server.decisions.send_back(oldest_waiting(office), "No."))
+    return_oldest(office, "No.")
     for day in 14..=16 { record_visitors(office, day, 7) }
     expect shares_on(office, 14) == ["Ann 6.67", "Bo 6.67", "Cy 6.66"]
     expect shares_on(office, 15) == ["Bo 6.67", "Cy 6.67", "Ann 6.66"]
@@ -220,8 +220,7 @@ test "an owner whose berth was released can only shorten a trip" {
   play(() => {
     Start { office, ann, id, .. } = accepted_trip()
     wait_until(13, 9)
-    tenancy = Tenancy { owner_id: id_of(office, "Ann"), berth: ann.send(Server.notices.my_berth()) }
-    office.send(Server.berths.release(Seen.of(tenancy)))
+    release_berth(office, "Ann")
     expect change_to(ann, id, in_march(11, 13)) fails e and e.kind is :forbidden
     expect listed(ann) == ["10 to 12: accepted 10 11 12"]
     change_to(ann, id, in_march(11, 12))
@@ -273,13 +272,9 @@ test "a night that's withdrawn as the berth is released is put down to whoever w
   play(() => {
     simulate(only: [], () => {
       Start { office, ann, id, .. } = accepted_trip()
-      tenancy = Tenancy {
-        owner_id: id_of(office, "Ann"),
-        berth: ann.send(Server.notices.my_berth()),
-      }
-
+      seen = tenancy_of(office, "Ann")
       _ = tasks.map_index(2, i => match i {
-        0 => office.send(Server.berths.release(Seen.of(tenancy)))
+        0 => office.send(Server.berths.release(seen))
         else => ann.send(Server.notices.withdraw(id, [march(14)]))
       })
 

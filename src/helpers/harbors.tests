@@ -1,9 +1,8 @@
 // The harbors that scenes start from.
 import server/scenarios { TestClient, move_clock }
-import ../decisions
 import ./calendar { march }
 import ./steps {
-  accept_all, away, oldest_waiting, owner, pay, record_visitors, set_terms, usual_terms,
+  accept_all, away, owner, pay, record_visitors, return_oldest, set_terms, usual_terms,
 }
 import ./users { signed_in }
 
@@ -46,7 +45,7 @@ pub fn busy_week() -> Cast {
   (ann, bo) = (owner(office, "Ann", "A1"), owner(office, "Bo", "A2"))
   (cy, di) = (owner(office, "Cy", "B1"), owner(office, "Di", "B2"))
   _ = (away(di, 1, 1), away(cy, 1, 1), away(ann, 1, 6), away(bo, 1, 2))
-  office.send(Server.decisions.send_back(oldest_waiting(office), "We're dredging by your berth."))
+  return_oldest(office, "We're dredging by your berth.")
   accept_all(office)
   move_clock(96h)
   for (day, visitors) in [(1, 7), (2, 12), (3, 6)] { record_visitors(office, day, visitors) }

@@ -61,12 +61,14 @@ pub fn totals(office: TestClient) -> List<Text> {
 
 // ## From the downloads and the mail
 
-pub fn downloaded(office: TestClient) -> List<Text> {
-  office.get("/downloads/credits/2027").body.replace("\"", "").lines().map(it => Text(it))
+fn sheet_rows(office: TestClient, path: Str) -> List<Text> {
+  office.get("/downloads/{path}").body.replace("\"", "").lines().map(it => Text(it))
 }
 
+pub fn credit_rows(office: TestClient) -> List<Text> { sheet_rows(office, "credits/2027") }
+
 pub fn payout_rows(office: TestClient, number: Int) -> List<Text> {
-  office.get("/downloads/payouts/{number}").body.replace("\"", "").lines().map(it => Text(it))
+  sheet_rows(office, "payouts/{number}")
 }
 
 // How many mails Ann, Bo and Cy have each been sent.
@@ -76,12 +78,14 @@ pub fn mail_counts(since: Checkpoint) -> List<Int> {
 
 // ## From the page
 
-pub fn list_texts(tab: BrowserTab) -> List<Text> {
-  tab.texts(css(".current strong, .current .badge, .current small, .current .earned"))
+// The rows of the tables in that part of the page, as in "Ann | A1 | $6.67".
+pub fn table_rows(tab: BrowserTab, columns: Int, part: Str = "main") -> List<Text> {
+  tab.texts(css("{part} tbody td")).chunks(columns).map(row => row.join(" | "))
 }
 
-pub fn listed_terms(tab: BrowserTab) -> List<Text> {
-  tab.texts(css("tbody td")).chunks(5).map(row => row.join(" | "))
+// All that an owner's list says of their current trips.
+pub fn list_texts(tab: BrowserTab) -> List<Text> {
+  tab.texts(css(".current strong, .current .badge, .current small, .current .earned"))
 }
 
 // How many boats the picture has in how many slips: at the guest dock, in vacated berths, and

@@ -13,7 +13,7 @@ import ../harbor { Details }
 import ../nights { Version }
 import ../notices
 import ../payouts { Proposal }
-import ../state { Remark }
+import ../state { Reason, Remark }
 import ../trips { Trip }
 import ./calendar { march }
 import ./users { id_of, joined }
@@ -56,10 +56,15 @@ pub fn move_berth(office: TestClient, name: Str, from: Str, to: Str) {
   _ = office.send(Server.berths.assign(id_of(office, name), change))
 }
 
-pub fn release_berth(office: TestClient, name: Str) {
+// Someone's berth as the Berths screen shows it now.
+pub fn tenancy_of(office: TestClient, name: Str) -> Seen<Tenancy> {
   owner_id = id_of(office, name)
   berth = office.send(Server.berths.residents()).first_where(it => it.id == owner_id)?.berth
-  office.send(Server.berths.release(Seen.of(Tenancy { owner_id, berth })))
+  Seen.of(Tenancy { owner_id, berth })
+}
+
+pub fn release_berth(office: TestClient, name: Str) {
+  office.send(Server.berths.release(tenancy_of(office, name)))
 }
 
 // ## Notices
@@ -92,17 +97,32 @@ pub fn accept_all(office: TestClient) {
   }
 }
 
+pub fn return_oldest(office: TestClient, reason: Reason) {
+  office.send(Server.decisions.send_back(oldest_waiting(office), reason))
+}
+
 // ## Nights
 
 pub fn record_visitors(office: TestClient, day: Int, visitors: Boats) {
   office.send(Server.nights.record(march(day), visitors))
 }
 
-pub fn correct(office: TestClient, day: Int, visitors: Boats) {
-  entry_count = office.send(Server.nights.sheet(march(day))).entries.size
-  seen = Seen.of(Version { date: march(day), entry_count, current_terms: usual_terms })
-  warned_of = office.send(Server.nights.overpaid(march(day), visitors, false))
-  office.send(Server.nights.correct(seen, visitors, false, warned_of))
+// A night as its sheet shows it now.
+pub fn version_of(office: TestClient, date: Date) -> Seen<Version> {
+  entry_count = office.send(Server.nights.sheet(date)).entries.size
+  Seen.of(Version { date, entry_count, current_terms: office.send(Server.harbor.about()).terms })
+}
+
+// Corrects a night from a form that's up to date.
+pub fn correct_visitors(
+  office: TestClient,
+  day: Int,
+  visitors: Boats,
+  uses_current_terms: Bool = false,
+) {
+  seen = version_of(office, march(day))
+  warned_of = office.send(Server.nights.overpaid(march(day), visitors, uses_current_terms))
+  office.send(Server.nights.correct(seen, visitors, uses_current_terms, warned_of))
 }
 
 // ## Payouts
