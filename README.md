@@ -90,8 +90,8 @@ Of recording and correcting a night (src/nights.stet):
 - That an owner's list has each trip once, with its dates, its earnings and the nights that are waiting, withdrawn, returned or lost by a release, with its author, and that the desk asks about just the nights that are waiting. The ledger checks those. Scenes check each reason for refusing a change of dates, including the limit of 365 days, and that one which is refused or cut off by a crash saves all or nothing.
 - That a save's terms are the ones that were typed, that today's are the last that were saved, and that the list of terms, each strike's author and the download's addresses are shown as they were saved. The ledger checks those as well.
 - That a preview lists just those who are due and the nights that it would miss, that a correction's form names just those whom it would leave overpaid, and that the record, its downloads and an owner's payments are shown as they were saved. The ledger checks those. Scenes check that a payout saves the right note, names and addresses.
-- That only Pay makes a payout, for just those who are ticked, and that whoever is left out stays out. src/payout_choices.tests checks that after each step of random sittings, with keys, payouts, other screens, Back, Forward and reloads.
-- That no amount is cut off or overprinted on a screen 390 pixels wide. src/phone.tests measures each screen that has amounts, in every currency, but only in Chromium and with the test machine's fonts.
+- That only Pay makes a payout, for just those who are ticked, and that whoever is left out stays out. src/screens/payouts_screen.tests checks that after each step of random sittings, with keys, payouts, other screens, Back, Forward and reloads.
+- That no amount is cut off or overprinted on a screen 390 pixels wide. src/screens/phone.tests measures each screen that has amounts, in every currency, but only in Chromium and with the test machine's fonts.
 - That data from before strikes and terms were signed, or from before payouts, changes of dates or saved returns and releases, still opens. src/old_data.tests starts on files that the program wrote then.
 - That no request gets a 500. src/access.tests searches for one, and gets every write to save except setting a password, which takes a mailed code.
 - Which date and hour it is at the harbor, and which dates are in a season.

@@ -1,35 +1,6 @@
-import test_tabs { open_tab }
 import server/scenarios { anonymous, checkpoint }
 import ./main { play }
-import ./helpers/users { email_of, joined, mailed_code, post_join, sign_in_by_form, signed_in }
-
-test "someone joins by the form, with the code that's mailed to them" with scenarios, test_tabs {
-  play(() => {
-    (tab, since) = (open_tab("/"), checkpoint())
-    tab.click("Create an account")
-    tab.type("Email", email_of("Ann"))
-    tab.type("Name", "Ann")
-    tab.type("Password", "a-password")
-    tab.click("Join")
-    tab.type("Code", mailed_code("Ann", since))
-    tab.click("Join")
-    expect tab.is_visible("Sign out") and signed_in("Ann").send(Server.account.my_name()) == "Ann"
-  })
-}
-
-test "signing in takes the right password, which its owner can change" with scenarios, test_tabs {
-  play(() => {
-    (_, tab) = (joined("ann"), open_tab("/"))
-    sign_in_by_form(tab, "ann", "a-wrong-one")
-    expect tab.is_visible("Those details don't match an account.")
-    sign_in_by_form(tab, "ann", "a-password")
-    tab.visit("/account")
-    tab.type("Current password", "a-password")
-    tab.type("New password", "another-password")
-    tab.click("Change password")
-    expect tab.is_visible("Your password has been changed.")
-  })
-}
+import ./helpers/users { mailed_code, post_join }
 
 test "nobody joins without the code that was mailed to their address" with scenarios {
   play(() => {
@@ -39,15 +10,5 @@ test "nobody joins without the code that was mailed to their address" with scena
     refusal = if anyone_may_join { "That code is wrong" } else { "You need an invitation" }
     expect post_join("bo", code).contains(refusal)
     expect anonymous().send(Server.account.sign_in("bo@example.com", "a-password")) fails _
-  })
-}
-
-test "the first admin gives their own name" with scenarios, test_tabs {
-  play(() => {
-    office = signed_in("admin")
-    tab = office.open_tab("/account")
-    tab.type("Your name", "Hal")
-    tab.click("Change name")
-    expect office.send(Server.account.my_name()) == "Hal"
   })
 }

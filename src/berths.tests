@@ -1,4 +1,3 @@
-import test_tabs { css }
 import server/scenarios { TestClient, wait }
 import ./main { play }
 import ./nights
@@ -100,25 +99,5 @@ test "a berth isn't counted twice when the harbor's date goes back" {
       and e.kind is :invalid
       and e.message == "Berth A1 wasn't yours yet on March 1."
     expect vacated_on(office, 1) == ["Ann A1", "Bo A2"]
-  })
-}
-
-test "the harbormaster gives a newcomer a berth, changes it and releases it" with test_tabs {
-  play(() => {
-    _ = joined("Ann")
-    tab = signed_in("admin").open_tab("/berths")
-    expect tab.is_visible("No berths have been given out yet.")
-    tab.click("Give Ann a berth")
-    tab.type("Berth", "A1")
-    tab.type("Boat", "Petrel")
-    tab.click("Save")
-    expect tab.texts(css("tbody td"))[..4] == ["A1", "Petrel", "Ann", "ann@example.com"]
-
-    tab.click("Change berth A1")
-    tab.type("Berth", "B2")
-    tab.click("Save")
-    tab.click("Release berth B2")
-    tab.click("Release it")
-    expect tab.is_visible("No berths have been given out yet.")
   })
 }

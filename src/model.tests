@@ -22,8 +22,8 @@ import ./payouts { Proposal }
 import ./trips
 import ./helpers/calendar { in_march, march }
 import ./helpers/harbors { open_office }
-import ./helpers/readings { asked, credit_rows, days, listed, payout_rows, totals }
-import ./helpers/steps { away, owner, pay, set_currency, set_terms }
+import ./helpers/readings { credit_rows, payout_rows }
+import ./helpers/steps { away, pay, set_currency, set_terms }
 import ./helpers/users { email_of, id_of, invited, joined }
 
 // ## The ledger

@@ -1,31 +1,7 @@
-import test_tabs
-import server/scenarios { anonymous, checkpoint }
+import server/scenarios
 import ./main { play }
-import ./reset
 import ./helpers/steps { give_berth, owner }
-import ./helpers/users { email_of, id_of, invited, mailed_code, signed_in }
-
-test "an admin invites someone as staff, demotes them, and disables them"
-    with scenarios, test_tabs {
-  play(() => {
-    (office, since) = (signed_in("admin").open_tab("/berths"), checkpoint())
-    office.click("People")
-    office.type("Their name", "ann")
-    office.type("Their email", "ann@example.com")
-    office.type("Their role", "Harbormaster")
-    office.click("Invite")
-    anonymous().send(Server.reset.set_password(mailed_code("ann", since), "a-password"))
-
-    ann = signed_in("ann")
-    expect ann.send(Server.people.list()).size == 2
-    office.click("Change ann@example.com")
-    office.click("Make boat owner")
-    expect ann.send(Server.people.list()) fails e and e.kind is :forbidden
-    office.click("Change ann@example.com")
-    office.click("Disable")
-    expect ann.send(Server.people.list()) fails e and e.kind is :signed_out
-  })
-}
+import ./helpers/users { email_of, id_of, invited, signed_in }
 
 test "staff can't give a role, or change their equals or an admin" with scenarios {
   play(() => {

@@ -2,18 +2,18 @@
 import calls { Edit }
 import test_tabs { BrowserTab, css, open_blank_tab }
 import server/scenarios { TestClient, move_clock }
-import ../share/currency { Currency }
-import ../share/rebate { Fee, Terms }
-import ./account { UserName }
-import ./main { play }
-import ./nights
-import ./notices
-import ./helpers/calendar { in_march, march }
-import ./helpers/steps {
+import ../../share/currency { Currency }
+import ../../share/rebate { Fee, Terms }
+import ../account { UserName }
+import ../main { play }
+import ../nights
+import ../notices
+import ../helpers/calendar { in_march, march }
+import ../helpers/steps {
   accept_all, away, change_to, correct_visitors, owner, pay, record_visitors, set_currency,
   set_terms,
 }
-import ./helpers/users { id_of, sign_in_by_form, signed_in }
+import ../helpers/users { id_of, sign_in_by_form, signed_in }
 
 with scenarios, test_tabs
 

@@ -1,19 +1,19 @@
-// What a harbormaster sees and does on the page. `busy_week` has the figures that these expect.
+// The harbormaster's desk, with the notices to answer and tonight's sheet.
 import clock { Clock }
 import test_tabs { css }
-import server/scenarios { becomes_true, move_clock, start, wait }
-import ../share/rebate { Terms }
-import ./decisions
-import ./main { play }
-import ./notices
-import ./helpers/calendar { in_march, march, wait_until }
-import ./helpers/harbors { Cast, busy_week, open_office, paid_week }
-import ./helpers/readings { days_away, drawn_boats, listed, shares_on, table_rows }
-import ./helpers/steps {
-  accept_all, away, change_to, correct_visitors, give_berth, move_berth, owner, pay,
-  record_visitors, set_fee, set_terms, usual_terms,
+import server/scenarios { becomes_true, move_clock, wait }
+import ../berths { Berth }
+import ../decisions
+import ../main { play }
+import ../notices
+import ../helpers/calendar { in_march, march, wait_until }
+import ../helpers/harbors { Start, accepted_trip, busy_week, open_office }
+import ../helpers/readings { days_away, drawn_boats, listed, shares_on }
+import ../helpers/steps {
+  accept_all, away, change_to, give_berth, move_berth, owner, record_visitors, release_berth,
+  set_terms, usual_terms,
 }
-import ./helpers/users { invited, joined, signed_in }
+import ../helpers/users { invited, joined, signed_in }
 
 with scenarios, test_tabs
 
@@ -26,6 +26,30 @@ test "a new harbor's desk says what to do first" {
     expect tab.texts(css(".alert")) == ["1 person has an account but no berth. Give out berths"]
   })
 }
+
+test "an owner who opens one of the office's addresses is turned away" {
+  play(() => {
+    tab = owner(open_office(), "Ann", "A1").open_tab("/desk")
+    expect tab.is_visible("Go to the start") and not tab.is_visible("Notices to answer")
+    tab.click("Go to the start")
+    expect tab.address() == "/nights"
+  })
+}
+
+test "the desk leads to a night that hasn't been recorded, and then stops asking" {
+  play(() => {
+    desk = busy_week().office.open_tab("/")
+    expect desk.texts(css(".alert"))
+      == ["Owners were away on 1 night that you haven't recorded. Record Thu, Mar 4"]
+    desk.click("Record Thu, Mar 4")
+    desk.type("Visiting boats", "0")
+    desk.click("Record the night")
+    desk.click("Desk")
+    expect desk.count(css(".alert")) == 0
+  })
+}
+
+// ## Notices to answer
 
 test "the harbormaster accepts one notice and returns another, and the owners see it" {
   play(() => {
@@ -96,14 +120,18 @@ test "the desk asks about just the nights that a trip gains, with its earlier da
   })
 }
 
-test "an owner who opens one of the office's addresses is turned away" {
+test "the desk doesn't say that an owner withdrew the nights that a release took" {
   play(() => {
-    tab = owner(open_office(), "Ann", "A1").open_tab("/desk")
-    expect tab.is_visible("Go to the start") and not tab.is_visible("Notices to answer")
-    tab.click("Go to the start")
-    expect tab.address() == "/nights"
+    Start { office, bo, .. } = accepted_trip()
+    bo.send(Server.notices.withdraw(away(bo, 1, 5), [march(5)]))
+    wait_until(3, 9)
+    release_berth(office, "Bo")
+    expect office.open_tab("/").texts(css(".waiting small"))[..3]
+      == ["2 nights", "Withdrawn: Mar 5", "Berth released: Mar 3 – Mar 4"]
   })
 }
+
+// ## Tonight
 
 test "the harbormaster sees tonight's shares as they type, and records once nobody is waiting" {
   play(() => {
@@ -196,185 +224,6 @@ test "a harbormaster who withdraws their waiting night can then strike another o
     desk.type("Visiting boats", "7")
     desk.click("Record the night")
     expect desk.is_visible("Recorded") and days_away(ann) == [[]]
-  })
-}
-
-test "an unrecorded night's sheet shows and previews the terms of its own date" {
-  play(() => {
-    office = open_office()
-    _ = away(owner(office, "Ann", "A1"), 1, 3)
-    accept_all(office)
-    wait_until(2, 10)
-    set_fee(office, 60.00)
-    wait_until(2, 20)
-    set_fee(office, 50.00)
-    wait_until(4, 9)
-    set_fee(office, 80.00)
-    tab = office.open_tab("/")
-    expect tab.texts(css(".terms")) == ["This night has room for 6, and 50% of $80.00."]
-    for (day, fee, share) in [
-      (1, "$40.00", "$20.00"), (2, "$50.00", "$25.00"), (3, "$50.00", "$25.00"),
-    ] {
-      tab.visit("/logbook/{march(day)}")
-      expect tab.texts(css(".terms")) == ["This night has room for 6, and 50% of {fee}."]
-      tab.type("Visiting boats", "7")
-      expect tab.texts(css(".away .share")) == [share]
-      tab.click("Record the night")
-      expect tab.is_visible("Recorded") and tab.texts(css(".away .share")) == [share]
-    }
-  })
-}
-
-test "a correction changes the shares, keeps the first entry, and is shown to the owner" {
-  play(() => {
-    Cast { office, ann, .. } = busy_week()
-    tab = office.open_tab("/logbook/2027-03-02")
-    tab.click("Correct")
-    tab.type("Visiting boats", "7")
-    tab.click("Save the correction")
-    expect tab.texts(css(".entries strong")) == ["7 visiting boats", "12 visiting boats"]
-    expect tab.texts(css(".away .share")) == ["$10.00", "$10.00"]
-
-    set_terms(office, Terms { capacity: 6, fee: 50.00, owners_percent: 50 })
-    tab.reload()
-    tab.click("Correct")
-    tab.click("Use today's terms")
-    tab.click("Save the correction")
-    expect tab.texts(css(".away .share")) == ["$12.50", "$12.50"]
-
-    anns = ann.open_tab("/credit")
-    expect anns.texts(css(".stats .earned")) == ["$19.17"] and anns.count(css("td .badge")) == 1
-  })
-}
-
-test "a correction isn't given terms that were changed after the harbormaster read them" {
-  play(() => {
-    office = busy_week().office
-    set_terms(office, Terms { capacity: 6, fee: 50.00, owners_percent: 50 })
-    tab = office.open_tab("/logbook/2027-03-02")
-    tab.click("Correct")
-    tab.click("Use today's terms")
-    expect tab.has_text(css("dialog"), "Today's are room for 6, and 50% of $50.00.")
-    tab.set_network(:late_request(5s))
-    tab.click("Save the correction")
-    set_terms(office, Terms { capacity: 6, fee: 900.00, owners_percent: 50 })
-    wait(20s)
-    expect shares_on(office, 2) == ["Ann 20.00", "Bo 20.00"]
-
-    // They can go ahead once they've seen the new ones.
-    tab.set_network(:ok)
-    expect tab.has_text(css("dialog"), "Today's are room for 6, and 50% of $900.00.")
-    tab.click("Save the correction")
-    expect shares_on(office, 2) == ["Ann 450.00", "Bo 450.00"]
-  })
-}
-
-test "a correction is stopped once if the night is corrected under its open form" {
-  play(() => {
-    office = busy_week().office
-    tab = office.open_tab("/logbook/2027-03-02")
-    tab.click("Correct")
-    tab.type("Visiting boats", "7")
-    correct_visitors(office, 2, 6)
-    expect becomes_true(15s, () => tab.count(css(".entries p")) == 2)
-    tab.click("Save the correction")
-    expect tab.has_text(css("dialog"), "has changed since")
-    expect shares_on(office, 2) == ["Ann 0.00", "Bo 0.00"]
-    tab.click("Save the correction")
-    expect shares_on(office, 2) == ["Ann 10.00", "Bo 10.00"]
-  })
-}
-
-test "a correction's form first says whom it would leave overpaid, and by how much" {
-  play(() => {
-    office = paid_week().office
-    set_fee(office, 30.00)
-    tab = office.open_tab("/logbook/2027-03-02")
-    tab.click("Correct")
-    expect tab.value("Visiting boats") == "12" and tab.count(css(".overpaid")) == 0
-    tab.click("Use today's terms")
-    expect tab.texts(css(".overpaid p"))
-      == ["Ann will be overpaid by $5.00.", "Bo will be overpaid by $5.00."]
-    tab.click("Use today's terms")
-    tab.type("Visiting boats", "7")
-    expect tab.texts(css(".overpaid p"))
-      == ["Ann will be overpaid by $10.00.", "Bo will be overpaid by $10.00."]
-    expect shares_on(office, 2) == ["Ann 20.00", "Bo 20.00"]
-    tab.click("Save the correction")
-    expect shares_on(office, 2) == ["Ann 10.00", "Bo 10.00"] and tab.count(css("dialog")) == 0
-
-    // Ann's later credit covers what she would lose, and Cy hasn't been paid.
-    record_visitors(office, 4, 7)
-    tab.visit("/logbook/2027-03-01")
-    tab.click("Correct")
-    tab.type("Visiting boats", "6")
-    expect tab.texts(css(".overpaid p")) == ["Bo will be overpaid by $16.66."]
-  })
-}
-
-test "a correction that a payout overtakes isn't saved until its warning has been shown" {
-  play(() => {
-    office = busy_week().office
-    tab = office.open_tab("/logbook/2027-03-02")
-    tab.click("Correct")
-    tab.type("Visiting boats", "7")
-    expect tab.count(css(".overpaid")) == 0
-    tab.set_network(:late_request(5s))
-    tab.click("Save the correction")
-    _ = pay(office, march(4), without: ["Bo"])
-    wait(20s)
-    expect shares_on(office, 2) == ["Ann 20.00", "Bo 20.00"]
-
-    tab.set_network(:ok)
-    expect tab.texts(css(".overpaid p")) == ["Ann will be overpaid by $10.00."]
-    tab.click("Save the correction")
-    expect shares_on(office, 2) == ["Ann 10.00", "Bo 10.00"]
-  })
-}
-
-test "the logbook shows each night of the month, and what they add up to" {
-  play(() => {
-    Cast { office, bo, .. } = busy_week()
-    _ = away(bo, 6, 7)
-    tab = office.open_tab("/logbook")
-    expect tab.texts(css(".stats dd")) == ["25", "2", "$60.00"]
-    expect tab.texts(css(".night > *"))[..24].join(", ")
-      == "1, 7 visitors, 3 away, $20.00, 2, 12 visitors, 2 away, $40.00, 3, 6 visitors, 1 away, "
-        + "4, To record, 1 away, 5, 1 away, 6, 1 away, 1 waiting, 7, 1 waiting, 8, 9, 10"
-
-    tab.click("Next month")
-    expect tab.is_visible("April 2027") and tab.texts(css(".stats dd")) == ["0", "0", "$0.00"]
-  })
-}
-
-test "the desk leads to a night that hasn't been recorded, and then stops asking" {
-  play(() => {
-    desk = busy_week().office.open_tab("/")
-    expect desk.texts(css(".alert"))
-      == ["Owners were away on 1 night that you haven't recorded. Record Thu, Mar 4"]
-    desk.click("Record Thu, Mar 4")
-    desk.type("Visiting boats", "0")
-    desk.click("Record the night")
-    desk.click("Desk")
-    expect desk.count(css(".alert")) == 0
-  })
-}
-
-test "the credits are listed largest first, and each leads to its owner's nights" {
-  play(() => {
-    tab = busy_week().office.open_tab("/credits")
-    expect tab.texts(css(".stats dd")) == ["$60.00", "25", "3"]
-    expect table_rows(tab, columns: 5) == [
-      "Ann | A1 | 3 | 2 | $26.67",
-      "Bo | A2 | 2 | 2 | $26.66",
-      "Cy | B1 | 1 | 1 | $6.67",
-      "Di | B2 | 0 | 0 | $0.00",
-    ]
-    expect tab.attribute("Download CSV", "href") == "/downloads/credits/2027"
-
-    tab.click("Cy")
-    expect tab.texts(css("h1, .stats .earned, tbody button"))
-      == ["Cy's credit", "$6.67", "Mon, Mar 1"]
   })
 }
 

@@ -1,10 +1,14 @@
+// Choosing a password by a mailed link.
 import test_tabs { open_tab }
 import server/scenarios { anonymous, checkpoint }
-import ./account
-import ./main { play }
-import ./helpers/users { joined, mailed_code, sign_in_by_form }
+import ../account
+import ../main { play }
+import ../reset
+import ../helpers/users { joined, mailed_code, sign_in_by_form }
 
-test "a mailed link replaces a forgotten password, and works once" with scenarios, test_tabs {
+with scenarios, test_tabs
+
+test "a mailed link replaces a forgotten password, and works once" {
   play(() => {
     (old_session, tab, since) = (joined("ann"), open_tab("/"), checkpoint())
     tab.click("Forgot your password?")
