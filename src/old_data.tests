@@ -1,14 +1,17 @@
 // Starts this build on the files in old_data/, which earlier programs wrote in scenes.
+import calls { Seen }
 import test_tabs { css }
 import server/scenarios { checkpoint, kill, start, wait, write_file }
 import ./balances
 import ./credits
+import ./decisions { Offer }
 import ./main { play }
 import ./notices
 import ./payouts
 import ./helpers/calendar { in_march, march, wait_until }
 import ./helpers/readings {
-  asked, dues, list_texts, listed, listed_balances, mail_counts, shares_on, table_rows, totals,
+  asked, dues, list_texts, listed, listed_balances, mail_counts, mail_subjects, shares_on,
+  table_rows, totals,
 }
 import ./helpers/steps { accept_all, change_to, pay, record_visitors, return_oldest, set_fee }
 import ./helpers/users { signed_in }
@@ -36,6 +39,13 @@ const before_trips = embed "old_data/before_trips/"
 // - Cy withdrew March 14 from his accepted March 10 to 14, and his berth was released.
 // - Di's March 3 to 20 was cut to March 6 and 7, and is waiting.
 const before_losses = embed "old_data/before_losses/"
+
+// From when answers and entries had their author and time in two loose fields, and each kind of
+// mail had a type of its own. It's March 5, and the first three nights are as in `before_payouts`,
+// but Admin recorded March 2 with 11 visitors at 08:00, and Hal corrected it at 09:00. Hal returned
+// Bo's March 20 and 21. Then the relay went down, Cy's March 10 to 12 was accepted, Ann alone was
+// paid, and the server was killed.
+const with_waiting_mail = embed "old_data/with_waiting_mail/"
 
 fn start_on(files: [(Str, [u8])], day: Int = 5, hour: Int = 9) {
   kill()
@@ -146,5 +156,32 @@ test "a return covers just the nights that it answered, where old data can tell"
       == ["Mar 6 – Mar 7", "Returned", "Withdrawn: Mar 3 – Mar 5, Mar 8 – Mar 20"]
     expect list_texts(signed_in("Bo").open_tab("/"))[3..5]
       == ["Withdrawn: Mar 3 – Mar 5", "Returned: Mar 6 – Mar 20"]
+  })
+}
+
+test "mail that was waiting in old data is sent, once" {
+  play(() => {
+    since = checkpoint()
+    start_on(with_waiting_mail, day: 5, hour: 10)
+    wait(1h)
+    expect mail_subjects(since, "Cy") == ["Your notice starting March 10 was accepted"]
+    expect mail_subjects(since, "Ann") == ["A payment to you of 26.67 USD was made"]
+    expect mail_subjects(since, "Bo").is_empty()
+  })
+}
+
+test "the answers and entries in old data keep their authors and times" {
+  play(() => {
+    start_on(with_waiting_mail, day: 5, hour: 10)
+    (office, bo) = (signed_in("admin"), signed_in("Bo"))
+    expect office.open_tab("/logbook/2027-03-02").texts(css(".entries p")) == [
+      "12 visiting boats, corrected by Hal on Mar 5, 2027, 9:00 AM",
+      "11 visiting boats, recorded by Admin on Mar 5, 2027, 8:00 AM",
+    ]
+    expect list_texts(bo.open_tab("/"))
+      == ["Mar 20 – Mar 21", "Returned", "The harbormaster says: Dredging"]
+    late = Offer { notice_id: bo.send(Server.notices.mine())[1].id, nights: [march(20), march(21)] }
+    expect office.send(Server.decisions.accept(Seen.of(late))) fails e
+      and e.message == "Hal has already answered this notice."
   })
 }

@@ -76,6 +76,11 @@ pub fn mail_counts(since: Checkpoint) -> List<Int> {
   ["Ann", "Bo", "Cy"].map(name => Int(since.outgoing_calls("MAIL {email_of(name)}").size))
 }
 
+// The subject of each mail that they've been sent.
+pub fn mail_subjects(since: Checkpoint, name: Str) -> List<Text> {
+  since.outgoing_calls("MAIL {email_of(name)}").map(it => it.header("subject"))
+}
+
 // ## From the page
 
 // The rows of the tables in that part of the page, as in "Ann | A1 | $6.67".

@@ -430,6 +430,44 @@ test "a release partway through a trip is told once, and until its nights are ga
   })
 }
 
+test "a trip that had nights returned and then lost the rest is marked as released" {
+  play(() => {
+    Start { office, ann, id, .. } = accepted_trip()
+    change_to(ann, id, in_march(10, 16))
+    return_oldest(office, "Dredging")
+    release_berth(invited("Hal", :staff).0, "Ann")
+    tab = ann.open_tab("/")
+    expect list_texts(tab) == [
+      "Mar 10 – Mar 14",
+      "Berth released",
+      "Returned: Mar 15 – Mar 16",
+      "The harbormaster says: Dredging",
+      "You lost Mar 10 – Mar 14 when Hal released your berth on Mar 1, 2027, 9:00 AM",
+    ]
+    expect tab.count(css(".list button")) == 0
+  })
+}
+
+test "two releases are told in the order that they happened" {
+  play(() => {
+    (Start { office, ann, id, .. }, (hal, _)) = (accepted_trip(), invited("Hal", :staff))
+    wait_until(12, 9)
+    release_berth(hal, "Ann")
+    give_berth(office, "Ann", "A1")
+    change_to(ann, id, in_march(10, 13))
+    accept_all(office)
+    wait_until(13, 9)
+    release_berth(office, "Ann")
+    expect list_texts(ann.open_tab("/")) == [
+      "Mar 10 – Mar 12",
+      "Accepted",
+      "3 nights",
+      "You lost Mar 14 when Hal released your berth on Mar 12, 2027, 9:00 AM",
+      "You lost Mar 13 when Admin released your berth on Mar 13, 2027, 9:00 AM",
+    ]
+  })
+}
+
 test "a night that's struck, gained again and struck again shows both strikes" {
   play(() => {
     Start { office, ann, id, .. } = accepted_trip()

@@ -62,6 +62,18 @@ test "a correction changes the shares, keeps the first entry, and is shown to th
   })
 }
 
+test "a correction that changes nothing closes its form, and isn't saved" {
+  play(() => {
+    Cast { office, ann, .. } = busy_week()
+    tab = office.open_tab("/logbook/2027-03-02")
+    tab.click("Correct")
+    tab.click("Save the correction")
+    expect tab.count(css("dialog")) == 0
+    expect tab.texts(css(".entries strong")) == ["12 visiting boats"]
+    expect ann.open_tab("/credit").count(css("td .badge")) == 0
+  })
+}
+
 test "a correction isn't given terms that were changed after the harbormaster read them" {
   play(() => {
     office = busy_week().office

@@ -302,6 +302,57 @@ test "a last night that wasn't chosen is last night whenever the screen is opene
   })
 }
 
+test "the choices outlast a payout" {
+  play(() => {
+    tab = busy_week().office.open_tab("/payouts")
+    tab.type(date_field, "2027-03-01")
+    tab.click(cys_box)
+    tab.click("Pay $13.33 to 2 owners")
+    expect tab.value(date_field) == "2027-03-01"
+    tab.type(date_field, "2027-03-04")
+    expect tab.is_visible("Pay $40.00 to 2 owners")
+    tab.reload()
+    expect tab.is_visible("Pay $46.67 to 3 owners")
+  })
+}
+
+test "a last night that's cleared has no preview, until the screen is opened again" {
+  play(() => {
+    tab = busy_week().office.open_tab("/payouts")
+    if each(false, true) { tab.type(date_field, "2027-03-01") }
+    tab.type(date_field, "")
+    expect tab.value(date_field) == "" and tab.count(css(".dues")) == 0
+    tab.click("Desk")
+    tab.click("Payouts")
+    expect tab.value(date_field) == "2027-03-04"
+  })
+}
+
+test "midnight doesn't move the last night under an open screen, but a new sign-in then does" {
+  play(() => {
+    (office, (hal, hals_id)) = (busy_week().office, invited("Hal", :staff))
+    wait(14h + 50m)
+    tab = hal.open_tab("/payouts")
+    tab.type("Note for the owners (optional)", "Spring")
+    wait(20m)
+    expect tab.value(date_field) == "2027-03-04"
+    if each(false, true) { tab.type(date_field, "") }
+    sign_in_again(tab, office, hals_id)
+    expect tab.value(date_field) == "2027-03-05"
+    expect tab.value("Note for the owners (optional)") == "Spring"
+  })
+}
+
+// Ends Hal's session under his open screen, and has him sign in there.
+fn sign_in_again(tab: BrowserTab, office: TestClient, hals_id: Text) {
+  for is_disabled in [true, false] {
+    office.send(Server.people.set_disabled(hals_id, is_disabled))
+  }
+
+  expect becomes_true(1m, () => tab.is_visible("Your session has ended."))
+  sign_in_by_form(tab, "Hal", "a-password")
+}
+
 test "a new sign-in starts afresh, even with no reload" {
   play(() => {
     (office, (hal, hals_id)) = (busy_week().office, invited("Hal", :staff))
@@ -310,12 +361,7 @@ test "a new sign-in starts afresh, even with no reload" {
     tab.click(cys_box)
     is_elsewhere = each(false, true)
     if is_elsewhere { tab.click("Desk") }
-    for is_disabled in [true, false] {
-      office.send(Server.people.set_disabled(hals_id, is_disabled))
-    }
-
-    expect becomes_true(1m, () => tab.is_visible("Your session has ended."))
-    sign_in_by_form(tab, "Hal", "a-password")
+    sign_in_again(tab, office, hals_id)
     if is_elsewhere { tab.click("Payouts") }
     expect tab.value(date_field) == "2027-03-04" and tab.is_visible("Pay $60.00 to 3 owners")
   })
