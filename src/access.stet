@@ -159,10 +159,9 @@ pub fn State.nights_of(self, opened: OpenedNotice) -> List<Date> {
   @absences.all_with_key(it => it.notice, opened.id).keys().map(key => Date.from_day_number(key.0))
 }
 
-// The nights that a harbormaster has taken off it, other than by a strike.
-pub fn State.losses_of(self, opened: OpenedNotice) -> Map<Date, Loss> {
-  rows = @losses.all_with_key(it => it.notice, opened.id).to_list()
-  Map.of(rows, ((key, loss)) => (Date.from_day_number(key.0), loss))
+// The nights that a harbormaster has taken off it, other than by a strike, in order.
+pub fn State.losses_of(self, opened: OpenedNotice) -> List<(DayNumber, Loss)> {
+  @losses.all_with_key(it => it.notice, opened.id).map(row => (row.key().0, row.value()))
 }
 
 pub fn State.has_losses(self, opened: OpenedNotice) -> Bool {

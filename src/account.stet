@@ -13,8 +13,8 @@ pub fn name_of(db: State, user_id: Str) -> Text { db.names.get(user_id) else "" 
 // Who did something, by their present name, and when.
 pub data Signed { by: Text, at: Moment }
 
-pub fn signed(db: State, signature: Signature?) -> Signed? {
-  signature.map(it => Signed { by: name_of(db, it.by), at: it.at })
+pub fn signed(db: State, signature: Signature) -> Signed {
+  Signed { by: name_of(db, signature.by), at: signature.at }
 }
 
 export query my_name(user: User, db: State) -> UserName {

@@ -37,7 +37,7 @@ pub fn State.remove_absence(edit self, night: Date, notice_id: Str) {
 }
 
 // Whether all that has happened to the absences is that some of this owner's have gone.
-pub spec fn State.has_only_lost(self, earlier: State, owner_id: Text) -> Bool {
+pub spec fn State.has_only_dropped(self, earlier: State, owner_id: Text) -> Bool {
   every key: AbsenceKey {
     @absences.row(key) == earlier.absences.row(key)
       or (@absences.row(key) is none and earlier.absences.row(key)?.owner_id == owner_id)
@@ -160,7 +160,7 @@ pub fn State.move_berth(edit self, owner_id: Str, berth: Berth, now: Moment) {
 // The berth's next owner may hand in the same nights, so the last one's have to go.
 pub fn State.release_berth(edit self, owner_id: Str, signature: Signature) {
   spec tonight = (old self).today(signature.at).day_number()
-  claim @berths.row(owner_id) is none and @has_only_lost(old self, owner_id)
+  claim @berths.row(owner_id) is none and @has_only_dropped(old self, owner_id)
   claim every key: AbsenceKey {
     if key.0 < tonight or @nights.row(key.0) is not none {
       @absences.row(key) == (old @absences).row(key)

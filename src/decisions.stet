@@ -6,6 +6,7 @@ import ../share/dates { Dates }
 import ../share/wording
 import ./account
 import ./answer_mail
+import ./fates
 import ./notices
 import ./state { Decision, OpenedNotice, Reason, Request, Signature, State, Verdict }
 
@@ -42,10 +43,8 @@ export query waiting(staff: Staff, db: State) -> List<WaitingNotice> {
 
 fn shown(db: State, opened: OpenedNotice) -> Notice {
   Request { first, last, remark, handed_in_at, change } = opened.notice.request
-  nights = db.nights_of(opened)
-  released = db.losses_of(opened).keys()  // A notice that's waiting can have no other loss.
-  others = Set.of(nights + released)
-  withdrawn = opened.notice.request.nights().filter(night => not others.has(night))
+  (nights, losses) = (db.nights_of(opened), fates.losses(db, [opened]))
+  withdrawn = fates.withdrawn([opened], nights, losses)
   Notice {
     id: opened.id,
     first,
@@ -54,7 +53,7 @@ fn shown(db: State, opened: OpenedNotice) -> Notice {
     handed_in_at,
     nights,
     withdrawn,
-    released,
+    released: losses.released().sorted(),
     earlier: change?.earlier,
   }
 }

@@ -3,10 +3,10 @@ import server/scenarios { checkpoint, last_as_reply, wait }
 import ./main { play }
 import ./helpers/calendar { in_march, march, wait_until }
 import ./helpers/harbors { Start, accepted_trip, open_office }
-import ./helpers/readings { days_away, shares_on }
+import ./helpers/readings { days, days_away, shares_on }
 import ./helpers/steps {
   accept_all, away, change_to, give_berth, oldest_waiting, owner, record_visitors, release_berth,
-  return_oldest,
+  return_oldest, set_terms, usual_terms,
 }
 import ./helpers/users { invited }
 
@@ -153,5 +153,18 @@ test "an answer that comes after a release isn't told that the owner withdrew" {
     release_berth(office, "Ann")
     expect office.send(Server.decisions.accept(seen)) fails e
       and e.message == "This notice has been lost with the berth."
+  })
+}
+
+test "the desk lists released nights by date, even if a later release took an earlier one" {
+  play(() => {
+    office = open_office()
+    _ = away(owner(office, "Ann", "A1"), 1, 4)
+    wait_until(3, 9)
+    release_berth(office, "Ann")
+    give_berth(office, "Ann", "A1")
+    set_terms(office, usual_terms, time_zone: "Pacific/Honolulu")  // It's March 2 there.
+    release_berth(office, "Ann")
+    expect office.send(Server.decisions.waiting()).map(it => days(it.notice.released)) == ["2 3 4"]
   })
 }

@@ -55,9 +55,10 @@ pub data SavedTerms { terms: Terms, signed: Signed? }
 
 // Gives the newest first.
 export query terms_history(staff: Staff, db: State) -> List<SavedTerms> {
-  db.signed_terms(staff)
-    .reversed()
-    .map(((terms, signature)) => SavedTerms { terms, signed: account.signed(db, signature) })
+  db.signed_terms(staff).reversed().map(((terms, signature)) => SavedTerms {
+    terms,
+    signed: signature.map(it => account.signed(db, it)),
+  })
 }
 
 export query time_zones(_staff: Staff, search: Text) -> List<Text> {

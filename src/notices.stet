@@ -135,7 +135,7 @@ fn withdraw_outside(edit db: State, user: User, trip_id: Text, wanted: Dates) {
 
   keys = db.own_trip_absences(user, trip_id)
   for done, (day, notice_id) in keys {
-    invariant db.has_only_lost(was, user.id)
+    invariant db.has_only_dropped(was, user.id)
     invariant every key: AbsenceKey {
       db.absence_at(key)
         == if keys[..done].has(key) and not wanted.spans(key.0) {
@@ -270,7 +270,7 @@ export mutation withdraw(user: User, edit db: State, id: Text, nights: List<Date
   _ = db.own_trip(user, id)
   if nights.is_empty() { fail calls.invalid("Choose the nights to withdraw.") }
   for night in nights {
-    invariant db.has_only_lost(old db, user.id)
+    invariant db.has_only_dropped(old db, user.id)
 
     notice_id = db.own_notice_for(user, id, night) else continue
     check_is_open(db, night)

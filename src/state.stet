@@ -84,8 +84,14 @@ pub fn Request.asks_for(self, night: DayNumber) -> Bool {
   @first.day_number() <= night <= @last.day_number() and @change?.earlier.spans(night) != true
 }
 
-pub fn Request.nights(self) -> List<Date> {
-  @first.through(@last).filter(night => @asks_for(night.day_number()))
+// The nights that it asks for, in order.
+pub fn Request.days(self) -> List<DayNumber> {
+  var days = List<DayNumber>()
+  for day in @first.day_number()..=@last.day_number() {
+    if @asks_for(day) { days.push(day) }
+  }
+
+  days
 }
 
 pub type Reason = Text

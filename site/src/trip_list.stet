@@ -34,13 +34,14 @@ pub view TripList(trips: List<Trip>, harbor: Harbor) {
   </section>
 }
 
-// A trip stays in view while it can be withdrawn, or its answer still matters.
+// A trip stays in view while it can be withdrawn, or what a harbormaster took from it still
+// matters.
 fn is_current(trip: Trip, today: Date) -> Bool {
-  refused = trip.returns.flat_map(it => it.nights)
+  taken = trip.returns.flat_map(it => it.nights)
     + trip.releases.flat_map(it => it.nights)
     + trip.struck.map(it => it.night)
-  is_over = (trip.nights + trip.withdrawn + refused).all(night => night < today)
-  not open_nights(trip).is_empty() or (not refused.is_empty() and not is_over)
+  is_over = (trip.nights + trip.withdrawn + taken).all(night => night < today)
+  not open_nights(trip).is_empty() or (not taken.is_empty() and not is_over)
 }
 
 fn open_nights(trip: Trip) -> List<Date> {
@@ -77,7 +78,7 @@ view TripRow(trip: Trip, harbor: Harbor) {
         withdrawn={trip.withdrawn}
         today={harbor.today}
       />
-      <Refusals trip={trip} today={harbor.today}/>
+      <TakenNights trip={trip} today={harbor.today}/>
     </div>
     if @earned > 0 {
       <span class="earned">{formats.money(@earned, harbor.currency)}</span>
@@ -109,7 +110,8 @@ pub view NightFacts(nights: List<Date>, remark: Str, withdrawn: List<Date>, toda
   if not withdrawn.is_empty() { <small>"Withdrawn: {formats.runs(withdrawn, today)}"</small> }
 }
 
-view Refusals(trip: Trip, today: Date) {
+// The nights that a harbormaster took, by a strike, a return or a release.
+view TakenNights(trip: Trip, today: Date) {
   // A night that was gained again can have been struck twice.
   if not trip.struck.is_empty() {
     nights = Set.of(trip.struck.map(it => it.night)).keys()
