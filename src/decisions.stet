@@ -5,9 +5,9 @@ import server/backend { Staff, Tx }
 import ../share/dates { Dates }
 import ../share/wording
 import ./account
-import ./answer_mail
 import ./fates
 import ./notices
+import ./owner_mail
 import ./state { Decision, OpenedNotice, Reason, Request, Signature, State, Verdict }
 
 // `nights` has those that are waiting. The rest of those that were handed in are `withdrawn`, or
@@ -114,5 +114,5 @@ fn undecided(db: State, staff: Staff, seen: Seen<Offer>) -> OpenedNotice {
 fn decide(edit db: State, edit tx: Tx, opened: OpenedNotice, verdict: Verdict) {
   nights = db.nights_of(opened)
   db.decide(opened, Decision { verdict, by: tx.user_id, at: tx.now })
-  answer_mail.add(edit tx, opened, nights, verdict)
+  owner_mail.tell_answer(edit tx, opened, nights, verdict)
 }

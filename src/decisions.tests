@@ -1,11 +1,11 @@
 import tasks
-import server/scenarios { checkpoint, last_as_reply, wait }
+import server/scenarios
 import ./main { play }
-import ./helpers/calendar { in_march, march, wait_until }
-import ./helpers/harbors { Start, accepted_trip, open_office }
+import ./helpers/calendar { march, wait_until }
+import ./helpers/harbors { open_office }
 import ./helpers/readings { days, days_away, shares_on }
 import ./helpers/steps {
-  accept_all, away, change_to, give_berth, oldest_waiting, owner, record_visitors, release_berth,
+  accept_all, away, give_berth, oldest_waiting, owner, record_visitors, release_berth,
   return_oldest, set_terms, usual_terms,
 }
 import ./helpers/users { invited }
@@ -103,45 +103,6 @@ test "a boat that's found in its berth loses that night, and keeps the others" {
     expect office.send(Server.decisions.strike(bos, march(1))) fails e
       and e.message.starts_with("March 1 is closed")
     expect shares_on(office, 1) == ["Bo 20.00"]
-  })
-}
-
-test "each owner is mailed the answer to their own notice, once" {
-  play(() => {
-    office = open_office()
-    _ = (away(owner(office, "Ann", "A1"), 2, 3), away(owner(office, "Bo", "A2"), 8, 9))
-    since = checkpoint()
-    office.send(Server.decisions.accept(oldest_waiting(office)))
-    return_oldest(office, "We're dredging.")
-    wait(1h)
-
-    (anns, bos) =
-      (since.outgoing_calls("MAIL ann@example.com"), since.outgoing_calls("MAIL bo@example.com"))
-    expect anns.size == 1 and last_as_reply(anns).contains("starting March 2 was accepted")
-    expect bos.size == 1 and last_as_reply(bos).contains("starting March 8 was returned")
-    expect last_as_reply(bos).contains("https://app.example/nights")
-  })
-}
-
-test "an owner is mailed one answer to the nights that a change gains" {
-  play(() => {
-    Start { office, ann, id, .. } = accepted_trip()
-    wait(1m)
-    since = checkpoint()
-    change_to(ann, id, in_march(12, 17))
-    return_oldest(office, "Dredging")
-    wait(1m)
-    mail = since.outgoing_calls("MAIL ann@example.com")
-    expect mail.size == 1
-      and last_as_reply(mail).contains("new nights starting March 15 was returned")
-
-    change_to(ann, id, in_march(9, 15))
-    accept_all(office)
-    change_to(ann, id, in_march(10, 15))  // This gains nothing.
-    wait(1m)
-    later = since.outgoing_calls("MAIL ann@example.com")
-    expect later.size == 2
-      and last_as_reply(later).contains("new nights starting March 9 was accepted")
   })
 }
 

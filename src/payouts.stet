@@ -8,7 +8,7 @@ import ../share/rebate { Money }
 import ../share/wording
 import ./account
 import ./logbook
-import ./payment_mail
+import ./owner_mail
 import ./state { Amount, Cancellation, database, Payment, Payout, Reason, Remark, Signature, State }
 
 pub data Due { key owner_id: Text, owner: Text, email: Text, amount: Money, may_pay: Bool }
@@ -86,7 +86,7 @@ export mutation make(
     email = tx.members.get(owner_id)?.name else panic("every owner has an account")
     amount = dues[owner_id]
     payments[owner_id] = Payment { name: account.name_of(db, owner_id), email, amount }
-    payment_mail.add(db, edit tx, owner_id, amount, :made)
+    owner_mail.tell_payment(db, edit tx, owner_id, amount, :made)
   }
 
   prove payments.has(amounts.keys()[0])
@@ -156,7 +156,7 @@ export mutation cancel(
     fail calls.invalid("{earlier.author} has already canceled this payment.")
   }
 
-  payment_mail.add(db, edit tx, owner_id, payment.amount, :canceled)
+  owner_mail.tell_payment(db, edit tx, owner_id, payment.amount, :canceled)
   db.cancel_payment(number, owner_id, Cancellation {
     reason,
     author: account.name_of(db, tx.user_id),

@@ -3,7 +3,6 @@ import server/backend
 import server/http
 import ./account
 import ./account_mail
-import ./answer_mail
 import ./balances
 import ./berths
 import ./credits
@@ -13,7 +12,7 @@ import ./harbor
 import ./logbook
 import ./nights
 import ./notices
-import ./payment_mail
+import ./owner_mail
 import ./payout_record
 import ./payouts
 import ./people
@@ -47,8 +46,8 @@ pub fn add(edit router: backend.Router) {
   backend.add_sign_out(edit router, database)
   router.background(() => account_mail.send_codes(database))
   router.background(() => account_mail.send_links(database))
-  router.background(() => answer_mail.send_all())
-  router.background(() => payment_mail.send_all())
+  router.background(() => owner_mail.send_all(:answers))
+  router.background(() => owner_mail.send_all(:payments))
 }
 
 // Says who sent each request.

@@ -1,10 +1,10 @@
-// Reads the settings for sending mail:
+// Sends a mail, by these settings:
 // - SMTP: the mail relay's HOST:PORT. It has to offer TLS, unless it needs no login and has a local
 //   address, such as 10.0.0.5 or mail.internal. To print each mail instead, on your own machine,
 //   set it to log. `stet run` does that by itself if none of these is set.
 // - SMTP_LOGIN: user:password@HOST, if the relay needs a login.
 // - MAIL_FROM: the sender's address.
-// - SITE_URL: where links lead, if a mail has any, such as https://app.example.com. To use it in
+// - SITE_URL: where links lead, such as https://app.example.com. To use it in
 //   place of HOSTS as well, pass it as `public_url` in `http.Config`.
 //
 // To have the server refuse to start without them, call `mailer` in main too.
@@ -12,9 +12,28 @@ import error
 import settings
 import smtp
 import web
+import server/jobs
 import server/mail
 
-pub type Mailer { pub readonly relay: mail.Relay, pub readonly sender: smtp.Address }
+// Start a link with `site_url`, as in "{site_url}/logbook/{date}", which escapes the values.
+pub type Mailer {
+  pub readonly relay: mail.Relay,
+  pub readonly sender: smtp.Address,
+  pub readonly site_url: Href,
+}
+
+// Call this in a job, which is tried again if it fails. Only give a key for a mail that's the same
+// at every try.
+pub fn Mailer.send(self, to: smtp.Address, subject: Str, text: Str, idempotency_key: Str = "") {
+  message = smtp.Mail {
+    sender: smtp.Mailbox { name: "", address: @sender },
+    to: [smtp.Mailbox { name: "", address: to }],
+    subject,
+    text,
+  }
+
+  with mail.Transport = @relay { jobs.require_sent(mail.try_send(idempotency_key, message)) }
+}
 
 // Fails if a setting is missing or wrong, with a message that names it.
 pub fn mailer() -> Mailer {
@@ -23,11 +42,10 @@ pub fn mailer() -> Mailer {
   address = smtp.Address.parse(sender)
     else fail error.new(500, "mail: set MAIL_FROM to the sender's address, such as app@example.com")
 
-  Mailer { relay, sender: address }
+  Mailer { relay, sender: address, site_url: site_url() }
 }
 
-// Start a link with this, as in "{site_url}/logbook/{date}", which escapes the values.
-pub fn site_url() -> Href {
+fn site_url() -> Href {
   url = settings.url("SITE_URL") catch invalid { fail error.other("mail: {invalid}") }
   if url is some(public_url) { return "{public_url}" }
   if not prints_mail() {

@@ -1,10 +1,14 @@
 import server/scenarios { Checkpoint, checkpoint, kill, last_as_reply, set_peer, start, wait }
+import ./decisions
 import ./main { play }
 import ./people
-import ./helpers/calendar { march, wait_until }
-import ./helpers/harbors { Cast, busy_week, open_office }
+import ./helpers/calendar { in_march, march, wait_until }
+import ./helpers/harbors { Cast, Start, accepted_trip, busy_week, open_office }
 import ./helpers/readings { mail_counts, mail_subjects }
-import ./helpers/steps { accept_all, away, cancel_payment, owner, pay, record_visitors }
+import ./helpers/steps {
+  accept_all, away, cancel_payment, change_to, oldest_waiting, owner, pay, record_visitors,
+  return_oldest,
+}
 import ./helpers/users { email_of, id_of }
 
 with scenarios
@@ -15,6 +19,45 @@ fn last_mail(since: Checkpoint, name: Str) -> Text {
 
 fn text_about(what: Str) -> Text {
   "A payment to you of {what} by the harbormaster.\n\nSee your payments and balance at https://app.example/credit\n"
+}
+
+test "each owner is mailed the answer to their own notice, once" {
+  play(() => {
+    office = open_office()
+    _ = (away(owner(office, "Ann", "A1"), 2, 3), away(owner(office, "Bo", "A2"), 8, 9))
+    since = checkpoint()
+    office.send(Server.decisions.accept(oldest_waiting(office)))
+    return_oldest(office, "We're dredging.")
+    wait(1h)
+
+    (anns, bos) =
+      (since.outgoing_calls("MAIL ann@example.com"), since.outgoing_calls("MAIL bo@example.com"))
+    expect anns.size == 1 and last_as_reply(anns).contains("starting March 2 was accepted")
+    expect bos.size == 1 and last_as_reply(bos).contains("starting March 8 was returned")
+    expect last_as_reply(bos).contains("https://app.example/nights")
+  })
+}
+
+test "an owner is mailed one answer to the nights that a change gains" {
+  play(() => {
+    Start { office, ann, id, .. } = accepted_trip()
+    wait(1m)
+    since = checkpoint()
+    change_to(ann, id, in_march(12, 17))
+    return_oldest(office, "Dredging")
+    wait(1m)
+    mail = since.outgoing_calls("MAIL ann@example.com")
+    expect mail.size == 1
+      and last_as_reply(mail).contains("new nights starting March 15 was returned")
+
+    change_to(ann, id, in_march(9, 15))
+    accept_all(office)
+    change_to(ann, id, in_march(10, 15))  // This gains nothing.
+    wait(1m)
+    later = since.outgoing_calls("MAIL ann@example.com")
+    expect later.size == 2
+      and last_as_reply(later).contains("new nights starting March 9 was accepted")
+  })
 }
 
 test "an owner is mailed their own amount for each payment and cancellation, even if disabled" {
