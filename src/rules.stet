@@ -1,6 +1,8 @@
 // The rules that every change has to follow, whichever mutation, job or sign-up made it. If one is
 // broken, nothing is saved. `stet prove` shows that no mutation breaks one that has a
 // `proved require`, and state.tests shows that each one refuses a bad change.
+//
+// Each section begins with its rules, and goes on with the tests that they make.
 part of state
 
 pub State is saved_state.Stored {
@@ -11,9 +13,9 @@ pub State is saved_state.Stored {
   fn rules(before: State, after: State, edit tx: saved_state.Tx) {
     // A new table won't compile until it's listed here, so that it isn't left without a rule.
     State {
-      settings,
-      names,
-      berths,
+      settings: _,
+      names: _,
+      berths: _,
       notices: _,
       absences: _,
       losses: _,
@@ -23,159 +25,16 @@ pub State is saved_state.Stored {
     } = after
 
     author = Author { id: tx.user_id, is_staff: tx.role >= Role.staff.rank(), now: tx.now }
+    people_rules(before, after, author, edit tx)
+    settings_rules(before, after, author, edit tx)
+    notice_rules(before, after, author, edit tx)
+    absence_rules(before, after, author, edit tx)
+    recording_rules(before, after, author, edit tx)
+    own_night_rules(before, after, author, edit tx)
+    payout_rules(before, after, author, edit tx)
 
-    own_name = names.all_changes(before.names, (member_id, _, _) => member_id == author.id)
-    tx.guard_rule("only a harbormaster can set someone else's name", own_name or author.is_staff)
-
-    same_settings = settings == before.settings
-    kept_settings =
-      tx.keeps_rule("only a harbormaster changes the settings", same_settings or author.is_staff)
-    proved require kept_settings
-
-    kept_history = tx.keeps_rule(
-      "a harbormaster signs each change of terms, and none is lost",
-      terms_stay(before, after, author),
-    )
-    proved require kept_history
-
-    kept_first_nights = tx.keeps_rule(
-      "new terms apply from the night of the date on which they're saved",
-      terms_begin_tonight(before, after, author),
-    )
-    proved require kept_first_nights
-
-    same_currency = settings?.currency == before.settings?.currency
-    kept_currency = tx.keeps_rule(
-      "credit that has been earned keeps its currency",
-      same_currency or not before.has_any_rebate(),
-    )
-    proved require kept_currency
-
-    kept_paid_currency =
-      tx.keeps_rule("a payout keeps its currency", same_currency or after.payouts.size() == 0)
-    proved require kept_paid_currency
-
-    same_berths = berths.all_changes(before.berths, (_, _, _) => false)
-    kept_berths =
-      tx.keeps_rule("only a harbormaster gives out berths", same_berths or author.is_staff)
-    proved require kept_berths
-
-    kept_notices =
-      tx.keeps_rule("a notice stays as its owner handed it in", notices_stay(before, after, author))
-    proved require kept_notices
-
-    kept_trips = tx.keeps_rule("only its owner adds to a trip", joins_own_trip(before, after))
-    proved require kept_trips
-
-    // This is only guarded, since a proof knows nothing about the order of `new_id`'s ids.
-    tx.guard_rule("a new notice goes to the back of the queue", joins_the_back(before, after))
-
-    tx.guard_rule("an owner's notices in a year are limited", within_limit(before, after, author))
-
-    kept_decisions =
-      tx.keeps_rule("a harbormaster decides a notice, once", decided_once(before, after, author))
-    proved require kept_decisions
-
-    kept_strikes = tx.keeps_rule(
-      "a harbormaster signs each strike, and none is lost",
-      strikes_stay(before, after, author),
-    )
-    proved require kept_strikes
-
-    is_fairly_accepted = accepted_by_another(before, after, author)
-    tx.guard_rule("a harbormaster accepts nights, but not their own", is_fairly_accepted)
-
-    kept_own_nights = tx.keeps_rule(
-      "no owner adds or withdraws another's nights",
-      only_own_nights(before, after, author),
-    )
-    proved require kept_own_nights
-
-    kept_nights =
-      tx.keeps_rule("no night is lost without a reason", none_lost(before, after, author))
-    proved require kept_nights
-
-    kept_losses = tx.keeps_rule(
-      "a loss is saved as it happens, and for good",
-      losses_are_true(before, after, author),
-    )
-    proved require kept_losses
-
-    kept_own_berth =
-      tx.keeps_rule("a night is for its owner's berth", only_own_berth(before, after))
-    proved require kept_own_berth
-
-    kept_queue = tx.keeps_rule("a night only comes with a new notice", keeps_queue(before, after))
-    proved require kept_queue
-
-    kept_in_time =
-      tx.keeps_rule("a night is handed in before it has passed", in_time(before, after, author))
-    proved require kept_in_time
-
-    is_closed = stays_closed(before, after)
-    tx.guard_rule("who was away can't change once a night is recorded", is_closed)
-
-    kept_ready = tx.keeps_rule(
-      "a night isn't recorded early, or while a notice waits",
-      recorded_when_ready(before, after, author),
-    )
-    proved require kept_ready
-
-    kept_entries = tx.keeps_rule(
-      "a harbormaster signs each entry, and none is lost",
-      entries_stay(before, after, author),
-    )
-    proved require kept_entries
-
-    kept_terms = tx.keeps_rule(
-      "a night is recorded with its date's terms, and corrected with its own or today's",
-      entries_have_terms(before, after),
-    )
-    proved require kept_terms
-
-    kept_impartial_entries = tx.keeps_rule(
-      "nobody records or corrects a night that they share in",
-      entered_by_another(before, after, author),
-    )
-    proved require kept_impartial_entries
-
-    kept_impartial_strikes = tx.keeps_rule(
-      "nobody strikes another owner from a night that they share in",
-      struck_by_another(before, after, author),
-    )
-    proved require kept_impartial_strikes
-
-    kept_payouts = tx.keeps_rule(
-      "a harbormaster signs each payout, and none is changed or lost",
-      payouts_stay(before, after, author),
-    )
-    proved require kept_payouts
-
-    kept_cancellations =
-      tx.keeps_rule("a harbormaster cancels a payment, once", canceled_once(before, after, author))
-    proved require kept_cancellations
-
-    kept_last_nights = tx.keeps_rule(
-      "a payout's last night has passed, and isn't before the previous one's",
-      payouts_move_on(before, after, author),
-    )
-    proved require kept_last_nights
-
-    kept_dues =
-      tx.keeps_rule("a payout pays someone, and each just what's due", pays_dues(before, after))
-    proved require kept_dues
-
-    kept_impartial_payments = tx.keeps_rule(
-      "nobody makes or cancels a payment to themselves",
-      paid_by_another(before, after, author),
-    )
-    proved require kept_impartial_payments
-
-    // These rest on the stored rows being valid, which the invariants below see to. The last says
-    // that no mutation runs into those.
+    // No mutation runs into the invariants below.
     if not tx.skips_proof {
-      proved require if before.is_valid() { is_fairly_accepted }
-      proved require if before.is_valid() { is_closed }
       proved require if before.is_valid() { after.is_valid() }
     }
   }
@@ -201,7 +60,49 @@ fn Author.has_signed(self, signature: Signature?) -> Bool {
   signature?.by == @id and signature?.at == @now
 }
 
+// ## Names and berths
+
+fn people_rules(before: State, after: State, author: Author, edit tx: saved_state.Tx) {
+  own_name = after.names.all_changes(before.names, (member_id, _, _) => member_id == author.id)
+  tx.guard_rule("only a harbormaster can set someone else's name", own_name or author.is_staff)
+
+  same_berths = after.berths.all_changes(before.berths, (_, _, _) => false)
+  only_staff_give_berths =
+    tx.keeps_rule("only a harbormaster gives out berths", same_berths or author.is_staff)
+  proved require only_staff_give_berths
+}
+
 // ## Settings
+
+fn settings_rules(before: State, after: State, author: Author, edit tx: saved_state.Tx) {
+  same_settings = after.settings == before.settings
+  only_staff_change_settings =
+    tx.keeps_rule("only a harbormaster changes the settings", same_settings or author.is_staff)
+  proved require only_staff_change_settings
+
+  terms_are_kept = tx.keeps_rule(
+    "a harbormaster signs each change of terms, and none is lost",
+    terms_stay(before, after, author),
+  )
+  proved require terms_are_kept
+
+  terms_are_not_backdated = tx.keeps_rule(
+    "new terms apply from the night of the date on which they're saved",
+    terms_begin_tonight(before, after, author),
+  )
+  proved require terms_are_not_backdated
+
+  same_currency = after.settings?.currency == before.settings?.currency
+  credit_keeps_currency = tx.keeps_rule(
+    "credit that has been earned keeps its currency",
+    same_currency or not before.has_any_rebate(),
+  )
+  proved require credit_keeps_currency
+
+  payouts_keep_currency =
+    tx.keeps_rule("a payout keeps its currency", same_currency or after.payouts.size() == 0)
+  proved require payouts_keep_currency
+}
 
 fn terms_stay(before: State, after: State, author: Author) -> Bool {
   keeps_first = match (before.settings, after.settings) {
@@ -231,6 +132,31 @@ fn terms_begin_tonight(before: State, after: State, author: Author) -> Bool {
 }
 
 // ## Notices
+
+fn notice_rules(before: State, after: State, author: Author, edit tx: saved_state.Tx) {
+  notices_are_kept =
+    tx.keeps_rule("a notice stays as its owner handed it in", notices_stay(before, after, author))
+  proved require notices_are_kept
+
+  only_owners_add_to_trips =
+    tx.keeps_rule("only its owner adds to a trip", joins_own_trip(before, after))
+  proved require only_owners_add_to_trips
+
+  // This is only guarded, since a proof knows nothing about the order of `new_id`'s ids.
+  tx.guard_rule("a new notice goes to the back of the queue", joins_the_back(before, after))
+
+  tx.guard_rule("an owner's notices in a year are limited", within_limit(before, after, author))
+
+  decisions_are_final =
+    tx.keeps_rule("a harbormaster decides a notice, once", decided_once(before, after, author))
+  proved require decisions_are_final
+
+  strikes_are_kept = tx.keeps_rule(
+    "a harbormaster signs each strike, and none is lost",
+    strikes_stay(before, after, author),
+  )
+  proved require strikes_are_kept
+}
 
 fn contents(stored: Private<Notice>) -> Notice {
   stored.read(private_rows.read_as(stored.owner)) else panic("that's its owner")
@@ -297,6 +223,43 @@ fn strikes_on(row: Private<Notice>?) -> List<Strike> { contents(row else return 
 
 // ## Absences
 
+fn absence_rules(before: State, after: State, author: Author, edit tx: saved_state.Tx) {
+  // The proof of this one rests on the stored rows being valid, which the invariants see to.
+  is_fairly_accepted = accepted_by_another(before, after, author)
+  tx.guard_rule("a harbormaster accepts nights, but not their own", is_fairly_accepted)
+  if not tx.skips_proof {
+    proved require if before.is_valid() { is_fairly_accepted }
+  }
+
+  others_nights_are_untouched = tx.keeps_rule(
+    "no owner adds or withdraws another's nights",
+    only_own_nights(before, after, author),
+  )
+  proved require others_nights_are_untouched
+
+  nights_go_for_a_reason =
+    tx.keeps_rule("no night is lost without a reason", withdrawn_or_taken(before, after, author))
+  proved require nights_go_for_a_reason
+
+  losses_are_kept = tx.keeps_rule(
+    "a loss is saved as it happens, and for good",
+    losses_are_true(before, after, author),
+  )
+  proved require losses_are_kept
+
+  nights_are_for_own_berth =
+    tx.keeps_rule("a night is for its owner's berth", only_own_berth(before, after))
+  proved require nights_are_for_own_berth
+
+  no_night_jumps_the_queue =
+    tx.keeps_rule("a night only comes with a new notice", comes_with_new_notice(before, after))
+  proved require no_night_jumps_the_queue
+
+  no_night_comes_late =
+    tx.keeps_rule("a night is handed in before it has passed", in_time(before, after, author))
+  proved require no_night_comes_late
+}
+
 fn accepted_by_another(before: State, after: State, author: Author) -> Bool {
   after.absences.all_changes(before.absences, (_, old_row, new_row) => {
     new_row?.is_accepted != true
@@ -314,7 +277,7 @@ fn only_own_nights(before: State, after: State, author: Author) -> Bool {
 }
 
 // Its owner withdrew it, or can see why it went: it's saved as a loss, or was struck.
-fn none_lost(before: State, after: State, author: Author) -> Bool {
+fn withdrawn_or_taken(before: State, after: State, author: Author) -> Bool {
   after.absences.all_changes(before.absences, (key, old_row, new_row) => {
     absence = old_row else return true
     new_row is not none
@@ -360,7 +323,7 @@ fn only_own_berth(before: State, after: State) -> Bool {
 }
 
 // A night that was added to an old notice would take that notice's place in the queue.
-fn keeps_queue(before: State, after: State) -> Bool {
+fn comes_with_new_notice(before: State, after: State) -> Bool {
   after.absences.all_changes(before.absences, (key, old_row, _) => {
     old_row is not none or (not before.notices.has(key.1) and after.notices.has(key.1))
   })
@@ -375,6 +338,33 @@ fn in_time(before: State, after: State, author: Author) -> Bool {
 }
 
 // ## Recorded nights
+
+fn recording_rules(before: State, after: State, author: Author, edit tx: saved_state.Tx) {
+  // The proof of this one rests on the stored rows being valid, which the invariants see to.
+  is_closed = stays_closed(before, after)
+  tx.guard_rule("who was away can't change once a night is recorded", is_closed)
+  if not tx.skips_proof {
+    proved require if before.is_valid() { is_closed }
+  }
+
+  no_night_closes_early = tx.keeps_rule(
+    "a night isn't recorded early, or while a notice waits",
+    recorded_when_ready(before, after, author),
+  )
+  proved require no_night_closes_early
+
+  entries_are_kept = tx.keeps_rule(
+    "a harbormaster signs each entry, and none is lost",
+    entries_stay(before, after, author),
+  )
+  proved require entries_are_kept
+
+  entries_have_right_terms = tx.keeps_rule(
+    "a night is recorded with its date's terms, and corrected with its own or today's",
+    entries_have_terms(before, after),
+  )
+  proved require entries_have_right_terms
+}
 
 fn stays_closed(before: State, after: State) -> Bool {
   after.absences.all_changes(before.absences, (key, _, _) => not before.nights.has(key.0))
@@ -410,6 +400,20 @@ fn entries_have_terms(before: State, after: State) -> Bool {
 
 // ## A harbormaster's own nights
 
+fn own_night_rules(before: State, after: State, author: Author, edit tx: saved_state.Tx) {
+  entries_are_impartial = tx.keeps_rule(
+    "nobody records or corrects a night that they share in",
+    entered_by_another(before, after, author),
+  )
+  proved require entries_are_impartial
+
+  strikes_are_impartial = tx.keeps_rule(
+    "nobody strikes another owner from a night that they share in",
+    struck_by_another(before, after, author),
+  )
+  proved require strikes_are_impartial
+}
+
 fn entered_by_another(before: State, after: State, author: Author) -> Bool {
   after.nights.all_changes(before.nights, (night, _, _) => not after.shares_in(author.id, night))
 }
@@ -424,6 +428,34 @@ fn struck_by_another(before: State, after: State, author: Author) -> Bool {
 }
 
 // ## Payouts
+
+fn payout_rules(before: State, after: State, author: Author, edit tx: saved_state.Tx) {
+  payouts_are_kept = tx.keeps_rule(
+    "a harbormaster signs each payout, and none is changed or lost",
+    payouts_stay(before, after, author),
+  )
+  proved require payouts_are_kept
+
+  cancellations_are_final =
+    tx.keeps_rule("a harbormaster cancels a payment, once", canceled_once(before, after, author))
+  proved require cancellations_are_final
+
+  last_nights_are_in_order = tx.keeps_rule(
+    "a payout's last night has passed, and isn't before the previous one's",
+    payouts_move_on(before, after, author),
+  )
+  proved require last_nights_are_in_order
+
+  payments_are_due =
+    tx.keeps_rule("a payout pays someone, and each just what's due", pays_dues(before, after))
+  proved require payments_are_due
+
+  payments_are_impartial = tx.keeps_rule(
+    "nobody makes or cancels a payment to themselves",
+    paid_by_another(before, after, author),
+  )
+  proved require payments_are_impartial
+}
 
 fn payouts_stay(before: State, after: State, author: Author) -> Bool {
   after.payouts.all_changes(before.payouts, (number, old_row, new_row) => {
