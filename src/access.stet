@@ -41,6 +41,14 @@ fn open_own(user: User, id: Str, stored: Private<Notice>) -> OpenedNotice? {
   OpenedNotice { id, owner_id: stored.owner, notice }
 }
 
+// Opens anyone's notice, for a harbormaster or for the rules. A claim in main.stet holds it to
+// those.
+fn contents(stored: Private<Notice>) -> read Notice {
+  from stored
+
+  stored.read(private_rows.read_as(stored.owner)) else panic("that's its owner")
+}
+
 pub fn State.own_notice(self, user: User, id: Str) -> OpenedNotice {
   if @notices.get(id) is some(stored) and open_own(user, id, stored) is some(opened) {
     return opened

@@ -36,7 +36,7 @@ pub proof fn new_state_is_valid() { claim State {}.is_valid() }
 // for as long as the notice is, is accepted along with it, and can't be on one that was returned.
 fn fits(night: DayNumber, absence: Absence, row: Private<Notice>?) -> Bool {
   stored = row else return false
-  notice = stored.read(private_rows.read_as(stored.owner)) else return false
+  notice = contents(stored)
   Notice { request, decision, .. } = notice
   absence.owner_id == stored.owner
     and request.asks_for(night)
@@ -50,7 +50,7 @@ fn fits(night: DayNumber, absence: Absence, row: Private<Notice>?) -> Bool {
 
 fn is_self_accepted(row: Private<Notice>?) -> Bool {
   stored = row else return false
-  decision = stored.read(private_rows.read_as(stored.owner))?.decision else return false
+  decision = contents(stored).decision else return false
   decision.verdict is :accepted and decision.by == stored.owner
 }
 

@@ -158,10 +158,6 @@ fn notice_rules(before: State, after: State, author: Author, edit tx: saved_stat
   proved require strikes_are_kept
 }
 
-fn contents(stored: Private<Notice>) -> Notice {
-  stored.read(private_rows.read_as(stored.owner)) else panic("that's its owner")
-}
-
 // A notice is added by its owner, with the true time, and is never reworded or removed. Only a
 // harbormaster adds to it.
 fn notices_stay(before: State, after: State, author: Author) -> Bool {
@@ -288,9 +284,7 @@ fn withdrawn_or_taken(before: State, after: State, author: Author) -> Bool {
 }
 
 fn is_struck(night: DayNumber, row: Private<Notice>?) -> Bool {
-  stored = row else return false
-  notice = stored.read(private_rows.read_as(stored.owner)) else return false
-  notice.has_struck(Date.from_day_number(night))
+  contents(row else return false).has_struck(Date.from_day_number(night))
 }
 
 // A loss is of a night that this very change takes: its notice is returned, or the berth is
@@ -309,10 +303,7 @@ fn losses_are_true(before: State, after: State, author: Author) -> Bool {
   })
 }
 
-fn is_returned(row: Private<Notice>?) -> Bool {
-  stored = row else return false
-  stored.read(private_rows.read_as(stored.owner))?.decision?.verdict is some(:returned(_))
-}
+fn is_returned(row: Private<Notice>?) -> Bool { decision_on(row)?.verdict is some(:returned(_)) }
 
 fn only_own_berth(before: State, after: State) -> Bool {
   after.absences.all_new_values(
