@@ -60,7 +60,7 @@ pub fn State.decide(edit self, opened: OpenedNotice, decision: Decision) {
   claim if (old self).is_valid()
       and (old self).is_current(opened)
       and opened.notice.decision is none
-      and (decision.verdict is :returned(_) or decision.by != opened.owner_id) {
+      and (decision.verdict is :returned(_) or decision.signature.by != opened.owner_id) {
     @is_valid()
   }
 

@@ -101,7 +101,8 @@ fn undecided(db: State, staff: Staff, seen: Seen<Offer>) -> OpenedNotice {
 
   opened = db.any_notice(staff, seen.value.notice_id)
   if opened.notice.decision is some(decision) {
-    fail calls.invalid("{account.name_of(db, decision.by)} has already answered this notice.")
+    who = account.name_of(db, decision.signature.by)
+    fail calls.invalid("{who} has already answered this notice.")
   }
 
   current = Offer { notice_id: opened.id, nights: db.nights_of(opened) }
@@ -113,6 +114,6 @@ fn undecided(db: State, staff: Staff, seen: Seen<Offer>) -> OpenedNotice {
 
 fn decide(edit db: State, edit tx: Tx, opened: OpenedNotice, verdict: Verdict) {
   nights = db.nights_of(opened)
-  db.decide(opened, Decision { verdict, by: tx.user_id, at: tx.now })
+  db.decide(opened, Decision { verdict, signature: Signature { by: tx.user_id, at: tx.now } })
   owner_mail.tell_answer(edit tx, opened, nights, verdict)
 }

@@ -86,11 +86,11 @@ fn is_old_return(db: State, opened: OpenedNotice) -> Bool {
 // It's taken to cover all that its notice asked for, except what a later notice had already left
 // out of the trip's dates.
 fn old_return(opened: OpenedNotice, later: [OpenedNotice]) -> List<(DayNumber, Loss)> {
-  Decision { at, .. } = opened.notice.decision else panic("it was returned")
+  returned_at = opened.notice.decision?.signature.at else panic("it was returned")
   var first = opened.notice.request.first, last = opened.notice.request.last
   for it in later {
     change = it.notice.request
-    if change.handed_in_at < at {
+    if change.handed_in_at < returned_at {
       (first, last) = (max(first, change.first), min(last, change.last))
     }
   }

@@ -51,7 +51,7 @@ fn fits(night: DayNumber, absence: Absence, row: Private<Notice>?) -> Bool {
 fn is_self_accepted(row: Private<Notice>?) -> Bool {
   stored = row else return false
   decision = contents(stored).decision else return false
-  decision.verdict is :accepted and decision.by == stored.owner
+  decision.verdict is :accepted and decision.signature.by == stored.owner
 }
 
 // ## The guards

@@ -6,7 +6,8 @@ import ../share/evening { evening_hour }
 import ../share/rebate { Boats, Money, Tally, Terms }
 import ../share/wording
 import ./account
-import ./state { Entry, Night, Portion, State }
+import ./account { Signed }
+import ./state { Entry, Night, Portion, Signature, State }
 
 // An owner who has handed in the night.
 pub data Away {
@@ -76,8 +77,8 @@ fn daytime(db: State, date: Date, now: Moment) -> Daytime? {
 }
 
 fn shown(db: State, entry: Entry) -> ShownEntry {
-  Entry { visitors, terms, by, at } = entry
-  ShownEntry { visitors, terms, by: account.name_of(db, by), at }
+  Signed { by, at } = account.signed(db, entry.signature)
+  ShownEntry { visitors: entry.visitors, terms: entry.terms, by, at }
 }
 
 export mutation record(staff: Staff, edit db: State, edit tx: Tx, date: Date, visitors: Boats) {
@@ -85,7 +86,7 @@ export mutation record(staff: Staff, edit db: State, edit tx: Tx, date: Date, vi
 
   check_may_record(db, staff, tx.user_id, date)
   if db.night(staff, date) is some(night) {
-    who = account.name_of(db, night.entry.by)
+    who = account.name_of(db, night.entry.signature.by)
     fail calls.invalid("{who} has already recorded {wording.day(date)}.")
   }
 
@@ -103,7 +104,7 @@ export mutation record(staff: Staff, edit db: State, edit tx: Tx, date: Date, vi
   }
 
   terms = required(db.terms_on(date.day_number()))
-  entry = Entry { visitors, terms, by: tx.user_id, at: tx.now }
+  entry = Entry { visitors, terms, signature: Signature { by: tx.user_id, at: tx.now } }
   db.put_night(date, Night { entry })
 }
 
@@ -169,7 +170,7 @@ export mutation correct(
     "Nothing was saved yet. First look at whom this would leave overpaid.",
   )
 
-  entry = Entry { visitors, terms, by: tx.user_id, at: tx.now }
+  entry = Entry { visitors, terms, signature: Signature { by: tx.user_id, at: tx.now } }
   db.put_night(date, Night { entry, replaced: night.entries() })
 }
 

@@ -198,7 +198,7 @@ fn within_limit(before: State, after: State, author: Author) -> Bool {
 fn decided_once(before: State, after: State, author: Author) -> Bool {
   after.notices.all_changes(before.notices, (_, old_row, new_row) => {
     (earlier, decision) = (decision_on(old_row), decision_on(new_row))
-    is_signed = decision?.by == author.id and decision?.at == author.now
+    is_signed = author.has_signed(decision?.signature)
     decision == earlier or (author.is_staff and earlier is none and is_signed)
   })
 }
@@ -374,8 +374,7 @@ fn entries_stay(before: State, after: State, author: Author) -> Bool {
   after.nights.all_changes(before.nights, (_, old_row, new_row) => {
     night = new_row else return false
     author.is_staff
-      and night.entry.by == author.id
-      and night.entry.at == author.now
+      and author.has_signed(night.entry.signature)
       and night.replaced == (old_row?.entries() else [])
   })
 }

@@ -8,6 +8,7 @@ part invariants
 part queue
 part rules
 part terms
+part upgrades
 
 import calls
 import time { Date, DayNumber }
@@ -98,15 +99,10 @@ pub type Reason = Text
   where not it.is_blank() and it.char_count() <= 300, "Give a reason of up to 300 characters."
 
 pub type Verdict = accepted | returned(Reason)
-pub data Decision { verdict: Verdict, by: Text, at: Moment }
+pub data Decision { verdict: Verdict, signature: Signature }
 
 // `signature` is none for a strike that was saved before they were signed.
 pub data Strike { night: Date, signature: Signature? }
-
-pub Strike is store.Row {
-  version = 2
-  fn upgrade(take night: Date) -> Strike { Strike { night, signature: none } }
-}
 
 // `decision` is none while the notice is waiting. `struck` has the nights that the harbormaster
 // has taken off it since, because the berth wasn't empty after all.
@@ -166,7 +162,7 @@ pub LossIndexes is store.Indexes<AbsenceKey, Loss> {
 }
 
 // An entry keeps the terms of its day, so that new ones don't change what has been earned.
-pub data Entry { visitors: Boats, terms: Terms, by: Text, at: Moment }
+pub data Entry { visitors: Boats, terms: Terms, signature: Signature }
 
 // A night whose visitors have been recorded. `replaced` has the entries that were corrected. Shares
 // aren't saved, but worked out from this and the night's absences, so they can't disagree.

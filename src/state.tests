@@ -34,7 +34,7 @@ fn sample_state() -> State {
 }
 
 fn first_entry() -> Entry {
-  Entry { ..entry_by("hal", 9), terms: earlier_terms, at: now() - 30h }
+  Entry { ..entry_by("hal", 9, at: now() - 30h), terms: earlier_terms }
 }
 
 fn notice_by(owner_id: Str, handed_in_at: Moment = now()) -> Private<Notice> {
@@ -42,7 +42,9 @@ fn notice_by(owner_id: Str, handed_in_at: Moment = now()) -> Private<Notice> {
   Private(owner_id, Notice { request })
 }
 
-fn entry_by(by: Str, visitors: Boats) -> Entry { Entry { visitors, terms, by, at: now() } }
+fn entry_by(by: Str, visitors: Boats, at: Moment = now()) -> Entry {
+  Entry { visitors, terms, signature: Signature { by, at } }
+}
 
 fn by_hal() -> Signature { Signature { by: "hal", at: now() } }
 
@@ -284,7 +286,7 @@ test "a night is handed in before it has passed, for its owner's berth" {
 
 fn decide(edit db: State, id: Str, by: Str, verdict: Verdict, at: Moment = now()) {
   stored = db.notices.get(id) else panic("the sample has that notice")
-  decision = Decision { verdict, by, at }
+  decision = Decision { verdict, signature: Signature { by, at } }
   db.notices.put(id, Private(stored.owner, Notice { ..contents(stored), decision }))
 }
 
@@ -337,7 +339,7 @@ test "a night isn't recorded early, or while a notice waits" {
 
 fn record_at(night: Int, at: Moment, time_zone: Text = "UTC") -> Text {
   before = State { ..sample_state(), settings: Settings { ..gull_cove, time_zone } }
-  entry = Entry { ..entry_by("hal", 9), at }
+  entry = entry_by("hal", 9, at)
   broken_rule_at(at, before, "hal", db => db.nights.put(day(night), Night { entry }))
 }
 
@@ -349,7 +351,7 @@ test "a harbormaster signs each entry, and none is lost" {
   expect broken_rule("hal", db => db.nights.remove(day(1))) == rule
   anns = Night { entry: entry_by("ann", 99) }
   expect broken_rule(each("ann", "hal"), db => db.nights.put(day(2), anns)) == rule
-  backdated = Night { entry: Entry { ..entry_by("hal", 9), at: now() - 1s } }
+  backdated = Night { entry: entry_by("hal", 9, at: now() - 1s) }
   expect broken_rule("hal", db => db.nights.put(day(2), backdated)) == rule
 }
 
