@@ -141,3 +141,47 @@ proof fn State.one_payment_differs(self, earlier: State, number: Int, owner_id: 
     )
   }
 }
+
+// ## Balances
+
+// An owner's totals over all seasons.
+pub data Books { earned: Money, paid: Money }
+
+// This is below zero for an owner who is overpaid.
+pub fn Books.balance(self) -> Money { @earned - @paid }
+
+// Has those of everyone who has a berth now, or has been away on a recorded night.
+fn State.books_by_owner(self) -> Map<Text, Books> {
+  claim every id, books in result {
+    books.earned.units == @cents_earned(id, none) and books.paid.units == @cents_paid(id)
+  }
+
+  claim every id: Text { @cents_earned(id, none) == 0 or result.has(id) }
+
+  earnings = @earnings()
+  var found = Map<Text, Books>()
+  for id in @berths.all().keys() + earnings.keys() { found[id] = @books(earnings, id) }
+  found
+}
+
+fn State.books(self, earnings: Map<Text, Money>, owner_id: Text) -> Books {
+  Books { earned: earnings.get(owner_id) else 0, paid: @paid(owner_id) }
+}
+
+// What an owner may know of a payout that they're in, which is nothing about anyone else.
+pub data Receipt { at: Moment, last_night: Date, note: Text, payment: Payment }
+
+// Gives the newest payment first.
+fn State.history(self, owner_id: Text) -> (Books, List<Receipt>) {
+  receipts = @payouts.all().reversed().map(row => row.read(payout => receipt(payout, owner_id)))
+  (@books(@earnings(), owner_id), receipts.filter_map(it => it))
+}
+
+fn receipt(payout: Payout, owner_id: Text) -> Receipt? {
+  Receipt {
+    at: payout.signature.at,
+    last_night: Date.from_day_number(payout.last_night),
+    note: payout.note,
+    payment: try payout.payments.get(owner_id),
+  }
+}

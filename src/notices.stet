@@ -14,10 +14,7 @@ import ./trips { Trip }
 
 export query my_berth(user: User, db: State) -> Berth? { berths.shown(db.own_berth(user)) }
 
-// Gives the user's trips in the order of their first nights.
-export query mine(user: User, db: State) -> List<Trip> {
-  db.own_trips(user).map(notices => trips.shown(db, notices)).sorted_by(it => it.dates.first)
-}
+export query mine(user: User, db: State) -> List<Trip> { trips.list(db, db.own_notices(user)) }
 
 // Returns the notice's id, which is also its trip's. If any of its nights is refused, so is the
 // whole notice.
@@ -50,7 +47,7 @@ export mutation change_dates(
 ) -> Dates {
   spec was = old db
   claim if succeeds {
-    was.own_trip_dates(user, trip_id) is some(earlier)
+    trip_dates(was, user, trip_id) is some(earlier)
       and change.over(earlier) returns wanted
       and has_moved(was, db, user.id, trip_id, earlier, wanted)
   }
@@ -65,8 +62,7 @@ export mutation change_dates(
   }
 
   remark = db.own_trip(user, trip_id).notice.request.remark
-  earlier =
-    db.own_trip_dates(user, trip_id) else fail calls.invalid("This trip has no nights left.")
+  earlier = trip_dates(db, user, trip_id) else fail calls.invalid("This trip has no nights left.")
   wanted = change.over(earlier)
   Dates { first, last } = wanted
   check_order(first, last)
@@ -83,7 +79,27 @@ export mutation change_dates(
     _ = add_notice(edit db, edit tx, user, own_berth_name(db, user), request)
   }
 
-  db.own_trip_dates(user, trip_id) else wanted
+  trip_dates(db, user, trip_id) else wanted
+}
+
+// The first and the last night that the trip still has.
+fn trip_dates(db: State, user: User, trip_id: Text) -> Dates? {
+  claim every key: AbsenceKey {
+    if db.is_on_trip(key, user.id, trip_id) { result is some(dates) and dates.spans(key.0) }
+  }
+
+  claim if result is some(dates) {
+    (any key: AbsenceKey {
+      key.0 == dates.first.day_number() and db.is_on_trip(key, user.id, trip_id)
+    })
+      and any key: AbsenceKey {
+        key.0 == dates.last.day_number() and db.is_on_trip(key, user.id, trip_id)
+      }
+  }
+
+  keys = db.own_trip_absences(user, trip_id)
+  (first, last) = (try keys.min_by(key => key.0), try keys.max_by(key => key.0))
+  Dates { first: Date.from_day_number(first.0), last: Date.from_day_number(last.0) }
 }
 
 // The trip has lost its nights that are outside the new dates, and gained every night that's only

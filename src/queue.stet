@@ -72,6 +72,16 @@ fn State.queue(self, night: DayNumber) -> List<AbsenceKey> {
   keys
 }
 
+fn State.queued_absences(self, night: Date) -> List<(Text, Absence)> {
+  spec day = night.day_number()
+  claim result.size == @absences.count_under(day)
+  claim every i, (notice_id, absence) in result {
+    @absences.row((day, notice_id)) == absence and @place((day, notice_id)) == i
+  }
+
+  @queue(night.day_number()).map(key => (key.1, @absences.get(key) else panic("it's in the queue")))
+}
+
 proof fn State.place_is_index(self, night: DayNumber, keys: [AbsenceKey], index: Int) {
   require 0 <= index < keys.size <= 1 << 50
   require every key: AbsenceKey {

@@ -1,14 +1,14 @@
-// What the server saves. rules.stet has the rules that every change has to follow, invariants.stet
-// how the saved rows have to agree, access.stet who may see what, queue.stet who comes first,
-// terms.stet which terms apply, and dues.stet what's left to pay.
-part access
-part changes
-part dues
-part invariants
-part queue
-part rules
-part terms
-part upgrades
+// What the server saves.
+part absences    // who is away when
+part access      // who may see and do what
+part changes     // the edits that mutations make
+part dues        // what's left to pay
+part invariants  // how the saved rows have to agree
+part queue       // who comes first
+part rules       // what every change has to follow
+part shares      // what each night has earned
+part terms       // which terms apply
+part upgrades    // how older rows are read
 
 import calls
 import time { Date, DayNumber }

@@ -32,8 +32,15 @@ pub data Trip {
   releases: List<Release>,
 }
 
-// Takes the trip's notices, oldest first.
-pub fn shown(db: State, notices: [OpenedNotice]) -> Trip {
+// Takes all of an owner's notices, oldest first. Gives their trips in the order of their first
+// nights.
+pub fn list(db: State, take notices: List<OpenedNotice>) -> List<Trip> {
+  var by_trip = Map<Text, List<OpenedNotice>>()
+  for opened in take notices { by_trip.get_or_insert(opened.trip_id(), []).push(opened) }
+  by_trip.map((_, its_notices) => shown(db, its_notices)).sorted_by(it => it.dates.first)
+}
+
+fn shown(db: State, notices: [OpenedNotice]) -> Trip {
   (original, latest) = (notices[0], notices[notices.size - 1].notice.request)
   nights = notices.flat_map(it => db.nights_of(it)).sorted()
   waiting = notices.flat_map(it => if it.notice.decision is none { db.nights_of(it) } else { [] })
