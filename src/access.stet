@@ -104,7 +104,7 @@ pub fn State.berths_of(self, opened: OpenedNotice) -> List<Text> {
   Set.of(absences.map(it => Text(it.berth))).keys()
 }
 
-pub fn State.earnings_of(self, opened: OpenedNotice) -> List<Earning> { @earnings_on(opened.id) }
+pub fn State.lines_of(self, opened: OpenedNotice) -> List<StatementLine> { @lines_on(opened.id) }
 
 // ## What an owner may see
 

@@ -147,6 +147,11 @@ spec fn settled(row: Absence?, verdict: Verdict) -> Absence? {
 
 // An owner's berth is empty when they're away, whichever berth that is by then.
 pub fn State.move_berth(edit self, owner_id: Str, berth: Berth, now: Moment) {
+  // No night comes or goes.
+  claim every key: AbsenceKey {
+    (@absences.row(key) is none) == ((old @absences).row(key) is none)
+  }
+
   @berths.put(owner_id, berth)
   for key in @coming_absences(owner_id, now) {
     if @absences.get(key) is some(absence)

@@ -5,20 +5,16 @@ import time { Date, Year }
 import server/backend { Now, Staff, User }
 import ../share/rebate { Money, Tally }
 import ./account
-import ./state { credited_to, Earning, OpenedNotice, State }
-
-// A recorded night that the owner was away, with all that it takes to check their share.
-pub data Line {
-  key date: Date,
-  berth: Text,
-  tally: Tally,
-  place: Size,
-  share: Money,
-  is_corrected: Bool,
-}
+import ./state { credited_to, OpenedNotice, State, StatementLine }
 
 // `lines` has the latest night first. `open_nights` counts the accepted nights that may still earn.
-pub data Statement { owner: Text, season: Year, credit: Money, lines: List<Line>, open_nights: Int }
+pub data Statement {
+  owner: Text,
+  season: Year,
+  credit: Money,
+  lines: List<StatementLine>,
+  open_nights: Int,
+}
 
 // Each of these gives the current season unless it's asked for another.
 export query mine(user: User, db: State, now: Now, season: Year?) -> Statement {
@@ -39,9 +35,7 @@ export query of_owner(
 fn statement(db: State, owner_id: Str, notices: [OpenedNotice], season: Year) -> Statement {
   claim result.credit.units == result.lines.sum(it => it.share.units)
   claim every line in result.lines {
-    line.date.year == season
-      and line.share == line.tally.share(line.place)
-      and any opened in notices { db.stands_at(line.date, opened.id, line.tally, line.place) }
+    line.date.year == season and any opened in notices { db.is_line_of(line, opened.id) }
   }
 
   // No night is left out.
@@ -53,11 +47,10 @@ fn statement(db: State, owner_id: Str, notices: [OpenedNotice], season: Year) ->
     }
   }
 
-  earnings = all_earnings(db, notices)
-  lines =
-    earnings.filter(it => it.date.year == season).map(line).sorted_by(it => it.date).reversed()
-  prove every it in earnings {
-    if it.date.year == season { lines.has(line(it)) }
+  all_seasons = all_lines(db, notices)
+  lines = all_seasons.filter(it => it.date.year == season).sorted_by(it => it.date).reversed()
+  prove every it in all_seasons {
+    if it.date.year == season { lines.has(it) }
   }
 
   accepted = notices.filter(opened => opened.notice.decision?.verdict == :accepted)
@@ -72,22 +65,17 @@ fn statement(db: State, owner_id: Str, notices: [OpenedNotice], season: Year) ->
   }
 }
 
-fn all_earnings(db: State, notices: [OpenedNotice]) -> List<Earning> {
+fn all_lines(db: State, notices: [OpenedNotice]) -> List<StatementLine> {
   claim every it in result {
-    any opened in notices { db.stands_at(it.date, opened.id, it.tally, it.place) }
+    any opened in notices { db.is_line_of(it, opened.id) }
   }
 
   claim every opened in notices { db.has_every_night(result, opened.id) }
 
-  var earnings = List<Earning>()
-  for opened in notices { earnings += db.earnings_of(opened) }
+  var lines = List<StatementLine>()
+  for opened in notices { lines += db.lines_of(opened) }
 
-  earnings
-}
-
-fn line(earning: Earning) -> Line {
-  Earning { date, berth, tally, place, is_corrected } = earning
-  Line { date, berth, tally, place, share: earning.share(), is_corrected }
+  lines
 }
 
 // `nights_away` counts only those that are recorded.

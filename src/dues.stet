@@ -29,7 +29,7 @@ pub proof fn State.earnings_grow(self, owner_id: Text, last_night: DayNumber) {
 
 // This has everyone who was away on one of those nights. One walk of the harbor's nights is many
 // times quicker than looking up each owner's place in each of theirs.
-fn State.earnings(self, last_night: DayNumber? = none) -> Map<Text, Money> {
+fn State.earned_by_owner(self, last_night: DayNumber? = none) -> Map<Text, Money> {
   claim every id: Text {
     (result.get(id)?.units else 0) == @cents_earned(id, last_night)
   }
@@ -84,7 +84,7 @@ fn State.dues(self, last_night: DayNumber) -> Map<Text, Amount> {
   }
 
   var dues = Map<Text, Amount>()
-  for owner_id, earned in @earnings(last_night) {
+  for owner_id, earned in @earned_by_owner(last_night) {
     dues[owner_id] = Amount.of(earned - @paid(owner_id)) else continue
   }
 
@@ -158,14 +158,14 @@ fn State.books_by_owner(self) -> Map<Text, Books> {
 
   claim every id: Text { @cents_earned(id, none) == 0 or result.has(id) }
 
-  earnings = @earnings()
+  earned = @earned_by_owner()
   var found = Map<Text, Books>()
-  for id in @berths.all().keys() + earnings.keys() { found[id] = @books(earnings, id) }
+  for id in @berths.all().keys() + earned.keys() { found[id] = @books(earned, id) }
   found
 }
 
-fn State.books(self, earnings: Map<Text, Money>, owner_id: Text) -> Books {
-  Books { earned: earnings.get(owner_id) else 0, paid: @paid(owner_id) }
+fn State.books(self, earned: Map<Text, Money>, owner_id: Text) -> Books {
+  Books { earned: earned.get(owner_id) else 0, paid: @paid(owner_id) }
 }
 
 // What an owner may know of a payout that they're in, which is nothing about anyone else.
@@ -174,7 +174,7 @@ pub data Receipt { at: Moment, last_night: Date, note: Text, payment: Payment }
 // Gives the newest payment first.
 fn State.history(self, owner_id: Text) -> (Books, List<Receipt>) {
   receipts = @payouts.all().reversed().map(row => row.read(payout => receipt(payout, owner_id)))
-  (@books(@earnings(), owner_id), receipts.filter_map(it => it))
+  (@books(@earned_by_owner(), owner_id), receipts.filter_map(it => it))
 }
 
 fn receipt(payout: Payout, owner_id: Text) -> Receipt? {

@@ -32,11 +32,14 @@ spec fn agrees(night: DayNumber, absence: Absence, row: Private<Notice>?) -> Boo
 
 pub proof fn new_state_is_valid() { claim State {}.is_valid() }
 
+// These next two open the notice themselves. If they call `contents`, or any other function that
+// opens it, the prover finds no proof that the guards below are enough for a start.
+
 // A night is its notice's owner's, is one that it asked for and hasn't been struck. It's waiting
 // for as long as the notice is, is accepted along with it, and can't be on one that was returned.
 fn fits(night: DayNumber, absence: Absence, row: Private<Notice>?) -> Bool {
   stored = row else return false
-  notice = contents(stored)
+  notice = stored.read(private_rows.read_as(stored.owner)) else return false
   Notice { request, decision, .. } = notice
   absence.owner_id == stored.owner
     and request.asks_for(night)
@@ -50,7 +53,7 @@ fn fits(night: DayNumber, absence: Absence, row: Private<Notice>?) -> Bool {
 
 fn is_self_accepted(row: Private<Notice>?) -> Bool {
   stored = row else return false
-  decision = contents(stored).decision else return false
+  decision = stored.read(private_rows.read_as(stored.owner))?.decision else return false
   decision.verdict is :accepted and decision.signature.by == stored.owner
 }
 

@@ -12,10 +12,10 @@ pub spec fn State.has_counted(self, date: Date, notice_id: Text) -> Bool {
     and @nights.row(date.day_number()) is not none
 }
 
-pub spec fn State.has_every_night(self, earnings: [Earning], notice_id: Text) -> Bool {
+pub spec fn State.has_every_night(self, lines: [StatementLine], notice_id: Text) -> Bool {
   every date: Date {
     if @has_counted(date, notice_id) {
-      any it in earnings { it.date == date }
+      any it in lines { it.date == date }
     }
   }
 }

@@ -47,8 +47,15 @@ pub State is saved_state.Stored {
     checks.guard_rule("only accepted nights are recorded", recorded_are_accepted(before, after))
     checks.guard_rule("the harbor's time zone is known", has_known_zone(before, after))
 
-    // The search only finds the last line's proof if this part is done first.
-    prove if before.is_valid() and checks.have_passed() { after.has_no_waiting_recorded() }
+    // At a start every row is new. The search only finds the last line's proof with this step.
+    prove every key: AbsenceKey {
+      if checks.have_passed()
+          and before.absences.row(key) is none
+          and after.absences.row(key) is some(absence) {
+        absence.is_accepted or after.nights.row(key.0) is none
+      }
+    }
+
     proved require if before.is_valid() and checks.have_passed() { after.is_valid() }
   }
 }

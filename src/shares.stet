@@ -18,45 +18,57 @@ fn State.has_any_rebate(self) -> Bool {
 
 // What an owner may know of a recorded night that they were away: how many others were, and how
 // many of those handed in first, but not who they are.
-pub data Earning { date: Date, berth: Text, tally: Tally, place: Size, is_corrected: Bool }
+pub data StatementLine {
+  key date: Date,
+  berth: Text,
+  tally: Tally,
+  place: Size,
+  share: Money,
+  is_corrected: Bool,
+}
 
-pub fn Earning.share(self) -> Money { @tally.share(@place) }
+// Whether it has its night's tally, the notice's own place in that night, and that place's share.
+pub spec fn State.is_line_of(self, line: StatementLine, notice_id: Text) -> Bool {
+  @stands_at(line.date, notice_id, line.tally, line.place)
+    and line.place < line.tally.vacated
+    and line.share == line.tally.share(line.place)
+}
 
 // Has one for each of the notice's nights that is recorded.
-fn State.earnings_on(self, notice_id: Text) -> List<Earning> {
-  claim every it in result { @stands_at(it.date, notice_id, it.tally, it.place) }
+fn State.lines_on(self, notice_id: Text) -> List<StatementLine> {
+  claim every it in result { @is_line_of(it, notice_id) }
   claim result.all_distinct(it => it.date)
   claim @has_every_night(result, notice_id)
 
   keys = @absences.all_with_key(it => it.notice, notice_id).keys()
-  var earnings = List<Earning>()
+  var lines = List<StatementLine>()
   for done, key in keys {
-    invariant every it in earnings { @stands_at(it.date, notice_id, it.tally, it.place) }
-    invariant earnings.all_distinct(it => it.date)
+    invariant every it in lines { @is_line_of(it, notice_id) }
+    invariant lines.all_distinct(it => it.date)
     invariant every night: DayNumber {
-      earnings.any(it => it.date.day_number() == night)
+      lines.any(it => it.date.day_number() == night)
         == (keys[..done].has((night, notice_id)) and @nights.row(night) is not none)
     }
 
-    earnings.push(@earning_at(key) else continue)
+    lines.push(@line_at(key) else continue)
   }
 
   prove every date: Date { Date.from_day_number(date.day_number()) == date }
-  earnings
+  lines
 }
 
-fn State.earning_at(self, key: AbsenceKey) -> Earning? {
+fn State.line_at(self, key: AbsenceKey) -> StatementLine? {
   claim (result is none) == (@absences.row(key) is none or @nights.row(key.0) is none)
-  claim if result is some(it) {
-    it.date.day_number() == key.0 and @stands_at(it.date, key.1, it.tally, it.place)
-  }
+  claim if result is some(it) { it.date.day_number() == key.0 and @is_line_of(it, key.1) }
 
   tally = try @tally_of(key.0)
-  Earning {
+  (absence, place) = (try @absences.get(key), @place_of(key))
+  StatementLine {
     date: Date.from_day_number(key.0),
-    berth: (try @absences.get(key)).berth,
+    berth: absence.berth,
     tally,
-    place: @place_of(key),
+    place,
+    share: tally.share(place),
     is_corrected: @nights.get(key.0)?.replaced.is_empty() == false,
   }
 }

@@ -61,7 +61,7 @@ fn shown(db: State, notices: [OpenedNotice]) -> Trip {
   is_all_withdrawn = standing is :withdrawn and losses.is_empty()
   withdrawn = if is_all_withdrawn { [] } else { fates.withdrawn(notices, nights, losses) }
 
-  earnings = notices.flat_map(it => db.earnings_of(it)).sorted_by(it => it.date)
+  lines = notices.flat_map(it => db.lines_of(it)).sorted_by(it => it.date)
   Losses { returns, releases } = take losses
   Trip {
     id: original.id,
@@ -70,7 +70,7 @@ fn shown(db: State, notices: [OpenedNotice]) -> Trip {
     standing,
     nights,
     waiting: waiting.sorted(),
-    shares: earnings.map(it => Share { date: it.date, amount: it.share() }),
+    shares: lines.map(it => Share { date: it.date, amount: it.share }),
     withdrawn,
     struck: struck.sorted_by(it => it.night),
     returns,

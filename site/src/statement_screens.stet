@@ -7,8 +7,9 @@ import widgets/dialog
 import ../../share/currency { Currency }
 import ../../share/rebate { Money }
 import ../../src/balances
-import ../../src/credits { Line, Statement }
+import ../../src/credits { Statement }
 import ../../src/harbor { Harbor }
+import ../../src/state { StatementLine }
 import ./formats
 import ./layout { Shell }
 import ./night_picture { NightPicture, RebateSum }
@@ -87,8 +88,8 @@ data LineRow {
 
 LineRow is fields.Fields
 
-fn line_row(line: Line) -> LineRow {
-  Line { date, tally, share, is_corrected, .. } = line
+fn line_row(line: StatementLine) -> LineRow {
+  StatementLine { date, tally, share, is_corrected, .. } = line
   (visitors, vacated) = (tally.visitors, tally.vacated)
   LineRow {
     date,
@@ -101,7 +102,7 @@ fn line_row(line: Line) -> LineRow {
   }
 }
 
-view LineTable(lines: List<Line>, currency: Currency, on.open: Date) {
+view LineTable(lines: List<StatementLine>, currency: Currency, on.open: Date) {
   live columns = [
     data_table.column("date", "Night"),
     data_table.column("visitors", "Visitors"),
@@ -133,7 +134,7 @@ view LineTable(lines: List<Line>, currency: Currency, on.open: Date) {
   if @table.page_count > 1 { <data_table.Footer table={@table}/> }
 }
 
-view LineDialog(line: Line, currency: Currency, on.close) {
+view LineDialog(line: StatementLine, currency: Currency, on.close) {
   <dialog.Dialog aria-label="How this share was worked out" on.close={on.close()}>
     <div class="stack">
       <h2>{locale.date(line.date, :full)}</h2>
