@@ -2,7 +2,7 @@
 import calls { Seen }
 import time { Date }
 import server/backend { Now, Staff, Tx }
-import ../share/evening { evening_hour }
+import ../share/dates { evening_hour }
 import ../share/rebate { Boats, Money, Tally, Terms }
 import ../share/wording
 import ./account

@@ -3,8 +3,7 @@
 import calls { Edit }
 import time { Date, DayNumber }
 import server/backend { Tx, User }
-import ../share/dates { Dates }
-import ../share/horizon { max_days_ahead }
+import ../share/dates { Dates, max_days_ahead }
 import ../share/wording
 import ./berths { Berth }
 import ./state {

@@ -2,7 +2,7 @@
 // pick more.
 import time { Date }
 import ../../share/currency { Currency }
-import ../../share/horizon { max_days_ahead }
+import ../../share/dates { max_days_ahead }
 import ../../share/rebate { Money }
 import ../../src/harbor { Harbor }
 import ../../src/trips { Trip }

@@ -16,7 +16,7 @@ small :global(svg) { display: inline; width: 0.95em; height: 0.95em; margin-inli
 .date { font-weight: 600 }
 .night[aria-current] .date { text-decoration: underline 2px; text-underline-offset: 3px }
 .recorded { border-color: transparent; background: var(--muted) }
-.paid { background: var(--brass-wash) }
+.has-rebate { background: var(--brass-wash) }
 .overdue { border: 1px dashed var(--warning) }
 .night:hover { border-color: var(--primary) }
 .vacated { color: var(--primary-text) }

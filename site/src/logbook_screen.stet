@@ -45,7 +45,7 @@ view DayLink(day: Day, harbor: Harbor) {
   <a
     class="night"
     class.recorded={day.tally is not none}
-    class.paid={@rebate > 0}
+    class.has-rebate={@rebate > 0}
     class.overdue={@is_overdue}
     href="/logbook/{day.date}"
     aria-current={if day.date == harbor.today { "date" }}

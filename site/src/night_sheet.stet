@@ -3,7 +3,7 @@ import locale
 import time { Date }
 import widgets/dialog
 import widgets/toasts
-import ../../share/evening { evening_hour }
+import ../../share/dates { evening_hour }
 import ../../share/rebate { Boats, Money, Tally }
 import ../../share/wording
 import ../../src/decisions
