@@ -21,27 +21,30 @@ task forget_the_choices {
 }
 
 pub view NewPayout(harbor: Harbor) {
-  var last_night = @chosen_night else harbor.today.plus_days(-1)
   var note = ""
-
-  task forget_the_night {
-    run while Server.session_ended
-
-    @last_night = harbor.today.plus_days(-1)
-  }
 
   <aside class="card stack new-payout" aria-label="New payout" data-never-store="">
     <h2>"New payout"</h2>
-    <Field
-      label="Last night to pay for"
-      type="date"
-      value={edit @last_night}
-      on.input={@chosen_night = @last_night}
-    />
-    if @last_night is some(night) {
-      <PayoutPreview key={night} last_night={night} harbor={harbor} note={edit @note}/>
-    }
+
+    // The key has a new sign-in start over with last night.
+    <LastNight key={Server.session_ended} harbor={harbor} note={edit @note}/>
   </aside>
+}
+
+view LastNight(harbor: Harbor, edit note: Text) {
+  // This stands until the field is changed. It's a var, so that midnight doesn't move it.
+  var suggestion = harbor.today.plus_days(-1)
+  live last_night = @chosen_night else @suggestion
+
+  <Field
+    label="Last night to pay for"
+    type="date"
+    value={@last_night}
+    on.input={(@chosen_night, @suggestion) = (value, none)}
+  />
+  if @last_night is some(night) {
+    <PayoutPreview key={night} last_night={night} harbor={harbor} note={edit @note}/>
+  }
 }
 
 view PayoutPreview(last_night: Date, harbor: Harbor, edit note: Text) {
