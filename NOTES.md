@@ -44,7 +44,7 @@
 
 ### People and berths
 - Everyone can change their own name. An entry, a strike, a release and a change of terms show their author's present name, while a payout and a cancellation keep every name and address as it was. Times are shown by the reader's clock.
-- "a1" and "A1" are the same berth.
+- "a1" and "A1" are the same berth. Someone with two boats needs an account for each.
 - When an owner moves to another berth, their open nights from tonight on move with them. When their berth is released, they lose those nights and keep what they've earned. Giving the berth back restores none.
 - A disabled account keeps its berth and its nights, and earns until a harbormaster releases the berth.
 - If a new time zone takes the harbor's date back, a night that had passed stays with the berth that it was for. That berth's next owner can't hand the night in, or be moved there while they have it.
@@ -71,9 +71,10 @@
 - A calendar's day that's too narrow for its amount leaves out the currency, and shows none of the figure if that still doesn't fit.
 
 ### Credits and payouts
-- A season is a calendar year. The download of its credits has each owner's email address after their name, also if they're disabled or have no berth now.
+- A season is a calendar year, and is never closed. The download of its credits has each owner's email address after their name, also if they're disabled or have no berth now.
 - The Payouts screen has the balance of everyone who has a berth, or has been away on a recorded night.
 - A preview starts with last night, or with the night that was last chosen, until a reload or a new sign-in. It lists everyone who is due more than zero, and warns of each unrecorded night up to its date that's on a notice, waiting or accepted. Those go into a later payout once they're recorded.
+- A lone harbormaster isn't paid until there's a second. Money that was paid before there were payouts is entered by making one.
 - A payout's note is optional, has up to 300 characters and is shown to the owners that it pays. It's cleared from the form once that's saved. A cancellation's reason has up to 300 too.
 - A payout whose payments have all been canceled still counts as the previous one, and still fixes the currency.
 - A payout's download has the heading `Payout,Owner,Email,Amount (USD),Status`, in the harbor's currency, and a row for each payment, `paid` or `canceled`. It's sorted by name, without regard to case or accents, and then by address.
