@@ -43,8 +43,9 @@ export query waiting(staff: Staff, db: State) -> List<WaitingNotice> {
 
 fn shown(db: State, opened: OpenedNotice) -> Notice {
   Request { first, last, remark, handed_in_at, change } = opened.notice.request
-  (nights, losses) = (db.nights_of(opened), fates.losses(db, [opened]))
-  withdrawn = fates.withdrawn([opened], nights, losses)
+  (alone, nights) = ([opened], db.nights_of(opened))
+  losses = fates.losses(db, alone)
+  withdrawn = fates.withdrawn(alone, nights, losses)
   Notice {
     id: opened.id,
     first,

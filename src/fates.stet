@@ -21,6 +21,7 @@ pub fn Losses.returned(self) -> List<Date> { @returns.flat_map(it => it.nights) 
 pub fn Losses.released(self) -> List<Date> { @releases.flat_map(it => it.nights) }
 
 pub fn losses(db: State, notices: [OpenedNotice]) -> Losses {
+  // Most trips have lost nothing, and then none of their nights is gone through.
   earliest = notices.find_where(it => is_returned(it) or db.has_losses(it)) else return Losses {}
   var returns = List<Return>(), released = Map<Signature, List<Date>>()
   var asked_again = Set<DayNumber>()
@@ -57,8 +58,8 @@ pub fn losses(db: State, notices: [OpenedNotice]) -> Losses {
 // A withdrawal isn't saved, so this goes through all that the notices asked for. `kept` has the
 // nights that are still on them.
 pub fn withdrawn(notices: [OpenedNotice], kept: [Date], lost: Losses) -> List<Date> {
-  var settled = Set.of((kept + lost.returned() + lost.released()).map(it => it.day_number()))
-  var found = List<Date>()
+  var settled = Set.of(kept.map(it => it.day_number())), found = List<Date>()
+  for night in lost.returned() + lost.released() { settled.add(night.day_number()) }
   for opened in reverse notices {
     for day in opened.notice.request.days() {
       if settled.has(day) { continue }

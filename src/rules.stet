@@ -2,7 +2,7 @@
 // broken, nothing is saved. `stet prove` shows that no mutation breaks one that has a
 // `proved require`, and state.tests shows that each one refuses a bad change.
 //
-// Each section begins with its rules, and goes on with the tests that they make.
+// Each section begins with its rules, and then has the checks that they call.
 part of state
 
 pub State is saved_state.Stored {
